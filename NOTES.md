@@ -1,0 +1,15 @@
+# Notes
+
+## Open questions about the spec
+
+- **Do plain letters that are spaced out, as in `h e l l o`, count as decoration?** We assume not.
+  They're in none of the user's alphabets, and could as well be a list or a row of a table.
+
+## Rules that must always hold
+
+1. My formulas survive: a lone styled letter beside a mathematical operator is kept.
+2. My numbers keep their value: a raised digit after a number is never merged into it.
+3. Words in a real script stay untouched, even if a table borrows their letters.
+4. Cleaning the result again changes nothing.
+5. Every style span points to the text that it came from.
+6. Nothing changes without my being told: outside the spans, the result is my text, byte for byte.
