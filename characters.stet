@@ -1,0 +1,70 @@
+// What a character is in itself, before any table has a say.
+
+import unicode
+
+// An `operator` is nearly always mathematics, as = is. A `separator` is an operator too, but is at
+// least as common in prose, as - and / are. Emoji and all other symbols count as punctuation.
+pub type Role = letter | digit | space | tab | operator | separator | punctuation
+
+// Where a letter or digit sits. A word ends wherever this changes, so the ² of 10² is a word of its
+// own. `unspaced` is the baseline of the scripts that put no space between their words and a Latin
+// one, such as Chinese.
+pub type Level = baseline | raised | lowered | unspaced
+
+pub fn Role.is_in_words(self) -> Bool { self is :letter | :digit }
+
+pub fn role_of(c: Char) -> Role {
+  match c {
+    'a'..='z' | 'A'..='Z' => return :letter
+    '\t' => return :tab
+    '\u{200b}' => return :space  // It's put between letters to keep them from joining up.
+    '^' | '′' | '\u{2033}' => return :operator  // The last two are primes.
+    '-' | '*' | '/' | '|' | '~' | '·' | '–' | '←'..='⇿' => return :separator
+    else => {}
+  }
+
+  match unicode.category(c) {
+    :uppercase_letter | :lowercase_letter | :titlecase_letter => :letter
+    :modifier_letter | :other_letter => :letter
+    :decimal_number | :letter_number | :other_number => :digit
+    :space_separator => :space
+    :math_symbol => :operator
+    else => :punctuation
+  }
+}
+
+pub fn level_of(c: Char) -> Level {
+  match c {
+    '\u{0}'..='\u{7f}' => :baseline
+    'ª' | 'º' | '¹' | '²' | '³' | '⁰'..='ⁿ' | 'ⱽ' => :raised
+    'ʰ'..='ʸ' | 'ˠ'..='ˤ' | 'ᴬ'..='ᵡ' | 'ᵸ' | 'ᶛ'..='ᶿ' => :raised
+    '₀'..='ₜ' | 'ᵢ'..='ᵪ' | 'ⱼ' => :lowered
+    else => if is_unspaced(script_of(c)) { :unspaced } else { :baseline }
+  }
+}
+
+// Chinese, Japanese and Korean count as one script, since a word of theirs may mix several.
+pub fn script_of(c: Char) -> unicode.Script {
+  script = unicode.script(c)
+  if script is :hiragana | :katakana | :bopomofo | :hangul or c == 'ー' { :han } else { script }
+}
+
+fn is_unspaced(script: unicode.Script) -> Bool {
+  script is :han | :thai | :lao | :khmer | :myanmar | :tibetan | :yi
+}
+
+pub fn is_ascii(c: Char) -> Bool { Int(c) < 0x80 }
+
+pub fn is_line_break(c: Char) -> Bool { c is '\n'..='\r' | '\u{85}' | '\u{2028}' | '\u{2029}' }
+
+// Whether c belongs to the character before it, as an accent or a joiner does.
+pub fn is_attachment(c: Char) -> Bool {
+  unicode.category(c) is :nonspacing_mark | :spacing_mark | :enclosing_mark
+    or c is '\u{200c}' | '\u{200d}'
+}
+
+// These ask for a character to be drawn as text or as an emoji, as in 🅰️.
+pub fn is_presentation_selector(c: Char) -> Bool { c is '\u{fe0e}' | '\u{fe0f}' }
+
+// Linguists write sounds between these, as in /ɹʌn/ and [ɹʌn].
+pub fn is_phonetic_bracket(c: Char) -> Bool { c is '/' | '[' | ']' }
