@@ -1,0 +1,83 @@
+// Cuts a line into glyphs, and groups those into words and the gaps between them.
+
+import unicode
+import ./characters { Level, Role }
+import ./tables { AlphabetId, Tables }
+
+// One character as a person sees it, such as a letter with its accents, or a flag.
+pub data Glyph {
+  text: Str,
+  start: Size,  // Its byte offset in the whole source.
+  base: Char,
+  is_compound: Bool,  // It's more than a base and attachments, as a flag is, so no table has it.
+  role: Role,
+  level: Level,
+  reading: Char,          // The base itself, unless it's fancy.
+  alphabet: AlphabetId?,  // None unless it's fancy.
+}
+
+// The glyphs from `first` up to but not including `end`.
+pub data Word { first: Size, end: Size, level: Level } where first < end
+
+pub data Line { glyphs: List<Glyph>, words: List<Word> }
+
+// `offset` says where the line starts in the whole source.
+pub fn Line.new(text: Str, offset: Size, tables: Tables) -> Line {
+  from text
+
+  var glyphs = List<Glyph>(), start = offset
+  for cluster in unicode.graphemes(text) {
+    glyphs.push(Glyph(cluster, start, tables))
+    start += cluster.size
+  }
+
+  words = find_words(glyphs)
+  Line { glyphs, words }
+}
+
+pub fn Line.glyphs_of(self, word: Word) -> [Glyph] { @glyphs[word.first..word.end] }
+
+// The glyphs before word number `at`. The gap after the last word is number `words.size`.
+pub fn Line.gap(self, at: Size) -> [Glyph] {
+  first = if at == 0 { 0 } else { @words[at - 1].end }
+  end = if at == @words.size { @glyphs.size } else { @words[at].first }
+  @glyphs[first..end]
+}
+
+pub fn Glyph.end(self) -> Size { @start + @text.size }
+
+pub fn Glyph.is_fancy(self) -> Bool { @alphabet is not none }
+
+pub fn Glyph.is_in(self, alphabet: AlphabetId, tables: Tables) -> Bool {
+  not @is_compound and tables.has(alphabet, @base)
+}
+
+fn Glyph.new(text: Str, start: Size, tables: Tables) -> Glyph {
+  from text
+
+  (base, size) = text.bytes.decode_char(0) else panic("a grapheme is never empty")
+  is_compound = not text[size..].chars.all(characters.is_attachment)
+  if not is_compound and tables.fancy.get(base) is some(fancy) {
+    tables.Fancy { alphabet, reading, role, level } = fancy
+    return Glyph { text, start, base, is_compound, role, level, reading, alphabet }
+  }
+
+  role = characters.role_of(base)
+  level = characters.level_of(base)
+  Glyph { text, start, base, is_compound, role, level, reading: base, alphabet: none }
+}
+
+fn find_words(glyphs: [Glyph]) -> List<Word> {
+  var words = List<Word>()
+  for at, glyph in glyphs {
+    if not glyph.role.is_in_words() { continue }
+
+    if edit words.last() is some(word) and word.end == at and word.level == glyph.level {
+      word.end += 1
+    } else {
+      words.push(Word { first: at, end: at + 1, level: glyph.level })
+    }
+  }
+
+  words
+}

@@ -1,0 +1,32 @@
+import ./tables { Alphabet }
+
+const some_tables = Tables([
+  Alphabet { style: "circled", fancy: "ⓐⓑ！", plain: "ab!" },
+  Alphabet { style: "regional", fancy: "🇺🇸", plain: "US" },
+])
+
+fn spelled(glyphs: [Glyph]) -> Text { glyphs.map(glyph => glyph.text).join("") }
+
+fn words_of(text: Str) -> List<Text> {
+  line = Line(text, 0, some_tables)
+  line.words.map(word => spelled(line.glyphs_of(word)))
+}
+
+expect words_of("") == []
+expect words_of("ⓐⓑc！cafe\u{301} 42") == ["ⓐⓑc", "cafe\u{301}", "42"]
+expect words_of("10²³ H₂O") == ["10", "²³", "H", "₂", "O"]
+expect words_of("你好ⓐⓑです") == ["你好", "ⓐⓑ", "です"]
+
+test "there's a gap before each word, and one after the last" {
+  line = Line("(a, b²", 0, some_tables)
+  expect [0, 1, 2, 3].map(at => spelled(line.gap(at))) == ["(", ", ", "", ""]
+}
+
+test "a glyph knows its place in the whole source" {
+  line = Line("ⓐ\u{301}b", 10, some_tables)
+  expect line.glyphs.map(glyph => (glyph.start, glyph.end())) == [(10, 15), (15, 16)]
+}
+
+test "a flag isn't two letters" {
+  expect Line("🇺🇸 🇺", 0, some_tables).glyphs.map(glyph => glyph.is_fancy()) == [false, false, true]
+}
