@@ -44,6 +44,11 @@ pub fn Line.gap(self, at: Size) -> [Glyph] {
   @glyphs[first..end]
 }
 
+// Whether gap number `at` keeps words apart, by a blank or by being at an end of the line.
+pub fn Line.is_apart(self, at: Size) -> Bool {
+  at == 0 or at == @words.size or @gap(at).any(glyph => glyph.role is :space | :tab)
+}
+
 pub fn Glyph.end(self) -> Size { @start + @text.size }
 
 pub fn Glyph.is_fancy(self) -> Bool { @alphabet is not none }

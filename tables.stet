@@ -42,7 +42,12 @@ fn named(c: Char) -> Text {
 // A position in the user's list of alphabets.
 pub type AlphabetId = Size
 
-pub data Table { style: Text, is_flipped: Bool, readings: Map<Char, Char> }
+pub data Table {
+  style: Text,
+  is_flipped: Bool,
+  readings: Map<Char, Char>,
+  covers: Set<Char>,  // The plain characters that it has a form for.
+}
 
 // What the tables make of a fancy character, which is one outside ASCII that stands for another.
 // Its alphabet and reading are from the first table that has it.
@@ -93,7 +98,13 @@ fn Tables.add(edit self, alphabet: Alphabet) fails TableProblem {
     if not is_same_kind(first.reading, reading) { fail :two_readings(c) }
   }
 
-  @alphabets.push(Table { style: alphabet.style, is_flipped: alphabet.is_flipped, readings })
+  covers = Set.of(plain)
+  @alphabets.push(Table {
+    style: alphabet.style,
+    is_flipped: alphabet.is_flipped,
+    readings,
+    covers,
+  })
 }
 
 fn describe(c: Char, reading: Char, alphabet: AlphabetId) -> Fancy {

@@ -1,0 +1,11 @@
+import unicode
+
+test "the tables agree with Unicode, wherever it says what a character is a form of" {
+  for alphabet in all {
+    plain = alphabet.plain.char_list()
+    for at, c in alphabet.fancy.char_list() {
+      usual = unicode.nfkc("{c}")
+      if usual != "{c}" { expect usual == "{plain[at]}" }
+    }
+  }
+}

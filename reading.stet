@@ -1,0 +1,87 @@
+// Reads a decorated phrase as plain text.
+
+import ./characters
+import ./lines { Glyph, Line }
+import ./phrases { Phrase }
+import ./spans { Replacement }
+import ./tables { AlphabetId, Tables }
+
+// Neighboring glyphs in one alphabet, which get one span.
+data Run { first: Size, end: Size, alphabet: AlphabetId }
+
+pub fn replacements_for(phrase: Phrase, line: Line, tables: Tables) -> List<Replacement> {
+  runs_in(phrase, line, tables).map(run => {
+    glyphs = line.glyphs[run.first..run.end]
+    var plain = ""
+    for glyph in glyphs { add_reading(edit plain, glyph, run.alphabet, tables) }
+
+    Replacement {
+      style: tables.alphabets[run.alphabet].style,
+      start: glyphs[0].start,
+      end: glyphs[glyphs.size - 1].end(),
+      plain,
+    }
+  })
+}
+
+// A run goes on over spaces and punctuation, and stops at a letter that was left plain on purpose.
+fn runs_in(phrase: Phrase, line: Line, tables: Tables) -> List<Run> {
+  (first, end) = extent(phrase, line, tables)
+  var runs = List<Run>(), is_open = false
+  for at in first..end {
+    glyph = line.glyphs[at]
+    alphabet = written_in(glyph, phrase, tables) else {
+      if glyph.role is :letter { is_open = false }
+      continue
+    }
+
+    if is_open and edit runs.last() is some(run) and run.alphabet == alphabet {
+      run.end = at + 1
+    } else {
+      runs.push(Run { first: at, end: at + 1, alphabet })
+    }
+
+    is_open = true
+  }
+
+  runs
+}
+
+fn written_in(glyph: Glyph, phrase: Phrase, tables: Tables) -> AlphabetId? {
+  alphabet = phrase.alphabet else return glyph.alphabet
+
+  // The é of 𝐜𝐚𝐟é is only plain because the alphabet has no form for it.
+  has_no_form = glyph.role is :letter and not tables.alphabets[alphabet].covers.has(glyph.base)
+  if has_no_form or glyph.is_in(alphabet, tables) { alphabet } else { none }
+}
+
+// Returns the range of a phrase's glyphs, with the fancy punctuation that clings to its ends.
+fn extent(phrase: Phrase, line: Line, tables: Tables) -> (Size, Size) {
+  var first = line.words[phrase.first].first, end = line.words[phrase.end - 1].end
+  alphabet = phrase.alphabet else return (first, end)
+
+  if line.is_apart(phrase.first) {
+    while first > 0 and clings(line.glyphs[first - 1], alphabet, tables) { first -= 1 }
+  }
+
+  if line.is_apart(phrase.end) {
+    while end < line.glyphs.size and clings(line.glyphs[end], alphabet, tables) { end += 1 }
+  }
+
+  (first, end)
+}
+
+fn clings(glyph: Glyph, alphabet: AlphabetId, tables: Tables) -> Bool {
+  glyph.role is :punctuation and glyph.is_fancy() and glyph.is_in(alphabet, tables)
+}
+
+fn add_reading(edit plain: Text, glyph: Glyph, alphabet: AlphabetId, tables: Tables) {
+  if not glyph.is_compound and tables.reading(alphabet, glyph.base) is some(reading) {
+    plain.push_char(reading)
+    for c in glyph.text[glyph.base.utf8_size()..].chars {
+      if not characters.is_presentation_selector(c) { plain.push_char(c) }
+    }
+  } else {
+    plain.add(glyph.text)
+  }
+}
