@@ -4,6 +4,9 @@
 
 - **Do plain letters that are spaced out, as in `h e l l o`, count as decoration?** We assume not.
   They're in none of the user's alphabets, and could as well be a list or a row of a table.
+- **Is a hyphen a mathematical operator?** We assume so, as we do for `/ * | ~ · –` and arrows,
+  except where it ties a letter to a word of three letters or more (`𝐗-𝐫𝐚𝐲`), or is a list's bullet.
+  So `𝐂++ 𝐫𝐨𝐜𝐤𝐬` keeps its `𝐂`, and `𝑥-𝑎𝑥𝑖𝑠` loses its `𝑥` to a span.
 
 ## Rules that must always hold
 

@@ -2,32 +2,45 @@
 
 import ./lettering { Lettering, Styled, alphabet_of, lettering_of }
 import ./lines { Line }
+import ./surroundings { Beside, Surroundings, surroundings_in }
 import ./tables { AlphabetId, Tables }
 
 // - `decoration` is always cleaned.
 // - `doubtful` is cleaned only in the company of decoration in the same alphabet, as the 𝐚 of
 //   𝐚 𝐜𝐚𝐭 is.
 // - `neutral` shows no sign of decoration, but needn't interrupt any.
-pub type Verdict = decoration | doubtful | neutral
+// - `kept` is never cleaned.
+pub type Verdict = decoration | doubtful | neutral | kept
 
 pub data Judged { verdict: Verdict, alphabet: AlphabetId? }
 
 pub fn judge_words(line: Line, tables: Tables) -> List<Judged> {
-  line.words.map(word => {
-    glyphs = line.glyphs_of(word)
+  surroundings = surroundings_in(line)
+  List.filled_by(line.words.size, at => {
+    glyphs = line.glyphs_of(line.words[at])
     alphabet = alphabet_of(glyphs, tables)
-    Judged { verdict: verdict_on(lettering_of(glyphs, alphabet)), alphabet }
+    Judged { verdict: verdict_on(lettering_of(glyphs, alphabet), surroundings[at]), alphabet }
   })
 }
 
-fn verdict_on(word: Lettering) -> Verdict {
+fn verdict_on(word: Lettering, around: Surroundings) -> Verdict {
   match word {
     :ordinary => :neutral
-    :styled(styled) => if is_long_enough(styled) { :decoration } else { :doubtful }
+    :styled(styled) if styled.is_lone and around.beside is :separator | :operator => :kept
+    :styled(styled) => if is_long_enough(styled, around.beside) { :decoration } else { :doubtful }
   }
 }
 
-fn is_long_enough(word: Styled) -> Bool {
+fn is_long_enough(word: Styled, beside: Beside) -> Bool {
+  if word.is_in_long_word and beside is :nothing { return true }
+
   // Two letters in different styles are likely a product, such as 𝐀𝑥.
-  word.is_in_long_word or word.count >= if word.is_mixed { 3 } else { 2 }
+  word.count >= shortest_decoration(beside) and (word.count > 2 or not word.is_mixed)
+}
+
+// The more a word's neighbors look like mathematics, the longer the terms that we allow for.
+table shortest_decoration(beside: Beside) -> Int {
+  :nothing              => 2  // 𝐇𝐢
+  :hyphen or :separator => 3  // Not 𝑑𝑦/𝑑𝑥
+  :operator             => 4  // Not 𝑃𝑉 = 𝑛𝑅𝑇
 }

@@ -7,6 +7,7 @@ pub type Lettering = ordinary | styled(Styled)
 
 pub data Styled {
   count: Size,            // Of styled letters and digits.
+  is_lone: Bool,          // Just one of them is a letter.
   is_mixed: Bool,         // No one alphabet has them all.
   is_in_long_word: Bool,  // As the 𝓗 of 𝓗ello is.
 }
@@ -31,5 +32,6 @@ pub fn lettering_of(word: [Glyph], alphabet: AlphabetId?) -> Lettering {
   // A styled letter at the very end is likelier to be an argument, as in cos𝜃.
   is_in_long_word =
     word.count(glyph => glyph.role is :letter) >= long_word and not word[word.size - 1].is_fancy()
-  :styled(Styled { count, is_mixed: alphabet is none, is_in_long_word })
+  is_lone = word.count(glyph => glyph.is_fancy() and glyph.role is :letter) == 1
+  :styled(Styled { count, is_lone, is_mixed: alphabet is none, is_in_long_word })
 }

@@ -45,6 +45,7 @@ fn phrase_around(at: Size, taken: Size, line: Line, judged: [Judged], tables: Ta
 
 fn can_join(at: Size, alphabet: AlphabetId, line: Line, judged: [Judged], tables: Tables) -> Bool {
   match judged[at].verdict {
+    :kept => false
     :decoration | :doubtful => judged[at].alphabet == alphabet
 
     // Many alphabets have no digits, so numbers stay plain in the middle of their text.
@@ -53,4 +54,4 @@ fn can_join(at: Size, alphabet: AlphabetId, line: Line, judged: [Judged], tables
   }
 }
 
-fn can_cross(gap: [Glyph]) -> Bool { not gap.any(glyph => glyph.role is :tab) }
+fn can_cross(gap: [Glyph]) -> Bool { not gap.any(glyph => glyph.role is :tab | :operator) }

@@ -1,0 +1,31 @@
+import ./helpers { cleaned, is_kept }
+
+test "a lone letter beside an operator is kept, even in the middle of decoration" {
+  operator = each("+", "=", "<", "−", "×", "∈", "≤", "^", "-", "*", "/", "|", "~", "→", "＋")
+  space = each("", " ", "\t")
+  expect cleaned("𝐭𝐚𝐤𝐞 𝐱{space}{operator}{space}𝐲 𝐡𝐞𝐫𝐞") == "take 𝐱{space}{operator}{space}𝐲 here"
+}
+
+test "brackets and a coefficient don't hide a letter from its operator" {
+  expect cleaned("𝐭𝐚𝐤𝐞 (𝐱) + 1") == "take (𝐱) + 1"
+  expect cleaned("𝐭𝐚𝐤𝐞 𝟐𝟎𝟎𝐱 + 1") == "take 𝟐𝟎𝟎𝐱 + 1"
+}
+
+test "short terms in a formula are kept" {
+  expect is_kept(each("𝑥 + 𝑦 = 𝑧", "𝑃𝑉 = 𝑛𝑅𝑇", "𝑑𝑦/𝑑𝑥", "𝑓: ℝ → ℝ", "𝐅 = 𝑚𝐚", "1 + 𝑥cos", "𝑎𝑏-𝑐𝑑"))
+}
+
+test "a phrase doesn't reach across an operator" { expect cleaned("𝑓𝑜𝑟𝑐𝑒 = 𝑚𝑎") == "force = 𝑚𝑎" }
+
+test "words beside operators are still decoration" {
+  expect cleaned("𝐩𝐞𝐚𝐜𝐞 + 𝐥𝐨𝐯𝐞") == "peace + love"
+  expect cleaned("𝐍𝐄𝐖 | 𝐇𝐎𝐓, 𝐚𝐧𝐝/𝐨𝐫") == "NEW | HOT, and/or"
+  expect cleaned("𝐈 𝐥𝐨𝐯𝐞 𝐲𝐨𝐮 <3") == "I love you <3"
+  expect cleaned("𝐨𝐩𝐞𝐧 𝟐𝟒/𝟕") == "open 24/7"
+}
+
+test "a hyphen in a word and a bullet aren't operators" {
+  expect cleaned("𝐗-𝐫𝐚𝐲, 𝐩𝐥𝐚𝐧-𝐁") == "X-ray, plan-B"
+  expect cleaned("- 𝐈 𝐚𝐦\n  * 𝐀 𝐜𝐚𝐭") == "- I am\n  * A cat"
+  expect cleaned("-𝐱 𝐢𝐬 𝐨𝐝𝐝") == "-𝐱 is odd"
+}
