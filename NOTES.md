@@ -7,6 +7,8 @@
 - **Is a hyphen a mathematical operator?** We assume so, as we do for `/ * | ~ · –` and arrows,
   except where it ties a letter to a word of three letters or more (`𝐗-𝐫𝐚𝐲`), or is a list's bullet.
   So `𝐂++ 𝐫𝐨𝐜𝐤𝐬` keeps its `𝐂`, and `𝑥-𝑎𝑥𝑖𝑠` loses its `𝑥` to a span.
+- **Should raised letters be cleaned when they touch a word?** We assume not, since `1ˢᵗ` can't be
+  told from `2ⁿᵈ` the power, or `pʰ` the sound. The same goes for lowered ones.
 
 ## Rules that must always hold
 

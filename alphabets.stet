@@ -8,7 +8,16 @@ const lower = "abcdefghijklmnopqrstuvwxyz"
 const upper = "ABCDEFGHIJKLMNOPQRSTUVWXYZ"
 const digits = "0123456789"
 
-pub const all: List<Alphabet> = [bold, sans_bold, italic, double_struck, circled, fullwidth]
+pub const all: List<Alphabet> = [
+  bold,
+  sans_bold,
+  italic,
+  double_struck,
+  circled,
+  fullwidth,
+  superscript,
+  subscript,
+]
 
 pub const bold: Alphabet = Alphabet {
   style: "bold",
@@ -47,4 +56,17 @@ pub const fullwidth: Alphabet = Alphabet {
     + "０１２３４５６７８９"
     + "！？．，：；＇－（）\u{3000}",
   plain: lower + upper + digits + "!?.,:;'-() ",
+}
+
+// Unicode has no raised q that fonts can be relied on to draw, so the Greek ᵠ stands in for it.
+pub const superscript: Alphabet = Alphabet {
+  style: "superscript",
+  fancy: "ᵃᵇᶜᵈᵉᶠᵍʰⁱʲᵏˡᵐⁿᵒᵖᵠʳˢᵗᵘᵛʷˣʸᶻ" + "ᴬᴮᴰᴱᴳᴴᴵᴶᴷᴸᴹᴺᴼᴾᴿᵀᵁⱽᵂ" + "⁰¹²³⁴⁵⁶⁷⁸⁹",
+  plain: lower + "ABDEGHIJKLMNOPRTUVW" + digits,
+}
+
+pub const subscript: Alphabet = Alphabet {
+  style: "subscript",
+  fancy: "ₐₑₕᵢⱼₖₗₘₙₒₚᵣₛₜᵤᵥₓ" + "₀₁₂₃₄₅₆₇₈₉",
+  plain: "aehijklmnoprstuvx" + digits,
 }

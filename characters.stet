@@ -13,6 +13,8 @@ pub type Level = baseline | raised | lowered | unspaced
 
 pub fn Role.is_in_words(self) -> Bool { self is :letter | :digit }
 
+pub fn Level.is_small(self) -> Bool { self is :raised | :lowered }
+
 pub fn role_of(c: Char) -> Role {
   match c {
     'a'..='z' | 'A'..='Z' => return :letter

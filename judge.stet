@@ -24,9 +24,13 @@ pub fn judge_words(line: Line, tables: Tables) -> List<Judged> {
 }
 
 fn verdict_on(word: Lettering, around: Surroundings) -> Verdict {
+  if around.is_attached or around.follows_number { return :kept }
+
   match word {
     :ordinary => :neutral
+    :genuine => :kept
     :styled(styled) if styled.is_lone and around.beside is :separator | :operator => :kept
+    :styled(styled) if styled.is_small_number => :doubtful  // It may well be a footnote.
     :styled(styled) => if is_long_enough(styled, around.beside) { :decoration } else { :doubtful }
   }
 }

@@ -1,7 +1,7 @@
 // Grows each decorated word into the phrase that will be cleaned with it.
 
 import ./judge { Judged }
-import ./lines { Glyph, Line }
+import ./lines { Line }
 import ./tables { AlphabetId, Tables }
 
 // The words from `first` up to but not including `end`. A word that mixes alphabets is a phrase by
@@ -27,13 +27,13 @@ fn phrase_around(at: Size, taken: Size, line: Line, judged: [Judged], tables: Ta
 
   var first = at, end = at + 1
   while first > taken
-      and can_cross(line.gap(first))
+      and can_cross(line, first)
       and can_join(first - 1, alphabet, line, judged, tables) {
     first -= 1
   }
 
   while end < judged.size
-      and can_cross(line.gap(end))
+      and can_cross(line, end)
       and can_join(end, alphabet, line, judged, tables) {
     end += 1
   }
@@ -54,4 +54,8 @@ fn can_join(at: Size, alphabet: AlphabetId, line: Line, judged: [Judged], tables
   }
 }
 
-fn can_cross(gap: [Glyph]) -> Bool { not gap.any(glyph => glyph.role is :tab | :operator) }
+// Whether one phrase can hold the words on both sides of a gap.
+fn can_cross(line: Line, gap_number: Size) -> Bool {
+  line.words[gap_number - 1].level == line.words[gap_number].level
+    and not line.gap(gap_number).any(glyph => glyph.role is :tab | :operator)
+}

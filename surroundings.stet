@@ -6,21 +6,65 @@ import ./lines { Glyph, Line }
 // word to a long one, as in 𝐗-𝐫𝐚𝐲.
 pub type Beside = nothing | hyphen | separator | operator
 
-pub data Surroundings { beside: Beside }
+pub data Surroundings {
+  beside: Beside,
+
+  // It's raised or lowered, and no space parts it from a word on another level: 10², H₂O, ²³⁵U.
+  is_attached: Bool,
+
+  // It starts with a raised or lowered digit, and the word before it ends in a number, as in 10 ².
+  follows_number: Bool,
+}
 
 // A hyphen between shorter words may be a minus sign.
 const hyphenated_word = 3
 
 pub fn surroundings_in(line: Line) -> List<Surroundings> {
-  List.filled_by(line.words.size, at => {
-    before = beside(line, at, neighbor: at - 1)
-    after = beside(line, at + 1, neighbor: at + 1)
-    Surroundings { beside: if Int(before) > Int(after) { before } else { after } }
-  })
+  var all = List<Surroundings>()
+  for at in 0..line.words.size {
+    previous = all.last()
+    all.push(Surroundings {
+      beside: beside_word(line, at),
+      is_attached: is_attached(line, at, previous),
+      follows_number: follows_number(line, at, previous),
+    })
+  }
+
+  all
+}
+
+fn is_attached(line: Line, at: Size, previous: Surroundings?) -> Bool {
+  level = line.words[at].level
+  if not level.is_small() { return false }
+  if not line.is_apart(at + 1) and line.words[at + 1].level != level { return true }
+
+  // An exponent may have several parts, as in 2ⁿ⁺¹.
+  not line.is_apart(at) and (line.words[at - 1].level != level or previous?.is_attached == true)
+}
+
+fn follows_number(line: Line, at: Size, previous: Surroundings?) -> Bool {
+  word = line.words[at]
+  if not word.level.is_small() or line.glyphs[word.first].role is not :digit { return false }
+
+  around_before = previous else return false
+  before = line.words[at - 1]
+  line.glyphs[before.end - 1].role is :digit
+    and (before.level != word.level or around_before.is_attached or around_before.follows_number)
+}
+
+fn beside_word(line: Line, at: Size) -> Beside {
+  // An exponent or an index is as mathematical as an operator.
+  if not line.is_apart(at + 1) and not line.words[at].level.is_small() {
+    if line.words[at + 1].level.is_small() { return :operator }
+  }
+
+  before = beside_gap(line, at, neighbor: at - 1)
+  after = beside_gap(line, at + 1, neighbor: at + 1)
+  if Int(before) > Int(after) { before } else { after }
 }
 
 // `neighbor` is the number that a word on the far side of the gap has, or would have.
-fn beside(line: Line, gap_number: Size, neighbor: Int) -> Beside {
+fn beside_gap(line: Line, gap_number: Size, neighbor: Int) -> Beside {
   gap = if gap_number == 0 { without_bullet(line.gap(0)) } else { line.gap(gap_number) }
   if gap.any(glyph => glyph.role is :operator) { return :operator }
   if not gap.any(glyph => glyph.role is :separator) { return :nothing }

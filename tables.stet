@@ -110,7 +110,7 @@ fn Tables.add(edit self, alphabet: Alphabet) fails TableProblem {
 fn describe(c: Char, reading: Char, alphabet: AlphabetId) -> Fancy {
   stays_an_operator = role_of(c) is :operator and role_of(reading) is :punctuation
   role = role_of(if stays_an_operator { c } else { reading })
-  level = level_of(if level_of(c) is :raised | :lowered { c } else { reading })
+  level = level_of(if level_of(c).is_small() { c } else { reading })
   Fancy { alphabet, reading, role, level }
 }
 
@@ -123,7 +123,7 @@ fn is_same_kind(a: Char, b: Char) -> Bool {
 fn can_stand_for(fancy: Char, plain: Char) -> Bool {
   if not stands_alone(fancy) or not stands_alone(plain) { return false }
   if fancy == plain { return true }
-  if level_of(plain) is :raised | :lowered { return false }
+  if level_of(plain).is_small() { return false }
   if is_ascii(fancy) and not is_ascii(plain) { return false }
   if characters.is_phonetic_bracket(fancy) { return characters.is_phonetic_bracket(plain) }
   if role_of(fancy) is :space or role_of(plain) is :space {

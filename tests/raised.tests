@@ -1,0 +1,36 @@
+import ../plainly { Alphabet, Cleaner }
+import ./helpers { cleaned, is_kept, spans_of }
+
+test "raised and lowered words that stand apart are decoration" {
+  expect spans_of("so ᵗⁱⁿʸ") == ["superscript: ᵗⁱⁿʸ > tiny"]
+  expect cleaned("ᵗᵒᵖ ¹⁰, ᵖⁱ ³.¹⁴, ᵐᵖ³ and ₛₘₐₗₗ") == "top 10, pi 3.14, mp3 and small"
+}
+
+test "exponents, indexes and footnotes are kept" {
+  expect is_kept(each("10²", "10²³", "10⁻¹²", "2ⁿ⁺ᵃᵇᶜᵈ", "eⁱˣ", "(a + b)ᵃᵇ", "5 m²", "米²"))
+  expect is_kept(each("H₂O", "aᵢⱼ", "²³⁵U", "1ˢᵗ", "kʷʰ", "as shown.¹²", "¹² See above."))
+  expect is_kept(each("𝐸 = 𝑚𝑐²", "𝑎𝑥² + 𝑏𝑥 + 𝑐", "𝑥ᵢⱼ²"))
+}
+
+test "a raised digit after a number is kept, even where decoration goes on from it" {
+  number = each("10", "3.", "1,", "½", "١٠", "10 ", "10\u{200b}", "10\u{2060}", "10² ", "₁")
+  expect cleaned("{number}²³ ᵗⁱⁿʸ") == "{number}²³ tiny"
+}
+
+test "a number is cleaned without its exponent" {
+  expect cleaned("𝐚𝐫𝐞𝐚 𝟏𝟎², 𝐛𝐨𝐥𝐝¹ 𝐚𝐧𝐝 𝐱²") == "area 10², bold¹ and 𝐱²"
+}
+
+test "a raised digit is safe even from a table that mixes it with digits on the line" {
+  cleaner = Cleaner([Alphabet { style: "odd", fancy: "𝐚𝟏²₁", plain: "a121" }])
+  expect cleaned("𝐚𝐚𝐚𝐚𝟏² 𝐚𝐚 ₁²", cleaner) == "aaaa1² aa ₁²"
+}
+
+test "an exponent is seen with no table for it" {
+  expect is_kept("𝑚𝑐²", Cleaner([Alphabet { style: "italic", fancy: "𝑚𝑐", plain: "mc" }]))
+}
+
+test "a raised number is cleaned whole or not at all" {
+  expect cleaned("ᵃᵇ ²³", Cleaner([Alphabet { style: "up", fancy: "ᵃᵇ²", plain: "ab2" }]))
+    == "ab ²³"
+}
