@@ -9,6 +9,8 @@
   So `𝐂++ 𝐫𝐨𝐜𝐤𝐬` keeps its `𝐂`, and `𝑥-𝑎𝑥𝑖𝑠` loses its `𝑥` to a span.
 - **Should raised letters be cleaned when they touch a word?** We assume not, since `1ˢᵗ` can't be
   told from `2ⁿᵈ` the power, or `pʰ` the sound. The same goes for lowered ones.
+- **What if decoration is drawn wholly from one real script,** as `тнє` for "the" is? We leave it,
+  even among other decoration, since only a dictionary could tell it from a word of that script.
 
 ## Rules that must always hold
 

@@ -17,6 +17,7 @@ pub const all: List<Alphabet> = [
   fullwidth,
   superscript,
   subscript,
+  small_capitals,
 ]
 
 pub const bold: Alphabet = Alphabet {
@@ -69,4 +70,11 @@ pub const subscript: Alphabet = Alphabet {
   style: "subscript",
   fancy: "ₐₑₕᵢⱼₖₗₘₙₒₚᵣₛₜᵤᵥₓ" + "₀₁₂₃₄₅₆₇₈₉",
   plain: "aehijklmnoprstuvx" + digits,
+}
+
+// Generators often put ғ, ǫ and a plain s where Unicode's own forms are poorly supported.
+pub const small_capitals: Alphabet = Alphabet {
+  style: "small capitals",
+  fancy: "ᴀʙᴄᴅᴇꜰɢʜɪᴊᴋʟᴍɴᴏᴘꞯʀꜱᴛᴜᴠᴡxʏᴢ" + "ғǫs",
+  plain: lower + "fqs",
 }

@@ -11,6 +11,13 @@ pub type Role = letter | digit | space | tab | operator | separator | punctuatio
 // one, such as Chinese.
 pub type Level = baseline | raised | lowered | unspaced
 
+// Where an alphabet found one of its characters, which says how far it gives decoration away.
+// - `styled` is only ever a form of another character, as 𝐚 and ⓐ are.
+// - `borrowed` is a letter from phonetics or from another script, such as ɐ or я.
+// - `everyday` is a Latin letter that many people write with, such as é or ɔ.
+// - `symbol` is anything else, such as ∀ or €.
+pub type Origin = styled | borrowed | everyday | symbol
+
 pub fn Role.is_in_words(self) -> Bool { self is :letter | :digit }
 
 pub fn Level.is_small(self) -> Bool { self is :raised | :lowered }
@@ -45,6 +52,31 @@ pub fn level_of(c: Char) -> Level {
   }
 }
 
+pub fn origin_of(c: Char) -> Origin {
+  if role_of(c) is :operator { return :symbol }
+  if level_of(c).is_small() or is_enclosed(c) { return :styled }
+
+  is_letter = unicode.is_letter(c)
+  if Int(c) < 0x180 {
+    return if is_letter { :everyday } else { :symbol }
+  }
+
+  if is_accented_latin(c) or living_letters.chars.any(each => each == c) { return :everyday }
+  if is_letter and script_of(c) is not :latin | :common { return :borrowed }
+  if unicode.nfkd("{c}") != unicode.nfd("{c}") { return :styled }
+  if is_letter or role_of(c) is :digit { :borrowed } else { :symbol }
+}
+
+// The unaccented letters past Latin Extended-A that are widely used in African languages,
+// Azerbaijani and Vietnamese.
+const living_letters = "ɓƁɔƆɖƉɗƊɛƐəƏǝƎƒƑɣƔɨƗɩƖƙƘɲƝʉɄʊƱʋƲƴƳʒƷ"
+
+fn is_enclosed(c: Char) -> Bool { c is '①'..='⓿' | '❶'..='➓' | '\u{1f100}'..='\u{1f1ff}' }
+
+pub fn is_accented_latin(c: Char) -> Bool {
+  not is_ascii(c) and script_of(c) is :latin and unicode.nfd("{c}").char_count() > 1
+}
+
 // Chinese, Japanese and Korean count as one script, since a word of theirs may mix several.
 pub fn script_of(c: Char) -> unicode.Script {
   script = unicode.script(c)
@@ -70,3 +102,6 @@ pub fn is_presentation_selector(c: Char) -> Bool { c is '\u{fe0e}' | '\u{fe0f}' 
 
 // Linguists write sounds between these, as in /ɹʌn/ and [ɹʌn].
 pub fn is_phonetic_bracket(c: Char) -> Bool { c is '/' | '[' | ']' }
+
+// Whether c is in Unicode's block of phonetic letters.
+pub fn is_phonetic_letter(c: Char) -> Bool { c is 'ɐ'..='ʯ' }

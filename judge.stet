@@ -19,7 +19,10 @@ pub fn judge_words(line: Line, tables: Tables) -> List<Judged> {
   List.filled_by(line.words.size, at => {
     glyphs = line.glyphs_of(line.words[at])
     alphabet = alphabet_of(glyphs, tables)
-    Judged { verdict: verdict_on(lettering_of(glyphs, alphabet), surroundings[at]), alphabet }
+    Judged {
+      verdict: verdict_on(lettering_of(glyphs, alphabet, tables), surroundings[at]),
+      alphabet,
+    }
   })
 }
 
@@ -32,6 +35,9 @@ fn verdict_on(word: Lettering, around: Surroundings) -> Verdict {
     :styled(styled) if styled.is_lone and around.beside is :separator | :operator => :kept
     :styled(styled) if styled.is_small_number => :doubtful  // It may well be a footnote.
     :styled(styled) => if is_long_enough(styled, around.beside) { :decoration } else { :doubtful }
+    :borrowed(borrowed) if borrowed.is_lone and around.beside is :separator | :operator => :kept
+    :borrowed(borrowed) if borrowed.is_phonetic and around.is_bracketed => :doubtful
+    :borrowed(borrowed) => if borrowed.is_telling { :decoration } else { :doubtful }
   }
 }
 

@@ -1,10 +1,12 @@
 // Looks at a word's own letters, without regard to what's around it.
 
+import unicode
+import ./characters { script_of }
 import ./lines { Glyph }
 import ./tables { AlphabetId, Tables }
 
 // A `genuine` word has fancy letters, but they mean what they are.
-pub type Lettering = ordinary | genuine | styled(Styled)
+pub type Lettering = ordinary | genuine | styled(Styled) | borrowed(Borrowed)
 
 pub data Styled {
   count: Size,            // Of styled letters and digits.
@@ -14,12 +16,19 @@ pub data Styled {
   is_small_number: Bool,  // It starts with a raised or lowered digit.
 }
 
+// A word that's spelled with real letters or symbols, chosen for their looks.
+pub data Borrowed {
+  is_lone: Bool,      // It has one letter.
+  is_telling: Bool,   // It has two different fancy letters, and not both are everyday ones.
+  is_phonetic: Bool,  // Its fancy letters are all from the phonetic alphabet.
+}
+
 // Shorter words with one styled letter, such as 𝑛th, are likelier to be mathematics.
 const long_word = 4
 
 // Returns the first alphabet that has all of a word's fancy letters, if it has any.
 pub fn alphabet_of(word: [Glyph], tables: Tables) -> AlphabetId? {
-  first = try (try word.first_where(glyph => glyph.is_fancy())).alphabet
+  first = try word.first_where(glyph => glyph.is_fancy())?.fancy?.alphabet
   for alphabet in first..tables.alphabets.size {
     if word.all(glyph => not glyph.is_fancy() or glyph.is_in(alphabet, tables)) { return alphabet }
   }
@@ -27,18 +36,76 @@ pub fn alphabet_of(word: [Glyph], tables: Tables) -> AlphabetId? {
   none
 }
 
-pub fn lettering_of(word: [Glyph], alphabet: AlphabetId?) -> Lettering {
-  count = word.count(glyph => glyph.is_fancy())
-  if count == 0 { return :ordinary }
+pub fn lettering_of(word: [Glyph], alphabet: AlphabetId?, tables: Tables) -> Lettering {
+  if not word.any(glyph => glyph.is_fancy()) { return :ordinary }
 
   // Cleaning just a part of ²³ would turn a number into a power.
-  is_small = word[0].level.is_small()
-  if is_small and count < word.size { return :genuine }
+  if word[0].level.is_small() and not word.all(glyph => glyph.is_fancy()) { return :genuine }
 
-  // A styled letter at the very end is likelier to be an argument, as in cos𝜃.
-  is_in_long_word =
-    word.count(glyph => glyph.role is :letter) >= long_word and not word[word.size - 1].is_fancy()
-  is_lone = word.count(glyph => glyph.is_fancy() and glyph.role is :letter) == 1
-  is_small_number = is_small and word[0].role is :digit
-  :styled(Styled { count, is_lone, is_mixed: alphabet is none, is_in_long_word, is_small_number })
+  if word.all(glyph => glyph.origin() is none | some(:styled)) {
+    return if reads_in_one_script(word) { :styled(styled(word, alphabet)) } else { :genuine }
+  }
+
+  borrower = alphabet else return :genuine
+  is_genuine = not word.any(is_unusual)
+    or is_in_a_real_script(word, borrower, tables)
+    or word.any(glyph => not glyph.is_in(borrower, tables) and not may_be_left_plain(glyph))
+  if is_genuine { :genuine } else { :borrowed(borrowed(word)) }
+}
+
+fn styled(word: [Glyph], alphabet: AlphabetId?) -> Styled {
+  Styled {
+    count: word.count(glyph => glyph.is_fancy()),
+    is_lone: word.count(glyph => glyph.is_fancy() and glyph.role is :letter) == 1,
+    is_mixed: alphabet is none,
+
+    // A styled letter at the very end is likelier to be an argument, as in cos𝜃.
+    is_in_long_word: letter_count(word) >= long_word and not word[word.size - 1].is_fancy(),
+    is_small_number: word[0].level.is_small() and word[0].role is :digit,
+  }
+}
+
+fn borrowed(word: [Glyph]) -> Borrowed {
+  unusual = word.first_where(is_unusual) else panic("a borrowed word has an unusual letter")
+  Borrowed {
+    is_lone: letter_count(word) == 1,
+    is_telling: word.any(glyph => {
+      glyph.origin() is some(:styled | :borrowed | :everyday) and glyph.base != unusual.base
+    }),
+    is_phonetic: word.all(
+      glyph => not glyph.is_fancy() or characters.is_phonetic_letter(glyph.base)
+    ),
+  }
+}
+
+fn letter_count(word: [Glyph]) -> Int { word.count(glyph => glyph.role is :letter) }
+
+fn is_unusual(glyph: Glyph) -> Bool { glyph.origin() is some(:styled | :borrowed) }
+
+// This is false for Δ𝑥, and for a Russian word that has a styled Latin letter in it.
+fn reads_in_one_script(word: [Glyph]) -> Bool {
+  scripts = word.filter_map(glyph => {
+    script = script_of(glyph.reading())
+    if glyph.role is :letter and script is not :common { script } else { none }
+  })
+
+  scripts.all(script => script == scripts[0])
+}
+
+// Whether the letters that the alphabet could claim are all from one script, other than Latin.
+// Decoration gives itself away by mixing scripts, as нєℓℓσ does.
+fn is_in_a_real_script(word: [Glyph], alphabet: AlphabetId, tables: Tables) -> Bool {
+  scripts = word.filter_map(glyph => {
+    is_claimed = unicode.is_letter(glyph.base) and glyph.is_in(alphabet, tables)
+    if is_claimed { script_of(glyph.base) } else { none }
+  })
+
+  scripts.all(script => script is not :latin | :common and script == scripts[0])
+    and not scripts.is_empty()
+}
+
+// Alphabets often lack digits, capitals and accented letters, as in Cᴀғé. Any other letter that
+// isn't the alphabet's shows that the word was never written in it, as the ŋ of ɹɪŋ does.
+fn may_be_left_plain(glyph: Glyph) -> Bool {
+  glyph.base is '0'..='9' | 'A'..='Z' or characters.is_accented_latin(glyph.base)
 }

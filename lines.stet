@@ -1,8 +1,8 @@
 // Cuts a line into glyphs, and groups those into words and the gaps between them.
 
 import unicode
-import ./characters { Level, Role }
-import ./tables { AlphabetId, Tables }
+import ./characters { Level, Origin, Role }
+import ./tables { AlphabetId, Fancy, Tables }
 
 // One character as a person sees it, such as a letter with its accents, or a flag.
 pub data Glyph {
@@ -12,8 +12,7 @@ pub data Glyph {
   is_compound: Bool,  // It's more than a base and attachments, as a flag is, so no table has it.
   role: Role,
   level: Level,
-  reading: Char,          // The base itself, unless it's fancy.
-  alphabet: AlphabetId?,  // None unless it's fancy.
+  fancy: Fancy?,
 }
 
 // The glyphs from `first` up to but not including `end`.
@@ -51,7 +50,11 @@ pub fn Line.is_apart(self, at: Size) -> Bool {
 
 pub fn Glyph.end(self) -> Size { @start + @text.size }
 
-pub fn Glyph.is_fancy(self) -> Bool { @alphabet is not none }
+pub fn Glyph.is_fancy(self) -> Bool { @fancy is not none }
+
+pub fn Glyph.origin(self) -> Origin? { @fancy?.origin }
+
+pub fn Glyph.reading(self) -> Char { @fancy?.reading else @base }
 
 pub fn Glyph.is_in(self, alphabet: AlphabetId, tables: Tables) -> Bool {
   not @is_compound and tables.has(alphabet, @base)
@@ -62,14 +65,10 @@ fn Glyph.new(text: Str, start: Size, tables: Tables) -> Glyph {
 
   (base, size) = text.bytes.decode_char(0) else panic("a grapheme is never empty")
   is_compound = not text[size..].chars.all(characters.is_attachment)
-  if not is_compound and tables.fancy.get(base) is some(fancy) {
-    tables.Fancy { alphabet, reading, role, level } = fancy
-    return Glyph { text, start, base, is_compound, role, level, reading, alphabet }
-  }
-
-  role = characters.role_of(base)
-  level = characters.level_of(base)
-  Glyph { text, start, base, is_compound, role, level, reading: base, alphabet: none }
+  fancy: Fancy? = if is_compound { none } else { tables.fancy.get(base) }
+  role = fancy?.role else characters.role_of(base)
+  level = fancy?.level else characters.level_of(base)
+  Glyph { text, start, base, is_compound, role, level, fancy }
 }
 
 fn find_words(glyphs: [Glyph]) -> List<Word> {

@@ -48,7 +48,7 @@ fn runs_in(phrase: Phrase, line: Line, tables: Tables) -> List<Run> {
 }
 
 fn written_in(glyph: Glyph, phrase: Phrase, tables: Tables) -> AlphabetId? {
-  alphabet = phrase.alphabet else return glyph.alphabet
+  alphabet = phrase.alphabet else return glyph.fancy?.alphabet
 
   // The é of 𝐜𝐚𝐟é is only plain because the alphabet has no form for it.
   has_no_form = glyph.role is :letter and not tables.alphabets[alphabet].covers.has(glyph.base)

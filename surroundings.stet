@@ -1,5 +1,6 @@
 // Looks at what's around a word, without regard to how the word is lettered.
 
+import ./characters
 import ./lines { Glyph, Line }
 
 // The most mathematical thing in the gaps next to a word, from least to most. A `hyphen` ties the
@@ -14,24 +15,33 @@ pub data Surroundings {
 
   // It starts with a raised or lowered digit, and the word before it ends in a number, as in 10 ².
   follows_number: Bool,
+
+  // Its line has a slash or a square bracket on each side of it, as a phonetic spelling has.
+  is_bracketed: Bool,
 }
 
 // A hyphen between shorter words may be a minus sign.
 const hyphenated_word = 3
 
 pub fn surroundings_in(line: Line) -> List<Surroundings> {
+  first_bracket = line.glyphs.find_where(is_bracket) else line.glyphs.size
+  last_bracket = line.glyphs.find_last_where(is_bracket) else 0
+
   var all = List<Surroundings>()
-  for at in 0..line.words.size {
+  for at, word in line.words {
     previous = all.last()
     all.push(Surroundings {
       beside: beside_word(line, at),
       is_attached: is_attached(line, at, previous),
       follows_number: follows_number(line, at, previous),
+      is_bracketed: first_bracket < word.first and word.end <= last_bracket,
     })
   }
 
   all
 }
+
+fn is_bracket(glyph: Glyph) -> Bool { characters.is_phonetic_bracket(glyph.base) }
 
 fn is_attached(line: Line, at: Size, previous: Surroundings?) -> Bool {
   level = line.words[at].level
@@ -71,7 +81,7 @@ fn beside_gap(line: Line, gap_number: Size, neighbor: Int) -> Beside {
 
   word = line.words.get(neighbor) else return :separator
   is_long = line.glyphs_of(word).count(glyph => glyph.role is :letter) >= hyphenated_word
-  if is_long and gap is [only] and only.reading == '-' { :hyphen } else { :separator }
+  if is_long and gap is [only] and only.reading() == '-' { :hyphen } else { :separator }
 }
 
 // A - or a * that begins a line, and has a space after it, marks an item in a list.

@@ -1,7 +1,7 @@
 // Checks the user's alphabets, and looks characters up in them.
 
 import unicode
-import ./characters { Level, Role, is_ascii, level_of, role_of }
+import ./characters { Level, Origin, Role, is_ascii, level_of, role_of }
 
 // A decorative alphabet. Each character of `fancy` stands for the one at the same position in
 // `plain`, and several may stand for the same one. List the ordinary letters that the alphabet
@@ -51,7 +51,7 @@ pub data Table {
 
 // What the tables make of a fancy character, which is one outside ASCII that stands for another.
 // Its alphabet and reading are from the first table that has it.
-pub data Fancy { alphabet: AlphabetId, reading: Char, role: Role, level: Level }
+pub data Fancy { alphabet: AlphabetId, reading: Char, role: Role, level: Level, origin: Origin }
 
 pub type Tables { pub readonly alphabets: List<Table>, pub readonly fancy: Map<Char, Fancy> }
 
@@ -111,7 +111,7 @@ fn describe(c: Char, reading: Char, alphabet: AlphabetId) -> Fancy {
   stays_an_operator = role_of(c) is :operator and role_of(reading) is :punctuation
   role = role_of(if stays_an_operator { c } else { reading })
   level = level_of(if level_of(c).is_small() { c } else { reading })
-  Fancy { alphabet, reading, role, level }
+  Fancy { alphabet, reading, role, level, origin: characters.origin_of(c) }
 }
 
 fn is_same_kind(a: Char, b: Char) -> Bool {

@@ -1,0 +1,58 @@
+import ../plainly { Alphabet, Cleaner }
+import ./helpers { cleaned, is_kept, spans_of }
+
+const lookalikes = Cleaner([
+  Alphabet { style: "lookalike", fancy: "αвс∂єнιкℓмσряѕтуωео", plain: "abcdehiklmoprstyweo" },
+  Alphabet { style: "eastern", fancy: "卂乃匚ᗪ山丁", plain: "ABCDWT" },
+  Alphabet { style: "accented", fancy: "àçłóźđãɖɛɔd", plain: "aclozdadeod" },
+]) catch e {
+  panic("{e}")
+}
+
+test "small capitals are decoration, with the letters that they leave plain" {
+  expect spans_of("a sᴍᴀʟʟ ʙᴏx ᴏғ ᴀ ᴋɪɴᴅ")
+    == ["small capitals: sᴍᴀʟʟ ʙᴏx ᴏғ ᴀ ᴋɪɴᴅ > small box of a kind"]
+  expect spans_of("Tʜᴇ Cᴀғé") == ["small capitals: Tʜᴇ Cᴀғé > The Café"]
+  expect cleaned("[ɴᴇᴡ] ʏᴏᴜ + ᴍᴇ") == "[new] you + me"
+}
+
+test "a lone small capital beside an operator is kept" {
+  expect cleaned("ᴛᴀᴋᴇ ʀ = 1") == "take ʀ = 1"
+}
+
+test "phonetic spellings are kept" {
+  expect is_kept(each("bɪɡ", "ʀɪŋ", "/ʀɪs/", "[ə ʀɪs ɪz]", "ɪ", "sɪs"))
+}
+
+test "a word that mixes scripts for their looks is decoration" {
+  expect cleaned("нєℓℓσ ωσяℓ∂", lookalikes) == "hello world"
+  expect cleaned("乃卂ᗪ", lookalikes) == "BAD"
+}
+
+test "a word in a real script is kept, even if a table has every letter of it" {
+  word = each("привет", "сор", "ветер", "в", "ωσα", "TCRασ", "山丁", "富士山に", "ғасыр")
+  expect is_kept(word, lookalikes) and is_kept(word)
+  expect cleaned("нєℓℓσ {word} нєℓℓσ", lookalikes) == "hello {word} hello"
+}
+
+test "a word in a language with more Latin letters than English is kept" {
+  word = each("çà", "łódź", "đã", "ɖɛ", "ɔdɔ")
+  expect is_kept(word, lookalikes)
+}
+
+test "a styled letter in a word of another script is kept" {
+  expect is_kept(each("Δ𝑥𝑦𝑧", "пр𝐢𝐯ет"))
+}
+
+test "decoration is cleaned where a script has no spaces" {
+  expect cleaned("这是𝐁𝐎𝐋𝐃字") == "这是BOLD字"
+  expect is_kept("当𝑥和𝑦相等")
+}
+
+test "an alphabet can stand for another script" {
+  cleaner = Cleaner([
+    Alphabet { style: "bold", fancy: "𝛋𝛂𝛌", plain: "καλ" },
+    Alphabet { style: "circled", fancy: "㋤㋙", plain: "ネコ" },
+  ])
+  expect cleaned("𝛋𝛂𝛌ά ㋤㋙です", cleaner) == "καλά ネコです"
+}
