@@ -11,6 +11,10 @@
   told from `2ⁿᵈ` the power, or `pʰ` the sound. The same goes for lowered ones.
 - **What if decoration is drawn wholly from one real script,** as `тнє` for "the" is? We leave it,
   even among other decoration, since only a dictionary could tell it from a word of that script.
+- **Is a word of ordinary letters upside down, when it's next to words that are?** `uo` is, in
+  `uo ǝɯoɔ`, and `so` isn't, in `so ʎuunɟ`. We assume that it is if it's between flipped words, or
+  if its whole clause can be read upside down, unless it's one of some twenty common English words
+  (phrases.stet). So a word such as the French `ou` is turned over there, against rule 3.
 
 ## Rules that must always hold
 

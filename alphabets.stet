@@ -18,6 +18,7 @@ pub const all: List<Alphabet> = [
   superscript,
   subscript,
   small_capitals,
+  upside_down,
 ]
 
 pub const bold: Alphabet = Alphabet {
@@ -77,4 +78,17 @@ pub const small_capitals: Alphabet = Alphabet {
   style: "small capitals",
   fancy: "ᴀʙᴄᴅᴇꜰɢʜɪᴊᴋʟᴍɴᴏᴘꞯʀꜱᴛᴜᴠᴡxʏᴢ" + "ғǫs",
   plain: lower + "fqs",
+}
+
+// The last letters are other generators' choices. The escapes are Hebrew letters, which would turn
+// the line around in an editor.
+pub const upside_down: Alphabet = Alphabet {
+  style: "upside down",
+  fancy: "ɐqɔpǝɟƃɥᴉɾʞlɯuodbɹsʇnʌʍxʎz"
+    + "∀ꓭƆᗡƎℲ⅁HIſꓘ⅂WNOԀΌᴚS⊥∩ΛMX⅄Z"
+    + "0ƖᄅƐㄣϛ9ㄥ86"
+    + "¡¿˙',„‾⅋()[]\{}<>"
+    + "ıʃᵷ˥┴\u{5df}\u{5e4}",
+  plain: lower + upper + digits + "!?.,'\"_&)(][}\{><" + "ilgLTlG",
+  is_flipped: true,
 }

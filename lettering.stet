@@ -5,7 +5,8 @@ import ./characters { script_of }
 import ./lines { Glyph }
 import ./tables { AlphabetId, Tables }
 
-// A `genuine` word has fancy letters, but they mean what they are.
+// An `ordinary` word has no letters but everyday ones and symbols. A `genuine` one has unusual
+// letters, but they mean what they are.
 pub type Lettering = ordinary | genuine | styled(Styled) | borrowed(Borrowed)
 
 pub data Styled {
@@ -37,18 +38,22 @@ pub fn alphabet_of(word: [Glyph], tables: Tables) -> AlphabetId? {
 }
 
 pub fn lettering_of(word: [Glyph], alphabet: AlphabetId?, tables: Tables) -> Lettering {
-  if not word.any(glyph => glyph.is_fancy()) { return :ordinary }
+  if not word.any(is_unusual) { return :ordinary }
 
   // Cleaning just a part of ²³ would turn a number into a power.
   if word[0].level.is_small() and not word.all(glyph => glyph.is_fancy()) { return :genuine }
 
-  if word.all(glyph => glyph.origin() is none | some(:styled)) {
+  is_styled = word.all(glyph => {
+    fancy = glyph.fancy else return true
+    fancy.origin is :styled and not tables.is_flipped(alphabet else fancy.alphabet)
+  })
+
+  if is_styled {
     return if reads_in_one_script(word) { :styled(styled(word, alphabet)) } else { :genuine }
   }
 
   borrower = alphabet else return :genuine
-  is_genuine = not word.any(is_unusual)
-    or is_in_a_real_script(word, borrower, tables)
+  is_genuine = is_in_a_real_script(word, borrower, tables)
     or word.any(glyph => not glyph.is_in(borrower, tables) and not may_be_left_plain(glyph))
   if is_genuine { :genuine } else { :borrowed(borrowed(word)) }
 }

@@ -1,12 +1,18 @@
 // Grows each decorated word into the phrase that will be cleaned with it.
 
 import ./judge { Judged }
-import ./lines { Line }
+import ./lines { Glyph, Line }
 import ./tables { AlphabetId, Tables }
 
 // The words from `first` up to but not including `end`. A word that mixes alphabets is a phrase by
 // itself, with no alphabet.
 pub data Phrase { first: Size, end: Size, alphabet: AlphabetId? }
+
+// Each of these could be upside down, but is far likelier to be English.
+const upright_words: List<Text> = [
+  "do", "no", "on", "so", "up", "us", "old", "sun", "son", "box", "bus", "pop",
+  "soon", "noon", "sold", "bold", "loud", "plus", "upon", "sound", "pound",
+]
 
 pub fn find_phrases(line: Line, judged: [Judged], tables: Tables) -> List<Phrase> {
   var phrases = List<Phrase>(), taken: Size = 0
@@ -27,35 +33,64 @@ fn phrase_around(at: Size, taken: Size, line: Line, judged: [Judged], tables: Ta
 
   var first = at, end = at + 1
   while first > taken
-      and can_cross(line, first)
+      and can_cross(first, alphabet, line, tables)
       and can_join(first - 1, alphabet, line, judged, tables) {
     first -= 1
   }
 
   while end < judged.size
-      and can_cross(line, end)
+      and can_cross(end, alphabet, line, tables)
       and can_join(end, alphabet, line, judged, tables) {
     end += 1
   }
 
-  while judged[first].verdict is :neutral { first += 1 }
-  while judged[end - 1].verdict is :neutral { end -= 1 }
+  // Some upside-down words are all ordinary letters, as "uo" is. At the end of a phrase we can only
+  // believe that if the whole clause is upside down.
+  is_whole = tables.is_flipped(alphabet) and ends_clause(line, first) and ends_clause(line, end)
+  while not can_be_an_end(first, is_whole, line, judged) { first += 1 }
+  while not can_be_an_end(end - 1, is_whole, line, judged) { end -= 1 }
   Phrase { first, end, alphabet }
 }
 
 fn can_join(at: Size, alphabet: AlphabetId, line: Line, judged: [Judged], tables: Tables) -> Bool {
+  word = line.glyphs_of(line.words[at])
   match judged[at].verdict {
     :kept => false
     :decoration | :doubtful => judged[at].alphabet == alphabet
-
-    // Many alphabets have no digits, so numbers stay plain in the middle of their text.
-    :neutral => line.glyphs_of(line.words[at])
-      .all(glyph => { glyph.base.is_digit() or glyph.is_in(alphabet, tables) })
+    :neutral if tables.is_flipped(alphabet) => fits(word, alphabet, tables) and not is_english(word)
+    :neutral => fits(word, alphabet, tables) and not word.any(glyph => glyph.is_fancy())
   }
 }
 
-// Whether one phrase can hold the words on both sides of a gap.
-fn can_cross(line: Line, gap_number: Size) -> Bool {
+// Many alphabets have no digits, so numbers stay plain in the middle of their text.
+fn fits(word: [Glyph], alphabet: AlphabetId, tables: Tables) -> Bool {
+  word.all(glyph => glyph.base.is_digit() or glyph.is_in(alphabet, tables))
+}
+
+fn is_english(word: [Glyph]) -> Bool {
+  upright_words.has(word.map(glyph => glyph.text).join("").lower_ascii())
+}
+
+// Whether one phrase can hold the words on both sides of a gap. An upside-down phrase has to go on
+// past an operator, or its two sides would come out in the wrong order.
+fn can_cross(gap_number: Size, alphabet: AlphabetId, line: Line, tables: Tables) -> Bool {
+  gap = line.gap(gap_number)
   line.words[gap_number - 1].level == line.words[gap_number].level
-    and not line.gap(gap_number).any(glyph => glyph.role is :tab | :operator)
+    and not gap.any(glyph => glyph.role is :tab)
+    and (tables.is_flipped(alphabet) or not gap.any(glyph => glyph.role is :operator))
+}
+
+fn ends_clause(line: Line, gap_number: Size) -> Bool {
+  if gap_number == 0 or gap_number == line.words.size { return true }
+  line.is_apart(gap_number) and line.gap(gap_number).any(glyph => glyph.role is :punctuation | :tab)
+}
+
+fn can_be_an_end(at: Size, is_whole_clause: Bool, line: Line, judged: [Judged]) -> Bool {
+  if judged[at].verdict is not :neutral { return true }
+
+  // A plain number, or a formula such as n = x, is no more upside down for being next to the
+  // phrase.
+  is_whole_clause
+    and not line.glyphs_of(line.words[at]).any(glyph => glyph.base.is_digit())
+    and not [at, at + 1].any(gap => line.gap(gap).any(glyph => glyph.role is :operator))
 }

@@ -12,14 +12,19 @@ data Run { first: Size, end: Size, alphabet: AlphabetId }
 pub fn replacements_for(phrase: Phrase, line: Line, tables: Tables) -> List<Replacement> {
   runs_in(phrase, line, tables).map(run => {
     glyphs = line.glyphs[run.first..run.end]
+    was_flipped = tables.is_flipped(run.alphabet)
     var plain = ""
-    for glyph in glyphs { add_reading(edit plain, glyph, run.alphabet, tables) }
+    for step in 0..glyphs.size {
+      at = if was_flipped { glyphs.size - 1 - step } else { step }
+      add_reading(edit plain, glyphs[at], run.alphabet, tables)
+    }
 
     Replacement {
       style: tables.alphabets[run.alphabet].style,
       start: glyphs[0].start,
       end: glyphs[glyphs.size - 1].end(),
       plain,
+      was_flipped,
     }
   })
 }
@@ -27,6 +32,10 @@ pub fn replacements_for(phrase: Phrase, line: Line, tables: Tables) -> List<Repl
 // A run goes on over spaces and punctuation, and stops at a letter that was left plain on purpose.
 fn runs_in(phrase: Phrase, line: Line, tables: Tables) -> List<Run> {
   (first, end) = extent(phrase, line, tables)
+  if phrase.alphabet is some(alphabet) and tables.is_flipped(alphabet) {
+    return [Run { first, end, alphabet }]
+  }
+
   var runs = List<Run>(), is_open = false
   for at in first..end {
     glyph = line.glyphs[at]
@@ -60,19 +69,33 @@ fn extent(phrase: Phrase, line: Line, tables: Tables) -> (Size, Size) {
   var first = line.words[phrase.first].first, end = line.words[phrase.end - 1].end
   alphabet = phrase.alphabet else return (first, end)
 
+  // If a flipped phrase holds one of a pair of brackets, the other has to turn over with it.
+  depth = if tables.is_flipped(alphabet) { line.glyphs[first..end].sum(depth_change) } else { 0 }
+
   if line.is_apart(phrase.first) {
-    while first > 0 and clings(line.glyphs[first - 1], alphabet, tables) { first -= 1 }
+    while first > 0 and clings(line.glyphs[first - 1], depth, alphabet, tables) { first -= 1 }
   }
 
   if line.is_apart(phrase.end) {
-    while end < line.glyphs.size and clings(line.glyphs[end], alphabet, tables) { end += 1 }
+    while end < line.glyphs.size and clings(line.glyphs[end], depth, alphabet, tables) { end += 1 }
   }
 
   (first, end)
 }
 
-fn clings(glyph: Glyph, alphabet: AlphabetId, tables: Tables) -> Bool {
-  glyph.role is :punctuation and glyph.is_fancy() and glyph.is_in(alphabet, tables)
+fn clings(glyph: Glyph, depth: Int, alphabet: AlphabetId, tables: Tables) -> Bool {
+  is_missing_bracket = depth.sign() * depth_change(glyph) < 0
+  glyph.role is :punctuation
+    and glyph.is_in(alphabet, tables)
+    and (glyph.is_fancy() or is_missing_bracket)
+}
+
+fn depth_change(glyph: Glyph) -> Int {
+  match glyph.base {
+    '(' | '[' | '{' => 1
+    ')' | ']' | '}' => -1
+    else => 0
+  }
 }
 
 fn add_reading(edit plain: Text, glyph: Glyph, alphabet: AlphabetId, tables: Tables) {

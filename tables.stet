@@ -77,6 +77,8 @@ pub fn Tables.reading(self, alphabet: AlphabetId, c: Char) -> Char? {
   @alphabets[alphabet].readings.get(c)
 }
 
+pub fn Tables.is_flipped(self, alphabet: AlphabetId) -> Bool { @alphabets[alphabet].is_flipped }
+
 pub fn Tables.has(self, alphabet: AlphabetId, c: Char) -> Bool {
   @alphabets[alphabet].readings.has(c)
 }

@@ -1,0 +1,53 @@
+import ./helpers { cleaned, cleaner, is_kept, spans_of }
+
+test "an upside-down phrase is turned over as a whole, and has one span" {
+  expect spans_of("well plɹoʍ ollǝɥ then") == ["upside down: plɹoʍ ollǝɥ > hello world"]
+  expect cleaner.clean("ollǝɥ 𝐲𝐨𝐮").spans.map(span => span.was_flipped) == [true, false]
+  expect cleaned("ʇɥƃᴉɹ + ʇɟǝl") == "left + right"
+}
+
+test "each line and each cell is turned over by itself" {
+  expect cleaned("ʇsɹᴉɟ\tʇxǝu\npɹᴉɥʇ") == "first\tnext\nthird"
+}
+
+test "punctuation turns over with its phrase" {
+  expect cleaned("¡plɹoʍ 'ollǝH") == "Hello, world!"
+  expect cleaned("¿ʇɥƃᴉɹ s,ʇɐɥʍ") == "what's right?"
+  expect cleaned("(ǝɹǝɥʇ) ollǝɥ") == "hello (there)"
+  expect cleaned("ǝɹǝɥʇ (ollǝɥ)") == "(hello) there"
+}
+
+test "the upright text's punctuation stays where it is" {
+  expect cleaned("(ollǝɥ, he said)") == "(hello, he said)"
+  expect cleaned("it's ʇɐɥʇ!") == "it's that!"
+}
+
+test "accents and emoji come through in one piece" {
+  expect cleaned("ǝ\u{301}ɟɐɔ 👨\u{200d}👩\u{200d}👧🇫🇷 ǝɥʇ")
+    == "the 🇫🇷👨\u{200d}👩\u{200d}👧 cafe\u{301}"
+}
+
+test "a word of ordinary letters is turned over inside a phrase, or in a whole clause" {
+  expect cleaned("see ʇɐɥʇ op ʇsnɾ here") == "see just do that here"
+  expect cleaned("uo ǝɯoɔ") == "come on"
+  expect cleaned("She wrote: noʎ ǝʌol I") == "She wrote: I love you"
+  expect cleaned("ʇɐɔ ∀") == "A cat"
+  expect cleaned("sʇɐɔ 0Ɩ ǝʌɐɥ") == "have 10 cats"
+}
+
+test "upright words and numbers next to a flipped phrase are left alone" {
+  expect cleaned("I ǝʌɐɥ a pod") == "I have a pod"
+  expect cleaned("the pod ʞuɐs ʇɐɥʇ") == "the pod that sank"
+  expect cleaned("So ʎuunɟ, no ʎɐʍ") == "So funny, no way"
+  expect cleaned("ollǝɥ 1986") == "hello 1986"
+  expect cleaned("ollǝɥ, n = x") == "hello, n = x"
+  expect cleaned("ɐǝɹɐ²") == "area²"
+}
+
+test "ordinary words that could be read upside down are kept" {
+  expect is_kept(each("pod", "sup dn", "¡Hola!", "¿No?", "sınıp", "ɔdɔ", "ƆDƆ", "qǝzǝl", "ΛΌ"))
+}
+
+test "phonetic spellings are kept" {
+  expect is_kept(each("/ɹʌn/", "[ɔɹ]", "/ðə ɹʌn ɪz/", "ˈɹʌnɪŋ", "the vowel ʌ", "kɔɹt"))
+}
