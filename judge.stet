@@ -15,14 +15,33 @@ pub type Verdict = decoration | doubtful | neutral | kept
 pub data Judged { verdict: Verdict, alphabet: AlphabetId? }
 
 pub fn judge_words(line: Line, tables: Tables) -> List<Judged> {
-  surroundings = surroundings_in(line)
-  List.filled_by(line.words.size, at => {
-    glyphs = line.glyphs_of(line.words[at])
-    alphabet = alphabet_of(glyphs, tables)
-    Judged {
-      verdict: verdict_on(lettering_of(glyphs, alphabet, tables), surroundings[at]),
-      alphabet,
+  alphabets = line.words.map(word => alphabet_of(line.glyphs_of(word), tables))
+  letterings = List.filled_by(line.words.size, at => {
+    lettering_of(line.glyphs_of(line.words[at]), alphabets[at], tables)
+  })
+
+  surroundings = surroundings_in(line, letterings)
+  var judged = List.filled_by(line.words.size, at => {
+    Judged { verdict: verdict_on(letterings[at], surroundings[at]), alphabet: alphabets[at] }
+  })
+
+  for at, word in line.words {
+    has_operator = line.glyphs_of(word).any(glyph => glyph.is_operator_itself())
+    if judged[at].verdict is :neutral and has_operator and has_operand(at, judged, letterings) {
+      judged[at].verdict = :kept
     }
+  }
+
+  judged
+}
+
+// Whether a fancy word next to this one might stay as it is if this one were cleaned. The ∀ of ∀ 𝑥
+// mustn't become an A then, or a second cleaning would find the 𝑥 unprotected.
+fn has_operand(at: Size, judged: [Judged], letterings: [Lettering]) -> Bool {
+  [at - 1, at + 1].any(position => {
+    neighbor = judged.get(position) else return false
+    letterings[position] is :styled(_) | :borrowed(_)
+      and (neighbor.verdict is :kept or neighbor.alphabet != judged[at].alphabet)
   })
 }
 

@@ -56,6 +56,11 @@ pub fn Glyph.origin(self) -> Origin? { @fancy?.origin }
 
 pub fn Glyph.reading(self) -> Char { @fancy?.reading else @base }
 
+// Whether it's an operator, whatever the tables say that it stands for.
+pub fn Glyph.is_operator_itself(self) -> Bool {
+  @role is :operator or (@origin() == :symbol and characters.role_of(@base) is :operator)
+}
+
 pub fn Glyph.is_in(self, alphabet: AlphabetId, tables: Tables) -> Bool {
   not @is_compound and tables.has(alphabet, @base)
 }

@@ -1,6 +1,7 @@
-// Looks at what's around a word, without regard to how the word is lettered.
+// Looks at what's around each word of a line.
 
 import ./characters
+import ./lettering { Lettering }
 import ./lines { Glyph, Line }
 
 // The most mathematical thing in the gaps next to a word, from least to most. A `hyphen` ties the
@@ -23,7 +24,7 @@ pub data Surroundings {
 // A hyphen between shorter words may be a minus sign.
 const hyphenated_word = 3
 
-pub fn surroundings_in(line: Line) -> List<Surroundings> {
+pub fn surroundings_in(line: Line, letterings: [Lettering]) -> List<Surroundings> {
   first_bracket = line.glyphs.find_where(is_bracket) else line.glyphs.size
   last_bracket = line.glyphs.find_last_where(is_bracket) else 0
 
@@ -31,7 +32,7 @@ pub fn surroundings_in(line: Line) -> List<Surroundings> {
   for at, word in line.words {
     previous = all.last()
     all.push(Surroundings {
-      beside: beside_word(line, at),
+      beside: if faces_operator(line, at, letterings) { :operator } else { beside_word(line, at) },
       is_attached: is_attached(line, at, previous),
       follows_number: follows_number(line, at, previous),
       is_bracketed: first_bracket < word.first and word.end <= last_bracket,
@@ -60,6 +61,17 @@ fn follows_number(line: Line, at: Size, previous: Surroundings?) -> Bool {
   before = line.words[at - 1]
   line.glyphs[before.end - 1].role is :digit
     and (before.level != word.level or around_before.is_attached or around_before.follows_number)
+}
+
+// A table may use an operator as a letter, as it uses ∀ for a flipped A. That makes it part of a
+// word, but it's still an operator to its neighbors, unless the word has borrowed letters too.
+fn faces_operator(line: Line, at: Size, letterings: [Lettering]) -> Bool {
+  if at > 0 and letterings[at - 1] is not :borrowed(_) {
+    if line.glyphs[line.words[at - 1].end - 1].is_operator_itself() { return true }
+  }
+
+  next = line.words.get(at + 1) else return false
+  letterings[at + 1] is not :borrowed(_) and line.glyphs[next.first].is_operator_itself()
 }
 
 fn beside_word(line: Line, at: Size) -> Beside {

@@ -29,3 +29,12 @@ test "a hyphen in a word and a bullet aren't operators" {
   expect cleaned("- 𝐈 𝐚𝐦\n  * 𝐀 𝐜𝐚𝐭") == "- I am\n  * A cat"
   expect cleaned("-𝐱 𝐢𝐬 𝐨𝐝𝐝") == "-𝐱 is odd"
 }
+
+test "an operator that a table uses as a letter still protects a formula" {
+  expect is_kept(each("∀𝑥", "∀ 𝑥𝑦", "𝐴 ∩ 𝐵", "𝐮⊥𝐯", "A∩B", "∀x∀n", "𝑎𝑏 ⊥ 𝑐𝑑"))
+  expect cleaned("𝐭𝐚𝐤𝐞 𝐱 ∩B") == "take 𝐱 ∩B"
+  expect cleaned("ǝɥʇ ∀ 𝑥 ℎ𝑜𝑙𝑑𝑠") == "the ∀ 𝑥 holds"
+  expect cleaned("ǝɥʇ ∀, 𝑥𝑦") == "the ∀, 𝑥𝑦"
+}
+
+test "an operator in a flipped word is only a letter" { expect cleaned("ʇɹ∀ 𝐠𝐨") == "Art go" }
