@@ -1,7 +1,7 @@
 // Decides whether a word is decoration.
 
 import ./lettering { Lettering, Styled, alphabet_of, lettering_of }
-import ./lines { Line }
+import ./lines { Glyph, Line }
 import ./surroundings { Beside, Surroundings, surroundings_in }
 import ./tables { AlphabetId, Tables }
 
@@ -15,10 +15,17 @@ pub type Verdict = decoration | doubtful | neutral | kept
 pub data Judged { verdict: Verdict, alphabet: AlphabetId? }
 
 pub fn judge_words(line: Line, tables: Tables) -> List<Judged> {
-  alphabets = line.words.map(word => alphabet_of(line.glyphs_of(word), tables))
-  letterings = List.filled_by(line.words.size, at => {
-    lettering_of(line.glyphs_of(line.words[at]), alphabets[at], tables)
-  })
+  var alphabets = List<AlphabetId?>(), letterings = List<Lettering>(), letters = List<Glyph>()
+  for word in line.words {
+    letters.clear()
+    for glyph in line.glyphs_of(word) {
+      if glyph.role is not :space { letters.push(glyph) }
+    }
+
+    alphabet = alphabet_of(letters, tables)
+    alphabets.push(alphabet)
+    letterings.push(lettering_of(letters, alphabet, tables))
+  }
 
   surroundings = surroundings_in(line, letterings)
   var judged = List.filled_by(line.words.size, at => {
@@ -47,6 +54,9 @@ fn has_operand(at: Size, judged: [Judged], letterings: [Lettering]) -> Bool {
 
 fn verdict_on(word: Lettering, around: Surroundings) -> Verdict {
   if around.is_attached or around.follows_number { return :kept }
+
+  // The letters of 𝑎 𝑏 𝑐 = 1 are lone ones, and not a word.
+  if around.is_spaced and around.beside is not :nothing { return :kept }
 
   match word {
     :ordinary => :neutral

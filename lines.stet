@@ -15,8 +15,8 @@ pub data Glyph {
   fancy: Fancy?,
 }
 
-// The glyphs from `first` up to but not including `end`.
-pub data Word { first: Size, end: Size, level: Level } where first < end
+// The glyphs from `first` up to but not including `end`. Those of a spaced word include its spaces.
+pub data Word { first: Size, end: Size, level: Level, is_spaced: Bool = false } where first < end
 
 pub data Line { glyphs: List<Glyph>, words: List<Word> }
 

@@ -2,6 +2,7 @@
 
 import ./judge { Judged }
 import ./lines { Glyph, Line }
+import ./spacing
 import ./tables { AlphabetId, Tables }
 
 // The words from `first` up to but not including `end`. A word that mixes alphabets is a phrase by
@@ -47,9 +48,24 @@ fn phrase_around(at: Size, taken: Size, line: Line, judged: [Judged], tables: Ta
   // Some upside-down words are all ordinary letters, as "uo" is. At the end of a phrase we can only
   // believe that if the whole clause is upside down.
   is_whole = tables.is_flipped(alphabet) and ends_clause(line, first) and ends_clause(line, end)
-  while not can_be_an_end(first, is_whole, line, judged) { first += 1 }
-  while not can_be_an_end(end - 1, is_whole, line, judged) { end -= 1 }
-  Phrase { first, end, alphabet }
+  loop {
+    // Flipping takes the word at each end to the other one.
+    row_before = spacing.could_join_a_row(first, first - 1, line, tables)
+    row_after = spacing.could_join_a_row(end, end, line, tables)
+    (first_meets_row, last_meets_row) = if tables.is_flipped(alphabet) {
+      (row_after, row_before)
+    } else {
+      (row_before, row_after)
+    }
+
+    if not can_be_an_end(first, is_whole, first_meets_row, line, judged) {
+      first += 1
+    } else if not can_be_an_end(end - 1, is_whole, last_meets_row, line, judged) {
+      end -= 1
+    } else {
+      return Phrase { first, end, alphabet }
+    }
+  }
 }
 
 fn can_join(at: Size, alphabet: AlphabetId, line: Line, judged: [Judged], tables: Tables) -> Bool {
@@ -64,7 +80,7 @@ fn can_join(at: Size, alphabet: AlphabetId, line: Line, judged: [Judged], tables
 
 // Many alphabets have no digits, so numbers stay plain in the middle of their text.
 fn fits(word: [Glyph], alphabet: AlphabetId, tables: Tables) -> Bool {
-  word.all(glyph => glyph.base.is_digit() or glyph.is_in(alphabet, tables))
+  word.all(glyph => glyph.role is :space or glyph.base.is_digit() or glyph.is_in(alphabet, tables))
 }
 
 fn is_english(word: [Glyph]) -> Bool {
@@ -85,12 +101,22 @@ fn ends_clause(line: Line, gap_number: Size) -> Bool {
   line.is_apart(gap_number) and line.gap(gap_number).any(glyph => glyph.role is :punctuation | :tab)
 }
 
-fn can_be_an_end(at: Size, is_whole_clause: Bool, line: Line, judged: [Judged]) -> Bool {
-  if judged[at].verdict is not :neutral { return true }
+fn can_be_an_end(
+  at: Size,
+  is_whole_clause: Bool,
+  meets_row: Bool,
+  line: Line,
+  judged: [Judged],
+) -> Bool {
+  if judged[at].verdict is :decoration { return true }
+
+  word = line.glyphs_of(line.words[at])
+  if meets_row and word is [only] and only.role is :letter { return false }
+  if judged[at].verdict is :doubtful { return true }
 
   // A plain number, or a formula such as n = x, is no more upside down for being next to the
   // phrase.
   is_whole_clause
-    and not line.glyphs_of(line.words[at]).any(glyph => glyph.base.is_digit())
+    and not word.any(glyph => glyph.base.is_digit())
     and not [at, at + 1].any(gap => line.gap(gap).any(glyph => glyph.role is :operator))
 }

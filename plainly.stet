@@ -12,6 +12,7 @@ import ./judge
 import ./lines { Line }
 import ./phrases
 import ./reading
+import ./spacing
 import ./spans { Replacement }
 import ./tables { Tables }
 
@@ -50,7 +51,8 @@ pub fn Cleaner.clean(self, source: Str) -> Cleaned {
 }
 
 fn Cleaner.clean_line(self, text: Str, offset: Size) -> List<Replacement> {
-  line = Line(text, offset, @tables)
+  var line = Line(text, offset, @tables)
+  line.words = spacing.with_rows_joined(line, @tables)
   judged = judge.judge_words(line, @tables)
   phrases.find_phrases(line, judged, @tables)
     .flat_map(phrase => reading.replacements_for(phrase, line, @tables))

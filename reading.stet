@@ -10,23 +10,60 @@ import ./tables { AlphabetId, Tables }
 data Run { first: Size, end: Size, alphabet: AlphabetId }
 
 pub fn replacements_for(phrase: Phrase, line: Line, tables: Tables) -> List<Replacement> {
+  dropped = spaces_to_drop(phrase, line, tables)
   runs_in(phrase, line, tables).map(run => {
-    glyphs = line.glyphs[run.first..run.end]
     was_flipped = tables.is_flipped(run.alphabet)
-    var plain = ""
-    for step in 0..glyphs.size {
-      at = if was_flipped { glyphs.size - 1 - step } else { step }
-      add_reading(edit plain, glyphs[at], run.alphabet, tables)
+    var plain = "", was_spaced = false
+    for step in 0..run.end - run.first {
+      at = if was_flipped { run.end - 1 - step } else { run.first + step }
+      if dropped.has(at) {
+        was_spaced = true
+      } else {
+        add_reading(edit plain, line.glyphs[at], run.alphabet, tables)
+      }
     }
 
     Replacement {
       style: tables.alphabets[run.alphabet].style,
-      start: glyphs[0].start,
-      end: glyphs[glyphs.size - 1].end(),
+      start: line.glyphs[run.first].start,
+      end: line.glyphs[run.end - 1].end(),
       plain,
       was_flipped,
+      was_spaced,
     }
   })
+}
+
+// Returns the positions of the spaces that only spread a phrase out.
+fn spaces_to_drop(phrase: Phrase, line: Line, tables: Tables) -> Set<Int> {
+  var dropped = Set<Int>()
+  words = line.words[phrase.first..phrase.end]
+  if not words.any(word => word.is_spaced) { return dropped }
+
+  for word in words {
+    for at in word.first..word.end {
+      if line.glyphs[at].role is :space { dropped.add(at) }
+    }
+  }
+
+  // If the whole phrase is spaced out, as 𝐈  𝐚 𝐦  𝐡 𝐞 𝐫 𝐞 is, then so are its short words, and it
+  // takes a wider gap to part two words.
+  if not words.all(word => word.is_spaced or word.end == word.first + 1) { return dropped }
+
+  for gap_number in phrase.first + 1..phrase.end {
+    first = line.words[gap_number - 1].end
+    gap = line.gap(gap_number)
+    is_inside_word = gap.size == 1
+      and [first - 1, first + 1].all(at => written_in(line.glyphs[at], phrase, tables) is not none)
+    if gap.all(glyph => glyph.role is :space) {
+      kept = if is_inside_word { none } else { gap.find_where(glyph => glyph.base != '\u{200b}') }
+      for at in 0..gap.size {
+        if kept != at { dropped.add(first + at) }
+      }
+    }
+  }
+
+  dropped
 }
 
 // A run goes on over spaces and punctuation, and stops at a letter that was left plain on purpose.

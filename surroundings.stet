@@ -19,6 +19,9 @@ pub data Surroundings {
 
   // Its line has a slash or a square bracket on each side of it, as a phonetic spelling has.
   is_bracketed: Bool,
+
+  // It has a space between each letter and the next.
+  is_spaced: Bool,
 }
 
 // A hyphen between shorter words may be a minus sign.
@@ -36,6 +39,7 @@ pub fn surroundings_in(line: Line, letterings: [Lettering]) -> List<Surroundings
       is_attached: is_attached(line, at, previous),
       follows_number: follows_number(line, at, previous),
       is_bracketed: first_bracket < word.first and word.end <= last_bracket,
+      is_spaced: word.is_spaced,
     })
   }
 

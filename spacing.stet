@@ -1,0 +1,75 @@
+// Finds words that are s p a c e d out, so that each is judged as one word.
+
+import ./lines { Glyph, Line, Word }
+import ./tables { AlphabetId, Tables }
+
+// Returns the line's words, with each row of lone letters that spells a word joined into one.
+pub fn with_rows_joined(line: Line, tables: Tables) -> List<Word> {
+  var words = List<Word>(), taken: Size = 0, searched: Size = 0
+  for at, word in line.words {
+    if at < searched or not is_lone(line, at) { continue }
+    alphabet = line.glyphs[word.first].fancy?.alphabet else continue
+
+    var first = at, end = at + 1
+    while first > taken and goes_on(first, first - 1, alphabet, line, tables) { first -= 1 }
+    while end < line.words.size and goes_on(end, end, alphabet, line, tables) { end += 1 }
+    searched = end
+
+    row = Word { ..line.words[first], end: line.words[end - 1].end, is_spaced: true }
+    if spells_a_word(line.glyphs_of(row)) {
+      words.extend(line.words[taken..first])
+      words.push(row)
+      taken = end
+    }
+  }
+
+  words.extend(line.words[taken..])
+  words
+}
+
+// Whether a lone letter, if cleaning put one at this gap, could join a row on its far side. That
+// might lengthen the row enough for a second cleaning to close it up.
+pub fn could_join_a_row(gap_number: Size, neighbor: Int, line: Line, tables: Tables) -> Bool {
+  word = line.words.get(neighbor) else return false
+  if not is_one_space(line.gap(gap_number)) { return false }
+
+  base = line.glyphs[word.first].base
+  word.is_spaced
+    or (is_lone(line, neighbor) and tables.alphabets.any(each => each.readings.has(base)))
+}
+
+// Whether a word is one glyph that stands free, as the s of it's doesn't.
+pub fn is_lone(line: Line, at: Size) -> Bool {
+  word = line.words[at]
+  word.end == word.first + 1 and is_parted(line, at) and is_parted(line, at + 1)
+}
+
+fn is_parted(line: Line, gap_number: Size) -> Bool {
+  line.is_apart(gap_number)
+    or (line.words[gap_number - 1].level is :unspaced)
+      != (line.words[gap_number].level is :unspaced)
+}
+
+// Whether a row goes on over a gap, to the word numbered `next`.
+fn goes_on(gap_number: Size, next: Size, alphabet: AlphabetId, line: Line, tables: Tables) -> Bool {
+  glyph = line.glyphs[line.words[next].first]
+  is_one_space(line.gap(gap_number))
+    and line.words[gap_number - 1].level == line.words[gap_number].level
+    and is_lone(line, next)
+    and if glyph.fancy is some(fancy) {
+      fancy.alphabet == alphabet
+    } else {
+      glyph.is_in(alphabet, tables)
+    }
+}
+
+fn is_one_space(gap: [Glyph]) -> Bool { gap is [only] and only.role is :space }
+
+// Two letters in a row are too common, as in 𝑥 𝑦, and a row of digits is a list of numbers. An
+// alphabet's ordinary letters count for less, as the three of o l l ǝ ɥ do.
+fn spells_a_word(row: [Glyph]) -> Bool {
+  letters = row.count(glyph => glyph.role is :letter)
+  fancy =
+    row.count(glyph => glyph.role is :letter and glyph.is_fancy() and glyph.origin() != :symbol)
+  fancy >= 3 or (fancy == 2 and letters >= 4)
+}

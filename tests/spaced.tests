@@ -1,0 +1,45 @@
+import ../plainly { Alphabet, Cleaner }
+import ./helpers { cleaned, cleaner, is_kept, spans_of }
+
+test "a spaced-out word is closed up, and its span covers the spaces" {
+  expect spans_of("a 𝐛 𝐨 𝐥 𝐝 move") == ["bold: 𝐛 𝐨 𝐥 𝐝 > bold"]
+  expect cleaner.clean("ⓗ ⓔ ⓨ 𝐲𝐨𝐮").spans.map(span => span.was_spaced) == [true, false]
+  expect cleaned("ｗ\u{3000}ｏ\u{3000}ｗ！") == "wow!"
+  expect cleaned("你好𝐡 𝐞 𝐲") == "你好hey"
+}
+
+test "a wider gap parts two spaced-out words" {
+  expect cleaned("𝐈  𝐚 𝐦   𝐡 𝐞 𝐫 𝐞") == "I am here"
+  expect cleaned("𝐭 𝐨 𝐩  𝟏 𝟎") == "top 10"
+}
+
+test "the words around a spaced-out one keep their spaces" {
+  expect cleaned("𝐢𝐭'𝐬 𝐠 𝐨 𝐨 𝐝 𝐚𝐭 𝐚 𝟓 𝐬𝐭𝐚𝐫") == "it's good at a 5 star"
+  expect cleaned("𝐢𝐭'𝐬 𝐚 𝐂 𝐧𝐨𝐭𝐞") == "it's a C note"
+}
+
+test "a spaced-out word may have its alphabet's ordinary letters, and may be flipped" {
+  expect cleaned("s ᴀ ʟ ᴇ s") == "sales"
+  expect cleaned("p l ɹ o ʍ   o l l ǝ ɥ") == "hello world"
+}
+
+test "lists, formulas and plain letters aren't closed up" {
+  expect is_kept(each("h e l l o", "𝑥 𝑦", "① ② ③", "𝑥\t𝑦\t𝑧", "𝐚 𝑏 ⓒ", "/ɹ ʌ ʍ/"))
+  expect is_kept(each("𝑎 𝑏 𝑐 𝑑 = 1", "- 1 - 𝑎 𝑏 𝑐", "∀ 𝑥 𝑦 𝑧", "∀ ∩ ⊥"))
+}
+
+test "closing up never joins a raised digit to a number" {
+  expect cleaned("𝐚 𝐛 𝐜 𝟏 ²") == "abc1 ²"
+  expect is_kept("5 ² ᵃ ᵇ ᶜ")
+}
+
+test "cleaning doesn't leave a letter where it would lengthen a row" {
+  expect cleaned("𝐛𝐢𝐠 𝐬 ᴀ ʙ s") == "big 𝐬 ᴀ ʙ s"
+  expect cleaned("a 𝐁 𝐦𝐨𝐯𝐢𝐞, it's 𝐚 𝐡𝐢𝐭") == "a B movie, it's a hit"
+}
+
+test "letters that are kept from forming flags are closed up, and flags aren't" {
+  regional = Cleaner([Alphabet { style: "regional", fancy: "🇺🇸🇪", plain: "USE" }])
+  expect cleaned("🇺\u{200b}🇸\u{200b}🇪\u{200b} 🇺 🇸", regional) == "USE US"
+  expect is_kept("🇺🇸🇪🇸 🇺🇸 🇸🇪", regional)
+}
