@@ -58,15 +58,25 @@ fn verdict_on(word: Lettering, around: Surroundings) -> Verdict {
   // The letters of 𝑎 𝑏 𝑐 = 1 are lone ones, and not a word.
   if around.is_spaced and around.beside is not :nothing { return :kept }
 
+  if is_lone(word) and around.beside is not :nothing {
+    return if around.beside is :hyphen { :doubtful } else { :kept }
+  }
+
   match word {
     :ordinary => :neutral
     :genuine => :kept
-    :styled(styled) if styled.is_lone and around.beside is :separator | :operator => :kept
     :styled(styled) if styled.is_small_number => :doubtful  // It may well be a footnote.
     :styled(styled) => if is_long_enough(styled, around.beside) { :decoration } else { :doubtful }
-    :borrowed(borrowed) if borrowed.is_lone and around.beside is :separator | :operator => :kept
     :borrowed(borrowed) if borrowed.is_phonetic and around.is_bracketed => :doubtful
     :borrowed(borrowed) => if borrowed.is_telling { :decoration } else { :doubtful }
+  }
+}
+
+fn is_lone(word: Lettering) -> Bool {
+  match word {
+    :ordinary | :genuine => false
+    :styled(styled) => styled.is_lone
+    :borrowed(borrowed) => borrowed.is_lone
   }
 }
 

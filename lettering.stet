@@ -53,7 +53,8 @@ pub fn lettering_of(word: [Glyph], alphabet: AlphabetId?, tables: Tables) -> Let
   }
 
   borrower = alphabet else return :genuine
-  is_genuine = is_in_a_real_script(word, borrower, tables)
+  is_genuine = word[0].level.is_small()
+    or is_in_a_real_script(word, borrower, tables)
     or word.any(glyph => not glyph.is_in(borrower, tables) and not may_be_left_plain(glyph))
   if is_genuine { :genuine } else { :borrowed(borrowed(word)) }
 }

@@ -111,7 +111,7 @@ fn can_be_an_end(
   if judged[at].verdict is :decoration { return true }
 
   word = line.glyphs_of(line.words[at])
-  if meets_row and word is [only] and only.role is :letter { return false }
+  if meets_row and word.size == 1 { return false }
   if judged[at].verdict is :doubtful { return true }
 
   // A plain number, or a formula such as n = x, is no more upside down for being next to the

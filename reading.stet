@@ -90,6 +90,11 @@ fn runs_in(phrase: Phrase, line: Line, tables: Tables) -> List<Run> {
     is_open = true
   }
 
+  runs.retain(
+    run => line.glyphs[run.first..run.end].any(
+      glyph => glyph.is_fancy() and glyph.is_in(run.alphabet, tables)
+    )
+  )
   runs
 }
 

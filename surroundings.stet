@@ -12,6 +12,7 @@ pub data Surroundings {
   beside: Beside,
 
   // It's raised or lowered, and no space parts it from a word on another level: 10², H₂O, ²³⁵U.
+  // Or it carries on from text in a script with no spaces, as a table's 山 does in 富士山.
   is_attached: Bool,
 
   // It starts with a raised or lowered digit, and the word before it ends in a number, as in 10 ².
@@ -36,7 +37,7 @@ pub fn surroundings_in(line: Line, letterings: [Lettering]) -> List<Surroundings
     previous = all.last()
     all.push(Surroundings {
       beside: if faces_operator(line, at, letterings) { :operator } else { beside_word(line, at) },
-      is_attached: is_attached(line, at, previous),
+      is_attached: is_attached(line, at, previous) or continues_unspaced_text(line, at),
       follows_number: follows_number(line, at, previous),
       is_bracketed: first_bracket < word.first and word.end <= last_bracket,
       is_spaced: word.is_spaced,
@@ -55,6 +56,15 @@ fn is_attached(line: Line, at: Size, previous: Surroundings?) -> Bool {
 
   // An exponent may have several parts, as in 2ⁿ⁺¹.
   not line.is_apart(at) and (line.words[at - 1].level != level or previous?.is_attached == true)
+}
+
+fn continues_unspaced_text(line: Line, at: Size) -> Bool {
+  word = line.words[at]
+  [(word.first, word.first - 1), (word.end - 1, word.end)].any(((inside, outside)) => {
+    line.glyphs.get(outside)?.level == :unspaced
+      and line.glyphs[inside].origin() == :borrowed
+      and characters.level_of(line.glyphs[inside].base) is :unspaced
+  })
 }
 
 fn follows_number(line: Line, at: Size, previous: Surroundings?) -> Bool {

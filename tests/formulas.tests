@@ -38,3 +38,7 @@ test "an operator that a table uses as a letter still protects a formula" {
 }
 
 test "an operator in a flipped word is only a letter" { expect cleaned("ʇɹ∀ 𝐠𝐨") == "Art go" }
+
+test "a term stays safe when flipping brings a long word up to its hyphen" {
+  expect cleaned("𝟐𝟎𝟎𝐱-ǝɯ dlǝɥ") == "𝟐𝟎𝟎𝐱-help me"
+}

@@ -34,3 +34,8 @@ test "a raised number is cleaned whole or not at all" {
   expect cleaned("ᵃᵇ ²³", Cleaner([Alphabet { style: "up", fancy: "ᵃᵇ²", plain: "ab2" }]))
     == "ab ²³"
 }
+
+test "raised letters are never read as flipped" {
+  cleaner = Cleaner([Alphabet { style: "odd", fancy: "ɘɿᵃᵇ", plain: "0o11", is_flipped: true }])
+  expect cleaned("ɿɘ ᵃᵇ ᵃᵇ", cleaner) == "0o ᵃᵇ ᵃᵇ"
+}

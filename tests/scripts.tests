@@ -56,3 +56,7 @@ test "an alphabet can stand for another script" {
   ])
   expect cleaned("𝛋𝛂𝛌ά ㋤㋙です", cleaner) == "καλά ネコです"
 }
+
+test "a letter that a table borrows stays in its own sentence, where a script has no spaces" {
+  expect is_kept(each("富士山ᗪ", "富士山 ᗪ ᗪ", "ᗪ山に"), lookalikes)
+}

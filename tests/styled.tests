@@ -34,6 +34,8 @@ test "only the styled part of a word gets a span" {
 
 test "accents stay with their letters, and emoji selectors are dropped" {
   expect spans_of("𝐜𝐚𝐟é") == ["bold: 𝐜𝐚𝐟é > café"]
+  expect spans_of("élan𝐬𝐨") == ["bold: 𝐬𝐨 > so"]
+  expect spans_of("𝐛𝐲eé ¡ée𝐛𝐲") == ["bold: 𝐛𝐲 > by", "bold: 𝐛𝐲 > by"]
   expect cleaned("𝐜𝐚𝐟𝐞\u{301}") == "cafe\u{301}"
   expect cleaned("Ⓜ\u{fe0f}Ⓔ") == "ME"
 }

@@ -1,0 +1,214 @@
+// Tries the rules of NOTES.md on texts that are strung together from awkward pieces.
+
+import random
+import ../alphabets
+import ../plainly { Alphabet, Cleaner, Span }
+
+// These overlap with each other and with the common tables, and use real letters and operators.
+const odd_alphabets: List<Alphabet> = [
+  Alphabet { style: "lookalike", fancy: "αє∂ℓрсоé山f€", plain: "aedlpcoeWfE" },
+  Alphabet { style: "mirrored", fancy: "ɔɘɿʇℓⓐo!(ʻ/]", plain: "certlaoi),/[", is_flipped: true },
+  Alphabet { style: "assorted", fancy: "𝐚𝐛²₁ᵃ㋐𝛂𝟏s1＋\u{ff0f}⁺🇺🇸", plain: "ab21aアβ1s1+/+US" },
+]
+
+const table_sets: List<List<Alphabet>> = [
+  alphabets.all,
+  alphabets.all + odd_alphabets,
+  odd_alphabets + alphabets.all,
+  odd_alphabets,
+]
+
+const cleaners = table_sets.map(set => Cleaner(set) catch e { panic("{e}") })
+
+const pieces: List<Text> = split_pieces(
+  "𝐚;𝐛;𝐬;𝐚𝐛;𝐚𝐛𝐬;𝐛𝐨𝐥𝐝;𝐚 𝐛 𝐬;𝟏;𝟏𝟎;𝑥;𝑥𝑦;ⓐ;ⓐⓑ;①;Ａ;ＡＢ;𝛂;㋐;㋐㋐;🇺;🇸;"
+    + "²;²³;ᵃ;ᵃᵇ;ᵃ ᵇ ᶜ;₁;ₐₑ;⁺;⁻;ᴀ;ʙ;ᴀʙ;ᴀ ʙ;ʀɪ;ғ;"
+    + "ɐ;ǝ;ɥ;ʇ;ɔ;ǝɥʇ;ǝ ɥ;ɹʌ;ɿɘ;∀;∩;Ɛ;ㄥ;¡;˙;ʻ;⅋;"
+    + "s;o;x;I;f;a;H;uo;so;the;é;1;0;½;α;є;∂;ℓ;р;со;山;你;ア;€;"
+    + "+;=;<;-;*;/;[;];(;);.;,;';!;！;＋;\u{ff0f};😀;\u{301};\u{fe0f};\u{200d};\u{200b};\u{3000};\t;\n"
+)
+
+fn split_pieces(list: Str) -> List<Text> { list.split(';').map(piece => "{piece}") }
+
+// Each text draws on just a few pieces, so that they often meet.
+fn random_text(edit rng: random.Rng) -> Text {
+  palette = List.filled_by(2 + rng.below(7), _ => pieces[rng.below(pieces.size)])
+  spaces_in_ten = rng.below(11)
+  var text = ""
+  for _ in 0..rng.below(12) {
+    text.add(palette[rng.below(palette.size)])
+    if rng.below(10) < spaces_in_ten {
+      text.add(if rng.below(8) == 0 { "  " } else { " " })
+    }
+  }
+
+  text
+}
+
+const rounds = 20_000
+
+fn check(holds: Bool, source: Str) {
+  counterexample: Str? = if holds { none } else { source }
+  expect counterexample is none
+}
+
+test "cleaning the result again changes nothing" {
+  set_time_limit(120s)
+  cleaner = cleaners[each(0..4)]
+  var rng = random.new(1)
+  for _ in 0..rounds {
+    source = random_text(edit rng)
+    once = cleaner.clean(source).text
+    twice = cleaner.clean(once)
+    check(twice.text == once and twice.spans.is_empty(), source)
+  }
+}
+
+// Pairs up characters at random, and keeps each pair that the package accepts.
+fn random_cleaner(edit rng: random.Rng, sample: Str) -> (Cleaner, List<Alphabet>) {
+  fancy = sample.char_list()
+  plain = "aabsox110 .!+-/[(βア".char_list()
+  var set = List.filled_by(3, n => Alphabet {
+    style: "{n}",
+    fancy: "",
+    plain: "",
+    is_flipped: rng.below(3) == 0,
+  })
+
+  for _ in 0..min(2 * fancy.size, 16) {
+    var longer = set
+    edit alphabet = longer[rng.below(1 + rng.below(3))]
+    alphabet.fancy.push_char(fancy[rng.below(fancy.size)])
+    alphabet.plain.push_char(plain[rng.below(plain.size)])
+    _ = Cleaner(longer) catch _ { continue }
+    set = longer
+  }
+
+  (Cleaner(set) catch e { panic("{e}") }, set)
+}
+
+test "cleaning again changes nothing, whatever the tables say" {
+  set_time_limit(120s)
+  var rng = random.new(4)
+  for _ in 0..rounds {
+    source = random_text(edit rng)
+    (cleaner, set) = random_cleaner(edit rng, source)
+    check(cleaner.clean(cleaner.clean(source).text).spans.is_empty(), "{source} by {set}")
+  }
+}
+
+test "any text at all can be cleaned, and then stays as it is" (source: Text) {
+  for cleaner in cleaners {
+    once = cleaner.clean(source).text
+    expect cleaner.clean(once).text == once
+  }
+}
+
+// Reads a span's source straight from a table.
+fn read_by(alphabet: Alphabet, source: Str) -> List<Char> {
+  fancy = alphabet.fancy.char_list()
+  plain = alphabet.plain.char_list()
+  letters = source.char_list().map(c => if fancy.find(c) is some(at) { plain[at] } else { c })
+  if alphabet.is_flipped { letters.reversed() } else { letters }
+}
+
+// Leaves out what isn't simply looked up and reversed: spaces, attachments and the halves of flags.
+fn bare(text: [Char]) -> List<Char> {
+  text.filter(c => {
+    c is not ' ' | '\u{3000}' | '\u{200b}' | '\u{200d}' | '\u{301}' | '\u{fe0f}' | '🇦'..='🇿' | 'U'
+      | 'S'
+  })
+}
+
+test "every span's text is what its source reads as, in an alphabet of its style" {
+  set_time_limit(120s)
+  set = each(0..4)
+  var rng = random.new(2), spans = 0
+  for _ in 0..rounds {
+    source = random_text(edit rng)
+    result = cleaners[set].clean(source)
+    for span in result.spans {
+      original = source[span.source_start..span.source_end]
+      plain = result.text[span.start..span.end]
+      is_right = table_sets[set].any(alphabet => {
+        alphabet.style == span.style
+          and alphabet.is_flipped == span.was_flipped
+          and bare(read_by(alphabet, original)) == bare(plain.char_list())
+      })
+
+      check(is_right and plain != original, source)
+      check(span.was_spaced == (spaces_in(original) != spaces_in(plain)), source)
+      spans += 1
+    }
+  }
+
+  expect spans > rounds / 20
+}
+
+fn spaces_in(text: Str) -> Int {
+  text.char_list().count(c => c is ' ' | '\u{3000}' | '\u{200b}')
+}
+
+// Puts `lead`, `kept` and `tail` in the middle of random texts, and expects no span to touch
+// `kept`.
+fn expect_kept_anywhere(cases: [(Str, Str, Str)]) {
+  var rng = random.new(3)
+  for round in 0..2 * rounds {
+    (lead, kept, tail) = cases[rng.below(cases.size)]
+    before = random_text(edit rng) + lead
+    source = "{before}{kept}{tail}{random_text(edit rng)}"
+    spans = cleaners[round % cleaners.size].clean(source).spans
+    check(not spans.any(span => overlaps(span, before.size, kept.size)), source)
+  }
+}
+
+fn overlaps(span: Span, start: Int, size: Int) -> Bool {
+  span.source_start < start + size and start < span.source_end
+}
+
+test "a lone styled letter beside an operator is kept, whatever is around them" {
+  set_time_limit(120s)
+  expect_kept_anywhere([
+    (" ", "𝐚", "+"),
+    (" ", "𝑥", " = "),
+    ("× ", "𝐛", " "),
+    ("−", "ⓐ", "."),
+    (" ", "ᴀ", " < "),
+    (" ", "ɐ", " + "),
+    (" ", "𝐚", " - "),
+    (" (", "𝐛", ")/"),
+    (" ∀ ", "𝑥", " "),
+    (" ", "ᵃ", "⁺"),
+  ])
+}
+
+test "a raised digit after a number is kept, whatever is around them" {
+  set_time_limit(120s)
+  expect_kept_anywhere([
+    ("1", "²", ""),
+    ("𝟏", "²³", ""),
+    ("0 ", "²", ""),
+    ("1.", "²", ""),
+    ("①", "²", ""),
+    ("1⁻", "²", ""),
+    ("Ɛ", "²", ""),
+    ("₁", "²", ""),
+    ("1²·", "³", ""),
+  ])
+}
+
+test "a word in a real script is kept, whatever is around it" {
+  set_time_limit(120s)
+  expect_kept_anywhere([
+    (" ", "сор", " "),
+    (" ", "со", "."),
+    (" ", "привет", " "),
+    (" ", "ΛΌ", " "),
+    (" ", "שלום", " "),
+    (" ", "富士山", " "),
+    (" ", "ɔdɔ", " the"),
+    (" ", "ɖɔʋu", " "),
+    (" ", "the", " "),
+    (" ", "so", " "),
+  ])
+}
