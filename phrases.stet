@@ -47,24 +47,25 @@ fn phrase_around(at: Size, taken: Size, line: Line, judged: [Judged], tables: Ta
 
   // Some upside-down words are all ordinary letters, as "uo" is. At the end of a phrase we can only
   // believe that if the whole clause is upside down.
-  is_whole = tables.is_flipped(alphabet) and ends_clause(line, first) and ends_clause(line, end)
+  is_flipped = tables.is_flipped(alphabet)
+  is_whole = is_flipped and ends_clause(line, first) and ends_clause(line, end)
+
+  // Flipping takes the word at each end to the other one, so trimming one end can affect the other.
   loop {
-    // Flipping takes the word at each end to the other one.
-    row_before = spacing.could_join_a_row(first, first - 1, line, tables)
-    row_after = spacing.could_join_a_row(end, end, line, tables)
-    (first_meets_row, last_meets_row) = if tables.is_flipped(alphabet) {
-      (row_after, row_before)
-    } else {
-      (row_before, row_after)
+    size = end - first
+    loop {
+      meets_row = spacing.has_row_beside(first, end, line, tables, looks_back: not is_flipped)
+      if can_be_an_end(first, is_whole, meets_row, line, judged) { break }
+      first += 1
     }
 
-    if not can_be_an_end(first, is_whole, first_meets_row, line, judged) {
-      first += 1
-    } else if not can_be_an_end(end - 1, is_whole, last_meets_row, line, judged) {
+    loop {
+      meets_row = spacing.has_row_beside(first, end, line, tables, looks_back: is_flipped)
+      if can_be_an_end(end - 1, is_whole, meets_row, line, judged) { break }
       end -= 1
-    } else {
-      return Phrase { first, end, alphabet }
     }
+
+    if end - first == size { return Phrase { first, end, alphabet } }
   }
 }
 

@@ -27,9 +27,17 @@ pub fn with_rows_joined(line: Line, tables: Tables) -> List<Word> {
   words
 }
 
-// Whether a lone letter, if cleaning put one at this gap, could join a row on its far side. That
-// might lengthen the row enough for a second cleaning to close it up.
-pub fn could_join_a_row(gap_number: Size, neighbor: Int, line: Line, tables: Tables) -> Bool {
+// Whether a lone letter could join a row just before or just after the words from `first` to `end`.
+// If cleaning left one there, it might lengthen the row enough for a second cleaning to close it
+// up.
+pub fn has_row_beside(
+  first: Size,
+  end: Size,
+  line: Line,
+  tables: Tables,
+  looks_back: Bool,
+) -> Bool {
+  (gap_number, neighbor) = if looks_back { (first, first - 1) } else { (end, end) }
   word = line.words.get(neighbor) else return false
   if not is_one_space(line.gap(gap_number)) { return false }
 
@@ -39,7 +47,7 @@ pub fn could_join_a_row(gap_number: Size, neighbor: Int, line: Line, tables: Tab
 }
 
 // Whether a word is one glyph that stands free, as the s of it's doesn't.
-pub fn is_lone(line: Line, at: Size) -> Bool {
+fn is_lone(line: Line, at: Size) -> Bool {
   word = line.words[at]
   word.end == word.first + 1 and is_parted(line, at) and is_parted(line, at + 1)
 }

@@ -1,0 +1,22 @@
+// Each of these would run into the time limit if cleaning took time that grew with a line's square.
+
+import ./helpers { cleaned, cleaner, is_kept }
+
+const n = 100_000
+
+test "a long line of posts" {
+  post = "𝐰𝐞 𝐡𝐢𝐫𝐞! 𝑥² + 𝑦, ᴛʜᴇ and plɹoʍ ollǝɥ a "
+  expect cleaner.clean(post.repeat(n / 5)).text
+    == "we hire! 𝑥² + 𝑦, the and hello world a ".repeat(n / 5)
+}
+
+test "a long spaced-out word, and a long row that isn't one" {
+  expect cleaned("𝐚 ".repeat(n)) == "a".repeat(n) + " "
+  expect is_kept("𝟏 ".repeat(n))
+}
+
+test "a phrase that starts with a long word, and has many to trim from its end" {
+  long = "o".repeat(n)
+  zeros = " 0".repeat(n)
+  expect cleaned("{long} ollǝɥ{zeros}") == "hello {long}{zeros}"
+}
