@@ -117,7 +117,9 @@ fn can_be_an_end(
 
   // A plain number, or a formula such as n = x, is no more upside down for being next to the
   // phrase.
+  is_plain_number =
+    word.any(glyph => glyph.base.is_digit()) and not word.any(glyph => glyph.is_fancy())
   is_whole_clause
-    and not word.any(glyph => glyph.base.is_digit())
+    and not is_plain_number
     and not [at, at + 1].any(gap => line.gap(gap).any(glyph => glyph.role is :operator))
 }

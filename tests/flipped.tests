@@ -33,6 +33,7 @@ test "a word of ordinary letters is turned over inside a phrase, or in a whole c
   expect cleaned("She wrote: noʎ ǝʌol I") == "She wrote: I love you"
   expect cleaned("ʇɐɔ ∀") == "A cat"
   expect cleaned("sʇɐɔ 0Ɩ ǝʌɐɥ") == "have 10 cats"
+  expect cleaned("sʇɐɔ 0Ɩ") == "10 cats"
 }
 
 test "upright words and numbers next to a flipped phrase are left alone" {
