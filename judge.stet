@@ -2,7 +2,7 @@
 
 import ./lettering { Lettering, Styled, alphabet_of, lettering_of }
 import ./lines { Glyph, Line }
-import ./surroundings { Beside, Surroundings, surroundings_in }
+import ./surroundings { Beside, Surroundings, is_power, surroundings_in }
 import ./tables { AlphabetId, Tables }
 
 // - `decoration` is always cleaned.
@@ -15,6 +15,11 @@ pub type Verdict = decoration | doubtful | neutral | kept
 pub data Judged { verdict: Verdict, alphabet: AlphabetId? }
 
 pub fn judge_words(line: Line, tables: Tables) -> List<Judged> {
+  claim result.size == line.words.size
+  claim every at in 1..line.words.size {
+    if is_power(line, at) { result[at].verdict is :kept }
+  }
+
   var alphabets = List<AlphabetId?>(), letterings = List<Lettering>(), letters = List<Glyph>()
   for word in line.words {
     letters.clear()
@@ -33,6 +38,11 @@ pub fn judge_words(line: Line, tables: Tables) -> List<Judged> {
   })
 
   for at, word in line.words {
+    invariant judged.size == line.words.size
+    invariant every i in 1..line.words.size {
+      if is_power(line, i) { judged[i].verdict is :kept }
+    }
+
     has_operator = line.glyphs_of(word).any(glyph => glyph.is_operator_itself())
     if judged[at].verdict is :neutral and has_operator and has_operand(at, judged, letterings) {
       judged[at].verdict = :kept
@@ -53,6 +63,12 @@ fn has_operand(at: Size, judged: [Judged], letterings: [Lettering]) -> Bool {
 }
 
 fn verdict_on(word: Lettering, around: Surroundings) -> Verdict {
+  claim if word is :genuine { result is :kept }
+  claim if word is :styled(Styled { is_lone: true, .. })
+      and around.beside is :separator | :operator {
+    result is :kept
+  }
+
   if around.is_attached or around.follows_number { return :kept }
 
   // The letters of 𝑎 𝑏 𝑐 = 1 are lone ones, and not a word.

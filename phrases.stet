@@ -16,8 +16,22 @@ const upright_words: List<Text> = [
 ]
 
 pub fn find_phrases(line: Line, judged: [Judged], tables: Tables) -> List<Phrase> {
+  // No phrase takes in a word that's to be kept, and no decoration is left out.
+  claim every phrase in result { spares_kept_words(phrase, judged) }
+  claim every at, word in judged {
+    if word.verdict is :decoration {
+      any phrase in result { phrase.first <= at < phrase.end }
+    }
+  }
+
   var phrases = List<Phrase>(), taken: Size = 0
   for at, word in judged {
+    invariant every earlier in 0..judged.size {
+      if (earlier < at or earlier < taken) and judged[earlier].verdict is :decoration {
+        any phrase in phrases { phrase.first <= earlier < phrase.end }
+      }
+    }
+
     if at < taken or word.verdict is not :decoration { continue }
 
     phrase = phrase_around(at, taken, line, judged, tables)
@@ -30,6 +44,11 @@ pub fn find_phrases(line: Line, judged: [Judged], tables: Tables) -> List<Phrase
 
 // The words before `taken` belong to earlier phrases.
 fn phrase_around(at: Size, taken: Size, line: Line, judged: [Judged], tables: Tables) -> Phrase {
+  proved require taken <= at < judged.size and judged[at].verdict is :decoration
+
+  claim taken <= result.first <= at < result.end
+  claim spares_kept_words(result, judged)
+
   alphabet = judged[at].alphabet else return Phrase { first: at, end: at + 1, alphabet: none }
 
   var first = at, end = at + 1
@@ -122,4 +141,9 @@ fn can_be_an_end(
   is_whole_clause
     and not is_plain_number
     and not [at, at + 1].any(gap => line.gap(gap).any(glyph => glyph.role is :operator))
+}
+
+pub spec fn spares_kept_words(phrase: Phrase, judged: [Judged]) -> Bool {
+  phrase.end <= judged.size
+    and every at in phrase.first..phrase.end { judged[at].verdict is not :kept }
 }

@@ -29,11 +29,21 @@ pub data Surroundings {
 const hyphenated_word = 3
 
 pub fn surroundings_in(line: Line, letterings: [Lettering]) -> List<Surroundings> {
+  claim result.size == line.words.size
+  claim every at in 1..line.words.size {
+    if is_power(line, at) { result[at].follows_number }
+  }
+
   first_bracket = line.glyphs.find_where(is_bracket) else line.glyphs.size
   last_bracket = line.glyphs.find_last_where(is_bracket) else 0
 
   var all = List<Surroundings>()
   for at, word in line.words {
+    invariant all.size == at
+    invariant every i in 1..at {
+      if is_power(line, i) { all[i].follows_number }
+    }
+
     previous = all.last()
     all.push(Surroundings {
       beside: if faces_operator(line, at, letterings) { :operator } else { beside_word(line, at) },
@@ -115,4 +125,14 @@ fn without_bullet(gap: [Glyph]) -> [Glyph] {
   at = gap.find_where(glyph => glyph.role is not :space | :tab) else return gap
   is_bullet = gap[at].base is '-' | '*' and gap.get(at + 1)?.role == :space
   if is_bullet { gap[at + 1..] } else { gap }
+}
+
+// Whether a word is raised and starts with a digit, and the word before it ends in a digit that
+// isn't raised. It makes no difference what's between them.
+pub spec fn is_power(line: Line, at: Int) -> Bool {
+  1 <= at < line.words.size
+    and line.words[at].level is :raised
+    and line.words[at - 1].level is not :raised
+    and line.glyphs.get(line.words[at].first)?.role == :digit
+    and line.glyphs.get(line.words[at - 1].end - 1)?.role == :digit
 }
