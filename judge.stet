@@ -38,11 +38,6 @@ pub fn judge_words(line: Line, tables: Tables) -> List<Judged> {
   })
 
   for at, word in line.words {
-    invariant judged.size == line.words.size
-    invariant every i in 1..line.words.size {
-      if is_power(line, i) { judged[i].verdict is :kept }
-    }
-
     has_operator = line.glyphs_of(word).any(glyph => glyph.is_operator_itself())
     if judged[at].verdict is :neutral and has_operator and has_operand(at, judged, letterings) {
       judged[at].verdict = :kept

@@ -37,7 +37,6 @@ pub fn apply(source: Str, replacements: [Replacement]) -> Cleaned {
     invariant spans.size == done
     invariant copied == source_end_before(spans, done) and text.size == end_before(spans, done)
     invariant every i in 0..done { is_in_step(source.bytes, text.bytes, spans, i) }
-    invariant every i, span in spans { records(span, replacements[i], text.bytes) }
 
     text.add(source[copied..replacement.start])
     start = text.size

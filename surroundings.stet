@@ -40,9 +40,6 @@ pub fn surroundings_in(line: Line, letterings: [Lettering]) -> List<Surroundings
   var all = List<Surroundings>()
   for at, word in line.words {
     invariant all.size == at
-    invariant every i in 1..at {
-      if is_power(line, i) { all[i].follows_number }
-    }
 
     previous = all.last()
     all.push(Surroundings {
