@@ -110,6 +110,12 @@ fn beside_word(line: Line, at: Size) -> Beside {
 fn beside_gap(line: Line, gap_number: Size, neighbor: Int) -> Beside {
   gap = if gap_number == 0 { without_bullet(line.gap(0)) } else { line.gap(gap_number) }
   if gap.any(glyph => glyph.role is :operator) { return :operator }
+
+  // A bracket with no space on either side applies a function, as in 𝑓(𝑥)𝑑𝑥.
+  if not line.is_apart(gap_number) and gap.any(glyph => glyph.base is '(' | ')') {
+    return :operator
+  }
+
   if not gap.any(glyph => glyph.role is :separator) { return :nothing }
 
   word = line.words.get(neighbor) else return :separator

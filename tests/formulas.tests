@@ -42,3 +42,8 @@ test "an operator in a flipped word is only a letter" { expect cleaned("ʇɹ∀ 
 test "a term stays safe when flipping brings a long word up to its hyphen" {
   expect cleaned("𝟐𝟎𝟎𝐱-ǝɯ dlǝɥ") == "𝟐𝟎𝟎𝐱-help me"
 }
+
+test "a function and its argument are kept" {
+  expect is_kept(each("∫𝑓(𝑥)𝑑𝑥", "sin(𝑎𝑏)"))
+  expect cleaned("𝑙𝑒𝑡 𝑓(𝑥) 𝑏𝑒 (𝑎 𝑚𝑎𝑝)") == "let 𝑓(𝑥) be (a map)"
+}
