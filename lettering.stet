@@ -43,6 +43,8 @@ pub fn lettering_of(word: [Glyph], alphabet: AlphabetId?, tables: Tables) -> Let
   // Cleaning just a part of ²³ would turn a number into a power.
   if word[0].level.is_small() and not word.all(glyph => glyph.is_fancy()) { return :genuine }
 
+  if has_marker_after_number(word) { return :genuine }
+
   is_styled = word.all(glyph => {
     fancy = glyph.fancy else return true
     fancy.origin is :styled and not tables.is_flipped(alphabet else fancy.alphabet)
@@ -87,6 +89,18 @@ fn borrowed(word: [Glyph]) -> Borrowed {
 fn letter_count(word: [Glyph]) -> Int { word.count(glyph => glyph.role is :letter) }
 
 fn is_unusual(glyph: Glyph) -> Bool { glyph.origin() is some(:styled | :borrowed) }
+
+// A circled digit after a number marks a footnote, as a raised one does, so 5①② isn't 512.
+fn has_marker_after_number(word: [Glyph]) -> Bool {
+  for at in 1..word.size {
+    if word[at].role is :digit and word[at - 1].role is :digit {
+      is_marker = unicode.category(word[at].base) is :other_number
+      if is_marker and unicode.is_digit(word[at - 1].base) { return true }
+    }
+  }
+
+  false
+}
 
 // This is false for Δ𝑥, and for a Russian word that has a styled Latin letter in it.
 fn reads_in_one_script(word: [Glyph]) -> Bool {

@@ -39,3 +39,8 @@ test "raised letters are never read as flipped" {
   cleaner = Cleaner([Alphabet { style: "odd", fancy: "ɘɿᵃᵇ", plain: "0o11", is_flipped: true }])
   expect cleaned("ɿɘ ᵃᵇ ᵃᵇ", cleaner) == "0o ᵃᵇ ᵃᵇ"
 }
+
+test "a circled digit isn't merged into a number either" {
+  expect is_kept(each("5①②", "𝟓𝟎①"))
+  expect cleaned("ⓣⓞⓟ ①⓪") == "top 10"
+}
