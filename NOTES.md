@@ -24,3 +24,28 @@
 4. Cleaning the result again changes nothing.
 5. Every style span points to the text that it came from.
 6. Nothing changes without my being told: outside the spans, the result is my text, byte for byte.
+
+Rule 4 rests on the design. Only a word that's judged to be decoration starts any cleaning, every such
+word is cleaned, and cleaning never takes away what kept another word from being judged so. A new
+reason to keep a word has to be one that cleaning its neighbors can't remove.
+
+## Other rules that a user would notice
+
+- Each line is judged alone, and a phrase doesn't cross a tab. Flipped lines keep their order.
+- A span covers a whole phrase, with the spaces, punctuation and plain numbers inside it. In a word
+  that's partly styled it covers just that part, and a word in several alphabets gets several spans.
+- A word that mixes alphabets needs three styled letters, and is kept if any of its letters is borrowed.
+- Everyday Latin letters (`é`, `ı`, `ɔ`, `ǝ`) and symbols (`∀`, `€`) never show decoration by themselves.
+- A word whose fancy letters are all phonetic ones is too doubtful to clean by itself, if its line has
+  a slash or a square bracket on each side of it.
+- A raised or lowered number is only cleaned with a raised or lowered word. A circled digit straight
+  after an ordinary one is kept.
+- Accents stay on their letters, and nothing is normalized. A cleaned letter loses its emoji selector.
+  Flags are kept, even if a table has their halves.
+- Fancy punctuation, such as `！` or `¡`, is only cleaned inside a phrase or at its ends.
+- Small capitals come out in the case that their table gives.
+- Letters that are two or more spaces apart are separate words. In a phrase that's all spaced out, such
+  a gap becomes one space. A zero-width space counts as a space.
+- A lone letter at the end of a phrase is kept if it could join a row of lone letters next to it.
+- A table maps one character to one. It's refused if it has marks or control characters, turns a letter
+  into punctuation or a space into anything else, or gives as plain what some table calls fancy.

@@ -1,0 +1,29 @@
+// Cleans a few posts, and says what each stretch of decoration was.
+
+import ../alphabets
+import ../plainly { Alphabet, Cleaner }
+
+// Any alphabet can be added by listing its letters, and what they stand for.
+const squared = Alphabet {
+  style: "squared",
+  fancy: "🄰🄱🄲🄳🄴🄵🄶🄷🄸🄹🄺🄻🄼🄽🄾🄿🅀🅁🅂🅃🅄🅅🅆🅇🅈🅉",
+  plain: "ABCDEFGHIJKLMNOPQRSTUVWXYZ",
+}
+
+const posts: List<Text> = [
+  "𝐁𝐢𝐠 𝐧𝐞𝐰𝐬: ᴡᴇ ᴀʀᴇ ʜɪʀɪɴɢ",
+  "🅂 🄰 🄻 🄴 today, ¡ʇno ssᴉɯ ʇ,uop",
+  "𝑅𝑒𝑚𝑒𝑚𝑏𝑒𝑟 that 𝐸 = 𝑚𝑐², and 10³ isn't 103. Привет!",
+]
+
+fn main() {
+  cleaner = Cleaner(alphabets.all + [squared])
+  for post in posts {
+    cleaned = cleaner.clean(post)
+    Console.print(cleaned.text)
+    for span in cleaned.spans {
+      plain = cleaned.text[span.start..span.end]
+      Console.print("  {span.style}: {plain} (was {post[span.source_start..span.source_end]})")
+    }
+  }
+}
