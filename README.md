@@ -65,8 +65,8 @@ Proved, for every call that returns:
   source, byte for byte. (That the stretches to be replaced come in order is checked on every call.)
 - A word that's raised and starts with a digit is marked to be kept, if the word before it ends in a
   digit that isn't raised.
-- A word that was found to be a lone styled letter beside an operator, or to be in a real script, is
-  marked to be kept.
+- The rule that judges a word says to keep it, whenever it's told that the word is a lone styled letter
+  beside an operator, or is in a real script.
 - No phrase that's chosen for cleaning holds a word that's marked to be kept, and every word that's
   marked as decoration is in such a phrase.
 
