@@ -24,9 +24,10 @@ pub data Replacement {
   was_spaced: Bool = false,
 } where start < end
 
-// The replacements have to be in order, and inside the source.
+// The replacements have to be in order, and each has to cover whole characters of the source.
 pub fn apply(source: Str, replacements: [Replacement]) -> Cleaned {
-  require every each in replacements { each.end <= source.size }
+  require every each in replacements { source.slice(each.start, each.end) is not none }
+  require every i in 1..replacements.size { replacements[i - 1].end <= replacements[i].start }
 
   claim lines_up(source.bytes, result.text.bytes, result.spans)
   claim result.spans.size == replacements.size
