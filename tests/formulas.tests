@@ -6,6 +6,18 @@ test "a lone letter beside an operator is kept, even in the middle of decoration
   expect cleaned("𝐭𝐚𝐤𝐞 𝐱{space}{operator}{space}𝐲 𝐡𝐞𝐫𝐞") == "take 𝐱{space}{operator}{space}𝐲 here"
 }
 
+test "a prime, a raised dot, a dash and an arrow are operators too" {
+  operator = each("′", "\u{2033}", "·", "–", "←", "↦", "⇒", "⇿")
+  expect cleaned("𝐭𝐚𝐤𝐞 𝐱{operator} 𝐡𝐞𝐫𝐞") == "take 𝐱{operator} here"
+  expect cleaned("𝐭𝐚𝐤𝐞 {operator}𝐱 𝐡𝐞𝐫𝐞") == "take {operator}𝐱 here"
+}
+
+test "three letters are a term beside a sign of mathematics, and a word beside one of prose" {
+  expect is_kept("𝑛𝑅𝑇 {each("=", "+", "^", "′", "\u{2033}")} 1")
+  separator = each("-", "*", "/", "|", "~", "·", "–", "←", "→", "⇿")
+  expect cleaned("𝐧𝐞𝐰 {separator} 𝐡𝐨𝐭") == "new {separator} hot"
+}
+
 test "brackets and a coefficient don't hide a letter from its operator" {
   expect cleaned("𝐭𝐚𝐤𝐞 (𝐱) + 1") == "take (𝐱) + 1"
   expect cleaned("𝐭𝐚𝐤𝐞 𝟐𝟎𝟎𝐱 + 1") == "take 𝟐𝟎𝟎𝐱 + 1"

@@ -1,3 +1,4 @@
+import unicode
 import ../plainly { Alphabet, Cleaner }
 import ./helpers { cleaned, is_kept, spans_of }
 
@@ -40,6 +41,16 @@ test "a word in a language with more Latin letters than English is kept" {
   expect is_kept(word, lookalikes)
 }
 
+test "no letter of a living Latin alphabet shows decoration, even if a table borrows it" {
+  // These are from Hausa, Ewe, Kabiye, Bambara, Dagbani, Azerbaijani and their neighbors.
+  small = "ɓɔɖɗɛəǝƒɣɨɩƙɲʉʊʋƴʒ"
+  for letter in (small + unicode.upper(small)).char_list() {
+    table = Cleaner([Alphabet { style: "odd", fancy: "{letter}ñɐ", plain: "xna" }])
+    expect is_kept("{letter}ñ", table)
+    expect cleaned("{letter}ɐ", table) == "xa"
+  }
+}
+
 test "a styled letter in a word of another script is kept" {
   expect is_kept(each("Δ𝑥𝑦𝑧", "пр𝐢𝐯ет"))
 }
@@ -47,6 +58,13 @@ test "a styled letter in a word of another script is kept" {
 test "decoration is cleaned where a script has no spaces" {
   expect cleaned("这是𝐁𝐎𝐋𝐃字") == "这是BOLD字"
   expect is_kept("当𝑥和𝑦相等")
+}
+
+test "each script that has no spaces ends a styled word, and comes through" {
+  word =
+    each("汉字", "ひらがな", "カー", "ㄅㄆ", "한글", "ไทย", "ລາວ", "ខ្មែរ", "မြန်မာ", "བོད", "ꆈꌠ")
+  expect cleaned("{word}𝐁𝐎𝐋𝐃{word}") == "{word}BOLD{word}"
+  expect is_kept("{word}𝑥{word}𝑦{word}")
 }
 
 test "an alphabet can stand for another script" {

@@ -1,3 +1,4 @@
+import unicode
 import ../plainly { Alphabet, Cleaner }
 import ./helpers { cleaned, is_kept, spans_of }
 
@@ -38,6 +39,21 @@ test "accents stay with their letters, and emoji selectors are dropped" {
   expect spans_of("𝐛𝐲eé ¡ée𝐛𝐲") == ["bold: 𝐛𝐲 > by", "bold: 𝐛𝐲 > by"]
   expect cleaned("𝐜𝐚𝐟𝐞\u{301}") == "cafe\u{301}"
   expect cleaned("Ⓜ\u{fe0f}Ⓔ") == "ME"
+}
+
+test "every mark but the two emoji selectors stays on a cleaned letter" {
+  for code in u32(0)..0x11_0000 {
+    mark = Char.of(code) else continue
+    if unicode.category(mark) is not :nonspacing_mark | :enclosing_mark { continue }
+    left = if mark is '\u{fe0e}' | '\u{fe0f}' { "" } else { "{mark}" }
+    expect cleaned("𝐧𝐚𝐢{mark}𝐯𝐞") == "nai{left}ve"
+    expect cleaned("ǝʌᴉ{mark}ɐu") == "nai{left}ve"
+  }
+}
+
+test "a letter keeps several marks in their order, and its joiners" {
+  marks = each("\u{308}\u{301}", "\u{301}\u{308}", "\u{332}\u{332}", "\u{93e}", "\u{200c}\u{200d}")
+  expect cleaned("𝐮{marks}𝐩") == "u{marks}p"
 }
 
 test "fancy punctuation is cleaned with its phrase, and not elsewhere" {
