@@ -4,7 +4,7 @@
 
 - **Do plain letters that are spaced out, as in `h e l l o`, count as decoration?** We assume not.
   They're in none of the user's alphabets, and could as well be a list or a row of a table.
-- **Is a hyphen a mathematical operator?** We assume so, as we do for `/ * | ~ · –` and arrows,
+- **Is a hyphen a mathematical operator?** We assume so, as we do for `/ * | ‖ ~ · –` and arrows,
   except where it ties a letter to a word of three letters or more (`𝐗-𝐫𝐚𝐲`), or is a list's bullet.
   So `𝐂++ 𝐫𝐨𝐜𝐤𝐬` keeps its `𝐂`, and `𝑥-𝑎𝑥𝑖𝑠` loses its `𝑥` to a span.
 - **Should raised letters be cleaned when they touch a word?** We assume not, since `1ˢᵗ` can't be
@@ -31,6 +31,8 @@ reason to keep a word has to be one that cleaning its neighbors can't remove.
 
 ## Other rules that a user would notice
 
+- The other operators are Unicode's mathematical symbols, `^`, primes, floors, ceilings and MathML's
+  invisible ones. A wide or small form of an operator is one too.
 - Each line is judged alone, and a phrase doesn't cross a tab. Flipped lines keep their order.
 - A span covers a whole phrase, with the spaces, punctuation and plain numbers inside it. In a word
   that's partly styled it covers just that part, and a word in several alphabets gets several spans.

@@ -27,8 +27,14 @@ pub fn role_of(c: Char) -> Role {
     'a'..='z' | 'A'..='Z' => return :letter
     '\t' => return :tab
     '\u{200b}' => return :space  // It's put between letters to keep them from joining up.
-    '^' | '′' | '\u{2033}' => return :operator  // The last two are primes.
-    '-' | '*' | '/' | '|' | '~' | '·' | '–' | '←'..='⇿' => return :separator
+    '^' | '\u{ff3e}' | '⌈'..='⌋' => return :operator
+    '′'..='\u{2034}' | '\u{2057}' => return :operator  // These are one to four primes.
+    // MathML puts these in f(x), xy and 1½.
+    '\u{2061}' | '\u{2062}' | '\u{2064}' => return :operator
+    '-' | '*' | '/' | '|' | '~' | '·' | '–' | '\u{2016}' | '←'..='⇿' => return :separator
+
+    // These are small and wide forms of -, * and /.
+    '\u{fe61}' | '\u{fe63}' | '\u{ff0a}' | '\u{ff0d}' | '\u{ff0f}' => return :separator
     else => {}
   }
 

@@ -1,3 +1,6 @@
+import unicode
+import ../alphabets
+import ../plainly { Cleaner }
 import ./helpers { cleaned, is_kept }
 
 test "a lone letter beside an operator is kept, even in the middle of decoration" {
@@ -10,6 +13,27 @@ test "a prime, a raised dot, a dash and an arrow are operators too" {
   operator = each("′", "\u{2033}", "·", "–", "←", "↦", "⇒", "⇿")
   expect cleaned("𝐭𝐚𝐤𝐞 𝐱{operator} 𝐡𝐞𝐫𝐞") == "take 𝐱{operator} here"
   expect cleaned("𝐭𝐚𝐤𝐞 {operator}𝐱 𝐡𝐞𝐫𝐞") == "take {operator}𝐱 here"
+}
+
+test "so are three primes, a norm, a floor, an invisible product and the wide forms of signs" {
+  operator = each(
+    "\u{2034}\u{2057}\u{2016}⌈⌉⌊⌋\u{2061}\u{2062}\u{2064}\u{ff3e}".char_list()
+      + "\u{fe61}\u{fe63}\u{ff0a}\u{ff0d}\u{ff0f}".char_list()
+  )
+  bold = Cleaner([alphabets.bold])
+  expect cleaned("𝐭𝐚𝐤𝐞 𝐱{operator}𝐲 𝐡𝐞𝐫𝐞", bold) == "take 𝐱{operator}𝐲 here"
+}
+
+test "the invisible comma isn't an operator, since posts use it as a blank" {
+  expect cleaned("𝐇𝐢\u{2063}") == "Hi\u{2063}"
+}
+
+test "every symbol that Unicode calls mathematical protects a lone letter" {
+  for code in u32(0)..0x11_0000 {
+    symbol = Char.of(code) else continue
+    if unicode.category(symbol) is not :math_symbol { continue }
+    expect cleaned("𝐭𝐚𝐤𝐞 𝐱 {symbol} 𝐲 𝐡𝐞𝐫𝐞") == "take 𝐱 {symbol} 𝐲 here"
+  }
 }
 
 test "three letters are a term beside a sign of mathematics, and a word beside one of prose" {
