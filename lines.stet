@@ -71,9 +71,15 @@ fn Glyph.new(text: Str, start: Size, tables: Tables) -> Glyph {
   (base, size) = text.bytes.decode_char(0) else panic("a grapheme is never empty")
   is_compound = not text[size..].chars.all(characters.is_attachment)
   fancy: Fancy? = if is_compound { none } else { tables.fancy.get(base) }
-  role = fancy?.role else characters.role_of(base)
-  level = fancy?.level else characters.level_of(base)
+  core = if is_compound { core_of(text) else base } else { base }
+  role = fancy?.role else characters.role_of(core)
+  level = fancy?.level else characters.level_of(core)
   Glyph { text, start, base, is_compound, role, level, fancy }
+}
+
+// The Arabic number sign comes before a digit and shares its glyph, which is a digit all the same.
+fn core_of(text: Str) -> Char? {
+  text.chars.first_where(c => unicode.category(c) is not :format)
 }
 
 fn find_words(glyphs: [Glyph]) -> List<Word> {

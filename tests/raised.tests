@@ -17,6 +17,11 @@ test "a raised digit after a number is kept, even where decoration goes on from 
   expect cleaned("{number}²³ ᵗⁱⁿʸ") == "{number}²³ tiny"
 }
 
+test "a number sign doesn't hide its digit from an exponent" {
+  number = each("\u{600}1", "\u{600}\u{661}", "\u{601}\u{600}1", "\u{110bd}1")
+  expect cleaned("{number}²³ ᵗⁱⁿʸ") == "{number}²³ tiny"
+}
+
 test "a number is cleaned without its exponent" {
   expect cleaned("𝐚𝐫𝐞𝐚 𝟏𝟎², 𝐛𝐨𝐥𝐝¹ 𝐚𝐧𝐝 𝐱²") == "area 10², bold¹ and 𝐱²"
 }
