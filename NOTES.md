@@ -47,7 +47,8 @@ reason to keep a word has to be one that cleaning its neighbors can't remove.
 - Fancy punctuation, such as `！` or `¡`, is only cleaned inside a phrase or at its ends.
 - Small capitals come out in the case that their table gives.
 - Letters that are two or more spaces apart are separate words. In a phrase that's all spaced out, such
-  a gap becomes one space. A zero-width space counts as a space.
+  a gap becomes one space. A zero-width space counts as a space. A space that carries an accent or an
+  emoji is never dropped.
 - A lone letter at the end of a phrase is kept if it could join a row of lone letters next to it.
 - A table maps one character to one. It's refused if it has marks or control characters, turns a letter
   into punctuation or a space into anything else, or gives as plain what some table calls fancy.

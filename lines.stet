@@ -56,6 +56,11 @@ pub fn Glyph.origin(self) -> Origin? { @fancy?.origin }
 
 pub fn Glyph.reading(self) -> Char { @fancy?.reading else @base }
 
+// Whether it's a space with nothing to see on it, such as an accent, so that it can be dropped.
+pub fn Glyph.is_blank(self) -> Bool {
+  @role is :space and @text[@base.utf8_size()..].chars.all(unicode.is_default_ignorable)
+}
+
 // Whether it's an operator, whatever the tables say that it stands for.
 pub fn Glyph.is_operator_itself(self) -> Bool {
   @role is :operator or (@origin() == :symbol and characters.role_of(@base) is :operator)

@@ -42,7 +42,7 @@ fn spaces_to_drop(phrase: Phrase, line: Line, tables: Tables) -> Set<Int> {
 
   for word in words {
     for at in word.first..word.end {
-      if line.glyphs[at].role is :space { dropped.add(at) }
+      if line.glyphs[at].is_blank() { dropped.add(at) }
     }
   }
 
@@ -55,7 +55,7 @@ fn spaces_to_drop(phrase: Phrase, line: Line, tables: Tables) -> Set<Int> {
     gap = line.gap(gap_number)
     is_inside_word = gap.size == 1
       and [first - 1, first + 1].all(at => written_in(line.glyphs[at], phrase, tables) is not none)
-    if gap.all(glyph => glyph.role is :space) {
+    if gap.all(glyph => glyph.is_blank()) {
       kept = if is_inside_word { none } else { gap.find_where(glyph => glyph.base != '\u{200b}') }
       for at in 0..gap.size {
         if kept != at { dropped.add(first + at) }

@@ -71,7 +71,7 @@ fn goes_on(gap_number: Size, next: Size, alphabet: AlphabetId, line: Line, table
     }
 }
 
-fn is_one_space(gap: [Glyph]) -> Bool { gap is [only] and only.role is :space }
+fn is_one_space(gap: [Glyph]) -> Bool { gap is [only] and only.is_blank() }
 
 // Two letters in a row are too common, as in 𝑥 𝑦, and a row of digits is a list of numbers. An
 // alphabet's ordinary letters count for less, as the three of o l l ǝ ɥ do.

@@ -1,6 +1,7 @@
 // Tries the rules of NOTES.md on texts that are strung together from awkward pieces.
 
 import random
+import unicode
 import ../alphabets
 import ../plainly { Alphabet, Cleaner, Span }
 
@@ -25,7 +26,8 @@ const pieces: List<Text> = split_pieces(
     + "²;²³;ᵃ;ᵃᵇ;ᵃ ᵇ ᶜ;₁;ₐₑ;⁺;⁻;ᴀ;ʙ;ᴀʙ;ᴀ ʙ;ʀɪ;ғ;"
     + "ɐ;ǝ;ɥ;ʇ;ɔ;ǝɥʇ;ǝ ɥ;ɹʌ;ɿɘ;∀;∩;Ɛ;ㄥ;¡;˙;ʻ;⅋;"
     + "s;o;x;I;f;a;H;uo;so;the;é;1;0;½;α;є;∂;ℓ;р;со;山;你;ア;€;"
-    + "+;=;<;-;*;/;[;];(;);.;,;';!;！;＋;\u{ff0f};😀;\u{301};\u{fe0f};\u{200d};\u{200b};\u{3000};\t;\n"
+    + "+;=;<;-;*;/;[;];(;);.;,;';!;！;＋;\u{ff0f};😀;\u{301};\u{fe0f};\u{200d};\u{200b};\u{3000};\t;\n;"
+    + "\u{600};\u{308};\u{1f3fb}; \u{301};′;·;\u{2062};\u{ff0d};\u{2028}"
 )
 
 fn split_pieces(list: Str) -> List<Text> { list.split(';').map(piece => "{piece}") }
@@ -104,20 +106,28 @@ test "any text at all can be cleaned, and then stays as it is" (source: Text) {
   }
 }
 
-// Reads a span's source straight from a table.
-fn read_by(alphabet: Alphabet, source: Str) -> List<Char> {
+// Reads a span's source straight from a table, a grapheme at a time.
+fn read_by(alphabet: Alphabet, source: Str) -> Text {
   fancy = alphabet.fancy.char_list()
   plain = alphabet.plain.char_list()
-  letters = source.char_list().map(c => if fancy.find(c) is some(at) { plain[at] } else { c })
-  if alphabet.is_flipped { letters.reversed() } else { letters }
+  letters = unicode.graphemes(source).map(grapheme => {
+    chars = grapheme.char_list()
+    at = fancy.find(chars[0]) else return "{grapheme}"
+
+    // A flag, or anything with a skin tone, isn't the character that it starts with.
+    if chars[1..].any(c => c is not '\u{301}' | '\u{308}' | '\u{fe0f}' | '\u{200d}') {
+      return "{grapheme}"
+    }
+
+    "{plain[at]}" + grapheme[chars[0].utf8_size()..].replace("\u{fe0f}", "")
+  })
+
+  (if alphabet.is_flipped { letters.reversed() } else { letters }).join("")
 }
 
-// Leaves out what isn't simply looked up and reversed: spaces, attachments and the halves of flags.
-fn bare(text: [Char]) -> List<Char> {
-  text.filter(c => {
-    c is not ' ' | '\u{3000}' | '\u{200b}' | '\u{200d}' | '\u{301}' | '\u{fe0f}' | '🇦'..='🇿' | 'U'
-      | 'S'
-  })
+// Leaves out what closing up may drop, which is spaces and what can't be seen on them.
+fn bare(text: Str) -> List<Char> {
+  text.char_list().filter(c => c is not ' ' | '\u{3000}' | '\u{200b}' | '\u{200d}' | '\u{fe0f}')
 }
 
 test "every span's text is what its source reads as, in an alphabet of its style" {
@@ -133,7 +143,11 @@ test "every span's text is what its source reads as, in an alphabet of its style
       is_right = table_sets[set].any(alphabet => {
         alphabet.style == span.style
           and alphabet.is_flipped == span.was_flipped
-          and bare(read_by(alphabet, original)) == bare(plain.char_list())
+          and if span.was_spaced {
+            bare(read_by(alphabet, original)) == bare(plain)
+          } else {
+            read_by(alphabet, original) == plain
+          }
       })
 
       check(is_right and plain != original, source)

@@ -28,6 +28,13 @@ test "lists, formulas and plain letters aren't closed up" {
   expect is_kept(each("𝑎 𝑏 𝑐 𝑑 = 1", "- 1 - 𝑎 𝑏 𝑐", "∀ 𝑥 𝑦 𝑧", "∀ ∩ ⊥"))
 }
 
+test "a space that carries an accent or an emoji isn't closed up" {
+  extra = each("\u{301}", "\u{1f3fb}")
+  expect is_kept("𝐚 {extra}𝐛 𝐜")
+  expect cleaned("𝐚 𝐛 𝐜  {extra} 𝐝 𝐞 𝐟") == "abc  {extra} def"
+  expect cleaned("𝐚 \u{200d}𝐛 \u{fe0f}𝐜") == "abc"
+}
+
 test "closing up never joins a raised digit to a number" {
   expect cleaned("𝐚 𝐛 𝐜 𝟏 ²") == "abc1 ²"
   expect is_kept("5 ² ᵃ ᵇ ᶜ")
