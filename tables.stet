@@ -54,23 +54,41 @@ pub data Table {
 pub data Fancy { alphabet: AlphabetId, reading: Char, role: Role, level: Level, origin: Origin }
 
 pub type Tables { pub readonly alphabets: List<Table>, pub readonly fancy: Map<Char, Fancy> }
+  claim every c, each in @fancy { each.alphabet < @alphabets.size and describes(each, c) }
 
 pub fn Tables.new(alphabets: [Alphabet]) -> Tables fails TableError {
-  var tables = Tables { alphabets: [], fancy: Map() }
-  for alphabet in alphabets {
-    tables.add(alphabet) catch problem { fail TableError { style: alphabet.style, problem } }
+  claim never panics
+  claim terminates
+
+  // The tables hold just what the user gave.
+  claim if succeeds {
+    result.alphabets.size == alphabets.size
+      and every at, alphabet in alphabets { is_table_of(result.alphabets[at], alphabet) }
+  }
+
+  var tables = List<Table>(), fancy = Map<Char, Fancy>()
+  for id, alphabet in alphabets {
+    invariant tables.size == id
+    invariant every at in 0..id { is_table_of(tables[at], alphabets[at]) }
+    invariant every c, each in fancy { each.alphabet < id and describes(each, c) }
+
+    table = table_of(alphabet, id, edit fancy) catch problem {
+      fail TableError { style: alphabet.style, problem }
+    }
+
+    tables.push(table)
   }
 
   // If a reading were fancy, a second cleaning would change it again.
-  for each in tables.alphabets {
+  for each in tables {
     for _, plain in each.readings {
-      if tables.fancy.has(plain) {
+      if fancy.has(plain) {
         fail TableError { style: each.style, problem: :not_plain(plain) }
       }
     }
   }
 
-  tables
+  Tables { alphabets: tables, fancy }
 }
 
 pub fn Tables.reading(self, alphabet: AlphabetId, c: Char) -> Char? {
@@ -83,30 +101,35 @@ pub fn Tables.has(self, alphabet: AlphabetId, c: Char) -> Bool {
   @alphabets[alphabet].readings.has(c)
 }
 
-fn Tables.add(edit self, alphabet: Alphabet) fails TableProblem {
+// Also adds the alphabet's fancy characters to those that are `known`.
+fn table_of(alphabet: Alphabet, id: AlphabetId, edit known: Map<Char, Fancy>) -> Table
+    fails TableProblem {
+  proved require every c, each in known { each.alphabet <= id and describes(each, c) }
+
+  claim every c, each in known { each.alphabet <= id and describes(each, c) }
+  claim if succeeds { is_table_of(result, alphabet) }
+
   fancy = alphabet.fancy.char_list().filter(c => not characters.is_presentation_selector(c))
   plain = alphabet.plain.char_list()
   if fancy.size != plain.size { fail :different_lengths(fancy.size, plain.size) }
 
   var readings = Map<Char, Char>()
   for at, c in fancy {
+    invariant every key, each in known { each.alphabet <= id and describes(each, key) }
+    invariant every i in 0..at { readings.get(fancy[i]) == plain[i] }
+    invariant every key, _ in readings { fancy.has(key) }
+
     reading = plain[at]
     if not can_stand_for(c, reading) { fail :different_kinds(c, reading) }
     if readings.get_or_insert(c, reading) != reading { fail :two_readings(c) }
     if is_ascii(c) or c == reading { continue }
 
     // Words are found before their alphabet is known, so tables have to agree on where they end.
-    first = @fancy.get_or_insert(c, describe(c, reading, @alphabets.size))
+    first = known.get_or_insert(c, describe(c, reading, id))
     if not is_same_kind(first.reading, reading) { fail :two_readings(c) }
   }
 
-  covers = Set.of(plain)
-  @alphabets.push(Table {
-    style: alphabet.style,
-    is_flipped: alphabet.is_flipped,
-    readings,
-    covers,
-  })
+  Table { style: alphabet.style, is_flipped: alphabet.is_flipped, readings, covers: Set.of(plain) }
 }
 
 fn describe(c: Char, reading: Char, alphabet: AlphabetId) -> Fancy {
@@ -141,4 +164,26 @@ fn stands_alone(c: Char) -> Bool {
   not (unicode.category(c) is :control | :format)
     and not characters.is_line_break(c)
     and not characters.is_attachment(c)
+}
+
+// A table reads each of an alphabet's characters as the one at the same position, and no others.
+pub spec fn is_table_of(table: Table, alphabet: Alphabet) -> Bool {
+  fancy = alphabet.fancy.char_list().filter(c => c is not '\u{fe0e}' | '\u{fe0f}')
+  plain = alphabet.plain.char_list()
+  table.style == alphabet.style
+    and table.is_flipped == alphabet.is_flipped
+    and fancy.size == plain.size
+    and (every at, c in fancy { table.readings.get(c) == plain[at] })
+    and every c, _ in table.readings { fancy.has(c) }
+}
+
+// What no table can change about a character: ASCII is never fancy, what's raised stays raised, and
+// a digit is still part of a word.
+pub spec fn describes(fancy: Fancy, c: Char) -> Bool {
+  not is_ascii(c)
+    and fancy.origin == characters.origin_of(c)
+    and (if level_of(c) is :raised { fancy.level is :raised })
+    and if unicode.category(c) is :other_number and role_of(c) is :digit {
+      fancy.role.is_in_words()
+    }
 }
