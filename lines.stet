@@ -18,20 +18,51 @@ pub data Glyph {
 // The glyphs from `first` up to but not including `end`. Those of a spaced word include its spaces.
 pub data Word { first: Size, end: Size, level: Level, is_spaced: Bool = false } where first < end
 
-pub data Line { glyphs: List<Glyph>, words: List<Word> }
+pub type Line { pub readonly glyphs: List<Glyph>, pub readonly words: List<Word> }
+  claim are_in_order(@glyphs)
+  claim are_words_of(@glyphs, @words)
 
 // `offset` says where the line starts in the whole source.
 pub fn Line.new(text: Str, offset: Size, tables: Tables) -> Line {
   from text
+  proved require offset + text.size <= 1 << 56
 
-  var glyphs = List<Glyph>(), start = offset
-  for cluster in unicode.graphemes(text) {
+  claim never panics
+  claim terminates
+  claim are_glyphs_of(text.bytes, offset, result.glyphs)
+  claim are_read_by(result.glyphs, tables)
+  claim every word in result.words { not word.is_spaced }
+
+  var glyphs = List<Glyph>(), start = offset, rest = text
+  while not rest.is_empty() {
+    decreases rest.size
+    invariant offset <= start <= offset + text.size and rest.bytes == text.bytes[start - offset..]
+    invariant start == if glyphs.is_empty() { offset } else { end_of(glyphs[glyphs.size - 1]) }
+    invariant every glyph in glyphs {
+      is_cut_from(text.bytes, offset, glyph) and end_of(glyph) <= start
+    }
+
+    invariant glyphs.is_empty() or glyphs[0].start == offset
+    invariant are_in_order(glyphs)
+    invariant are_read_by(glyphs, tables)
+
+    // With `unicode.graphemes`, a proof couldn't show that the loop reaches the end of the text.
+    cluster = unicode.first_graphemes(rest, 1)
     glyphs.push(Glyph(cluster, start, tables))
     start += cluster.size
+    rest = rest[cluster.size..]
   }
 
   words = find_words(glyphs)
   Line { glyphs, words }
+}
+
+pub fn Line.set_words(edit self, take words: List<Word>) {
+  proved require are_words_of(@glyphs, words)
+
+  claim identical(@glyphs, old @glyphs) and identical(@words, old words)
+
+  @words = words
 }
 
 pub fn Line.glyphs_of(self, word: Word) -> [Glyph] { @glyphs[word.first..word.end] }
@@ -72,6 +103,12 @@ pub fn Glyph.is_in(self, alphabet: AlphabetId, tables: Tables) -> Bool {
 
 fn Glyph.new(text: Str, start: Size, tables: Tables) -> Glyph {
   from text
+  proved require text.size > 0
+
+  claim never panics
+  claim terminates
+  claim result.text == text and result.start == start
+  claim is_well_formed(result) and is_read_by(result, tables)
 
   (base, size) = text.bytes.decode_char(0) else panic("a grapheme is never empty")
   is_compound = not text[size..].chars.all(characters.is_attachment)
@@ -88,8 +125,15 @@ fn core_of(text: Str) -> Char? {
 }
 
 fn find_words(glyphs: [Glyph]) -> List<Word> {
+  claim never panics
+  claim are_words_of(glyphs, result)
+  claim every word in result { not word.is_spaced }
+
   var words = List<Word>()
   for at, glyph in glyphs {
+    invariant are_words_up_to(glyphs, words, at)
+    invariant every word in words { not word.is_spaced }
+
     if not glyph.role.is_in_words() { continue }
 
     if edit words.last() is some(word) and word.end == at and word.level == glyph.level {
@@ -100,4 +144,102 @@ fn find_words(glyphs: [Glyph]) -> List<Word> {
   }
 
   words
+}
+
+pub spec fn end_of(glyph: Glyph) -> Int { glyph.start + glyph.text.size }
+
+// A glyph's base is its first character.
+pub spec fn is_well_formed(glyph: Glyph) -> Bool {
+  glyph.text.bytes.decode_char(0) is some((c, size))
+    and c == glyph.base
+    and size == glyph.base.utf8_size()
+    and glyph.text.bytes.is_boundary(size)
+}
+
+// Each glyph starts where the one before it ends.
+pub spec fn are_in_order(glyphs: [Glyph]) -> Bool {
+  (every glyph in glyphs { is_well_formed(glyph) and end_of(glyph) <= 1 << 56 })
+    and (every at in 1..glyphs.size { end_of(glyphs[at - 1]) == glyphs[at].start })
+    and every late in 0..glyphs.size {
+      every early in 0..late { end_of(glyphs[early]) <= glyphs[late].start }
+    }
+}
+
+// The glyphs cover a text that starts at `offset`, and each holds its own part of it.
+pub spec fn are_glyphs_of(text: [u8], offset: Int, glyphs: [Glyph]) -> Bool {
+  (every glyph in glyphs { is_cut_from(text, offset, glyph) })
+    and if glyphs.size == 0 {
+      text.size == 0
+    } else {
+      glyphs[0].start == offset and end_of(glyphs[glyphs.size - 1]) == offset + text.size
+    }
+}
+
+pub spec fn is_cut_from(text: [u8], offset: Int, glyph: Glyph) -> Bool {
+  offset <= glyph.start
+    and end_of(glyph) <= offset + text.size
+    and text.is_boundary(glyph.start - offset)
+    and text.is_boundary(end_of(glyph) - offset)
+    and glyph.text.bytes == text[glyph.start - offset..end_of(glyph) - offset]
+}
+
+pub spec fn are_read_by(glyphs: [Glyph], tables: Tables) -> Bool {
+  every glyph in glyphs { is_read_by(glyph, tables) }
+}
+
+// A fancy glyph is what the tables say, and any other simple one is what Unicode says.
+pub spec fn is_read_by(glyph: Glyph, tables: Tables) -> Bool {
+  if glyph.is_compound { return glyph.fancy is none }
+  glyph.fancy == tables.fancy.get(glyph.base)
+    and if glyph.fancy is some(fancy) {
+      glyph.role == fancy.role
+        and glyph.level == fancy.level
+        and fancy.alphabet < tables.alphabets.size
+    } else {
+      glyph.role == characters.role_of(glyph.base)
+        and glyph.level == characters.level_of(glyph.base)
+    }
+}
+
+pub spec fn are_words_of(glyphs: [Glyph], words: [Word]) -> Bool {
+  are_words_up_to(glyphs, words, glyphs.size)
+}
+
+// The words are in order, and hold every letter and digit before `end`. Two of them only touch
+// where the level changes.
+pub spec fn are_words_up_to(glyphs: [Glyph], words: [Word], end: Int) -> Bool {
+  end <= glyphs.size
+    and (every word in words { word.end <= end and is_word_in(glyphs, word) })
+    and (every late in 0..words.size {
+      every early in 0..late { words[early].end <= words[late].first }
+    })
+    and (every at in 1..words.size {
+      is_gap(glyphs, words[at - 1].end, words[at].first)
+        and (words[at - 1].end < words[at].first or words[at - 1].level != words[at].level)
+    })
+    and if words.size == 0 {
+      is_gap(glyphs, 0, end)
+    } else {
+      is_gap(glyphs, 0, words[0].first) and is_gap(glyphs, words[words.size - 1].end, end)
+    }
+}
+
+// A word is letters and digits on one level. A spaced one has a space between each two of them.
+pub spec fn is_word_in(glyphs: [Glyph], word: Word) -> Bool {
+  word.end <= glyphs.size
+    and glyphs[word.first].role.is_in_words()
+    and glyphs[word.end - 1].role.is_in_words()
+    and every at in word.first..word.end {
+      if glyphs[at].role.is_in_words() {
+        glyphs[at].level == word.level
+          and (not word.is_spaced or at + 1 == word.end or glyphs[at + 1].role is :space)
+      } else {
+        word.is_spaced and glyphs[at].role is :space
+      }
+    }
+}
+
+// There's no letter or digit from `first` up to `end`.
+pub spec fn is_gap(glyphs: [Glyph], first: Int, end: Int) -> Bool {
+  0 <= first and end <= glyphs.size and every at in first..end { not glyphs[at].role.is_in_words() }
 }

@@ -51,8 +51,10 @@ pub fn Cleaner.clean(self, source: Str) -> Cleaned {
 }
 
 fn Cleaner.clean_line(self, text: Str, offset: Size) -> List<Replacement> {
+  proved require offset + text.size <= 1 << 56
+
   var line = Line(text, offset, @tables)
-  line.words = spacing.with_rows_joined(line, @tables)
+  line.set_words(spacing.with_rows_joined(line, @tables))
   judged = judge.judge_words(line, @tables)
   phrases.find_phrases(line, judged, @tables)
     .flat_map(phrase => reading.replacements_for(phrase, line, @tables))

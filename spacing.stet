@@ -1,29 +1,56 @@
 // Finds words that are s p a c e d out, so that each is judged as one word.
 
+part proofs/spacing
+
 import ./lines { Glyph, Line, Word }
 import ./tables { AlphabetId, Tables }
 
 // Returns the line's words, with each row of lone letters that spells a word joined into one.
 pub fn with_rows_joined(line: Line, tables: Tables) -> List<Word> {
+  proved require every word in line.words { not word.is_spaced }
+  proved require lines.are_read_by(line.glyphs, tables)
+
+  claim never panics
+  claim terminates
+  claim lines.are_words_of(line.glyphs, result)
+
   var words = List<Word>(), taken: Size = 0, searched: Size = 0
   for at, word in line.words {
+    invariant taken <= searched <= line.words.size
+    invariant stand_for(line, words, taken)
+
     if at < searched or not is_lone(line, at) { continue }
     alphabet = line.glyphs[word.first].fancy?.alphabet else continue
 
     var first = at, end = at + 1
-    while first > taken and goes_on(first, first - 1, alphabet, line, tables) { first -= 1 }
-    while end < line.words.size and goes_on(end, end, alphabet, line, tables) { end += 1 }
+    while first > taken and goes_on(first, first - 1, alphabet, line, tables) {
+      invariant taken <= first <= at and is_row(line, first, end)
+
+      first -= 1
+    }
+
+    while end < line.words.size and goes_on(end, end, alphabet, line, tables) {
+      invariant at < end and is_row(line, first, end)
+
+      end += 1
+    }
+
     searched = end
 
     row = Word { ..line.words[first], end: line.words[end - 1].end, is_spaced: true }
     if spells_a_word(line.glyphs_of(row)) {
+      proof add_words(line, words, taken, first)
       words.extend(line.words[taken..first])
+      proof row_is_word(line, first, end, row)
+      proof add_word(line, words, first, end, row)
       words.push(row)
       taken = end
     }
   }
 
+  proof add_words(line, words, taken, line.words.size)
   words.extend(line.words[taken..])
+  proof all_words(line, words)
   words
 }
 
@@ -60,6 +87,14 @@ fn is_parted(line: Line, gap_number: Size) -> Bool {
 
 // Whether a row goes on over a gap, to the word numbered `next`.
 fn goes_on(gap_number: Size, next: Size, alphabet: AlphabetId, line: Line, tables: Tables) -> Bool {
+  proved require 0 < gap_number < line.words.size and next < line.words.size
+  proved require alphabet < tables.alphabets.size
+
+  claim never panics
+  claim if result {
+    is_link(line, gap_number) and line.words[next].end == line.words[next].first + 1
+  }
+
   glyph = line.glyphs[line.words[next].first]
   is_one_space(line.gap(gap_number))
     and line.words[gap_number - 1].level == line.words[gap_number].level

@@ -1,0 +1,74 @@
+// Shows that joining rows leaves every letter in a word.
+
+part of spacing
+
+// Whether `words` stand for the first `count` of the line's own.
+spec fn stand_for(line: Line, words: [Word], count: Int) -> Bool {
+  opaque
+  if count == 0 { return words.size == 0 }
+  0 < count <= line.words.size
+    and words.size > 0
+    and words[words.size - 1].end == line.words[count - 1].end
+    and words[words.size - 1].level == line.words[count - 1].level
+    and lines.are_words_up_to(line.glyphs, words, line.words[count - 1].end)
+}
+
+// Whether a gap is one space, between words on the same level.
+spec fn is_link(line: Line, gap_number: Int) -> Bool {
+  0 < gap_number < line.words.size
+    and line.words[gap_number].first == line.words[gap_number - 1].end + 1
+    and line.words[gap_number].level == line.words[gap_number - 1].level
+    and line.glyphs.get(line.words[gap_number - 1].end)?.role == :space
+}
+
+spec fn is_row(line: Line, first: Int, end: Int) -> Bool {
+  0 <= first < end <= line.words.size
+    and (every at in first..end { line.words[at].end == line.words[at].first + 1 })
+    and every at in first + 1..end { is_link(line, at) }
+}
+
+proof fn row_is_word(line: Line, first: Int, end: Int, row: Word) {
+  require is_row(line, first, end)
+  require row.first == line.words[first].first and row.end == line.words[end - 1].end
+  require row.level == line.words[first].level and row.is_spaced
+  decreases end - first
+
+  claim lines.is_word_in(line.glyphs, row) and row.level == line.words[end - 1].level
+
+  prove lines.is_word_in(line.glyphs, line.words[end - 1])
+
+  if end > first + 1 {
+    prove is_link(line, end - 1)
+    row_is_word(line, first, end - 1, Word { ..row, end: line.words[end - 2].end })
+  }
+}
+
+// `word` takes the place of the line's own from `first` up to `end`.
+proof fn add_word(line: Line, words: [Word], first: Int, end: Int, word: Word) {
+  require 0 <= first < end <= line.words.size and stand_for(line, words, first)
+  require word.first == line.words[first].first and word.level == line.words[first].level
+  require word.end == line.words[end - 1].end and word.level == line.words[end - 1].level
+  require lines.is_word_in(line.glyphs, word)
+
+  claim stand_for(line, words + [word], end)
+}
+
+proof fn add_words(line: Line, words: [Word], first: Int, end: Int) {
+  require 0 <= first <= end <= line.words.size and stand_for(line, words, first)
+  decreases end - first
+
+  claim stand_for(line, words + line.words[first..end], end)
+
+  if first < end {
+    add_words(line, words, first, end - 1)
+    add_word(line, words + line.words[first..end - 1], end - 1, end, line.words[end - 1])
+    prove words + line.words[first..end]
+      == words + line.words[first..end - 1] + [line.words[end - 1]]
+  }
+}
+
+proof fn all_words(line: Line, words: [Word]) {
+  require stand_for(line, words, line.words.size)
+
+  claim lines.are_words_of(line.glyphs, words)
+}
