@@ -15,18 +15,22 @@ pub type Verdict = decoration | doubtful | neutral | kept
 pub data Judged { verdict: Verdict, alphabet: AlphabetId? }
 
 pub fn judge_words(line: Line, tables: Tables) -> List<Judged> {
+  proved require lines.are_read_by(line.glyphs, tables)
+
+  claim never panics
+  claim terminates
   claim result.size == line.words.size
+  claim every each in result { tables.has_id(each.alphabet) }
   claim every at in 1..line.words.size {
     if is_power(line, at) { result[at].verdict is :kept }
   }
 
   var alphabets = List<AlphabetId?>(), letterings = List<Lettering>(), letters = List<Glyph>()
-  for word in line.words {
-    letters.clear()
-    for glyph in line.glyphs_of(word) {
-      if glyph.role is not :space { letters.push(glyph) }
-    }
+  for at, word in line.words {
+    invariant alphabets.size == at and letterings.size == at
+    invariant every each in alphabets { tables.has_id(each) }
 
+    fill_with_letters(edit letters, line.glyphs_of(word))
     alphabet = alphabet_of(letters, tables)
     alphabets.push(alphabet)
     letterings.push(lettering_of(letters, alphabet, tables))
@@ -45,6 +49,18 @@ pub fn judge_words(line: Line, tables: Tables) -> List<Judged> {
   }
 
   judged
+}
+
+fn fill_with_letters(edit letters: List<Glyph>, word: [Glyph]) {
+  from word
+
+  claim never panics
+  claim letters == word.filter(glyph => glyph.role is not :space)
+
+  letters.clear()
+  for glyph in word {
+    if glyph.role is not :space { letters.push(glyph) }
+  }
 }
 
 // Whether a fancy word next to this one might stay as it is if this one were cleaned. The ∀ of ∀ 𝑥

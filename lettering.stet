@@ -29,6 +29,9 @@ const long_word = 4
 
 // Returns the first alphabet that has all of a word's fancy letters, if it has any.
 pub fn alphabet_of(word: [Glyph], tables: Tables) -> AlphabetId? {
+  claim never panics
+  claim tables.has_id(result)
+
   first = try word.first_where(glyph => glyph.is_fancy())?.fancy?.alphabet
   for alphabet in first..tables.alphabets.size {
     if word.all(glyph => not glyph.is_fancy() or glyph.is_in(alphabet, tables)) { return alphabet }
@@ -38,6 +41,11 @@ pub fn alphabet_of(word: [Glyph], tables: Tables) -> AlphabetId? {
 }
 
 pub fn lettering_of(word: [Glyph], alphabet: AlphabetId?, tables: Tables) -> Lettering {
+  proved require lines.are_read_by(word, tables) and tables.has_id(alphabet)
+
+  claim never panics
+  claim terminates
+
   if not word.any(is_unusual) { return :ordinary }
 
   // Cleaning just a part of ²³ would turn a number into a power.

@@ -16,6 +16,14 @@ const upright_words: List<Text> = [
 ]
 
 pub fn find_phrases(line: Line, judged: [Judged], tables: Tables) -> List<Phrase> {
+  proved require judged.size == line.words.size
+  proved require every each in judged { tables.has_id(each.alphabet) }
+
+  claim never panics
+  claim terminates
+  claim every phrase in result { phrase.first < phrase.end and tables.has_id(phrase.alphabet) }
+  claim every at in 1..result.size { result[at - 1].end <= result[at].first }
+
   // No phrase takes in a word that's to be kept, and no decoration is left out.
   claim every phrase in result { spares_kept_words(phrase, judged) }
   claim every at, word in judged {
@@ -26,6 +34,8 @@ pub fn find_phrases(line: Line, judged: [Judged], tables: Tables) -> List<Phrase
 
   var phrases = List<Phrase>(), taken: Size = 0
   for at, word in judged {
+    invariant taken == if phrases.is_empty() { 0 } else { phrases[phrases.size - 1].end }
+    invariant every i in 1..phrases.size { phrases[i - 1].end <= phrases[i].first }
     invariant every earlier in 0..judged.size {
       if (earlier < at or earlier < taken) and judged[earlier].verdict is :decoration {
         any phrase in phrases { phrase.first <= earlier < phrase.end }
@@ -45,7 +55,11 @@ pub fn find_phrases(line: Line, judged: [Judged], tables: Tables) -> List<Phrase
 // The words before `taken` belong to earlier phrases.
 fn phrase_around(at: Size, taken: Size, line: Line, judged: [Judged], tables: Tables) -> Phrase {
   proved require taken <= at < judged.size and judged[at].verdict is :decoration
+  proved require judged.size == line.words.size and tables.has_id(judged[at].alphabet)
 
+  claim never panics
+  claim terminates
+  claim result.alphabet == judged[at].alphabet
   claim taken <= result.first <= at < result.end
   claim spares_kept_words(result, judged)
 
@@ -71,14 +85,21 @@ fn phrase_around(at: Size, taken: Size, line: Line, judged: [Judged], tables: Ta
 
   // Flipping takes the word at each end to the other one, so trimming one end can affect the other.
   loop {
+    invariant taken <= first <= at < end <= judged.size
+    decreases end - first
+
     size = end - first
     loop {
+      invariant taken <= first <= at and end - first <= size
+
       meets_row = spacing.has_row_beside(first, end, line, tables, looks_back: not is_flipped)
       if can_be_an_end(first, is_whole, meets_row, line, judged) { break }
       first += 1
     }
 
     loop {
+      invariant at < end <= judged.size and end - first <= size
+
       meets_row = spacing.has_row_beside(first, end, line, tables, looks_back: is_flipped)
       if can_be_an_end(end - 1, is_whole, meets_row, line, judged) { break }
       end -= 1

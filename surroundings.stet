@@ -29,6 +29,10 @@ pub data Surroundings {
 const hyphenated_word = 3
 
 pub fn surroundings_in(line: Line, letterings: [Lettering]) -> List<Surroundings> {
+  proved require letterings.size == line.words.size
+
+  claim never panics
+  claim terminates
   claim result.size == line.words.size
   claim every at in 1..line.words.size {
     if is_power(line, at) { result[at].follows_number }

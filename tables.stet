@@ -166,6 +166,10 @@ fn stands_alone(c: Char) -> Bool {
     and not characters.is_attachment(c)
 }
 
+pub spec fn Tables.has_id(self, alphabet: AlphabetId?) -> Bool {
+  if alphabet is some(id) { id < @alphabets.size }
+}
+
 // A table reads each of an alphabet's characters as the one at the same position, and no others.
 pub spec fn is_table_of(table: Table, alphabet: Alphabet) -> Bool {
   fancy = alphabet.fancy.char_list().filter(c => c is not '\u{fe0e}' | '\u{fe0f}')
