@@ -27,16 +27,27 @@ pub type Cleaner { tables: Tables }
 
 // If several alphabets could have written a word, it's read by the first of them.
 pub fn Cleaner.new(alphabets: [Alphabet]) -> Cleaner fails TableError {
+  claim never panics
+  claim terminates
+
   Cleaner { tables: Tables(alphabets) }
 }
 
 // Returns `source` with its decoration made plain, and a span for each stretch that changed.
 pub fn Cleaner.clean(self, source: Str) -> Cleaned {
+  claim never panics
+  claim terminates
+
   // Each span has a place in both texts, and nothing outside the spans has changed.
   claim spans.lines_up(source.bytes, result.text.bytes, result.spans)
 
   var replacements = List<Replacement>(), start: Size = 0, has_fancy = false
   for (at, c) in unicode.char_indices(source) {
+    invariant source.bytes.is_boundary(start) and spans.are_in_order(replacements)
+    invariant every each in replacements {
+      each.end <= start and source.slice(each.start, each.end) is not none
+    }
+
     if characters.is_line_break(c) {
       if has_fancy { replacements.append(@clean_line(source[start..at], start)) }
       start = at + c.utf8_size()
@@ -53,9 +64,15 @@ pub fn Cleaner.clean(self, source: Str) -> Cleaned {
 fn Cleaner.clean_line(self, text: Str, offset: Size) -> List<Replacement> {
   proved require offset + text.size <= 1 << 56
 
+  claim never panics
+  claim terminates
+  claim spans.are_in_order(result)
+  claim every each in result {
+    text.bytes.is_boundary(each.start - offset) and text.bytes.is_boundary(each.end - offset)
+  }
+
   var line = Line(text, offset, @tables)
   line.set_words(spacing.with_rows_joined(line, @tables))
   judged = judge.judge_words(line, @tables)
-  phrases.find_phrases(line, judged, @tables)
-    .flat_map(phrase => reading.replacements_for(phrase, line, @tables))
+  reading.replacements_for_all(phrases.find_phrases(line, judged, @tables), line, @tables)
 }

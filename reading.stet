@@ -9,33 +9,86 @@ import ./tables { AlphabetId, Tables }
 // Neighboring glyphs in one alphabet, which get one span.
 data Run { first: Size, end: Size, alphabet: AlphabetId }
 
-pub fn replacements_for(phrase: Phrase, line: Line, tables: Tables) -> List<Replacement> {
-  dropped = spaces_to_drop(phrase, line, tables)
-  runs_in(phrase, line, tables).map(run => {
-    was_flipped = tables.is_flipped(run.alphabet)
-    var plain = "", was_spaced = false
-    for step in 0..run.end - run.first {
-      at = if was_flipped { run.end - 1 - step } else { run.first + step }
-      if dropped.has(at) {
-        was_spaced = true
-      } else {
-        add_reading(edit plain, line.glyphs[at], run.alphabet, tables)
-      }
+pub fn replacements_for_all(phrases: [Phrase], line: Line, tables: Tables) -> List<Replacement> {
+  proved require every phrase in phrases { is_phrase_of(phrase, line, tables) }
+  proved require every at in 1..phrases.size { phrases[at - 1].end <= phrases[at].first }
+
+  claim never panics
+  claim terminates
+  claim spans.are_in_order(result)
+  claim every each in result { covers_glyphs(each, line.glyphs, 0, line.glyphs.size) }
+
+  var all = List<Replacement>()
+  for at, phrase in phrases {
+    invariant spans.are_in_order(all)
+    invariant at > 0 or all.is_empty()
+    invariant every each in all {
+      covers_glyphs(each, line.glyphs, 0, border(line, phrases[at - 1].end))
     }
 
-    Replacement {
-      style: tables.alphabets[run.alphabet].style,
-      start: line.glyphs[run.first].start,
-      end: line.glyphs[run.end - 1].end(),
-      plain,
-      was_flipped,
-      was_spaced,
+    proof if at > 0 { borders_rise(line, phrases[at - 1].end, phrase.first) }
+    proof borders_rise(line, phrase.first, phrase.end)
+    all.append(replacements_for(phrase, line, tables))
+  }
+
+  all
+}
+
+proof fn borders_rise(line: Line, early: Int, late: Int) {
+  require early <= late
+  claim border(line, early) <= border(line, late)
+}
+
+fn replacements_for(phrase: Phrase, line: Line, tables: Tables) -> List<Replacement> {
+  proved require is_phrase_of(phrase, line, tables)
+
+  claim never panics
+  claim terminates
+  claim spans.are_in_order(result)
+  claim every each in result {
+    covers_glyphs(each, line.glyphs, border(line, phrase.first), border(line, phrase.end))
+  }
+
+  dropped = spaces_to_drop(phrase, line, tables)
+  runs_in(phrase, line, tables).map(run => replacement_for(run, dropped, line, tables))
+}
+
+fn replacement_for(run: Run, dropped: Set<Int>, line: Line, tables: Tables) -> Replacement {
+  proved require run.first < run.end <= line.glyphs.size and run.alphabet < tables.alphabets.size
+
+  claim never panics
+  claim terminates
+  claim result.start == line.glyphs[run.first].start
+  claim result.end == lines.end_of(line.glyphs[run.end - 1])
+
+  was_flipped = tables.is_flipped(run.alphabet)
+  var plain = "", was_spaced = false
+  for step in 0..run.end - run.first {
+    at = if was_flipped { run.end - 1 - step } else { run.first + step }
+    if dropped.has(at) {
+      was_spaced = true
+    } else {
+      add_reading(edit plain, line.glyphs[at], run.alphabet, tables)
     }
-  })
+  }
+
+  Replacement {
+    style: tables.alphabets[run.alphabet].style,
+    start: line.glyphs[run.first].start,
+    end: line.glyphs[run.end - 1].end(),
+    plain,
+    was_flipped,
+    was_spaced,
+  }
 }
 
 // Returns the positions of the spaces that only spread a phrase out.
 fn spaces_to_drop(phrase: Phrase, line: Line, tables: Tables) -> Set<Int> {
+  proved require is_phrase_of(phrase, line, tables)
+
+  claim never panics
+  claim terminates
+
   var dropped = Set<Int>()
   words = line.words[phrase.first..phrase.end]
   if not words.any(word => word.is_spaced) { return dropped }
@@ -68,6 +121,12 @@ fn spaces_to_drop(phrase: Phrase, line: Line, tables: Tables) -> Set<Int> {
 
 // A run goes on over spaces and punctuation, and stops at a letter that was left plain on purpose.
 fn runs_in(phrase: Phrase, line: Line, tables: Tables) -> List<Run> {
+  proved require is_phrase_of(phrase, line, tables)
+
+  claim never panics
+  claim terminates
+  claim are_runs(result, border(line, phrase.first), border(line, phrase.end), tables)
+
   (first, end) = extent(phrase, line, tables)
   if phrase.alphabet is some(alphabet) and tables.is_flipped(alphabet) {
     return [Run { first, end, alphabet }]
@@ -75,6 +134,8 @@ fn runs_in(phrase: Phrase, line: Line, tables: Tables) -> List<Run> {
 
   var runs = List<Run>(), is_open = false
   for at in first..end {
+    invariant are_runs(runs, first, at, tables)
+
     glyph = line.glyphs[at]
     alphabet = written_in(glyph, phrase, tables) else {
       if glyph.role is :letter { is_open = false }
@@ -108,6 +169,12 @@ fn written_in(glyph: Glyph, phrase: Phrase, tables: Tables) -> AlphabetId? {
 
 // Returns the range of a phrase's glyphs, with the fancy punctuation that clings to its ends.
 fn extent(phrase: Phrase, line: Line, tables: Tables) -> (Size, Size) {
+  proved require is_phrase_of(phrase, line, tables)
+
+  claim never panics
+  claim terminates
+  claim border(line, phrase.first) <= result.0 < result.1 <= border(line, phrase.end)
+
   var first = line.words[phrase.first].first, end = line.words[phrase.end - 1].end
   alphabet = phrase.alphabet else return (first, end)
 
@@ -141,6 +208,11 @@ fn depth_change(glyph: Glyph) -> Int {
 }
 
 fn add_reading(edit plain: Text, glyph: Glyph, alphabet: AlphabetId, tables: Tables) {
+  proved require lines.is_well_formed(glyph) and alphabet < tables.alphabets.size
+
+  claim never panics
+  claim terminates
+
   if not glyph.is_compound and tables.reading(alphabet, glyph.base) is some(reading) {
     plain.push_char(reading)
     for c in glyph.text[glyph.base.utf8_size()..].chars {
@@ -149,4 +221,40 @@ fn add_reading(edit plain: Text, glyph: Glyph, alphabet: AlphabetId, tables: Tab
   } else {
     plain.add(glyph.text)
   }
+}
+
+pub spec fn is_phrase_of(phrase: Phrase, line: Line, tables: Tables) -> Bool {
+  phrase.first < phrase.end <= line.words.size
+    and tables.has_id(phrase.alphabet)
+    and lines.are_read_by(line.glyphs, tables)
+}
+
+// A place in a gap that neither of the phrases next to it reaches past. It's the first space, if
+// the gap is between two words and has one.
+pub spec fn border(line: Line, gap_number: Int) -> Int {
+  claim 0 <= result <= line.glyphs.size
+
+  if gap_number <= 0 { return 0 }
+  if gap_number >= line.words.size { return line.glyphs.size }
+  first = line.words[gap_number - 1].end
+  gap = line.glyphs[first..line.words[gap_number].first]
+  first + (gap.find_where(glyph => glyph.role is :space | :tab) else 0)
+}
+
+// Whether it replaces whole glyphs, which are all from `low` up to `high`.
+pub spec fn covers_glyphs(each: Replacement, glyphs: [Glyph], low: Int, high: Int) -> Bool {
+  0 <= low and high <= glyphs.size and any first in low..high {
+    any last in first..high {
+      each.start == glyphs[first].start and each.end == lines.end_of(glyphs[last])
+    }
+  }
+}
+
+spec fn are_runs(runs: [Run], low: Int, high: Int, tables: Tables) -> Bool {
+  (every run in runs {
+    low <= run.first < run.end <= high and run.alphabet < tables.alphabets.size
+  })
+    and every late in 0..runs.size {
+      every early in 0..late { runs[early].end <= runs[late].first }
+    }
 }

@@ -29,6 +29,7 @@ pub fn apply(source: Str, replacements: [Replacement]) -> Cleaned {
   require every each in replacements { source.slice(each.start, each.end) is not none }
   require every i in 1..replacements.size { replacements[i - 1].end <= replacements[i].start }
 
+  claim never panics
   claim lines_up(source.bytes, result.text.bytes, result.spans)
   claim result.spans.size == replacements.size
   claim every i, span in result.spans { records(span, replacements[i], result.text.bytes) }
@@ -57,6 +58,10 @@ pub fn apply(source: Str, replacements: [Replacement]) -> Cleaned {
 
   text.add(source[copied..])
   Cleaned { text, spans }
+}
+
+pub spec fn are_in_order(replacements: [Replacement]) -> Bool {
+  every i in 1..replacements.size { replacements[i - 1].end <= replacements[i].start }
 }
 
 // The spans are in order in both texts, and all that's before, between and after them is the same.
