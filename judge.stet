@@ -1,7 +1,8 @@
 // Decides whether a word is decoration.
 
 import ./lettering { Lettering, Styled, alphabet_of, lettering_of }
-import ./lines { Glyph, Line }
+import ./lines { Glyph, Line, Word }
+import ./promises
 import ./surroundings { Beside, Surroundings, is_power, surroundings_in }
 import ./tables { AlphabetId, Tables }
 
@@ -25,12 +26,19 @@ pub fn judge_words(line: Line, tables: Tables) -> List<Judged> {
     if is_power(line, at) { result[at].verdict is :kept }
   }
 
+  claim every at, word in line.words { is_safe(result[at].verdict, line, word) }
+
   var alphabets = List<AlphabetId?>(), letterings = List<Lettering>(), letters = List<Glyph>()
   for at, word in line.words {
     invariant alphabets.size == at and letterings.size == at
     invariant every each in alphabets { tables.has_id(each) }
+    invariant every i in 0..at {
+      line.words[i].is_spaced
+        or lettering.tells_of(letterings[i], line.glyphs[line.words[i].first..line.words[i].end])
+    }
 
     fill_with_letters(edit letters, line.glyphs_of(word))
+    prove word.is_spaced or letters == line.glyphs[word.first..word.end]
     alphabet = alphabet_of(letters, tables)
     alphabets.push(alphabet)
     letterings.push(lettering_of(letters, alphabet, tables))
@@ -42,6 +50,9 @@ pub fn judge_words(line: Line, tables: Tables) -> List<Judged> {
   })
 
   for at, word in line.words {
+    invariant judged.size == line.words.size
+    invariant every i, each in line.words { is_safe(judged[i].verdict, line, each) }
+
     has_operator = line.glyphs_of(word).any(glyph => glyph.is_operator_itself())
     if judged[at].verdict is :neutral and has_operator and has_operand(at, judged, letterings) {
       judged[at].verdict = :kept
@@ -119,4 +130,17 @@ table shortest_decoration(beside: Beside) -> Int {
   :nothing              => 2  // 𝐇𝐢
   :hyphen or :separator => 3  // Not 𝑑𝑦/𝑑𝑥
   :operator             => 4  // Not 𝑃𝑉 = 𝑛𝑅𝑇
+}
+
+// A word that has to stay is kept. A plain one isn't taken for decoration, and is left to the rule
+// for phrases.
+pub spec fn is_safe(verdict: Verdict, line: Line, word: Word) -> Bool {
+  if word.end > line.glyphs.size { return false }
+  glyphs = line.glyphs[word.first..word.end]
+  is_operand = (word.is_spaced or promises.is_lone_letter(glyphs))
+    and promises.is_beside_operator(line.glyphs, word.first, word.end)
+  if is_operand or promises.is_exponent(line.glyphs, word.first) { return verdict is :kept }
+  if word.is_spaced { return true }
+  if promises.is_foreign(glyphs) { return verdict is :kept }
+  if every glyph in glyphs { glyph.fancy is none } { verdict is :neutral | :kept }
 }

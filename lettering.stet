@@ -1,8 +1,11 @@
 // Looks at a word's own letters, without regard to what's around it.
 
+part proofs/lettering
+
 import unicode
 import ./characters { script_of }
 import ./lines { Glyph }
+import ./promises
 import ./tables { AlphabetId, Tables }
 
 // An `ordinary` word has no letters but everyday ones and symbols. A `genuine` one has unusual
@@ -31,6 +34,9 @@ const long_word = 4
 pub fn alphabet_of(word: [Glyph], tables: Tables) -> AlphabetId? {
   claim never panics
   claim tables.has_id(result)
+  claim if result is some(id) {
+    any glyph in word { glyph.is_fancy() and glyph.is_in(id, tables) }
+  }
 
   first = try word.first_where(glyph => glyph.is_fancy())?.fancy?.alphabet
   for alphabet in first..tables.alphabets.size {
@@ -42,9 +48,15 @@ pub fn alphabet_of(word: [Glyph], tables: Tables) -> AlphabetId? {
 
 pub fn lettering_of(word: [Glyph], alphabet: AlphabetId?, tables: Tables) -> Lettering {
   proved require lines.are_read_by(word, tables) and tables.has_id(alphabet)
+  proved require if alphabet is some(id) {
+    any glyph in word { glyph.is_in(id, tables) }
+  }
 
   claim never panics
   claim terminates
+  claim tells_of(result, word)
+
+  proof lone_letter_is_counted(word)
 
   if not word.any(is_unusual) { return :ordinary }
 
@@ -123,6 +135,13 @@ fn reads_in_one_script(word: [Glyph]) -> Bool {
 // Whether the letters that the alphabet could claim are all from one script, other than Latin.
 // Decoration gives itself away by mixing scripts, as нєℓℓσ does.
 fn is_in_a_real_script(word: [Glyph], alphabet: AlphabetId, tables: Tables) -> Bool {
+  proved require alphabet < tables.alphabets.size
+
+  claim never panics
+  claim if promises.is_foreign(word) and any glyph in word { glyph.is_in(alphabet, tables) } {
+    result
+  }
+
   scripts = word.filter_map(glyph => {
     is_claimed = unicode.is_letter(glyph.base) and glyph.is_in(alphabet, tables)
     if is_claimed { script_of(glyph.base) } else { none }
@@ -136,4 +155,15 @@ fn is_in_a_real_script(word: [Glyph], alphabet: AlphabetId, tables: Tables) -> B
 // isn't the alphabet's shows that the word was never written in it, as the ŋ of ɹɪŋ does.
 fn may_be_left_plain(glyph: Glyph) -> Bool {
   glyph.base is '0'..='9' | 'A'..='Z' or characters.is_accented_latin(glyph.base)
+}
+
+// Nothing that should protect a word has been overlooked.
+pub spec fn tells_of(lettering: Lettering, word: [Glyph]) -> Bool {
+  (if promises.is_foreign(word) { lettering is :genuine })
+    and (if every glyph in word { glyph.fancy is none } { lettering is :ordinary })
+    and if promises.is_lone_letter(word) {
+      lettering is :genuine
+        | :styled(Styled { is_lone: true, .. })
+        | :borrowed(Borrowed { is_lone: true, .. })
+    }
 }

@@ -1,8 +1,11 @@
 // Looks at what's around each word of a line.
 
+part proofs/surroundings
+
 import ./characters
 import ./lettering { Lettering }
-import ./lines { Glyph, Line }
+import ./lines { Glyph, Line, Word }
+import ./promises
 
 // The most mathematical thing in the gaps next to a word, from least to most. A `hyphen` ties the
 // word to a long one, as in 𝐗-𝐫𝐚𝐲.
@@ -38,14 +41,18 @@ pub fn surroundings_in(line: Line, letterings: [Lettering]) -> List<Surroundings
     if is_power(line, at) { result[at].follows_number }
   }
 
+  claim every at, word in line.words { tells_of(result[at], line, word) }
+
   first_bracket = line.glyphs.find_where(is_bracket) else line.glyphs.size
   last_bracket = line.glyphs.find_last_where(is_bracket) else 0
 
   var all = List<Surroundings>()
   for at, word in line.words {
     invariant all.size == at
+    invariant every i in 0..at { tells_of(all[i], line, line.words[i]) }
 
     previous = all.last()
+    proof exponent_follows_word(line, at)
     all.push(Surroundings {
       beside: if faces_operator(line, at, letterings) { :operator } else { beside_word(line, at) },
       is_attached: is_attached(line, at, previous) or continues_unspaced_text(line, at),
@@ -100,6 +107,15 @@ fn faces_operator(line: Line, at: Size, letterings: [Lettering]) -> Bool {
 }
 
 fn beside_word(line: Line, at: Size) -> Beside {
+  proved require at < line.words.size
+
+  claim never panics
+  claim if promises.is_beside_operator(line.glyphs, line.words[at].first, line.words[at].end) {
+    result is :separator | :operator
+  }
+
+  proof operator_is_in_gap(line, at)
+
   // An exponent or an index is as mathematical as an operator.
   if not line.is_apart(at + 1) and not line.words[at].level.is_small() {
     if line.words[at + 1].level.is_small() { return :operator }
@@ -112,7 +128,23 @@ fn beside_word(line: Line, at: Size) -> Beside {
 
 // `neighbor` is the number that a word on the far side of the gap has, or would have.
 fn beside_gap(line: Line, gap_number: Size, neighbor: Int) -> Beside {
+  proved require if neighbor == gap_number {
+    0 < gap_number <= line.words.size
+  } else {
+    neighbor == gap_number - 1 and gap_number < line.words.size
+  }
+
+  claim never panics
+  claim if has_operator(line, gap_number) { result is :separator | :operator }
+
   gap = if gap_number == 0 { without_bullet(line.gap(0)) } else { line.gap(gap_number) }
+  prove every at in 0..line.glyphs.size {
+    if gap_number == 0 and at < line.words[0].first and promises.is_operator(line.glyphs, at) {
+      at >= line.words[0].first - gap.size
+        and gap[at - line.words[0].first + gap.size] == line.glyphs[at]
+    }
+  }
+
   if gap.any(glyph => glyph.role is :operator) { return :operator }
 
   // A bracket with no space on either side applies a function, as in 𝑓(𝑥)𝑑𝑥.
@@ -129,9 +161,15 @@ fn beside_gap(line: Line, gap_number: Size, neighbor: Int) -> Beside {
 
 // A - or a * that begins a line, and has a space after it, marks an item in a list.
 fn without_bullet(gap: [Glyph]) -> [Glyph] {
+  claim never panics
+  claim result.size <= gap.size and result == gap[gap.size - result.size..]
+  claim every at in 0..gap.size - result.size {
+    gap[at].role is :space | :tab or promises.is_bullet(gap, at)
+  }
+
   at = gap.find_where(glyph => glyph.role is not :space | :tab) else return gap
-  is_bullet = gap[at].base is '-' | '*' and gap.get(at + 1)?.role == :space
-  if is_bullet { gap[at + 1..] } else { gap }
+  is_marker = gap[at].base is '-' | '*' and gap.get(at + 1)?.role == :space
+  if is_marker { gap[at + 1..] } else { gap }
 }
 
 // Whether a word is raised and starts with a digit, and the word before it ends in a digit that
@@ -142,4 +180,15 @@ pub spec fn is_power(line: Line, at: Int) -> Bool {
     and line.words[at - 1].level is not :raised
     and line.glyphs.get(line.words[at].first)?.role == :digit
     and line.glyphs.get(line.words[at - 1].end - 1)?.role == :digit
+}
+
+// Nothing that should protect a word has been overlooked.
+pub spec fn tells_of(around: Surroundings, line: Line, word: Word) -> Bool {
+  around.is_spaced == word.is_spaced
+    and (if promises.is_exponent(line.glyphs, word.first) {
+      around.is_attached or around.follows_number
+    })
+    and if promises.is_beside_operator(line.glyphs, word.first, word.end) {
+      around.beside is :separator | :operator
+    }
 }
