@@ -2,6 +2,7 @@
 
 import ./judge { Judged }
 import ./lines { Glyph, Line }
+import ./promises
 import ./spacing
 import ./tables { AlphabetId, Tables }
 
@@ -26,6 +27,7 @@ pub fn find_phrases(line: Line, judged: [Judged], tables: Tables) -> List<Phrase
 
   // No phrase takes in a word that's to be kept, and no decoration is left out.
   claim every phrase in result { spares_kept_words(phrase, judged) }
+  claim every phrase in result { spares_plain_words(phrase, line, judged, tables) }
   claim every at, word in judged {
     if word.verdict is :decoration {
       any phrase in result { phrase.first <= at < phrase.end }
@@ -62,6 +64,7 @@ fn phrase_around(at: Size, taken: Size, line: Line, judged: [Judged], tables: Ta
   claim result.alphabet == judged[at].alphabet
   claim taken <= result.first <= at < result.end
   claim spares_kept_words(result, judged)
+  claim spares_plain_words(result, line, judged, tables)
 
   alphabet = judged[at].alphabet else return Phrase { first: at, end: at + 1, alphabet: none }
 
@@ -110,6 +113,13 @@ fn phrase_around(at: Size, taken: Size, line: Line, judged: [Judged], tables: Ta
 }
 
 fn can_join(at: Size, alphabet: AlphabetId, line: Line, judged: [Judged], tables: Tables) -> Bool {
+  proved require at < judged.size == line.words.size and alphabet < tables.alphabets.size
+
+  claim never panics
+  claim if result {
+    judged[at].verdict is not :kept and not is_plain_word(at, line, judged, tables)
+  }
+
   word = line.glyphs_of(line.words[at])
   match judged[at].verdict {
     :kept => false
@@ -167,4 +177,21 @@ fn can_be_an_end(
 pub spec fn spares_kept_words(phrase: Phrase, judged: [Judged]) -> Bool {
   phrase.end <= judged.size
     and every at in phrase.first..phrase.end { judged[at].verdict is not :kept }
+}
+
+pub spec fn spares_plain_words(
+  phrase: Phrase,
+  line: Line,
+  judged: [Judged],
+  tables: Tables,
+) -> Bool {
+  every at in phrase.first..phrase.end { not is_plain_word(at, line, judged, tables) }
+}
+
+pub spec fn is_plain_word(at: Int, line: Line, judged: [Judged], tables: Tables) -> Bool {
+  opaque
+  word = line.words.get(at) else return false
+  judged.get(at)?.verdict == :neutral
+    and not word.is_spaced
+    and promises.is_plain(line.glyphs[word.first..word.end], tables)
 }

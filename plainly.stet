@@ -6,11 +6,14 @@
 
 pub module
 
+part proofs/plainly
+
 import unicode
 import ./characters
 import ./judge
 import ./lines { Line }
 import ./phrases
+import ./promises
 import ./reading
 import ./spacing
 import ./spans { Replacement }
@@ -40,16 +43,19 @@ pub fn Cleaner.clean(self, source: Str) -> Cleaned {
 
   // Each span has a place in both texts, and nothing outside the spans has changed.
   claim spans.lines_up(source.bytes, result.text.bytes, result.spans)
+  claim every span in result.spans { @is_sound(source, span.source_start, span.source_end) }
 
   var replacements = List<Replacement>(), start: Size = 0, has_fancy = false
   for (at, c) in unicode.char_indices(source) {
+    invariant promises.starts_line(source.bytes, start)
+    invariant every each in replacements { @is_sound(source, each.start, each.end) }
     invariant source.bytes.is_boundary(start) and spans.are_in_order(replacements)
     invariant every each in replacements {
       each.end <= start and source.slice(each.start, each.end) is not none
     }
 
     if characters.is_line_break(c) {
-      if has_fancy { replacements.append(@clean_line(source[start..at], start)) }
+      if has_fancy { replacements.append(@clean_line(source, start, at)) }
       start = at + c.utf8_size()
       has_fancy = false
     } else if not has_fancy and not characters.is_ascii(c) {
@@ -57,22 +63,49 @@ pub fn Cleaner.clean(self, source: Str) -> Cleaned {
     }
   }
 
-  if has_fancy { replacements.append(@clean_line(source[start..], start)) }
+  if has_fancy { replacements.append(@clean_line(source, start, source.size)) }
   spans.apply(source, replacements)
 }
 
-fn Cleaner.clean_line(self, text: Str, offset: Size) -> List<Replacement> {
-  proved require offset + text.size <= 1 << 56
+fn Cleaner.clean_line(self, source: Str, start: Size, end: Size) -> List<Replacement> {
+  proved require promises.is_line(source.bytes, start, end)
 
   claim never panics
   claim terminates
   claim spans.are_in_order(result)
   claim every each in result {
-    text.bytes.is_boundary(each.start - offset) and text.bytes.is_boundary(each.end - offset)
+    start <= each.start and each.end <= end and source.slice(each.start, each.end) is not none
   }
 
-  var line = Line(text, offset, @tables)
+  claim every each in result { @is_sound(source, each.start, each.end) }
+
+  var line = Line(source[start..end], start, @tables)
   line.set_words(spacing.with_rows_joined(line, @tables))
   judged = judge.judge_words(line, @tables)
-  reading.replacements_for_all(phrases.find_phrases(line, judged, @tables), line, @tables)
+  found = phrases.find_phrases(line, judged, @tables)
+  replacements = reading.replacements_for_all(found, line, @tables)
+  prove every each in replacements {
+    promises.spares(line.glyphs, each.start, each.end, @tables)
+  } by {
+    prove every phrase in found {
+      if reading.is_from(each, phrase, line) {
+        promises.spares(line.glyphs, each.start, each.end, @tables)
+      }
+    } by {
+      phrase_spares(line, judged, phrase, each, @tables)
+    }
+  }
+
+  replacements
+}
+
+pub spec fn Cleaner.is_sound(self, source: Str, start: Int, end: Int) -> Bool {
+  opaque
+  any low in 0..=start {
+    any high in end..=source.size {
+      promises.is_line(source.bytes, low, high)
+        and Line(source[low..high], low, @tables) returns _
+        and promises.spares(Line(source[low..high], low, @tables).glyphs, start, end, @tables)
+    }
+  }
 }

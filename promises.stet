@@ -6,6 +6,14 @@ import ./characters { script_of }
 import ./lines { Glyph, is_gap }
 import ./tables { Tables }
 
+// The source's bytes from `start` up to `end` are clear of every glyph that has to stay.
+pub spec fn spares(glyphs: [Glyph], start: Int, end: Int, tables: Tables) -> Bool {
+  opaque
+  every at, glyph in glyphs {
+    if must_stay(glyphs, at, tables) { lines.end_of(glyph) <= start or end <= glyph.start }
+  }
+}
+
 pub spec fn must_stay(glyphs: [Glyph], at: Int, tables: Tables) -> Bool {
   opaque
   any first in 0..=at {
@@ -26,6 +34,24 @@ pub spec fn word_must_stay(glyphs: [Glyph], first: Int, end: Int, tables: Tables
 }
 
 // The glyphs from `first` up to `end` are letters and digits on one level, and no others join them.
+pub spec fn is_line(source: [u8], start: Int, end: Int) -> Bool {
+  0 <= start <= end <= source.size
+    and source.is_boundary(start)
+    and source.is_boundary(end)
+    and starts_line(source, start)
+    and (end == source.size or line_break_size(source, end) > 0)
+}
+
+pub spec fn starts_line(source: [u8], start: Int) -> Bool {
+  start == 0 or any at in 0..start { line_break_size(source, at) == start - at }
+}
+
+pub spec fn line_break_size(source: [u8], at: Int) -> Int {
+  if not 0 <= at < source.size or not utf8_whole(source, at) { return 0 }
+  is_break = utf8_point(source, at) is 0xa..=0xd | 0x85 | 0x2028 | 0x2029
+  if is_break { utf8_width(source[at]) } else { 0 }
+}
+
 pub spec fn is_word(glyphs: [Glyph], first: Int, end: Int) -> Bool {
   0 <= first < end <= glyphs.size
     and (every at in first..end { is_on(glyphs, at, glyphs[first].level) })

@@ -16,12 +16,18 @@ pub fn replacements_for_all(phrases: [Phrase], line: Line, tables: Tables) -> Li
   claim never panics
   claim terminates
   claim spans.are_in_order(result)
-  claim every each in result { covers_glyphs(each, line.glyphs, 0, line.glyphs.size) }
+  claim every each in result {
+    any phrase in phrases { is_from(each, phrase, line) }
+  }
 
   var all = List<Replacement>()
   for at, phrase in phrases {
     invariant spans.are_in_order(all)
     invariant at > 0 or all.is_empty()
+    invariant every each in all {
+      any earlier in phrases { is_from(each, earlier, line) }
+    }
+
     invariant every each in all {
       covers_glyphs(each, line.glyphs, 0, border(line, phrases[at - 1].end))
     }
@@ -45,9 +51,7 @@ fn replacements_for(phrase: Phrase, line: Line, tables: Tables) -> List<Replacem
   claim never panics
   claim terminates
   claim spans.are_in_order(result)
-  claim every each in result {
-    covers_glyphs(each, line.glyphs, border(line, phrase.first), border(line, phrase.end))
-  }
+  claim every each in result { is_from(each, phrase, line) }
 
   dropped = spaces_to_drop(phrase, line, tables)
   runs_in(phrase, line, tables).map(run => replacement_for(run, dropped, line, tables))
@@ -239,6 +243,10 @@ pub spec fn border(line: Line, gap_number: Int) -> Int {
   first = line.words[gap_number - 1].end
   gap = line.glyphs[first..line.words[gap_number].first]
   first + (gap.find_where(glyph => glyph.role is :space | :tab) else 0)
+}
+
+pub spec fn is_from(each: Replacement, phrase: Phrase, line: Line) -> Bool {
+  covers_glyphs(each, line.glyphs, border(line, phrase.first), border(line, phrase.end))
 }
 
 // Whether it replaces whole glyphs, which are all from `low` up to `high`.

@@ -1,0 +1,124 @@
+// Carries the verdicts on words over to the glyphs that a replacement covers.
+
+part of plainly
+
+spec fn is_safe_phrase(
+  line: Line,
+  judged: [judge.Judged],
+  phrase: phrases.Phrase,
+  tables: Tables,
+) -> Bool {
+  judged.size == line.words.size
+    and phrase.first < phrase.end
+    and phrases.spares_kept_words(phrase, judged)
+    and phrases.spares_plain_words(phrase, line, judged, tables)
+    and every at, word in line.words { judge.is_safe(judged[at].verdict, line, word) }
+}
+
+proof fn phrase_spares(
+  line: Line,
+  judged: [judge.Judged],
+  phrase: phrases.Phrase,
+  each: Replacement,
+  tables: Tables,
+) {
+  require is_safe_phrase(line, judged, phrase, tables) and reading.is_from(each, phrase, line)
+
+  claim promises.spares(line.glyphs, each.start, each.end, tables)
+
+  prove every at in reading.border(line, phrase.first)..reading.border(line, phrase.end) {
+    not promises.must_stay(line.glyphs, at, tables)
+  } by {
+    phrase_is_clear(line, judged, phrase, at, tables)
+  }
+}
+
+proof fn phrase_is_clear(
+  line: Line,
+  judged: [judge.Judged],
+  phrase: phrases.Phrase,
+  at: Int,
+  tables: Tables,
+) {
+  require is_safe_phrase(line, judged, phrase, tables)
+  require reading.border(line, phrase.first) <= at < reading.border(line, phrase.end)
+
+  claim not promises.must_stay(line.glyphs, at, tables)
+
+  if line.glyphs[at].role.is_in_words() {
+    number = word_at(line, at, phrase.first, phrase.end)
+    prove every first in 0..=at {
+      every end in at + 1..=line.glyphs.size {
+        if promises.is_word(line.glyphs, first, end) {
+          not promises.word_must_stay(line.glyphs, first, end, tables)
+        }
+      }
+    } by {
+      same_word(line, number, at, first, end)
+      word_may_change(line, judged, number, first, end, tables)
+    }
+  }
+}
+
+// Returns the number of the word that has a letter, which is between the borders of two gaps.
+spec fn word_at(line: Line, at: Int, low: Int, high: Int) -> Int {
+  require 0 <= low < high <= line.words.size
+  require reading.border(line, low) <= at < reading.border(line, high)
+  require line.glyphs[at].role.is_in_words()
+  decreases high - low
+
+  claim low <= result < high and line.words[result].first <= at < line.words[result].end
+
+  if high == low + 1 or at >= reading.border(line, high - 1) {
+    high - 1
+  } else {
+    word_at(line, at, low, high - 1)
+  }
+}
+
+// A word of the promises is one of the line's, or else is one letter of a row.
+spec fn matches(word: lines.Word, first: Int, end: Int) -> Bool {
+  if word.is_spaced {
+    word.first <= first < word.end and end == first + 1
+  } else {
+    word.first == first and word.end == end
+  }
+}
+
+proof fn same_word(line: Line, number: Int, at: Int, first: Int, end: Int) {
+  require 0 <= number < line.words.size and line.words[number].first <= at < line.words[number].end
+  require first <= at < end and promises.is_word(line.glyphs, first, end)
+
+  claim matches(line.words[number], first, end)
+
+  word = line.words[number]
+  prove lines.is_word_in(line.glyphs, word)
+  prove promises.is_on(line.glyphs, at, line.glyphs[first].level)
+  prove not promises.is_on(line.glyphs, word.first - 1, word.level)
+  prove not promises.is_on(line.glyphs, word.end, word.level)
+}
+
+proof fn word_may_change(
+  line: Line,
+  judged: [judge.Judged],
+  number: Int,
+  first: Int,
+  end: Int,
+  tables: Tables,
+) {
+  require 0 <= number < line.words.size == judged.size
+  require promises.is_word(line.glyphs, first, end) and matches(line.words[number], first, end)
+  require judge.is_safe(judged[number].verdict, line, line.words[number])
+  require judged[number].verdict is not :kept
+    and not phrases.is_plain_word(number, line, judged, tables)
+
+  claim not promises.word_must_stay(line.glyphs, first, end, tables)
+
+  word = line.words[number]
+  prove lines.is_word_in(line.glyphs, word)
+  prove if promises.is_beside_operator(line.glyphs, first, end) {
+    promises.is_beside_operator(line.glyphs, word.first, word.end)
+  }
+
+  prove if promises.is_exponent(line.glyphs, first) { first == word.first }
+}
