@@ -35,7 +35,7 @@ pub fn alphabet_of(word: [Glyph], tables: Tables) -> AlphabetId? {
   claim never panics
   claim tables.has_id(result)
   claim if result is some(id) {
-    any glyph in word { glyph.is_fancy() and glyph.is_in(id, tables) }
+    any glyph in word { is_listed(glyph, id, tables) }
   }
 
   first = try word.first_where(glyph => glyph.is_fancy())?.fancy?.alphabet
@@ -49,7 +49,7 @@ pub fn alphabet_of(word: [Glyph], tables: Tables) -> AlphabetId? {
 pub fn lettering_of(word: [Glyph], alphabet: AlphabetId?, tables: Tables) -> Lettering {
   proved require lines.are_read_by(word, tables) and tables.has_id(alphabet)
   proved require if alphabet is some(id) {
-    any glyph in word { glyph.is_in(id, tables) }
+    any glyph in word { is_listed(glyph, id, tables) }
   }
 
   claim never panics
@@ -138,7 +138,7 @@ fn is_in_a_real_script(word: [Glyph], alphabet: AlphabetId, tables: Tables) -> B
   proved require alphabet < tables.alphabets.size
 
   claim never panics
-  claim if promises.is_foreign(word) and any glyph in word { glyph.is_in(alphabet, tables) } {
+  claim if promises.is_foreign(word) and any glyph in word { is_listed(glyph, alphabet, tables) } {
     result
   }
 
@@ -166,4 +166,9 @@ pub spec fn tells_of(lettering: Lettering, word: [Glyph]) -> Bool {
         | :styled(Styled { is_lone: true, .. })
         | :borrowed(Borrowed { is_lone: true, .. })
     }
+}
+
+pub spec fn is_listed(glyph: Glyph, alphabet: AlphabetId, tables: Tables) -> Bool {
+  table = tables.alphabets.get(alphabet) else return false
+  not glyph.is_compound and table.readings.has(glyph.base)
 }

@@ -32,6 +32,7 @@ pub type Cleaner { tables: Tables }
 pub fn Cleaner.new(alphabets: [Alphabet]) -> Cleaner fails TableError {
   claim never panics
   claim terminates
+  claim if succeeds { result.tables.are_from(alphabets) }
 
   Cleaner { tables: Tables(alphabets) }
 }
@@ -43,12 +44,18 @@ pub fn Cleaner.clean(self, source: Str) -> Cleaned {
 
   // Each span has a place in both texts, and nothing outside the spans has changed.
   claim spans.lines_up(source.bytes, result.text.bytes, result.spans)
-  claim every span in result.spans { @is_sound(source, span.source_start, span.source_end) }
+
+  // Each span's text is what its source reads as, and that source has nothing that must stay.
+  claim every span in result.spans {
+    any each: Replacement {
+      spans.records(span, each, result.text.bytes) and promises.is_sound(source, each, @tables)
+    }
+  }
 
   var replacements = List<Replacement>(), start: Size = 0, has_fancy = false
   for (at, c) in unicode.char_indices(source) {
     invariant promises.starts_line(source.bytes, start)
-    invariant every each in replacements { @is_sound(source, each.start, each.end) }
+    invariant every each in replacements { promises.is_sound(source, each, @tables) }
     invariant source.bytes.is_boundary(start) and spans.are_in_order(replacements)
     invariant every each in replacements {
       each.end <= start and source.slice(each.start, each.end) is not none
@@ -77,7 +84,7 @@ fn Cleaner.clean_line(self, source: Str, start: Size, end: Size) -> List<Replace
     start <= each.start and each.end <= end and source.slice(each.start, each.end) is not none
   }
 
-  claim every each in result { @is_sound(source, each.start, each.end) }
+  claim every each in result { promises.is_sound(source, each, @tables) }
 
   var line = Line(source[start..end], start, @tables)
   line.set_words(spacing.with_rows_joined(line, @tables))
@@ -96,16 +103,17 @@ fn Cleaner.clean_line(self, source: Str, start: Size, end: Size) -> List<Replace
     }
   }
 
-  replacements
-}
-
-pub spec fn Cleaner.is_sound(self, source: Str, start: Int, end: Int) -> Bool {
-  opaque
-  any low in 0..=start {
-    any high in end..=source.size {
-      promises.is_line(source.bytes, low, high)
-        and Line(source[low..high], low, @tables) returns _
-        and promises.spares(Line(source[low..high], low, @tables).glyphs, start, end, @tables)
-    }
+  prove every each in replacements { promises.is_sound(source, each, @tables) } by {
+    prove start <= each.start and each.end <= end
+    prove promises.is_reading(each, line.glyphs, @tables)
+    prove promises.is_reading(each, Line(source[start..end], start, @tables).glyphs, @tables)
+    prove promises.spares(
+      Line(source[start..end], start, @tables).glyphs,
+      each.start,
+      each.end,
+      @tables,
+    )
   }
+
+  replacements
 }

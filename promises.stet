@@ -1,10 +1,97 @@
-// Says which letters have to come through cleaning as they are. It's all in terms of glyphs, so
-// that it owes nothing to the code that finds words, rows and phrases, or that judges them.
+// Says what a replacement may be, and which letters have to come through cleaning as they are. It's
+// all in terms of glyphs, so that it owes nothing to the code that finds words, rows and phrases,
+// or that judges them.
 
 import unicode
 import ./characters { script_of }
-import ./lines { Glyph, is_gap }
-import ./tables { Tables }
+import ./lines { Glyph, Line, is_gap }
+import ./spans { Replacement }
+import ./tables { Table, Tables }
+
+// It replaces part of a line with what that reads as, and spares what has to stay in that line.
+pub spec fn is_sound(source: Str, each: Replacement, tables: Tables) -> Bool {
+  opaque
+  any start in 0..=each.start {
+    any end in each.end..=source.size {
+      is_line(source.bytes, start, end)
+        and Line(source[start..end], start, tables) returns _
+        and is_reading(each, Line(source[start..end], start, tables).glyphs, tables)
+        and spares(Line(source[start..end], start, tables).glyphs, each.start, each.end, tables)
+    }
+  }
+}
+
+// It replaces whole glyphs with what one of the tables says, and has that table's style.
+pub spec fn is_reading(each: Replacement, glyphs: [Glyph], tables: Tables) -> Bool {
+  opaque
+  any first in 0..glyphs.size {
+    any end in first + 1..=glyphs.size {
+      any table in tables.alphabets {
+        any dropped: Set<Int> { is_reading_of(each, glyphs, first, end, table, dropped) }
+      }
+    }
+  }
+}
+
+pub spec fn is_reading_of(
+  each: Replacement,
+  glyphs: [Glyph],
+  first: Int,
+  end: Int,
+  table: Table,
+  dropped: Set<Int>,
+) -> Bool {
+  0 <= first < end <= glyphs.size
+    and each.start == glyphs[first].start
+    and each.end == lines.end_of(glyphs[end - 1])
+    and each.style == table.style
+    and each.was_flipped == table.is_flipped
+    and each.was_spaced == (any at in first..end { dropped.has(at) })
+    and (every at in first..end {
+      if dropped.has(at) { is_bare_space(glyphs[at]) }
+    })
+    and utf8_chars(each.plain.bytes) == spelled(glyphs, first, end, table, dropped)
+}
+
+pub spec fn is_bare_space(glyph: Glyph) -> Bool {
+  opaque
+  rest = glyph.text.slice(glyph.base.utf8_size(), glyph.text.size) else return false
+  glyph.role is :space and every c in rest.chars { unicode.is_default_ignorable(c) }
+}
+
+// The code points that the glyphs from `first` up to `end` read as, apart from those that are
+// dropped.
+pub spec fn spelled(
+  glyphs: [Glyph],
+  first: Int,
+  end: Int,
+  table: Table,
+  dropped: Set<Int>,
+) -> [Int] {
+  decreases end - first
+
+  if not 0 <= first < end <= glyphs.size { return [] }
+  if table.is_flipped {
+    spelled(glyphs, first + 1, end, table, dropped)
+      + if dropped.has(first) { [] } else { reading_of(glyphs[first], table) }
+  } else {
+    spelled(glyphs, first, end - 1, table, dropped)
+      + if dropped.has(end - 1) { [] } else { reading_of(glyphs[end - 1], table) }
+  }
+}
+
+// A letter keeps all its marks, and only loses an emoji selector.
+pub spec fn reading_of(glyph: Glyph, table: Table) -> [Int] {
+  opaque
+  chars = utf8_chars(glyph.text.bytes)
+  if glyph.is_compound or chars.size == 0 { return chars }
+  reading = table.readings.get(glyph.base) else return chars
+  [Int(reading)] + without_selectors(chars[1..])
+}
+
+pub spec fn without_selectors(chars: [Int]) -> [Int] {
+  chars.filter(c => c != 0xfe0e and c != 0xfe0f)
+}
 
 // The source's bytes from `start` up to `end` are clear of every glyph that has to stay.
 pub spec fn spares(glyphs: [Glyph], start: Int, end: Int, tables: Tables) -> Bool {

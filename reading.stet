@@ -3,6 +3,7 @@
 import ./characters
 import ./lines { Glyph, Line }
 import ./phrases { Phrase }
+import ./promises
 import ./spans { Replacement }
 import ./tables { AlphabetId, Tables }
 
@@ -24,6 +25,7 @@ pub fn replacements_for_all(phrases: [Phrase], line: Line, tables: Tables) -> Li
   for at, phrase in phrases {
     invariant spans.are_in_order(all)
     invariant at > 0 or all.is_empty()
+    invariant every each in all { promises.is_reading(each, line.glyphs, tables) }
     invariant every each in all {
       any earlier in phrases { is_from(each, earlier, line) }
     }
@@ -52,6 +54,7 @@ fn replacements_for(phrase: Phrase, line: Line, tables: Tables) -> List<Replacem
   claim terminates
   claim spans.are_in_order(result)
   claim every each in result { is_from(each, phrase, line) }
+  claim every each in result { promises.is_reading(each, line.glyphs, tables) }
 
   dropped = spaces_to_drop(phrase, line, tables)
   runs_in(phrase, line, tables).map(run => replacement_for(run, dropped, line, tables))
@@ -59,15 +62,32 @@ fn replacements_for(phrase: Phrase, line: Line, tables: Tables) -> List<Replacem
 
 fn replacement_for(run: Run, dropped: Set<Int>, line: Line, tables: Tables) -> Replacement {
   proved require run.first < run.end <= line.glyphs.size and run.alphabet < tables.alphabets.size
+  proved require are_blank(dropped, line.glyphs)
 
   claim never panics
   claim terminates
+  claim promises.is_reading(result, line.glyphs, tables)
   claim result.start == line.glyphs[run.first].start
   claim result.end == lines.end_of(line.glyphs[run.end - 1])
 
   was_flipped = tables.is_flipped(run.alphabet)
   var plain = "", was_spaced = false
+  spec table = tables.alphabets[run.alphabet]
   for step in 0..run.end - run.first {
+    invariant utf8_chars(plain.bytes)
+      == if was_flipped {
+        promises.spelled(line.glyphs, run.end - step, run.end, table, dropped)
+      } else {
+        promises.spelled(line.glyphs, run.first, run.first + step, table, dropped)
+      }
+
+    invariant was_spaced
+      == if was_flipped {
+        any at in run.end - step..run.end { dropped.has(at) }
+      } else {
+        any at in run.first..run.first + step { dropped.has(at) }
+      }
+
     at = if was_flipped { run.end - 1 - step } else { run.first + step }
     if dropped.has(at) {
       was_spaced = true
@@ -76,7 +96,7 @@ fn replacement_for(run: Run, dropped: Set<Int>, line: Line, tables: Tables) -> R
     }
   }
 
-  Replacement {
+  replacement = Replacement {
     style: tables.alphabets[run.alphabet].style,
     start: line.glyphs[run.first].start,
     end: line.glyphs[run.end - 1].end(),
@@ -84,6 +104,9 @@ fn replacement_for(run: Run, dropped: Set<Int>, line: Line, tables: Tables) -> R
     was_flipped,
     was_spaced,
   }
+
+  prove promises.is_reading_of(replacement, line.glyphs, run.first, run.end, table, dropped)
+  replacement
 }
 
 // Returns the positions of the spaces that only spread a phrase out.
@@ -92,6 +115,7 @@ fn spaces_to_drop(phrase: Phrase, line: Line, tables: Tables) -> Set<Int> {
 
   claim never panics
   claim terminates
+  claim are_blank(result, line.glyphs)
 
   var dropped = Set<Int>()
   words = line.words[phrase.first..phrase.end]
@@ -216,14 +240,33 @@ fn add_reading(edit plain: Text, glyph: Glyph, alphabet: AlphabetId, tables: Tab
 
   claim never panics
   claim terminates
+  claim utf8_chars(plain.bytes)
+    == utf8_chars(old plain.bytes) + promises.reading_of(glyph, tables.alphabets[alphabet])
 
   if not glyph.is_compound and tables.reading(alphabet, glyph.base) is some(reading) {
+    proof utf8_push(plain.bytes, Int(reading))
     plain.push_char(reading)
-    for c in glyph.text[glyph.base.utf8_size()..].chars {
-      if not characters.is_presentation_selector(c) { plain.push_char(c) }
-    }
+    add_marks(edit plain, glyph.text[glyph.base.utf8_size()..])
+    prove utf8_chars(glyph.text.bytes)[1..]
+      == utf8_chars(glyph.text.bytes[glyph.base.utf8_size()..])
   } else {
+    proof utf8_chars_join(plain.bytes, glyph.text.bytes)
     plain.add(glyph.text)
+  }
+}
+
+fn add_marks(edit plain: Text, marks: Str) {
+  claim never panics
+  claim terminates
+  claim utf8_chars(plain.bytes)
+    == utf8_chars(old plain.bytes) + promises.without_selectors(utf8_chars(marks.bytes))
+
+  for c in marks.chars {
+    invariant utf8_chars(plain.bytes) + promises.without_selectors(utf8_chars(_rest.bytes))
+      == utf8_chars(old plain.bytes) + promises.without_selectors(utf8_chars(marks.bytes))
+
+    proof utf8_push(plain.bytes, Int(c))
+    if not characters.is_presentation_selector(c) { plain.push_char(c) }
   }
 }
 
@@ -265,4 +308,10 @@ spec fn are_runs(runs: [Run], low: Int, high: Int, tables: Tables) -> Bool {
     and every late in 0..runs.size {
       every early in 0..late { runs[early].end <= runs[late].first }
     }
+}
+
+spec fn are_blank(positions: Set<Int>, glyphs: [Glyph]) -> Bool {
+  every at in 0..glyphs.size {
+    if positions.has(at) { promises.is_bare_space(glyphs[at]) }
+  }
 }

@@ -82,7 +82,7 @@ spec fn is_in_step(source: [u8], text: [u8], spans: [Span], i: Int) -> Bool {
       == source[source_end_before(spans, i)..spans[i].source_start]
 }
 
-spec fn records(span: Span, replacement: Replacement, text: [u8]) -> Bool {
+pub spec fn records(span: Span, replacement: Replacement, text: [u8]) -> Bool {
   span.source_start == replacement.start
     and span.source_end == replacement.end
     and span.style == replacement.style

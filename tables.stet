@@ -59,12 +59,7 @@ pub type Tables { pub readonly alphabets: List<Table>, pub readonly fancy: Map<C
 pub fn Tables.new(alphabets: [Alphabet]) -> Tables fails TableError {
   claim never panics
   claim terminates
-
-  // The tables hold just what the user gave.
-  claim if succeeds {
-    result.alphabets.size == alphabets.size
-      and every at, alphabet in alphabets { is_table_of(result.alphabets[at], alphabet) }
-  }
+  claim if succeeds { result.are_from(alphabets) }
 
   var tables = List<Table>(), fancy = Map<Char, Fancy>()
   for id, alphabet in alphabets {
@@ -168,6 +163,12 @@ fn stands_alone(c: Char) -> Bool {
 
 pub spec fn Tables.has_id(self, alphabet: AlphabetId?) -> Bool {
   if alphabet is some(id) { id < @alphabets.size }
+}
+
+// The tables hold just what the user gave.
+pub spec fn Tables.are_from(self, alphabets: [Alphabet]) -> Bool {
+  @alphabets.size == alphabets.size
+    and every at, alphabet in alphabets { is_table_of(@alphabets[at], alphabet) }
 }
 
 // A table reads each of an alphabet's characters as the one at the same position, and no others.
