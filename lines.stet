@@ -148,12 +148,13 @@ fn find_words(glyphs: [Glyph]) -> List<Word> {
 
 pub spec fn end_of(glyph: Glyph) -> Int { glyph.start + glyph.text.size }
 
-// A glyph's base is its first character.
+// A glyph's base is its first character, and it takes more than that to make a compound.
 pub spec fn is_well_formed(glyph: Glyph) -> Bool {
   glyph.text.bytes.decode_char(0) is some((c, size))
     and c == glyph.base
     and size == glyph.base.utf8_size()
     and glyph.text.bytes.is_boundary(size)
+    and (size < glyph.text.size or not glyph.is_compound)
 }
 
 // Each glyph starts where the one before it ends.
