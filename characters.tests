@@ -11,10 +11,11 @@ fn all_characters() -> List<Char> {
   all
 }
 
-test "every letter of a script other than Latin is borrowed, unless it's raised or lowered" {
+test "the letters and digits of scripts other than Latin are borrowed, unless raised or lowered" {
   set_time_limit(120s)
   exceptions = all_characters().filter(c => {
-    is_foreign = unicode.is_letter(c) and unicode.script(c) is not :latin | :common
+    is_foreign =
+      (unicode.is_letter(c) or unicode.is_digit(c)) and unicode.script(c) is not :latin | :common
     is_foreign and (origin_of(c) is not :borrowed or script_of(c) is :latin | :common)
   })
 

@@ -143,12 +143,17 @@ fn is_in_a_real_script(word: [Glyph], alphabet: AlphabetId, tables: Tables) -> B
   }
 
   scripts = word.filter_map(glyph => {
-    is_claimed = unicode.is_letter(glyph.base) and glyph.is_in(alphabet, tables)
+    is_claimed = shows_its_script(glyph.base) and glyph.is_in(alphabet, tables)
     if is_claimed { script_of(glyph.base) } else { none }
   })
 
   scripts.all(script => script is not :latin | :common and script == scripts[0])
     and not scripts.is_empty()
+}
+
+// Most scripts share their digits, but some have their own, as Thai has ๒ and ๓.
+fn shows_its_script(c: Char) -> Bool {
+  unicode.is_letter(c) or (unicode.is_digit(c) and script_of(c) is not :common)
 }
 
 // Alphabets often lack digits, capitals and accented letters, as in Cᴀғé. Any other letter that

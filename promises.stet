@@ -198,12 +198,12 @@ pub spec fn is_exponent(glyphs: [Glyph], first: Int) -> Bool {
   }
 }
 
-// All its letters are from one script other than Latin, and a table has borrowed some of them.
-// characters.tests shows that every such letter counts as `borrowed`, unless it's raised or
+// It's all letters and digits of one script other than Latin, and a table has borrowed some of
+// them. characters.tests shows that each of those counts as `borrowed`, unless it's raised or
 // lowered.
 pub spec fn is_foreign(word: [Glyph]) -> Bool {
   (any glyph in word { glyph.fancy is not none }) and every glyph in word {
-    unicode.is_letter(glyph.base)
+    (unicode.is_letter(glyph.base) or unicode.is_digit(glyph.base))
       and glyph.fancy?.origin is none | some(:borrowed)
       and script_of(glyph.base) is not :latin | :common
       and script_of(glyph.base) == script_of(word[0].base)

@@ -78,3 +78,9 @@ test "an alphabet can stand for another script" {
 test "a letter that a table borrows stays in its own sentence, where a script has no spaces" {
   expect is_kept(each("富士山ᗪ", "富士山 ᗪ ᗪ", "ᗪ山に"), lookalikes)
 }
+
+test "a number in a real script is kept, even if a table borrows its digits" {
+  table = Cleaner([Alphabet { style: "lookalike", fancy: "๒๓૯૮α", plain: "bmeca" }])
+  expect is_kept(each("๒๓", "ปี ๒๓๒", "૯૮"), table)
+  expect cleaned("๒α๓ ๒૯", table) == "bam be"
+}
