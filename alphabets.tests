@@ -1,4 +1,5 @@
 import unicode
+import ./characters
 
 test "the tables agree with Unicode, wherever it says what a character is a form of" {
   for alphabet in all.filter(each => not each.is_flipped) {
@@ -34,4 +35,9 @@ fn pairs_of(alphabet: Alphabet) -> Text {
   fancy = alphabet.fancy.char_list()
   plain = alphabet.plain.char_list()
   List.filled_by(fancy.size, at => "{fancy[at]}{plain[at]}").join(" ")
+}
+
+test "every raised or lowered form is known to be so" {
+  expect superscript.fancy.chars.all(c => characters.level_of(c) is :raised)
+  expect subscript.fancy.chars.all(c => characters.level_of(c) is :lowered)
 }

@@ -1,4 +1,5 @@
-// These try every character, since the proofs take the functions of characters.stet at their word.
+// The proofs take the functions of characters.stet at their word, so these check them against
+// Unicode, on every character where they can.
 
 import unicode
 
@@ -20,4 +21,55 @@ test "the letters and digits of scripts other than Latin are borrowed, unless ra
   })
 
   expect exceptions == "ᵝᵞᵟᵠᵡᵦᵧᵨᵩᵪᵸᶿ".char_list()
+}
+
+test "letters, digits and spaces are the ones that Unicode says" {
+  set_time_limit(120s)
+  wrong = all_characters().filter(c => {
+    label = unicode.category(c).label
+    (role_of(c) is :letter) != label.starts_with("L")
+      or (role_of(c) is :digit) != label.starts_with("N")
+      or (role_of(c) is :space) != (label == "Zs" or c == '\u{200b}')
+  })
+
+  expect wrong == []
+}
+
+test "only Chinese, Japanese and Korean are counted as another script than Unicode's" {
+  set_time_limit(120s)
+  wrong = all_characters().filter(c => {
+    is_eastern = unicode.script(c).label is "Hira" | "Kana" | "Bopo" | "Hang" or c == 'ー'
+    script_of(c) != if is_eastern { :han } else { unicode.script(c) }
+  })
+
+  expect wrong == []
+}
+
+test level_of {
+  'ª'  => :raised
+  'º'  => :raised
+  'ˠ'  => :raised
+  'ˤ'  => :raised
+  'ⱽ'  => :raised
+  '⁺'  => :raised
+  'ⱼ'  => :lowered
+  '₊'  => :lowered
+  'é'  => :baseline
+  'я'  => :baseline
+  '山' => :unspaced
+}
+
+test origin_of {
+  '𝐚' => :styled
+  '❶' => :styled
+  '⓫' => :styled
+  '🅐' => :styled
+  'ɐ' => :borrowed
+  'ƀ' => :borrowed
+  '૩' => :borrowed
+  'ſ' => :everyday
+  'ǎ' => :everyday
+  'ệ' => :everyday
+  '€' => :symbol
+  '⁺' => :symbol
 }

@@ -37,6 +37,10 @@ test "a character can't stand for one of another kind" {
     ('②', '²'),
     ('a', 'ア'),
     (']', 'C'),
+    ('¡', ' '),
+    ('\u{7}', '.'),
+    ('\u{ad}', '-'),
+    ('\u{2028}', '.'),
   )
   expect problem_with("{fancy}", "{plain}") == :different_kinds(fancy, plain)
 }
@@ -49,4 +53,16 @@ test "two alphabets can't disagree on whether a character is a letter" {
   ]) fails TableError { style: "second", problem: :two_readings('¡') }
   expect "{error}"
     == "the alphabet \"second\" can't be used: ¡ (U+00A1) has two readings that conflict"
+}
+
+expect problem_with("²", "²") is none
+
+test "each problem is put into words" {
+  (problem, words) = each(
+    (TableProblem.different_lengths(2, 1), "it has 2 fancy characters and 1 plain ones"),
+    (TableProblem.different_kinds('ⓐ', '\n'), "ⓐ (U+24D0) can't stand for U+000A"),
+    (TableProblem.not_plain('ᴀ'), "ᴀ (U+1D00) is given as plain, but is itself fancy"),
+  )
+  error = TableError { style: "odd", problem }
+  expect "{error}" == "the alphabet \"odd\" can't be used: {words}"
 }
