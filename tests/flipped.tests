@@ -1,3 +1,4 @@
+import ../plainly { Alphabet, Cleaner }
 import ./helpers { cleaned, cleaner, is_kept, spans_of }
 
 test "an upside-down phrase is turned over as a whole, and has one span" {
@@ -51,4 +52,45 @@ test "ordinary words that could be read upside down are kept" {
 
 test "phonetic spellings are kept" {
   expect is_kept(each("/ɹʌn/", "[ɔɹ]", "/ðə ɹʌn ɪz/", "ˈɹʌnɪŋ", "the vowel ʌ", "kɔɹt"))
+}
+
+test "every kind of line break parts two flipped lines, and a tab ends a clause" {
+  end = each("\n", "\u{b}", "\u{c}", "\r", "\u{85}", "\u{2028}", "\u{2029}", "\t", " \t ")
+  expect cleaned("ǝɥʇ{end}ʇɐɔ") == "the{end}cat"
+  expect cleaned("uo ǝɯoɔ{end}then") == "come on{end}then"
+}
+
+test "each kind of bracket turns over with its partner, and only then" {
+  (open, close) = each(("(", ")"), ("[", "]"), ("\{", "}"))
+  expect cleaned("{open}ǝɹǝɥʇ{close} ollǝɥ") == "hello {open}there{close}"
+  expect cleaned("ǝɹǝɥʇ {open}ollǝɥ{close}") == "{open}hello{close} there"
+  expect spans_of("{open}ǝɥʇ {open}ƃᴉq{close} ʇɐɔ{close}")
+    == ["upside down: ǝɥʇ {open}ƃᴉq{close} ʇɐɔ > cat {open}big{close} the"]
+}
+
+test "another alphabet's punctuation doesn't turn over" { expect cleaned("ollǝɥ！") == "hello！" }
+
+test "no common English word is turned over" {
+  words = "do no on so up us old sun son box bus pop soon noon sold bold loud plus upon sound pound"
+  for word in words.words() {
+    expect cleaned("{word} ʎuunɟ") == "{word} funny"
+    expect cleaned("ʎuunɟ {word} ʇɐɥʇ") == "funny {word} that"
+  }
+}
+
+test "a word of ordinary letters is turned over beside an operator, but a plain term isn't" {
+  expect cleaned("ʇɥƃᴉɹ + op ʇsnɾ") == "just do + right"
+  expect cleaned("ollǝɥ 9n") == "hello 9n"
+}
+
+test "it takes a bracket on each side, and only phonetic letters, to make a phonetic spelling" {
+  expect cleaned("a/b ʇɐɥ") == "a/b hat"
+  expect cleaned("ʇɐɥ a/b") == "hat a/b"
+  expect cleaned("[ɴᴇᴡ]") == "[new]"
+}
+
+test "styled letters that are flipped have to spell the whole word" {
+  table = Cleaner([Alphabet { style: "odd", fancy: "ⓐⓑ", plain: "ab", is_flipped: true }])
+  expect cleaned("ⓐⓑ", table) == "ba"
+  expect is_kept("xⓐⓑ", table)
 }

@@ -1,6 +1,6 @@
 import unicode
 import ../alphabets
-import ../plainly { Cleaner }
+import ../plainly { Alphabet, Cleaner }
 import ./helpers { cleaned, is_kept }
 
 test "a lone letter beside an operator is kept, even in the middle of decoration" {
@@ -51,7 +51,10 @@ test "short terms in a formula are kept" {
   expect is_kept(each("𝑥 + 𝑦 = 𝑧", "𝑃𝑉 = 𝑛𝑅𝑇", "𝑑𝑦/𝑑𝑥", "𝑓: ℝ → ℝ", "𝐅 = 𝑚𝐚", "1 + 𝑥cos", "𝑎𝑏-𝑐𝑑"))
 }
 
-test "a phrase doesn't reach across an operator" { expect cleaned("𝑓𝑜𝑟𝑐𝑒 = 𝑚𝑎") == "force = 𝑚𝑎" }
+test "a phrase doesn't reach across an operator" {
+  expect cleaned("𝑓𝑜𝑟𝑐𝑒 = 𝑚𝑎") == "force = 𝑚𝑎"
+  expect cleaned("𝑚𝑎 = 𝑓𝑜𝑟𝑐𝑒") == "𝑚𝑎 = force"
+}
 
 test "words beside operators are still decoration" {
   expect cleaned("𝐩𝐞𝐚𝐜𝐞 + 𝐥𝐨𝐯𝐞") == "peace + love"
@@ -82,4 +85,25 @@ test "a term stays safe when flipping brings a long word up to its hyphen" {
 test "a function and its argument are kept" {
   expect is_kept(each("∫𝑓(𝑥)𝑑𝑥", "sin(𝑎𝑏)"))
   expect cleaned("𝑙𝑒𝑡 𝑓(𝑥) 𝑏𝑒 (𝑎 𝑚𝑎𝑝)") == "let 𝑓(𝑥) be (a map)"
+}
+
+test "a hyphen before a word of one or two letters is a minus sign" {
+  term = each("𝐲", "𝐚𝐛", "1", "100")
+  expect cleaned("𝐭𝐚𝐤𝐞 𝐱-{term}") == "take 𝐱-{term}"
+}
+
+test "a bullet may be indented by a tab" { expect cleaned("\t- 𝐈 𝐚𝐦") == "\t- I am" }
+
+test "a long term with few styled letters is kept beside an operator" {
+  expect is_kept("𝑎sin𝑏t + 1")
+  expect cleaned("𝑎sin𝑏t") == "asinbt"
+}
+
+test "an operator at the end of a longer word isn't cleaned away from its operand" {
+  expect cleaned("ǝɥʇ n∀, 𝑥𝑦") == "the n∀, 𝑥𝑦"
+}
+
+test "a symbol that a table uses as a letter isn't an operator for that" {
+  table = Cleaner([alphabets.bold, Alphabet { style: "money", fancy: "€", plain: "E" }])
+  expect cleaned("𝐢𝐧 €", table) == "in €"
 }

@@ -49,3 +49,20 @@ test "a circled digit isn't merged into a number either" {
   expect is_kept(each("5①②", "𝟓𝟎①"))
   expect cleaned("ⓣⓞⓟ ①⓪") == "top 10"
 }
+
+test "a raised digit after a kept one is kept too" {
+  number = each("10 ²³ ⁴⁵", "m² ³")
+  expect cleaned("{number} ᵗⁱⁿʸ") == "{number} tiny"
+}
+
+test "a raised word isn't an exponent after a tab, an apostrophe or the start of a line" {
+  expect cleaned("up\tᵗⁱⁿʸ") == "up\ttiny"
+  expect cleaned("ⁱᵗ'ˢ") == "it's"
+  expect cleaned("¹⁰ ᵗᵒᵖ") == "10 top"
+}
+
+test "a number on the line is cleaned after an exponent" { expect cleaned("x² 𝟐𝟎𝟐𝟕") == "x² 2027" }
+
+test "a circled digit that a table reads as a letter isn't a footnote mark" {
+  expect cleaned("5①⓪", Cleaner([Alphabet { style: "odd", fancy: "①⓪", plain: "lo" }])) == "5lo"
+}

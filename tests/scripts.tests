@@ -84,3 +84,20 @@ test "a number in a real script is kept, even if a table borrows its digits" {
   expect is_kept(each("๒๓", "ปี ๒๓๒", "૯૮"), table)
   expect cleaned("๒α๓ ๒૯", table) == "bam be"
 }
+
+test "what many scripts share doesn't show which one a word is in" {
+  expect cleaned("𝐚𝐛µ 𝐚𝐛\u{663}") == "abµ ab\u{663}"
+  table = Cleaner([Alphabet { style: "odd", fancy: "ˇˆ〢〣", plain: "vnhm" }])
+  expect cleaned("ˇˆ 〢〣", table) == "vn hm"
+}
+
+test "small capitals may have plain digits, but don't draw in a word of everyday letters" {
+  expect cleaned("ᴍᴘ3") == "mp3"
+  expect cleaned("ᴛʜᴇ ǫs ᴇɴᴅ") == "the ǫs end"
+}
+
+test "decoration that touches a script with no spaces is cleaned, unless it's borrowed from one" {
+  expect cleaned("你好ollǝɥ") == "你好hello"
+  expect cleaned("你㋐㋑", Cleaner([Alphabet { style: "odd", fancy: "㋐㋑", plain: "ab" }]))
+    == "你ab"
+}

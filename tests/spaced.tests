@@ -50,3 +50,19 @@ test "letters that are kept from forming flags are closed up, and flags aren't" 
   expect cleaned("🇺\u{200b}🇸\u{200b}🇪\u{200b} 🇺 🇸", regional) == "USE US"
   expect is_kept("🇺🇸🇪🇸 🇺🇸 🇸🇪", regional)
 }
+
+test "two fancy letters need two ordinary ones to make a spaced-out word" {
+  expect cleaned("ᴀ s ᴋ s") == "asks"
+  expect is_kept("ᴀ s ᴋ")
+}
+
+test "a letter that's tied to the next word isn't part of a row" { expect is_kept("𝐚 𝐛 𝐜's") }
+
+test "a plain number between spaced-out words keeps its spaces" {
+  expect cleaned("𝐭 𝐨 𝐩 5 𝐡 𝐢 𝐭 𝐬") == "top 5 hits"
+}
+
+test "a phrase only leaves a letter at either end if one space parts it from a row" {
+  expect cleaned("s ᴀ ʙ 𝐬 𝐛𝐢𝐠") == "s ᴀ ʙ 𝐬 big"
+  expect cleaned("𝐩𝐥𝐚𝐧 𝐀, 𝑥") == "plan A, 𝑥"
+}

@@ -33,6 +33,11 @@ test "only the styled part of a word gets a span" {
   expect spans_of("𝐡𝐞ⓛⓛ𝑜") == ["bold: 𝐡𝐞 > he", "circled: ⓛⓛ > ll", "italic: 𝑜 > o"]
 }
 
+test "it takes four letters to clean one styled letter, and three to clean several alphabets" {
+  expect cleaned("ℍigh 𝐚𝑏ⓒ") == "High abc"
+  expect is_kept(each("ℍat", "𝐚𝑏"))
+}
+
 test "accents stay with their letters, and emoji selectors are dropped" {
   expect spans_of("𝐜𝐚𝐟é") == ["bold: 𝐜𝐚𝐟é > café"]
   expect spans_of("élan𝐬𝐨") == ["bold: 𝐬𝐨 > so"]
