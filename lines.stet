@@ -46,8 +46,7 @@ pub fn Line.new(text: Str, offset: Size, tables: Tables) -> Line {
     invariant are_in_order(glyphs)
     invariant are_read_by(glyphs, tables)
 
-    // With `unicode.graphemes`, a proof couldn't show that the loop reaches the end of the text.
-    cluster = unicode.first_graphemes(rest, 1)
+    cluster = first_cluster(rest)
     glyphs.push(Glyph(cluster, start, tables))
     start += cluster.size
     rest = rest[cluster.size..]
@@ -99,6 +98,28 @@ pub fn Glyph.is_operator_itself(self) -> Bool {
 
 pub fn Glyph.is_in(self, alphabet: AlphabetId, tables: Tables) -> Bool {
   not @is_compound and tables.has(alphabet, @base)
+}
+
+// Returns the text of the first glyph. With the iterator `unicode.graphemes`, a proof couldn't show
+// that a line's glyphs reach its end.
+fn first_cluster(text: Str) -> Str {
+  from text
+  proved require text.size > 0
+
+  claim never panics
+  claim terminates
+  claim 0 < result.size <= text.size and result.bytes == text.bytes[..result.size]
+  claim text.bytes.is_boundary(result.size)
+
+  // Unicode joins Korean consonants that have no vowel between them, but the ᄅᄅ of an upside-down
+  // 22 is two digits.
+  if is_leading_consonant(text, 0) and is_leading_consonant(text, 3) { return text[..3] }
+  unicode.first_graphemes(text, 1)
+}
+
+// Each of these takes three bytes.
+fn is_leading_consonant(text: Str, at: Size) -> Bool {
+  text.bytes.decode_char(at) is some(('\u{1100}'..='\u{115f}', _))
 }
 
 fn Glyph.new(text: Str, start: Size, tables: Tables) -> Glyph {

@@ -94,3 +94,10 @@ test "styled letters that are flipped have to spell the whole word" {
   expect cleaned("ⓐⓑ", table) == "ba"
   expect is_kept("xⓐⓑ", table)
 }
+
+test "two flipped 2s are two digits, though Unicode joins them" {
+  expect cleaned("ᄅᄅɥɔʇɐɔ ǝɥʇ") == "the catch22"
+  expect cleaned("ǝɥʇ \u{1105}\u{1161} \u{1105}\u{1105}\u{1161}")
+    == "the \u{1105}\u{1161} \u{1105}\u{1105}\u{1161}"
+  expect is_kept("ᄅᄅ")
+}

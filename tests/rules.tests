@@ -99,6 +99,39 @@ test "cleaning again changes nothing, whatever the tables say" {
   }
 }
 
+// Random texts can miss a rare meeting of pieces, so this tries them all, for a few.
+test "cleaning again changes nothing, in every text of up to five pieces" {
+  set_time_limit(120s)
+  few = split_pieces(
+    each(
+      "𝐚;𝐚𝐛;𝐛𝐨𝐥𝐝;ᴀ;s;+;-; ",
+      "ǝɥʇ;ɐ;uo;∀;𝑥𝑦;,;/; ",
+      "1;𝟏𝟎;²;ᵃᵇ;Ɛ;ᄅ;ǝɥʇ;.; ",
+      "𝐚 ;ᴀ ;s ;ǝ ;𝐛𝐨𝐥𝐝 ;ǝɥʇ ;-; ",
+    )
+  )
+  var texts: List<Text> = [""]
+  for _ in 0..5 {
+    texts = texts.flat_map(text => few.map(piece => text + piece))
+    for source in texts {
+      check(cleaners[0].clean(cleaners[0].clean(source).text).spans.is_empty(), source)
+    }
+  }
+}
+
+// The tests above always try the same texts. This one lets `stet test --for` try new ones.
+test "cleaning again changes nothing, from any seed" (seed: u64) {
+  var rng = random.new(seed)
+  for _ in 0..20 {
+    source = random_text(edit rng)
+    (cleaner, set) = random_cleaner(edit rng, source)
+    check(cleaner.clean(cleaner.clean(source).text).spans.is_empty(), "{source} by {set}")
+    for each in cleaners {
+      check(each.clean(each.clean(source).text).spans.is_empty(), source)
+    }
+  }
+}
+
 test "any text at all can be cleaned, and then stays as it is" (source: Text) {
   for cleaner in cleaners {
     once = cleaner.clean(source).text

@@ -20,3 +20,9 @@ test "a phrase that starts with a long word, and has many to trim from its end" 
   zeros = " 0".repeat(n)
   expect cleaned("{long} ollǝɥ{zeros}") == "hello {long}{zeros}"
 }
+
+test "a long run of characters that Unicode joins into one" {
+  expect cleaned("ᄅ".repeat(n) + "ǝɥʇ") == "the" + "2".repeat(n)
+  expect cleaned("𝐮𝐩" + "\u{301}".repeat(n)) == "up" + "\u{301}".repeat(n)
+  expect cleaned("𝐮𝐩 " + "🇺".repeat(n)) == "up " + "🇺".repeat(n)
+}
