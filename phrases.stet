@@ -87,23 +87,36 @@ fn phrase_around(at: Size, taken: Size, line: Line, judged: [Judged], tables: Ta
   is_whole = is_flipped and ends_clause(line, first) and ends_clause(line, end)
 
   // Flipping takes the word at each end to the other one, so trimming one end can affect the other.
+  // We look past that other end just once in each pass, since the gap there may be long.
   loop {
     invariant taken <= first <= at < end <= judged.size
     decreases end - first
 
     size = end - first
+    lands_before_row = is_flipped and spacing.has_row_after(end, line, tables)
     loop {
       invariant taken <= first <= at and end - first <= size
 
-      meets_row = spacing.has_row_beside(first, end, line, tables, looks_back: not is_flipped)
+      meets_row = if is_flipped {
+        lands_before_row
+      } else {
+        spacing.has_row_before(first, line, tables)
+      }
+
       if can_be_an_end(first, is_whole, meets_row, line, judged) { break }
       first += 1
     }
 
+    lands_after_row = is_flipped and spacing.has_row_before(first, line, tables)
     loop {
       invariant at < end <= judged.size and end - first <= size
 
-      meets_row = spacing.has_row_beside(first, end, line, tables, looks_back: is_flipped)
+      meets_row = if is_flipped {
+        lands_after_row
+      } else {
+        spacing.has_row_after(end, line, tables)
+      }
+
       if can_be_an_end(end - 1, is_whole, meets_row, line, judged) { break }
       end -= 1
     }
@@ -159,6 +172,12 @@ fn can_be_an_end(
   line: Line,
   judged: [Judged],
 ) -> Bool {
+  proved require at < judged.size == line.words.size
+
+  claim never panics
+  claim terminates
+  claim if judged[at].verdict is :decoration { result }
+
   if judged[at].verdict is :decoration { return true }
 
   word = line.glyphs_of(line.words[at])

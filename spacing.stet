@@ -54,17 +54,27 @@ pub fn with_rows_joined(line: Line, tables: Tables) -> List<Word> {
   words
 }
 
-// Whether a lone letter could join a row just before or just after the words from `first` to `end`.
-// If cleaning left one there, it might lengthen the row enough for a second cleaning to close it
-// up.
-pub fn has_row_beside(
-  first: Size,
-  end: Size,
-  line: Line,
-  tables: Tables,
-  looks_back: Bool,
-) -> Bool {
-  (gap_number, neighbor) = if looks_back { (first, first - 1) } else { (end, end) }
+// Whether a lone letter could join a row just before a gap. If cleaning left one there, it
+// might lengthen the row enough for a second cleaning to close it up.
+pub fn has_row_before(gap_number: Size, line: Line, tables: Tables) -> Bool {
+  proved require gap_number <= line.words.size
+
+  claim never panics
+  claim terminates
+
+  has_row(gap_number, gap_number - 1, line, tables)
+}
+
+pub fn has_row_after(gap_number: Size, line: Line, tables: Tables) -> Bool {
+  proved require gap_number <= line.words.size
+
+  claim never panics
+  claim terminates
+
+  has_row(gap_number, gap_number, line, tables)
+}
+
+fn has_row(gap_number: Size, neighbor: Int, line: Line, tables: Tables) -> Bool {
   word = line.words.get(neighbor) else return false
   if not is_one_space(line.gap(gap_number)) { return false }
 

@@ -26,3 +26,10 @@ test "a long run of characters that Unicode joins into one" {
   expect cleaned("𝐮𝐩" + "\u{301}".repeat(n)) == "up" + "\u{301}".repeat(n)
   expect cleaned("𝐮𝐩 " + "🇺".repeat(n)) == "up " + "🇺".repeat(n)
 }
+
+test "a flipped phrase with many words to trim from one end, and a long gap past the other" {
+  zeros = "0 ".repeat(n)
+  tail = each(" a" + ".".repeat(n) + "a", " " + "\u{200d}".repeat(n) + "a")
+  expect cleaned("a {zeros}ollǝɥ{tail}") == "a {zeros}hello{tail}"
+  expect cleaned("a{".".repeat(n)}a ollǝɥ {zeros}a") == "a{".".repeat(n)}a hello {zeros}a"
+}
