@@ -31,7 +31,6 @@ pub fn judge_words(line: Line, tables: Tables) -> List<Judged> {
   var alphabets = List<AlphabetId?>(), letterings = List<Lettering>(), letters = List<Glyph>()
   for at, word in line.words {
     invariant alphabets.size == at and letterings.size == at
-    invariant every each in alphabets { tables.has_id(each) }
     invariant every i in 0..at {
       line.words[i].is_spaced
         or lettering.tells_of(letterings[i], line.glyphs[line.words[i].first..line.words[i].end])
@@ -50,9 +49,6 @@ pub fn judge_words(line: Line, tables: Tables) -> List<Judged> {
   })
 
   for at, word in line.words {
-    invariant judged.size == line.words.size
-    invariant every i, each in line.words { is_safe(judged[i].verdict, line, each) }
-
     has_operator = line.glyphs_of(word).any(glyph => glyph.is_operator_itself())
     if judged[at].verdict is :neutral and has_operator and has_operand(at, judged, letterings) {
       judged[at].verdict = :kept

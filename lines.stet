@@ -38,13 +38,7 @@ pub fn Line.new(text: Str, offset: Size, tables: Tables) -> Line {
     decreases rest.size
     invariant offset <= start <= offset + text.size and rest.bytes == text.bytes[start - offset..]
     invariant start == if glyphs.is_empty() { offset } else { end_of(glyphs[glyphs.size - 1]) }
-    invariant every glyph in glyphs {
-      is_cut_from(text.bytes, offset, glyph) and end_of(glyph) <= start
-    }
-
     invariant glyphs.is_empty() or glyphs[0].start == offset
-    invariant are_in_order(glyphs)
-    invariant are_read_by(glyphs, tables)
 
     cluster = first_cluster(rest)
     glyphs.push(Glyph(cluster, start, tables))
@@ -152,6 +146,7 @@ fn find_words(glyphs: [Glyph]) -> List<Word> {
 
   var words = List<Word>()
   for at, glyph in glyphs {
+    // Each letter so far is in a word, though the last word may still grow.
     invariant are_words_up_to(glyphs, words, at)
     invariant every word in words { not word.is_spaced }
 

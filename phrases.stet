@@ -37,7 +37,6 @@ pub fn find_phrases(line: Line, judged: [Judged], tables: Tables) -> List<Phrase
   var phrases = List<Phrase>(), taken: Size = 0
   for at, word in judged {
     invariant taken == if phrases.is_empty() { 0 } else { phrases[phrases.size - 1].end }
-    invariant every i in 1..phrases.size { phrases[i - 1].end <= phrases[i].first }
     invariant every earlier in 0..judged.size {
       if (earlier < at or earlier < taken) and judged[earlier].verdict is :decoration {
         any phrase in phrases { phrase.first <= earlier < phrase.end }

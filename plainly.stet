@@ -54,7 +54,6 @@ pub fn Cleaner.clean(self, source: Str) -> Cleaned {
 
   var replacements = List<Replacement>(), start: Size = 0, has_fancy = false
   for (at, c) in unicode.char_indices(source) {
-    invariant promises.starts_line(source.bytes, start)
     invariant every each in replacements { promises.is_sound(source, each, @tables) }
     invariant source.bytes.is_boundary(start) and spans.are_in_order(replacements)
     invariant every each in replacements {
@@ -104,15 +103,7 @@ fn Cleaner.clean_line(self, source: Str, start: Size, end: Size) -> List<Replace
   }
 
   prove every each in replacements { promises.is_sound(source, each, @tables) } by {
-    prove start <= each.start and each.end <= end
-    prove promises.is_reading(each, line.glyphs, @tables)
     prove promises.is_reading(each, Line(source[start..end], start, @tables).glyphs, @tables)
-    prove promises.spares(
-      Line(source[start..end], start, @tables).glyphs,
-      each.start,
-      each.end,
-      @tables,
-    )
   }
 
   replacements

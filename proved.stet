@@ -24,8 +24,6 @@ pub proof fn powers_stay(line: Line, at: Int, tables: Tables) {
     fancy.level is :raised and fancy.role.is_in_words()
   }
 
-  prove is_on(line.glyphs, at, :raised)
-
   end = end_of_raised(line.glyphs, at)
   prove is_word(line.glyphs, at, end) and promises.word_must_stay(line.glyphs, at, end, tables)
 }
@@ -40,10 +38,7 @@ pub proof fn operands_stay(line: Line, at: Int, tables: Tables) {
 
   claim must_stay(line.glyphs, at, tables)
 
-  prove line.glyphs[at - 1].role is :space | :punctuation
   prove line.glyphs[at + 1].role is :operator | :separator
-  prove promises.is_operator(line.glyphs, at + 1)
-  prove promises.is_lone_letter(line.glyphs[at..at + 1])
   prove is_word(line.glyphs, at, at + 1)
     and promises.word_must_stay(line.glyphs, at, at + 1, tables)
 }

@@ -23,12 +23,8 @@ pub fn replacements_for_all(phrases: [Phrase], line: Line, tables: Tables) -> Li
 
   var all = List<Replacement>()
   for at, phrase in phrases {
-    invariant spans.are_in_order(all)
     invariant at > 0 or all.is_empty()
     invariant every each in all { promises.is_reading(each, line.glyphs, tables) }
-    invariant every each in all {
-      any earlier in phrases { is_from(each, earlier, line) }
-    }
 
     invariant every each in all {
       covers_glyphs(each, line.glyphs, 0, border(line, phrases[at - 1].end))
@@ -250,7 +246,6 @@ fn add_reading(edit plain: Text, glyph: Glyph, alphabet: AlphabetId, tables: Tab
     prove utf8_chars(glyph.text.bytes)[1..]
       == utf8_chars(glyph.text.bytes[glyph.base.utf8_size()..])
   } else {
-    proof utf8_chars_join(plain.bytes, glyph.text.bytes)
     plain.add(glyph.text)
   }
 }

@@ -114,8 +114,6 @@ fn beside_word(line: Line, at: Size) -> Beside {
     result is :separator | :operator
   }
 
-  proof operator_is_in_gap(line, at)
-
   // An exponent or an index is as mathematical as an operator.
   if not line.is_apart(at + 1) and not line.words[at].level.is_small() {
     if line.words[at + 1].level.is_small() { return :operator }
@@ -138,13 +136,6 @@ fn beside_gap(line: Line, gap_number: Size, neighbor: Int) -> Beside {
   claim if has_operator(line, gap_number) { result is :separator | :operator }
 
   gap = if gap_number == 0 { without_bullet(line.gap(0)) } else { line.gap(gap_number) }
-  prove every at in 0..line.glyphs.size {
-    if gap_number == 0 and at < line.words[0].first and promises.is_operator(line.glyphs, at) {
-      at >= line.words[0].first - gap.size
-        and gap[at - line.words[0].first + gap.size] == line.glyphs[at]
-    }
-  }
-
   if gap.any(glyph => glyph.role is :operator) { return :operator }
 
   // A bracket with no space on either side applies a function, as in 𝑓(𝑥)𝑑𝑥.

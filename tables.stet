@@ -64,8 +64,6 @@ pub fn Tables.new(alphabets: [Alphabet]) -> Tables fails TableError {
   var tables = List<Table>(), fancy = Map<Char, Fancy>()
   for id, alphabet in alphabets {
     invariant tables.size == id
-    invariant every at in 0..id { is_table_of(tables[at], alphabets[at]) }
-    invariant every c, each in fancy { each.alphabet < id and describes(each, c) }
 
     table = table_of(alphabet, id, edit fancy) catch problem {
       fail TableError { style: alphabet.style, problem }

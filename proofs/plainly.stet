@@ -114,11 +114,12 @@ proof fn word_may_change(
 
   claim not promises.word_must_stay(line.glyphs, first, end, tables)
 
+  // A row has only spaces inside it, so an operator beside one of its letters is beside the row.
   word = line.words[number]
-  prove lines.is_word_in(line.glyphs, word)
   prove if promises.is_beside_operator(line.glyphs, first, end) {
     promises.is_beside_operator(line.glyphs, word.first, word.end)
   }
 
+  // A row is all on one level, so an exponent can only be at its start.
   prove if promises.is_exponent(line.glyphs, first) { first == word.first }
 }

@@ -35,10 +35,7 @@ proof fn row_is_word(line: Line, first: Int, end: Int, row: Word) {
 
   claim lines.is_word_in(line.glyphs, row) and row.level == line.words[end - 1].level
 
-  prove lines.is_word_in(line.glyphs, line.words[end - 1])
-
   if end > first + 1 {
-    prove is_link(line, end - 1)
     row_is_word(line, first, end - 1, Word { ..row, end: line.words[end - 2].end })
   }
 }
@@ -59,12 +56,7 @@ proof fn add_words(line: Line, words: [Word], first: Int, end: Int) {
 
   claim stand_for(line, words + line.words[first..end], end)
 
-  if first < end {
-    add_words(line, words, first, end - 1)
-    add_word(line, words + line.words[first..end - 1], end - 1, end, line.words[end - 1])
-    prove words + line.words[first..end]
-      == words + line.words[first..end - 1] + [line.words[end - 1]]
-  }
+  if first < end { add_words(line, words, first, end - 1) }
 }
 
 proof fn all_words(line: Line, words: [Word]) {

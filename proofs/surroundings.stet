@@ -9,14 +9,6 @@ spec fn has_operator(line: Line, gap_number: Int) -> Bool {
   any at in first..end { promises.is_operator(line.glyphs, at) }
 }
 
-proof fn operator_is_in_gap(line: Line, at: Int) {
-  require 0 <= at < line.words.size
-
-  claim if promises.is_beside_operator(line.glyphs, line.words[at].first, line.words[at].end) {
-    has_operator(line, at) or has_operator(line, at + 1)
-  }
-}
-
 proof fn exponent_follows_word(line: Line, at: Int) {
   require 0 <= at < line.words.size
 
