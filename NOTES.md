@@ -15,15 +15,18 @@
   `uo ǝɯoɔ`, and `so` isn't, in `so ʎuunɟ`. We assume that it is if it's between flipped words, or
   if its whole clause can be read upside down, unless it's one of some twenty common English words
   (phrases.stet). So a word such as the French `ou` is turned over there, against rule 3.
+- **Is an operator still one when it's part of an upside-down word?** We assume that it isn't if the word
+  has a borrowed letter, as in `ʇɹ∀`. So the `𝐱` of `𝐭𝐚𝐤𝐞 𝐱 ⊥ʌ` is cleaned, though `⊥ʌ` stays.
 
 ## Rules that must always hold
 
 1. My formulas survive: a lone styled letter beside a mathematical operator is kept.
 2. My numbers keep their value: a raised digit after a number is never merged into it.
-3. Words in a real script stay untouched, even if a table borrows their letters.
+3. Words and numbers in a real script stay untouched, even if a table borrows their characters.
 4. Cleaning the result again changes nothing.
 5. Every style span points to the text that it came from.
 6. Nothing changes without my being told: outside the spans, the result is my text, byte for byte.
+7. No text can crash the cleaner, or take time out of step with its length.
 
 Rule 4 rests on the design. Only a word that's judged to be decoration starts any cleaning, every such
 word is cleaned, and cleaning never takes away what kept another word from being judged so. A new

@@ -37,7 +37,7 @@ have written a word, the first one reads it. `Cleaner(…)` fails with a `TableE
 table and what's wrong with it. The module `alphabets` has ten common tables, and none is used unless
 you pass it.
 
-`clean` can't fail. Each `Span` has its table's `style`, byte offsets in the cleaned text (`start`,
+`clean` can't fail or panic. Each `Span` has its table's `style`, byte offsets in the cleaned text (`start`,
 `end`) and in the source (`source_start`, `source_end`), and `was_flipped` and `was_spaced`.
 
 ## What counts as decoration
@@ -59,19 +59,39 @@ that has a fancy letter needs about 80 bytes of memory for each character while 
 
 ## What's proved, and what's tested
 
-Proved, for every call that returns:
+These are proved of `Cleaner(…)` and `clean`, for every text and all tables. promises.stet has the exact
+terms. Nothing relies on a check at run time.
 
+- Neither can panic or run forever, as long as there's enough memory.
+- A cleaner's tables hold just the pairs, styles and directions that you gave.
 - The spans are in order, don't overlap and lie inside both texts. Everything outside them is the
-  source, byte for byte. (That the stretches to be replaced come in order is checked on every call.)
-- A word that's raised and starts with a digit is marked to be kept, if the word before it ends in a
-  digit that isn't raised.
-- The rule that judges a word says to keep it, whenever it's told that the word is a lone styled letter
-  beside an operator, or is in a real script.
-- No phrase that's chosen for cleaning holds a word that's marked to be kept, and every word that's
-  marked as decoration is in such a phrase.
+  source, byte for byte.
+- Each span's text is its source as one of your tables reads it, backwards if that table is flipped, and
+  the span has that table's style. Accents stay. All that's dropped is emoji selectors, and spaces with
+  nothing visible on them. `was_flipped` and `was_spaced` tell the truth.
+- No span touches any of these:
+  - A word whose one letter is styled, such as `𝑥` or `2𝑥`, with only spaces and punctuation between it
+    and an operator on its line. That leaves out a list's bullet, and a `-` that touches two words.
+  - A raised word that touches a digit before it, or that starts with a digit and has only spaces and
+    punctuation between it and an unraised one before it. No table can exempt the `²` of `10²`.
+  - A word of two or more characters, all from one script other than Latin, some or all of which your
+    tables borrow. That leaves out words with raised or lowered letters.
+  - A word of two or more characters that has nothing fancy, and has a letter that no table lists.
 
-Only tested: finding the words, operators and scripts, telling which characters are raised, and turning
-a phrase into plain text. So the promises as a whole are tested, on examples and on random texts: that
-lone letters, raised digits and real words come through, that each span's text is what its source reads
-as, and that a second cleaning changes nothing. The last is tried with random tables too. It isn't
-proved that `clean` never panics.
+A word there is a run of letters and digits on one level, so `10²` is two, and so is `你好ok`. The proofs
+stop at these, which are only tested:
+
+- **What each character is:** a letter, a digit, an operator, raised, styled, or of which script, and
+  what a table makes of that. Letters, digits, spaces, scripts and mathematical symbols are checked
+  against Unicode for every character, and the rest by examples. Examples also test how a line is cut
+  into the characters that a person sees.
+- **That any decoration is cleaned,** how far a phrase reaches, which table reads it and which spaces
+  are closed up. A cleaner that changed nothing would meet the proofs. Examples test these, and so do
+  generated phrases in each sample alphabet, which have to come back as they were.
+- **That cleaning again changes nothing.** It's tried on every short text of a few pieces, on random
+  texts and with random tables.
+- **The rest of what's kept:** a letter beside a `-` that touches two words (`𝑥-𝑦`), or beside an
+  operator that a table uses as a letter (`∀ 𝑥`); short terms (`𝑃𝑉`); real words of one letter, or with
+  plain digits or Latin letters in them; real Latin words that a table can spell (`ɔdɔ`); and phonetic
+  spellings.
+- Which tables are refused, what the sample tables say, and that time grows in step with the text.

@@ -120,7 +120,7 @@ pub spec fn word_must_stay(glyphs: [Glyph], first: Int, end: Int, tables: Tables
     or (word.size > 1 and (is_foreign(word) or is_plain(word, tables)))
 }
 
-// The glyphs from `first` up to `end` are letters and digits on one level, and no others join them.
+// The bytes from `start` up to `end` have a line break, or an end of the source, on each side.
 pub spec fn is_line(source: [u8], start: Int, end: Int) -> Bool {
   0 <= start <= end <= source.size
     and source.is_boundary(start)
@@ -139,6 +139,7 @@ pub spec fn line_break_size(source: [u8], at: Int) -> Int {
   if is_break { utf8_width(source[at]) } else { 0 }
 }
 
+// The glyphs from `first` up to `end` are letters and digits on one level, and no others join them.
 pub spec fn is_word(glyphs: [Glyph], first: Int, end: Int) -> Bool {
   0 <= first < end <= glyphs.size
     and (every at in first..end { is_on(glyphs, at, glyphs[first].level) })
@@ -173,6 +174,7 @@ pub spec fn is_operator(glyphs: [Glyph], at: Int) -> Bool {
   glyph.role is :operator or (glyph.role is :separator and not is_hyphen(glyphs, at))
 }
 
+// One that ties two words together may be a minus sign, but that's only tested.
 pub spec fn is_hyphen(glyphs: [Glyph], at: Int) -> Bool {
   glyph = glyphs.get(at) else return false
   (glyph.fancy?.reading else glyph.base) == '-'

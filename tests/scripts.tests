@@ -97,7 +97,7 @@ test "small capitals may have plain digits, but don't draw in a word of everyday
 }
 
 test "decoration that touches a script with no spaces is cleaned, unless it's borrowed from one" {
-  expect cleaned("你好ollǝɥ") == "你好hello"
+  expect cleaned("你好ollǝɥ你好") == "你好hello你好"
   expect cleaned("你㋐㋑", Cleaner([Alphabet { style: "odd", fancy: "㋐㋑", plain: "ab" }]))
     == "你ab"
 }
