@@ -105,6 +105,9 @@ fn first_cluster(text: Str) -> Str {
   claim 0 < result.size <= text.size and result.bytes == text.bytes[..result.size]
   claim text.bytes.is_boundary(result.size)
 
+  // Only a line break joins two ASCII characters, and a line has none.
+  if text.size > 1 and text[0] < 0x80 and text[1] < 0x80 { return text[..1] }
+
   // Unicode joins Korean consonants that have no vowel between them, but the ᄅᄅ of an upside-down
   // 22 is two digits.
   if is_leading_consonant(text, 0) and is_leading_consonant(text, 3) { return text[..3] }
@@ -113,7 +116,7 @@ fn first_cluster(text: Str) -> Str {
 
 // Each of these takes three bytes.
 fn is_leading_consonant(text: Str, at: Size) -> Bool {
-  text.bytes.decode_char(at) is some(('\u{1100}'..='\u{115f}', _))
+  text.bytes.get(at) == 0xe1 and text.bytes.decode_char(at) is some(('\u{1100}'..='\u{115f}', _))
 }
 
 fn Glyph.new(text: Str, start: Size, tables: Tables) -> Glyph {
@@ -127,7 +130,12 @@ fn Glyph.new(text: Str, start: Size, tables: Tables) -> Glyph {
 
   (base, size) = text.bytes.decode_char(0) else panic("a grapheme is never empty")
   is_compound = not text[size..].chars.all(characters.is_attachment)
-  fancy: Fancy? = if is_compound { none } else { tables.fancy.get(base) }
+  fancy: Fancy? = if is_compound or characters.is_ascii(base) {
+    none
+  } else {
+    tables.fancy.get(base)
+  }
+
   core = if is_compound { core_of(text) else base } else { base }
   role = fancy?.role else characters.role_of(core)
   level = fancy?.level else characters.level_of(core)

@@ -1,3 +1,4 @@
+import unicode
 import ./tables { Alphabet }
 
 const some_tables = Tables([
@@ -29,4 +30,13 @@ test "a glyph knows its place in the whole source" {
 
 test "a flag isn't two letters" {
   expect Line("🇺🇸 🇺", 0, some_tables).glyphs.map(glyph => glyph.is_fancy()) == [false, false, true]
+}
+
+test "glyphs are Unicode's graphemes, apart from Korean consonants in a row" (picks: List<u8>) {
+  pieces = "a1 \tⓐ\u{301}\u{200d}\u{600}🇺😀\u{1105}\u{1161}가".char_list()
+  text = picks.map(pick => "{pieces[Int(pick) % pieces.size]}").join("")
+  if not text.contains("\u{1105}\u{1105}") {
+    expect Line(text, 0, some_tables).glyphs.map(glyph => glyph.text)
+      == unicode.graphemes(text).list()
+  }
 }
