@@ -2,27 +2,14 @@
 
 ## Open questions about the spec
 
-- **Do plain letters that are spaced out, as in `h e l l o`, count as decoration?** We assume not.
-  They're in none of the user's alphabets, and could as well be a list or a row of a table.
-- **Is a hyphen a mathematical operator?** We assume so, as we do for `/ * | ‖ ~ · –` and arrows,
-  except where it ties a letter to a word of three letters or more (`𝐗-𝐫𝐚𝐲`), or is a list's bullet.
-  So `𝐂++ 𝐫𝐨𝐜𝐤𝐬` keeps its `𝐂`, and `𝑥-𝑎𝑥𝑖𝑠` loses its `𝑥` to a span.
-- **Should raised letters be cleaned when they touch a word?** We assume not, since `1ˢᵗ` can't be
-  told from `2ⁿᵈ` the power, or `pʰ` the sound. The same goes for lowered ones.
-- **What if decoration is drawn wholly from one real script,** as `тнє` for "the" is? We leave it,
-  even among other decoration, since only a dictionary could tell it from a word of that script.
-- **Is a word of ordinary letters upside down, when it's next to words that are?** `uo` is, in
-  `uo ǝɯoɔ`, and `so` isn't, in `so ʎuunɟ`. We assume that it is if it's between flipped words, or
-  if its whole clause can be read upside down, unless it's one of some twenty common English words
-  (phrases.stet). So a word such as the French `ou` is turned over there, against rule 3.
-- **Is an operator still one when it's part of an upside-down word?** We assume that it isn't if the word
-  has a borrowed letter, as in `ʇɹ∀`. So the `𝐱` of `𝐭𝐚𝐤𝐞 𝐱 ⊥ʌ` is cleaned, though `⊥ʌ` stays.
+None.
 
 ## Rules that must always hold
 
 1. My formulas survive: a lone styled letter beside a mathematical operator is kept.
 2. My numbers keep their value: a raised digit after a number is never merged into it.
-3. Words and numbers in a real script stay untouched, even if a table borrows their characters.
+3. Words and numbers in a real script stay untouched, even if a table borrows their characters. The
+   limit is a word that can't be told from upside-down text, such as the French `ou` (see below).
 4. Cleaning the result again changes nothing.
 5. Every style span points to the text that it came from.
 6. Nothing changes without my being told: outside the spans, the result is my text, byte for byte.
@@ -34,6 +21,14 @@ reason to keep a word has to be one that cleaning its neighbors can't remove.
 
 ## Other rules that a user would notice
 
+- Plain letters that are spaced out, as in `h e l l o`, aren't decoration.
+- A hyphen is an operator, as `/ * | ‖ ~ · –` and arrows are, except where it ties a letter to a word
+  of three letters or more, or is a list's bullet.
+- An operator isn't one in an upside-down word that has a borrowed letter, such as `ʇɹ∀`.
+- Raised or lowered letters that touch a word are kept.
+- Decoration that's drawn wholly from one real script is kept, even among other decoration.
+- A word of ordinary letters is upside down if it's between flipped words, or if its whole clause can
+  be read upside down, unless it's one of some twenty common English words (phrases.stet).
 - The other operators are Unicode's mathematical symbols, `^`, primes, floors, ceilings and MathML's
   invisible ones. A wide or small form of an operator is one too.
 - Each line is judged alone, and a phrase doesn't cross a tab. Flipped lines keep their order.

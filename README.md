@@ -52,7 +52,22 @@ you pass it.
 
 A word that's too short to judge is cleaned if it's in a phrase with decoration in the same alphabet,
 as in `𝐈 𝐚𝐦 𝐚 𝐜𝐚𝐭` and `noʎ ǝʌol I`, unless it's a lone letter beside an operator. There's no
-dictionary, so some cases can go either way, and NOTES.md says which way they go.
+dictionary, so these are the limits:
+
+- Plain letters that are spaced out, as in `h e l l o`, are kept, since they could be a list.
+- A hyphen counts as an operator, as `/ * | ‖ ~ · –` and arrows do, unless it ties a letter to a word
+  of three letters or more (`𝐗-𝐫𝐚𝐲`) or is a list's bullet. So `𝑥-𝑎𝑥𝑖𝑠` loses its `𝑥` to a span. And
+  `𝐂++ 𝐫𝐨𝐜𝐤𝐬` keeps its `𝐂`, which is beside an operator.
+- Raised or lowered letters that touch a word are kept, since `1ˢᵗ` can't be told from a power, or from
+  a sound such as `pʰ`.
+- Decoration that's drawn wholly from one real script, such as `тнє` for "the", is kept, even among
+  other decoration.
+- A word of ordinary letters is turned over if it's between flipped words, or if its whole clause can
+  be read upside down, as in `uo ǝɯoɔ`. Some twenty common English words never are, as in `so ʎuunɟ`.
+  Other languages have no such list, so the French `ou` is turned over there: `ou ollǝɥ` gives
+  `hello no`.
+- An operator isn't one in an upside-down word that has a borrowed letter, such as `ʇɹ∀`. So the `𝐱` of
+  `𝐭𝐚𝐤𝐞 𝐱 ⊥ʌ` is cleaned, though `⊥ʌ` stays.
 
 Time grows in step with the text. We measured about 45 MB a second on heavily decorated posts. A line
 that has a fancy letter needs about 80 bytes of memory for each character while it's being cleaned.

@@ -78,6 +78,14 @@ test "no common English word is turned over" {
   }
 }
 
+test "another language's word is turned over, if it could be upside down" {
+  expect cleaned("ou ollǝɥ") == "hello no"
+}
+
+test "an operator in a word with a borrowed letter doesn't protect its neighbor" {
+  expect cleaned("𝐭𝐚𝐤𝐞 𝐱 ⊥ʌ") == "take x ⊥ʌ"
+}
+
 test "a word of ordinary letters is turned over beside an operator, but a plain term isn't" {
   expect cleaned("ʇɥƃᴉɹ + op ʇsnɾ") == "just do + right"
   expect cleaned("ollǝɥ 9n") == "hello 9n"
