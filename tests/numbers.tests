@@ -1,7 +1,5 @@
 // Numbers in upside-down text.
 
-import ../alphabets
-import ../plainly { Alphabet, Cleaner }
 import ./helpers { cleaned, is_kept, spans_of }
 
 test "a number is read with the phrase that it's in, and is part of its span" {

@@ -2,7 +2,7 @@
 // generator would, and expect to get them back.
 
 import ../alphabets
-import ../plainly { Alphabet, Span }
+import ../plainly { Alphabet, Cleaner, Span }
 import ./helpers { cleaner }
 
 // Writes each character in the first form that the alphabet has for it.
@@ -56,3 +56,64 @@ test "every letter and digit of every alphabet comes back" {
   plain = word_from(List.filled_by(100, at => u8(at)), alphabet)
   expect_round_trip(plain, decorated(plain, alphabet), alphabet, was_spaced: false)
 }
+
+// Other generators turn digits into symbols, styled letters and letters of other scripts.
+const other_digits = Alphabet {
+  style: "other digits",
+  fancy: "ɐqɔpǝɟƃɥᴉɾʞlɯuodbɹsʇnʌʍxʎz" + "0⇂ᘔ↋ᔭϛ9𝘓86" + "˙'",
+  plain: "abcdefghijklmnopqrstuvwxyz" + "0123456789" + ".,",
+  is_flipped: true,
+}
+
+// This reads some of the sample's flipped digits as letters.
+const eastern = Alphabet { style: "eastern", fancy: "卂乃ㄥㄣϛ", plain: "ABLHS" }
+
+// This has the sample's flipped digits, and letters of its own.
+const mirrored = Alphabet {
+  style: "mirrored",
+  fancy: "ƚʜɘ" + "0ƖᄅƐㄣϛ9ㄥ86" + "˙'",
+  plain: "the" + "0123456789" + ".,",
+  is_flipped: true,
+}
+
+fn cleaner_of(set: [Alphabet]) -> Cleaner {
+  Cleaner(set) catch e { panic("{e}") }
+}
+
+// Each is a flipped alphabet, and a cleaner that has it.
+const flippers: List<(Alphabet, Cleaner)> = [
+  (alphabets.upside_down, cleaner),
+  (alphabets.upside_down, cleaner_of([eastern, alphabets.upside_down])),
+  (other_digits, cleaner_of([other_digits])),
+  (mirrored, cleaner_of([alphabets.upside_down, mirrored])),
+]
+
+// Puts a number at each place in a flipped phrase, with and without upright words around that.
+fn expect_number_back(number: Str) {
+  for (alphabet, by) in flippers {
+    is_ordinary = decorated(number, alphabet).chars.all(c => c is '0'..='9' | ':' | '\'' | '˙')
+    for (before, after) in [("the ", " the"), ("", " the"), ("the ", "")] {
+      plain = before + number + after
+      expected = if is_ordinary and before == "" {
+        "the {decorated(number, alphabet)}"
+      } else if is_ordinary and after == "" {
+        "{decorated(number, alphabet)} the"
+      } else {
+        plain
+      }
+
+      for (lead, tail) in [("", ""), ("well ", " then"), ("8 ", " 8")] {
+        result = by.clean(lead + decorated(plain, alphabet) + tail)
+        expect result.text == lead + expected + tail
+        expect result.spans.map(span => span.style) == [alphabet.style]
+      }
+    }
+  }
+}
+
+test "every number up to 999 comes back, with its value and in its place" {
+  set_time_limit(120s)
+  for number in 0..1000 { expect_number_back("{number}") }
+}
+
+test "so does a longer one" (number: u64) { expect_number_back("{number}") }
