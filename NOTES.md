@@ -2,18 +2,26 @@
 
 ## Open questions about the spec
 
-None.
+- **Is Latin one of the real scripts that a flipped digit may belong to?** `Ɩ` and `Ɛ` are Latin letters.
+  We assume so, but that A to Z are no sign of it, or any upright English word would leave a 1 or a 3
+  unread. So `well sʇɐɔ Ɛ` is read, and the `Ɛ` of `ɖe Ɛ ollǝɥ` stays.
+- **Is a number that's decoration by itself, as `ϛㄣ` is, a flipped phrase for the numbers beside it?** We
+  assume not, so `ϛㄣ ㄥ` gives `45 ㄥ`.
 
 ## Rules that must always hold
 
 1. My formulas survive: a lone styled letter beside a mathematical operator is kept.
 2. My numbers keep their value: a raised digit after a number is never merged into it.
 3. Words and numbers in a real script stay untouched, even if a table borrows their characters. The
-   limit is a word that can't be told from upside-down text, such as the French `ou` (see below).
+   limit is a word that can't be told from upside-down text, such as the French `ou` (see below). The
+   one exception is letters that are a flipped table's digits, in or next to a phrase in that table,
+   on a line with no letter of their script that no table lists. It never covers a script's own digits.
 4. Cleaning the result again changes nothing.
 5. Every style span points to the text that it came from.
 6. Nothing changes without my being told: outside the spans, the result is my text, byte for byte.
 7. No text can crash the cleaner, or take time out of step with its length.
+8. A number between the words of an upside-down sentence comes back with its value and in its place,
+   unless rule 3 keeps it.
 
 Rule 4 rests on the design. Only a word that's judged to be decoration starts any cleaning, every such
 word is cleaned, and cleaning never takes away what kept another word from being judged so. A new
@@ -47,6 +55,8 @@ reason to keep a word has to be one that cleaning its neighbors can't remove.
 - Letters that are two or more spaces apart are separate words. In a phrase that's all spaced out, such
   a gap becomes one space. A zero-width space counts as a space. A space that carries an accent or an
   emoji is never dropped.
-- A lone letter at the end of a phrase is kept if it could join a row of lone letters next to it.
+- A lone letter at the end of a phrase is kept if it could join a row of lone letters next to it. So
+  is a lone flipped digit, if a table lists the plain digit that it stands for.
+- A flipped number may have a symbol for its unit, as `⅁ϛ` for 5G does.
 - A table maps one character to one. It's refused if it has marks or control characters, turns a letter
   into punctuation or a space into anything else, or gives as plain what some table calls fancy.

@@ -1,7 +1,9 @@
 // Decides whether a word is decoration.
 
+import unicode { Script }
 import ./lettering { Lettering, Styled, alphabet_of, lettering_of }
 import ./lines { Glyph, Line, Word }
+import ./numbers { Number }
 import ./promises
 import ./surroundings { Beside, Surroundings, is_power, surroundings_in }
 import ./tables { AlphabetId, Tables }
@@ -10,10 +12,16 @@ import ./tables { AlphabetId, Tables }
 // - `doubtful` is cleaned only in the company of decoration in the same alphabet, as the 𝐚 of
 //   𝐚 𝐜𝐚𝐭 is.
 // - `neutral` shows no sign of decoration, but needn't interrupt any.
+// - `numeral` could be a word of a real script, as ᄅᄅ could. It's cleaned only as a number, in a
+//   flipped phrase.
 // - `kept` is never cleaned.
-pub type Verdict = decoration | doubtful | neutral | kept
+pub type Verdict = decoration | doubtful | neutral | numeral | kept
 
-pub data Judged { verdict: Verdict, alphabet: AlphabetId? }
+pub data Judged {
+  verdict: Verdict,
+  alphabet: AlphabetId?,
+  number: Frozen<Number>? = none,  // The flipped number that the word belongs to.
+}
 
 pub fn judge_words(line: Line, tables: Tables) -> List<Judged> {
   proved require lines.are_read_by(line.glyphs, tables)
@@ -48,14 +56,51 @@ pub fn judge_words(line: Line, tables: Tables) -> List<Judged> {
     Judged { verdict: verdict_on(letterings[at], surroundings[at]), alphabet: alphabets[at] }
   })
 
+  found = numbers.find_numbers(line, tables)
+  if not found.is_empty() { admit_numbers(edit judged, found, line, tables) }
+
   for at, word in line.words {
+    if judged[at].verdict is not :neutral | :numeral { continue }
     has_operator = line.glyphs_of(word).any(glyph => glyph.is_operator_itself())
-    if judged[at].verdict is :neutral and has_operator and has_operand(at, judged, letterings) {
-      judged[at].verdict = :kept
-    }
+    if has_operator and has_operand(at, judged, letterings) { judged[at].verdict = :kept }
   }
 
   judged
+}
+
+// Tells each word of a number that it's in one, and lets it be read if it's only been kept for
+// looking like a real script.
+fn admit_numbers(edit judged: [Judged], found: [Number], line: Line, tables: Tables) {
+  scripts = numbers.scripts_in(line, tables)
+  for number in found {
+    // Everyday letters alone, such as Ɛ, may be a word of the line's own language.
+    glyphs = line.glyphs[line.words[number.first].first..line.words[number.end - 1].end]
+    is_everyday = glyphs.all(glyph => glyph.origin() is none | some(:everyday))
+    if is_everyday and scripts.has(:latin) { continue }
+
+    shared = Frozen.of(number)
+    for at in number.first..number.end {
+      judged[at].number = shared
+      if judged[at].verdict is :kept and is_numeral(line.words[at], scripts, line, tables) {
+        judged[at].verdict = :numeral
+      }
+    }
+  }
+}
+
+fn is_numeral(word: Word, scripts: Set<Script>, line: Line, tables: Tables) -> Bool {
+  glyphs = line.glyphs_of(word)
+  if not tables.flipped.any(alphabet => numbers.is_digits(glyphs, alphabet, tables)) {
+    return false
+  }
+
+  if glyphs.any(glyph => numbers.is_real_writing(glyph, scripts)) { return false }
+
+  // A table can't make a numeral of what may be an exponent, a footnote or a formula's letter.
+  not word.is_spaced
+    and not word.level.is_small()
+    and not lettering.has_marker_after_number(glyphs)
+    and not glyphs.any(glyph => glyph.role is :letter and glyph.origin() == :styled)
 }
 
 fn fill_with_letters(edit letters: List<Glyph>, word: [Glyph]) {

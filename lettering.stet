@@ -111,7 +111,7 @@ fn letter_count(word: [Glyph]) -> Int { word.count(glyph => glyph.role is :lette
 fn is_unusual(glyph: Glyph) -> Bool { glyph.origin() is some(:styled | :borrowed) }
 
 // A circled digit after a number marks a footnote, as a raised one does, so 5①② isn't 512.
-fn has_marker_after_number(word: [Glyph]) -> Bool {
+pub fn has_marker_after_number(word: [Glyph]) -> Bool {
   for at in 1..word.size {
     if word[at].role is :digit and word[at - 1].role is :digit {
       is_marker = unicode.category(word[at].base) is :other_number

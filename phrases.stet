@@ -2,6 +2,7 @@
 
 import ./judge { Judged }
 import ./lines { Glyph, Line }
+import ./numbers
 import ./promises
 import ./spacing
 import ./tables { AlphabetId, Tables }
@@ -9,6 +10,9 @@ import ./tables { AlphabetId, Tables }
 // The words from `first` up to but not including `end`. A word that mixes alphabets is a phrase by
 // itself, with no alphabet.
 pub data Phrase { first: Size, end: Size, alphabet: AlphabetId? }
+
+// The alphabet that a phrase is read in, and whether the phrase is more than numbers.
+data Reader { alphabet: AlphabetId, has_words: Bool }
 
 // Each of these could be upside down, but is far likelier to be English.
 const upright_words: List<Text> = [
@@ -34,7 +38,7 @@ pub fn find_phrases(line: Line, judged: [Judged], tables: Tables) -> List<Phrase
     }
   }
 
-  var phrases = List<Phrase>(), taken: Size = 0
+  var phrases = List<Phrase>(), taken: Size = 0, searched: Size = 0
   for at, word in judged {
     invariant taken == if phrases.is_empty() { 0 } else { phrases[phrases.size - 1].end }
     invariant every earlier in 0..judged.size {
@@ -45,7 +49,15 @@ pub fn find_phrases(line: Line, judged: [Judged], tables: Tables) -> List<Phrase
 
     if at < taken or word.verdict is not :decoration { continue }
 
-    phrase = phrase_around(at, taken, line, judged, tables)
+    phrase = if phrase_beside(at, taken, edit searched, line, judged, tables) is some(beside) {
+      beside
+    } else if word.alphabet is some(alphabet) {
+      reader = Reader { alphabet, has_words: word.number is none }
+      phrase_around(at, taken, reader, line, judged, tables)
+    } else {
+      Phrase { first: at, end: at + 1, alphabet: none }
+    }
+
     phrases.push(phrase)
     taken = phrase.end
   }
@@ -53,30 +65,63 @@ pub fn find_phrases(line: Line, judged: [Judged], tables: Tables) -> List<Phrase
   phrases
 }
 
+// A number such as ϛㄣ is decoration by itself, but numbers alone don't make a flipped phrase for
+// each other. If the word is in a number that has flipped words beside it, this returns the phrase
+// that they make. The numbers before `searched` are known to have none.
+fn phrase_beside(
+  at: Size,
+  taken: Size,
+  edit searched: Size,
+  line: Line,
+  judged: [Judged],
+  tables: Tables,
+) -> Phrase? {
+  number = try judged[at].number
+  if at < searched { return none }
+
+  for alphabet in number.readers {
+    phrase = phrase_around(at, taken, Reader { alphabet, has_words: true }, line, judged, tables)
+    words = line.words[phrase.first..phrase.end]
+    if not words.all(word => numbers.is_digits(line.glyphs_of(word), alphabet, tables)) {
+      return phrase
+    }
+
+    searched = max(searched, phrase.end)
+  }
+
+  none
+}
+
 // The words before `taken` belong to earlier phrases.
-fn phrase_around(at: Size, taken: Size, line: Line, judged: [Judged], tables: Tables) -> Phrase {
+fn phrase_around(
+  at: Size,
+  taken: Size,
+  reader: Reader,
+  line: Line,
+  judged: [Judged],
+  tables: Tables,
+) -> Phrase {
   proved require taken <= at < judged.size and judged[at].verdict is :decoration
-  proved require judged.size == line.words.size and tables.has_id(judged[at].alphabet)
+  proved require judged.size == line.words.size and reader.alphabet < tables.alphabets.size
 
   claim never panics
   claim terminates
-  claim result.alphabet == judged[at].alphabet
+  claim result.alphabet == reader.alphabet
   claim taken <= result.first <= at < result.end
   claim spares_kept_words(result, judged)
   claim spares_plain_words(result, line, judged, tables)
 
-  alphabet = judged[at].alphabet else return Phrase { first: at, end: at + 1, alphabet: none }
-
+  alphabet = reader.alphabet
   var first = at, end = at + 1
   while first > taken
       and can_cross(first, alphabet, line, tables)
-      and can_join(first - 1, alphabet, line, judged, tables) {
+      and can_join(first - 1, reader, line, judged, tables) {
     first -= 1
   }
 
   while end < judged.size
       and can_cross(end, alphabet, line, tables)
-      and can_join(end, alphabet, line, judged, tables) {
+      and can_join(end, reader, line, judged, tables) {
     end += 1
   }
 
@@ -102,7 +147,7 @@ fn phrase_around(at: Size, taken: Size, line: Line, judged: [Judged], tables: Ta
         spacing.has_row_before(first, line, tables)
       }
 
-      if can_be_an_end(first, is_whole, meets_row, line, judged) { break }
+      if can_be_an_end(first, reader, is_whole, meets_row, line, judged, tables) { break }
       first += 1
     }
 
@@ -116,7 +161,7 @@ fn phrase_around(at: Size, taken: Size, line: Line, judged: [Judged], tables: Ta
         spacing.has_row_after(end, line, tables)
       }
 
-      if can_be_an_end(end - 1, is_whole, meets_row, line, judged) { break }
+      if can_be_an_end(end - 1, reader, is_whole, meets_row, line, judged, tables) { break }
       end -= 1
     }
 
@@ -124,21 +169,28 @@ fn phrase_around(at: Size, taken: Size, line: Line, judged: [Judged], tables: Ta
   }
 }
 
-fn can_join(at: Size, alphabet: AlphabetId, line: Line, judged: [Judged], tables: Tables) -> Bool {
-  proved require at < judged.size == line.words.size and alphabet < tables.alphabets.size
+fn can_join(at: Size, reader: Reader, line: Line, judged: [Judged], tables: Tables) -> Bool {
+  proved require at < judged.size == line.words.size and reader.alphabet < tables.alphabets.size
 
   claim never panics
   claim if result {
     judged[at].verdict is not :kept and not is_plain_word(at, line, judged, tables)
   }
 
+  alphabet = reader.alphabet
   word = line.glyphs_of(line.words[at])
   match judged[at].verdict {
     :kept => false
+    _ if reader.takes_number(judged[at]) => true
+    :numeral => false
     :decoration | :doubtful => judged[at].alphabet == alphabet
     :neutral if tables.is_flipped(alphabet) => fits(word, alphabet, tables) and not is_english(word)
     :neutral => fits(word, alphabet, tables) and not word.any(glyph => glyph.is_fancy())
   }
+}
+
+fn Reader.takes_number(self, word: Judged) -> Bool {
+  @has_words and word.number is some(number) and number.readers.has(@alphabet)
 }
 
 // Many alphabets have no digits, so numbers stay plain in the middle of their text.
@@ -166,12 +218,14 @@ fn ends_clause(line: Line, gap_number: Size) -> Bool {
 
 fn can_be_an_end(
   at: Size,
+  reader: Reader,
   is_whole_clause: Bool,
   meets_row: Bool,
   line: Line,
   judged: [Judged],
+  tables: Tables,
 ) -> Bool {
-  proved require at < judged.size == line.words.size
+  proved require at < judged.size == line.words.size and reader.alphabet < tables.alphabets.size
 
   claim never panics
   claim terminates
@@ -180,7 +234,14 @@ fn can_be_an_end(
   if judged[at].verdict is :decoration { return true }
 
   word = line.glyphs_of(line.words[at])
-  if meets_row and word.size == 1 { return false }
+  may_join_row = meets_row and word.size == 1
+  if reader.takes_number(judged[at]) {
+    // Once it's read, a digit can only join a row if some table has it in its plain form.
+    digit = tables.reading(reader.alphabet, word[0].base) else word[0].base
+    return not (may_join_row and tables.lists(digit))
+  }
+
+  if may_join_row { return false }
   if judged[at].verdict is :doubtful { return true }
 
   // A plain number, or a formula such as n = x, is no more upside down for being next to the

@@ -79,8 +79,7 @@ fn has_row(gap_number: Size, neighbor: Int, line: Line, tables: Tables) -> Bool 
   if not is_one_space(line.gap(gap_number)) { return false }
 
   base = line.glyphs[word.first].base
-  word.is_spaced
-    or (is_lone(line, neighbor) and tables.alphabets.any(each => each.readings.has(base)))
+  word.is_spaced or (is_lone(line, neighbor) and tables.lists(base))
 }
 
 // Whether a word is one glyph that stands free, as the s of it's doesn't.

@@ -53,7 +53,12 @@ pub data Table {
 // Its alphabet and reading are from the first table that has it.
 pub data Fancy { alphabet: AlphabetId, reading: Char, role: Role, level: Level, origin: Origin }
 
-pub type Tables { pub readonly alphabets: List<Table>, pub readonly fancy: Map<Char, Fancy> }
+pub type Tables {
+  pub readonly alphabets: List<Table>,
+  pub readonly flipped: List<AlphabetId>,
+  pub readonly fancy: Map<Char, Fancy>,
+}
+  claim every id in @flipped { id < @alphabets.size and @alphabets[id].is_flipped }
   claim every c, each in @fancy { each.alphabet < @alphabets.size and describes(each, c) }
 
 pub fn Tables.new(alphabets: [Alphabet]) -> Tables fails TableError {
@@ -61,7 +66,7 @@ pub fn Tables.new(alphabets: [Alphabet]) -> Tables fails TableError {
   claim terminates
   claim if succeeds { result.are_from(alphabets) }
 
-  var tables = List<Table>(), fancy = Map<Char, Fancy>()
+  var tables = List<Table>(), flipped = List<AlphabetId>(), fancy = Map<Char, Fancy>()
   for id, alphabet in alphabets {
     invariant tables.size == id
 
@@ -69,6 +74,7 @@ pub fn Tables.new(alphabets: [Alphabet]) -> Tables fails TableError {
       fail TableError { style: alphabet.style, problem }
     }
 
+    if table.is_flipped { flipped.push(id) }
     tables.push(table)
   }
 
@@ -81,7 +87,7 @@ pub fn Tables.new(alphabets: [Alphabet]) -> Tables fails TableError {
     }
   }
 
-  Tables { alphabets: tables, fancy }
+  Tables { alphabets: tables, flipped, fancy }
 }
 
 pub fn Tables.reading(self, alphabet: AlphabetId, c: Char) -> Char? {
@@ -93,6 +99,8 @@ pub fn Tables.is_flipped(self, alphabet: AlphabetId) -> Bool { @alphabets[alphab
 pub fn Tables.has(self, alphabet: AlphabetId, c: Char) -> Bool {
   @alphabets[alphabet].readings.has(c)
 }
+
+pub fn Tables.lists(self, c: Char) -> Bool { @alphabets.any(table => table.readings.has(c)) }
 
 // Also adds the alphabet's fancy characters to those that are `known`.
 fn table_of(alphabet: Alphabet, id: AlphabetId, edit known: Map<Char, Fancy>) -> Table

@@ -1,5 +1,7 @@
 // Numbers in upside-down text.
 
+import ../alphabets
+import ../plainly { Alphabet, Cleaner }
 import ./helpers { cleaned, is_kept, spans_of }
 
 test "a number is read with the phrase that it's in, and is part of its span" {
@@ -25,5 +27,68 @@ test "digits are letters if the line has more of their script" {
 }
 
 test "digits that could be letters are kept if no flipped phrase is beside them" {
-  expect is_kept(each("ㄣ ㄥ", "ᄅᄅ"))
+  expect is_kept(each("ㄣ ㄥ", "ᄅᄅ", "noʎ ㄥ", "uo Ɛ"))
+  expect cleaned("ㄥ the ollǝɥ\tϛ") == "ㄥ the hello\tϛ"
+  expect cleaned("𝐭𝐨𝐩 ϛ 𝐡𝐢𝐭𝐬 ᴛʜᴇ ㄥ ᴇɴᴅ") == "top ϛ hits the ㄥ end"
+}
+
+test "a number that's decoration by itself isn't a phrase for other numbers" {
+  expect cleaned("ㄥ ϛㄣ ᄅᄅ") == "ㄥ 45 ᄅᄅ"
+  expect cleaned("well ϛㄣ Ɛ then") == "well 45 Ɛ then"
+  expect cleaned("ㄥ ɹo ϛㄣ ɯɐ I") == "I am 45 or 7"
+  expect cleaned("ㄥ ɹo ϛㄣ") == "45 or 7"
+}
+
+test "it takes a letter of the digit's own script, anywhere on its line, that no table lists" {
+  expect cleaned("ǝɥʇ ϛ ǝɥʇ, said λ") == "the ϛ the, said λ"
+  expect cleaned("λ ǝɥʇ ㄥ ɹoɟ") == "λ for 7 the"
+  expect cleaned("λ\nǝɥʇ ϛ ɹoɟ") == "λ\nfor 5 the"
+  expect cleaned("ΛΌ ǝɥʇ ϛ ɹoɟ") == "ΛΌ for 5 the"
+  expect cleaned("ไทยㄥ ǝɥʇ") == "ไทยthe 7"
+}
+
+test "Chinese, Japanese and Korean are one script, even in a syllable that's taken apart" {
+  word = each("注", "ㄅ", "の", "한", "\u{1105}\u{1161}")
+  expect cleaned("{word} ǝɥʇ ᄅ ɹoɟ ㄥ") == "{word} the ᄅ for ㄥ"
+}
+
+test "a Latin digit may be a word if the line has Latin letters that English lacks" {
+  expect cleaned("ɖe Ɛ ollǝɥ") == "ɖe Ɛ hello"
+  expect cleaned("ɖe: sʇɐɔ Ɛ ǝʌɐɥ") == "ɖe: have 3 cats"
+}
+
+test "digits that mix scripts are read, whatever else is on the line" {
+  expect cleaned("注 λ ǝɥʇ ϛㄣ ɹoɟ") == "注 λ for 45 the"
+}
+
+test "a number may have a symbol for its unit, but not a letter of its digits' script" {
+  expect cleaned("ǝuoɥd ⅁ϛ ʍǝu") == "new 5G phone"
+  expect cleaned("ǝɥʇ Λϛ ɹoɟ") == "the Λϛ for"
+}
+
+fn with_digits(fancy: Str, plain: Str) -> Cleaner {
+  table = Alphabet { style: "odd", fancy: "ǝɥʇ" + fancy, plain: "eht" + plain, is_flipped: true }
+  Cleaner([table, alphabets.italic]) catch e { panic("{e}") }
+}
+
+test "a script's own digits, exponents and footnotes are never taken for flipped digits" {
+  number = each("๒", "๒๒", "ㄥ〢", "²", "0①")
+  expect cleaned("ǝɥʇ {number} ǝɥʇ", with_digits("๒ㄥ〢²①", "57321")) == "the {number} the"
+}
+
+test "an operator that's a digit stays if it protects a term" {
+  table = with_digits("ㄥ∠", "17")
+  expect cleaned("ǝɥʇ ㄥ∠ ǝɥʇ", table) == "the 71 the"
+  expect cleaned("ǝɥʇ ㄥ∠ 𝑥𝑦", table) == "the ㄥ∠ 𝑥𝑦"
+}
+
+test "a lone digit is read next to a row, unless it could then lengthen it" {
+  capitals = Alphabet { style: "small capitals", fancy: "ᴀʙs5", plain: "abs5" }
+  table = Cleaner([capitals, alphabets.upside_down])
+  expect cleaned("ㄥ s s ǝɥʇ ᴀ ʙ", table) == "the s s 7 ᴀ ʙ"
+  expect cleaned("ϛ s s ǝɥʇ ᴀ ʙ", table) == "ϛ s s the ᴀ ʙ"
+}
+
+test "a number that's spaced out is closed up with its phrase" {
+  expect cleaned("s ʇ ɐ ɔ  ㄥ ᄅ  ǝ ʌ ɐ ɥ") == "have 27 cats"
 }
