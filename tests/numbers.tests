@@ -92,3 +92,16 @@ test "a lone digit is read next to a row, unless it could then lengthen it" {
 test "a number that's spaced out is closed up with its phrase" {
   expect cleaned("s ʇ ɐ ɔ  ㄥ ᄅ  ǝ ʌ ɐ ɥ") == "have 27 cats"
 }
+
+test "groups of digits that a colon, a point or a comma ties are one number" {
+  expect spans_of("ʇɥƃᴉuoʇ ϛㄣ:ㄥ ʇɐ ǝɯ ʇǝǝɯ")
+    == ["upside down: ʇɥƃᴉuoʇ ϛㄣ:ㄥ ʇɐ ǝɯ ʇǝǝɯ > meet me at 7:45 tonight"]
+  expect cleaned("ɥɔɐǝ 0ϛ˙ᄅ pᴉɐd ʎǝɥʇ") == "they paid 2.50 each"
+  expect cleaned("000'Ɩ pᴉɐd ʎǝɥʇ") == "they paid 1,000"
+  expect cleaned("00:ㄥ ʇɐ ǝɯ ʇǝǝɯ") == "meet me at 7:00"
+}
+
+test "a number is read whole or not at all" {
+  expect cleaned("ϛㄣ:ㄥ") == "7:45"
+  expect cleaned("注音 ʇɥƃᴉuoʇ ϛㄣ:ㄥ ʇɐ ǝɯ ʇǝǝɯ") == "注音 tonight ϛㄣ:ㄥ meet me at"
+}
