@@ -117,3 +117,40 @@ test "every number up to 999 comes back, with its value and in its place" {
 }
 
 test "so does a longer one" (number: u64) { expect_number_back("{number}") }
+
+// These are ordinary digits, Latin ones, those of one other script, and a mix of scripts.
+const groups: List<Text> = ["0", "000", "96", "1", "30", "7", "22", "5", "45", "17"]
+
+fn tied(first: u8, rest: [(u8, u8)]) -> Text {
+  tail = rest.map(((tie, group)) => "{Char(":.,"[Int(tie) % 3])}{groups[Int(group) % groups.size]}")
+  groups[Int(first) % groups.size] + tail.join("")
+}
+
+test "so does a number of two groups" {
+  for first in groups {
+    for second in groups {
+      for tie in ":.,".chars { expect_number_back("{first}{tie}{second}") }
+    }
+  }
+}
+
+test "so does a number of any groups" (first: u8, rest: List<(u8, u8)>) {
+  expect_number_back(tied(first, rest))
+}
+
+test "whatever is around a number, it's read whole or not at all" (
+  first: u8,
+  rest: List<(u8, u8)>,
+) {
+  around = ["", "ǝɥʇ", "uo", "ϛㄣ", "the", "𝐛𝐨𝐥𝐝", "ᴀ ʙ", "𝑥 +", "+ 𝑥", "注", "λ ǝɥʇ", "ǝɥʇ é"]
+  number = decorated(tied(first, rest), alphabets.upside_down)
+  for before in around {
+    for after in around {
+      start = before.size + 1
+      end = start + number.size
+      for span in cleaner.clean("{before} {number} {after}").spans {
+        expect not (start < span.source_start < end) and not (start < span.source_end < end)
+      }
+    }
+  }
+}
