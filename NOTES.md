@@ -7,6 +7,8 @@
   unread. So `well sʇɐɔ Ɛ` is read, and the `Ɛ` of `ɖe Ɛ ollǝɥ` stays.
 - **Is a number that's decoration by itself, as `ϛㄣ` is, a flipped phrase for the numbers beside it?** We
   assume not, so `ϛㄣ ㄥ` gives `45 ㄥ`.
+- **Where "as today" would read half of a number, which wins?** We assume that "whole or not at all"
+  does. So `ϛㄣ:ㄥ` by itself gives `7:45`, and all of it stays on a line that has Chinese.
 
 ## Rules that must always hold
 
@@ -57,6 +59,10 @@ reason to keep a word has to be one that cleaning its neighbors can't remove.
   emoji is never dropped.
 - A lone letter at the end of a phrase is kept if it could join a row of lone letters next to it. So
   is a lone flipped digit, if a table lists the plain digit that it stands for.
-- A flipped number may have a symbol for its unit, as `⅁ϛ` for 5G does.
+- A flipped number may have a symbol for its unit, as `⅁ϛ` for 5G does. Letters on a group, as in
+  7:30pm, are read or kept with the whole number.
+- A flipped table with no point or comma of its own ties digits with plain ones.
+- Rule 4 outranks reading a number whole. If a group is only kept for a hyphen or an operator that
+  cleaning may change, as in `ʇɐ-ɥϛ:ϛㄣ`, a group that's decoration by itself is read without it.
 - A table maps one character to one. It's refused if it has marks or control characters, turns a letter
   into punctuation or a space into anything else, or gives as plain what some table calls fancy.

@@ -57,7 +57,18 @@ pub fn judge_words(line: Line, tables: Tables) -> List<Judged> {
   })
 
   found = numbers.find_numbers(line, tables)
-  if not found.is_empty() { admit_numbers(edit judged, found, line, tables) }
+  scripts = if found.is_empty() { Set<Script>() } else { numbers.scripts_in(line, tables) }
+  for number in found {
+    for at in number.first..number.end {
+      if judged[at].verdict is :kept and is_numeral(line.words[at], scripts, line, tables) {
+        judged[at].verdict = :numeral
+      }
+    }
+
+    if must_hold_back(number, judged, letterings, line, tables) {
+      for at in number.first..number.end { judged[at].verdict = :kept }
+    }
+  }
 
   for at, word in line.words {
     if judged[at].verdict is not :neutral | :numeral { continue }
@@ -65,35 +76,17 @@ pub fn judge_words(line: Line, tables: Tables) -> List<Judged> {
     if has_operator and has_operand(at, judged, letterings) { judged[at].verdict = :kept }
   }
 
+  for number in found {
+    if can_be_read(number, judged, scripts, line) { admit(number, edit judged, tables) }
+  }
+
   judged
 }
 
-// Tells each word of a number that it's in one, and lets it be read if it's only been kept for
-// looking like a real script.
-fn admit_numbers(edit judged: [Judged], found: [Number], line: Line, tables: Tables) {
-  scripts = numbers.scripts_in(line, tables)
-  for number in found {
-    // Everyday letters alone, such as Ɛ, may be a word of the line's own language.
-    glyphs = line.glyphs[line.words[number.first].first..line.words[number.end - 1].end]
-    is_everyday = glyphs.all(glyph => glyph.origin() is none | some(:everyday))
-    if is_everyday and scripts.has(:latin) { continue }
-
-    shared = Frozen.of(number)
-    for at in number.first..number.end {
-      judged[at].number = shared
-      if judged[at].verdict is :kept and is_numeral(line.words[at], scripts, line, tables) {
-        judged[at].verdict = :numeral
-      }
-    }
-  }
-}
-
+// Whether a word is only kept for looking like a real script, which it isn't in.
 fn is_numeral(word: Word, scripts: Set<Script>, line: Line, tables: Tables) -> Bool {
   glyphs = line.glyphs_of(word)
-  if not tables.flipped.any(alphabet => numbers.is_digits(glyphs, alphabet, tables)) {
-    return false
-  }
-
+  if not numbers.is_any_digits(glyphs, tables) { return false }
   if glyphs.any(glyph => numbers.is_real_writing(glyph, scripts)) { return false }
 
   // A table can't make a numeral of what may be an exponent, a footnote or a formula's letter.
@@ -101,6 +94,64 @@ fn is_numeral(word: Word, scripts: Set<Script>, line: Line, tables: Tables) -> B
     and not word.level.is_small()
     and not lettering.has_marker_after_number(glyphs)
     and not glyphs.any(glyph => glyph.role is :letter and glyph.origin() == :styled)
+}
+
+// Whether one group of a number is flipped decoration, but another can't be read with it. Only a
+// lasting reason counts, or a second cleaning would read the number. A letter that's kept for a
+// hyphen may not be once the word past the hyphen is cleaned.
+fn must_hold_back(
+  number: Number,
+  judged: [Judged],
+  letterings: [Lettering],
+  line: Line,
+  tables: Tables,
+) -> Bool {
+  if decorated_in(number, judged, tables) is none { return false }
+  if number.readers.is_empty() { return true }
+
+  for at in number.first..number.end {
+    word = line.words[at]
+    has_hyphen = [word.first - 1, word.end].any(side => line.glyphs.get(side)?.reading() == '-')
+    if judged[at].verdict is :kept and (letterings[at] is :genuine or not has_hyphen) {
+      return true
+    }
+  }
+
+  false
+}
+
+// Returns the flipped alphabet in which one of a number's groups is decoration, if there is one.
+fn decorated_in(number: Number, judged: [Judged], tables: Tables) -> AlphabetId? {
+  for group in judged[number.first..number.end] {
+    alphabet = group.alphabet else continue
+    if group.verdict is :decoration and tables.is_flipped(alphabet) { return alphabet }
+  }
+
+  none
+}
+
+fn can_be_read(number: Number, judged: [Judged], scripts: Set<Script>, line: Line) -> Bool {
+  // Everyday letters alone, such as Ɛ, may be a word of the line's own language.
+  is_everyday = line.words[number.first..number.end].all(word => {
+    line.glyphs_of(word).all(glyph => glyph.origin() is none | some(:everyday))
+  })
+
+  not (is_everyday and scripts.has(:latin))
+    and not judged[number.first..number.end].any(group => group.verdict is :kept)
+}
+
+// Tells each group that it's in the number. If one of them is decoration, they all are.
+fn admit(number: Number, edit judged: [Judged], tables: Tables) {
+  first_reader = number.readers.first() else return
+  decorated = decorated_in(number, judged, tables)
+  shared = Frozen.of(number)
+  for at in number.first..number.end {
+    judged[at].number = shared
+    if decorated is some(alphabet) {
+      judged[at].verdict = :decoration
+      judged[at].alphabet = if number.readers.has(alphabet) { alphabet } else { first_reader }
+    }
+  }
 }
 
 fn fill_with_letters(edit letters: List<Glyph>, word: [Glyph]) {
@@ -121,7 +172,7 @@ fn has_operand(at: Size, judged: [Judged], letterings: [Lettering]) -> Bool {
   [at - 1, at + 1].any(position => {
     neighbor = judged.get(position) else return false
     letterings[position] is :styled(_) | :borrowed(_)
-      and (neighbor.verdict is :kept or neighbor.alphabet != judged[at].alphabet)
+      and (neighbor.verdict is :kept | :numeral or neighbor.alphabet != judged[at].alphabet)
   })
 }
 

@@ -6,25 +6,73 @@ import ./characters { script_of }
 import ./lines { Glyph, Line }
 import ./tables { AlphabetId, Tables }
 
-// The words from `first` up to but not including `end`, and the flipped tables that can read them.
+// The words from `first` up to but not including `end`, which are the number's groups of digits.
+// `readers` are the flipped tables that can read all of them.
 pub data Number { first: Size, end: Size, readers: List<AlphabetId> }
 
-// Leaves out the numbers that have nothing fancy, since they could be upright.
+// Leaves out the numbers that have nothing fancy from a flipped table, since they could be upright.
 pub fn find_numbers(line: Line, tables: Tables) -> List<Number> {
   claim never panics
   claim terminates
   claim every number in result { is_number_of(number, line, tables) }
 
-  var numbers = List<Number>()
-  for at, word in line.words {
-    glyphs = line.glyphs_of(word)
-    if not glyphs.any(glyph => glyph.is_fancy()) { continue }
+  var numbers = List<Number>(), first: Size = 0
+  for at in 0..line.words.size {
+    invariant first <= at
 
-    readers = tables.flipped.filter(alphabet => is_digits(glyphs, alphabet, tables))
-    if not readers.is_empty() { numbers.push(Number { first: at, end: at + 1, readers }) }
+    end = at + 1
+    if tables.flipped.any(alphabet => is_tie(end, alphabet, line, tables)) { continue }
+
+    words = line.words[first..end]
+    is_tied = words.size > 1
+    if (is_tied or is_any_digits(line.glyphs_of(words[0]), tables))
+        and words.any(word => has_flipped_form(line.glyphs_of(word), tables)) {
+      readers = tables.flipped.filter(alphabet => {
+        words.all(word => can_read(line.glyphs_of(word), alphabet, tables))
+      })
+
+      numbers.push(Number { first, end, readers })
+    }
+
+    first = end
   }
 
   numbers
+}
+
+// Whether a gap is just a colon, or the table's point or comma, with a digit on each side.
+pub fn is_tie(gap_number: Size, alphabet: AlphabetId, line: Line, tables: Tables) -> Bool {
+  if gap_number == 0 or gap_number == line.words.size { return false }
+  [tie] = line.gap(gap_number) else return false
+  if tie.role is not :punctuation { return false }
+
+  // A table that has no form for a point or a comma leaves it plain.
+  is_mark = match tables.reading(alphabet, tie.base) {
+    _ if tie.base == ':' => true
+    some(reading) => reading is ':' | '.' | ','
+    none => tie.base is '.' | ',' and not tables.alphabets[alphabet].covers.has(tie.base)
+  }
+
+  before = line.glyphs[line.words[gap_number - 1].end - 1]
+  after = line.glyphs[line.words[gap_number].first]
+  is_mark
+    and before.level == after.level
+    and is_digit(before, alphabet, tables)
+    and is_digit(after, alphabet, tables)
+}
+
+fn has_flipped_form(word: [Glyph], tables: Tables) -> Bool {
+  word.any(glyph => glyph.is_fancy() and tables.flipped.any(each => glyph.is_in(each, tables)))
+}
+
+// A group may have letters on it, as the 30pm of 7:30pm does.
+fn can_read(group: [Glyph], alphabet: AlphabetId, tables: Tables) -> Bool {
+  if is_any_digits(group, tables) { return is_digits(group, alphabet, tables) }
+  group.all(glyph => glyph.is_in(alphabet, tables) or is_digit(glyph, alphabet, tables))
+}
+
+pub fn is_any_digits(word: [Glyph], tables: Tables) -> Bool {
+  tables.flipped.any(alphabet => is_digits(word, alphabet, tables))
 }
 
 // Whether a table reads a word as digits. It may have a symbol for a unit, as the ⅁ϛ of 5G does.
@@ -36,7 +84,7 @@ pub fn is_digits(word: [Glyph], alphabet: AlphabetId, tables: Tables) -> Bool {
 }
 
 // A table that has no form for a digit leaves it plain.
-pub fn is_digit(glyph: Glyph, alphabet: AlphabetId, tables: Tables) -> Bool {
+fn is_digit(glyph: Glyph, alphabet: AlphabetId, tables: Tables) -> Bool {
   not glyph.is_compound and (tables.reading(alphabet, glyph.base) else glyph.base).is_digit()
 }
 

@@ -234,14 +234,17 @@ fn can_be_an_end(
   if judged[at].verdict is :decoration { return true }
 
   word = line.glyphs_of(line.words[at])
-  may_join_row = meets_row and word.size == 1
+  is_tied = tables.is_flipped(reader.alphabet)
+    and [at, at + 1].any(gap => numbers.is_tie(gap, reader.alphabet, line, tables))
+  may_join_row = meets_row and word.size == 1 and not is_tied
   if reader.takes_number(judged[at]) {
     // Once it's read, a digit can only join a row if some table has it in its plain form.
     digit = tables.reading(reader.alphabet, word[0].base) else word[0].base
     return not (may_join_row and tables.lists(digit))
   }
 
-  if may_join_row { return false }
+  // A number is read whole or not at all.
+  if may_join_row or is_tied { return false }
   if judged[at].verdict is :doubtful { return true }
 
   // A plain number, or a formula such as n = x, is no more upside down for being next to the

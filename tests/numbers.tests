@@ -82,6 +82,10 @@ test "an operator that's a digit stays if it protects a term" {
   expect cleaned("ǝɥʇ ㄥ∠ 𝑥𝑦", table) == "the ㄥ∠ 𝑥𝑦"
 }
 
+test "an operator stays if it's all that keeps a number from being decoration" {
+  expect cleaned("∀ϛㄣ\t∀ ǝɥʇ") == "∀ϛㄣ\t∀ the"
+}
+
 test "a lone digit is read next to a row, unless it could then lengthen it" {
   capitals = Alphabet { style: "small capitals", fancy: "ᴀʙs5", plain: "abs5" }
   table = Cleaner([capitals, alphabets.upside_down])
@@ -104,4 +108,49 @@ test "groups of digits that a colon, a point or a comma ties are one number" {
 test "a number is read whole or not at all" {
   expect cleaned("ϛㄣ:ㄥ") == "7:45"
   expect cleaned("注音 ʇɥƃᴉuoʇ ϛㄣ:ㄥ ʇɐ ǝɯ ʇǝǝɯ") == "注音 tonight ϛㄣ:ㄥ meet me at"
+}
+
+test "a number's last group may have letters on it" {
+  expect cleaned("ɯd0Ɛ:ㄥ ʇɐ ǝɯ ʇǝǝɯ") == "meet me at 7:30pm"
+  expect cleaned("ʇɐɥʇ ɯd00:6") == "9:00pm that"
+  expect cleaned("W∀0Ɛ:ㄥ ʇɐ") == "at 7:30AM"
+}
+
+test "a number stays whole if a table can't read all of it" {
+  expect cleaned("MA0Ɛ:ㄥ ʇɐ") == "MA0Ɛ:ㄥ at"
+  expect is_kept(each("ϛㄣ:30pm", "ϛㄣ:1𝐨𝐨"))
+  expect cleaned("ㄥ:1𝐨𝐨") == "ㄥ:1oo"
+}
+
+test "a number of ordinary digits stays whole at the end of a phrase, whatever ties it" {
+  number = each("00:6", "000'6", "0˙8", "10:30")
+  expect cleaned("{number} ollǝɥ {number}") == "{number} hello {number}"
+}
+
+test "only the table's own point and comma tie digits, with no space" {
+  gap = each(".", ",", "-", "/", ": ", "::")
+  expect cleaned("00{gap}ㄥ ʇɐ") == "00{gap}at 7"
+}
+
+test "a table with no point or comma of its own uses plain ones" {
+  tie = each(".", ",")
+  expect cleaned("00{tie}ㄥ ǝɥʇ", with_digits("ㄥ", "7")) == "the 7{tie}00"
+}
+
+test "a number by itself is read by a table that has all of its digits" {
+  table = Cleaner([
+    alphabets.upside_down,
+    Alphabet { style: "other", fancy: "ϛㄣⱢ", plain: "547", is_flipped: true },
+  ])
+  expect spans_of("ϛㄣ:Ɫ", table) == ["other: ϛㄣ:Ɫ > 7:45"]
+}
+
+test "a formula's letter keeps the number that it's on" {
+  expect is_kept("1 + ɥϛ˙ϛㄣ")
+  expect cleaned("𝑥 ∀0:ㄥ ʇɐɥʇ") == "𝑥 ∀0:ㄥ that"
+}
+
+test "a group of decoration isn't held back for a reason that cleaning removes" {
+  expect cleaned("ϛㄣ:0∀ 𝐛𝐨𝐥𝐝") == "45:0∀ bold"
+  expect cleaned("ǝɥʇ ʇɐ-ɥϛ:ϛㄣ") == "at the-ɥϛ:45"
 }

@@ -25,6 +25,7 @@ const pieces: List<Text> = split_pieces(
   "𝐚;𝐛;𝐬;𝐚𝐛;𝐚𝐛𝐬;𝐛𝐨𝐥𝐝;𝐚 𝐛 𝐬;𝟏;𝟏𝟎;𝑥;𝑥𝑦;ⓐ;ⓐⓑ;①;Ａ;ＡＢ;𝛂;㋐;㋐㋐;🇺;🇸;"
     + "²;²³;ᵃ;ᵃᵇ;ᵃ ᵇ ᶜ;₁;ₐₑ;⁺;⁻;ᴀ;ʙ;ᴀʙ;ᴀ ʙ;ʀɪ;ғ;"
     + "ɐ;ǝ;ɥ;ʇ;ɔ;ǝɥʇ;ǝ ɥ;ɹʌ;ɿɘ;∀;∩;Ɛ;ㄥ;¡;˙;ʻ;⅋;"
+    + "ϛ;ϛㄣ;ᄅ;Ɩ;:;ㄥ:;ϛㄣ:;0˙;'0;ɥϛ;λ;"
     + "s;o;x;I;f;a;H;uo;so;the;é;1;0;½;α;є;∂;ℓ;р;со;山;你;ア;€;"
     + "+;=;<;-;*;/;[;];(;);.;,;';!;！;＋;\u{ff0f};😀;\u{301};\u{fe0f};\u{200d};\u{200b};\u{3000};\t;\n;"
     + "\u{600};\u{308};\u{1f3fb}; \u{301};′;·;\u{2062};\u{ff0d};\u{2028}"
@@ -69,7 +70,7 @@ test "cleaning the result again changes nothing" {
 // Pairs up characters at random, and keeps each pair that the package accepts.
 fn random_cleaner(edit rng: random.Rng, sample: Str) -> (Cleaner, List<Alphabet>) {
   fancy = sample.char_list()
-  plain = "aabsox110 .!+-/[(βア".char_list()
+  plain = "aabsox110 .,:!+-/[(βア".char_list()
   var set = List.filled_by(3, n => Alphabet {
     style: "{n}",
     fancy: "",
@@ -107,6 +108,8 @@ test "cleaning again changes nothing, in every text of up to five pieces" {
       "𝐚;𝐚𝐛;𝐛𝐨𝐥𝐝;ᴀ;s;+;-; ",
       "ǝɥʇ;ɐ;uo;∀;𝑥𝑦;,;/; ",
       "1;𝟏𝟎;²;ᵃᵇ;Ɛ;ᄅ;ǝɥʇ;.; ",
+      "0;Ɩ;ㄥ;ϛㄣ;:; ǝɥʇ;注; ",
+      "ϛㄣ:;0;∀;ɥ;-;ǝɥʇ ʇɐ; 𝑥𝑦; 𝐛𝐨𝐥𝐝",
       "𝐚 ;ᴀ ;s ;ǝ ;𝐛𝐨𝐥𝐝 ;ǝɥʇ ;-; ",
     )
   )
@@ -139,11 +142,27 @@ test "any text at all can be cleaned, and then stays as it is" (source: Text) {
   }
 }
 
+// Unicode joins the ᄅᄅ of a flipped 22, which is two digits.
+fn graphemes_of(source: Str) -> List<Text> {
+  var all = List<Text>()
+  for grapheme in unicode.graphemes(source) {
+    var rest = grapheme
+    while rest.starts_with("ᄅᄅ") {
+      all.push("ᄅ")
+      rest = rest.trim_prefix("ᄅ")
+    }
+
+    all.push(rest)
+  }
+
+  all
+}
+
 // Reads a span's source straight from a table, a grapheme at a time.
 fn read_by(alphabet: Alphabet, source: Str) -> Text {
   fancy = alphabet.fancy.char_list()
   plain = alphabet.plain.char_list()
-  letters = unicode.graphemes(source).map(grapheme => {
+  letters = graphemes_of(source).map(grapheme => {
     chars = grapheme.char_list()
     at = fancy.find(chars[0]) else return "{grapheme}"
 
