@@ -109,3 +109,17 @@ test "two flipped 2s are two digits, though Unicode joins them" {
     == "the \u{1105}\u{1161} \u{1105}\u{1105}\u{1161}"
   expect is_kept("ᄅᄅ")
 }
+
+test "an operator isn't turned over next to a term, even if one table has them both" {
+  table = Cleaner([
+    Alphabet { style: "upright", fancy: "𝑥𝑦∀", plain: "xyV" },
+    Alphabet { style: "flipped", fancy: "ǝɥʇ∀uo", plain: "ehtAno", is_flipped: true },
+  ])
+  expect cleaned("𝑥𝑦, ∀ uo ǝɥʇ", table) == "𝑥𝑦, ∀ uo the"
+}
+
+test "flipping doesn't put punctuation between the words of a script that has no spaces" {
+  table = Cleaner([Alphabet { style: "odd", fancy: "ϛㄣㄥ๒¡", plain: "abアイ!", is_flipped: true }])
+  expect cleaned("ϛㄣㄥ๒¡", table) == "ϛㄣイア¡"
+  expect cleaned("¡ㄥ๒ϛㄣ", table) == "¡イアϛㄣ"
+}
