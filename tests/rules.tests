@@ -113,11 +113,24 @@ test "cleaning again changes nothing, in every text of up to five pieces" {
       "𝐚 ;ᴀ ;s ;ǝ ;𝐛𝐨𝐥𝐝 ;ǝɥʇ ;-; ",
     )
   )
+  expect_settled(few, cleaners[0])
+}
+
+test "nor in every such text, if a flipped table shares an operator or reads as Japanese" {
+  set_time_limit(120s)
+  cleaner = Cleaner([
+    Alphabet { style: "upright", fancy: "𝑥𝑦∀", plain: "xyV" },
+    Alphabet { style: "odd", fancy: "ϛㄣㄥ๒ᄅ∀u¡", plain: "abアイ2An!", is_flipped: true },
+  ])
+  expect_settled(split_pieces("𝑥𝑦,; ∀; u; ᄅ;ϛㄣ;ㄥ๒;¡; "), cleaner)
+}
+
+fn expect_settled(few: [Text], cleaner: Cleaner) {
   var texts: List<Text> = [""]
   for _ in 0..5 {
     texts = texts.flat_map(text => few.map(piece => text + piece))
     for source in texts {
-      check(cleaners[0].clean(cleaners[0].clean(source).text).spans.is_empty(), source)
+      check(cleaner.clean(cleaner.clean(source).text).spans.is_empty(), source)
     }
   }
 }
