@@ -171,8 +171,12 @@ fn fill_with_letters(edit letters: List<Glyph>, word: [Glyph]) {
 fn has_operand(at: Size, judged: [Judged], letterings: [Lettering]) -> Bool {
   [at - 1, at + 1].any(position => {
     neighbor = judged.get(position) else return false
-    letterings[position] is :styled(_) | :borrowed(_)
-      and (neighbor.verdict is :kept | :numeral or neighbor.alphabet != judged[at].alphabet)
+    match letterings[position] {
+      :ordinary | :genuine => false
+      :styled(_) => true  // It's never in a flipped phrase.
+      :borrowed(_) =>
+        neighbor.verdict is :kept | :numeral or neighbor.alphabet != judged[at].alphabet
+    }
   })
 }
 

@@ -202,6 +202,13 @@ fn extent(phrase: Phrase, line: Line, tables: Tables) -> (Size, Size) {
   var first = line.words[phrase.first].first, end = line.words[phrase.end - 1].end
   alphabet = phrase.alphabet else return (first, end)
 
+  // In a script with no spaces, a word may be kept for touching this one. Flipping mustn't bring
+  // punctuation between them.
+  is_touched = [first - 1, end].any(at => line.glyphs.get(at)?.role is some(:letter | :digit))
+  if is_touched and tables.is_flipped(alphabet) and line.words[phrase.first].level is :unspaced {
+    return (first, end)
+  }
+
   // If a flipped phrase holds one of a pair of brackets, the other has to turn over with it.
   depth = if tables.is_flipped(alphabet) { line.glyphs[first..end].sum(depth_change) } else { 0 }
 

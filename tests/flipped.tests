@@ -121,5 +121,5 @@ test "an operator isn't turned over next to a term, even if one table has them b
 test "flipping doesn't put punctuation between the words of a script that has no spaces" {
   table = Cleaner([Alphabet { style: "odd", fancy: "ϛㄣㄥ๒¡", plain: "abアイ!", is_flipped: true }])
   expect cleaned("ϛㄣㄥ๒¡", table) == "ϛㄣイア¡"
-  expect cleaned("¡ㄥ๒ϛㄣ", table) == "¡イアϛㄣ"
+  expect cleaned("¡ㄥ๒ㄣϛ", table) == "¡イアㄣϛ"
 }
