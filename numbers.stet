@@ -75,12 +75,15 @@ pub fn is_any_digits(word: [Glyph], tables: Tables) -> Bool {
   tables.flipped.any(alphabet => is_digits(word, alphabet, tables))
 }
 
-// Whether a table reads a word as digits. It may have a symbol for a unit, as the ⅁ϛ of 5G does.
+// Whether a table reads a word as digits. If one of them is fancy, the word may have a symbol for a
+// unit too, as the ⅁ϛ of 5G does.
 pub fn is_digits(word: [Glyph], alphabet: AlphabetId, tables: Tables) -> Bool {
   word.all(glyph => {
     is_digit(glyph, alphabet, tables)
       or (glyph.origin() == :symbol and glyph.is_in(alphabet, tables))
-  }) and word.any(glyph => is_digit(glyph, alphabet, tables))
+  })
+    and (word.any(glyph => glyph.is_fancy() and is_digit(glyph, alphabet, tables))
+      or not word.any(glyph => glyph.is_fancy()))
 }
 
 // A table that has no form for a digit leaves it plain.

@@ -19,6 +19,7 @@ test "a number is read at either end of a phrase" {
 test "a number of ordinary digits stays at the end of a phrase" {
   expect cleaned("ollǝɥ 1986") == "hello 1986"
   expect cleaned("8 plɹoʍ ollǝɥ") == "8 hello world"
+  expect cleaned("well ∀8 ollǝɥ") == "well ∀8 hello"
 }
 
 test "digits are letters if the line has more of their script" {
