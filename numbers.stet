@@ -16,6 +16,8 @@ pub fn find_numbers(line: Line, tables: Tables) -> List<Number> {
   claim terminates
   claim every number in result { is_number_of(number, line, tables) }
 
+  if not line.glyphs.any(is_flipped_form) { return [] }
+
   var numbers = List<Number>(), first: Size = 0
   for at in 0..line.words.size {
     invariant first <= at
@@ -24,9 +26,8 @@ pub fn find_numbers(line: Line, tables: Tables) -> List<Number> {
     if tables.flipped.any(alphabet => is_tie(end, alphabet, line, tables)) { continue }
 
     words = line.words[first..end]
-    is_tied = words.size > 1
-    if (is_tied or is_any_digits(line.glyphs_of(words[0]), tables))
-        and words.any(word => has_flipped_form(line.glyphs_of(word), tables)) {
+    if words.any(word => line.glyphs_of(word).any(is_flipped_form))
+        and (words.size > 1 or is_any_digits(line.glyphs_of(words[0]), tables)) {
       readers = tables.flipped.filter(alphabet => {
         words.all(word => can_read(line.glyphs_of(word), alphabet, tables))
       })
@@ -61,9 +62,7 @@ pub fn is_tie(gap_number: Size, alphabet: AlphabetId, line: Line, tables: Tables
     and is_digit(after, alphabet, tables)
 }
 
-fn has_flipped_form(word: [Glyph], tables: Tables) -> Bool {
-  word.any(glyph => glyph.is_fancy() and tables.flipped.any(each => glyph.is_in(each, tables)))
-}
+fn is_flipped_form(glyph: Glyph) -> Bool { glyph.fancy?.is_in_flipped_table == true }
 
 // A group may have letters on it, as the 30pm of 7:30pm does.
 fn can_read(group: [Glyph], alphabet: AlphabetId, tables: Tables) -> Bool {

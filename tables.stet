@@ -51,7 +51,14 @@ pub data Table {
 
 // What the tables make of a fancy character, which is one outside ASCII that stands for another.
 // Its alphabet and reading are from the first table that has it.
-pub data Fancy { alphabet: AlphabetId, reading: Char, role: Role, level: Level, origin: Origin }
+pub data Fancy {
+  alphabet: AlphabetId,
+  reading: Char,
+  role: Role,
+  level: Level,
+  origin: Origin,
+  is_in_flipped_table: Bool = false,  // In any of them, and not just the first.
+}
 
 pub type Tables {
   pub readonly alphabets: List<Table>,
@@ -126,8 +133,9 @@ fn table_of(alphabet: Alphabet, id: AlphabetId, edit known: Map<Char, Fancy>) ->
     if is_ascii(c) or c == reading { continue }
 
     // Words are found before their alphabet is known, so tables have to agree on where they end.
-    first = known.get_or_insert(c, describe(c, reading, id))
+    edit first = known.get_or_insert(c, describe(c, reading, id))
     if not is_same_kind(first.reading, reading) { fail :two_readings(c) }
+    if alphabet.is_flipped { first.is_in_flipped_table = true }
   }
 
   Table { style: alphabet.style, is_flipped: alphabet.is_flipped, readings, covers: Set.of(plain) }

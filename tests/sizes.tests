@@ -33,3 +33,10 @@ test "a flipped phrase with many words to trim from one end, and a long gap past
   expect cleaned("a {zeros}ollǝɥ{tail}") == "a {zeros}hello{tail}"
   expect cleaned("a{".".repeat(n)}a ollǝɥ {zeros}a") == "a{".".repeat(n)}a hello {zeros}a"
 }
+
+test "a number of many groups, and many numbers with no phrase beside them" {
+  expect cleaned("0:".repeat(n) + "ㄥ ǝɥʇ") == "the 7" + ":0".repeat(n)
+  expect is_kept("ϛㄣ:".repeat(n) + "ㄥ 注")
+  expect cleaned("ϛㄣ ㄥ ".repeat(n)) == "45 ㄥ ".repeat(n)
+  expect cleaned("ϛㄣ ㄥ ".repeat(n) + "ǝɥʇ") == "the" + " 7 45".repeat(n)
+}
