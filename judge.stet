@@ -29,12 +29,12 @@ pub fn judge_words(line: Line, tables: Tables) -> List<Judged> {
   claim never panics
   claim terminates
   claim result.size == line.words.size
-  claim every each in result { tables.has_id(each.alphabet) }
+  claim every each in result { has_ids(each, tables) }
   claim every at in 1..line.words.size {
     if is_power(line, at) { result[at].verdict is :kept }
   }
 
-  claim every at, word in line.words { is_safe(result[at].verdict, line, word) }
+  claim every at, word in line.words { is_safe(result[at], line, word, tables) }
 
   var alphabets = List<AlphabetId?>(), letterings = List<Lettering>(), letters = List<Glyph>()
   for at, word in line.words {
@@ -59,32 +59,73 @@ pub fn judge_words(line: Line, tables: Tables) -> List<Judged> {
   found = numbers.find_numbers(line, tables)
   scripts = if found.is_empty() { Set<Script>() } else { numbers.scripts_in(line, tables) }
   for number in found {
-    for at in number.first..number.end {
-      if judged[at].verdict is :kept and is_numeral(line.words[at], scripts, line, tables) {
-        judged[at].verdict = :numeral
-      }
-    }
+    invariant are_safe(judged, line, tables)
 
-    if must_hold_back(number, judged, letterings, line, tables) {
-      for at in number.first..number.end { judged[at].verdict = :kept }
-    }
+    judge_groups(number, edit judged, scripts, letterings, line, tables)
   }
 
   for at, word in line.words {
+    invariant are_safe(judged, line, tables)
+
     if judged[at].verdict is not :neutral | :numeral { continue }
     has_operator = line.glyphs_of(word).any(glyph => glyph.is_operator_itself())
     if has_operator and has_operand(at, judged, letterings) { judged[at].verdict = :kept }
   }
 
   for number in found {
-    if can_be_read(number, judged, scripts, line) { admit(number, edit judged, tables) }
+    invariant are_safe(judged, line, tables)
+
+    if can_be_read(number, judged, scripts, line) { admit(number, edit judged, line, tables) }
   }
 
   judged
 }
 
+fn judge_groups(
+  number: Number,
+  edit judged: [Judged],
+  scripts: Set<Script>,
+  letterings: [Lettering],
+  line: Line,
+  tables: Tables,
+) {
+  proved require are_safe(judged, line, tables) and letterings.size == line.words.size
+  proved require numbers.is_number_of(number, line, tables)
+  proved require numbers.are_scripts_of(scripts, line, tables)
+
+  claim never panics
+  claim terminates
+  claim are_safe(judged, line, tables)
+
+  for at in number.first..number.end {
+    invariant are_safe(judged, line, tables)
+
+    if judged[at].verdict is :kept and is_numeral(line.words[at], scripts, line, tables) {
+      judged[at].verdict = :numeral
+    }
+  }
+
+  if must_hold_back(number, judged, letterings, line, tables) {
+    for at in number.first..number.end {
+      invariant are_safe(judged, line, tables)
+
+      judged[at].verdict = :kept
+    }
+  }
+}
+
 // Whether a word is only kept for looking like a real script, which it isn't in.
 fn is_numeral(word: Word, scripts: Set<Script>, line: Line, tables: Tables) -> Bool {
+  proved require lines.is_word_in(line.glyphs, word)
+    and numbers.are_scripts_of(scripts, line, tables)
+
+  claim never panics
+  claim terminates
+  claim if result {
+    not word.level.is_small()
+      and is_safe(Judged { verdict: :numeral, alphabet: none }, line, word, tables)
+  }
+
   glyphs = line.glyphs_of(word)
   if not numbers.is_any_digits(glyphs, tables) { return false }
   if glyphs.any(glyph => numbers.is_real_writing(glyph, scripts)) { return false }
@@ -141,11 +182,21 @@ fn can_be_read(number: Number, judged: [Judged], scripts: Set<Script>, line: Lin
 }
 
 // Tells each group that it's in the number. If one of them is decoration, they all are.
-fn admit(number: Number, edit judged: [Judged], tables: Tables) {
+fn admit(number: Number, edit judged: [Judged], line: Line, tables: Tables) {
+  proved require are_safe(judged, line, tables) and numbers.is_number_of(number, line, tables)
+  proved require every at in number.first..number.end { judged[at].verdict is not :kept }
+
+  claim never panics
+  claim terminates
+  claim are_safe(judged, line, tables)
+
   first_reader = number.readers.first() else return
   decorated = decorated_in(number, judged, tables)
   shared = Frozen.of(number)
   for at in number.first..number.end {
+    invariant are_safe(judged, line, tables)
+    invariant every later in at..number.end { judged[later].verdict is not :kept }
+
     judged[at].number = shared
     if decorated is some(alphabet) {
       judged[at].verdict = :decoration
@@ -228,15 +279,41 @@ table shortest_decoration(beside: Beside) -> Int {
   :operator             => 4  // Not 𝑃𝑉 = 𝑛𝑅𝑇
 }
 
-// A word that has to stay is kept. A plain one isn't taken for decoration, and is left to the rule
-// for phrases.
-pub spec fn is_safe(verdict: Verdict, line: Line, word: Word) -> Bool {
+spec fn are_safe(judged: [Judged], line: Line, tables: Tables) -> Bool {
+  judged.size == line.words.size and every at, word in line.words {
+    has_ids(judged[at], tables)
+      and is_safe(judged[at], line, word, tables)
+      and if is_power(line, at) { judged[at].verdict is :kept }
+  }
+}
+
+pub spec fn has_ids(judged: Judged, tables: Tables) -> Bool {
+  tables.has_id(judged.alphabet)
+    and if judged.number is some(number) {
+      every alphabet in number.readers { tables.is_flipped_id(alphabet) }
+    }
+}
+
+// A word that has to stay is kept, unless it may be flipped digits. A plain one isn't taken for
+// decoration or a number, and is left to the rule for phrases.
+pub spec fn is_safe(judged: Judged, line: Line, word: Word, tables: Tables) -> Bool {
   if word.end > line.glyphs.size { return false }
+  if judged.verdict is :kept { return true }
+
   glyphs = line.glyphs[word.first..word.end]
   is_operand = (word.is_spaced or promises.is_lone_letter(glyphs))
     and promises.is_beside_operator(line.glyphs, word.first, word.end)
-  if is_operand or promises.is_exponent(line.glyphs, word.first) { return verdict is :kept }
+  if is_operand or promises.is_exponent(line.glyphs, word.first) { return false }
   if word.is_spaced { return true }
-  if promises.is_foreign(glyphs) { return verdict is :kept }
-  if every glyph in glyphs { glyph.fancy is none } { verdict is :neutral | :kept }
+  if promises.is_foreign(glyphs) {
+    return is_only_flipped(judged, tables) and promises.may_be_digits(glyphs, line.glyphs, tables)
+  }
+
+  if promises.is_plain(glyphs, tables) { judged.verdict is :neutral and judged.number is none }
+}
+
+// No phrase can take the word in but a flipped one.
+pub spec fn is_only_flipped(judged: Judged, tables: Tables) -> Bool {
+  judged.verdict is :numeral
+    or (judged.verdict is :decoration and tables.is_flipped_id(judged.alphabet))
 }

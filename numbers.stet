@@ -4,6 +4,7 @@
 import unicode { Script }
 import ./characters { script_of }
 import ./lines { Glyph, Line }
+import ./promises
 import ./tables { AlphabetId, Tables }
 
 // The words from `first` up to but not including `end`, which are the number's groups of digits.
@@ -21,6 +22,7 @@ pub fn find_numbers(line: Line, tables: Tables) -> List<Number> {
   var numbers = List<Number>(), first: Size = 0
   for at in 0..line.words.size {
     invariant first <= at
+    invariant every number in numbers { is_number_of(number, line, tables) }
 
     end = at + 1
     if tables.flipped.any(alphabet => is_tie(end, alphabet, line, tables)) { continue }
@@ -28,17 +30,32 @@ pub fn find_numbers(line: Line, tables: Tables) -> List<Number> {
     words = line.words[first..end]
     if words.any(word => line.glyphs_of(word).any(is_flipped_form))
         and (words.size > 1 or is_any_digits(line.glyphs_of(words[0]), tables)) {
-      readers = tables.flipped.filter(alphabet => {
-        words.all(word => can_read(line.glyphs_of(word), alphabet, tables))
-      })
-
-      numbers.push(Number { first, end, readers })
+      numbers.push(Number(first, end, line, tables))
     }
 
     first = end
   }
 
   numbers
+}
+
+fn Number.new(first: Size, end: Size, line: Line, tables: Tables) -> Number {
+  proved require first < end <= line.words.size
+
+  claim never panics
+  claim terminates
+  claim is_number_of(result, line, tables)
+
+  var readers = List<AlphabetId>()
+  for alphabet in tables.flipped {
+    invariant is_number_of(Number { first, end, readers }, line, tables)
+
+    if line.words[first..end].all(word => can_read(line.glyphs_of(word), alphabet, tables)) {
+      readers.push(alphabet)
+    }
+  }
+
+  Number { first, end, readers }
 }
 
 // Whether a gap is just a colon, or the table's point or comma, with a digit on each side.
@@ -66,11 +83,22 @@ fn is_flipped_form(glyph: Glyph) -> Bool { glyph.fancy?.is_in_flipped_table == t
 
 // A group may have letters on it, as the 30pm of 7:30pm does.
 fn can_read(group: [Glyph], alphabet: AlphabetId, tables: Tables) -> Bool {
+  proved require alphabet < tables.alphabets.size
+
+  claim never panics
+  claim if result { not promises.is_plain(group, tables) }
+
   if is_any_digits(group, tables) { return is_digits(group, alphabet, tables) }
   group.all(glyph => glyph.is_in(alphabet, tables) or is_digit(glyph, alphabet, tables))
 }
 
 pub fn is_any_digits(word: [Glyph], tables: Tables) -> Bool {
+  claim if result and promises.is_foreign(word) { promises.reads_as_digits(word, tables) }
+
+  prove every c: Char {
+    if c is '0'..='9' { script_of(c) is :common }
+  }
+
   tables.flipped.any(alphabet => is_digits(word, alphabet, tables))
 }
 
@@ -96,28 +124,67 @@ fn is_digit(glyph: Glyph, alphabet: AlphabetId, tables: Tables) -> Bool {
 pub fn scripts_in(line: Line, tables: Tables) -> Set<Script> {
   claim never panics
   claim terminates
+  claim are_scripts_of(result, line, tables)
 
   var scripts = Set<Script>()
-  for glyph in line.glyphs {
-    for c in glyph.text.chars {
-      if characters.is_ascii(c) or not unicode.is_letter(c) { continue }
-      script = script_of(c)
-      if script is :common or scripts.has(script) { continue }
-      if not tables.lists(c) { scripts.add(script) }
+  for at, glyph in line.glyphs {
+    invariant every earlier in 0..at {
+      every c in line.glyphs[earlier].text.chars { is_noted(c, scripts, tables) }
     }
+
+    add_scripts(edit scripts, glyph.text, tables)
   }
 
   scripts
+}
+
+fn add_scripts(edit scripts: Set<Script>, text: Str, tables: Tables) {
+  claim never panics
+  claim terminates
+  claim every script in old scripts { scripts.has(script) }
+  claim every c in text.chars { is_noted(c, scripts, tables) }
+
+  for c in text.chars {
+    invariant every script in old scripts { scripts.has(script) }
+    invariant every each in text.chars {
+      is_noted(each, scripts, tables) or any later in _rest.chars { later == each }
+    }
+
+    if characters.is_ascii(c) or not unicode.is_letter(c) { continue }
+    if script_of(c) is not :common and not tables.lists(c) { scripts.add(script_of(c)) }
+  }
 }
 
 // Whether it's a script's own digit, such as ๒, or a letter of one of the line's `scripts`.
 pub fn is_real_writing(glyph: Glyph, scripts: Set<Script>) -> Bool {
   script = script_of(glyph.base)
   if unicode.is_letter(glyph.base) { return scripts.has(script) }
-  characters.role_of(glyph.base) is :digit and script is not :common
+  is_number =
+    unicode.is_digit(glyph.base) or unicode.category(glyph.base) is :letter_number | :other_number
+  is_number and script is not :common
 }
 
+// A number that can be read has no word that's promised to stay plain.
 pub spec fn is_number_of(number: Number, line: Line, tables: Tables) -> Bool {
   number.first < number.end <= line.words.size
-    and every alphabet in number.readers { alphabet < tables.alphabets.size }
+    and (every alphabet in number.readers { tables.is_flipped_id(alphabet) })
+    and every at in number.first..number.end {
+      number.readers.is_empty() or not promises.is_plain(line.glyphs_of(line.words[at]), tables)
+    }
+}
+
+spec fn is_noted(c: Char, scripts: Set<Script>, tables: Tables) -> Bool {
+  script_of(c) is :latin | :common
+    or not unicode.is_letter(c)
+    or scripts.has(script_of(c))
+    or any table in tables.alphabets { table.readings.has(c) }
+}
+
+// It has every script but Latin that the line has real writing in.
+pub spec fn are_scripts_of(scripts: Set<Script>, line: Line, tables: Tables) -> Bool {
+  every script: Script {
+    if script is not :latin | :common and promises.has_writing_in(script, line.glyphs, tables) {
+      scripts.has(script)
+    }
+  }
 }

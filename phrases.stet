@@ -22,7 +22,7 @@ const upright_words: List<Text> = [
 
 pub fn find_phrases(line: Line, judged: [Judged], tables: Tables) -> List<Phrase> {
   proved require judged.size == line.words.size
-  proved require every each in judged { tables.has_id(each.alphabet) }
+  proved require every each in judged { judge.has_ids(each, tables) }
 
   claim never panics
   claim terminates
@@ -32,6 +32,7 @@ pub fn find_phrases(line: Line, judged: [Judged], tables: Tables) -> List<Phrase
   // No phrase takes in a word that's to be kept, and no decoration is left out.
   claim every phrase in result { spares_kept_words(phrase, judged) }
   claim every phrase in result { spares_plain_words(phrase, line, judged, tables) }
+  claim every phrase in result { flips_numerals(phrase, judged, tables) }
   claim every at, word in judged {
     if word.verdict is :decoration {
       any phrase in result { phrase.first <= at < phrase.end }
@@ -76,6 +77,16 @@ fn phrase_beside(
   judged: [Judged],
   tables: Tables,
 ) -> Phrase? {
+  proved require taken <= at < judged.size and judged[at].verdict is :decoration
+  proved require judged.size == line.words.size
+  proved require every each in judged { judge.has_ids(each, tables) }
+
+  claim never panics
+  claim terminates
+  claim if result is some(phrase) {
+    is_grown_from(phrase, at, taken, line, judged, tables) and tables.is_flipped_id(phrase.alphabet)
+  }
+
   number = try judged[at].number
   if at < searched { return none }
 
@@ -103,25 +114,29 @@ fn phrase_around(
 ) -> Phrase {
   proved require taken <= at < judged.size and judged[at].verdict is :decoration
   proved require judged.size == line.words.size and reader.alphabet < tables.alphabets.size
+  proved require every each in judged { judge.has_ids(each, tables) }
+  proved require judged[at].alphabet == reader.alphabet or tables.is_flipped(reader.alphabet)
 
   claim never panics
   claim terminates
   claim result.alphabet == reader.alphabet
-  claim taken <= result.first <= at < result.end
-  claim spares_kept_words(result, judged)
-  claim spares_plain_words(result, line, judged, tables)
+  claim is_grown_from(result, at, taken, line, judged, tables)
 
   alphabet = reader.alphabet
   var first = at, end = at + 1
   while first > taken
       and can_cross(first, alphabet, line, tables)
       and can_join(first - 1, reader, line, judged, tables) {
+    invariant is_grown_from(Phrase { first, end, alphabet }, at, taken, line, judged, tables)
+
     first -= 1
   }
 
   while end < judged.size
       and can_cross(end, alphabet, line, tables)
       and can_join(end, reader, line, judged, tables) {
+    invariant is_grown_from(Phrase { first, end, alphabet }, at, taken, line, judged, tables)
+
     end += 1
   }
 
@@ -133,13 +148,14 @@ fn phrase_around(
   // Flipping takes the word at each end to the other one, so trimming one end can affect the other.
   // We look past that other end just once in each pass, since the gap there may be long.
   loop {
-    invariant taken <= first <= at < end <= judged.size
+    invariant is_grown_from(Phrase { first, end, alphabet }, at, taken, line, judged, tables)
     decreases end - first
 
     size = end - first
     lands_before_row = is_flipped and spacing.has_row_after(end, line, tables)
     loop {
-      invariant taken <= first <= at and end - first <= size
+      invariant is_grown_from(Phrase { first, end, alphabet }, at, taken, line, judged, tables)
+      invariant end - first <= size
 
       meets_row = if is_flipped {
         lands_before_row
@@ -153,7 +169,8 @@ fn phrase_around(
 
     lands_after_row = is_flipped and spacing.has_row_before(first, line, tables)
     loop {
-      invariant at < end <= judged.size and end - first <= size
+      invariant is_grown_from(Phrase { first, end, alphabet }, at, taken, line, judged, tables)
+      invariant end - first <= size
 
       meets_row = if is_flipped {
         lands_after_row
@@ -171,10 +188,15 @@ fn phrase_around(
 
 fn can_join(at: Size, reader: Reader, line: Line, judged: [Judged], tables: Tables) -> Bool {
   proved require at < judged.size == line.words.size and reader.alphabet < tables.alphabets.size
+  proved require judge.has_ids(judged[at], tables)
 
   claim never panics
   claim if result {
     judged[at].verdict is not :kept and not is_plain_word(at, line, judged, tables)
+  }
+
+  claim if result and judge.is_only_flipped(judged[at], tables) {
+    tables.is_flipped(reader.alphabet)
   }
 
   alphabet = reader.alphabet
@@ -256,6 +278,26 @@ fn can_be_an_end(
     and not [at, at + 1].any(gap => line.gap(gap).any(glyph => glyph.role is :operator))
 }
 
+spec fn is_grown_from(
+  phrase: Phrase,
+  at: Int,
+  taken: Int,
+  line: Line,
+  judged: [Judged],
+  tables: Tables,
+) -> Bool {
+  taken <= phrase.first <= at < phrase.end
+    and spares_kept_words(phrase, judged)
+    and spares_plain_words(phrase, line, judged, tables)
+    and flips_numerals(phrase, judged, tables)
+}
+
+pub spec fn flips_numerals(phrase: Phrase, judged: [Judged], tables: Tables) -> Bool {
+  phrase.end <= judged.size and every at in phrase.first..phrase.end {
+    if judge.is_only_flipped(judged[at], tables) { tables.is_flipped_id(phrase.alphabet) }
+  }
+}
+
 pub spec fn spares_kept_words(phrase: Phrase, judged: [Judged]) -> Bool {
   phrase.end <= judged.size
     and every at in phrase.first..phrase.end { judged[at].verdict is not :kept }
@@ -273,7 +315,9 @@ pub spec fn spares_plain_words(
 pub spec fn is_plain_word(at: Int, line: Line, judged: [Judged], tables: Tables) -> Bool {
   opaque
   word = line.words.get(at) else return false
-  judged.get(at)?.verdict == :neutral
+  judged.get(at) is some(each)
+    and each.verdict is :neutral
+    and each.number is none
     and not word.is_spaced
     and promises.is_plain(line.glyphs[word.first..word.end], tables)
 }

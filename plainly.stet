@@ -90,12 +90,10 @@ fn Cleaner.clean_line(self, source: Str, start: Size, end: Size) -> List<Replace
   judged = judge.judge_words(line, @tables)
   found = phrases.find_phrases(line, judged, @tables)
   replacements = reading.replacements_for_all(found, line, @tables)
-  prove every each in replacements {
-    promises.spares(line.glyphs, each.start, each.end, @tables)
-  } by {
+  prove every each in replacements { promises.spares(line.glyphs, each, @tables) } by {
     prove every phrase in found {
-      if reading.is_from(each, phrase, line) {
-        promises.spares(line.glyphs, each.start, each.end, @tables)
+      if reading.is_from(each, phrase, line, @tables) {
+        promises.spares(line.glyphs, each, @tables)
       }
     } by {
       phrase_spares(line, judged, phrase, each, @tables)

@@ -16,7 +16,7 @@ pub spec fn is_sound(source: Str, each: Replacement, tables: Tables) -> Bool {
       is_line(source.bytes, start, end)
         and Line(source[start..end], start, tables) returns _
         and is_reading(each, Line(source[start..end], start, tables).glyphs, tables)
-        and spares(Line(source[start..end], start, tables).glyphs, each.start, each.end, tables)
+        and spares(Line(source[start..end], start, tables).glyphs, each, tables)
     }
   }
 }
@@ -93,31 +93,43 @@ pub spec fn without_selectors(chars: [Int]) -> [Int] {
   chars.filter(c => c != 0xfe0e and c != 0xfe0f)
 }
 
-// The source's bytes from `start` up to `end` are clear of every glyph that has to stay.
-pub spec fn spares(glyphs: [Glyph], start: Int, end: Int, tables: Tables) -> Bool {
+// It's clear of every glyph that has to stay.
+pub spec fn spares(glyphs: [Glyph], each: Replacement, tables: Tables) -> Bool {
   opaque
   every at, glyph in glyphs {
-    if must_stay(glyphs, at, tables) { lines.end_of(glyph) <= start or end <= glyph.start }
-  }
-}
-
-pub spec fn must_stay(glyphs: [Glyph], at: Int, tables: Tables) -> Bool {
-  opaque
-  any first in 0..=at {
-    any end in at + 1..=glyphs.size {
-      is_word(glyphs, first, end) and word_must_stay(glyphs, first, end, tables)
+    if must_stay(glyphs, at, each.was_flipped, tables) {
+      lines.end_of(glyph) <= each.start or each.end <= glyph.start
     }
   }
 }
 
-pub spec fn word_must_stay(glyphs: [Glyph], first: Int, end: Int, tables: Tables) -> Bool {
+// `is_flipped` says which kind of span the glyph has to stay out of.
+pub spec fn must_stay(glyphs: [Glyph], at: Int, is_flipped: Bool, tables: Tables) -> Bool {
+  opaque
+  any first in 0..=at {
+    any end in at + 1..=glyphs.size {
+      is_word(glyphs, first, end) and word_must_stay(glyphs, first, end, is_flipped, tables)
+    }
+  }
+}
+
+pub spec fn word_must_stay(
+  glyphs: [Glyph],
+  first: Int,
+  end: Int,
+  is_flipped: Bool,
+  tables: Tables,
+) -> Bool {
   if not 0 <= first < end <= glyphs.size { return false }
 
   // A word of one letter may be part of a row that's spaced out.
   word = glyphs[first..end]
   (is_lone_letter(word) and is_beside_operator(glyphs, first, end))
     or is_exponent(glyphs, first)
-    or (word.size > 1 and (is_foreign(word) or is_plain(word, tables)))
+    or (word.size > 1 and is_plain(word, tables))
+    or (word.size > 1
+      and is_foreign(word)
+      and not (is_flipped and may_be_digits(word, glyphs, tables)))
 }
 
 // The bytes from `start` up to `end` have a line break, or an end of the source, on each side.
@@ -209,6 +221,30 @@ pub spec fn is_foreign(word: [Glyph]) -> Bool {
       and glyph.fancy?.origin is none | some(:borrowed)
       and script_of(glyph.base) is not :latin | :common
       and script_of(glyph.base) == script_of(word[0].base)
+  }
+}
+
+// The one exception for a foreign word. It's all letters that a flipped table reads as digits, and
+// the tables list every letter of its script that's on the line.
+pub spec fn may_be_digits(word: [Glyph], glyphs: [Glyph], tables: Tables) -> Bool {
+  reads_as_digits(word, tables) and every glyph in word {
+    unicode.is_letter(glyph.base) and not has_writing_in(script_of(glyph.base), glyphs, tables)
+  }
+}
+
+pub spec fn reads_as_digits(word: [Glyph], tables: Tables) -> Bool {
+  any table in tables.alphabets {
+    table.is_flipped and every glyph in word { table.readings.get(glyph.base) is some('0'..='9') }
+  }
+}
+
+pub spec fn has_writing_in(script: unicode.Script, glyphs: [Glyph], tables: Tables) -> Bool {
+  any glyph in glyphs {
+    any c in glyph.text.chars {
+      unicode.is_letter(c)
+        and script_of(c) == script
+        and every table in tables.alphabets { not table.readings.has(c) }
+    }
   }
 }
 

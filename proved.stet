@@ -9,12 +9,12 @@ import ./promises { is_on, is_word, must_stay }
 import ./tables { Tables }
 
 // The ² of 10² stays, and so does any other raised digit in its place.
-pub proof fn powers_stay(line: Line, at: Int, tables: Tables) {
+pub proof fn powers_stay(line: Line, at: Int, is_flipped: Bool, tables: Tables) {
   require are_read_by(line.glyphs, tables) and 1 <= at < line.glyphs.size
   require is_alone(line.glyphs[at - 1]) and line.glyphs[at - 1].base is '0'..='9'
   require is_alone(line.glyphs[at]) and line.glyphs[at].base is '⁰' | '¹' | '²' | '³' | '⁴'..='⁹'
 
-  claim must_stay(line.glyphs, at, tables)
+  claim must_stay(line.glyphs, at, is_flipped, tables)
 
   prove line.glyphs[at - 1].role is :digit and line.glyphs[at - 1].level is :baseline
 
@@ -25,22 +25,23 @@ pub proof fn powers_stay(line: Line, at: Int, tables: Tables) {
   }
 
   end = end_of_raised(line.glyphs, at)
-  prove is_word(line.glyphs, at, end) and promises.word_must_stay(line.glyphs, at, end, tables)
+  prove is_word(line.glyphs, at, end)
+    and promises.word_must_stay(line.glyphs, at, end, is_flipped, tables)
 }
 
 // The 𝑥 of " 𝑥+" or "(𝑥=" stays, if the tables read it as a letter.
-pub proof fn operands_stay(line: Line, at: Int, tables: Tables) {
+pub proof fn operands_stay(line: Line, at: Int, is_flipped: Bool, tables: Tables) {
   require are_read_by(line.glyphs, tables) and 1 <= at < line.glyphs.size - 1
   require line.glyphs[at].role is :letter and line.glyphs[at].origin() == :styled
   require is_alone(line.glyphs[at - 1]) and line.glyphs[at - 1].base is ' ' | '('
   require is_alone(line.glyphs[at + 1])
   require line.glyphs[at + 1].base is '+' | '=' | '<' | '>' | '^' | '*' | '/' | '|' | '~'
 
-  claim must_stay(line.glyphs, at, tables)
+  claim must_stay(line.glyphs, at, is_flipped, tables)
 
   prove line.glyphs[at + 1].role is :operator | :separator
   prove is_word(line.glyphs, at, at + 1)
-    and promises.word_must_stay(line.glyphs, at, at + 1, tables)
+    and promises.word_must_stay(line.glyphs, at, at + 1, is_flipped, tables)
 }
 
 // It's one character, with no marks.

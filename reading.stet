@@ -18,7 +18,7 @@ pub fn replacements_for_all(phrases: [Phrase], line: Line, tables: Tables) -> Li
   claim terminates
   claim spans.are_in_order(result)
   claim every each in result {
-    any phrase in phrases { is_from(each, phrase, line) }
+    any phrase in phrases { is_from(each, phrase, line, tables) }
   }
 
   var all = List<Replacement>()
@@ -49,7 +49,7 @@ fn replacements_for(phrase: Phrase, line: Line, tables: Tables) -> List<Replacem
   claim never panics
   claim terminates
   claim spans.are_in_order(result)
-  claim every each in result { is_from(each, phrase, line) }
+  claim every each in result { is_from(each, phrase, line, tables) }
   claim every each in result { promises.is_reading(each, line.glyphs, tables) }
 
   dropped = spaces_to_drop(phrase, line, tables)
@@ -63,6 +63,7 @@ fn replacement_for(run: Run, dropped: Set<Int>, line: Line, tables: Tables) -> R
   claim never panics
   claim terminates
   claim promises.is_reading(result, line.glyphs, tables)
+  claim result.was_flipped == tables.is_flipped(run.alphabet)
   claim result.start == line.glyphs[run.first].start
   claim result.end == lines.end_of(line.glyphs[run.end - 1])
 
@@ -150,6 +151,9 @@ fn runs_in(phrase: Phrase, line: Line, tables: Tables) -> List<Run> {
   claim never panics
   claim terminates
   claim are_runs(result, border(line, phrase.first), border(line, phrase.end), tables)
+  claim if tables.is_flipped_id(phrase.alphabet) {
+    every run in result { run.alphabet == phrase.alphabet }
+  }
 
   (first, end) = extent(phrase, line, tables)
   if phrase.alphabet is some(alphabet) and tables.is_flipped(alphabet) {
@@ -290,8 +294,9 @@ pub spec fn border(line: Line, gap_number: Int) -> Int {
   first + (gap.find_where(glyph => glyph.role is :space | :tab) else 0)
 }
 
-pub spec fn is_from(each: Replacement, phrase: Phrase, line: Line) -> Bool {
+pub spec fn is_from(each: Replacement, phrase: Phrase, line: Line, tables: Tables) -> Bool {
   covers_glyphs(each, line.glyphs, border(line, phrase.first), border(line, phrase.end))
+    and if tables.is_flipped_id(phrase.alphabet) { each.was_flipped }
 }
 
 // Whether it replaces whole glyphs, which are all from `low` up to `high`.

@@ -179,6 +179,10 @@ pub spec fn Tables.has_id(self, alphabet: AlphabetId?) -> Bool {
   if alphabet is some(id) { id < @alphabets.size }
 }
 
+pub spec fn Tables.is_flipped_id(self, alphabet: AlphabetId?) -> Bool {
+  alphabet is some(id) and id < @alphabets.size and @alphabets[id].is_flipped
+}
+
 // The tables hold just what the user gave.
 pub spec fn Tables.are_from(self, alphabets: [Alphabet]) -> Bool {
   @alphabets.size == alphabets.size

@@ -12,7 +12,8 @@ spec fn is_safe_phrase(
     and phrase.first < phrase.end
     and phrases.spares_kept_words(phrase, judged)
     and phrases.spares_plain_words(phrase, line, judged, tables)
-    and every at, word in line.words { judge.is_safe(judged[at].verdict, line, word) }
+    and phrases.flips_numerals(phrase, judged, tables)
+    and every at, word in line.words { judge.is_safe(judged[at], line, word, tables) }
 }
 
 proof fn phrase_spares(
@@ -22,14 +23,15 @@ proof fn phrase_spares(
   each: Replacement,
   tables: Tables,
 ) {
-  require is_safe_phrase(line, judged, phrase, tables) and reading.is_from(each, phrase, line)
+  require is_safe_phrase(line, judged, phrase, tables)
+    and reading.is_from(each, phrase, line, tables)
 
-  claim promises.spares(line.glyphs, each.start, each.end, tables)
+  claim promises.spares(line.glyphs, each, tables)
 
   prove every at in reading.border(line, phrase.first)..reading.border(line, phrase.end) {
-    not promises.must_stay(line.glyphs, at, tables)
+    not promises.must_stay(line.glyphs, at, each.was_flipped, tables)
   } by {
-    phrase_is_clear(line, judged, phrase, at, tables)
+    phrase_is_clear(line, judged, phrase, at, each.was_flipped, tables)
   }
 }
 
@@ -38,24 +40,26 @@ proof fn phrase_is_clear(
   judged: [judge.Judged],
   phrase: phrases.Phrase,
   at: Int,
+  is_flipped: Bool,
   tables: Tables,
 ) {
   require is_safe_phrase(line, judged, phrase, tables)
   require reading.border(line, phrase.first) <= at < reading.border(line, phrase.end)
+  require if tables.is_flipped_id(phrase.alphabet) { is_flipped }
 
-  claim not promises.must_stay(line.glyphs, at, tables)
+  claim not promises.must_stay(line.glyphs, at, is_flipped, tables)
 
   if line.glyphs[at].role.is_in_words() {
     number = word_at(line, at, phrase.first, phrase.end)
     prove every first in 0..=at {
       every end in at + 1..=line.glyphs.size {
         if promises.is_word(line.glyphs, first, end) {
-          not promises.word_must_stay(line.glyphs, first, end, tables)
+          not promises.word_must_stay(line.glyphs, first, end, is_flipped, tables)
         }
       }
     } by {
       same_word(line, number, at, first, end)
-      word_may_change(line, judged, number, first, end, tables)
+      word_may_change(line, judged, number, first, end, is_flipped, tables)
     }
   }
 }
@@ -104,15 +108,17 @@ proof fn word_may_change(
   number: Int,
   first: Int,
   end: Int,
+  is_flipped: Bool,
   tables: Tables,
 ) {
   require 0 <= number < line.words.size == judged.size
   require promises.is_word(line.glyphs, first, end) and matches(line.words[number], first, end)
-  require judge.is_safe(judged[number].verdict, line, line.words[number])
+  require judge.is_safe(judged[number], line, line.words[number], tables)
+  require if judge.is_only_flipped(judged[number], tables) { is_flipped }
   require judged[number].verdict is not :kept
     and not phrases.is_plain_word(number, line, judged, tables)
 
-  claim not promises.word_must_stay(line.glyphs, first, end, tables)
+  claim not promises.word_must_stay(line.glyphs, first, end, is_flipped, tables)
 
   // A row has only spaces inside it, so an operator beside one of its letters is beside the row.
   word = line.words[number]

@@ -285,6 +285,8 @@ test "a word in a real script is kept, whatever is around it" {
     (" ", "ΛΌ", " "),
     (" ", "שלום", " "),
     (" ", "富士山", " "),
+    ("注 ", "ㄥ", " ǝɥʇ"),
+    ("λ ǝɥʇ ", "ϛ", " ǝɥʇ"),
     (" ", "ɔdɔ", " the"),
     (" ", "ɖɔʋu", " "),
     (" ", "the", " "),
