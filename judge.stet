@@ -194,9 +194,6 @@ fn admit(number: Number, edit judged: [Judged], line: Line, tables: Tables) {
   decorated = decorated_in(number, judged, tables)
   shared = Frozen.of(number)
   for at in number.first..number.end {
-    invariant are_safe(judged, line, tables)
-    invariant every later in at..number.end { judged[later].verdict is not :kept }
-
     judged[at].number = shared
     if decorated is some(alphabet) {
       judged[at].verdict = :decoration

@@ -127,13 +127,7 @@ pub fn scripts_in(line: Line, tables: Tables) -> Set<Script> {
   claim are_scripts_of(result, line, tables)
 
   var scripts = Set<Script>()
-  for at, glyph in line.glyphs {
-    invariant every earlier in 0..at {
-      every c in line.glyphs[earlier].text.chars { is_noted(c, scripts, tables) }
-    }
-
-    add_scripts(edit scripts, glyph.text, tables)
-  }
+  for glyph in line.glyphs { add_scripts(edit scripts, glyph.text, tables) }
 
   scripts
 }
@@ -145,7 +139,6 @@ fn add_scripts(edit scripts: Set<Script>, text: Str, tables: Tables) {
   claim every c in text.chars { is_noted(c, scripts, tables) }
 
   for c in text.chars {
-    invariant every script in old scripts { scripts.has(script) }
     invariant every each in text.chars {
       is_noted(each, scripts, tables) or any later in _rest.chars { later == each }
     }

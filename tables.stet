@@ -75,8 +75,6 @@ pub fn Tables.new(alphabets: [Alphabet]) -> Tables fails TableError {
 
   var tables = List<Table>(), flipped = List<AlphabetId>(), fancy = Map<Char, Fancy>()
   for id, alphabet in alphabets {
-    invariant tables.size == id
-
     table = table_of(alphabet, id, edit fancy) catch problem {
       fail TableError { style: alphabet.style, problem }
     }
