@@ -52,13 +52,16 @@ reason to keep a word has to be one that cleaning its neighbors can't remove.
   after an ordinary one is kept.
 - Accents stay on their letters, and nothing is normalized. A cleaned letter loses its emoji selector.
   Flags are kept, even if a table has their halves.
-- Fancy punctuation, such as `！` or `¡`, is only cleaned inside a phrase or at its ends.
+- Fancy punctuation, such as `！` or `¡`, is only cleaned inside a phrase or at its ends. It stays at the
+  end of a flipped phrase that reads as a script with no spaces and touches another word.
 - Small capitals come out in the case that their table gives.
 - Letters that are two or more spaces apart are separate words. In a phrase that's all spaced out, such
   a gap becomes one space. A zero-width space counts as a space. A space that carries an accent or an
   emoji is never dropped.
 - A lone letter at the end of a phrase is kept if it could join a row of lone letters next to it. So
   is a lone flipped digit, if a table lists the plain digit that it stands for.
+- A flipped digit that's one of a row of spaced-out letters is closed up with them, whatever else is on
+  the line.
 - A flipped number may have a symbol for its unit, as `⅁ϛ` for 5G does. Letters on a group, as in
   7:30pm, are read or kept with the whole number.
 - A flipped table with no point or comma of its own ties digits with plain ones.

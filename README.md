@@ -69,6 +69,29 @@ dictionary, so these are the limits:
 - An operator isn't one in an upside-down word that has a borrowed letter, such as `ʇɹ∀`. So the `𝐱` of
   `𝐭𝐚𝐤𝐞 𝐱 ⊥ʌ` is cleaned, though `⊥ʌ` stays.
 
+### Numbers in upside-down text
+
+A number in a flipped table's digits is read with a phrase in that table, inside it or at either end, so
+`00:ㄥ ʇɐ ǝɯ ʇǝǝɯ` gives `meet me at 7:00`. Groups of digits that a colon, or the table's point or comma,
+ties together are one number, which is read whole or not at all. These are the limits:
+
+- A number of ordinary digits alone could be upright, so it stays at the end of a phrase: `ollǝɥ 1986`
+  gives `hello 1986`. Between flipped words it's turned over.
+- With no flipped words beside it, a number is judged as any word is. `ᄅᄅ` stays, and `ϛㄣ`, which mixes
+  scripts, gives `45`.
+- Some flipped digits are letters of real scripts. If the line also has a letter of that script that no
+  table lists, they're judged as letters: `το γράμμα ϛ plɹoʍ ollǝɥ` keeps its `ϛ`. A number that's kept
+  for this still cuts its sentence in two. Chinese, Japanese and Korean count as one script, and for the
+  Latin `Ɩ` and `Ɛ`, only letters other than A to Z count. On any other line, a real `ϛ` or `ㄥ` that's
+  next to a flipped phrase is read as a digit.
+- That exception doesn't cover a script's own digits, such as the Thai `๒`, even if a table borrows them.
+- Nothing else ties groups. The sample table's point and comma are `˙` and `'`, so the `00` of `00.ㄥ` or
+  `00/ㄥ` is a number of ordinary digits. A plain `$` or `%` at the end of a phrase stays where it is.
+- A formula's letter or operator keeps the number that it's on, as in `1 + ɥϛ˙ᄅ`. NOTES.md has the one
+  rare case in which part of such a number is read.
+
+### Speed
+
 Time grows in step with the text. We measured about 45 MB a second on heavily decorated posts. A line
 that has a fancy letter needs about 80 bytes of memory for each character while it's being cleaned.
 
@@ -90,7 +113,9 @@ terms. Nothing relies on a check at run time.
   - A raised word that touches a digit before it, or that starts with a digit and has only spaces and
     punctuation between it and an unraised one before it. No table can exempt the `²` of `10²`.
   - A word of two or more characters, all from one script other than Latin, some or all of which your
-    tables borrow. That leaves out words with raised or lowered letters.
+    tables borrow. That leaves out words with raised or lowered letters. The one exception is that a
+    flipped span may take in a word that's all letters which a flipped table reads as digits, if your
+    tables list every letter of that script that's on the line.
   - A word of two or more characters that has nothing fancy, and has a letter that no table lists.
 
 A word there is a run of letters and digits on one level, so `10²` is two, and so is `你好ok`. The proofs
@@ -103,6 +128,9 @@ stop at these, which are only tested:
 - **That any decoration is cleaned,** how far a phrase reaches, which table reads it and which spaces
   are closed up. A cleaner that changed nothing would meet the proofs. Examples test these, and so do
   generated phrases in each sample alphabet, which have to come back as they were.
+- **That a flipped number comes back** with its value and in its place, that it's read whole or not at
+  all, and that digits which could be letters are kept when no flipped phrase is beside them. Every
+  number up to 999 is tried at each place in a phrase, and so are generated ones of several groups.
 - **That cleaning again changes nothing.** It's tried on every short text of a few pieces, on random
   texts and with random tables.
 - **The rest of what's kept:** a letter beside a `-` that touches two words (`𝑥-𝑦`), or beside an
