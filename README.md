@@ -93,7 +93,8 @@ ties together are one number, which is read whole or not at all. These are the l
 ### Speed
 
 Time grows in step with the text. We measured about 45 MB a second on heavily decorated posts. A line
-that has a fancy letter needs about 80 bytes of memory for each character while it's being cleaned.
+that has a fancy letter needs about 80 bytes of memory for each character while it's being cleaned, and
+up to 120 if it's all flipped numbers.
 
 ## What's proved, and what's tested
 
