@@ -107,3 +107,18 @@ test "a symbol that a table uses as a letter isn't an operator for that" {
   table = Cleaner([alphabets.bold, Alphabet { style: "money", fancy: "€", plain: "E" }])
   expect cleaned("𝐢𝐧 €", table) == "in €"
 }
+
+test "a point or a comma in a coefficient doesn't hide its term from an operator" {
+  expect is_kept(each("𝐴 = 0.5𝑏ℎ", "𝐲 = 𝟐.𝟓𝐱", "ｙ＝２．５ｘ", "𝑑 = 1,000.5𝑣𝑡"))
+  expect cleaned("𝑦 = 2.5𝑥 𝑖𝑠 𝑎 𝑙𝑖𝑛𝑒") == "𝑦 = 2.5𝑥 is a line"
+}
+
+test "the letters that carry on from an exponent or an index are kept" {
+  expect is_kept(each("𝑄 = 𝐼²𝑅𝑡", "∫𝑥²𝑑𝑥", "𝐹 = 𝑚₁𝑎𝑏", "𝑦 = 𝑒⁻ˣ𝑎𝑏"))
+  expect cleaned("𝑉 = 𝜋𝑟²ℎ 𝑖𝑠 𝑡ℎ𝑒 𝑣𝑜𝑙𝑢𝑚𝑒") == "𝑉 = 𝜋𝑟²ℎ is the volume"
+}
+
+test "the limits of a sum or an integral don't hide it from the letter after them" {
+  operator = each("∫₀¹", "∫₋₁¹", "∑ᵢ₌₁ⁿ", "∏ᵢⱼ")
+  expect cleaned("{operator} 𝑥 𝑔𝑟𝑜𝑤𝑠") == "{operator} 𝑥 grows"
+}
