@@ -1,5 +1,5 @@
 import ../alphabets
-import ../plainly { Cleaner }
+import ../plainly { Alphabet, Cleaner }
 
 pub const cleaner = Cleaner(alphabets.all) catch e { panic("{e}") }
 
@@ -19,4 +19,13 @@ pub fn spans_of(source: Str, by: Cleaner = cleaner) -> List<Text> {
     original = source[span.source_start..span.source_end]
     "{span.style}: {original} > {result.text[span.start..span.end]}"
   })
+}
+
+// Writes each character in the first form that the alphabet has for it.
+pub fn decorated(text: Str, alphabet: Alphabet) -> Text {
+  fancy = alphabet.fancy.char_list()
+  plain = alphabet.plain.char_list()
+  forms = text.char_list()
+    .map(c => if plain.find(c) is some(at) and c != ' ' { "{fancy[at]}" } else { "{c}" })
+  (if alphabet.is_flipped { forms.reversed() } else { forms }).join("")
 }

@@ -3,16 +3,7 @@
 
 import ../alphabets
 import ../plainly { Alphabet, Cleaner, Span }
-import ./helpers { cleaner }
-
-// Writes each character in the first form that the alphabet has for it.
-fn decorated(text: Str, alphabet: Alphabet) -> Text {
-  fancy = alphabet.fancy.char_list()
-  plain = alphabet.plain.char_list()
-  forms = text.char_list()
-    .map(c => if plain.find(c) is some(at) and c != ' ' { "{fancy[at]}" } else { "{c}" })
-  (if alphabet.is_flipped { forms.reversed() } else { forms }).join("")
-}
+import ./helpers { cleaner, decorated }
 
 // Each word starts with "the", which is telling in every alphabet.
 fn word_from(picks: [u8], alphabet: Alphabet) -> Text {
