@@ -35,7 +35,10 @@ reason to keep a word has to be one that cleaning its neighbors can't remove.
 - A hyphen is an operator, as `/ * | ‖ ~ · –` and arrows are, except where it ties a letter to a word
   of three letters or more, or is a list's bullet.
 - An operator isn't one in an upside-down word that has a borrowed letter, such as `ʇɹ∀`.
-- Raised or lowered letters that touch a word are kept.
+- A word is beside an operator if its coefficient is, as in `= 0.5𝑏ℎ`, if it touches an exponent or an
+  index, as in `𝐼²𝑅𝑡`, or if it follows the limits of a sum or an integral. A short term is kept
+  together with such a coefficient, even among other decoration.
+- Raised or lowered letters that touch a word, or a sign such as `∑` or `∫` before them, are kept.
 - Decoration that's drawn wholly from one real script is kept, even among other decoration.
 - A word of ordinary letters is upside down if it's between flipped words, or if its whole clause can
   be read upside down, unless it's one of some twenty common English words (phrases.stet).

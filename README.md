@@ -45,7 +45,7 @@ you pass it.
 | | Cleaned | Kept |
 |-|-|-|
 | Styled letters: two or more, or one that's in a longer word | `𝐇𝐢`, `ℍello` | `𝑥`, `ℝ`, `𝑛th` |
-| Beside an operator: four or more, or three beside `-`, `/` and the like | `𝐥𝐨𝐯𝐞 +`, `𝐚𝐧𝐝/𝐨𝐫` | `𝑃𝑉 = 𝑛𝑅𝑇`, `𝑑𝑦/𝑑𝑥`, `𝑓(𝑥)` |
+| Beside an operator: four or more, or three beside `-`, `/` and the like | `𝐥𝐨𝐯𝐞 +`, `𝐚𝐧𝐝/𝐨𝐫` | `𝑃𝑉 = 𝑛𝑅𝑇`, `𝑑𝑦/𝑑𝑥`, `𝑓(𝑥)`, `= 0.5𝑏ℎ`, `𝐼²𝑅𝑡` |
 | Raised or lowered letters that stand apart | `ᵗᵒᵖ ¹⁰` | `10²³`, `10 ²³`, `H₂O`, `1ˢᵗ` |
 | Borrowed letters: two different ones, in a word that its table can spell | `ᴛʜᴇ`, `ollǝɥ` | `noʎ`, `ɔdɔ`, `/ɹʌn/`, `привет` |
 | Three or more letters, with one space after each | `𝐡 𝐞 𝐲`, `o l l ǝ ɥ` | `𝑥 𝑦`, `① ② ③`, `𝑎 𝑏 𝑐 = 1` |

@@ -106,6 +106,9 @@ pub fn is_attachment(c: Char) -> Bool {
 // These ask for a character to be drawn as text or as an emoji, as in 🅰️.
 pub fn is_presentation_selector(c: Char) -> Bool { c is '\u{fe0e}' | '\u{fe0f}' }
 
+// A sum, a product, an integral or the like, which may have limits, as in ∫₀¹.
+pub fn is_big_operator(c: Char) -> Bool { c is '∏'..='∑' | '∫'..='∳' | '⋀'..='⋃' | '⨀'..='⨜' }
+
 // Linguists write sounds between these, as in /ɹʌn/ and [ɹʌn].
 pub fn is_phonetic_bracket(c: Char) -> Bool { c is '/' | '[' | ']' }
 

@@ -5,7 +5,7 @@ import ./lettering { Lettering, Styled, alphabet_of, lettering_of }
 import ./lines { Glyph, Line, Word }
 import ./numbers { Number }
 import ./promises
-import ./surroundings { Beside, Surroundings, is_power, surroundings_in }
+import ./surroundings { Beside, Surroundings, is_power, start_of_coefficient, surroundings_in }
 import ./tables { AlphabetId, Tables }
 
 // - `decoration` is always cleaned.
@@ -56,6 +56,8 @@ pub fn judge_words(line: Line, tables: Tables) -> List<Judged> {
     Judged { verdict: verdict_on(letterings[at], surroundings[at]), alphabet: alphabets[at] }
   })
 
+  keep_terms(edit judged, letterings, surroundings, line, tables)
+
   found = numbers.find_numbers(line, tables)
   scripts = if found.is_empty() { Set<Script>() } else { numbers.scripts_in(line, tables) }
   for number in found {
@@ -79,6 +81,52 @@ pub fn judge_words(line: Line, tables: Tables) -> List<Judged> {
   }
 
   judged
+}
+
+// The point of = 0.5𝑏ℎ cuts it into two words, and only the first is next to the operator. If the
+// last is too short to be decoration there, we keep them all, so that no cleaning can part them.
+fn keep_terms(
+  edit judged: [Judged],
+  letterings: [Lettering],
+  surroundings: [Surroundings],
+  line: Line,
+  tables: Tables,
+) {
+  proved require are_safe(judged, line, tables)
+  proved require letterings.size == surroundings.size == line.words.size
+
+  claim never panics
+  claim terminates
+  claim are_safe(judged, line, tables)
+
+  for last in 0..line.words.size {
+    invariant are_safe(judged, line, tables)
+
+    if letterings[last] is not :styled(_) { continue }
+    first = start_of_coefficient(line, last) else continue
+    beside = surroundings[first].beside
+    if beside is :nothing { continue }
+
+    around = Surroundings { ..surroundings[last], beside }
+    if judged[last].verdict is not :decoration
+        or verdict_on(letterings[last], around) is not :decoration {
+      keep(first, last + 1, edit judged, line, tables)
+    }
+  }
+}
+
+fn keep(first: Size, end: Size, edit judged: [Judged], line: Line, tables: Tables) {
+  proved require are_safe(judged, line, tables) and end <= judged.size
+
+  claim never panics
+  claim terminates
+  claim are_safe(judged, line, tables)
+
+  for at in first..end {
+    invariant are_safe(judged, line, tables)
+
+    judged[at].verdict = :kept
+  }
 }
 
 fn judge_groups(
@@ -106,11 +154,7 @@ fn judge_groups(
   }
 
   if must_hold_back(number, judged, letterings, line, tables) {
-    for at in number.first..number.end {
-      invariant are_safe(judged, line, tables)
-
-      judged[at].verdict = :kept
-    }
+    keep(number.first, number.end, edit judged, line, tables)
   }
 }
 
@@ -220,8 +264,9 @@ fn has_operand(at: Size, judged: [Judged], letterings: [Lettering]) -> Bool {
   [at - 1, at + 1].any(position => {
     neighbor = judged.get(position) else return false
     match letterings[position] {
-      :ordinary | :genuine => false
-      :styled(_) => true  // It's never in a flipped phrase.
+      :genuine => false
+      :ordinary => neighbor.verdict is :kept  // It may be a term's coefficient.
+      :styled(_) => true                      // It's never in a flipped phrase.
       :borrowed(_) =>
         neighbor.verdict is :kept | :numeral or neighbor.alphabet != judged[at].alphabet
     }

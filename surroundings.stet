@@ -2,6 +2,7 @@
 
 part proofs/surroundings
 
+import unicode
 import ./characters
 import ./lettering { Lettering }
 import ./lines { Glyph, Line, Word }
@@ -11,8 +12,13 @@ import ./promises
 // word to a long one, as in 𝐗-𝐫𝐚𝐲.
 pub type Beside = nothing | hyphen | separator | operator
 
+// What a raised or lowered word comes straight after, as in 𝑥² or ∫₀¹. The later parts of an
+// exponent have the same host as the first.
+pub type Host = nothing | word | big_operator
+
 pub data Surroundings {
   beside: Beside,
+  host: Host,
 
   // It's raised or lowered, and no space parts it from a word on another level: 10², H₂O, ²³⁵U.
   // Or it carries on from text in a script with no spaces, as a table's 山 does in 富士山.
@@ -53,9 +59,14 @@ pub fn surroundings_in(line: Line, letterings: [Lettering]) -> List<Surroundings
 
     previous = all.last()
     proof exponent_follows_word(line, at)
+    is_operand = faces_operator(line, at, letterings) or continues_formula(line, at, previous)
+    host = host_of(line, at, previous)
     all.push(Surroundings {
-      beside: if faces_operator(line, at, letterings) { :operator } else { beside_word(line, at) },
-      is_attached: is_attached(line, at, previous) or continues_unspaced_text(line, at),
+      beside: if is_operand { :operator } else { beside_word(line, at) },
+      host,
+      is_attached: host is :big_operator
+        or is_attached(line, at, previous)
+        or continues_unspaced_text(line, at),
       follows_number: follows_number(line, at, previous),
       is_bracketed: first_bracket < word.first and word.end <= last_bracket,
       is_spaced: word.is_spaced,
@@ -74,6 +85,27 @@ fn is_attached(line: Line, at: Size, previous: Surroundings?) -> Bool {
 
   // An exponent may have several parts, as in 2ⁿ⁺¹.
   not line.is_apart(at) and (line.words[at - 1].level != level or previous?.is_attached == true)
+}
+
+fn host_of(line: Line, at: Size, previous: Surroundings?) -> Host {
+  if not line.words[at].level.is_small() { return :nothing }
+
+  // A limit may start with a sign, as in ∫₋₁¹.
+  if line.gap(at).last_where(glyph => not glyph.level.is_small()) is some(glyph) {
+    if glyph.role is :operator and characters.is_big_operator(glyph.base) { return :big_operator }
+  }
+
+  if line.is_apart(at) { return :nothing }
+  if line.words[at - 1].level.is_small() { previous?.host else :nothing } else { :word }
+}
+
+// Whether a word carries on from an exponent, as the 𝑅𝑡 of 𝐼²𝑅𝑡 does, or from an operator's limits.
+fn continues_formula(line: Line, at: Size, previous: Surroundings?) -> Bool {
+  match previous?.host else :nothing {
+    :nothing => false
+    :word => line.gap(at).all(glyph => glyph.level.is_small())
+    :big_operator => true
+  }
 }
 
 fn continues_unspaced_text(line: Line, at: Size) -> Bool {
@@ -148,6 +180,34 @@ fn beside_gap(line: Line, gap_number: Size, neighbor: Int) -> Beside {
   word = line.words.get(neighbor) else return :separator
   is_long = line.glyphs_of(word).count(glyph => glyph.role is :letter) >= hyphenated_word
   if is_long and gap is [only] and only.reading() == '-' { :hyphen } else { :separator }
+}
+
+// If a word's letters are on a number that starts in an earlier word, as in 1,000.5𝑥, this returns
+// that word's number.
+pub fn start_of_coefficient(line: Line, at: Size) -> Size? {
+  proved require at < line.words.size
+
+  claim never panics
+  claim terminates
+  claim if result is some(first) { first < at }
+
+  word = line.glyphs_of(line.words[at])
+  if word[0].role is not :digit or word.all(glyph => glyph.role is :digit) { return none }
+
+  var first = at
+  while first > 0
+      and line.gap(first) is [tie]
+      and tie.reading() is '.' | ','
+      and line.glyphs_of(line.words[first - 1]).all(is_upright_digit) {
+    first -= 1
+  }
+
+  if first < at { first } else { none }
+}
+
+fn is_upright_digit(glyph: Glyph) -> Bool {
+  fancy = glyph.fancy else return glyph.base.is_digit()
+  fancy.origin is :styled and unicode.is_digit(glyph.base) and not fancy.is_in_flipped_table
 }
 
 // A - or a * that begins a line, and has a space after it, marks an item in a list.
