@@ -155,3 +155,9 @@ test "a group of decoration isn't held back for a reason that cleaning removes" 
   expect cleaned("ϛㄣ:0∀ 𝐛𝐨𝐥𝐝") == "45:0∀ bold"
   expect cleaned("ǝɥʇ ʇɐ-ɥϛ:ϛㄣ") == "at the-ɥϛ:45"
 }
+
+test "a number isn't turned over without its exponent" {
+  expect cleaned("ʍou ²0Ɩ sᴉ ɐǝɹɐ ǝɥʇ") == "ʍou ²0Ɩ the area is"
+  expect cleaned("²⁻ϛㄣ ǝɥʇ") == "²⁻ϛㄣ the"
+  expect cleaned("ǝɥʇ ㄥ²") == "the ㄥ²"
+}
