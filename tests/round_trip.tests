@@ -3,7 +3,7 @@
 
 import ../alphabets
 import ../plainly { Alphabet, Cleaner, Span }
-import ./helpers { cleaner, decorated }
+import ./helpers { cleaned, cleaner, decorated }
 
 // Each word starts with "the", which is telling in every alphabet.
 fn word_from(picks: [u8], alphabet: Alphabet) -> Text {
@@ -141,6 +141,24 @@ test "whatever is around a number, it's read whole or not at all" (
       end = start + number.size
       for span in cleaner.clean("{before} {number} {after}").spans {
         expect not (start < span.source_start < end) and not (start < span.source_end < end)
+      }
+    }
+  }
+}
+
+test "whatever is around a number, it isn't parted from an exponent or an index" (
+  first: u8,
+  rest: List<(u8, u8)>,
+) {
+  number = decorated(tied(first, rest), alphabets.upside_down)
+  around = ["", "ǝɥʇ", "uo ǝɥʇ", "ǝɥʇ ϛㄣ", "the", "𝐛𝐨𝐥𝐝"]
+
+  // A generator puts it on the left, and a person may add one on the right.
+  for (left, right) in [("²", ""), ("³²⁻", ""), ("ⁿ", ""), ("₂", ""), ("", "²"), ("", "⁻²")] {
+    power = left + number + right
+    for before in around {
+      for after in around {
+        expect cleaned("{before} {power} {after}").contains(" {power} ")
       }
     }
   }
