@@ -23,7 +23,7 @@
 6. Nothing changes without my being told: outside the spans, the result is my text, byte for byte.
 7. No text can crash the cleaner, or take time out of step with its length.
 8. A number between the words of an upside-down sentence comes back with its value and in its place,
-   unless rule 3 keeps it, or it's part of a formula's term (rule 1).
+   unless rule 3 keeps it, it has an exponent (rule 2), or it's part of a formula's term (rule 1).
 
 Rule 4 rests on the design. Only a word that's judged to be decoration starts any cleaning, every such
 word is cleaned, and cleaning never takes away what kept another word from being judged so. A new

@@ -87,8 +87,8 @@ ties together are one number, which is read whole or not at all. These are the l
 - That exception doesn't cover a script's own digits, such as the Thai `๒`, even if a table borrows them.
 - Nothing else ties groups. The sample table's point and comma are `˙` and `'`, so the `00` of `00.ㄥ` or
   `00/ㄥ` is a number of ordinary digits. A plain `$` or `%` at the end of a phrase stays where it is.
-- A formula's letter or operator keeps the number that it's on, as in `1 + ɥϛ˙ᄅ`. NOTES.md has the one
-  rare case in which part of such a number is read.
+- A formula's letter, operator or exponent keeps the number that it's on, as in `1 + ɥϛ˙ᄅ` and `²0Ɩ`.
+  NOTES.md has the one rare case in which part of such a number is read.
 
 ### Speed
 

@@ -72,6 +72,12 @@ pub fn Line.is_apart(self, at: Size) -> Bool {
   at == 0 or at == @words.size or @gap(at).any(glyph => glyph.role is :space | :tab)
 }
 
+// Whether gap number `at` is between two words, and has nothing but an exponent's signs, as in
+// 10⁻².
+pub fn Line.is_closed(self, at: Size) -> Bool {
+  0 < at < @words.size and @gap(at).all(glyph => glyph.level.is_small())
+}
+
 pub fn Glyph.end(self) -> Size { @start + @text.size }
 
 pub fn Glyph.is_fancy(self) -> Bool { @fancy is not none }

@@ -46,6 +46,11 @@ fn Number.new(first: Size, end: Size, line: Line, tables: Tables) -> Number {
   claim terminates
   claim is_number_of(result, line, tables)
 
+  // An exponent is always kept, so turning the number over would part the two.
+  has_exponent = (line.is_closed(first) and line.words[first - 1].level.is_small())
+    or (line.is_closed(end) and line.words[end].level.is_small())
+  if has_exponent { return Number { first, end, readers: [] } }
+
   var readers = List<AlphabetId>()
   for alphabet in tables.flipped {
     invariant is_number_of(Number { first, end, readers }, line, tables)

@@ -103,7 +103,7 @@ fn host_of(line: Line, at: Size, previous: Surroundings?) -> Host {
 fn continues_formula(line: Line, at: Size, previous: Surroundings?) -> Bool {
   match previous?.host else :nothing {
     :nothing => false
-    :word => line.gap(at).all(glyph => glyph.level.is_small())
+    :word => line.is_closed(at)
     :big_operator => true
   }
 }
