@@ -1,8 +1,9 @@
 // Tables that have some of the same letters.
 
+import random
 import ../alphabets
 import ../plainly { Alphabet, Cleaner }
-import ./helpers { cleaned }
+import ./helpers { cleaned, decorated }
 
 // Its ʇ, ɔ and ʞ are upside-down letters too, and its ʜ and ʏ are small capitals.
 const mirrored = Alphabet {
@@ -28,4 +29,39 @@ test "a short word goes with its phrase, though an earlier table could have writ
 test "a spaced-out word is closed up, though an earlier table has some of its letters" {
   expect cleaned("ᴛ ʜ ᴇ", mirrored_first) == "the"
   expect cleaned("ʞ ɔ ɐ q", mirrored_first) == "back"
+}
+
+// Takes about half of an alphabet's letters, and reads them all as an o.
+fn rival_of(alphabet: Alphabet, edit rng: random.Rng) -> Alphabet {
+  letters = decorated("abcdefghijklmnopqrstuvwxyz", alphabet).char_list()
+  shared = letters.filter(_ => rng.below(2) == 0)
+  Alphabet {
+    style: "rival",
+    fancy: shared.map(c => "{c}").join(""),
+    plain: "o".repeat(shared.size),
+    is_flipped: rng.below(2) == 0,
+  }
+}
+
+const words: List<Str> = [
+  "a", "it", "is", "of", "not", "but", "the", "sock", "shy", "just", "hello",
+  "h e l l o ,", "t h e s e ,",
+]
+
+test "an earlier table that finds no decoration in a phrase doesn't change how it's read" {
+  set_time_limit(120s)
+  alphabet = each(alphabets.small_capitals, alphabets.upside_down)
+  alone = Cleaner([alphabet])
+  var rng = random.new(5), compared = 0
+  for _ in 0..2000 {
+    rival = rival_of(alphabet, edit rng)
+    phrase = List.filled_by(1 + rng.below(5), _ => words[rng.below(words.size)]).join(" ")
+    source = decorated(phrase, alphabet)
+    if not Cleaner([rival]).clean(source).spans.is_empty() { continue }
+
+    expect Cleaner([rival, alphabet]).clean(source) == alone.clean(source)
+    compared += 1
+  }
+
+  expect compared > 500
 }
