@@ -33,7 +33,8 @@ demo/main.stet is a longer example.
 An `Alphabet` pairs each character of `fancy` with the one at the same position in `plain`. Set
 `is_flipped` if its text runs backwards. List the ordinary letters that it uses too, such as the `u`
 that's an upside-down `n`, and put all the variants of one style in one table. If several tables could
-have written a word, the first one reads it. `Cleaner(…)` fails with a `TableError` that names the
+have written a word, the first one reads it, unless it's too short to judge and so goes with its phrase.
+`Cleaner(…)` fails with a `TableError` that names the
 table and what's wrong with it. The module `alphabets` has ten common tables, and none is used unless
 you pass it.
 

@@ -46,7 +46,7 @@ pub fn judge_words(line: Line, tables: Tables) -> List<Judged> {
 
     fill_with_letters(edit letters, line.glyphs_of(word))
     prove word.is_spaced or letters == line.glyphs[word.first..word.end]
-    alphabet = alphabet_of(letters, tables)
+    alphabet = alphabet_of(letters, word.is_spaced, tables)
     alphabets.push(alphabet)
     letterings.push(lettering_of(letters, alphabet, tables))
   }
@@ -266,7 +266,7 @@ fn has_operand(at: Size, judged: [Judged], letterings: [Lettering]) -> Bool {
     match letterings[position] {
       :genuine => false
       :ordinary => neighbor.verdict is :kept  // It may be a term's coefficient.
-      :styled(_) => true                      // It's never in a flipped phrase.
+      :styled(_) => true  // It's only in a flipped phrase if that table has it too.
       :borrowed(_) =>
         neighbor.verdict is :kept | :numeral or neighbor.alphabet != judged[at].alphabet
     }

@@ -30,8 +30,9 @@ pub data Borrowed {
 // Shorter words with one styled letter, such as 𝑛th, are likelier to be mathematics.
 const long_word = 4
 
-// Returns the first alphabet that has all of a word's fancy letters, if it has any.
-pub fn alphabet_of(word: [Glyph], tables: Tables) -> AlphabetId? {
+// Returns the first alphabet that could have written a word, if the word has any fancy letters.
+// Failing that, it's the first that has all of those.
+pub fn alphabet_of(word: [Glyph], is_spaced: Bool, tables: Tables) -> AlphabetId? {
   claim never panics
   claim tables.has_id(result)
   claim if result is some(id) {
@@ -39,11 +40,40 @@ pub fn alphabet_of(word: [Glyph], tables: Tables) -> AlphabetId? {
   }
 
   first = try word.first_where(glyph => glyph.is_fancy())?.fancy?.alphabet
+  var closest: AlphabetId? = none
   for alphabet in first..tables.alphabets.size {
-    if word.all(glyph => not glyph.is_fancy() or glyph.is_in(alphabet, tables)) { return alphabet }
+    if not has_fancy_letters(word, alphabet, tables) { continue }
+    if is_written_in(word, is_spaced, alphabet, tables) { return alphabet }
+    if closest is none { closest = alphabet }
   }
 
-  none
+  closest
+}
+
+// Whether an alphabet could have written a word. Styled letters may be just a part of their word,
+// as in un𝐛𝐞𝐥𝐢𝐞𝐯able, but a row has to be all the alphabet's, or only a part would be closed up.
+pub fn is_written_in(word: [Glyph], is_spaced: Bool, alphabet: AlphabetId, tables: Tables) -> Bool {
+  if is_spaced {
+    return word.all(glyph => glyph.role is :space or glyph.is_in(alphabet, tables))
+  }
+
+  has_fancy_letters(word, alphabet, tables)
+    and (is_styled(word, alphabet, tables) or can_spell(word, alphabet, tables))
+}
+
+fn has_fancy_letters(word: [Glyph], alphabet: AlphabetId, tables: Tables) -> Bool {
+  word.all(glyph => not glyph.is_fancy() or glyph.is_in(alphabet, tables))
+}
+
+fn is_styled(word: [Glyph], alphabet: AlphabetId?, tables: Tables) -> Bool {
+  word.all(glyph => {
+    fancy = glyph.fancy else return true
+    fancy.origin is :styled and not tables.is_flipped(alphabet else fancy.alphabet)
+  })
+}
+
+fn can_spell(word: [Glyph], alphabet: AlphabetId, tables: Tables) -> Bool {
+  word.all(glyph => glyph.is_in(alphabet, tables) or may_be_left_plain(glyph))
 }
 
 pub fn lettering_of(word: [Glyph], alphabet: AlphabetId?, tables: Tables) -> Lettering {
@@ -65,19 +95,14 @@ pub fn lettering_of(word: [Glyph], alphabet: AlphabetId?, tables: Tables) -> Let
 
   if has_marker_after_number(word) { return :genuine }
 
-  is_styled = word.all(glyph => {
-    fancy = glyph.fancy else return true
-    fancy.origin is :styled and not tables.is_flipped(alphabet else fancy.alphabet)
-  })
-
-  if is_styled {
+  if is_styled(word, alphabet, tables) {
     return if reads_in_one_script(word) { :styled(styled(word, alphabet)) } else { :genuine }
   }
 
   borrower = alphabet else return :genuine
   is_genuine = word[0].level.is_small()
     or is_in_a_real_script(word, borrower, tables)
-    or word.any(glyph => not glyph.is_in(borrower, tables) and not may_be_left_plain(glyph))
+    or not can_spell(word, borrower, tables)
   if is_genuine { :genuine } else { :borrowed(borrowed(word)) }
 }
 

@@ -1,6 +1,7 @@
 // Grows each decorated word into the phrase that will be cleaned with it.
 
 import ./judge { Judged }
+import ./lettering
 import ./lines { Glyph, Line }
 import ./numbers
 import ./promises
@@ -205,7 +206,9 @@ fn can_join(at: Size, reader: Reader, line: Line, judged: [Judged], tables: Tabl
     :kept => false
     _ if reader.takes_number(judged[at]) => true
     :numeral => false
-    :decoration | :doubtful => judged[at].alphabet == alphabet
+    :decoration => judged[at].alphabet == alphabet
+    :doubtful => judged[at].alphabet == alphabet
+      or lettering.is_written_in(word, line.words[at].is_spaced, alphabet, tables)
     :neutral if tables.is_flipped(alphabet) => fits(word, alphabet, tables) and not is_english(word)
     :neutral => fits(word, alphabet, tables) and not word.any(glyph => glyph.is_fancy())
   }

@@ -15,12 +15,48 @@ pub fn with_rows_joined(line: Line, tables: Tables) -> List<Word> {
   claim lines.are_words_of(line.glyphs, result)
 
   var words = List<Word>(), taken: Size = 0, searched: Size = 0
-  for at, word in line.words {
+  for at in 0..line.words.size {
     invariant taken <= searched <= line.words.size
     invariant stand_for(line, words, taken)
 
     if at < searched or not is_lone(line, at) { continue }
-    alphabet = line.glyphs[word.first].fancy?.alphabet else continue
+    (first, end) = row_at(at, taken, edit searched, line, tables) else continue
+
+    row = Word { ..line.words[first], end: line.words[end - 1].end, is_spaced: true }
+    proof add_words(line, words, taken, first)
+    words.extend(line.words[taken..first])
+    proof row_is_word(line, first, end, row)
+    proof add_word(line, words, first, end, row)
+    words.push(row)
+    taken = end
+    searched = end
+  }
+
+  proof add_words(line, words, taken, line.words.size)
+  words.extend(line.words[taken..])
+  proof all_words(line, words)
+  words
+}
+
+// Returns the range of the longest row that goes through a lone letter and spells a word, in any
+// alphabet that has the letter. `searched` moves past the rows that were tried.
+fn row_at(at: Size, taken: Size, edit searched: Size, line: Line, tables: Tables) -> (Size, Size)? {
+  proved require taken <= searched <= at < line.words.size and is_row(line, at, at + 1)
+
+  claim never panics
+  claim terminates
+  claim taken <= searched <= line.words.size
+  claim if result is some((first, end)) { taken <= first and is_row(line, first, end) }
+
+  glyph = line.glyphs[line.words[at].first]
+  fancy = try glyph.fancy
+
+  var longest: (Size, Size)? = none
+  for alphabet in fancy.alphabet..tables.alphabets.size {
+    invariant taken <= searched <= line.words.size
+    invariant if longest is some((low, high)) { taken <= low and is_row(line, low, high) }
+
+    if not glyph.is_in(alphabet, tables) { continue }
 
     var first = at, end = at + 1
     while first > taken and goes_on(first, first - 1, alphabet, line, tables) {
@@ -35,23 +71,14 @@ pub fn with_rows_joined(line: Line, tables: Tables) -> List<Word> {
       end += 1
     }
 
-    searched = end
-
-    row = Word { ..line.words[first], end: line.words[end - 1].end, is_spaced: true }
-    if spells_a_word(line.glyphs_of(row)) {
-      proof add_words(line, words, taken, first)
-      words.extend(line.words[taken..first])
-      proof row_is_word(line, first, end, row)
-      proof add_word(line, words, first, end, row)
-      words.push(row)
-      taken = end
+    searched = max(searched, end)
+    if longest is some((low, high)) and high - low >= end - first { continue }
+    if spells_a_word(line.glyphs[line.words[first].first..line.words[end - 1].end]) {
+      longest = (first, end)
     }
   }
 
-  proof add_words(line, words, taken, line.words.size)
-  words.extend(line.words[taken..])
-  proof all_words(line, words)
-  words
+  longest
 }
 
 // Whether a lone letter could join a row just before a gap. If cleaning left one there, it
@@ -104,15 +131,10 @@ fn goes_on(gap_number: Size, next: Size, alphabet: AlphabetId, line: Line, table
     is_link(line, gap_number) and line.words[next].end == line.words[next].first + 1
   }
 
-  glyph = line.glyphs[line.words[next].first]
   is_one_space(line.gap(gap_number))
     and line.words[gap_number - 1].level == line.words[gap_number].level
     and is_lone(line, next)
-    and if glyph.fancy is some(fancy) {
-      fancy.alphabet == alphabet
-    } else {
-      glyph.is_in(alphabet, tables)
-    }
+    and line.glyphs[line.words[next].first].is_in(alphabet, tables)
 }
 
 fn is_one_space(gap: [Glyph]) -> Bool { gap is [only] and only.is_blank() }

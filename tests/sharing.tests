@@ -31,6 +31,15 @@ test "a spaced-out word is closed up, though an earlier table has some of its le
   expect cleaned("ʞ ɔ ɐ q", mirrored_first) == "back"
 }
 
+test "a row is read by a table that has all of its letters, so that none is left for another row" {
+  table = Cleaner([
+    Alphabet { style: "first", fancy: "𝑥", plain: "o" },
+    Alphabet { style: "second", fancy: "𝑥x", plain: "yx" },
+    Alphabet { style: "third", fancy: "𝐛x", plain: "bx" },
+  ])
+  expect cleaned("𝑥 𝑥 x x 𝐛 𝐛 x", table) == "yyxx 𝐛 𝐛 x"
+}
+
 // Takes about half of an alphabet's letters, and reads them all as an o.
 fn rival_of(alphabet: Alphabet, edit rng: random.Rng) -> Alphabet {
   letters = decorated("abcdefghijklmnopqrstuvwxyz", alphabet).char_list()
