@@ -123,3 +123,8 @@ test "flipping doesn't put punctuation between the words of a script that has no
   expect cleaned("ϛㄣㄥ๒¡", table) == "ϛㄣイア¡"
   expect cleaned("¡ㄥ๒ㄣϛ", table) == "¡イアㄣϛ"
 }
+
+test "a flipped No isn't the English word on" {
+  expect cleaned("sʞɹoʍ ʇɐɥʇ ʎɐʍ oN") == "No way that works"
+  expect cleaned("ʇɥƃᴉɹ sᴉ ǝuo oN ˙sʞuɐɥ⊥") == "Thanks. No one is right"
+}
