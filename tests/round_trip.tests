@@ -42,6 +42,22 @@ test "so does a word that's spaced out" (picks: List<u8>) {
   }
 }
 
+test "every short flipped word comes back, unless it turns into an English one as that's written" {
+  letters = "abcdefghijklmnopqrstuvwxyz".char_list().map(c => "{c}")
+  pairs = letters.flat_map(first => letters.map(second => first + second))
+  words = pairs + pairs.flat_map(pair => letters.map(third => pair + third))
+
+  var lost = List<Text>()
+  for word in words + words.map(word => word[..1].upper_ascii() + word[1..]) {
+    plain = "the {word} that"
+    if cleaned(decorated(plain, alphabets.upside_down)) != plain { lost.push(word) }
+  }
+
+  // These turn into us, so, do, up, no, on, bus, pop, old, son, sun and box.
+  expect lost.sorted()
+    == ["dn", "dod", "op", "os", "ou", "plo", "sn", "snq", "uns", "uo", "uos", "xoq"]
+}
+
 test "every letter and digit of every alphabet comes back" {
   alphabet = alphabets.all[each(0..alphabets.all.size)]
   plain = word_from(List.filled_by(100, at => u8(at)), alphabet)
