@@ -41,7 +41,8 @@ reason to keep a word has to be one that cleaning its neighbors can't remove.
 - Raised or lowered letters that touch a word, or a sign such as `∑` or `∫` before them, are kept.
 - Decoration that's drawn wholly from one real script is kept, even among other decoration.
 - A word of ordinary letters is upside down if it's between flipped words, or if its whole clause can
-  be read upside down, unless it's one of some twenty common English words (phrases.stet).
+  be read upside down, unless it's one of some twenty common English words (phrases.stet), written
+  as `on`, `On` or `ON` is.
 - The other operators are Unicode's mathematical symbols, `^`, primes, floors, ceilings and MathML's
   invisible ones. A wide or small form of an operator is one too.
 - Each line is judged alone, and a phrase doesn't cross a tab. Flipped lines keep their order.

@@ -223,8 +223,13 @@ fn fits(word: [Glyph], alphabet: AlphabetId, tables: Tables) -> Bool {
   word.all(glyph => glyph.role is :space or glyph.base.is_digit() or glyph.is_in(alphabet, tables))
 }
 
+// A capital after a small letter isn't English, so oN is a flipped No.
 fn is_english(word: [Glyph]) -> Bool {
-  upright_words.has(word.map(glyph => glyph.text).join("").lower_ascii())
+  proved require word.size > 0
+
+  text = word.map(glyph => glyph.text).join("")
+  upright_words.has(text.lower_ascii())
+    and (text == text.upper_ascii() or not word[1..].any(glyph => glyph.base is 'A'..='Z'))
 }
 
 // Whether one phrase can hold the words on both sides of a gap. An upside-down phrase has to go on

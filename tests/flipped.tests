@@ -74,7 +74,9 @@ test "no common English word is turned over" {
   words = "do no on so up us old sun son box bus pop soon noon sold bold loud plus upon sound pound"
   for word in words.words() {
     expect cleaned("{word} ʎuunɟ") == "{word} funny"
-    expect cleaned("ʎuunɟ {word} ʇɐɥʇ") == "funny {word} that"
+    for form in [word.lower_ascii(), word.upper_ascii(), word[..1].upper_ascii() + word[1..]] {
+      expect cleaned("ʎuunɟ {form} ʇɐɥʇ") == "funny {form} that"
+    }
   }
 }
 
