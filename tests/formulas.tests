@@ -24,6 +24,13 @@ test "so are three primes, a norm, a floor, an invisible product and the wide fo
   expect cleaned("𝐭𝐚𝐤𝐞 𝐱{operator}𝐲 𝐡𝐞𝐫𝐞", bold) == "take 𝐱{operator}𝐲 here"
 }
 
+test "Unicode's own hyphens protect a letter as the keyboard's does" {
+  hyphen = each("\u{2010}", "\u{2011}")
+  expect cleaned("𝐭𝐚𝐤𝐞 𝐱 {hyphen} 𝐲 𝐡𝐞𝐫𝐞") == "take 𝐱 {hyphen} 𝐲 here"
+  expect cleaned("𝐭𝐚𝐤𝐞 𝐱{hyphen}𝐲 𝐡𝐞𝐫𝐞") == "take 𝐱{hyphen}𝐲 here"
+  expect cleaned("𝐗{hyphen}𝐫𝐚𝐲") == "X{hyphen}ray"
+}
+
 test "the invisible comma isn't an operator, since posts use it as a blank" {
   expect cleaned("𝐇𝐢\u{2063}") == "Hi\u{2063}"
 }
