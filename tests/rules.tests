@@ -155,6 +155,20 @@ test "any text at all can be cleaned, and then stays as it is" (source: Text) {
   }
 }
 
+test "a text is judged alike, whichever hyphen it's written with" {
+  set_time_limit(120s)
+  hyphen = each("\u{2010}", "\u{2011}")
+  var rng = random.new(6)
+  for _ in 0..rounds {
+    source = "{random_text(edit rng)}-{random_text(edit rng)}"
+    expected = cleaners[0].clean(source).text
+    check(
+      cleaners[0].clean(source.replace("-", hyphen)).text.replace(hyphen, "-") == expected,
+      source,
+    )
+  }
+}
+
 // Unicode joins the ᄅᄅ of a flipped 22, which is two digits.
 fn graphemes_of(source: Str) -> List<Text> {
   var all = List<Text>()
