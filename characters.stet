@@ -31,7 +31,8 @@ pub fn role_of(c: Char) -> Role {
     '′'..='\u{2034}' | '\u{2057}' => return :operator  // These are one to four primes.
     // MathML puts these in f(x), xy and 1½.
     '\u{2061}' | '\u{2062}' | '\u{2064}' => return :operator
-    '-' | '*' | '/' | '|' | '~' | '·' | '–' | '\u{2016}' | '←'..='⇿' => return :separator
+    '-' | '\u{2010}' | '\u{2011}' => return :separator
+    '*' | '/' | '|' | '~' | '·' | '–' | '\u{2016}' | '←'..='⇿' => return :separator
 
     // These are small and wide forms of -, * and /.
     '\u{fe61}' | '\u{fe63}' | '\u{ff0a}' | '\u{ff0d}' | '\u{ff0f}' => return :separator
@@ -105,6 +106,9 @@ pub fn is_attachment(c: Char) -> Bool {
 
 // These ask for a character to be drawn as text or as an emoji, as in 🅰️.
 pub fn is_presentation_selector(c: Char) -> Bool { c is '\u{fe0e}' | '\u{fe0f}' }
+
+// The last is one that a line can't break at.
+pub fn is_hyphen(c: Char) -> Bool { c is '-' | '\u{2010}' | '\u{2011}' }
 
 // A sum, a product, an integral or the like, which may have limits, as in ∫₀¹.
 pub fn is_big_operator(c: Char) -> Bool { c is '∏'..='∑' | '∫'..='∳' | '⋀'..='⋃' | '⨀'..='⨜' }

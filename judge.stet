@@ -1,6 +1,7 @@
 // Decides whether a word is decoration.
 
 import unicode { Script }
+import ./characters
 import ./lettering { Lettering, Styled, alphabet_of, lettering_of }
 import ./lines { Glyph, Line, Word }
 import ./numbers { Number }
@@ -196,7 +197,10 @@ fn must_hold_back(
 
   for at in number.first..number.end {
     word = line.words[at]
-    has_hyphen = [word.first - 1, word.end].any(side => line.glyphs.get(side)?.reading() == '-')
+    has_hyphen = [word.first - 1, word.end].any(side => {
+      line.glyphs.get(side) is some(glyph) and characters.is_hyphen(glyph.reading())
+    })
+
     if judged[at].verdict is :kept and (letterings[at] is :genuine or not has_hyphen) {
       return true
     }

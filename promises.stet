@@ -189,14 +189,14 @@ pub spec fn is_operator(glyphs: [Glyph], at: Int) -> Bool {
 // One that ties two words together may be a minus sign, but that's only tested.
 pub spec fn is_hyphen(glyphs: [Glyph], at: Int) -> Bool {
   glyph = glyphs.get(at) else return false
-  (glyph.fancy?.reading else glyph.base) == '-'
+  (glyph.fancy?.reading else glyph.base) is '-' | '\u{2010}' | '\u{2011}'
     and glyphs.get(at - 1)?.role is some(:letter | :digit)
     and glyphs.get(at + 1)?.role is some(:letter | :digit)
 }
 
 pub spec fn is_bullet(glyphs: [Glyph], at: Int) -> Bool {
   0 <= at < glyphs.size - 1
-    and glyphs[at].base is '-' | '*'
+    and glyphs[at].base is '-' | '\u{2010}' | '\u{2011}' | '*'
     and glyphs[at + 1].role is :space
     and every before in 0..at { glyphs[before].role is :space | :tab }
 }

@@ -179,7 +179,11 @@ fn beside_gap(line: Line, gap_number: Size, neighbor: Int) -> Beside {
 
   word = line.words.get(neighbor) else return :separator
   is_long = line.glyphs_of(word).count(glyph => glyph.role is :letter) >= hyphenated_word
-  if is_long and gap is [only] and only.reading() == '-' { :hyphen } else { :separator }
+  if is_long and gap is [only] and characters.is_hyphen(only.reading()) {
+    :hyphen
+  } else {
+    :separator
+  }
 }
 
 // If a word's letters are on a number that starts in an earlier word, as in 1,000.5𝑥, this returns
@@ -219,7 +223,8 @@ fn without_bullet(gap: [Glyph]) -> [Glyph] {
   }
 
   at = gap.find_where(glyph => glyph.role is not :space | :tab) else return gap
-  is_marker = gap[at].base is '-' | '*' and gap.get(at + 1)?.role == :space
+  is_marker =
+    (characters.is_hyphen(gap[at].base) or gap[at].base == '*') and gap.get(at + 1)?.role == :space
   if is_marker { gap[at + 1..] } else { gap }
 }
 
