@@ -45,6 +45,14 @@ test "raised letters are never read as flipped" {
   expect cleaned("ɿɘ ᵃᵇ ᵃᵇ", cleaner) == "0o ᵃᵇ ᵃᵇ"
 }
 
+test "the raised letters that Unicode added later are raised too" {
+  cleaner = Cleaner([
+    Alphabet { style: "up", fancy: "ᶜⁱᵏᵒᵘˣ\u{107a5}\u{a7f2}\u{a7f3}", plain: "cikouxqCF" },
+  ])
+  expect cleaned("\u{107a5}ᵘⁱᶜᵏ \u{a7f3}ᵒˣ", cleaner) == "quick Fox"
+  expect is_kept("2\u{a7f2}\u{a7f3}", cleaner)
+}
+
 test "a circled digit isn't merged into a number either" {
   expect is_kept(each("5①②", "𝟓𝟎①"))
   expect cleaned("ⓣⓞⓟ ①⓪") == "top 10"
