@@ -45,6 +45,17 @@ test "only Chinese, Japanese and Korean are counted as another script than Unico
   expect wrong == []
 }
 
+test "each small letter that Unicode calls a form of another is raised or lowered" {
+  set_time_limit(120s)
+  on_the_line = all_characters().filter(c => {
+    is_form = unicode.nfkd("{c}") != unicode.nfd("{c}")
+    unicode.category(c) is :modifier_letter and is_form and not level_of(c).is_small()
+  })
+
+  // These are part of how Greek, Georgian, Berber and Japanese words are spelled.
+  expect on_the_line == "\u{37a}\u{10fc}\u{2d6f}\u{ff70}\u{ff9e}\u{ff9f}".char_list()
+}
+
 test level_of {
   'ª'  => :raised
   'º'  => :raised
