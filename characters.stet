@@ -55,6 +55,12 @@ pub fn level_of(c: Char) -> Level {
     'ª' | 'º' | '¹' | '²' | '³' | '⁰'..='ⁿ' | 'ⱽ' => :raised
     'ʰ'..='ʸ' | 'ˠ'..='ˤ' | 'ᴬ'..='ᵡ' | 'ᵸ' | 'ᶛ'..='ᶿ' => :raised
     '₀'..='ₜ' | 'ᵢ'..='ᵪ' | 'ⱼ' => :lowered
+
+    // Few fonts have these later Latin ones, or the Cyrillic ones after them.
+    '\u{a770}' | '\u{a7f1}'..='\u{a7f4}' | '\u{a7f8}' | '\u{a7f9}' => :raised
+    '\u{ab5c}'..='\u{ab5f}' | '\u{ab69}' | '\u{10780}'..='\u{107ba}' => :raised
+    '\u{a69c}' | '\u{a69d}' | '\u{1e030}'..='\u{1e050}' | '\u{1e06b}'..='\u{1e06d}' => :raised
+    '\u{1e051}'..='\u{1e06a}' => :lowered
     else => if is_unspaced(script_of(c)) { :unspaced } else { :baseline }
   }
 }

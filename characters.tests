@@ -20,7 +20,8 @@ test "the letters and digits of scripts other than Latin are borrowed, unless ra
     is_foreign and (origin_of(c) is not :borrowed or script_of(c) is :latin | :common)
   })
 
-  expect exceptions == "ᵝᵞᵟᵠᵡᵦᵧᵨᵩᵪᵸᶿ".char_list()
+  later_cyrillic = all_characters().filter(c => c is '\u{1e030}'..='\u{1e06d}')
+  expect exceptions == "ᵝᵞᵟᵠᵡᵦᵧᵨᵩᵪᵸᶿ\u{a69c}\u{a69d}".char_list() + later_cyrillic
 }
 
 test "letters, digits and spaces are the ones that Unicode says" {
@@ -57,17 +58,19 @@ test "each small letter that Unicode calls a form of another is raised or lowere
 }
 
 test level_of {
-  'ª'  => :raised
-  'º'  => :raised
-  'ˠ'  => :raised
-  'ˤ'  => :raised
-  'ⱽ'  => :raised
-  '⁺'  => :raised
-  'ⱼ'  => :lowered
-  '₊'  => :lowered
-  'é'  => :baseline
-  'я'  => :baseline
-  '山' => :unspaced
+  'ª'         => :raised
+  'º'         => :raised
+  'ˠ'         => :raised
+  'ˤ'         => :raised
+  'ⱽ'         => :raised
+  '⁺'         => :raised
+  'ⱼ'         => :lowered
+  '₊'         => :lowered
+  '\u{107a5}' => :raised
+  '\u{1e051}' => :lowered
+  'é'         => :baseline
+  'я'         => :baseline
+  '山'        => :unspaced
 }
 
 test origin_of {
