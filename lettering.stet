@@ -33,6 +33,8 @@ const long_word = 4
 // Returns the first alphabet that could have written a word, if the word has any fancy letters.
 // Failing that, it's the first that has all of those.
 pub fn alphabet_of(word: [Glyph], is_spaced: Bool, tables: Tables) -> AlphabetId? {
+  proved require every glyph in word { glyph.role is not :space }
+
   claim never panics
   claim tables.has_id(result)
   claim if result is some(id) {
@@ -40,14 +42,15 @@ pub fn alphabet_of(word: [Glyph], is_spaced: Bool, tables: Tables) -> AlphabetId
   }
 
   first = try word.first_where(glyph => glyph.is_fancy())?.fancy?.alphabet
-  var closest: AlphabetId? = none
   for alphabet in first..tables.alphabets.size {
-    if not has_fancy_letters(word, alphabet, tables) { continue }
     if is_written_in(word, is_spaced, alphabet, tables) { return alphabet }
-    if closest is none { closest = alphabet }
   }
 
-  closest
+  for alphabet in first..tables.alphabets.size {
+    if has_fancy_letters(word, alphabet, tables) { return alphabet }
+  }
+
+  none
 }
 
 // Whether an alphabet could have written a word. Styled letters may be just a part of their word,
