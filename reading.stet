@@ -21,6 +21,8 @@ pub fn replacements_for_all(phrases: [Phrase], line: Line, tables: Tables) -> Li
     any phrase in phrases { is_from(each, phrase, line, tables) }
   }
 
+  claim every each in result { promises.is_reading(each, line.glyphs, tables) }
+
   var all = List<Replacement>()
   for at, phrase in phrases {
     invariant at > 0 or all.is_empty()
