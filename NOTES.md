@@ -9,6 +9,21 @@
   assume not, so `ϛㄣ ㄥ` gives `45 ㄥ`.
 - **Where "as today" would read half of a number, which wins?** We assume that "whole or not at all"
   does. So `ϛㄣ:ㄥ` by itself gives `7:45`, and all of it stays on a line that has Chinese.
+- **Should a flipped sentence turn over around a word that's kept?** Today that word cuts it in two, and
+  the halves come out in the wrong order. "vitamin D is great" gives `is great ᗡ vitamin`, and the same
+  goes for `DAY`, `NO`, `à`, `m²`, `20k/year` and an `a` next to a dash. The alternative is to carry the
+  word along unread, which moves text that rules 1 to 3 keep in place.
+- **Should a plain sign turn over with the number that it's on, at the end of a phrase?** We assume not,
+  since it could be upright. So "$45 saved" gives `45 saved$`, and "-45 degrees" gives `45 degrees-`.
+- **Can `2024` between flipped words be upright, since the table would have written `ㄣᄅ0ᄅ`?** We assume
+  that a generator left its digits plain, so `ǝɥʇ 2024 ǝɥʇ` gives `the 4202 the`. A keycap turns over too,
+  so `6️⃣` gives a 9.
+- **Should a name after `@` be safe from turning over?** Today it's a word like the French `ou`, so
+  `@bob ollǝɥ` gives `@hello qoq`.
+- **Does an operator protect more of its formula than the nearest terms?** We assume not, since prose may
+  go on from there. So `∫ 𝑥 𝑑𝑥` gives `∫ 𝑥 dx`, and `𝑙𝑒𝑡 𝑥, 𝑦 ∈ ℝ` gives `let x, 𝑦 ∈ ℝ`.
+- **Is a plain accented letter part of a spaced-out word?** We assume not, since `é` and `à` are words
+  too. So `𝐜 𝐚 𝐟 é` gives `caf é`, and `𝐦 𝐚 ñ 𝐚 𝐧 𝐚` gives `𝐦 𝐚 ñ ana`.
 
 ## Rules that must always hold
 
@@ -32,8 +47,8 @@ reason to keep a word has to be one that cleaning its neighbors can't remove.
 ## Other rules that a user would notice
 
 - Plain letters that are spaced out, as in `h e l l o`, aren't decoration.
-- A hyphen is an operator, as `/ * | ‖ ~ · –` and arrows are, except where it ties a letter to a word
-  of three letters or more, or is a list's bullet.
+- A hyphen is an operator, as `/ * | ‖ ~ · –` and plain arrows are, except where it ties a letter to a
+  word of three letters or more, or is a list's bullet. Ornaments such as `➜` and `➕` aren't.
 - An operator isn't one in an upside-down word that has a borrowed letter, such as `ʇɹ∀`.
 - A word is beside an operator if its coefficient is, as in `= 0.5𝑏ℎ`, if it touches an exponent or an
   index, as in `𝐼²𝑅𝑡`, or if it follows the limits of a sum or an integral. A short term is kept

@@ -34,9 +34,8 @@ An `Alphabet` pairs each character of `fancy` with the one at the same position 
 `is_flipped` if its text runs backwards. List the ordinary letters that it uses too, such as the `u`
 that's an upside-down `n`, and put all the variants of one style in one table. If several tables could
 have written a word, the first one reads it, unless it's too short to judge and so goes with its phrase.
-`Cleaner(…)` fails with a `TableError` that names the
-table and what's wrong with it. The module `alphabets` has ten common tables, and none is used unless
-you pass it.
+`Cleaner(…)` fails with a `TableError` that names the table and what's wrong with it. The module
+`alphabets` has ten common tables, and none is used unless you pass it.
 
 `clean` can't fail or panic. Each `Span` has its table's `style`, byte offsets in the cleaned text (`start`,
 `end`) and in the source (`source_start`, `source_end`), and `was_flipped` and `was_spaced`.
@@ -56,9 +55,12 @@ as in `𝐈 𝐚𝐦 𝐚 𝐜𝐚𝐭` and `noʎ ǝʌol I`, unless it's a lone 
 dictionary, so these are the limits:
 
 - Plain letters that are spaced out, as in `h e l l o`, are kept, since they could be a list.
-- A hyphen counts as an operator, as `/ * | ‖ ~ · –` and arrows do, unless it ties a letter to a word
-  of three letters or more (`𝐗-𝐫𝐚𝐲`) or is a list's bullet. So `𝑥-𝑎𝑥𝑖𝑠` loses its `𝑥` to a span. And
+- A hyphen counts as an operator, as `/ * | ‖ ~ · –` and plain arrows do, unless it ties a letter to a
+  word of three letters or more (`𝐗-𝐫𝐚𝐲`) or is a list's bullet. So `𝑥-𝑎𝑥𝑖𝑠` loses its `𝑥` to a span. And
   `𝐂++ 𝐫𝐨𝐜𝐤𝐬` keeps its `𝐂`, which is beside an operator.
+- An operator only protects the terms next to it, so `∫ 𝑥 𝑑𝑥` gives `∫ 𝑥 dx`.
+- A word that's kept cuts an upside-down sentence in two, and each half is turned over where it stands.
+  So `ʇɐǝɹƃ sᴉ ᗡ uᴉɯɐʇᴉʌ` gives `is great ᗡ vitamin`, since `ᗡ` is a letter of a real script.
 - Raised or lowered letters that touch a word are kept, since `1ˢᵗ` can't be told from a power, or from
   a sound such as `pʰ`.
 - Decoration that's drawn wholly from one real script, such as `тнє` for "the", is kept, even among
@@ -87,7 +89,8 @@ ties together are one number, which is read whole or not at all. These are the l
   next to a flipped phrase is read as a digit.
 - That exception doesn't cover a script's own digits, such as the Thai `๒`, even if a table borrows them.
 - Nothing else ties groups. The sample table's point and comma are `˙` and `'`, so the `00` of `00.ㄥ` or
-  `00/ㄥ` is a number of ordinary digits. A plain `$` or `%` at the end of a phrase stays where it is.
+  `00/ㄥ` is a number of ordinary digits. A plain `$`, `%` or `-` at the end of a phrase stays where it
+  is, though its number moves.
 - A formula's letter, operator or exponent keeps the number that it's on, as in `1 + ɥϛ˙ᄅ` and `²0Ɩ`.
   NOTES.md has the one rare case in which part of such a number is read.
 
@@ -111,7 +114,7 @@ terms. Nothing relies on a check at run time.
   nothing visible on them. `was_flipped` and `was_spaced` tell the truth.
 - No span touches any of these:
   - A word whose one letter is styled, such as `𝑥` or `2𝑥`, with only spaces and punctuation between it
-    and an operator on its line. That leaves out a list's bullet, and a `-` that touches two words.
+    and an operator on its line. That leaves out a list's bullet, and a hyphen that touches two words.
   - A raised word that touches a digit before it, or that starts with a digit and has only spaces and
     punctuation between it and an unraised one before it. No table can exempt the `²` of `10²`.
   - A word of two or more characters, all from one script other than Latin, some or all of which your
@@ -120,23 +123,25 @@ terms. Nothing relies on a check at run time.
     tables list every letter of that script that's on the line.
   - A word of two or more characters that has nothing fancy, and has a letter that no table lists.
 
-A word there is a run of letters and digits on one level, so `10²` is two, and so is `你好ok`. The proofs
-stop at these, which are only tested:
+A word there is a run of letters and digits on one level, so `10²` is two, and so are `2.5𝑥` and `你好ok`.
+The proofs stop at these, which are only tested:
 
 - **What each character is:** a letter, a digit, an operator, raised, styled, or of which script, and
-  what a table makes of that. Letters, digits, spaces, scripts and mathematical symbols are checked
-  against Unicode for every character, and the rest by examples. Examples also test how a line is cut
-  into the characters that a person sees.
+  what a table makes of that. Letters, digits, spaces, scripts, raised letters and mathematical symbols
+  are checked against Unicode for every character, and the rest by examples. Examples also test how a
+  line is cut into the characters that a person sees.
 - **That any decoration is cleaned,** how far a phrase reaches, which table reads it and which spaces
   are closed up. A cleaner that changed nothing would meet the proofs. Examples test these, and so do
   generated phrases in each sample alphabet, which have to come back as they were.
 - **That a flipped number comes back** with its value and in its place, that it's read whole or not at
-  all, and that digits which could be letters are kept when no flipped phrase is beside them. Every
-  number up to 999 is tried at each place in a phrase, and so are generated ones of several groups.
+  all, that it isn't moved away from its exponent, and that digits which could be letters are kept when
+  no flipped phrase is beside them. Every number up to 999 is tried at each place in a phrase, and so
+  are generated ones of several groups.
 - **That cleaning again changes nothing.** It's tried on every short text of a few pieces, on random
   texts and with random tables.
-- **The rest of what's kept:** a letter beside a `-` that touches two words (`𝑥-𝑦`), or beside an
-  operator that a table uses as a letter (`∀ 𝑥`); short terms (`𝑃𝑉`); real words of one letter, or with
-  plain digits or Latin letters in them; real Latin words that a table can spell (`ɔdɔ`); and phonetic
-  spellings.
+- **The rest of what's kept:** a letter beside a hyphen that touches two words (`𝑥-𝑦`), or beside an
+  operator that a table uses as a letter (`∀ 𝑥`); a letter that's parted from its operator by another
+  word (`= 2.5𝑥`, `= 𝑟²ℎ`, `∫₀¹ 𝑥`); short terms (`𝑃𝑉`); real words of one letter, or with plain digits or
+  Latin letters in them; a script's own numbers, where no table borrows their digits (`٢٠`); real Latin
+  words that a table can spell (`ɔdɔ`); and phonetic spellings.
 - Which tables are refused, what the sample tables say, and that time grows in step with the text.

@@ -85,6 +85,11 @@ test "a number in a real script is kept, even if a table borrows its digits" {
   expect cleaned("๒α๓ ๒૯", table) == "bam be"
 }
 
+test "so is one that no table borrows, even between flipped words" {
+  number = each("\u{662}\u{660}", "๒๓", "२०")
+  expect cleaned("ǝɥʇ {number} ʇɐɥʇ") == "the {number} that"
+}
+
 test "what many scripts share doesn't show which one a word is in" {
   expect cleaned("𝐚𝐛µ 𝐚𝐛\u{663}") == "abµ ab\u{663}"
   table = Cleaner([Alphabet { style: "odd", fancy: "ˇˆ〢〣", plain: "vnhm" }])
