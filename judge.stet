@@ -101,8 +101,6 @@ fn keep_terms(
   claim are_safe(judged, line, tables)
 
   for last in 0..line.words.size {
-    invariant are_safe(judged, line, tables)
-
     if letterings[last] is not :styled(_) { continue }
     first = start_of_coefficient(line, last) else continue
     beside = surroundings[first].beside
@@ -123,11 +121,7 @@ fn keep(first: Size, end: Size, edit judged: [Judged], line: Line, tables: Table
   claim terminates
   claim are_safe(judged, line, tables)
 
-  for at in first..end {
-    invariant are_safe(judged, line, tables)
-
-    judged[at].verdict = :kept
-  }
+  for at in first..end { judged[at].verdict = :kept }
 }
 
 fn judge_groups(
@@ -147,8 +141,6 @@ fn judge_groups(
   claim are_safe(judged, line, tables)
 
   for at in number.first..number.end {
-    invariant are_safe(judged, line, tables)
-
     if judged[at].verdict is :kept and is_numeral(line.words[at], scripts, line, tables) {
       judged[at].verdict = :numeral
     }

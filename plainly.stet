@@ -55,7 +55,6 @@ pub fn Cleaner.clean(self, source: Str) -> Cleaned {
   var replacements = List<Replacement>(), start: Size = 0, has_fancy = false
   for (at, c) in unicode.char_indices(source) {
     invariant every each in replacements { promises.is_sound(source, each, @tables) }
-    invariant source.bytes.is_boundary(start) and spans.are_in_order(replacements)
     invariant every each in replacements {
       each.end <= start and source.slice(each.start, each.end) is not none
     }

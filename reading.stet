@@ -26,23 +26,15 @@ pub fn replacements_for_all(phrases: [Phrase], line: Line, tables: Tables) -> Li
   var all = List<Replacement>()
   for at, phrase in phrases {
     invariant at > 0 or all.is_empty()
-    invariant every each in all { promises.is_reading(each, line.glyphs, tables) }
 
     invariant every each in all {
       covers_glyphs(each, line.glyphs, 0, border(line, phrases[at - 1].end))
     }
 
-    proof if at > 0 { borders_rise(line, phrases[at - 1].end, phrase.first) }
-    proof borders_rise(line, phrase.first, phrase.end)
     all.append(replacements_for(phrase, line, tables))
   }
 
   all
-}
-
-proof fn borders_rise(line: Line, early: Int, late: Int) {
-  require early <= late
-  claim border(line, early) <= border(line, late)
 }
 
 fn replacements_for(phrase: Phrase, line: Line, tables: Tables) -> List<Replacement> {

@@ -16,7 +16,6 @@ pub fn with_rows_joined(line: Line, tables: Tables) -> List<Word> {
 
   var words = List<Word>(), taken: Size = 0, searched: Size = 0
   for at in 0..line.words.size {
-    invariant taken <= searched <= line.words.size
     invariant stand_for(line, words, taken)
 
     if at < searched or not is_lone(line, at) { continue }
@@ -32,9 +31,7 @@ pub fn with_rows_joined(line: Line, tables: Tables) -> List<Word> {
     searched = end
   }
 
-  proof add_words(line, words, taken, line.words.size)
   words.extend(line.words[taken..])
-  proof all_words(line, words)
   words
 }
 
@@ -53,23 +50,12 @@ fn row_at(at: Size, taken: Size, edit searched: Size, line: Line, tables: Tables
 
   var longest: (Size, Size)? = none
   for alphabet in fancy.alphabet..tables.alphabets.size {
-    invariant taken <= searched <= line.words.size
-    invariant if longest is some((low, high)) { taken <= low and is_row(line, low, high) }
-
     if not glyph.is_in(alphabet, tables) { continue }
 
     var first = at, end = at + 1
-    while first > taken and goes_on(first, first - 1, alphabet, line, tables) {
-      invariant taken <= first <= at and is_row(line, first, end)
+    while first > taken and goes_on(first, first - 1, alphabet, line, tables) { first -= 1 }
 
-      first -= 1
-    }
-
-    while end < line.words.size and goes_on(end, end, alphabet, line, tables) {
-      invariant at < end and is_row(line, first, end)
-
-      end += 1
-    }
+    while end < line.words.size and goes_on(end, end, alphabet, line, tables) { end += 1 }
 
     searched = max(searched, end)
     if longest is some((low, high)) and high - low >= end - first { continue }

@@ -102,6 +102,7 @@ proof fn same_word(line: Line, number: Int, at: Int, first: Int, end: Int) {
   prove not promises.is_on(line.glyphs, word.end, word.level)
 }
 
+// The prover can do without this, but it shows why a promise about one letter holds for its row.
 proof fn word_may_change(
   line: Line,
   judged: [judge.Judged],

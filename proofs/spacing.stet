@@ -58,9 +58,3 @@ proof fn add_words(line: Line, words: [Word], first: Int, end: Int) {
 
   if first < end { add_words(line, words, first, end - 1) }
 }
-
-proof fn all_words(line: Line, words: [Word]) {
-  require stand_for(line, words, line.words.size)
-
-  claim lines.are_words_of(line.glyphs, words)
-}
