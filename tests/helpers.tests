@@ -29,3 +29,8 @@ pub fn decorated(text: Str, alphabet: Alphabet) -> Text {
     .map(c => if plain.find(c) is some(at) and c != ' ' { "{fancy[at]}" } else { "{c}" })
   (if alphabet.is_flipped { forms.reversed() } else { forms }).join("")
 }
+
+// Whether a text is all one upside-down span, which reads as `plain`.
+pub fn turns_into(source: Str, plain: Str) -> Bool {
+  cleaned(source) == plain and spans_of(source) == ["upside down: {source} > {plain}"]
+}
