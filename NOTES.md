@@ -9,10 +9,6 @@
   assume not, so `ϛㄣ ㄥ` gives `45 ㄥ`.
 - **Where "as today" would read half of a number, which wins?** We assume that "whole or not at all"
   does. So `ϛㄣ:ㄥ` by itself gives `7:45`, and all of it stays on a line that has Chinese.
-- **Should a flipped sentence turn over around a word that's kept?** Today that word cuts it in two, and
-  the halves come out in the wrong order. "vitamin D is great" gives `is great ᗡ vitamin`, and the same
-  goes for `DAY`, `NO`, `à`, `m²`, `20k/year` and an `a` next to a dash. The alternative is to carry the
-  word along unread, which moves text that rules 1 to 3 keep in place.
 - **Should a plain sign turn over with the number that it's on, at the end of a phrase?** We assume not,
   since it could be upright. So "$45 saved" gives `45 saved$`, and "-45 degrees" gives `45 degrees-`.
 - **Can `2024` between flipped words be upright, since the table would have written `ㄣᄅ0ᄅ`?** We assume
@@ -31,8 +27,9 @@
 2. My numbers keep their value: a raised digit after a number is never merged into it.
 3. Words and numbers in a real script stay untouched, even if a table borrows their characters. The
    limit is a word that can't be told from upside-down text, such as the French `ou` (see below). The
-   one exception is letters that are a flipped table's digits, in or next to a phrase in that table,
-   on a line with no letter of their script that no table lists. It never covers a script's own digits.
+   exceptions are a single letter that a flipped table has, and letters that are such a table's digits.
+   Both need a phrase in that table beside them, and a line with no letter of their script that no
+   table lists. They never cover a script's own digits.
 4. Cleaning the result again changes nothing.
 5. Every style span points to the text that it came from.
 6. Nothing changes without my being told: outside the spans, the result is my text, byte for byte.
@@ -57,7 +54,11 @@ reason to keep a word has to be one that cleaning its neighbors can't remove.
 - Decoration that's drawn wholly from one real script is kept, even among other decoration.
 - A word of ordinary letters is upside down if it's between flipped words, or if its whole clause can
   be read upside down, unless it's one of some twenty common English words (phrases.stet), written
-  as `on`, `On` or `ON` is.
+  as `on`, `On` or `ON` is. Of those, `ON` and `NO` do turn over between flipped words.
+- Any other word that a flipped table can spell, such as `ᗡ`, `ꓘ∩` or the `ɐ` of `- ɐ`, is read in just
+  the same places, unless rule 3 keeps it or it's a styled term or the operator that protects one. A
+  symbol such as `∀` is from no script, so `ᗡ∀ᗡ` isn't a real word. Latin writing doesn't keep an `ɐ`.
+- An upright word or a formula that's kept is never moved, so it cuts a flipped sentence in two.
 - The other operators are Unicode's mathematical symbols, `^`, primes, floors, ceilings and MathML's
   invisible ones. A wide or small form of an operator is one too.
 - Each line is judged alone, and a phrase doesn't cross a tab. Flipped lines keep their order.

@@ -15,13 +15,18 @@ import ./tables { AlphabetId, Tables }
 // - `neutral` shows no sign of decoration, but needn't interrupt any.
 // - `numeral` could be a word of a real script, as ᄅᄅ could. It's cleaned only as a number, in a
 //   flipped phrase.
+// - `turnable` could be a real letter or part of a formula, as ᗡ could, but a flipped table can
+//   spell it. It's cleaned only in a flipped phrase, where a word of ordinary letters would be.
 // - `kept` is never cleaned.
-pub type Verdict = decoration | doubtful | neutral | numeral | kept
+pub type Verdict = decoration | doubtful | neutral | numeral | turnable | kept
 
 pub data Judged {
   verdict: Verdict,
   alphabet: AlphabetId?,
   number: Frozen<Number>? = none,  // The flipped number that the word belongs to.
+
+  // An operator beside it protects it, and so mustn't be cleaned away or moved without it.
+  is_operand: Bool = false,
 }
 
 pub fn judge_words(line: Line, tables: Tables) -> List<Judged> {
@@ -54,13 +59,32 @@ pub fn judge_words(line: Line, tables: Tables) -> List<Judged> {
 
   surroundings = surroundings_in(line, letterings)
   var judged = List.filled_by(line.words.size, at => {
-    Judged { verdict: verdict_on(letterings[at], surroundings[at]), alphabet: alphabets[at] }
+    verdict = verdict_on(letterings[at], surroundings[at])
+    is_operand = is_protected(letterings[at], surroundings[at].beside, verdict)
+    Judged { verdict, alphabet: alphabets[at], is_operand }
   })
 
   keep_terms(edit judged, letterings, surroundings, line, tables)
 
   found = numbers.find_numbers(line, tables)
-  scripts = if found.is_empty() { Set<Script>() } else { numbers.scripts_in(line, tables) }
+  spelled = kept_but_spelled(judged, letterings, surroundings, line, tables)
+  scripts = if found.is_empty() and spelled.is_empty() {
+    Set<Script>()
+  } else {
+    numbers.scripts_in(line, tables)
+  }
+
+  for at in spelled {
+    invariant are_safe(judged, line, tables)
+
+    word = line.words[at]
+    if not is_turnable(word, letterings[at], scripts, line, tables) { continue }
+    judged[at].verdict = :turnable
+
+    // One letter is never decoration, even with no operator beside it.
+    if word.end == word.first + 1 { judged[at].is_operand = false }
+  }
+
   for number in found {
     invariant are_safe(judged, line, tables)
 
@@ -70,9 +94,17 @@ pub fn judge_words(line: Line, tables: Tables) -> List<Judged> {
   for at, word in line.words {
     invariant are_safe(judged, line, tables)
 
-    if judged[at].verdict is not :neutral | :numeral { continue }
-    has_operator = line.glyphs_of(word).any(glyph => glyph.is_operator_itself())
-    if has_operator and has_operand(at, judged, letterings) { judged[at].verdict = :kept }
+    may_be_operator = judged[at].verdict is :neutral | :numeral
+      or (judged[at].verdict is :turnable and letterings[at] is not :borrowed(_))
+    if not may_be_operator or not line.glyphs_of(word).any(glyph => glyph.is_operator_itself()) {
+      continue
+    }
+
+    if has_operand(at, judged, letterings) {
+      judged[at].verdict = :kept
+    } else if [at - 1, at + 1].any(side => judged.get(side)?.is_operand == true) {
+      judged[at].verdict = :turnable
+    }
   }
 
   for number in found {
@@ -82,6 +114,14 @@ pub fn judge_words(line: Line, tables: Tables) -> List<Judged> {
   }
 
   judged
+}
+
+fn is_protected(word: Lettering, beside: Beside, verdict: Verdict) -> Bool {
+  beside is not :nothing and match word {
+    :ordinary | :genuine => false
+    :styled(_) => verdict is not :decoration
+    :borrowed(_) => verdict is :kept
+  }
 }
 
 // The point of = 0.5𝑏ℎ cuts it into two words, and only the first is next to the operator. If the
@@ -110,6 +150,7 @@ fn keep_terms(
     if judged[last].verdict is not :decoration
         or verdict_on(letterings[last], around) is not :decoration {
       keep(first, last + 1, edit judged, line, tables)
+      judged[first].is_operand = true
     }
   }
 }
@@ -122,6 +163,59 @@ fn keep(first: Size, end: Size, edit judged: [Judged], line: Line, tables: Table
   claim are_safe(judged, line, tables)
 
   for at in first..end { judged[at].verdict = :kept }
+}
+
+// Returns the numbers of the kept words that a flipped table can spell, apart from its digits.
+fn kept_but_spelled(
+  judged: [Judged],
+  letterings: [Lettering],
+  surroundings: [Surroundings],
+  line: Line,
+  tables: Tables,
+) -> List<Size> {
+  proved require judged.size == letterings.size == surroundings.size == line.words.size
+
+  claim never panics
+  claim terminates
+  claim every at in result { at < line.words.size }
+
+  var spelled = List<Size>()
+  for at, word in line.words {
+    if judged[at].verdict is not :kept or letterings[at] is :ordinary | :styled(_) { continue }
+
+    glyphs = line.glyphs_of(word)
+    if not surroundings[at].is_attached
+        and tables.flipped.any(alphabet => lettering.is_spelled_by(glyphs, alphabet, tables))
+        and not numbers.is_any_digits(glyphs, tables) {
+      spelled.push(at)
+    }
+  }
+
+  spelled
+}
+
+// Whether a kept word is neither real writing nor a styled term. A borrowed one mixes scripts or is
+// Latin, so it was only kept for an operator.
+fn is_turnable(
+  word: Word,
+  letters: Lettering,
+  scripts: Set<Script>,
+  line: Line,
+  tables: Tables,
+) -> Bool {
+  glyphs = line.glyphs_of(word)
+  is_real = letters is :genuine
+    and (lettering.is_real_word(glyphs)
+      or glyphs.any(glyph => glyph.is_fancy() and numbers.is_real_writing(glyph, scripts)))
+  not is_real and not may_be_notation(word, line)
+}
+
+// No table can make flipped text of what may be an exponent, a footnote or a formula's letter.
+fn may_be_notation(word: Word, line: Line) -> Bool {
+  glyphs = line.glyphs_of(word)
+  word.level.is_small()
+    or lettering.has_marker_after_number(glyphs)
+    or glyphs.any(glyph => glyph.role is :letter and glyph.origin() == :styled)
 }
 
 fn judge_groups(
@@ -146,8 +240,16 @@ fn judge_groups(
     }
   }
 
-  if must_hold_back(number, judged, letterings, line, tables) {
+  if decorated_in(number, judged, tables) is none { return }
+
+  // If one group is flipped decoration, the others may hold it back.
+  if number.readers.is_empty() or has_lasting(:kept, number, judged, letterings, line) {
     keep(number.first, number.end, edit judged, line, tables)
+  } else if has_lasting(:turnable, number, judged, letterings, line) {
+    for edit group in judged[number.first..number.end] {
+      if group.verdict is :decoration { group.verdict = :turnable }
+      group.is_operand = true
+    }
   }
 }
 
@@ -166,34 +268,25 @@ fn is_numeral(word: Word, scripts: Set<Script>, line: Line, tables: Tables) -> B
   glyphs = line.glyphs_of(word)
   if not numbers.is_any_digits(glyphs, tables) { return false }
   if glyphs.any(glyph => numbers.is_real_writing(glyph, scripts)) { return false }
-
-  // A table can't make a numeral of what may be an exponent, a footnote or a formula's letter.
-  not word.is_spaced
-    and not word.level.is_small()
-    and not lettering.has_marker_after_number(glyphs)
-    and not glyphs.any(glyph => glyph.role is :letter and glyph.origin() == :styled)
+  not word.is_spaced and not may_be_notation(word, line)
 }
 
-// Whether one group of a number is flipped decoration, but another can't be read with it. Only a
-// lasting reason counts, or a second cleaning would read the number. A letter that's kept for a
-// hyphen may not be once the word past the hyphen is cleaned.
-fn must_hold_back(
+// Whether one of a number's groups has a verdict, and would have it in a second cleaning too. A
+// letter that's kept for a hyphen may not be once the word past the hyphen is cleaned.
+fn has_lasting(
+  verdict: Verdict,
   number: Number,
   judged: [Judged],
   letterings: [Lettering],
   line: Line,
-  tables: Tables,
 ) -> Bool {
-  if decorated_in(number, judged, tables) is none { return false }
-  if number.readers.is_empty() { return true }
-
   for at in number.first..number.end {
     word = line.words[at]
     has_hyphen = [word.first - 1, word.end].any(side => {
       line.glyphs.get(side) is some(glyph) and characters.is_hyphen(glyph.reading())
     })
 
-    if judged[at].verdict is :kept and (letterings[at] is :genuine or not has_hyphen) {
+    if judged[at].verdict == verdict and (letterings[at] is :genuine or not has_hyphen) {
       return true
     }
   }
@@ -221,7 +314,8 @@ fn can_be_read(number: Number, judged: [Judged], scripts: Set<Script>, line: Lin
     and not judged[number.first..number.end].any(group => group.verdict is :kept)
 }
 
-// Tells each group that it's in the number. If one of them is decoration, they all are.
+// Tells each group that it's in the number. If one of them is only turnable, so are all that aren't
+// decoration. Otherwise, if one of them is decoration, they all are.
 fn admit(number: Number, edit judged: [Judged], line: Line, tables: Tables) {
   proved require are_safe(judged, line, tables) and numbers.is_number_of(number, line, tables)
   proved require every at in number.first..number.end { judged[at].verdict is not :kept }
@@ -232,10 +326,13 @@ fn admit(number: Number, edit judged: [Judged], line: Line, tables: Tables) {
 
   first_reader = number.readers.first() else return
   decorated = decorated_in(number, judged, tables)
+  is_turnable_only = judged[number.first..number.end].any(group => group.verdict is :turnable)
   shared = Frozen.of(number)
   for at in number.first..number.end {
     judged[at].number = shared
-    if decorated is some(alphabet) {
+    if is_turnable_only {
+      if judged[at].verdict is not :decoration { judged[at].verdict = :turnable }
+    } else if decorated is some(alphabet) {
       judged[at].verdict = :decoration
       judged[at].alphabet = if number.readers.has(alphabet) { alphabet } else { first_reader }
     }
@@ -254,8 +351,8 @@ fn fill_with_letters(edit letters: List<Glyph>, word: [Glyph]) {
   }
 }
 
-// Whether a fancy word next to this one might stay as it is if this one were cleaned. The ∀ of ∀ 𝑥
-// mustn't become an A then, or a second cleaning would find the 𝑥 unprotected.
+// Whether a fancy word next to this one can't be in a flipped phrase with it. The ∀ of ∀ 𝑥 mustn't
+// become an A then, or a second cleaning would find the 𝑥 unprotected.
 fn has_operand(at: Size, judged: [Judged], letterings: [Lettering]) -> Bool {
   [at - 1, at + 1].any(position => {
     neighbor = judged.get(position) else return false
@@ -263,8 +360,7 @@ fn has_operand(at: Size, judged: [Judged], letterings: [Lettering]) -> Bool {
       :genuine => false
       :ordinary => neighbor.verdict is :kept  // It may be a term's coefficient.
       :styled(_) => true  // It's only in a flipped phrase if that table has it too.
-      :borrowed(_) =>
-        neighbor.verdict is :kept | :numeral or neighbor.alphabet != judged[at].alphabet
+      :borrowed(_) => neighbor.verdict is :kept or neighbor.alphabet != judged[at].alphabet
     }
   })
 }

@@ -79,6 +79,16 @@ fn can_spell(word: [Glyph], alphabet: AlphabetId, tables: Tables) -> Bool {
   word.all(glyph => glyph.is_in(alphabet, tables) or may_be_left_plain(glyph))
 }
 
+// Whether an alphabet has all of a word's letters, apart from accented ones.
+pub fn is_spelled_by(word: [Glyph], alphabet: AlphabetId, tables: Tables) -> Bool {
+  word.all(glyph => {
+    glyph.role is :space
+      or glyph.base.is_digit()
+      or glyph.is_in(alphabet, tables)
+      or (not glyph.is_fancy() and characters.is_accented_latin(glyph.base))
+  })
+}
+
 pub fn lettering_of(word: [Glyph], alphabet: AlphabetId?, tables: Tables) -> Lettering {
   proved require lines.are_read_by(word, tables) and tables.has_id(alphabet)
   proved require if alphabet is some(id) {
@@ -177,6 +187,17 @@ fn is_in_a_real_script(word: [Glyph], alphabet: AlphabetId, tables: Tables) -> B
 
   scripts.all(script => script is not :latin | :common and script == scripts[0])
     and not scripts.is_empty()
+}
+
+// Whether a word has two or more letters, and all are from one script other than Latin. A symbol
+// that stands for a letter, as the ∀ of ᗡ∀ᗡ does, is from no script.
+pub fn is_real_word(word: [Glyph]) -> Bool {
+  scripts = word.filter_map(glyph => {
+    if glyph.role is :space or glyph.base.is_digit() { none } else { script_of(glyph.base) }
+  })
+
+  scripts.size > 1
+    and scripts.all(script => script is not :latin | :common and script == scripts[0])
 }
 
 // Most scripts share their digits, but some have their own, as Thai has ๒ and ๓.

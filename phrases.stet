@@ -15,6 +15,9 @@ pub data Phrase { first: Size, end: Size, alphabet: AlphabetId? }
 // The alphabet that a phrase is read in, and whether the phrase is more than numbers.
 data Reader { alphabet: AlphabetId, has_words: Bool }
 
+// Which end of a phrase, as the source has it.
+type Side = before | after
+
 // Each of these could be upside down, but is far likelier to be English.
 const upright_words: List<Text> = [
   "do", "no", "on", "so", "up", "us", "old", "sun", "son", "box", "bus", "pop",
@@ -141,9 +144,14 @@ fn phrase_around(
     end += 1
   }
 
+  is_flipped = tables.is_flipped(alphabet)
+  if is_flipped {
+    first = firm_edge(at, first, :before, reader, line, judged, tables)
+    end = firm_edge(at, end, :after, reader, line, judged, tables)
+  }
+
   // Some upside-down words are all ordinary letters, as "uo" is. At the end of a phrase we can only
   // believe that if the whole clause is upside down.
-  is_flipped = tables.is_flipped(alphabet)
   is_whole = is_flipped and ends_clause(line, first) and ends_clause(line, end)
 
   // Flipping takes the word at each end to the other one, so trimming one end can affect the other.
@@ -164,7 +172,7 @@ fn phrase_around(
         spacing.has_row_before(first, line, tables)
       }
 
-      if can_be_an_end(first, reader, is_whole, meets_row, line, judged, tables) { break }
+      if can_be_an_end(first, :before, reader, is_whole, meets_row, line, judged, tables) { break }
       first += 1
     }
 
@@ -179,12 +187,45 @@ fn phrase_around(
         spacing.has_row_after(end, line, tables)
       }
 
-      if can_be_an_end(end - 1, reader, is_whole, meets_row, line, judged, tables) { break }
+      if can_be_an_end(end - 1, :after, reader, is_whole, meets_row, line, judged, tables) { break }
       end -= 1
     }
 
     if end - first == size { return Phrase { first, end, alphabet } }
   }
+}
+
+// A flipped phrase grows over turnable words, and over ON and NO, in case it goes on past them. If
+// it doesn't, they have no say in whether its clause is whole. This returns the number of the gap
+// at which the phrase stops without them, given the `edge` that it grew to from the word at `seed`.
+fn firm_edge(
+  seed: Size,
+  edge: Size,
+  side: Side,
+  reader: Reader,
+  line: Line,
+  judged: [Judged],
+  tables: Tables,
+) -> Size {
+  proved require seed < judged.size == line.words.size and edge <= judged.size
+  proved require reader.alphabet < tables.alphabets.size and (side is :before) == (edge <= seed)
+
+  claim never panics
+  claim terminates
+  claim if side is :before { edge <= result <= seed } else { seed < result <= edge }
+
+  var firm = edge, is_whole = ends_clause(line, edge)
+  count = if side is :before { seed - edge } else { edge - 1 - seed }
+  for step in 0..count {
+    at = if side is :before { edge + step } else { edge - 1 - step }
+    if can_be_an_end(at, side, reader, is_whole, false, line, judged, tables) { break }
+    if judged[at].verdict is :turnable or is_on_or_no(line.glyphs_of(line.words[at])) {
+      firm = if side is :before { at + 1 } else { at }
+      is_whole = ends_clause(line, firm)
+    }
+  }
+
+  firm
 }
 
 fn can_join(at: Size, reader: Reader, line: Line, judged: [Judged], tables: Tables) -> Bool {
@@ -206,10 +247,14 @@ fn can_join(at: Size, reader: Reader, line: Line, judged: [Judged], tables: Tabl
     :kept => false
     _ if reader.takes_number(judged[at]) => true
     :numeral => false
+    :turnable => tables.is_flipped(alphabet)
+      and judged[at].number is none
+      and lettering.is_spelled_by(word, alphabet, tables)
     :decoration => judged[at].alphabet == alphabet
     :doubtful => judged[at].alphabet == alphabet
       or lettering.is_written_in(word, line.words[at].is_spaced, alphabet, tables)
-    :neutral if tables.is_flipped(alphabet) => fits(word, alphabet, tables) and not is_english(word)
+    :neutral if tables.is_flipped(alphabet) =>
+      fits(word, alphabet, tables) and (is_on_or_no(word) or not is_english(word))
     :neutral => fits(word, alphabet, tables) and not word.any(glyph => glyph.is_fancy())
   }
 }
@@ -232,6 +277,11 @@ fn is_english(word: [Glyph]) -> Bool {
     and (text == text.upper_ascii() or not word[1..].any(glyph => glyph.base is 'A'..='Z'))
 }
 
+// Each is the other upside down, so they're only taken for English at the end of a phrase.
+fn is_on_or_no(word: [Glyph]) -> Bool {
+  word is [first, second] and (first.text, second.text) is ("O", "N") | ("N", "O")
+}
+
 // Whether one phrase can hold the words on both sides of a gap. An upside-down phrase has to go on
 // past an operator, or its two sides would come out in the wrong order.
 fn can_cross(gap_number: Size, alphabet: AlphabetId, line: Line, tables: Tables) -> Bool {
@@ -248,6 +298,7 @@ fn ends_clause(line: Line, gap_number: Size) -> Bool {
 
 fn can_be_an_end(
   at: Size,
+  side: Side,
   reader: Reader,
   is_whole_clause: Bool,
   meets_row: Bool,
@@ -267,7 +318,23 @@ fn can_be_an_end(
   is_tied = tables.is_flipped(reader.alphabet)
     and [at, at + 1].any(gap => numbers.is_tie(gap, reader.alphabet, line, tables))
   may_join_row = meets_row and word.size == 1 and not is_tied
-  if reader.takes_number(judged[at]) {
+
+  if judged[at].verdict is :turnable {
+    // An operator can't be read without its operand.
+    outside = judged.get(if side is :before { at - 1 } else { at + 1 })
+    if outside?.is_operand == true and word.any(glyph => glyph.is_operator_itself()) {
+      return false
+    }
+
+    // The outermost group decides for its whole number.
+    if judged[at].number is some(number) {
+      is_outermost = if side is :before { at == number.first } else { at + 1 == number.end }
+      return is_outermost
+        and is_whole_clause
+        and not may_join_row
+        and not is_in_formula(number.first, number.end, line)
+    }
+  } else if reader.takes_number(judged[at]) {
     // Once it's read, a digit can only join a row if some table has it in its plain form.
     digit = tables.reading(reader.alphabet, word[0].base) else word[0].base
     return not (may_join_row and tables.lists(digit))
@@ -283,7 +350,12 @@ fn can_be_an_end(
     word.any(glyph => glyph.base.is_digit()) and not word.any(glyph => glyph.is_fancy())
   is_whole_clause
     and not is_plain_number
-    and not [at, at + 1].any(gap => line.gap(gap).any(glyph => glyph.role is :operator))
+    and not is_on_or_no(word)
+    and not is_in_formula(at, at + 1, line)
+}
+
+fn is_in_formula(first: Size, end: Size, line: Line) -> Bool {
+  [first, end].any(gap => line.gap(gap).any(glyph => glyph.role is :operator))
 }
 
 spec fn is_grown_from(

@@ -70,12 +70,18 @@ test "each kind of bracket turns over with its partner, and only then" {
 
 test "another alphabet's punctuation doesn't turn over" { expect cleaned("ollǝɥ！") == "hello！" }
 
-test "no common English word is turned over" {
+test "no common English word is turned over, but for ON and NO between flipped words" {
   words = "do no on so up us old sun son box bus pop soon noon sold bold loud plus upon sound pound"
   for word in words.words() {
     expect cleaned("{word} ʎuunɟ") == "{word} funny"
     for form in [word.lower_ascii(), word.upper_ascii(), word[..1].upper_ascii() + word[1..]] {
-      expect cleaned("ʎuunɟ {form} ʇɐɥʇ") == "funny {form} that"
+      expected = match form[..] {
+        "ON" => "that NO funny"
+        "NO" => "that ON funny"
+        else => "funny {form} that"
+      }
+
+      expect cleaned("ʎuunɟ {form} ʇɐɥʇ") == expected
     }
   }
 }

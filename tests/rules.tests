@@ -25,7 +25,7 @@ const pieces: List<Text> = split_pieces(
   "𝐚;𝐛;𝐬;𝐚𝐛;𝐚𝐛𝐬;𝐛𝐨𝐥𝐝;𝐚 𝐛 𝐬;𝟏;𝟏𝟎;𝑥;𝑥𝑦;ⓐ;ⓐⓑ;①;Ａ;ＡＢ;𝛂;㋐;㋐㋐;🇺;🇸;"
     + "²;²³;ᵃ;ᵃᵇ;ᵃ ᵇ ᶜ;₁;ₐₑ;⁺;⁻;ᴀ;ʙ;ᴀʙ;ᴀ ʙ;ʀɪ;ғ;"
     + "ɐ;ǝ;ɥ;ʇ;ɔ;ǝɥʇ;ǝ ɥ;ɹʌ;ɿɘ;∀;∩;Ɛ;ㄥ;¡;˙;ʻ;⅋;"
-    + "ϛ;ϛㄣ;ᄅ;Ɩ;:;ㄥ:;ϛㄣ:;0˙;'0;ɥϛ;λ;"
+    + "ϛ;ϛㄣ;ᄅ;Ɩ;:;ㄥ:;ϛㄣ:;0˙;'0;ɥϛ;λ;ᗡ;ꓘ∩;ʞ0ᄅ;Λ;ON;"
     + "s;o;x;I;f;a;H;uo;so;the;é;1;0;½;α;є;∂;ℓ;р;со;山;你;ア;€;"
     + "+;=;<;-;*;/;[;];(;);.;,;';!;！;＋;\u{ff0f};😀;\u{301};\u{fe0f};\u{200d};\u{200b};\u{3000};\t;\n;"
     + "\u{600};\u{308};\u{1f3fb}; \u{301};′;·;\u{2062};\u{ff0d};\u{2028}"
@@ -110,6 +110,7 @@ test "cleaning again changes nothing, in every text of up to five pieces" {
       "1;𝟏𝟎;²;ᵃᵇ;Ɛ;ᄅ;ǝɥʇ;.; ",
       "0;Ɩ;ㄥ;ϛㄣ;:; ǝɥʇ;注; ",
       "ϛㄣ:;0;∀;ɥ;-;ǝɥʇ ʇɐ; 𝑥𝑦; 𝐛𝐨𝐥𝐝",
+      "ǝɥʇ ;∀ ;ꓘ∩ ;ʞ0ᄅ;ɥ0˙ϛㄣ;, ; +; the",
       "𝐚 ;ᴀ ;s ;ǝ ;𝐛𝐨𝐥𝐝 ;ǝɥʇ ;-; ",
     )
   )
@@ -267,7 +268,9 @@ test "a lone styled letter beside an operator is kept, whatever is around them" 
     ("× ", "𝐛", " "),
     ("−", "ⓐ", "."),
     (" ", "ᴀ", " < "),
-    (" ", "ɐ", " + "),
+    (" the ", "ɐ", " + "),
+    ("\t", "ɐ", " + "),
+    (" + ", "ɐ", "\t"),
     (" ", "𝐚", " - "),
     (" (", "𝐛", ")/"),
     (" ∀ ", "𝑥", " "),

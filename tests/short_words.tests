@@ -71,14 +71,47 @@ test "any two short words come back between flipped words, whatever parts them" 
 test "at the end of a phrase, a short word is read just where a word of ordinary letters is" {
   word = each("D", "UK", "DAY", "8D")
   flipped = decorated(word, upside_down)
+  (ordinary, turned) = ("d".repeat(word.size), "p".repeat(word.size))
   for before in ["", "well ", "well, ", "well\t", "(", "8 ", "1 + ", "so ", "ON "] {
     for after in ["", " well", ", well", "\twell", ")", " 8", " + 1", " so", " NO"] {
       for gap in [" ", ", ", " - ", "/", " = "] {
         for (left, right) in [(before, "{gap}ǝɥʇ{after}"), ("{before}ǝɥʇ{gap}", after)] {
-          expected = cleaned("{left}ddd{right}").replace("ddd", flipped).replace("ppp", word)
+          expected =
+            cleaned("{left}{ordinary}{right}").replace(ordinary, flipped).replace(turned, word)
           expect cleaned("{left}{flipped}{right}") == expected
         }
       }
     }
   }
+}
+
+test "a short word that isn't read doesn't keep the clause before it from being read" {
+  tail = each(", Λ is", ", ON air", ", ON", ", ɐ + b", ", ON 8")
+  expect cleaned("uo ǝɯoɔ{tail}") == "come on{tail}"
+}
+
+test "a clause that ends in ON or NO isn't all upside down" {
+  expect cleaned("uo ǝɯoɔ ON") == "uo come ON"
+  expect cleaned("8 NO ǝɯoɔ uo") == "8 NO come uo"
+}
+
+test "a letter stays if its line has real writing in its script, unless that's Latin" {
+  expect cleaned("ꓡꓲ ǝɹǝɥʇ ꓘ∩ ollǝɥ") == "ꓡꓲ there ꓘ∩ hello"
+  expect cleaned("το ǝɹǝɥʇ ᗡ ollǝɥ") == "το hello D there"
+  expect cleaned("éɟɐɔ ʇɐǝɹƃ - ɐ ʇɐɥʍ") == "what a - great café"
+}
+
+test "a short word's operator stays with a term that it protects" {
+  expect cleaned("ǝɥʇ ꓘ∩, 𝑥𝑦") == "the ꓘ∩, 𝑥𝑦"
+  expect cleaned("ǝɥʇ ꓘ∩\tʞ0ᄅ") == "the ꓘ∩\tʞ0ᄅ"
+}
+
+test "a number that's beside an operator is read whole or not at all" {
+  expect turns_into("ǝɥʇ/ʞϛ˙ϛㄣ", "45.5k/the")
+  expect cleaned("ǝɥʇ/ʞϛ˙ϛㄣ well") == "the/ʞϛ˙ϛㄣ well"
+  expect cleaned("ǝɥʇ = ʞϛ˙ᄅ") == "the = ʞϛ˙ᄅ"
+}
+
+test "a spaced-out word is read beside a dash, if it's between flipped words" {
+  expect turns_into("ǝɥʇ - o l l ǝ ɥ - ʇɐɥʇ", "that - hello - the")
 }
