@@ -66,3 +66,8 @@ test "a phrase only leaves a letter at either end if one space parts it from a r
   expect cleaned("s ᴀ ʙ 𝐬 𝐛𝐢𝐠") == "s ᴀ ʙ 𝐬 big"
   expect cleaned("𝐩𝐥𝐚𝐧 𝐀, 𝑥") == "plan A, 𝑥"
 }
+
+test "flipping doesn't bring a letter up to a row, by taking away the punctuation between them" {
+  expect cleaned("s ᴀ ʙ ¡ǝɥʇ s") == "s ᴀ ʙ the! s"
+  expect cleaned("s ǝɥʇ¿ ᴀ ʙ s") == "s ?the ᴀ ʙ s"
+}
