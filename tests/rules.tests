@@ -111,6 +111,7 @@ test "cleaning again changes nothing, in every text of up to five pieces" {
       "0;Ɩ;ㄥ;ϛㄣ;:; ǝɥʇ;注; ",
       "ϛㄣ:;0;∀;ɥ;-;ǝɥʇ ʇɐ; 𝑥𝑦; 𝐛𝐨𝐥𝐝",
       "ǝɥʇ ;∀ ;ꓘ∩ ;ʞ0ᄅ;ɥ0˙ϛㄣ;, ; +; the",
+      "s ᴀ ʙ ; ᴀ ʙ s;ǝɥʇ; s;s ;¡;(;)",
       "𝐚 ;ᴀ ;s ;ǝ ;𝐛𝐨𝐥𝐝 ;ǝɥʇ ;-; ",
     )
   )
