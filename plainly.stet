@@ -10,6 +10,7 @@ part proofs/plainly
 
 import unicode
 import ./characters
+import ./edges
 import ./judge
 import ./lines { Line }
 import ./phrases

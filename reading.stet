@@ -1,6 +1,7 @@
 // Reads a decorated phrase as plain text.
 
 import ./characters
+import ./edges { border }
 import ./lines { Glyph, Line }
 import ./phrases { Phrase }
 import ./promises
@@ -149,7 +150,7 @@ fn runs_in(phrase: Phrase, line: Line, tables: Tables) -> List<Run> {
     every run in result { run.alphabet == phrase.alphabet }
   }
 
-  (first, end) = extent(phrase, line, tables)
+  (first, end) = edges.extent(phrase, line, tables)
   if phrase.alphabet is some(alphabet) and tables.is_flipped(alphabet) {
     return [Run { first, end, alphabet }]
   }
@@ -187,53 +188,6 @@ fn written_in(glyph: Glyph, phrase: Phrase, tables: Tables) -> AlphabetId? {
   // The é of 𝐜𝐚𝐟é is only plain because the alphabet has no form for it.
   has_no_form = glyph.role is :letter and not tables.alphabets[alphabet].covers.has(glyph.base)
   if has_no_form or glyph.is_in(alphabet, tables) { alphabet } else { none }
-}
-
-// Returns the range of a phrase's glyphs, with the fancy punctuation that clings to its ends.
-fn extent(phrase: Phrase, line: Line, tables: Tables) -> (Size, Size) {
-  proved require is_phrase_of(phrase, line, tables)
-
-  claim never panics
-  claim terminates
-  claim border(line, phrase.first) <= result.0 < result.1 <= border(line, phrase.end)
-
-  var first = line.words[phrase.first].first, end = line.words[phrase.end - 1].end
-  alphabet = phrase.alphabet else return (first, end)
-
-  // In a script with no spaces, a word may be kept for touching this one. Flipping mustn't bring
-  // punctuation between them.
-  is_touched = [first - 1, end].any(at => line.glyphs.get(at)?.role is some(:letter | :digit))
-  if is_touched and tables.is_flipped(alphabet) and line.words[phrase.first].level is :unspaced {
-    return (first, end)
-  }
-
-  // If a flipped phrase holds one of a pair of brackets, the other has to turn over with it.
-  depth = if tables.is_flipped(alphabet) { line.glyphs[first..end].sum(depth_change) } else { 0 }
-
-  if line.is_apart(phrase.first) {
-    while first > 0 and clings(line.glyphs[first - 1], depth, alphabet, tables) { first -= 1 }
-  }
-
-  if line.is_apart(phrase.end) {
-    while end < line.glyphs.size and clings(line.glyphs[end], depth, alphabet, tables) { end += 1 }
-  }
-
-  (first, end)
-}
-
-fn clings(glyph: Glyph, depth: Int, alphabet: AlphabetId, tables: Tables) -> Bool {
-  is_missing_bracket = depth.sign() * depth_change(glyph) < 0
-  glyph.role is :punctuation
-    and glyph.is_in(alphabet, tables)
-    and (glyph.is_fancy() or is_missing_bracket)
-}
-
-fn depth_change(glyph: Glyph) -> Int {
-  match glyph.base {
-    '(' | '[' | '{' => 1
-    ')' | ']' | '}' => -1
-    else => 0
-  }
 }
 
 fn add_reading(edit plain: Text, glyph: Glyph, alphabet: AlphabetId, tables: Tables) {
@@ -274,18 +228,6 @@ pub spec fn is_phrase_of(phrase: Phrase, line: Line, tables: Tables) -> Bool {
   phrase.first < phrase.end <= line.words.size
     and tables.has_id(phrase.alphabet)
     and lines.are_read_by(line.glyphs, tables)
-}
-
-// A place in a gap that neither of the phrases next to it reaches past. It's the first space, if
-// the gap is between two words and has one.
-pub spec fn border(line: Line, gap_number: Int) -> Int {
-  claim 0 <= result <= line.glyphs.size
-
-  if gap_number <= 0 { return 0 }
-  if gap_number >= line.words.size { return line.glyphs.size }
-  first = line.words[gap_number - 1].end
-  gap = line.glyphs[first..line.words[gap_number].first]
-  first + (gap.find_where(glyph => glyph.role is :space | :tab) else 0)
 }
 
 pub spec fn is_from(each: Replacement, phrase: Phrase, line: Line, tables: Tables) -> Bool {

@@ -28,7 +28,7 @@ proof fn phrase_spares(
 
   claim promises.spares(line.glyphs, each, tables)
 
-  prove every at in reading.border(line, phrase.first)..reading.border(line, phrase.end) {
+  prove every at in edges.border(line, phrase.first)..edges.border(line, phrase.end) {
     not promises.must_stay(line.glyphs, at, each.was_flipped, tables)
   } by {
     phrase_is_clear(line, judged, phrase, at, each.was_flipped, tables)
@@ -44,7 +44,7 @@ proof fn phrase_is_clear(
   tables: Tables,
 ) {
   require is_safe_phrase(line, judged, phrase, tables)
-  require reading.border(line, phrase.first) <= at < reading.border(line, phrase.end)
+  require edges.border(line, phrase.first) <= at < edges.border(line, phrase.end)
   require if tables.is_flipped_id(phrase.alphabet) { is_flipped }
 
   claim not promises.must_stay(line.glyphs, at, is_flipped, tables)
@@ -67,13 +67,13 @@ proof fn phrase_is_clear(
 // Returns the number of the word that has a letter, which is between the borders of two gaps.
 spec fn word_at(line: Line, at: Int, low: Int, high: Int) -> Int {
   require 0 <= low < high <= line.words.size
-  require reading.border(line, low) <= at < reading.border(line, high)
+  require edges.border(line, low) <= at < edges.border(line, high)
   require line.glyphs[at].role.is_in_words()
   decreases high - low
 
   claim low <= result < high and line.words[result].first <= at < line.words[result].end
 
-  if high == low + 1 or at >= reading.border(line, high - 1) {
+  if high == low + 1 or at >= edges.border(line, high - 1) {
     high - 1
   } else {
     word_at(line, at, low, high - 1)
