@@ -1,5 +1,6 @@
 // Grows each decorated word into the phrase that will be cleaned with it.
 
+import ./edges
 import ./judge { Judged }
 import ./lettering
 import ./lines { Glyph, Line }
@@ -161,7 +162,8 @@ fn phrase_around(
     decreases end - first
 
     size = end - first
-    lands_before_row = is_flipped and spacing.has_row_after(end, line, tables)
+    lands_before_row =
+      is_flipped and lands_by_row(Phrase { first, end, alphabet }, :after, line, tables)
     loop {
       invariant is_grown_from(Phrase { first, end, alphabet }, at, taken, line, judged, tables)
       invariant end - first <= size
@@ -169,14 +171,15 @@ fn phrase_around(
       meets_row = if is_flipped {
         lands_before_row
       } else {
-        spacing.has_row_before(first, line, tables)
+        spacing.has_row_before(first, line.gap(first), line, tables)
       }
 
       if can_be_an_end(first, :before, reader, is_whole, meets_row, line, judged, tables) { break }
       first += 1
     }
 
-    lands_after_row = is_flipped and spacing.has_row_before(first, line, tables)
+    lands_after_row =
+      is_flipped and lands_by_row(Phrase { first, end, alphabet }, :before, line, tables)
     loop {
       invariant is_grown_from(Phrase { first, end, alphabet }, at, taken, line, judged, tables)
       invariant end - first <= size
@@ -184,7 +187,7 @@ fn phrase_around(
       meets_row = if is_flipped {
         lands_after_row
       } else {
-        spacing.has_row_after(end, line, tables)
+        spacing.has_row_after(end, line.gap(end), line, tables)
       }
 
       if can_be_an_end(end - 1, :after, reader, is_whole, meets_row, line, judged, tables) { break }
@@ -192,6 +195,26 @@ fn phrase_around(
     }
 
     if end - first == size { return Phrase { first, end, alphabet } }
+  }
+}
+
+// Whether the word that flipping brings to one side of a phrase could join a row there. The
+// punctuation that turns over with the phrase is no longer between them.
+fn lands_by_row(phrase: Phrase, side: Side, line: Line, tables: Tables) -> Bool {
+  proved require phrase.first < phrase.end <= line.words.size and tables.has_id(phrase.alphabet)
+
+  claim never panics
+  claim terminates
+
+  if side is :before {
+    if phrase.first == 0 { return false }
+    (first, _) = edges.extent(phrase, line, tables)
+    gap = line.glyphs[line.words[phrase.first - 1].end..first]
+    spacing.has_row_before(phrase.first, gap, line, tables)
+  } else {
+    next = line.words.get(phrase.end) else return false
+    (_, end) = edges.extent(phrase, line, tables)
+    spacing.has_row_after(phrase.end, line.glyphs[end..next.first], line, tables)
   }
 }
 

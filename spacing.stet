@@ -68,29 +68,24 @@ fn row_at(at: Size, taken: Size, edit searched: Size, line: Line, tables: Tables
 }
 
 // Whether a lone letter could join a row just before a gap. If cleaning left one there, it
-// might lengthen the row enough for a second cleaning to close it up.
-pub fn has_row_before(gap_number: Size, line: Line, tables: Tables) -> Bool {
-  proved require gap_number <= line.words.size
-
+// might lengthen the row enough for a second cleaning to close it up. `gap` is what cleaning leaves
+// of the gap.
+pub fn has_row_before(gap_number: Size, gap: [Glyph], line: Line, tables: Tables) -> Bool {
   claim never panics
   claim terminates
 
-  has_row(gap_number, gap_number - 1, line, tables)
+  is_one_space(gap) and is_row_or_letter(gap_number - 1, line, tables)
 }
 
-pub fn has_row_after(gap_number: Size, line: Line, tables: Tables) -> Bool {
-  proved require gap_number <= line.words.size
-
+pub fn has_row_after(gap_number: Size, gap: [Glyph], line: Line, tables: Tables) -> Bool {
   claim never panics
   claim terminates
 
-  has_row(gap_number, gap_number, line, tables)
+  is_one_space(gap) and is_row_or_letter(gap_number, line, tables)
 }
 
-fn has_row(gap_number: Size, neighbor: Int, line: Line, tables: Tables) -> Bool {
+fn is_row_or_letter(neighbor: Int, line: Line, tables: Tables) -> Bool {
   word = line.words.get(neighbor) else return false
-  if not is_one_space(line.gap(gap_number)) { return false }
-
   base = line.glyphs[word.first].base
   word.is_spaced or (is_lone(line, neighbor) and tables.lists(base))
 }
