@@ -1,6 +1,8 @@
 // The signs and exponents of upside-down numbers.
 
-import ./helpers { cleaned, turns_into }
+import unicode
+import ../alphabets { upside_down }
+import ./helpers { cleaned, cleaner, decorated, turns_into }
 
 test "a sign turns over with its number, inside its span" {
   expect turns_into("ʇɐɥʇ ɹoɟ ϛᄅ$", "$25 for that")
@@ -11,4 +13,53 @@ test "a sign turns over with its number, inside its span" {
 test "a sign stays if it also touches another word" {
   expect cleaned("ʎɐpoʇ ϛㄣ-well") == "45 today-well"
   expect cleaned("well%ϛᄅ ǝʌɐƃ") == "well%gave 25"
+}
+
+const numbers: List<Text> = [
+  "1", "5", "22", "45", "10", "2.50", "1,000", "7:45", "5G", "20k", "2.5k",
+]
+
+// Puts a quantity at each place in a flipped sentence, with upright text around that.
+fn expect_back(quantity: Str) {
+  for (before, after) in [("the ", " that"), ("", " that"), ("the ", ""), ("the (", ")!")] {
+    plain = before + quantity + after
+    flipped = decorated(plain, upside_down)
+    for (lead, tail) in [("", ""), ("well, ", ", then"), ("𝐰𝐞𝐥𝐥: ", "\tthen")] {
+      expect cleaned(lead + flipped + tail) == cleaned(lead) + plain + tail
+      span = cleaner.clean(lead + flipped + tail).spans.last() else panic("it has a span")
+      expect (span.source_start, span.source_end) == (lead.size, lead.size + flipped.size)
+    }
+  }
+}
+
+test "a number comes back with its signs, wherever it is in a sentence" {
+  (before, after) = each(
+    ("$", ""),
+    ("", "€"),
+    ("", "%"),
+    ("-", ""),
+    ("−", ""),
+    ("\u{2011}", ""),
+    ("－", "％"),
+    ("-$", ""),
+    ("£-", ""),
+    ("-", "%"),
+  )
+  for number in numbers { expect_back(before + number + after) }
+}
+
+test "every currency sign turns over with its number" {
+  for code in u32(0)..0x11_0000 {
+    sign = Char.of(code) else continue
+    if unicode.category(sign) is :currency_symbol { expect_back("{sign}25") }
+  }
+}
+
+test "a minus sign doesn't make a formula of the short word before it" {
+  word = each("a", "on", "D")
+  minus = each("-", "−")
+  for number in numbers + ["6"] {
+    plain = "{word} {minus}{number} that"
+    expect turns_into(decorated(plain, upside_down), plain)
+  }
 }
