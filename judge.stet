@@ -351,16 +351,16 @@ fn fill_with_letters(edit letters: List<Glyph>, word: [Glyph]) {
   }
 }
 
-// Whether a fancy word next to this one can't be in a flipped phrase with it. The ∀ of ∀ 𝑥 mustn't
-// become an A then, or a second cleaning would find the 𝑥 unprotected.
+// Whether a word next to this one is a term that mustn't be in a flipped phrase with it. The ∀ of ∀
+// 𝑥 mustn't become an A then, or a second cleaning would find the 𝑥 unprotected.
 fn has_operand(at: Size, judged: [Judged], letterings: [Lettering]) -> Bool {
   [at - 1, at + 1].any(position => {
     neighbor = judged.get(position) else return false
     match letterings[position] {
       :genuine => false
       :ordinary => neighbor.verdict is :kept  // It may be a term's coefficient.
-      :styled(_) => true  // It's only in a flipped phrase if that table has it too.
-      :borrowed(_) => neighbor.verdict is :kept or neighbor.alphabet != judged[at].alphabet
+      :styled(_) => neighbor.is_operand
+      :borrowed(_) => neighbor.verdict is :kept
     }
   })
 }

@@ -152,7 +152,8 @@ test "a formula's letter keeps the number that it's on" {
 }
 
 test "a group of decoration isn't held back for a reason that cleaning removes" {
-  expect cleaned("ϛㄣ:0∀ 𝐛𝐨𝐥𝐝") == "45:0∀ bold"
+  expect cleaned("ϛㄣ:0∀ 𝐛𝐨𝐥𝐝") == "A0:45 bold"
+  expect cleaned("ϛㄣ:0∀ 𝐢𝐬 𝐛𝐨𝐥𝐝") == "45:0∀ is bold"
   expect cleaned("ǝɥʇ ʇɐ-ɥϛ:ϛㄣ well") == "45:5h-at the well"
   expect cleaned("a-ɥϛ:ϛㄣ") == "a-ɥϛ:45"
 }

@@ -72,8 +72,10 @@ test "at the end of a phrase, a short word is read just where a word of ordinary
   word = each("D", "UK", "DAY", "8D")
   flipped = decorated(word, upside_down)
   (ordinary, turned) = ("d".repeat(word.size), "p".repeat(word.size))
-  for before in ["", "well ", "well, ", "well\t", "(", "8 ", "1 + ", "so ", "ON "] {
-    for after in ["", " well", ", well", "\twell", ")", " 8", " + 1", " so", " NO"] {
+  for before in [
+    "", "well ", "well, ", "well\t", "(", "8 ", "1 + ", "so ", "ON ", "𝐰𝐞𝐥𝐥: ", "ᴡᴇʟʟ: ",
+  ] {
+    for after in ["", " well", ", well", "\twell", ")", " 8", " + 1", " so", " NO", ", 𝐰𝐞𝐥𝐥"] {
       for gap in [" ", ", ", " - ", "/", " = "] {
         for (left, right) in [(before, "{gap}ǝɥʇ{after}"), ("{before}ǝɥʇ{gap}", after)] {
           expected =
