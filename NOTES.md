@@ -9,8 +9,6 @@
   assume not, so `ϛㄣ ㄥ` gives `45 ㄥ`.
 - **Where "as today" would read half of a number, which wins?** We assume that "whole or not at all"
   does. So `ϛㄣ:ㄥ` by itself gives `7:45`, and all of it stays on a line that has Chinese.
-- **Should a plain sign turn over with the number that it's on, at the end of a phrase?** We assume not,
-  since it could be upright. So "$45 saved" gives `45 saved$`, and "-45 degrees" gives `45 degrees-`.
 - **Can `2024` between flipped words be upright, since the table would have written `ㄣᄅ0ᄅ`?** We assume
   that a generator left its digits plain, so `ǝɥʇ 2024 ǝɥʇ` gives `the 4202 the`. A keycap turns over too,
   so `6️⃣` gives a 9.
@@ -84,6 +82,9 @@ reason to keep a word has to be one that cleaning its neighbors can't remove.
   the line.
 - A flipped number may have a symbol for its unit, as `⅁ϛ` for 5G does. Letters on a group, as in
   7:30pm, are read or kept with the whole number.
+- A currency sign, `%` or minus that touches a flipped number turns over with it, and so do several
+  together, as in -$45. They stay if they touch another word too, and a minus stays if it protects a
+  term that's kept. A hyphen is a minus there, and so are wide and small forms, but a dash isn't.
 - A flipped table with no point or comma of its own ties digits with plain ones.
 - Rule 4 outranks reading a number whole. If a group is only kept for a hyphen or an operator that
   cleaning may change, as in `ʇɐ-ɥϛ:ϛㄣ`, a group that's decoration by itself is read without it.

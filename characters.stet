@@ -116,6 +116,14 @@ pub fn is_presentation_selector(c: Char) -> Bool { c is '\u{fe0e}' | '\u{fe0f}' 
 // The last is one that a line can't break at.
 pub fn is_hyphen(c: Char) -> Bool { c is '-' | '\u{2010}' | '\u{2011}' }
 
+// The last two are its small and wide forms.
+pub fn is_minus(c: Char) -> Bool { is_hyphen(c) or c is '−' | '\u{fe63}' | '\u{ff0d}' }
+
+// A minus, a percent sign or a currency's sign, which is part of the number that it touches.
+pub fn is_sign(c: Char) -> Bool {
+  is_minus(c) or c is '%' | '\u{fe6a}' | '\u{ff05}' or unicode.category(c) is :currency_symbol
+}
+
 // A sum, a product, an integral or the like, which may have limits, as in ∫₀¹.
 pub fn is_big_operator(c: Char) -> Bool { c is '∏'..='∑' | '∫'..='∳' | '⋀'..='⋃' | '⨀'..='⨜' }
 

@@ -60,8 +60,11 @@ pub fn judge_words(line: Line, tables: Tables) -> List<Judged> {
   surroundings = surroundings_in(line, letterings)
   var judged = List.filled_by(line.words.size, at => {
     verdict = verdict_on(letterings[at], surroundings[at])
-    is_operand = is_protected(letterings[at], surroundings[at].beside, verdict)
-    Judged { verdict, alphabet: alphabets[at], is_operand }
+    Judged {
+      verdict,
+      alphabet: alphabets[at],
+      is_operand: is_protected(letterings[at], surroundings[at].beside, verdict),
+    }
   })
 
   keep_terms(edit judged, letterings, surroundings, line, tables)
@@ -78,7 +81,7 @@ pub fn judge_words(line: Line, tables: Tables) -> List<Judged> {
     invariant are_safe(judged, line, tables)
 
     word = line.words[at]
-    if not is_turnable(word, letterings[at], scripts, line, tables) { continue }
+    if not is_turnable(word, letterings[at], scripts, line) { continue }
     judged[at].verdict = :turnable
 
     // One letter is never decoration, even with no operator beside it.
@@ -102,7 +105,7 @@ pub fn judge_words(line: Line, tables: Tables) -> List<Judged> {
 
     if has_operand(at, judged, letterings) {
       judged[at].verdict = :kept
-    } else if [at - 1, at + 1].any(side => judged.get(side)?.is_operand == true) {
+    } else if [at - 1, at + 1].any(side => is_operand(side, judged)) {
       judged[at].verdict = :turnable
     }
   }
@@ -115,6 +118,9 @@ pub fn judge_words(line: Line, tables: Tables) -> List<Judged> {
 
   judged
 }
+
+// `at` may be past either end of the line.
+pub fn is_operand(at: Int, judged: [Judged]) -> Bool { judged.get(at)?.is_operand == true }
 
 fn is_protected(word: Lettering, beside: Beside, verdict: Verdict) -> Bool {
   beside is not :nothing and match word {
@@ -196,13 +202,7 @@ fn kept_but_spelled(
 
 // Whether a kept word is neither real writing nor a styled term. A borrowed one mixes scripts or is
 // Latin, so it was only kept for an operator.
-fn is_turnable(
-  word: Word,
-  letters: Lettering,
-  scripts: Set<Script>,
-  line: Line,
-  tables: Tables,
-) -> Bool {
+fn is_turnable(word: Word, letters: Lettering, scripts: Set<Script>, line: Line) -> Bool {
   glyphs = line.glyphs_of(word)
   is_real = letters is :genuine
     and (lettering.is_real_word(glyphs)

@@ -1,5 +1,6 @@
 // Grows each decorated word into the phrase that will be cleaned with it.
 
+import ./characters
 import ./edges
 import ./judge { Judged }
 import ./lettering
@@ -199,7 +200,7 @@ fn phrase_around(
 }
 
 // Whether the word that flipping brings to one side of a phrase could join a row there. The
-// punctuation that turns over with the phrase is no longer between them.
+// punctuation that may turn over with the phrase is no longer between them.
 fn lands_by_row(phrase: Phrase, side: Side, line: Line, tables: Tables) -> Bool {
   proved require phrase.first < phrase.end <= line.words.size and tables.has_id(phrase.alphabet)
 
@@ -208,12 +209,12 @@ fn lands_by_row(phrase: Phrase, side: Side, line: Line, tables: Tables) -> Bool 
 
   if side is :before {
     if phrase.first == 0 { return false }
-    (first, _) = edges.extent(phrase, line, tables)
+    (first, _) = edges.extent(phrase, edges.Operands {}, line, tables)
     gap = line.glyphs[line.words[phrase.first - 1].end..first]
     spacing.has_row_before(phrase.first, gap, line, tables)
   } else {
     next = line.words.get(phrase.end) else return false
-    (_, end) = edges.extent(phrase, line, tables)
+    (_, end) = edges.extent(phrase, edges.Operands {}, line, tables)
     spacing.has_row_after(phrase.end, line.glyphs[end..next.first], line, tables)
   }
 }
@@ -344,8 +345,8 @@ fn can_be_an_end(
 
   if judged[at].verdict is :turnable {
     // An operator can't be read without its operand.
-    outside = judged.get(if side is :before { at - 1 } else { at + 1 })
-    if outside?.is_operand == true and word.any(glyph => glyph.is_operator_itself()) {
+    outside = if side is :before { at - 1 } else { at + 1 }
+    if judge.is_operand(outside, judged) and word.any(glyph => glyph.is_operator_itself()) {
       return false
     }
 
@@ -355,7 +356,7 @@ fn can_be_an_end(
       return is_outermost
         and is_whole_clause
         and not may_join_row
-        and not is_in_formula(number.first, number.end, line)
+        and not is_in_formula(number.first, number.end, side, line)
     }
   } else if reader.takes_number(judged[at]) {
     // Once it's read, a digit can only join a row if some table has it in its plain form.
@@ -374,11 +375,25 @@ fn can_be_an_end(
   is_whole_clause
     and not is_plain_number
     and not is_on_or_no(word)
-    and not is_in_formula(at, at + 1, line)
+    and not is_in_formula(at, at + 1, side, line)
 }
 
-fn is_in_formula(first: Size, end: Size, line: Line) -> Bool {
-  [first, end].any(gap => line.gap(gap).any(glyph => glyph.role is :operator))
+// Whether the words at one side of a phrase have an operator beside them. The minus of one of the
+// phrase's numbers, as in ϛ−, isn't one.
+fn is_in_formula(first: Size, end: Size, side: Side, line: Line) -> Bool {
+  [first, end].any(gap_number => {
+    gap = line.gap(gap_number)
+    has_sign = (gap_number == end or side is :after) and starts_with_sign(gap_number, line)
+    gap.find_last_where(glyph => glyph.role is :operator) is some(at) and (at > 0 or not has_sign)
+  })
+}
+
+fn starts_with_sign(gap_number: Size, line: Line) -> Bool {
+  number = line.words.get(gap_number - 1) else return false
+  line.glyphs[number.end - 1].role is :digit
+    and line.gap(gap_number) is [sign, ..]
+    and characters.is_minus(sign.base)
+    and line.is_apart(gap_number)
 }
 
 spec fn is_grown_from(

@@ -89,7 +89,7 @@ fn Cleaner.clean_line(self, source: Str, start: Size, end: Size) -> List<Replace
   line.set_words(spacing.with_rows_joined(line, @tables))
   judged = judge.judge_words(line, @tables)
   found = phrases.find_phrases(line, judged, @tables)
-  replacements = reading.replacements_for_all(found, line, @tables)
+  replacements = reading.replacements_for_all(found, judged, line, @tables)
   prove every each in replacements { promises.spares(line.glyphs, each, @tables) } by {
     prove every phrase in found {
       if reading.is_from(each, phrase, line, @tables) {

@@ -1,7 +1,8 @@
 // Reads a decorated phrase as plain text.
 
 import ./characters
-import ./edges { border }
+import ./edges { Operands, border }
+import ./judge { Judged, is_operand }
 import ./lines { Glyph, Line }
 import ./phrases { Phrase }
 import ./promises
@@ -11,7 +12,12 @@ import ./tables { AlphabetId, Tables }
 // Neighboring glyphs in one alphabet, which get one span.
 data Run { first: Size, end: Size, alphabet: AlphabetId }
 
-pub fn replacements_for_all(phrases: [Phrase], line: Line, tables: Tables) -> List<Replacement> {
+pub fn replacements_for_all(
+  phrases: [Phrase],
+  judged: [Judged],
+  line: Line,
+  tables: Tables,
+) -> List<Replacement> {
   proved require every phrase in phrases { is_phrase_of(phrase, line, tables) }
   proved require every at in 1..phrases.size { phrases[at - 1].end <= phrases[at].first }
 
@@ -32,13 +38,23 @@ pub fn replacements_for_all(phrases: [Phrase], line: Line, tables: Tables) -> Li
       covers_glyphs(each, line.glyphs, 0, border(line, phrases[at - 1].end))
     }
 
-    all.append(replacements_for(phrase, line, tables))
+    operands = Operands {
+      before: is_operand(phrase.first - 1, judged) and phrases.get(at - 1)?.end != phrase.first,
+      after: is_operand(phrase.end, judged) and phrases.get(at + 1)?.first != phrase.end,
+    }
+
+    all.append(replacements_for(phrase, operands, line, tables))
   }
 
   all
 }
 
-fn replacements_for(phrase: Phrase, line: Line, tables: Tables) -> List<Replacement> {
+fn replacements_for(
+  phrase: Phrase,
+  operands: Operands,
+  line: Line,
+  tables: Tables,
+) -> List<Replacement> {
   proved require is_phrase_of(phrase, line, tables)
 
   claim never panics
@@ -48,7 +64,7 @@ fn replacements_for(phrase: Phrase, line: Line, tables: Tables) -> List<Replacem
   claim every each in result { promises.is_reading(each, line.glyphs, tables) }
 
   dropped = spaces_to_drop(phrase, line, tables)
-  runs_in(phrase, line, tables).map(run => replacement_for(run, dropped, line, tables))
+  runs_in(phrase, operands, line, tables).map(run => replacement_for(run, dropped, line, tables))
 }
 
 fn replacement_for(run: Run, dropped: Set<Int>, line: Line, tables: Tables) -> Replacement {
@@ -140,7 +156,7 @@ fn spaces_to_drop(phrase: Phrase, line: Line, tables: Tables) -> Set<Int> {
 }
 
 // A run goes on over spaces and punctuation, and stops at a letter that was left plain on purpose.
-fn runs_in(phrase: Phrase, line: Line, tables: Tables) -> List<Run> {
+fn runs_in(phrase: Phrase, operands: Operands, line: Line, tables: Tables) -> List<Run> {
   proved require is_phrase_of(phrase, line, tables)
 
   claim never panics
@@ -150,7 +166,7 @@ fn runs_in(phrase: Phrase, line: Line, tables: Tables) -> List<Run> {
     every run in result { run.alphabet == phrase.alphabet }
   }
 
-  (first, end) = edges.extent(phrase, line, tables)
+  (first, end) = edges.extent(phrase, operands, line, tables)
   if phrase.alphabet is some(alphabet) and tables.is_flipped(alphabet) {
     return [Run { first, end, alphabet }]
   }

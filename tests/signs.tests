@@ -63,3 +63,21 @@ test "a minus sign doesn't make a formula of the short word before it" {
     expect turns_into(decorated(plain, upside_down), plain)
   }
 }
+
+test "a sign turns over if only punctuation parts it from another word" {
+  expect cleaned("well:%ϛᄅ ǝʌɐƃ") == "well:gave 25%"
+  expect cleaned("ǝɥʇ ϛᄅ$,well") == "$25 the,well"
+}
+
+test "a sign stays with a number that isn't read, and a word has no sign" {
+  expect cleaned("$100 ollǝɥ 100%") == "$100 hello 100%"
+  expect cleaned("-ollǝɥ$") == "-hello$"
+  expect cleaned("$𝟒𝟓%") == "$45%"
+}
+
+test "a minus stays if it protects a term" {
+  expect cleaned("ǝɥʇ ϛㄣ- {each("𝑥", "𝑥𝑦", "2.5𝑥", "ʀ", "ʞ0ᄅ well")}").starts_with("45 the- ")
+  expect cleaned("𝑥𝑦 −ϛㄣ ǝɥʇ") == "𝑥𝑦 −the 45"
+  expect cleaned("ǝɥʇ ϛㄣ- 𝐢𝐬 𝐜𝐨𝐥𝐝") == "-45 the is cold"
+  expect cleaned("ǝɥʇ ϛㄣ- ɐ well") == "-45 the ɐ well"
+}
