@@ -1,4 +1,4 @@
-// The signs and exponents of upside-down numbers.
+// The signs of upside-down numbers.
 
 import unicode
 import ../alphabets { upside_down }
