@@ -1,6 +1,6 @@
 // Exponents and indexes in upside-down text, where they come before their words.
 
-import ./helpers { cleaned, turns_into }
+import ./helpers { cleaned, expect_back, turns_into }
 
 test "an exponent turns over with its number or its word, and stays raised" {
   expect turns_into("ǝɹǝɥ sǝɹʇǝɯ ²0Ɩ sᴉ ɐǝɹɐ ǝɥʇ", "the area is 10² metres here")
@@ -8,3 +8,24 @@ test "an exponent turns over with its number or its word, and stays raised" {
 }
 
 test "one that follows a flipped word stays where it is" { expect cleaned("ɐǝɹɐ²") == "area²" }
+
+const exponents: List<Text> = [
+  "²", "²³", "⁻²", "ⁿ", "ⁿ⁺¹", "ⁿ⁺ᵃᵇᶜᵈ", "⁽ⁿ⁾", "².⁵", "₂", "₁²", "ᵗʰ", "⁺",
+]
+
+test "a number or a word comes back with its exponent, wherever it is in a sentence" {
+  exponent = exponents[each(0..exponents.size)]
+  for base in [
+    "1", "10", "2", "22", "45", "2.5", "1,000", "20k", "20 m", "cm", "area", "x", "D", "FT", "L",
+  ] {
+    expect_back(base + exponent)
+  }
+}
+
+test "so do several, with their signs, whatever parts them" {
+  gap = each(" ", ", ", ",", " + ", "×", "/", " - ")
+  quantities = ["10²", "-10⁻²", "$45³", "7ⁿ%", "m²", "s⁻¹", "x₁", "6²", "5", "AT²"]
+  for first in quantities {
+    for second in quantities { expect_back("this {first}{gap}{second} here") }
+  }
+}

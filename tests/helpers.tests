@@ -34,3 +34,16 @@ pub fn decorated(text: Str, alphabet: Alphabet) -> Text {
 pub fn turns_into(source: Str, plain: Str) -> Bool {
   cleaned(source) == plain and spans_of(source) == ["upside down: {source} > {plain}"]
 }
+
+// Puts a quantity at each place in a flipped sentence, with upright text around that.
+pub fn expect_back(quantity: Str) {
+  for (before, after) in [("the ", " that"), ("", " that"), ("the ", ""), ("the (", ")!")] {
+    plain = before + quantity + after
+    flipped = decorated(plain, alphabets.upside_down)
+    for (lead, tail) in [("", ""), ("well, ", ", then"), ("𝐰𝐞𝐥𝐥: ", "\tthen")] {
+      expect cleaned(lead + flipped + tail) == cleaned(lead) + plain + tail
+      span = cleaner.clean(lead + flipped + tail).spans.last() else panic("it has a span")
+      expect (span.source_start, span.source_end) == (lead.size, lead.size + flipped.size)
+    }
+  }
+}

@@ -2,7 +2,7 @@
 
 import unicode
 import ../alphabets { upside_down }
-import ./helpers { cleaned, cleaner, decorated, turns_into }
+import ./helpers { cleaned, decorated, expect_back, turns_into }
 
 test "a sign turns over with its number, inside its span" {
   expect turns_into("ʇɐɥʇ ɹoɟ ϛᄅ$", "$25 for that")
@@ -18,19 +18,6 @@ test "a sign stays if it also touches another word" {
 const numbers: List<Text> = [
   "1", "5", "22", "45", "10", "2.50", "1,000", "7:45", "5G", "20k", "2.5k",
 ]
-
-// Puts a quantity at each place in a flipped sentence, with upright text around that.
-fn expect_back(quantity: Str) {
-  for (before, after) in [("the ", " that"), ("", " that"), ("the ", ""), ("the (", ")!")] {
-    plain = before + quantity + after
-    flipped = decorated(plain, upside_down)
-    for (lead, tail) in [("", ""), ("well, ", ", then"), ("𝐰𝐞𝐥𝐥: ", "\tthen")] {
-      expect cleaned(lead + flipped + tail) == cleaned(lead) + plain + tail
-      span = cleaner.clean(lead + flipped + tail).spans.last() else panic("it has a span")
-      expect (span.source_start, span.source_end) == (lead.size, lead.size + flipped.size)
-    }
-  }
-}
 
 test "a number comes back with its signs, wherever it is in a sentence" {
   (before, after) = each(
