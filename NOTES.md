@@ -32,8 +32,8 @@
 5. Every style span points to the text that it came from.
 6. Nothing changes without my being told: outside the spans, the result is my text, byte for byte.
 7. No text can crash the cleaner, or take time out of step with its length.
-8. A number between the words of an upside-down sentence comes back with its value and in its place,
-   unless rule 3 keeps it, it has an exponent (rule 2), or it's part of a formula's term (rule 1).
+8. A number between the words of an upside-down sentence comes back in its place, with its value,
+   sign and exponent, unless a real script (rule 3) or a formula (rules 1 and 2) keeps it.
 
 Rule 4 rests on the design. Only a word that's judged to be decoration starts any cleaning, every such
 word is cleaned, and cleaning never takes away what kept another word from being judged so. A new
@@ -85,6 +85,10 @@ reason to keep a word has to be one that cleaning its neighbors can't remove.
 - A currency sign, `%` or minus that touches a flipped number turns over with it, and so do several
   together, as in -$45. They stay if they touch another word too, and a minus stays if it protects a
   term that's kept. A hyphen is a minus there, and so are wide and small forms, but a dash isn't.
+- An exponent or an index that touches the start of a flipped word or number turns over with it, and
+  stays raised or lowered. It stays where it is if it touches another word too, or a closing bracket
+  on one, or a sign such as `∑`, or if it protects a term that's kept. One that comes after a word is
+  upright, and keeps a number that it's on. A phrase is cut short if two exponents would run together.
 - A flipped table with no point or comma of its own ties digits with plain ones.
 - Rule 4 outranks reading a number whole. If a group is only kept for a hyphen or an operator that
   cleaning may change, as in `ʇɐ-ɥϛ:ϛㄣ`, a group that's decoration by itself is read without it.

@@ -1,6 +1,7 @@
 // Finds what's cleaned with a phrase, in the gaps at its ends.
 
 import ./characters
+import ./exponents
 import ./lines { Glyph, Line }
 import ./phrases { Phrase }
 import ./tables { AlphabetId, Tables }
@@ -9,7 +10,7 @@ import ./tables { AlphabetId, Tables }
 pub data Operands { before: Bool = false, after: Bool = false }
 
 // Returns the range of a phrase's glyphs, with the fancy punctuation that clings to its ends. A
-// flipped one also takes the signs of a number there.
+// flipped one also takes the signs of a number or an exponent there.
 pub fn extent(phrase: Phrase, operands: Operands, line: Line, tables: Tables) -> (Size, Size) {
   proved require phrase.first < phrase.end <= line.words.size and tables.has_id(phrase.alphabet)
 
@@ -27,15 +28,15 @@ pub fn extent(phrase: Phrase, operands: Operands, line: Line, tables: Tables) ->
     return (first, end)
   }
 
+  // Nor may it part the phrase from an exponent that touches the next word too, as in ǝɥʇ²ϛㄣ.
+  if tables.is_flipped(alphabet) and shares_exponent(phrase.end, line) { return (first, end) }
+
   // If a flipped phrase holds one of a pair of brackets, the other has to turn over with it.
   depth = if tables.is_flipped(alphabet) { line.glyphs[first..end].sum(depth_change) } else { 0 }
 
   if tables.is_flipped(alphabet) {
-    if has_number(line.glyphs_of(line.words[phrase.first])) {
-      first -= signs_before(phrase.first, operands.before, line)
-    }
-
-    if line.glyphs[end - 1].role is :digit { end += signs_after(phrase.end, operands.after, line) }
+    first -= signs_before(phrase, operands.before, line)
+    end += signs_after(phrase, operands.after, line)
   }
 
   if line.is_apart(phrase.first) {
@@ -49,25 +50,54 @@ pub fn extent(phrase: Phrase, operands: Operands, line: Line, tables: Tables) ->
   (first, end)
 }
 
-// A flipped number's unit comes before it, as in ʞ0ᄅ.
-fn has_number(word: [Glyph]) -> Bool {
-  proved require word.size > 0
-
-  word[0].role is :digit or word[word.size - 1].role is :digit
+// Whether an exponent comes straight after a phrase. Flipping mustn't bring another one up to it.
+pub fn is_before_exponent(phrase: Phrase, line: Line) -> Bool {
+  line.glyphs.get(line.words[phrase.end - 1].end)?.level is some(:raised | :lowered)
 }
 
-// Counts the signs at the end of a gap that go with the number after it. None do if they touch
-// another word too.
-fn signs_before(gap_number: Size, has_operand: Bool, line: Line) -> Size {
-  gap = line.gap(gap_number)
-  if gap_number > 0 and gap.all(is_sign) { return 0 }
-  last = gap.find_last_where(glyph => not can_move(glyph, has_operand)) else return gap.size
-  gap.size - 1 - last
+// Whether the words after a gap start with an exponent, which has a word on each side of it.
+fn shares_exponent(gap_number: Size, line: Line) -> Bool {
+  if not line.is_closed(gap_number) { return false }
+  size = line.words[gap_number..].find_where(word => not word.level.is_small()) else return false
+  size > 0 and line.is_closed(gap_number + size)
 }
 
-fn signs_after(gap_number: Size, has_operand: Bool, line: Line) -> Size {
-  gap = line.gap(gap_number)
-  if gap_number < line.words.size and gap.all(is_sign) { return 0 }
+// In the source, a number's exponent and unit come before it, as in ²0Ɩ and ʞ0ᄅ.
+fn starts_with_number(phrase: Phrase, line: Line) -> Bool {
+  words = line.words[phrase.first..phrase.end]
+  word = words.first_where(each => not each.level.is_small()) else return false
+  line.glyphs[word.first].role is :digit or line.glyphs[word.end - 1].role is :digit
+}
+
+// Counts the signs that go with the start of a phrase: first those of an exponent, as in ⁺ɐN, and
+// then those of a number. None do if they touch another word too.
+fn signs_before(phrase: Phrase, has_operand: Bool, line: Line) -> Size {
+  gap = line.gap(phrase.first)
+  var left = count_left(gap, glyph => glyph.level.is_small() and glyph.role is not :space | :tab)
+  if left < gap.size
+      and (has_operand
+        or exponents.has_host(phrase.first, line)
+        or is_before_exponent(phrase, line)) {
+    return 0
+  }
+
+  if starts_with_number(phrase, line) and not (phrase.first > 0 and gap[..left].all(is_sign)) {
+    left = count_left(gap[..left], glyph => can_move(glyph, has_operand))
+  }
+
+  gap.size - left
+}
+
+// How much of a gap is left when some glyphs are taken from its end.
+fn count_left(gap: [Glyph], is_taken: pure fn(Glyph) -> Bool) -> Size {
+  last = gap.find_last_where(glyph => not is_taken(glyph)) else return 0
+  last + 1
+}
+
+fn signs_after(phrase: Phrase, has_operand: Bool, line: Line) -> Size {
+  gap = line.gap(phrase.end)
+  if line.glyphs[line.words[phrase.end - 1].end - 1].role is not :digit { return 0 }
+  if phrase.end < line.words.size and gap.all(is_sign) { return 0 }
   gap.find_where(glyph => not can_move(glyph, has_operand)) else gap.size
 }
 

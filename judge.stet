@@ -2,6 +2,7 @@
 
 import unicode { Script }
 import ./characters
+import ./exponents
 import ./lettering { Lettering, Styled, alphabet_of, lettering_of }
 import ./lines { Glyph, Line, Word }
 import ./numbers { Number }
@@ -17,8 +18,10 @@ import ./tables { AlphabetId, Tables }
 //   flipped phrase.
 // - `turnable` could be a real letter or part of a formula, as ᗡ could, but a flipped table can
 //   spell it. It's cleaned only in a flipped phrase, where a word of ordinary letters would be.
+// - `exponent` is raised or lowered, and leads up to a word. It's never made plain, but it moves
+//   with that word in a flipped phrase.
 // - `kept` is never cleaned.
-pub type Verdict = decoration | doubtful | neutral | numeral | turnable | kept
+pub type Verdict = decoration | doubtful | neutral | numeral | turnable | exponent | kept
 
 pub data Judged {
   verdict: Verdict,
@@ -69,7 +72,14 @@ pub fn judge_words(line: Line, tables: Tables) -> List<Judged> {
 
   keep_terms(edit judged, letterings, surroundings, line, tables)
 
-  found = numbers.find_numbers(line, tables)
+  leading = exponents.leading_exponents(line, judged)
+  for at in leading {
+    invariant are_safe(judged, line, tables)
+
+    judged[at].verdict = :exponent
+  }
+
+  found = numbers.find_numbers(line, leading, tables)
   spelled = kept_but_spelled(judged, letterings, surroundings, line, tables)
   scripts = if found.is_empty() and spelled.is_empty() {
     Set<Script>()
@@ -311,7 +321,7 @@ fn can_be_read(number: Number, judged: [Judged], scripts: Set<Script>, line: Lin
   })
 
   not (is_everyday and scripts.has(:latin))
-    and not judged[number.first..number.end].any(group => group.verdict is :kept)
+    and not judged[number.first..number.end].any(group => group.verdict is :exponent | :kept)
 }
 
 // Tells each group that it's in the number. If one of them is only turnable, so are all that aren't
@@ -359,7 +369,7 @@ fn has_operand(at: Size, judged: [Judged], letterings: [Lettering]) -> Bool {
     match letterings[position] {
       :genuine => false
       :ordinary => neighbor.verdict is :kept  // It may be a term's coefficient.
-      :styled(_) => neighbor.is_operand
+      :styled(_) => neighbor.is_operand and neighbor.verdict is not :exponent
       :borrowed(_) => neighbor.verdict is :kept
     }
   })

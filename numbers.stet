@@ -12,7 +12,8 @@ import ./tables { AlphabetId, Tables }
 pub data Number { first: Size, end: Size, readers: List<AlphabetId> }
 
 // Leaves out the numbers that have nothing fancy from a flipped table, since they could be upright.
-pub fn find_numbers(line: Line, tables: Tables) -> List<Number> {
+// `leading` has the words of the exponents that can turn over with the word after them.
+pub fn find_numbers(line: Line, leading: Set<Int>, tables: Tables) -> List<Number> {
   claim never panics
   claim terminates
   claim every number in result { is_number_of(number, line, tables) }
@@ -30,7 +31,7 @@ pub fn find_numbers(line: Line, tables: Tables) -> List<Number> {
     words = line.words[first..end]
     if words.any(word => line.glyphs_of(word).any(is_flipped_form))
         and (words.size > 1 or is_any_digits(line.glyphs_of(words[0]), tables)) {
-      numbers.push(Number(first, end, line, tables))
+      numbers.push(Number(first, end, leading, line, tables))
     }
 
     first = end
@@ -39,15 +40,17 @@ pub fn find_numbers(line: Line, tables: Tables) -> List<Number> {
   numbers
 }
 
-fn Number.new(first: Size, end: Size, line: Line, tables: Tables) -> Number {
+fn Number.new(first: Size, end: Size, leading: Set<Int>, line: Line, tables: Tables) -> Number {
   proved require first < end <= line.words.size
 
   claim never panics
   claim terminates
   claim is_number_of(result, line, tables)
 
-  // An exponent is always kept, so turning the number over would part the two.
-  has_exponent = (line.is_closed(first) and line.words[first - 1].level.is_small())
+  // Any other exponent is kept, so turning the number over would part the two.
+  has_exponent = (line.is_closed(first)
+      and line.words[first - 1].level.is_small()
+      and not leading.has(first - 1))
     or (line.is_closed(end) and line.words[end].level.is_small())
   if has_exponent { return Number { first, end, readers: [] } }
 

@@ -2,6 +2,7 @@
 
 import ./characters
 import ./edges
+import ./exponents
 import ./judge { Judged }
 import ./lettering
 import ./lines { Glyph, Line }
@@ -99,7 +100,9 @@ fn phrase_beside(
   for alphabet in number.readers {
     phrase = phrase_around(at, taken, Reader { alphabet, has_words: true }, line, judged, tables)
     words = line.words[phrase.first..phrase.end]
-    if not words.all(word => numbers.is_digits(line.glyphs_of(word), alphabet, tables)) {
+    if not words.all(
+      word => word.level.is_small() or numbers.is_digits(line.glyphs_of(word), alphabet, tables)
+    ) {
       return phrase
     }
 
@@ -131,7 +134,7 @@ fn phrase_around(
   alphabet = reader.alphabet
   var first = at, end = at + 1
   while first > taken
-      and can_cross(first, alphabet, line, tables)
+      and can_cross(first, alphabet, line, judged, tables)
       and can_join(first - 1, reader, line, judged, tables) {
     invariant is_grown_from(Phrase { first, end, alphabet }, at, taken, line, judged, tables)
 
@@ -139,7 +142,7 @@ fn phrase_around(
   }
 
   while end < judged.size
-      and can_cross(end, alphabet, line, tables)
+      and can_cross(end, alphabet, line, judged, tables)
       and can_join(end, reader, line, judged, tables) {
     invariant is_grown_from(Phrase { first, end, alphabet }, at, taken, line, judged, tables)
 
@@ -179,8 +182,9 @@ fn phrase_around(
       first += 1
     }
 
+    start = exponents.start_of_exponent(first, taken, judged)
     lands_after_row =
-      is_flipped and lands_by_row(Phrase { first, end, alphabet }, :before, line, tables)
+      is_flipped and lands_by_row(Phrase { first: start, end, alphabet }, :before, line, tables)
     loop {
       invariant is_grown_from(Phrase { first, end, alphabet }, at, taken, line, judged, tables)
       invariant end - first <= size
@@ -195,7 +199,18 @@ fn phrase_around(
       end -= 1
     }
 
-    if end - first == size { return Phrase { first, end, alphabet } }
+    if end - first < size { continue }
+
+    phrase = Phrase { first, end, alphabet }
+    if not is_flipped or start == first or exponents.protects_operand(start, line, judged) {
+      return phrase
+    }
+
+    if not edges.is_before_exponent(phrase, line) { return Phrase { ..phrase, first: start } }
+
+    // The exponents of ²0Ɩ ǝɥʇ³ would run together, so one of their words has to go.
+    if size == 1 { return phrase }
+    if end - 1 > at { end -= 1 } else { first = at }
   }
 }
 
@@ -219,9 +234,10 @@ fn lands_by_row(phrase: Phrase, side: Side, line: Line, tables: Tables) -> Bool 
   }
 }
 
-// A flipped phrase grows over turnable words, and over ON and NO, in case it goes on past them. If
-// it doesn't, they have no say in whether its clause is whole. This returns the number of the gap
-// at which the phrase stops without them, given the `edge` that it grew to from the word at `seed`.
+// A flipped phrase grows over turnable words, exponents, ON and NO, in case it goes on past them.
+// If it doesn't, they have no say in whether its clause is whole. This returns the number of the
+// gap at which the phrase stops without them, given the `edge` that it grew to from the word at
+// `seed`.
 fn firm_edge(
   seed: Size,
   edge: Size,
@@ -243,7 +259,9 @@ fn firm_edge(
   for step in 0..count {
     at = if side is :before { edge + step } else { edge - 1 - step }
     if can_be_an_end(at, side, reader, is_whole, false, line, judged, tables) { break }
-    if judged[at].verdict is :turnable or is_on_or_no(line.glyphs_of(line.words[at])) {
+    if judged[at].verdict is :turnable
+        or (judged[at].verdict is :exponent and side is :after)
+        or is_on_or_no(line.glyphs_of(line.words[at])) {
       firm = if side is :before { at + 1 } else { at }
       is_whole = ends_clause(line, firm)
     }
@@ -269,6 +287,7 @@ fn can_join(at: Size, reader: Reader, line: Line, judged: [Judged], tables: Tabl
   word = line.glyphs_of(line.words[at])
   match judged[at].verdict {
     :kept => false
+    :exponent => tables.is_flipped(alphabet)
     _ if reader.takes_number(judged[at]) => true
     :numeral => false
     :turnable => tables.is_flipped(alphabet)
@@ -308,11 +327,22 @@ fn is_on_or_no(word: [Glyph]) -> Bool {
 
 // Whether one phrase can hold the words on both sides of a gap. An upside-down phrase has to go on
 // past an operator, or its two sides would come out in the wrong order.
-fn can_cross(gap_number: Size, alphabet: AlphabetId, line: Line, tables: Tables) -> Bool {
+fn can_cross(
+  gap_number: Size,
+  alphabet: AlphabetId,
+  line: Line,
+  judged: [Judged],
+  tables: Tables,
+) -> Bool {
   gap = line.gap(gap_number)
-  line.words[gap_number - 1].level == line.words[gap_number].level
+  level_at(gap_number - 1, line, judged) == level_at(gap_number, line, judged)
     and not gap.any(glyph => glyph.role is :tab)
     and (tables.is_flipped(alphabet) or not gap.any(glyph => glyph.role is :operator))
+}
+
+// An exponent counts as part of the word that it leads up to.
+fn level_at(at: Size, line: Line, judged: [Judged]) -> characters.Level {
+  if judged[at].verdict is :exponent { :baseline } else { line.words[at].level }
 }
 
 fn ends_clause(line: Line, gap_number: Size) -> Bool {
@@ -337,54 +367,66 @@ fn can_be_an_end(
   claim if judged[at].verdict is :decoration { result }
 
   if judged[at].verdict is :decoration { return true }
+  if judged[at].verdict is :exponent { return false }  // It's put back with its word.
+
+  // The outermost group decides for its whole number.
+  is_number = reader.takes_number(judged[at])
+  (first, end) = if is_number and judged[at].number is some(number) {
+    (number.first, number.end)
+  } else {
+    (at, at + 1)
+  }
+
+  is_outermost = if side is :before { at == first } else { at + 1 == end }
+  if not is_outermost or first > at or end > judged.size { return false }
+
+  start = exponents.start_of_exponent(first, 0, judged)
+  if side is :before and start < first and exponents.protects_operand(start, line, judged) {
+    return false
+  }
 
   word = line.glyphs_of(line.words[at])
   is_tied = tables.is_flipped(reader.alphabet)
     and [at, at + 1].any(gap => numbers.is_tie(gap, reader.alphabet, line, tables))
-  may_join_row = meets_row and word.size == 1 and not is_tied
-
-  if judged[at].verdict is :turnable {
-    // An operator can't be read without its operand.
-    outside = if side is :before { at - 1 } else { at + 1 }
-    if judge.is_operand(outside, judged) and word.any(glyph => glyph.is_operator_itself()) {
-      return false
-    }
-
-    // The outermost group decides for its whole number.
-    if judged[at].number is some(number) {
-      is_outermost = if side is :before { at == number.first } else { at + 1 == number.end }
-      return is_outermost
-        and is_whole_clause
-        and not may_join_row
-        and not is_in_formula(number.first, number.end, side, line)
-    }
-  } else if reader.takes_number(judged[at]) {
+  may_join_row = meets_row and word.size == 1 and not is_tied and start == first
+  if is_number and judged[at].verdict is not :turnable {
     // Once it's read, a digit can only join a row if some table has it in its plain form.
     digit = tables.reading(reader.alphabet, word[0].base) else word[0].base
     return not (may_join_row and tables.lists(digit))
   }
 
   // A number is read whole or not at all.
-  if may_join_row or is_tied { return false }
+  if may_join_row or (is_tied and not is_number) { return false }
   if judged[at].verdict is :doubtful { return true }
+
+  // An operator can't be read without its operand.
+  if judge.is_operand(if side is :before { start - 1 } else { end }, judged)
+      and word.any(glyph => glyph.is_operator_itself()) {
+    return false
+  }
 
   // A plain number, or a formula such as n = x, is no more upside down for being next to the
   // phrase.
-  is_plain_number =
-    word.any(glyph => glyph.base.is_digit()) and not word.any(glyph => glyph.is_fancy())
+  is_plain_number = not is_number
+    and word.any(glyph => glyph.base.is_digit())
+    and not word.any(glyph => glyph.is_fancy())
   is_whole_clause
     and not is_plain_number
     and not is_on_or_no(word)
-    and not is_in_formula(at, at + 1, side, line)
+    and not is_in_formula(start, end, side, line)
 }
 
 // Whether the words at one side of a phrase have an operator beside them. The minus of one of the
-// phrase's numbers, as in ϛ−, isn't one.
+// phrase's numbers, as in ϛ−, isn't one, and nor is the sign of their exponent, as in ⁺ɐN.
 fn is_in_formula(first: Size, end: Size, side: Side, line: Line) -> Bool {
   [first, end].any(gap_number => {
     gap = line.gap(gap_number)
     has_sign = (gap_number == end or side is :after) and starts_with_sign(gap_number, line)
-    gap.find_last_where(glyph => glyph.role is :operator) is some(at) and (at > 0 or not has_sign)
+    last = gap.find_last_where(glyph => {
+      glyph.role is :operator and (gap_number == end or not glyph.level.is_small())
+    })
+
+    last is some(at) and (at > 0 or not has_sign)
   })
 }
 

@@ -80,11 +80,13 @@ pub spec fn spelled(
   }
 }
 
-// A letter keeps all its marks, and only loses an emoji selector.
+// A letter keeps all its marks, and only loses an emoji selector. In flipped text, what's raised or
+// lowered stays as it is.
 pub spec fn reading_of(glyph: Glyph, table: Table) -> [Int] {
   opaque
   chars = utf8_chars(glyph.text.bytes)
   if glyph.is_compound or chars.size == 0 { return chars }
+  if table.is_flipped and glyph.level is :raised | :lowered { return chars }
   reading = table.readings.get(glyph.base) else return chars
   [Int(reading)] + without_selectors(chars[1..])
 }

@@ -214,7 +214,10 @@ fn add_reading(edit plain: Text, glyph: Glyph, alphabet: AlphabetId, tables: Tab
   claim utf8_chars(plain.bytes)
     == utf8_chars(old plain.bytes) + promises.reading_of(glyph, tables.alphabets[alphabet])
 
-  if not glyph.is_compound and tables.reading(alphabet, glyph.base) is some(reading) {
+  is_exponent = glyph.level.is_small() and tables.is_flipped(alphabet)
+  if not glyph.is_compound
+      and not is_exponent
+      and tables.reading(alphabet, glyph.base) is some(reading) {
     proof utf8_push(plain.bytes, Int(reading))
     plain.push_char(reading)
     add_marks(edit plain, glyph.text[glyph.base.utf8_size()..])

@@ -1,5 +1,6 @@
 // Exponents and indexes in upside-down text, where they come before their words.
 
+import ../plainly { Alphabet, Cleaner }
 import ./helpers { cleaned, expect_back, turns_into }
 
 test "an exponent turns over with its number or its word, and stays raised" {
@@ -28,4 +29,30 @@ test "so do several, with their signs, whatever parts them" {
   for first in quantities {
     for second in quantities { expect_back("this {first}{gap}{second} here") }
   }
+}
+
+test "an exponent stays if it also touches another word, or belongs to a formula" {
+  expect cleaned("ǝɥʇ O₂H ʇɐɥʇ") == "the O₂H that"
+  host = each("x", "1", "(a + b)", "∫₀", "𝑥𝑦,", "𝑥𝑦 ⁺")
+  expect cleaned("{host}²ǝɥʇ") == "{host}²the"
+  expect cleaned("{host}²0Ɩ ǝɥʇ") == "{host}²0Ɩ the"
+}
+
+test "an exponent stays with a word that isn't read" {
+  other = each("²9", "²³⁵U", "²so", "²𝑥")
+  expect cleaned("{other} ollǝɥ {other}") == "{other} hello {other}"
+  expect cleaned("uo ǝɯoɔ, ²x is") == "come on, ²x is"
+}
+
+test "an exponent doesn't make a phrase of its number" { expect cleaned("²ϛㄣ ㄥ") == "45² ㄥ" }
+
+test "flipping never runs two exponents together" {
+  expect cleaned("²0Ɩ ǝɥʇ ɐǝɹɐ³") == "the 10² area³"
+  expect cleaned("²0Ɩ ɐǝɹɐ³") == "²0Ɩ area³"
+  expect cleaned("²ɐǝɹɐ³") == "²area³"
+}
+
+test "an exponent stays raised, even if the flipped table lists it" {
+  odd = Alphabet { style: "odd", fancy: "ǝɥʇㄥ²⁻", plain: "eht72-", is_flipped: true }
+  expect cleaned("ǝɥʇ ²⁻ㄥ ǝɥʇ", Cleaner([odd])) == "the 7⁻² the"
 }

@@ -159,7 +159,8 @@ test "a group of decoration isn't held back for a reason that cleaning removes" 
 }
 
 test "a number isn't turned over without its exponent" {
-  expect cleaned("ʍou ²0Ɩ sᴉ ɐǝɹɐ ǝɥʇ") == "ʍou ²0Ɩ the area is"
-  expect cleaned("²⁻ϛㄣ ǝɥʇ") == "²⁻ϛㄣ the"
+  expect cleaned("ʍou ²0Ɩ sᴉ ɐǝɹɐ ǝɥʇ") == "the area is 10² now"
+  expect cleaned("²⁻ϛㄣ ǝɥʇ") == "the 45⁻²"
+  expect cleaned("x²ϛㄣ ǝɥʇ") == "x²ϛㄣ the"
   expect cleaned("ǝɥʇ ㄥ²") == "the ㄥ²"
 }

@@ -172,9 +172,11 @@ test "whatever is around a number, it isn't parted from an exponent or an index"
   // A generator puts it on the left, and a person may add one on the right.
   for (left, right) in [("²", ""), ("³²⁻", ""), ("ⁿ", ""), ("₂", ""), ("", "²"), ("", "⁻²")] {
     power = left + number + right
+    turned = tied(first, rest) + decorated(left, alphabets.upside_down)
     for before in around {
       for after in around {
-        expect cleaned("{before} {power} {after}").contains(" {power} ")
+        text = " {cleaned("{before} {power} {after}")} "
+        expect text.contains(" {power} ") or (left != "" and text.contains(" {turned} "))
       }
     }
   }

@@ -113,6 +113,7 @@ test "cleaning again changes nothing, in every text of up to five pieces" {
       "ǝɥʇ ;∀ ;ꓘ∩ ;ʞ0ᄅ;ɥ0˙ϛㄣ;, ; +; the",
       "s ᴀ ʙ ; ᴀ ʙ s;ǝɥʇ; s;s ;¡;(;)",
       "ǝɥʇ ;ϛㄣ;-;%;,; ;𝑥𝑦;ʞ0ᄅ",
+      "²;⁺;ϛㄣ;¡ǝɥʇ;𝑥𝑦;ᵃᵇᶜ;,; ",
       "𝐚 ;ᴀ ;s ;ǝ ;𝐛𝐨𝐥𝐝 ;ǝɥʇ ;-; ",
     )
   )
@@ -246,15 +247,20 @@ fn spaces_in(text: Str) -> Int {
 }
 
 // Puts `lead`, `kept` and `tail` in the middle of random texts, and expects no span to touch
-// `kept`.
-fn expect_kept_anywhere(cases: [(Str, Str, Str)]) {
+// `kept`. If it `may_turn`, a flipped span may carry it, as it is.
+fn expect_kept_anywhere(cases: [(Str, Str, Str)], may_turn: Bool = false) {
   var rng = random.new(3)
   for round in 0..2 * rounds {
     (lead, kept, tail) = cases[rng.below(cases.size)]
     before = random_text(edit rng) + lead
     source = "{before}{kept}{tail}{random_text(edit rng)}"
-    spans = cleaners[round % cleaners.size].clean(source).spans
-    check(not spans.any(span => overlaps(span, before.size, kept.size)), source)
+    result = cleaners[round % cleaners.size].clean(source)
+    for span in result.spans.filter(each => overlaps(each, before.size, kept.size)) {
+      is_carried = span.was_flipped
+        and result.text[span.start..span.end].count(kept)
+          == source[span.source_start..span.source_end].count(kept)
+      check(may_turn and is_carried, source)
+    }
   }
 }
 
@@ -276,7 +282,8 @@ test "a lone styled letter beside an operator is kept, whatever is around them" 
     (" ", "𝐚", " - "),
     (" (", "𝐛", ")/"),
     (" ∀ ", "𝑥", " "),
-    (" ", "ᵃ", "⁺"),
+    (" ", "ᵃ", "⁺ "),
+    (" x", "ᵃ", "⁺"),
   ])
 }
 
@@ -285,14 +292,21 @@ test "a raised digit after a number is kept, whatever is around them" {
   expect_kept_anywhere([
     ("1", "²", ""),
     ("𝟏", "²³", ""),
-    ("0 ", "²", ""),
-    ("1.", "²", ""),
+    ("0 ", "²", " "),
+    ("1.", "²", " "),
     ("①", "²", ""),
     ("1⁻", "²", ""),
     ("Ɛ", "²", ""),
-    ("₁", "²", ""),
+    ("₁", "²", " "),
+    ("x₁", "²", ""),
     ("1²·", "³", ""),
   ])
+}
+
+test "one that may lead up to a flipped word can only turn over with it, and stays raised" {
+  set_time_limit(120s)
+  cases = [("0 ", "²", ""), ("1.", "²", ""), ("₁", "²", ""), (" ", "ᵃ", "⁺")]
+  expect_kept_anywhere(cases, may_turn: true)
 }
 
 test "a word in a real script is kept, whatever is around it" {

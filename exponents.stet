@@ -1,0 +1,69 @@
+// Finds the exponents and indexes that come before their words, as they do in upside-down text.
+
+import ./characters
+import ./judge { Judged }
+import ./lines { Line }
+
+// Returns the numbers of the raised and lowered words that lead up to a full-size one, and don't
+// belong to what's before them.
+pub fn leading_exponents(line: Line, judged: [Judged]) -> Set<Int> {
+  proved require judged.size == line.words.size
+
+  claim never panics
+  claim terminates
+
+  var found = Set<Int>()
+  for base in 1..line.words.size {
+    if line.words[base].level is not :baseline
+        or not line.words[base - 1].level.is_small()
+        or not line.is_closed(base) {
+      continue
+    }
+
+    var first = base - 1
+    while first > 0 and is_joined(first, line, judged) { first -= 1 }
+
+    if has_host(first, line) { continue }
+    for at in first..base { found.add(at) }
+  }
+
+  found
+}
+
+// Whether the word before a gap is another part of the exponent after it, as in ¹⁺ⁿ or ⁵˙².
+fn is_joined(gap_number: Size, line: Line, judged: [Judged]) -> Bool {
+  line.words[gap_number - 1].level.is_small()
+    and not line.is_apart(gap_number)
+    and (line.is_closed(gap_number) or judged[gap_number - 1].verdict is not :decoration)
+}
+
+// Whether an exponent that starts at the end of a gap belongs to what's before it, as it does in
+// x², (a + b)² and ∫₀¹.
+pub fn has_host(gap_number: Size, line: Line) -> Bool {
+  host =
+    line.gap(gap_number).last_where(glyph => not glyph.level.is_small()) else return gap_number > 0
+  characters.is_big_operator(host.base)
+    or (host.reading() is ')' | ']' | '}' and not line.is_apart(gap_number))
+}
+
+// Returns the number of the first word of the exponent that leads up to a word, or of that word if
+// it has none. The words before `taken` are out of reach.
+pub fn start_of_exponent(at: Size, taken: Size, judged: [Judged]) -> Size {
+  proved require taken <= at <= judged.size
+
+  claim never panics
+  claim terminates
+  claim taken <= result <= at
+  claim every part in result..at { judged[part].verdict is :exponent }
+
+  var first = at
+  while first > taken and judged[first - 1].verdict is :exponent { first -= 1 }
+
+  first
+}
+
+// Whether the exponent that starts at a word helps to protect the term before it, as in 𝑥𝑦,²0Ɩ.
+pub fn protects_operand(first: Size, line: Line, judged: [Judged]) -> Bool {
+  judge.is_operand(first - 1, judged)
+    and (not line.is_apart(first) or line.gap(first).any(glyph => glyph.level.is_small()))
+}
