@@ -309,6 +309,21 @@ test "one that may lead up to a flipped word can only turn over with it, and sta
   expect_kept_anywhere(cases, may_turn: true)
 }
 
+test "a name after @ or # is never turned over, whatever is around it" {
+  set_time_limit(120s)
+  names = ["bob", "o", "dnd", "NO", "8", "96", "x86"]
+  var rng = random.new(7)
+  for round in 0..2 * rounds {
+    before = random_text(edit rng) + ["", "ǝɥʇ ", "ǝɥʇ ϛㄣ", "ǝɥʇ"][rng.below(4)]
+    mark = [" @", " #", "(@", ",#", "$@", "你@"][rng.below(6)]
+    name = names[rng.below(names.size)]
+    after = [" ", ", ", " ǝɥʇ", ":ϛㄣ ", " l ǝ ɥ "][rng.below(5)] + random_text(edit rng)
+    source = before + mark + name + after
+    spans = cleaners[round % cleaners.size].clean(source).spans.filter(span => span.was_flipped)
+    check(not spans.any(span => overlaps(span, before.size + mark.size - 1, name.size + 1)), source)
+  }
+}
+
 test "a word in a real script is kept, whatever is around it" {
   set_time_limit(120s)
   expect_kept_anywhere([
