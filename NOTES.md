@@ -12,8 +12,6 @@
 - **Can `2024` between flipped words be upright, since the table would have written `ㄣᄅ0ᄅ`?** We assume
   that a generator left its digits plain, so `ǝɥʇ 2024 ǝɥʇ` gives `the 4202 the`. A keycap turns over too,
   so `6️⃣` gives a 9.
-- **Should a name after `@` be safe from turning over?** Today it's a word like the French `ou`, so
-  `@bob ollǝɥ` gives `@hello qoq`.
 - **Does an operator protect more of its formula than the nearest terms?** We assume not, since prose may
   go on from there. So `∫ 𝑥 𝑑𝑥` gives `∫ 𝑥 dx`, and `𝑙𝑒𝑡 𝑥, 𝑦 ∈ ℝ` gives `let x, 𝑦 ∈ ℝ`.
 - **Is a plain accented letter part of a spaced-out word?** We assume not, since `é` and `à` are words
@@ -56,6 +54,8 @@ reason to keep a word has to be one that cleaning its neighbors can't remove.
 - Any other word that a flipped table can spell, such as `ᗡ`, `ꓘ∩` or the `ɐ` of `- ɐ`, is read in just
   the same places, unless rule 3 keeps it or it's a styled term or the operator that protects one. A
   symbol such as `∀` is from no script, so `ᗡ∀ᗡ` isn't a real word. Latin writing doesn't keep an `ɐ`.
+- A name is upright, and is never turned over, nor is a number that it's tied to. It's a word with no
+  fancy letter, after an `@` or a `#` that doesn't carry on from another word.
 - An upright word or a formula that's kept is never moved, so it cuts a flipped sentence in two.
 - The other operators are Unicode's mathematical symbols, `^`, primes, floors, ceilings and MathML's
   invisible ones. A wide or small form of an operator is one too.

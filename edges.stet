@@ -97,7 +97,11 @@ fn count_left(gap: [Glyph], is_taken: pure fn(Glyph) -> Bool) -> Size {
 fn signs_after(phrase: Phrase, has_operand: Bool, line: Line) -> Size {
   gap = line.gap(phrase.end)
   if line.glyphs[line.words[phrase.end - 1].end - 1].role is not :digit { return 0 }
-  if phrase.end < line.words.size and gap.all(is_sign) { return 0 }
+  if phrase.end < line.words.size {
+    between = if line.is_name(phrase.end) { gap[..gap.size - 1] } else { gap }
+    if between.all(is_sign) { return 0 }
+  }
+
   gap.find_where(glyph => not can_move(glyph, has_operand)) else gap.size
 }
 

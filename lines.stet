@@ -78,6 +78,15 @@ pub fn Line.is_closed(self, at: Size) -> Bool {
   0 < at < @words.size and @gap(at).all(glyph => glyph.level.is_small())
 }
 
+// Whether word number `at` is a mention or a tag: it has nothing fancy, and comes after an @ or a #
+// that doesn't carry on from another word, as the @ of an address does.
+pub fn Line.is_name(self, at: Size) -> Bool {
+  gap = @gap(at)
+  gap.last()?.text is some("@" | "#")
+    and (gap.size > 1 or at == 0 or @words[at - 1].level is :unspaced)
+    and not @glyphs_of(@words[at]).any(glyph => glyph.is_fancy())
+}
+
 pub fn Glyph.end(self) -> Size { @start + @text.size }
 
 pub fn Glyph.is_fancy(self) -> Bool { @fancy is not none }

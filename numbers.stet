@@ -47,12 +47,12 @@ fn Number.new(first: Size, end: Size, leading: Set<Int>, line: Line, tables: Tab
   claim terminates
   claim is_number_of(result, line, tables)
 
-  // Any other exponent is kept, so turning the number over would part the two.
+  // Any other exponent is kept, so turning the number over would part the two. A name stays too.
   has_exponent = (line.is_closed(first)
       and line.words[first - 1].level.is_small()
       and not leading.has(first - 1))
     or (line.is_closed(end) and line.words[end].level.is_small())
-  if has_exponent { return Number { first, end, readers: [] } }
+  if has_exponent or line.is_name(first) { return Number { first, end, readers: [] } }
 
   var readers = List<AlphabetId>()
   for alphabet in tables.flipped {

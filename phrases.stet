@@ -296,8 +296,9 @@ fn can_join(at: Size, reader: Reader, line: Line, judged: [Judged], tables: Tabl
     :decoration => judged[at].alphabet == alphabet
     :doubtful => judged[at].alphabet == alphabet
       or lettering.is_written_in(word, line.words[at].is_spaced, alphabet, tables)
-    :neutral if tables.is_flipped(alphabet) =>
-      fits(word, alphabet, tables) and (is_on_or_no(word) or not is_english(word))
+    :neutral if tables.is_flipped(alphabet) => fits(word, alphabet, tables)
+      and (is_on_or_no(word) or not is_english(word))
+      and not line.is_name(at)
     :neutral => fits(word, alphabet, tables) and not word.any(glyph => glyph.is_fancy())
   }
 }

@@ -116,6 +116,7 @@ fn goes_on(gap_number: Size, next: Size, alphabet: AlphabetId, line: Line, table
     and line.words[gap_number - 1].level == line.words[gap_number].level
     and is_lone(line, next)
     and line.glyphs[line.words[next].first].is_in(alphabet, tables)
+    and not (tables.is_flipped(alphabet) and line.is_name(next))
 }
 
 fn is_one_space(gap: [Glyph]) -> Bool { gap is [only] and only.is_blank() }

@@ -27,7 +27,7 @@ const pieces: List<Text> = split_pieces(
     + "ɐ;ǝ;ɥ;ʇ;ɔ;ǝɥʇ;ǝ ɥ;ɹʌ;ɿɘ;∀;∩;Ɛ;ㄥ;¡;˙;ʻ;⅋;"
     + "ϛ;ϛㄣ;ᄅ;Ɩ;:;ㄥ:;ϛㄣ:;0˙;'0;ɥϛ;λ;ᗡ;ꓘ∩;ʞ0ᄅ;Λ;ON;"
     + "s;o;x;I;f;a;H;uo;so;the;é;1;0;½;α;є;∂;ℓ;р;со;山;你;ア;€;"
-    + "$;%;−;+;=;<;-;*;/;[;];(;);.;,;';!;！;＋;\u{ff0f};😀;\u{301};\u{fe0f};\u{200d};\u{200b};\u{3000};\t;\n;"
+    + "@;#;$;%;−;+;=;<;-;*;/;[;];(;);.;,;';!;！;＋;\u{ff0f};😀;\u{301};\u{fe0f};\u{200d};\u{200b};\u{3000};\t;\n;"
     + "\u{600};\u{308};\u{1f3fb}; \u{301};′;·;\u{2062};\u{ff0d};\u{2028}"
 )
 
@@ -255,12 +255,13 @@ fn expect_kept_anywhere(cases: [(Str, Str, Str)], may_turn: Bool = false) {
     before = random_text(edit rng) + lead
     source = "{before}{kept}{tail}{random_text(edit rng)}"
     result = cleaners[round % cleaners.size].clean(source)
-    for span in result.spans.filter(each => overlaps(each, before.size, kept.size)) {
-      is_carried = span.was_flipped
-        and result.text[span.start..span.end].count(kept)
-          == source[span.source_start..span.source_end].count(kept)
-      check(may_turn and is_carried, source)
-    }
+    touching = result.spans.filter(span => overlaps(span, before.size, kept.size))
+    are_carried = touching.all(span => {
+      original = source[span.source_start..span.source_end]
+      span.was_flipped and result.text[span.start..span.end].count(kept) == original.count(kept)
+    })
+
+    check(if may_turn { are_carried } else { touching.is_empty() }, source)
   }
 }
 
