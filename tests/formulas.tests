@@ -129,3 +129,8 @@ test "the limits of a sum or an integral don't hide it from the letter after the
   operator = each("∫₀¹", "∫₋₁¹", "∑ᵢ₌₁ⁿ", "∏ᵢⱼ")
   expect cleaned("{operator} 𝑥 𝑔𝑟𝑜𝑤𝑠") == "{operator} 𝑥 grows"
 }
+
+test "an integral keeps its differentials" {
+  expect is_kept(each("∫ 𝑥 𝑑𝑥", "∫ sin 𝑥 𝑑𝑥", "∫ 𝑥𝑦 𝑑𝑥 𝑑𝑦"))
+  expect cleaned("∫ 𝑥 𝑑𝑥 𝐢𝐬 𝐞𝐚𝐬𝐲") == "∫ 𝑥 𝑑𝑥 is easy"
+}
