@@ -36,3 +36,20 @@ test "a term's last letter is kept, even if decoration goes on from it" {
     expect cleaned("{source} {decorated("grows", style)}") == "{source} grows"
   }
 }
+
+const integrands: List<Text> = ["", "x", "xy", "x²", "f(x)", "2.5x", "x y", "(x + 1)", "1/x", "eˣ"]
+
+test "an integral is kept, whatever its sign, its integrand and its variables" {
+  style = styles[each(0..styles.size)]
+  for sign in "∫∬∭∮∯∰∱∲∳⨋⨌⨍⨑⨜⌠".chars {
+    for limits in ["", "₀¹"] {
+      for integrand in integrands {
+        for tail in ["dx", "dV", "dx dy", "dr dt dz"] {
+          source = decorated("{sign}{limits} {integrand} {tail}", style)
+          expect cleaned(source) == source
+          expect cleaned("{source} {decorated("is easy", style)}") == "{source} is easy"
+        }
+      }
+    }
+  }
+}
