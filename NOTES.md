@@ -12,8 +12,6 @@
 - **Can `2024` between flipped words be upright, since the table would have written `ㄣᄅ0ᄅ`?** We assume
   that a generator left its digits plain, so `ǝɥʇ 2024 ǝɥʇ` gives `the 4202 the`. A keycap turns over too,
   so `6️⃣` gives a 9.
-- **Does an operator protect more of its formula than the nearest terms?** We assume not, since prose may
-  go on from there. So `∫ 𝑥 𝑑𝑥` gives `∫ 𝑥 dx`, and `𝑙𝑒𝑡 𝑥, 𝑦 ∈ ℝ` gives `let x, 𝑦 ∈ ℝ`.
 - **Is a plain accented letter part of a spaced-out word?** We assume not, since `é` and `à` are words
   too. So `𝐜 𝐚 𝐟 é` gives `caf é`, and `𝐦 𝐚 ñ 𝐚 𝐧 𝐚` gives `𝐦 𝐚 ñ ana`.
 
@@ -46,6 +44,8 @@ reason to keep a word has to be one that cleaning its neighbors can't remove.
 - A word is beside an operator if its coefficient is, as in `= 0.5𝑏ℎ`, if it touches an exponent or an
   index, as in `𝐼²𝑅𝑡`, or if it follows the limits of a sum or an integral. A short term is kept
   together with such a coefficient, even among other decoration.
+- Anywhere after an integral sign on its line, a word of two styled letters that begins with a small d
+  is kept. Otherwise an operator protects only its nearest terms.
 - Raised or lowered letters that touch a word, or a sign such as `∑` or `∫` before them, are kept.
 - Decoration that's drawn wholly from one real script is kept, even among other decoration.
 - A word of ordinary letters is upside down if it's between flipped words, or if its whole clause can

@@ -125,7 +125,10 @@ pub fn is_sign(c: Char) -> Bool {
 }
 
 // A sum, a product, an integral or the like, which may have limits, as in ∫₀¹.
-pub fn is_big_operator(c: Char) -> Bool { c is '∏'..='∑' | '∫'..='∳' | '⋀'..='⋃' | '⨀'..='⨜' }
+pub fn is_big_operator(c: Char) -> Bool { is_integral(c) or c is '∏'..='∑' | '⋀'..='⋃' | '⨀'..='⨊' }
+
+// The last two are the halves of a tall one.
+pub fn is_integral(c: Char) -> Bool { c is '∫'..='∳' | '⨋'..='⨜' | '⌠' | '⌡' }
 
 // Linguists write sounds between these, as in /ɹʌn/ and [ɹʌn].
 pub fn is_phonetic_bracket(c: Char) -> Bool { c is '/' | '[' | ']' }

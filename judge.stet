@@ -104,6 +104,7 @@ pub fn judge_words(line: Line, tables: Tables) -> List<Judged> {
     judge_groups(number, edit judged, scripts, letterings, line, tables)
   }
 
+  last_differential = surroundings.find_last_where(around => around.is_differential) else 0
   for at, word in line.words {
     invariant are_safe(judged, line, tables)
 
@@ -113,7 +114,9 @@ pub fn judge_words(line: Line, tables: Tables) -> List<Judged> {
       continue
     }
 
-    if has_operand(at, judged, letterings) {
+    is_integral = at < last_differential
+      and line.glyphs_of(word).any(glyph => characters.is_integral(glyph.base))
+    if is_integral or has_operand(at, judged, letterings) {
       judged[at].verdict = :kept
     } else if [at - 1, at + 1].any(side => is_operand(side, judged)) {
       judged[at].verdict = :turnable
@@ -382,7 +385,7 @@ fn verdict_on(word: Lettering, around: Surroundings) -> Verdict {
     result is :kept
   }
 
-  if around.is_attached or around.follows_number { return :kept }
+  if around.is_attached or around.follows_number or around.is_differential { return :kept }
 
   // The letters of 𝑎 𝑏 𝑐 = 1 are lone ones, and not a word.
   if around.is_spaced and around.beside is not :nothing { return :kept }

@@ -30,6 +30,9 @@ pub data Surroundings {
   // Its line has a slash or a square bracket on each side of it, as a phonetic spelling has.
   is_bracketed: Bool,
 
+  // It's a small d and one more styled letter, somewhere after an integral sign.
+  is_differential: Bool,
+
   // It has a space between each letter and the next.
   is_spaced: Bool,
 }
@@ -52,6 +55,8 @@ pub fn surroundings_in(line: Line, letterings: [Lettering]) -> List<Surroundings
   first_bracket = line.glyphs.find_where(is_bracket) else line.glyphs.size
   last_bracket = line.glyphs.find_last_where(is_bracket) else 0
 
+  first_integral = find_integral(line, letterings) else line.glyphs.size
+
   var all = List<Surroundings>()
   for at, word in line.words {
     invariant all.size == at
@@ -69,6 +74,7 @@ pub fn surroundings_in(line: Line, letterings: [Lettering]) -> List<Surroundings
         or continues_unspaced_text(line, at),
       follows_number: follows_number(line, at, previous),
       is_bracketed: first_bracket < word.first and word.end <= last_bracket,
+      is_differential: first_integral < word.first and is_differential(line.glyphs_of(word)),
       is_spaced: word.is_spaced,
     })
   }
@@ -77,6 +83,32 @@ pub fn surroundings_in(line: Line, letterings: [Lettering]) -> List<Surroundings
 }
 
 fn is_bracket(glyph: Glyph) -> Bool { characters.is_phonetic_bracket(glyph.base) }
+
+// Returns the position of a line's first integral sign. One that a table has is still a sign, as an
+// operator is, if it's in a word with no borrowed letter.
+fn find_integral(line: Line, letterings: [Lettering]) -> Size? {
+  proved require letterings.size == line.words.size
+
+  claim never panics
+  claim terminates
+
+  for at, glyph in line.glyphs {
+    if not characters.is_integral(glyph.base) { continue }
+    if not glyph.is_fancy() { return at }
+
+    number = line.words.partition_point(word => word.end <= at)
+    if glyph.role.is_in_words() and letterings.get(number) is not some(:borrowed(_)) { return at }
+  }
+
+  none
+}
+
+// A table needn't have both letters, as it may lack the 𝜃 of 𝑑𝜃.
+fn is_differential(word: [Glyph]) -> Bool {
+  word is [first, _]
+    and unicode.nfkc("{first.reading()}") == "d"
+    and word.all(glyph => glyph.role is :letter and characters.origin_of(glyph.base) is :styled)
+}
 
 fn is_attached(line: Line, at: Size, previous: Surroundings?) -> Bool {
   level = line.words[at].level

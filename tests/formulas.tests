@@ -134,3 +134,21 @@ test "an integral keeps its differentials" {
   expect is_kept(each("∫ 𝑥 𝑑𝑥", "∫ sin 𝑥 𝑑𝑥", "∫ 𝑥𝑦 𝑑𝑥 𝑑𝑦"))
   expect cleaned("∫ 𝑥 𝑑𝑥 𝐢𝐬 𝐞𝐚𝐬𝐲") == "∫ 𝑥 𝑑𝑥 is easy"
 }
+
+test "a differential's letters may be from any alphabet, or from none that a table has" {
+  differential = each("𝐝𝑥", "𝑑𝜃", "ⅆ𝑥")
+  expect cleaned("∫ 𝑠𝑖𝑛𝑒 {differential} 𝑖𝑠 𝑒𝑎𝑠𝑦") == "∫ sine {differential} is easy"
+}
+
+test "it takes an integral sign earlier on the line, a small d and just one more letter" {
+  expect cleaned("𝐰𝐞 𝐝𝐨 𝐥𝐢𝐤𝐞 ∫\n𝐰𝐞 𝐝𝐨") == "we do like ∫\nwe do"
+  expect cleaned("∑ is what 𝐰𝐞 𝐝𝐨") == "∑ is what we do"
+  expect cleaned("∫ is 𝐃𝐨, 𝐝𝐢𝐝, 𝐝𝟏, 𝐚𝐝, ᴅᴏ and 𝐝𝐨") == "∫ is Do, did, d1, ad, do and 𝐝𝐨"
+}
+
+test "an integral sign that a table uses as a letter stays with its differential" {
+  odd = Alphabet { style: "odd", fancy: "ǝɥʇ∫", plain: "ehtf", is_flipped: true }
+  table = Cleaner([odd, alphabets.italic])
+  expect cleaned("ǝɥʇ ∫ ǝɥʇ, 𝑑𝑥", table) == "the ∫ the, 𝑑𝑥"
+  expect cleaned("ǝɥʇ∫, 𝑑𝑥", table) == "fthe, dx"
+}
