@@ -71,3 +71,13 @@ test "flipping doesn't bring a letter up to a row, by taking away the punctuatio
   expect cleaned("s ᴀ ʙ ¡ǝɥʇ s") == "s ᴀ ʙ the! s"
   expect cleaned("s ǝɥʇ¿ ᴀ ʙ s") == "s ?the ᴀ ʙ s"
 }
+
+test "an accented letter is closed up with its row, inside its span" {
+  expect spans_of("𝐦 𝐚 ñ 𝐚 𝐧 𝐚") == ["bold: 𝐦 𝐚 ñ 𝐚 𝐧 𝐚 > mañana"]
+  expect spans_of("𝐜 𝐚 𝐟 é") == ["bold: 𝐜 𝐚 𝐟 é > café"]
+}
+
+test "it isn't if a longer word is one space beyond it, or with fewer than three fancy letters" {
+  expect cleaned("𝐜 𝐢 𝐚 𝐨 è bello") == "ciao è bello"
+  expect is_kept("de 𝑥 à 𝑦")
+}
