@@ -42,6 +42,18 @@ test "so does a word that's spaced out" (picks: List<u8>) {
   }
 }
 
+test "so does one with accented letters, wherever they are" {
+  alphabet = alphabets.all[each(0..alphabets.all.size)]
+  for accent in ["é", "Ñ", "ệ", "e\u{301}"] {
+    for pattern in ["_the", "t_he", "th_e", "the_", "_t_h_e_", "t__he", "_these_"] {
+      plain = pattern.replace("_", accent)
+      spaced = pattern.char_list().map(c => "{c}").join(" ")
+      fancy = decorated(spaced, alphabet).replace("‾", "_").replace("_", accent)
+      expect_round_trip(plain, fancy, alphabet, was_spaced: true)
+    }
+  }
+}
+
 test "every short flipped word comes back, unless it turns into an English one as that's written" {
   letters = "abcdefghijklmnopqrstuvwxyz".char_list().map(c => "{c}")
   pairs = letters.flat_map(first => letters.map(second => first + second))
