@@ -12,8 +12,6 @@
 - **Can `2024` between flipped words be upright, since the table would have written `ㄣᄅ0ᄅ`?** We assume
   that a generator left its digits plain, so `ǝɥʇ 2024 ǝɥʇ` gives `the 4202 the`. A keycap turns over too,
   so `6️⃣` gives a 9.
-- **Is a plain accented letter part of a spaced-out word?** We assume not, since `é` and `à` are words
-  too. So `𝐜 𝐚 𝐟 é` gives `caf é`, and `𝐦 𝐚 ñ 𝐚 𝐧 𝐚` gives `𝐦 𝐚 ñ ana`.
 
 ## Rules that must always hold
 
@@ -76,6 +74,8 @@ reason to keep a word has to be one that cleaning its neighbors can't remove.
 - Letters that are two or more spaces apart are separate words. In a phrase that's all spaced out, such
   a gap becomes one space. A zero-width space counts as a space. A space that carries an accent or an
   emoji is never dropped.
+- A lone accented Latin letter, among or one space from three or more spaced-out fancy letters that read
+  as Latin, is closed up with them, unless a longer word is one space beyond it.
 - A lone letter at the end of a phrase is kept if it could join a row of lone letters next to it. So
   is a lone flipped digit, if a table lists the plain digit that it stands for.
 - A flipped digit that's one of a row of spaced-out letters is closed up with them, whatever else is on

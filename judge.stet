@@ -54,6 +54,7 @@ pub fn judge_words(line: Line, tables: Tables) -> List<Judged> {
     }
 
     fill_with_letters(edit letters, line.glyphs_of(word))
+    if word.is_spaced { letters.retain(glyph => not glyph.is_accented()) }
     prove word.is_spaced or letters == line.glyphs[word.first..word.end]
     alphabet = alphabet_of(letters, word.is_spaced, tables)
     alphabets.push(alphabet)

@@ -55,9 +55,12 @@ pub fn alphabet_of(word: [Glyph], is_spaced: Bool, tables: Tables) -> AlphabetId
 
 // Whether an alphabet could have written a word. Styled letters may be just a part of their word,
 // as in un𝐛𝐞𝐥𝐢𝐞𝐯able, but a row has to be all the alphabet's, or only a part would be closed up.
+// Few alphabets have accented letters, so those don't count.
 pub fn is_written_in(word: [Glyph], is_spaced: Bool, alphabet: AlphabetId, tables: Tables) -> Bool {
   if is_spaced {
-    return word.all(glyph => glyph.role is :space or glyph.is_in(alphabet, tables))
+    return word.all(
+      glyph => glyph.role is :space or glyph.is_in(alphabet, tables) or glyph.is_accented()
+    )
   }
 
   has_fancy_letters(word, alphabet, tables)
@@ -85,7 +88,7 @@ pub fn is_spelled_by(word: [Glyph], alphabet: AlphabetId, tables: Tables) -> Boo
     glyph.role is :space
       or glyph.base.is_digit()
       or glyph.is_in(alphabet, tables)
-      or (not glyph.is_fancy() and characters.is_accented_latin(glyph.base))
+      or glyph.is_accented()
   })
 }
 
@@ -190,10 +193,11 @@ fn is_in_a_real_script(word: [Glyph], alphabet: AlphabetId, tables: Tables) -> B
 }
 
 // Whether a word has two or more letters, and all are from one script other than Latin. A symbol
-// that stands for a letter, as the ∀ of ᗡ∀ᗡ does, is from no script.
+// that stands for a letter, as the ∀ of ᗡ∀ᗡ does, is from no script. Accented letters don't count.
 pub fn is_real_word(word: [Glyph]) -> Bool {
   scripts = word.filter_map(glyph => {
-    if glyph.role is :space or glyph.base.is_digit() { none } else { script_of(glyph.base) }
+    is_plain = glyph.role is :space or glyph.base.is_digit() or glyph.is_accented()
+    if is_plain { none } else { script_of(glyph.base) }
   })
 
   scripts.size > 1

@@ -15,7 +15,8 @@ pub data Glyph {
   fancy: Fancy?,
 }
 
-// The glyphs from `first` up to but not including `end`. Those of a spaced word include its spaces.
+// The glyphs from `first` up to but not including `end`. Those of a spaced word include its spaces,
+// and any accented letters, which are on the baseline even if the rest of it isn't.
 pub data Word { first: Size, end: Size, level: Level, is_spaced: Bool = false } where first < end
 
 pub type Line { pub readonly glyphs: List<Glyph>, pub readonly words: List<Word> }
@@ -98,6 +99,16 @@ pub fn Glyph.reading(self) -> Char { @fancy?.reading else @base }
 // Whether it's a space with nothing to see on it, such as an accent, so that it can be dropped.
 pub fn Glyph.is_blank(self) -> Bool {
   @role is :space and @text[@base.utf8_size()..].chars.all(unicode.is_default_ignorable)
+}
+
+// Whether it's a Latin letter with an accent, as one character or as several, and isn't fancy.
+pub fn Glyph.is_accented(self) -> Bool {
+  has_mark =
+    @text.chars.any(c => c is '\u{300}'..='\u{36f}') and characters.script_of(@base) is :latin
+  @role is :letter
+    and @level is :baseline
+    and not @is_fancy()
+    and (has_mark or characters.is_accented_latin(@base))
 }
 
 // Whether it's an operator, whatever the tables say that it stands for.

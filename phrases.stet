@@ -285,6 +285,7 @@ fn can_join(at: Size, reader: Reader, line: Line, judged: [Judged], tables: Tabl
 
   alphabet = reader.alphabet
   word = line.glyphs_of(line.words[at])
+  is_spaced = line.words[at].is_spaced
   match judged[at].verdict {
     :kept => false
     :exponent => tables.is_flipped(alphabet)
@@ -294,12 +295,12 @@ fn can_join(at: Size, reader: Reader, line: Line, judged: [Judged], tables: Tabl
       and judged[at].number is none
       and lettering.is_spelled_by(word, alphabet, tables)
     :decoration => judged[at].alphabet == alphabet
-    :doubtful => judged[at].alphabet == alphabet
-      or lettering.is_written_in(word, line.words[at].is_spaced, alphabet, tables)
-    :neutral if tables.is_flipped(alphabet) => fits(word, alphabet, tables)
+    :doubtful =>
+      judged[at].alphabet == alphabet or lettering.is_written_in(word, is_spaced, alphabet, tables)
+    :neutral if tables.is_flipped(alphabet) => fits(word, is_spaced, alphabet, tables)
       and (is_on_or_no(word) or not is_english(word))
       and not line.is_name(at)
-    :neutral => fits(word, alphabet, tables) and not word.any(glyph => glyph.is_fancy())
+    :neutral => fits(word, is_spaced, alphabet, tables) and not word.any(glyph => glyph.is_fancy())
   }
 }
 
@@ -308,8 +309,13 @@ fn Reader.takes_number(self, word: Judged) -> Bool {
 }
 
 // Many alphabets have no digits, so numbers stay plain in the middle of their text.
-fn fits(word: [Glyph], alphabet: AlphabetId, tables: Tables) -> Bool {
-  word.all(glyph => glyph.role is :space or glyph.base.is_digit() or glyph.is_in(alphabet, tables))
+fn fits(word: [Glyph], is_spaced: Bool, alphabet: AlphabetId, tables: Tables) -> Bool {
+  word.all(glyph => {
+    glyph.role is :space
+      or glyph.base.is_digit()
+      or glyph.is_in(alphabet, tables)
+      or (is_spaced and glyph.is_accented())
+  })
 }
 
 // A capital after a small letter isn't English, so oN is a flipped No.

@@ -64,7 +64,8 @@ fn replacements_for(
   claim every each in result { promises.is_reading(each, line.glyphs, tables) }
 
   dropped = spaces_to_drop(phrase, line, tables)
-  runs_in(phrase, operands, line, tables).map(run => replacement_for(run, dropped, line, tables))
+  runs_in(phrase, operands, dropped, line, tables)
+    .map(run => replacement_for(run, dropped, line, tables))
 }
 
 fn replacement_for(run: Run, dropped: Set<Int>, line: Line, tables: Tables) -> Replacement {
@@ -156,7 +157,13 @@ fn spaces_to_drop(phrase: Phrase, line: Line, tables: Tables) -> Set<Int> {
 }
 
 // A run goes on over spaces and punctuation, and stops at a letter that was left plain on purpose.
-fn runs_in(phrase: Phrase, operands: Operands, line: Line, tables: Tables) -> List<Run> {
+fn runs_in(
+  phrase: Phrase,
+  operands: Operands,
+  dropped: Set<Int>,
+  line: Line,
+  tables: Tables,
+) -> List<Run> {
   proved require is_phrase_of(phrase, line, tables)
 
   claim never panics
@@ -176,7 +183,9 @@ fn runs_in(phrase: Phrase, operands: Operands, line: Line, tables: Tables) -> Li
     invariant are_runs(runs, first, at, tables)
 
     glyph = line.glyphs[at]
-    alphabet = written_in(glyph, phrase, tables) else {
+    is_closed_up = (dropped.has(at - 1) or dropped.has(at + 1)) and glyph.is_accented()
+    written = if is_closed_up { phrase.alphabet } else { written_in(glyph, phrase, tables) }
+    alphabet = written else {
       if glyph.role is :letter { is_open = false }
       continue
     }

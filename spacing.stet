@@ -2,8 +2,12 @@
 
 part proofs/spacing
 
+import ./characters { Level }
 import ./lines { Glyph, Line, Word }
 import ./tables { AlphabetId, Tables }
+
+// What a row may be made of.
+data Letters { alphabet: AlphabetId, level: Level, has_accents: Bool }
 
 // Returns the line's words, with each row of lone letters that spells a word joined into one.
 pub fn with_rows_joined(line: Line, tables: Tables) -> List<Word> {
@@ -21,7 +25,13 @@ pub fn with_rows_joined(line: Line, tables: Tables) -> List<Word> {
     if at < searched or not is_lone(line, at) { continue }
     (first, end) = row_at(at, taken, edit searched, line, tables) else continue
 
-    row = Word { ..line.words[first], end: line.words[end - 1].end, is_spaced: true }
+    row = Word {
+      ..line.words[at],
+      first: line.words[first].first,
+      end: line.words[end - 1].end,
+      is_spaced: true,
+    }
+
     proof add_words(line, words, taken, first)
     words.extend(line.words[taken..first])
     proof row_is_word(line, first, end, row)
@@ -52,19 +62,64 @@ fn row_at(at: Size, taken: Size, edit searched: Size, line: Line, tables: Tables
   for alphabet in fancy.alphabet..tables.alphabets.size {
     if not glyph.is_in(alphabet, tables) { continue }
 
-    var first = at, end = at + 1
-    while first > taken and goes_on(first, first - 1, alphabet, line, tables) { first -= 1 }
-
-    while end < line.words.size and goes_on(end, end, alphabet, line, tables) { end += 1 }
-
-    searched = max(searched, end)
+    kind = Letters { alphabet, level: line.words[at].level, has_accents: false }
+    plain = grown(at, taken, kind, line, tables)
+    searched = max(searched, plain.1)
+    (first, end) = with_accents(plain, taken, kind, line, tables) else plain
     if longest is some((low, high)) and high - low >= end - first { continue }
-    if spells_a_word(line.glyphs[line.words[first].first..line.words[end - 1].end]) {
-      longest = (first, end)
-    }
+    if spells_a_word(glyphs_in(first, end, line)) { longest = (first, end) }
   }
 
   longest
+}
+
+fn glyphs_in(first: Size, end: Size, line: Line) -> [Glyph] {
+  line.glyphs[line.words[first].first..line.words[end - 1].end]
+}
+
+// Returns the range of the row of some letters that goes through the word at `at`.
+fn grown(at: Size, taken: Size, kind: Letters, line: Line, tables: Tables) -> (Size, Size) {
+  var first = at, end = at + 1
+  while first > taken and goes_on(first, first - 1, kind, line, tables) { first -= 1 }
+
+  while end < line.words.size and goes_on(end, end, kind, line, tables) { end += 1 }
+
+  (first, end)
+}
+
+// Grows a row over accented letters, if it then has three fancy ones that read as Latin. An
+// accented letter may be a word, as è is, so each end only takes one, and none if a longer word
+// comes next.
+fn with_accents(
+  row: (Size, Size),
+  taken: Size,
+  kind: Letters,
+  line: Line,
+  tables: Tables,
+) -> (Size, Size)? {
+  // Without this, each digit of 𝟏 é 𝟏 é … would look at all the others.
+  if not glyphs_in(row.0, row.1, line).any(is_fancy_latin) { return none }
+
+  (low, high) = grown(row.0, taken, Letters { ..kind, has_accents: true }, line, tables)
+  if (low, high) == row or glyphs_in(low, high, line).count(is_fancy_latin) < 3 { return none }
+
+  var first = low, end = high
+  while first < row.0 and not is_listed(first, kind, line, tables) { first += 1 }
+
+  while end > row.1 and not is_listed(end - 1, kind, line, tables) { end -= 1 }
+
+  if first > low and not is_longer_word(first - 1, first - 2, line) { first -= 1 }
+  if end < high and not is_longer_word(end + 1, end + 1, line) { end += 1 }
+  (first, end)
+}
+
+fn is_fancy_latin(glyph: Glyph) -> Bool {
+  is_fancy_letter(glyph) and characters.script_of(glyph.reading()) is :latin
+}
+
+// Whether a gap is one space, and the word numbered `next` beyond it is more than a lone letter.
+fn is_longer_word(gap_number: Size, next: Int, line: Line) -> Bool {
+  0 <= next < line.words.size and is_one_space(line.gap(gap_number)) and not is_lone(line, next)
 }
 
 // Whether a lone letter could join a row just before a gap. If cleaning left one there, it
@@ -74,20 +129,30 @@ pub fn has_row_before(gap_number: Size, gap: [Glyph], line: Line, tables: Tables
   claim never panics
   claim terminates
 
-  is_one_space(gap) and is_row_or_letter(gap_number - 1, line, tables)
+  is_one_space(gap) and is_row_or_letter(gap_number - 1, -1, line, tables)
 }
 
 pub fn has_row_after(gap_number: Size, gap: [Glyph], line: Line, tables: Tables) -> Bool {
   claim never panics
   claim terminates
 
-  is_one_space(gap) and is_row_or_letter(gap_number, line, tables)
+  is_one_space(gap) and is_row_or_letter(gap_number, 1, line, tables)
 }
 
-fn is_row_or_letter(neighbor: Int, line: Line, tables: Tables) -> Bool {
+// A row may reach over accented letters, so we look past those, in the direction of `step`.
+fn is_row_or_letter(neighbor: Int, step: Int, line: Line, tables: Tables) -> Bool {
   word = line.words.get(neighbor) else return false
-  base = line.glyphs[word.first].base
-  word.is_spaced or (is_lone(line, neighbor) and tables.lists(base))
+  if is_lone(line, neighbor) and tables.lists(line.glyphs[word.first].base) { return true }
+
+  var at = neighbor
+  while 0 <= at < line.words.size
+      and is_lone(line, at)
+      and line.glyphs[line.words[at].first].is_accented()
+      and is_one_space(line.gap(max(at, at + step))) {
+    at += step
+  }
+
+  line.words.get(at)?.is_spaced == true
 }
 
 // Whether a word is one glyph that stands free, as the s of it's doesn't.
@@ -103,9 +168,9 @@ fn is_parted(line: Line, gap_number: Size) -> Bool {
 }
 
 // Whether a row goes on over a gap, to the word numbered `next`.
-fn goes_on(gap_number: Size, next: Size, alphabet: AlphabetId, line: Line, tables: Tables) -> Bool {
+fn goes_on(gap_number: Size, next: Size, kind: Letters, line: Line, tables: Tables) -> Bool {
   proved require 0 < gap_number < line.words.size and next < line.words.size
-  proved require alphabet < tables.alphabets.size
+  proved require kind.alphabet < tables.alphabets.size
 
   claim never panics
   claim if result {
@@ -113,10 +178,15 @@ fn goes_on(gap_number: Size, next: Size, alphabet: AlphabetId, line: Line, table
   }
 
   is_one_space(line.gap(gap_number))
-    and line.words[gap_number - 1].level == line.words[gap_number].level
     and is_lone(line, next)
-    and line.glyphs[line.words[next].first].is_in(alphabet, tables)
-    and not (tables.is_flipped(alphabet) and line.is_name(next))
+    and (is_listed(next, kind, line, tables)
+      or (kind.has_accents and line.glyphs[line.words[next].first].is_accented()))
+    and not (tables.is_flipped(kind.alphabet) and line.is_name(next))
+}
+
+fn is_listed(at: Size, kind: Letters, line: Line, tables: Tables) -> Bool {
+  word = line.words[at]
+  word.level == kind.level and line.glyphs[word.first].is_in(kind.alphabet, tables)
 }
 
 fn is_one_space(gap: [Glyph]) -> Bool { gap is [only] and only.is_blank() }
@@ -125,7 +195,10 @@ fn is_one_space(gap: [Glyph]) -> Bool { gap is [only] and only.is_blank() }
 // alphabet's ordinary letters count for less, as the three of o l l ǝ ɥ do.
 fn spells_a_word(row: [Glyph]) -> Bool {
   letters = row.count(glyph => glyph.role is :letter)
-  fancy =
-    row.count(glyph => glyph.role is :letter and glyph.is_fancy() and glyph.origin() != :symbol)
+  fancy = row.count(is_fancy_letter)
   fancy >= 3 or (fancy == 2 and letters >= 4)
+}
+
+fn is_fancy_letter(glyph: Glyph) -> Bool {
+  glyph.role is :letter and glyph.is_fancy() and glyph.origin() != :symbol
 }

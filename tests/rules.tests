@@ -114,6 +114,7 @@ test "cleaning again changes nothing, in every text of up to five pieces" {
       "s ᴀ ʙ ; ᴀ ʙ s;ǝɥʇ; s;s ;¡;(;)",
       "ǝɥʇ ;ϛㄣ;-;%;,; ;𝑥𝑦;ʞ0ᄅ",
       "²;⁺;ϛㄣ;¡ǝɥʇ;𝑥𝑦;ᵃᵇᶜ;,; ",
+      "𝐚 𝐛 ;𝐚 ;é ;Λ Ό Λ ;ǝɥʇ s ;∀ ;the ;+",
       "𝐚 ;ᴀ ;s ;ǝ ;𝐛𝐨𝐥𝐝 ;ǝɥʇ ;-; ",
     )
   )

@@ -81,3 +81,32 @@ test "it isn't if a longer word is one space beyond it, or with fewer than three
   expect cleaned("𝐜 𝐢 𝐚 𝐨 è bello") == "ciao è bello"
   expect is_kept("de 𝑥 à 𝑦")
 }
+
+test "a longer word holds an accented letter back on either side, and only from one space away" {
+  expect cleaned("bello è 𝐜 𝐢 𝐚 𝐨 è l'ora") == "bello è ciao è l'ora"
+  expect cleaned("un  é 𝐜 𝐫 𝐢 𝐭, 𝐜 𝐚 𝐟 é, merci") == "un  écrit, café, merci"
+  expect cleaned("𝐜 𝐚 𝐟 é à Paris") == "café à Paris"
+}
+
+test "a row only takes one accented letter at each end" {
+  expect cleaned("à é 𝐜 𝐫 𝐢 é à") == "à écrié à"
+}
+
+test "an accented letter doesn't count as one of a row's" {
+  expect is_kept(each("ᴀ s é ᴋ", "é 𝐭 é 𝐬", "𝟏 à 𝟐 à 𝟑"))
+  expect cleaned("ᴀ s ᴋ s é") == "asks é"
+}
+
+test "an accented letter only joins a row that reads as Latin" {
+  expect cleaned("𝛋 𝛂 𝛌 é", Cleaner([Alphabet { style: "bold", fancy: "𝛋𝛂𝛌", plain: "καλ" }]))
+    == "καλ é"
+}
+
+test "an accented letter doesn't make a real word into a flipped one" {
+  expect cleaned("ǝɥʇ, Λ Ό Λ é, ǝɥʇ") == "the, Λ Ό Λ é, the"
+}
+
+test "cleaning doesn't leave a letter where it would lengthen a row over its accents" {
+  expect cleaned("Λ Ό Λ é é ǝɥʇ ɐ") == "Λ Ό Λ é é the ɐ"
+  expect cleaned("è 𝐚 𝐜𝐚𝐭") == "è a cat"
+}
