@@ -136,3 +136,7 @@ test "a flipped No isn't the English word on" {
   expect cleaned("sʞɹoʍ ʇɐɥʇ ʎɐʍ oN") == "No way that works"
   expect cleaned("ʇɥƃᴉɹ sᴉ ǝuo oN ˙sʞuɐɥ⊥") == "Thanks. No one is right"
 }
+
+test "a keycap comes through whole" {
+  expect cleaned("ǝɹǝɥʇ 6\u{fe0f}\u{20e3} ollǝɥ") == "hello 6\u{fe0f}\u{20e3} there"
+}
