@@ -174,6 +174,21 @@ test "a text is judged alike, whichever hyphen it's written with" {
   }
 }
 
+test "a text is judged alike, whether it has a keycap or another emoji" {
+  set_time_limit(120s)
+  var rng = random.new(8)
+  for round in 0..2 * rounds {
+    keycap = "{Char("0123456789#*"[rng.below(12)])}{["\u{fe0f}", ""][rng.below(2)]}\u{20e3}"
+    source = "{random_text(edit rng)}😀{random_text(edit rng)}"
+    cleaner = cleaners[round % cleaners.size]
+    expected = cleaner.clean(source).text.replace("😀", keycap)
+
+    // A joiner ties two emoji together, but not two keycaps.
+    if source.contains("\u{200d}") { continue }
+    check(cleaner.clean(source.replace("😀", keycap)).text == expected, "{keycap} in {source}")
+  }
+}
+
 // Unicode joins the ᄅᄅ of a flipped 22, which is two digits.
 fn graphemes_of(source: Str) -> List<Text> {
   var all = List<Text>()
