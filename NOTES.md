@@ -10,8 +10,7 @@
 - **Where "as today" would read half of a number, which wins?** We assume that "whole or not at all"
   does. So `ϛㄣ:ㄥ` by itself gives `7:45`, and all of it stays on a line that has Chinese.
 - **Can `2024` between flipped words be upright, since the table would have written `ㄣᄅ0ᄅ`?** We assume
-  that a generator left its digits plain, so `ǝɥʇ 2024 ǝɥʇ` gives `the 4202 the`. A keycap turns over too,
-  so `6️⃣` gives a 9.
+  that a generator left its digits plain, so `ǝɥʇ 2024 ǝɥʇ` gives `the 4202 the`.
 
 ## Rules that must always hold
 
@@ -67,7 +66,7 @@ reason to keep a word has to be one that cleaning its neighbors can't remove.
 - A raised or lowered number is only cleaned with a raised or lowered word. A circled digit straight
   after an ordinary one is kept.
 - Accents stay on their letters, and nothing is normalized. A cleaned letter loses its emoji selector.
-  Flags are kept, even if a table has their halves.
+  Flags are kept, even if a table has their halves. A keycap is an emoji, and not a digit.
 - Fancy punctuation, such as `！` or `¡`, is only cleaned inside a phrase or at its ends. It stays at the
   end of a flipped phrase that reads as a script with no spaces and touches another word.
 - Small capitals come out in the case that their table gives.

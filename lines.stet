@@ -155,7 +155,8 @@ fn Glyph.new(text: Str, start: Size, tables: Tables) -> Glyph {
   claim is_well_formed(result) and is_read_by(result, tables)
 
   (base, size) = text.bytes.decode_char(0) else panic("a grapheme is never empty")
-  is_compound = not text[size..].chars.all(characters.is_attachment)
+  is_emoji = size < text.size and is_keycap(text)
+  is_compound = is_emoji or not text[size..].chars.all(characters.is_attachment)
   fancy: Fancy? = if is_compound or characters.is_ascii(base) {
     none
   } else {
@@ -163,9 +164,14 @@ fn Glyph.new(text: Str, start: Size, tables: Tables) -> Glyph {
   }
 
   core = if is_compound { core_of(text) else base } else { base }
-  role = fancy?.role else characters.role_of(core)
+  role = if is_emoji { Role.punctuation } else { fancy?.role else characters.role_of(core) }
   level = fancy?.level else characters.level_of(core)
   Glyph { text, start, base, is_compound, role, level, fancy }
+}
+
+// It's written as a character with marks, but is an emoji like any other.
+fn is_keycap(text: Str) -> Bool {
+  core_of(text) is some('0'..='9' | '#' | '*') and text.chars.any(c => c == '\u{20e3}')
 }
 
 // The Arabic number sign comes before a digit and shares its glyph, which is a digit all the same.
