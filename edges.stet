@@ -72,6 +72,12 @@ fn starts_with_number(phrase: Phrase, line: Line) -> Bool {
 // Counts the signs that go with the start of a phrase: first those of an exponent, as in ⁺ɐN, and
 // then those of a number. None do if they touch another word too.
 fn signs_before(phrase: Phrase, has_operand: Bool, line: Line) -> Size {
+  proved require phrase.first < phrase.end <= line.words.size
+
+  claim never panics
+  claim terminates
+  claim border(line, phrase.first) <= line.words[phrase.first].first - result
+
   gap = line.gap(phrase.first)
   var left = count_left(gap, glyph => glyph.level.is_small() and glyph.role is not :space | :tab)
   if left < gap.size
@@ -95,6 +101,12 @@ fn count_left(gap: [Glyph], is_taken: pure fn(Glyph) -> Bool) -> Size {
 }
 
 fn signs_after(phrase: Phrase, has_operand: Bool, line: Line) -> Size {
+  proved require phrase.first < phrase.end <= line.words.size
+
+  claim never panics
+  claim terminates
+  claim line.words[phrase.end - 1].end + result <= border(line, phrase.end)
+
   gap = line.gap(phrase.end)
   if line.glyphs[line.words[phrase.end - 1].end - 1].role is not :digit { return 0 }
   if phrase.end < line.words.size {
@@ -106,7 +118,7 @@ fn signs_after(phrase: Phrase, has_operand: Bool, line: Line) -> Size {
 }
 
 fn is_sign(glyph: Glyph) -> Bool {
-  characters.is_sign(glyph.base) and glyph.role is not :space | :tab
+  characters.is_sign(glyph.base) and glyph.role is not :space | :tab and not glyph.level.is_small()
 }
 
 fn can_move(glyph: Glyph, has_operand: Bool) -> Bool {

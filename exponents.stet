@@ -1,8 +1,11 @@
 // Finds the exponents and indexes that come before their words, as they do in upside-down text.
 
+part proofs/exponents
+
 import ./characters
 import ./judge { Judged }
 import ./lines { Line }
+import ./promises
 
 // Returns the numbers of the raised and lowered words that lead up to a full-size one, and don't
 // belong to what's before them.
@@ -11,20 +14,32 @@ pub fn leading_exponents(line: Line, judged: [Judged]) -> Set<Int> {
 
   claim never panics
   claim terminates
+  claim every at in result { is_leading(at, line) }
 
   var found = Set<Int>()
   for base in 1..line.words.size {
+    invariant every at in found { is_leading(at, line) }
+
     if line.words[base].level is not :baseline
-        or not line.words[base - 1].level.is_small()
+        or not follows_part(base, line)
         or not line.is_closed(base) {
       continue
     }
 
     var first = base - 1
-    while first > 0 and is_joined(first, line, judged) { first -= 1 }
+    while first > 0 and is_joined(first, line, judged) {
+      invariant first < base and are_parts(line, first, base)
+
+      first -= 1
+    }
 
     if has_host(first, line) { continue }
-    for at in first..base { found.add(at) }
+    proof parts_lead(line, first, base)
+    for at in first..base {
+      invariant every each in found { is_leading(each, line) }
+
+      found.add(at)
+    }
   }
 
   found
@@ -32,9 +47,14 @@ pub fn leading_exponents(line: Line, judged: [Judged]) -> Set<Int> {
 
 // Whether the word before a gap is another part of the exponent after it, as in ¹⁺ⁿ or ⁵˙².
 fn is_joined(gap_number: Size, line: Line, judged: [Judged]) -> Bool {
-  line.words[gap_number - 1].level.is_small()
-    and not line.is_apart(gap_number)
+  follows_part(gap_number, line)
     and (line.is_closed(gap_number) or judged[gap_number - 1].verdict is not :decoration)
+}
+
+// Whether a gap has no blank, and the word before it could be part of an exponent.
+fn follows_part(gap_number: Size, line: Line) -> Bool {
+  word = line.words[gap_number - 1]
+  word.level.is_small() and not word.is_spaced and not line.is_apart(gap_number)
 }
 
 // Whether an exponent that starts at the end of a gap belongs to what's before it, as it does in
@@ -66,4 +86,10 @@ pub fn start_of_exponent(at: Size, taken: Size, judged: [Judged]) -> Size {
 pub fn protects_operand(first: Size, line: Line, judged: [Judged]) -> Bool {
   judge.is_operand(first - 1, judged)
     and (not line.is_apart(first) or line.gap(first).any(glyph => glyph.level.is_small()))
+}
+
+pub spec fn is_leading(at: Int, line: Line) -> Bool {
+  line.words.get(at) is some(word)
+    and not word.is_spaced
+    and promises.leads_up_to_word(line.glyphs, word.first)
 }

@@ -38,9 +38,9 @@ pub fn judge_words(line: Line, tables: Tables) -> List<Judged> {
   claim never panics
   claim terminates
   claim result.size == line.words.size
-  claim every each in result { has_ids(each, tables) }
+  claim every each in result { has_ids(each, line, tables) }
   claim every at in 1..line.words.size {
-    if is_power(line, at) { result[at].verdict is :kept }
+    if is_power(line, at) { result[at].verdict is :exponent | :kept }
   }
 
   claim every at, word in line.words { is_safe(result[at], line, word, tables) }
@@ -91,12 +91,7 @@ pub fn judge_words(line: Line, tables: Tables) -> List<Judged> {
   for at in spelled {
     invariant are_safe(judged, line, tables)
 
-    word = line.words[at]
-    if not is_turnable(word, letterings[at], scripts, line) { continue }
-    judged[at].verdict = :turnable
-
-    // One letter is never decoration, even with no operator beside it.
-    if word.end == word.first + 1 { judged[at].is_operand = false }
+    judge_spelled(at, edit judged, letterings[at], scripts, line, tables)
   }
 
   for number in found {
@@ -105,24 +100,7 @@ pub fn judge_words(line: Line, tables: Tables) -> List<Judged> {
     judge_groups(number, edit judged, scripts, letterings, line, tables)
   }
 
-  last_differential = surroundings.find_last_where(around => around.is_differential) else 0
-  for at, word in line.words {
-    invariant are_safe(judged, line, tables)
-
-    may_be_operator = judged[at].verdict is :neutral | :numeral
-      or (judged[at].verdict is :turnable and letterings[at] is not :borrowed(_))
-    if not may_be_operator or not line.glyphs_of(word).any(glyph => glyph.is_operator_itself()) {
-      continue
-    }
-
-    is_integral = at < last_differential
-      and line.glyphs_of(word).any(glyph => characters.is_integral(glyph.base))
-    if is_integral or has_operand(at, judged, letterings) {
-      judged[at].verdict = :kept
-    } else if [at - 1, at + 1].any(side => is_operand(side, judged)) {
-      judged[at].verdict = :turnable
-    }
-  }
+  keep_operators(edit judged, letterings, surroundings, line, tables)
 
   for number in found {
     invariant are_safe(judged, line, tables)
@@ -197,7 +175,7 @@ fn kept_but_spelled(
 
   claim never panics
   claim terminates
-  claim every at in result { at < line.words.size }
+  claim every at in result { at < line.words.size and letterings[at] is not :ordinary }
 
   var spelled = List<Size>()
   for at, word in line.words {
@@ -214,14 +192,36 @@ fn kept_but_spelled(
   spelled
 }
 
-// Whether a kept word is neither real writing nor a styled term. A borrowed one mixes scripts or is
-// Latin, so it was only kept for an operator.
-fn is_turnable(word: Word, letters: Lettering, scripts: Set<Script>, line: Line) -> Bool {
+// Makes a kept word turnable, unless it's real writing or a styled term. A borrowed one mixes
+// scripts or is Latin, so it was only kept for an operator.
+fn judge_spelled(
+  at: Size,
+  edit judged: [Judged],
+  letters: Lettering,
+  scripts: Set<Script>,
+  line: Line,
+  tables: Tables,
+) {
+  proved require are_safe(judged, line, tables) and at < judged.size and letters is not :ordinary
+  proved require line.words[at].is_spaced
+    or lettering.tells_of(letters, line.glyphs_of(line.words[at]))
+
+  claim never panics
+  claim terminates
+  claim are_safe(judged, line, tables)
+
+  word = line.words[at]
   glyphs = line.glyphs_of(word)
   is_real = letters is :genuine
     and (lettering.is_real_word(glyphs)
       or glyphs.any(glyph => glyph.is_fancy() and numbers.is_real_writing(glyph, scripts)))
-  not is_real and not may_be_notation(word, line)
+  if is_real or may_be_notation(word, line) { return }
+
+  judged[at].verdict = :turnable
+
+  // One letter is never decoration, even with no operator beside it.
+  if glyphs.size == 1 { judged[at].is_operand = false }
+  prove is_safe(judged[at], line, word, tables)
 }
 
 // No table can make flipped text of what may be an exponent, a footnote or a formula's letter.
@@ -260,9 +260,11 @@ fn judge_groups(
   if number.readers.is_empty() or has_lasting(:kept, number, judged, letterings, line) {
     keep(number.first, number.end, edit judged, line, tables)
   } else if has_lasting(:turnable, number, judged, letterings, line) {
-    for edit group in judged[number.first..number.end] {
-      if group.verdict is :decoration { group.verdict = :turnable }
-      group.is_operand = true
+    for at in number.first..number.end {
+      invariant are_safe(judged, line, tables)
+
+      if judged[at].verdict is :decoration { judged[at].verdict = :turnable }
+      judged[at].is_operand = true
     }
   }
 }
@@ -332,7 +334,9 @@ fn can_be_read(number: Number, judged: [Judged], scripts: Set<Script>, line: Lin
 // decoration. Otherwise, if one of them is decoration, they all are.
 fn admit(number: Number, edit judged: [Judged], line: Line, tables: Tables) {
   proved require are_safe(judged, line, tables) and numbers.is_number_of(number, line, tables)
-  proved require every at in number.first..number.end { judged[at].verdict is not :kept }
+  proved require every at in number.first..number.end {
+    judged[at].verdict is not :exponent | :kept
+  }
 
   claim never panics
   claim terminates
@@ -362,6 +366,41 @@ fn fill_with_letters(edit letters: List<Glyph>, word: [Glyph]) {
   letters.clear()
   for glyph in word {
     if glyph.role is not :space { letters.push(glyph) }
+  }
+}
+
+// A word may be an operator, as ∀ is. It's then only read together with the terms that it protects.
+fn keep_operators(
+  edit judged: [Judged],
+  letterings: [Lettering],
+  surroundings: [Surroundings],
+  line: Line,
+  tables: Tables,
+) {
+  proved require are_safe(judged, line, tables)
+  proved require letterings.size == surroundings.size == line.words.size
+
+  claim never panics
+  claim terminates
+  claim are_safe(judged, line, tables)
+
+  last_differential = surroundings.find_last_where(around => around.is_differential) else 0
+  for at, word in line.words {
+    invariant are_safe(judged, line, tables)
+
+    may_be_operator = judged[at].verdict is :neutral | :numeral
+      or (judged[at].verdict is :turnable and letterings[at] is not :borrowed(_))
+    if not may_be_operator or not line.glyphs_of(word).any(glyph => glyph.is_operator_itself()) {
+      continue
+    }
+
+    is_integral = at < last_differential
+      and line.glyphs_of(word).any(glyph => characters.is_integral(glyph.base))
+    if is_integral or has_operand(at, judged, letterings) {
+      judged[at].verdict = :kept
+    } else if [at - 1, at + 1].any(side => is_operand(side, judged)) {
+      judged[at].verdict = :turnable
+    }
   }
 }
 
@@ -429,32 +468,42 @@ table shortest_decoration(beside: Beside) -> Int {
 
 spec fn are_safe(judged: [Judged], line: Line, tables: Tables) -> Bool {
   judged.size == line.words.size and every at, word in line.words {
-    has_ids(judged[at], tables)
+    has_ids(judged[at], line, tables)
       and is_safe(judged[at], line, word, tables)
-      and if is_power(line, at) { judged[at].verdict is :kept }
+      and if is_power(line, at) { judged[at].verdict is :exponent | :kept }
   }
 }
 
-pub spec fn has_ids(judged: Judged, tables: Tables) -> Bool {
+pub spec fn has_ids(judged: Judged, line: Line, tables: Tables) -> Bool {
   tables.has_id(judged.alphabet)
     and if judged.number is some(number) {
-      every alphabet in number.readers { tables.is_flipped_id(alphabet) }
+      number.first < number.end <= line.words.size
+        and every alphabet in number.readers { tables.is_flipped_id(alphabet) }
     }
 }
 
-// A word that has to stay is kept, unless it may be flipped digits. A plain one isn't taken for
-// decoration or a number, and is left to the rule for phrases.
+// A word that has to stay is kept, unless it may be flipped digits or an exponent. A plain one
+// isn't taken for decoration or a number, and is left to the rule for phrases.
 pub spec fn is_safe(judged: Judged, line: Line, word: Word, tables: Tables) -> Bool {
   if word.end > line.glyphs.size { return false }
   if judged.verdict is :kept { return true }
+  if judged.verdict is :exponent {
+    return not word.is_spaced and promises.leads_up_to_word(line.glyphs, word.first)
+  }
 
   glyphs = line.glyphs[word.first..word.end]
-  is_operand = (word.is_spaced or promises.is_lone_letter(glyphs))
-    and promises.is_beside_operator(line.glyphs, word.first, word.end)
+  is_term = if word.is_spaced {
+    any glyph in glyphs { glyph.role is :letter and glyph.fancy?.origin == :styled }
+  } else {
+    promises.is_lone_letter(glyphs)
+  }
+
+  is_operand = is_term and promises.is_beside_operator(line.glyphs, word.first, word.end)
   if is_operand or promises.is_exponent(line.glyphs, word.first) { return false }
   if word.is_spaced { return true }
   if promises.is_foreign(glyphs) {
-    return is_only_flipped(judged, tables) and promises.may_be_digits(glyphs, line.glyphs, tables)
+    return is_only_flipped(judged, tables)
+      and (glyphs.size == 1 or promises.may_be_digits(glyphs, line.glyphs, tables))
   }
 
   if promises.is_plain(glyphs, tables) { judged.verdict is :neutral and judged.number is none }
@@ -462,6 +511,6 @@ pub spec fn is_safe(judged: Judged, line: Line, word: Word, tables: Tables) -> B
 
 // No phrase can take the word in but a flipped one.
 pub spec fn is_only_flipped(judged: Judged, tables: Tables) -> Bool {
-  judged.verdict is :numeral
+  judged.verdict is :numeral | :turnable | :exponent
     or (judged.verdict is :decoration and tables.is_flipped_id(judged.alphabet))
 }

@@ -195,6 +195,13 @@ fn is_in_a_real_script(word: [Glyph], alphabet: AlphabetId, tables: Tables) -> B
 // Whether a word has two or more letters, and all are from one script other than Latin. A symbol
 // that stands for a letter, as the ∀ of ᗡ∀ᗡ does, is from no script. Accented letters don't count.
 pub fn is_real_word(word: [Glyph]) -> Bool {
+  claim never panics
+  claim if promises.is_foreign(word)
+      and word.size > 1
+      and every glyph in word { glyph.role is not :space } {
+    result
+  }
+
   scripts = word.filter_map(glyph => {
     is_plain = glyph.role is :space or glyph.base.is_digit() or glyph.is_accented()
     if is_plain { none } else { script_of(glyph.base) }

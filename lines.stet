@@ -272,7 +272,8 @@ pub spec fn are_words_up_to(glyphs: [Glyph], words: [Word], end: Int) -> Bool {
     })
     and (every at in 1..words.size {
       is_gap(glyphs, words[at - 1].end, words[at].first)
-        and (words[at - 1].end < words[at].first or words[at - 1].level != words[at].level)
+        and (words[at - 1].end < words[at].first
+          or glyphs.get(words[at].first - 1)?.level != glyphs.get(words[at].first)?.level)
     })
     and if words.size == 0 {
       is_gap(glyphs, 0, end)
@@ -288,12 +289,20 @@ pub spec fn is_word_in(glyphs: [Glyph], word: Word) -> Bool {
     and glyphs[word.end - 1].role.is_in_words()
     and every at in word.first..word.end {
       if glyphs[at].role.is_in_words() {
-        glyphs[at].level == word.level
-          and (not word.is_spaced or at + 1 == word.end or glyphs[at + 1].role is :space)
+        (if word.is_spaced {
+          fits_row(glyphs[at], word.level)
+        } else {
+          glyphs[at].level == word.level
+        }) and (not word.is_spaced or at + 1 == word.end or glyphs[at + 1].role is :space)
       } else {
         word.is_spaced and glyphs[at].role is :space
       }
     }
+}
+
+// A row may have an accented letter that isn't raised or lowered with the rest.
+pub spec fn fits_row(glyph: Glyph, level: Level) -> Bool {
+  glyph.level == level or (glyph.role is :letter and glyph.level is :baseline)
 }
 
 // There's no letter or digit from `first` up to `end`.

@@ -29,7 +29,7 @@ const upright_words: List<Text> = [
 
 pub fn find_phrases(line: Line, judged: [Judged], tables: Tables) -> List<Phrase> {
   proved require judged.size == line.words.size
-  proved require every each in judged { judge.has_ids(each, tables) }
+  proved require every each in judged { judge.has_ids(each, line, tables) }
 
   claim never panics
   claim terminates
@@ -86,7 +86,7 @@ fn phrase_beside(
 ) -> Phrase? {
   proved require taken <= at < judged.size and judged[at].verdict is :decoration
   proved require judged.size == line.words.size
-  proved require every each in judged { judge.has_ids(each, tables) }
+  proved require every each in judged { judge.has_ids(each, line, tables) }
 
   claim never panics
   claim terminates
@@ -123,7 +123,7 @@ fn phrase_around(
 ) -> Phrase {
   proved require taken <= at < judged.size and judged[at].verdict is :decoration
   proved require judged.size == line.words.size and reader.alphabet < tables.alphabets.size
-  proved require every each in judged { judge.has_ids(each, tables) }
+  proved require every each in judged { judge.has_ids(each, line, tables) }
   proved require judged[at].alphabet == reader.alphabet or tables.is_flipped(reader.alphabet)
 
   claim never panics
@@ -249,6 +249,7 @@ fn firm_edge(
 ) -> Size {
   proved require seed < judged.size == line.words.size and edge <= judged.size
   proved require reader.alphabet < tables.alphabets.size and (side is :before) == (edge <= seed)
+  proved require every each in judged { judge.has_ids(each, line, tables) }
 
   claim never panics
   claim terminates
@@ -272,7 +273,7 @@ fn firm_edge(
 
 fn can_join(at: Size, reader: Reader, line: Line, judged: [Judged], tables: Tables) -> Bool {
   proved require at < judged.size == line.words.size and reader.alphabet < tables.alphabets.size
-  proved require judge.has_ids(judged[at], tables)
+  proved require judge.has_ids(judged[at], line, tables)
 
   claim never panics
   claim if result {
@@ -368,6 +369,7 @@ fn can_be_an_end(
   tables: Tables,
 ) -> Bool {
   proved require at < judged.size == line.words.size and reader.alphabet < tables.alphabets.size
+  proved require judge.has_ids(judged[at], line, tables)
 
   claim never panics
   claim terminates
@@ -385,7 +387,7 @@ fn can_be_an_end(
   }
 
   is_outermost = if side is :before { at == first } else { at + 1 == end }
-  if not is_outermost or first > at or end > judged.size { return false }
+  if not is_outermost { return false }
 
   start = exponents.start_of_exponent(first, 0, judged)
   if side is :before and start < first and exponents.protects_operand(start, line, judged) {

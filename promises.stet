@@ -124,6 +124,9 @@ pub spec fn word_must_stay(
 ) -> Bool {
   if not 0 <= first < end <= glyphs.size { return false }
 
+  // A flipped span may carry an exponent along, but `reading_of` doesn't let it change one.
+  if is_flipped and leads_up_to_word(glyphs, first) { return false }
+
   // A word of one letter may be part of a row that's spaced out.
   word = glyphs[first..end]
   (is_lone_letter(word) and is_beside_operator(glyphs, first, end))
@@ -211,6 +214,32 @@ pub spec fn is_exponent(glyphs: [Glyph], first: Int) -> Bool {
       and glyphs[before].level is not :raised
       and (before == first - 1
         or (glyphs[first].role is :digit and is_gap(glyphs, before + 1, first)))
+  }
+}
+
+// What's at `at` is in an exponent or an index that touches the start of a word, and no other.
+pub spec fn leads_up_to_word(glyphs: [Glyph], at: Int) -> Bool {
+  opaque
+  any first in 0..=at {
+    any end in at + 1..glyphs.size { is_leading_exponent(glyphs, first, end) }
+  }
+}
+
+// From `first` up to `end` there's no blank, and every letter and digit is raised or lowered. A
+// word on the baseline touches that at `end`. Before it is just punctuation, an operator or a
+// blank.
+pub spec fn is_leading_exponent(glyphs: [Glyph], first: Int, end: Int) -> Bool {
+  0 <= first < end
+    and is_on(glyphs, end, :baseline)
+    and glyphs[end - 1].level.is_small()
+    and (first == 0
+      or not (glyphs[first - 1].role.is_in_words() or glyphs[first - 1].level.is_small()))
+    and has_only_small_words(glyphs, first, end)
+}
+
+pub spec fn has_only_small_words(glyphs: [Glyph], first: Int, end: Int) -> Bool {
+  0 <= first and end <= glyphs.size and every at in first..end {
+    glyphs[at].level.is_small() or glyphs[at].role is :operator | :separator | :punctuation
   }
 }
 

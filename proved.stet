@@ -29,12 +29,13 @@ pub proof fn powers_stay(line: Line, at: Int, is_flipped: Bool, tables: Tables) 
     and promises.word_must_stay(line.glyphs, at, end, is_flipped, tables)
 }
 
-// The 𝑥 of " 𝑥+" or "(𝑥=" stays, if the tables read it as a letter.
+// The 𝑥 of " 𝑥+" or "(𝑥=" stays, if the tables read it as a letter. A raised one may turn over with
+// its exponent.
 pub proof fn operands_stay(line: Line, at: Int, is_flipped: Bool, tables: Tables) {
   require are_read_by(line.glyphs, tables) and 1 <= at < line.glyphs.size - 1
   require line.glyphs[at].role is :letter and line.glyphs[at].origin() == :styled
   require is_alone(line.glyphs[at - 1]) and line.glyphs[at - 1].base is ' ' | '('
-  require is_alone(line.glyphs[at + 1])
+  require is_alone(line.glyphs[at + 1]) and not (is_flipped and line.glyphs[at].level.is_small())
   require line.glyphs[at + 1].base is '+' | '=' | '<' | '>' | '^' | '*' | '/' | '|' | '~'
 
   claim must_stay(line.glyphs, at, is_flipped, tables)

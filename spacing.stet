@@ -48,12 +48,15 @@ pub fn with_rows_joined(line: Line, tables: Tables) -> List<Word> {
 // Returns the range of the longest row that goes through a lone letter and spells a word, in any
 // alphabet that has the letter. `searched` moves past the rows that were tried.
 fn row_at(at: Size, taken: Size, edit searched: Size, line: Line, tables: Tables) -> (Size, Size)? {
-  proved require taken <= searched <= at < line.words.size and is_row(line, at, at + 1)
+  proved require taken <= searched <= at < line.words.size
+    and is_row(line, at, at + 1, line.words[at].level)
 
   claim never panics
   claim terminates
   claim taken <= searched <= line.words.size
-  claim if result is some((first, end)) { taken <= first and is_row(line, first, end) }
+  claim if result is some((first, end)) {
+    taken <= first and is_row(line, first, end, line.words[at].level)
+  }
 
   glyph = line.glyphs[line.words[at].first]
   fancy = try glyph.fancy
@@ -63,7 +66,7 @@ fn row_at(at: Size, taken: Size, edit searched: Size, line: Line, tables: Tables
     if not glyph.is_in(alphabet, tables) { continue }
 
     kind = Letters { alphabet, level: line.words[at].level, has_accents: false }
-    plain = grown(at, taken, kind, line, tables)
+    plain = grown((at, at + 1), taken, kind, line, tables)
     searched = max(searched, plain.1)
     (first, end) = with_accents(plain, taken, kind, line, tables) else plain
     if longest is some((low, high)) and high - low >= end - first { continue }
@@ -77,12 +80,35 @@ fn glyphs_in(first: Size, end: Size, line: Line) -> [Glyph] {
   line.glyphs[line.words[first].first..line.words[end - 1].end]
 }
 
-// Returns the range of the row of some letters that goes through the word at `at`.
-fn grown(at: Size, taken: Size, kind: Letters, line: Line, tables: Tables) -> (Size, Size) {
-  var first = at, end = at + 1
-  while first > taken and goes_on(first, first - 1, kind, line, tables) { first -= 1 }
+// Grows a range of words over the lone letters on each side of it.
+fn grown(
+  row: (Size, Size),
+  taken: Size,
+  kind: Letters,
+  line: Line,
+  tables: Tables,
+) -> (Size, Size) {
+  proved require taken <= row.0 and is_row(line, row.0, row.1, kind.level)
+  proved require kind.alphabet < tables.alphabets.size
 
-  while end < line.words.size and goes_on(end, end, kind, line, tables) { end += 1 }
+  claim never panics
+  claim terminates
+  claim taken <= result.0 <= row.0
+    and row.1 <= result.1
+    and is_row(line, result.0, result.1, kind.level)
+
+  var first = row.0, end = row.1
+  while first > taken and goes_on(first, first - 1, kind, line, tables) {
+    invariant taken <= first <= row.0 and is_row(line, first, end, kind.level)
+
+    first -= 1
+  }
+
+  while end < line.words.size and goes_on(end, end, kind, line, tables) {
+    invariant row.1 <= end and is_row(line, first, end, kind.level)
+
+    end += 1
+  }
 
   (first, end)
 }
@@ -97,10 +123,17 @@ fn with_accents(
   line: Line,
   tables: Tables,
 ) -> (Size, Size)? {
+  proved require taken <= row.0 and is_row(line, row.0, row.1, kind.level)
+  proved require kind.alphabet < tables.alphabets.size
+
+  claim never panics
+  claim terminates
+  claim if result is some((first, end)) { taken <= first and is_row(line, first, end, kind.level) }
+
   // Without this, each digit of 𝟏 é 𝟏 é … would look at all the others.
   if not glyphs_in(row.0, row.1, line).any(is_fancy_latin) { return none }
 
-  (low, high) = grown(row.0, taken, Letters { ..kind, has_accents: true }, line, tables)
+  (low, high) = grown(row, taken, Letters { ..kind, has_accents: true }, line, tables)
   if (low, high) == row or glyphs_in(low, high, line).count(is_fancy_latin) < 3 { return none }
 
   var first = low, end = high
@@ -126,6 +159,9 @@ fn is_longer_word(gap_number: Size, next: Int, line: Line) -> Bool {
 // might lengthen the row enough for a second cleaning to close it up. `gap` is what cleaning leaves
 // of the gap.
 pub fn has_row_before(gap_number: Size, gap: [Glyph], line: Line, tables: Tables) -> Bool {
+  proved require gap_number <= line.words.size
+    and every glyph in gap { lines.is_well_formed(glyph) }
+
   claim never panics
   claim terminates
 
@@ -133,6 +169,9 @@ pub fn has_row_before(gap_number: Size, gap: [Glyph], line: Line, tables: Tables
 }
 
 pub fn has_row_after(gap_number: Size, gap: [Glyph], line: Line, tables: Tables) -> Bool {
+  proved require gap_number <= line.words.size
+    and every glyph in gap { lines.is_well_formed(glyph) }
+
   claim never panics
   claim terminates
 
@@ -141,6 +180,11 @@ pub fn has_row_after(gap_number: Size, gap: [Glyph], line: Line, tables: Tables)
 
 // A row may reach over accented letters, so we look past those, in the direction of `step`.
 fn is_row_or_letter(neighbor: Int, step: Int, line: Line, tables: Tables) -> Bool {
+  proved require step is -1 | 1
+
+  claim never panics
+  claim terminates
+
   word = line.words.get(neighbor) else return false
   if is_lone(line, neighbor) and tables.lists(line.glyphs[word.first].base) { return true }
 
@@ -149,6 +193,8 @@ fn is_row_or_letter(neighbor: Int, step: Int, line: Line, tables: Tables) -> Boo
       and is_lone(line, at)
       and line.glyphs[line.words[at].first].is_accented()
       and is_one_space(line.gap(max(at, at + step))) {
+    decreases if step > 0 { line.words.size - at } else { at + 1 }
+
     at += step
   }
 
@@ -174,7 +220,7 @@ fn goes_on(gap_number: Size, next: Size, kind: Letters, line: Line, tables: Tabl
 
   claim never panics
   claim if result {
-    is_link(line, gap_number) and line.words[next].end == line.words[next].first + 1
+    is_link(line, gap_number) and is_letter(line, next, kind.level)
   }
 
   is_one_space(line.gap(gap_number))
@@ -185,8 +231,8 @@ fn goes_on(gap_number: Size, next: Size, kind: Letters, line: Line, tables: Tabl
 }
 
 fn is_listed(at: Size, kind: Letters, line: Line, tables: Tables) -> Bool {
-  word = line.words[at]
-  word.level == kind.level and line.glyphs[word.first].is_in(kind.alphabet, tables)
+  glyph = line.glyphs[line.words[at].first]
+  glyph.level == kind.level and glyph.is_in(kind.alphabet, tables)
 }
 
 fn is_one_space(gap: [Glyph]) -> Bool { gap is [only] and only.is_blank() }

@@ -98,8 +98,8 @@ proof fn same_word(line: Line, number: Int, at: Int, first: Int, end: Int) {
   word = line.words[number]
   prove lines.is_word_in(line.glyphs, word)
   prove promises.is_on(line.glyphs, at, line.glyphs[first].level)
-  prove not promises.is_on(line.glyphs, word.first - 1, word.level)
-  prove not promises.is_on(line.glyphs, word.end, word.level)
+  prove not promises.is_on(line.glyphs, word.first - 1, line.glyphs[word.first].level)
+  prove not promises.is_on(line.glyphs, word.end, line.glyphs[word.end - 1].level)
 }
 
 // The prover can do without this, but it shows why a promise about one letter holds for its row.
@@ -127,6 +127,6 @@ proof fn word_may_change(
     promises.is_beside_operator(line.glyphs, word.first, word.end)
   }
 
-  // A row is all on one level, so an exponent can only be at its start.
+  // A row's digits are all on its level, so an exponent can only be at its start.
   prove if promises.is_exponent(line.glyphs, first) { first == word.first }
 }

@@ -9,31 +9,37 @@ spec fn stand_for(line: Line, words: [Word], count: Int) -> Bool {
   0 < count <= line.words.size
     and words.size > 0
     and words[words.size - 1].end == line.words[count - 1].end
-    and words[words.size - 1].level == line.words[count - 1].level
     and lines.are_words_up_to(line.glyphs, words, line.words[count - 1].end)
 }
 
-// Whether a gap is one space, between words on the same level.
+// Whether a gap is one space, between two words.
 spec fn is_link(line: Line, gap_number: Int) -> Bool {
   0 < gap_number < line.words.size
     and line.words[gap_number].first == line.words[gap_number - 1].end + 1
-    and line.words[gap_number].level == line.words[gap_number - 1].level
     and line.glyphs.get(line.words[gap_number - 1].end)?.role == :space
 }
 
-spec fn is_row(line: Line, first: Int, end: Int) -> Bool {
+// Whether a word is one glyph, which a row on some level can have.
+spec fn is_letter(line: Line, at: Int, level: Level) -> Bool {
+  word = line.words.get(at) else return false
+  word.end == word.first + 1
+    and line.glyphs.get(word.first) is some(glyph)
+    and lines.fits_row(glyph, level)
+}
+
+spec fn is_row(line: Line, first: Int, end: Int, level: Level) -> Bool {
   0 <= first < end <= line.words.size
-    and (every at in first..end { line.words[at].end == line.words[at].first + 1 })
+    and (every at in first..end { is_letter(line, at, level) })
     and every at in first + 1..end { is_link(line, at) }
 }
 
 proof fn row_is_word(line: Line, first: Int, end: Int, row: Word) {
-  require is_row(line, first, end)
+  require is_row(line, first, end, row.level)
   require row.first == line.words[first].first and row.end == line.words[end - 1].end
-  require row.level == line.words[first].level and row.is_spaced
+  require row.is_spaced
   decreases end - first
 
-  claim lines.is_word_in(line.glyphs, row) and row.level == line.words[end - 1].level
+  claim lines.is_word_in(line.glyphs, row)
 
   if end > first + 1 {
     row_is_word(line, first, end - 1, Word { ..row, end: line.words[end - 2].end })
@@ -43,8 +49,7 @@ proof fn row_is_word(line: Line, first: Int, end: Int, row: Word) {
 // `word` takes the place of the line's own from `first` up to `end`.
 proof fn add_word(line: Line, words: [Word], first: Int, end: Int, word: Word) {
   require 0 <= first < end <= line.words.size and stand_for(line, words, first)
-  require word.first == line.words[first].first and word.level == line.words[first].level
-  require word.end == line.words[end - 1].end and word.level == line.words[end - 1].level
+  require word.first == line.words[first].first and word.end == line.words[end - 1].end
   require lines.is_word_in(line.glyphs, word)
 
   claim stand_for(line, words + [word], end)
