@@ -33,6 +33,27 @@ test "digits that could be letters are kept if no flipped phrase is beside them"
   expect cleaned("𝐭𝐨𝐩 ϛ 𝐡𝐢𝐭𝐬 ᴛʜᴇ ㄥ ᴇɴᴅ") == "top ϛ hits the ㄥ end"
 }
 
+test "so is a long run of them" { expect is_kept("ㄥㄣㄥㄣㄥㄣ") }
+
+test "so is any number that's all one script's letters, however long" (picks: List<(Bool, u8)>) {
+  for digits in [["ㄥ", "ㄣ"], ["ᄅ", "ㄣ"], ["ϛ", "ϛ"]] {
+    pieces = picks.map(((is_first, tie)) => {
+      digits[if is_first { 0 } else { 1 }] + if tie % 8 == 1 { ":0˙" } else { "" }
+    })
+
+    for (before, after) in [
+      ("", ""),
+      ("-", "%"),
+      ("²", " ᗡ"),
+      ("uo ", " 𝐛𝐨𝐥𝐝"),
+      ("ǝɥʇ\t", " the ǝɥʇ"),
+    ] {
+      number = pieces.join("") + digits[0]
+      expect cleaned(before + number + after) == cleaned(before) + number + cleaned(after)
+    }
+  }
+}
+
 test "a number that's decoration by itself isn't a phrase for other numbers" {
   expect cleaned("ㄥ ϛㄣ ᄅᄅ") == "ㄥ 45 ᄅᄅ"
   expect cleaned("well ϛㄣ Ɛ then") == "well 45 Ɛ then"
