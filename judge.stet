@@ -16,12 +16,13 @@ import ./tables { AlphabetId, Tables }
 // - `neutral` shows no sign of decoration, but needn't interrupt any.
 // - `numeral` could be a word of a real script, as ᄅᄅ could. It's cleaned only as a number, in a
 //   flipped phrase.
+// - `tied` is in a flipped number with a group that's decoration, and is cleaned with that group.
 // - `turnable` could be a real letter or part of a formula, as ᗡ could, but a flipped table can
 //   spell it. It's cleaned only in a flipped phrase, where a word of ordinary letters would be.
 // - `exponent` is raised or lowered, and leads up to a word. It's never made plain, but it moves
 //   with that word in a flipped phrase.
 // - `kept` is never cleaned.
-pub type Verdict = decoration | doubtful | neutral | numeral | turnable | exponent | kept
+pub type Verdict = decoration | doubtful | neutral | numeral | tied | turnable | exponent | kept
 
 pub data Judged {
   verdict: Verdict,
@@ -331,7 +332,7 @@ fn can_be_read(number: Number, judged: [Judged], scripts: Set<Script>, line: Lin
 }
 
 // Tells each group that it's in the number. If one of them is only turnable, so are all that aren't
-// decoration. Otherwise, if one of them is decoration, they all are.
+// decoration. Otherwise, if one of them is decoration, the rest are tied to it.
 fn admit(number: Number, edit judged: [Judged], line: Line, tables: Tables) {
   proved require are_safe(judged, line, tables) and numbers.is_number_of(number, line, tables)
   proved require every at in number.first..number.end {
@@ -351,7 +352,7 @@ fn admit(number: Number, edit judged: [Judged], line: Line, tables: Tables) {
     if is_turnable_only {
       if judged[at].verdict is not :decoration { judged[at].verdict = :turnable }
     } else if decorated is some(alphabet) {
-      judged[at].verdict = :decoration
+      if judged[at].verdict is not :decoration { judged[at].verdict = :tied }
       judged[at].alphabet = if number.readers.has(alphabet) { alphabet } else { first_reader }
     }
   }
@@ -502,7 +503,7 @@ pub spec fn is_safe(judged: Judged, line: Line, word: Word, tables: Tables) -> B
   if is_operand or promises.is_exponent(line.glyphs, word.first) { return false }
   if word.is_spaced { return true }
   if promises.is_foreign(glyphs) {
-    return is_only_flipped(judged, tables)
+    return is_only_flipped(judged)
       and (glyphs.size == 1 or promises.may_be_digits(glyphs, line.glyphs, tables))
   }
 
@@ -510,7 +511,6 @@ pub spec fn is_safe(judged: Judged, line: Line, word: Word, tables: Tables) -> B
 }
 
 // No phrase can take the word in but a flipped one.
-pub spec fn is_only_flipped(judged: Judged, tables: Tables) -> Bool {
-  judged.verdict is :numeral | :turnable | :exponent
-    or (judged.verdict is :decoration and tables.is_flipped_id(judged.alphabet))
+pub spec fn is_only_flipped(judged: Judged) -> Bool {
+  judged.verdict is :numeral | :tied | :turnable | :exponent
 }

@@ -124,7 +124,6 @@ fn phrase_around(
   proved require taken <= at < judged.size and judged[at].verdict is :decoration
   proved require judged.size == line.words.size and reader.alphabet < tables.alphabets.size
   proved require every each in judged { judge.has_ids(each, line, tables) }
-  proved require judged[at].alphabet == reader.alphabet or tables.is_flipped(reader.alphabet)
 
   claim never panics
   claim terminates
@@ -208,9 +207,15 @@ fn phrase_around(
 
     if not edges.is_before_exponent(phrase, line) { return Phrase { ..phrase, first: start } }
 
-    // The exponents of ²0Ɩ ǝɥʇ³ would run together, so one of their words has to go.
-    if size == 1 { return phrase }
-    if end - 1 > at { end -= 1 } else { first = at }
+    // The exponents of ²0Ɩ ǝɥʇ³ would run together, so one of their words or numbers has to go.
+    last = judged[end - 1].number?.first else end - 1
+    if at < last < end {
+      end = last
+    } else if first < last <= at {
+      first = last
+    } else {
+      return phrase
+    }
   }
 }
 
@@ -280,9 +285,7 @@ fn can_join(at: Size, reader: Reader, line: Line, judged: [Judged], tables: Tabl
     judged[at].verdict is not :kept and not is_plain_word(at, line, judged, tables)
   }
 
-  claim if result and judge.is_only_flipped(judged[at], tables) {
-    tables.is_flipped(reader.alphabet)
-  }
+  claim if result and judge.is_only_flipped(judged[at]) { tables.is_flipped(reader.alphabet) }
 
   alphabet = reader.alphabet
   word = line.glyphs_of(line.words[at])
@@ -296,6 +299,7 @@ fn can_join(at: Size, reader: Reader, line: Line, judged: [Judged], tables: Tabl
       and judged[at].number is none
       and lettering.is_spelled_by(word, alphabet, tables)
     :decoration => judged[at].alphabet == alphabet
+    :tied => judged[at].alphabet == alphabet and tables.is_flipped(alphabet)
     :doubtful =>
       judged[at].alphabet == alphabet or lettering.is_written_in(word, is_spaced, alphabet, tables)
     :neutral if tables.is_flipped(alphabet) => fits(word, is_spaced, alphabet, tables)
@@ -375,7 +379,7 @@ fn can_be_an_end(
   claim terminates
   claim if judged[at].verdict is :decoration { result }
 
-  if judged[at].verdict is :decoration { return true }
+  if judged[at].verdict is :decoration | :tied { return true }
   if judged[at].verdict is :exponent { return false }  // It's put back with its word.
 
   // The outermost group decides for its whole number.
@@ -463,7 +467,7 @@ spec fn is_grown_from(
 
 pub spec fn flips_numerals(phrase: Phrase, judged: [Judged], tables: Tables) -> Bool {
   phrase.end <= judged.size and every at in phrase.first..phrase.end {
-    if judge.is_only_flipped(judged[at], tables) { tables.is_flipped_id(phrase.alphabet) }
+    if judge.is_only_flipped(judged[at]) { tables.is_flipped_id(phrase.alphabet) }
   }
 }
 

@@ -115,7 +115,7 @@ proof fn word_may_change(
   require 0 <= number < line.words.size == judged.size
   require promises.is_word(line.glyphs, first, end) and matches(line.words[number], first, end)
   require judge.is_safe(judged[number], line, line.words[number], tables)
-  require if judge.is_only_flipped(judged[number], tables) { is_flipped }
+  require if judge.is_only_flipped(judged[number]) { is_flipped }
   require judged[number].verdict is not :kept
     and not phrases.is_plain_word(number, line, judged, tables)
 
