@@ -17,6 +17,7 @@ pub fn extent(phrase: Phrase, operands: Operands, line: Line, tables: Tables) ->
   claim never panics
   claim terminates
   claim border(line, phrase.first) <= result.0 < result.1 <= border(line, phrase.end)
+  claim result.0 <= line.words[phrase.first].first and line.words[phrase.end - 1].end <= result.1
 
   var first = line.words[phrase.first].first, end = line.words[phrase.end - 1].end
   alphabet = phrase.alphabet else return (first, end)

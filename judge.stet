@@ -49,14 +49,11 @@ pub fn judge_words(line: Line, tables: Tables) -> List<Judged> {
   var alphabets = List<AlphabetId?>(), letterings = List<Lettering>(), letters = List<Glyph>()
   for at, word in line.words {
     invariant alphabets.size == at and letterings.size == at
-    invariant every i in 0..at {
-      line.words[i].is_spaced
-        or lettering.tells_of(letterings[i], line.glyphs[line.words[i].first..line.words[i].end])
-    }
+    invariant every i in 0..at { tells_of(letterings[i], line, line.words[i]) }
 
     fill_with_letters(edit letters, line.glyphs_of(word))
     if word.is_spaced { letters.retain(glyph => not glyph.is_accented()) }
-    prove word.is_spaced or letters == line.glyphs[word.first..word.end]
+    prove letters == letters_of(word, line)
     alphabet = alphabet_of(letters, word.is_spaced, tables)
     alphabets.push(alphabet)
     letterings.push(lettering_of(letters, alphabet, tables))
@@ -204,8 +201,7 @@ fn judge_spelled(
   tables: Tables,
 ) {
   proved require are_safe(judged, line, tables) and at < judged.size and letters is not :ordinary
-  proved require line.words[at].is_spaced
-    or lettering.tells_of(letters, line.glyphs_of(line.words[at]))
+  proved require tells_of(letters, line, line.words[at])
 
   claim never panics
   claim terminates
@@ -467,6 +463,16 @@ table shortest_decoration(beside: Beside) -> Int {
   :operator             => 4  // Not 𝑃𝑉 = 𝑛𝑅𝑇
 }
 
+spec fn tells_of(letters: Lettering, line: Line, word: Word) -> Bool {
+  lettering.tells_of(letters, letters_of(word, line))
+}
+
+spec fn letters_of(word: Word, line: Line) -> [Glyph] {
+  if word.end > line.glyphs.size { return [] }
+  glyphs = line.glyphs[word.first..word.end]
+  if word.is_spaced { promises.letters_of_row(glyphs) } else { glyphs }
+}
+
 spec fn are_safe(judged: [Judged], line: Line, tables: Tables) -> Bool {
   judged.size == line.words.size and every at, word in line.words {
     has_ids(judged[at], line, tables)
@@ -493,6 +499,8 @@ pub spec fn is_safe(judged: Judged, line: Line, word: Word, tables: Tables) -> B
   }
 
   glyphs = line.glyphs[word.first..word.end]
+  if judged.verdict is :decoration and not could_be_decoration(line, word) { return false }
+
   is_term = if word.is_spaced {
     any glyph in glyphs { glyph.role is :letter and glyph.fancy?.origin == :styled }
   } else {
@@ -508,6 +516,11 @@ pub spec fn is_safe(judged: Judged, line: Line, word: Word, tables: Tables) -> B
   }
 
   if promises.is_plain(glyphs, tables) { judged.verdict is :neutral and judged.number is none }
+}
+
+pub spec fn could_be_decoration(line: Line, word: Word) -> Bool {
+  opaque
+  promises.could_be_decoration(letters_of(word, line))
 }
 
 // No phrase can take the word in but a flipped one.

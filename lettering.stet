@@ -226,6 +226,7 @@ fn may_be_left_plain(glyph: Glyph) -> Bool {
 pub spec fn tells_of(lettering: Lettering, word: [Glyph]) -> Bool {
   (if promises.is_foreign(word) { lettering is :genuine })
     and (if every glyph in word { glyph.fancy is none } { lettering is :ordinary })
+    and (if lettering is :styled(_) | :borrowed(_) { promises.could_be_decoration(word) })
     and if promises.is_lone_letter(word) {
       lettering is :genuine
         | :styled(Styled { is_lone: true, .. })

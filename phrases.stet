@@ -40,6 +40,7 @@ pub fn find_phrases(line: Line, judged: [Judged], tables: Tables) -> List<Phrase
   claim every phrase in result { spares_kept_words(phrase, judged) }
   claim every phrase in result { spares_plain_words(phrase, line, judged, tables) }
   claim every phrase in result { flips_numerals(phrase, judged, tables) }
+  claim every phrase in result { has_decoration(phrase, judged) }
   claim every at, word in judged {
     if word.verdict is :decoration {
       any phrase in result { phrase.first <= at < phrase.end }
@@ -463,6 +464,11 @@ spec fn is_grown_from(
     and spares_kept_words(phrase, judged)
     and spares_plain_words(phrase, line, judged, tables)
     and flips_numerals(phrase, judged, tables)
+}
+
+pub spec fn has_decoration(phrase: Phrase, judged: [Judged]) -> Bool {
+  phrase.end <= judged.size
+    and any at in phrase.first..phrase.end { judged[at].verdict is :decoration }
 }
 
 pub spec fn flips_numerals(phrase: Phrase, judged: [Judged], tables: Tables) -> Bool {

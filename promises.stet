@@ -99,13 +99,49 @@ pub spec fn without_selectors(chars: [Int]) -> [Int] {
 pub spec fn spares(glyphs: [Glyph], each: Replacement, tables: Tables) -> Bool {
   opaque
   every at, glyph in glyphs {
-    if must_stay(glyphs, at, each.was_flipped, tables) {
+    if must_stay(glyphs, at, is_flipped_phrase(each, glyphs), tables) {
       lines.end_of(glyph) <= each.start or each.end <= glyph.start
     }
   }
 }
 
-// `is_flipped` says which kind of span the glyph has to stay out of.
+// It's flipped, and holds a whole word or row that shows it. Letters of one real script never do,
+// so they can't be taken for flipped digits unless there's something else beside them.
+pub spec fn is_flipped_phrase(each: Replacement, glyphs: [Glyph]) -> Bool {
+  opaque
+  each.was_flipped and any first in 0..glyphs.size {
+    any end in first + 1..=glyphs.size {
+      each.start <= glyphs[first].start
+        and lines.end_of(glyphs[end - 1]) <= each.end
+        and shows_decoration(glyphs, first, end)
+    }
+  }
+}
+
+pub spec fn shows_decoration(glyphs: [Glyph], first: Int, end: Int) -> Bool {
+  opaque
+  if not 0 <= first < end <= glyphs.size { return false }
+  (is_word(glyphs, first, end) and could_be_decoration(glyphs[first..end]))
+    or (is_row(glyphs, first, end) and could_be_decoration(letters_of_row(glyphs[first..end])))
+}
+
+// It has a styled or borrowed letter or digit, and isn't all from one real script.
+pub spec fn could_be_decoration(word: [Glyph]) -> Bool {
+  (any glyph in word { glyph.fancy?.origin is some(:styled | :borrowed) }) and not is_foreign(word)
+}
+
+// It's all spaces and words of one letter or digit.
+pub spec fn is_row(glyphs: [Glyph], first: Int, end: Int) -> Bool {
+  0 <= first
+    and end <= glyphs.size
+    and every at in first..end { glyphs[at].role is :space or is_word(glyphs, at, at + 1) }
+}
+
+pub spec fn letters_of_row(row: [Glyph]) -> [Glyph] {
+  row.filter(glyph => glyph.role is not :space).filter(glyph => not glyph.is_accented())
+}
+
+// `is_flipped` says whether the span that the glyph has to stay out of is a flipped phrase.
 pub spec fn must_stay(glyphs: [Glyph], at: Int, is_flipped: Bool, tables: Tables) -> Bool {
   opaque
   any first in 0..=at {
@@ -255,8 +291,8 @@ pub spec fn is_foreign(word: [Glyph]) -> Bool {
   }
 }
 
-// The one exception for a foreign word. It's all letters that a flipped table reads as digits, and
-// the tables list every letter of its script that's on the line.
+// The one exception for a foreign word, in a flipped phrase. It's all letters that a flipped table
+// reads as digits, and the tables list every letter of its script that's on the line.
 pub spec fn may_be_digits(word: [Glyph], glyphs: [Glyph], tables: Tables) -> Bool {
   reads_as_digits(word, tables) and every glyph in word {
     unicode.is_letter(glyph.base) and not has_writing_in(script_of(glyph.base), glyphs, tables)

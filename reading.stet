@@ -170,7 +170,11 @@ fn runs_in(
   claim terminates
   claim are_runs(result, border(line, phrase.first), border(line, phrase.end), tables)
   claim if tables.is_flipped_id(phrase.alphabet) {
-    every run in result { run.alphabet == phrase.alphabet }
+    every run in result {
+      run.alphabet == phrase.alphabet
+        and run.first <= line.words[phrase.first].first
+        and line.words[phrase.end - 1].end <= run.end
+    }
   }
 
   (first, end) = edges.extent(phrase, operands, line, tables)
@@ -260,7 +264,15 @@ pub spec fn is_phrase_of(phrase: Phrase, line: Line, tables: Tables) -> Bool {
 
 pub spec fn is_from(each: Replacement, phrase: Phrase, line: Line, tables: Tables) -> Bool {
   covers_glyphs(each, line.glyphs, border(line, phrase.first), border(line, phrase.end))
-    and if tables.is_flipped_id(phrase.alphabet) { each.was_flipped }
+    and if tables.is_flipped_id(phrase.alphabet) {
+      each.was_flipped and covers_words(each, phrase, line)
+    }
+}
+
+pub spec fn covers_words(each: Replacement, phrase: Phrase, line: Line) -> Bool {
+  phrase.first < phrase.end <= line.words.size
+    and each.start <= line.glyphs[line.words[phrase.first].first].start
+    and lines.end_of(line.glyphs[line.words[phrase.end - 1].end - 1]) <= each.end
 }
 
 // Whether it replaces whole glyphs, which are all from `low` up to `high`.

@@ -13,6 +13,7 @@ spec fn is_safe_phrase(
     and phrases.spares_kept_words(phrase, judged)
     and phrases.spares_plain_words(phrase, line, judged, tables)
     and phrases.flips_numerals(phrase, judged, tables)
+    and phrases.has_decoration(phrase, judged)
     and every at, word in line.words { judge.is_safe(judged[at], line, word, tables) }
 }
 
@@ -28,11 +29,42 @@ proof fn phrase_spares(
 
   claim promises.spares(line.glyphs, each, tables)
 
-  prove every at in edges.border(line, phrase.first)..edges.border(line, phrase.end) {
-    not promises.must_stay(line.glyphs, at, each.was_flipped, tables)
-  } by {
-    phrase_is_clear(line, judged, phrase, at, each.was_flipped, tables)
+  is_flipped = promises.is_flipped_phrase(each, line.glyphs)
+  prove if tables.is_flipped_id(phrase.alphabet) { is_flipped } by {
+    prove every number in phrase.first..phrase.end {
+      if judged[number].verdict is :decoration { is_flipped }
+    } by {
+      decoration_shows(line, phrase, number, each)
+    }
   }
+
+  prove every at in edges.border(line, phrase.first)..edges.border(line, phrase.end) {
+    not promises.must_stay(line.glyphs, at, is_flipped, tables)
+  } by {
+    phrase_is_clear(line, judged, phrase, at, is_flipped, tables)
+  }
+}
+
+proof fn decoration_shows(line: Line, phrase: phrases.Phrase, number: Int, each: Replacement) {
+  require each.was_flipped and reading.covers_words(each, phrase, line)
+  require phrase.first <= number < phrase.end
+    and judge.could_be_decoration(line, line.words[number])
+
+  claim promises.is_flipped_phrase(each, line.glyphs)
+
+  word = line.words[number]
+  prove lines.is_word_in(line.glyphs, word)
+  prove not promises.is_on(line.glyphs, word.first - 1, line.glyphs[word.first].level)
+  prove not promises.is_on(line.glyphs, word.end, line.glyphs[word.end - 1].level)
+  prove if word.is_spaced {
+    promises.is_row(line.glyphs, word.first, word.end)
+  } else {
+    promises.is_word(line.glyphs, word.first, word.end)
+  }
+
+  prove promises.shows_decoration(line.glyphs, word.first, word.end)
+  prove each.start <= line.glyphs[word.first].start
+  prove lines.end_of(line.glyphs[word.end - 1]) <= each.end
 }
 
 proof fn phrase_is_clear(
