@@ -53,7 +53,7 @@ pub fn extent(phrase: Phrase, operands: Operands, line: Line, tables: Tables) ->
 
 // Whether an exponent comes straight after a phrase. Flipping mustn't bring another one up to it.
 pub fn is_before_exponent(phrase: Phrase, line: Line) -> Bool {
-  line.glyphs.get(line.words[phrase.end - 1].end)?.level is some(:raised | :lowered)
+  line.is_closed(phrase.end) and line.words[phrase.end].level.is_small()
 }
 
 // Whether the words after a gap start with an exponent, which has a word on each side of it.

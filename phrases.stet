@@ -208,15 +208,10 @@ fn phrase_around(
 
     if not edges.is_before_exponent(phrase, line) { return Phrase { ..phrase, first: start } }
 
-    // The exponents of ²0Ɩ ǝɥʇ³ would run together, so one of their words or numbers has to go.
-    last = judged[end - 1].number?.first else end - 1
-    if at < last < end {
-      end = last
-    } else if first < last <= at {
-      first = last
-    } else {
-      return phrase
-    }
+    // The exponents of ²0Ɩ ǝɥʇ³ would run together, so one of their words has to go. The last
+    // is never in a number, since its exponent would keep that.
+    if size == 1 { return phrase }
+    if end - 1 > at { end -= 1 } else { first = at }
   }
 }
 

@@ -50,7 +50,7 @@ test "flipping never runs two exponents together" {
   expect cleaned("²0Ɩ ǝɥʇ ɐǝɹɐ³") == "the 10² area³"
   expect cleaned("²0Ɩ ɐǝɹɐ³") == "²0Ɩ area³"
   expect cleaned("²ɐǝɹɐ³") == "²area³"
-  expect cleaned("²ɯ 0:ϛㄣ⁺") == "²ɯ 45:0⁺"
+  expect cleaned("²ǝɥʇ 0:ϛㄣ³") == "the² 0:ϛㄣ³"
 }
 
 test "an exponent stays raised, even if the flipped table lists it" {

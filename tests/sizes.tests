@@ -40,3 +40,22 @@ test "a number of many groups, and many numbers with no phrase beside them" {
   expect cleaned("ϛㄣ ㄥ ".repeat(n)) == "45 ㄥ ".repeat(n)
   expect cleaned("ϛㄣ ㄥ ".repeat(n) + "ǝɥʇ") == "the" + " 7 45".repeat(n)
 }
+
+test "many short words, and a long number beside an operator" {
+  expect cleaned("ǝɥʇ " + "ꓘ∩ ON ".repeat(n) + "ǝɥʇ") == "the" + " NO UK".repeat(n) + " the"
+  tail = each(", ᗡ".repeat(n) + " well", " = " + "ɥϛ˙" + "ϛㄣ˙".repeat(n) + "0" + ".".repeat(n))
+  expect cleaner.clean("ǝɥʇ{tail}").spans.size == 1
+}
+
+test "a long exponent, many signs, and many words with an exponent on each side" {
+  expect cleaned("²⁺".repeat(n) + "ϛㄣ" + "$".repeat(n)) == "$".repeat(n) + "45" + "⁺²".repeat(n)
+  expect cleaned("²x ".repeat(n) + "ǝɥʇ³") == "²x ".repeat(n) + "the³"
+  expect cleaned("²ǝɥʇ⁺ ".repeat(n) + "ǝɥʇ") == "the" + " ⁺the²".repeat(n)
+  expect cleaner.clean("well " + "²ǝɥʇ⁺ ".repeat(n) + "well").spans.size == 1
+}
+
+test "a long row of accents, among letters or digits" {
+  expect cleaned("𝐚 é ".repeat(n)) == "aé".repeat(n) + " "
+  expect is_kept("𝐚 " + "𝟏 é ".repeat(n))
+  expect cleaned("é ".repeat(n) + "𝐚 𝐜𝐚𝐭") == "é ".repeat(n) + "a cat"
+}
