@@ -103,12 +103,9 @@ pub fn Glyph.is_blank(self) -> Bool {
 
 // Whether it's a Latin letter with an accent, as one character or as several, and isn't fancy.
 pub fn Glyph.is_accented(self) -> Bool {
-  has_mark =
-    @text.chars.any(c => c is '\u{300}'..='\u{36f}') and characters.script_of(@base) is :latin
-  @role is :letter
-    and @level is :baseline
-    and not @is_fancy()
-    and (has_mark or characters.is_accented_latin(@base))
+  if @is_fancy() or @role is not :letter or @level is not :baseline { return false }
+  characters.is_accented_latin(@base)
+    or (@text.chars.any(c => c is '\u{300}'..='\u{36f}') and characters.script_of(@base) is :latin)
 }
 
 // Whether it's an operator, whatever the tables say that it stands for.

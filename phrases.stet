@@ -223,15 +223,19 @@ fn lands_by_row(phrase: Phrase, side: Side, line: Line, tables: Tables) -> Bool 
   claim never panics
   claim terminates
 
+  gap_number = if side is :before { phrase.first } else { phrase.end }
+  if gap_number == 0 or gap_number == line.words.size { return false }
+
+  var low = line.words[gap_number - 1].end, high = line.words[gap_number].first
+  if high - low > 1 {
+    (first, end) = edges.extent(phrase, edges.Operands {}, line, tables)
+    if side is :before { high = first } else { low = end }
+  }
+
   if side is :before {
-    if phrase.first == 0 { return false }
-    (first, _) = edges.extent(phrase, edges.Operands {}, line, tables)
-    gap = line.glyphs[line.words[phrase.first - 1].end..first]
-    spacing.has_row_before(phrase.first, gap, line, tables)
+    spacing.has_row_before(gap_number, line.glyphs[low..high], line, tables)
   } else {
-    next = line.words.get(phrase.end) else return false
-    (_, end) = edges.extent(phrase, edges.Operands {}, line, tables)
-    spacing.has_row_after(phrase.end, line.glyphs[end..next.first], line, tables)
+    spacing.has_row_after(gap_number, line.glyphs[low..high], line, tables)
   }
 }
 

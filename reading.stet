@@ -187,7 +187,7 @@ fn runs_in(
     invariant are_runs(runs, first, at, tables)
 
     glyph = line.glyphs[at]
-    is_closed_up = (dropped.has(at - 1) or dropped.has(at + 1)) and glyph.is_accented()
+    is_closed_up = glyph.is_accented() and (dropped.has(at - 1) or dropped.has(at + 1))
     written = if is_closed_up { phrase.alphabet } else { written_in(glyph, phrase, tables) }
     alphabet = written else {
       if glyph.role is :letter { is_open = false }
@@ -213,10 +213,11 @@ fn runs_in(
 
 fn written_in(glyph: Glyph, phrase: Phrase, tables: Tables) -> AlphabetId? {
   alphabet = phrase.alphabet else return glyph.fancy?.alphabet
+  if glyph.is_in(alphabet, tables) { return alphabet }
 
   // The é of 𝐜𝐚𝐟é is only plain because the alphabet has no form for it.
   has_no_form = glyph.role is :letter and not tables.alphabets[alphabet].covers.has(glyph.base)
-  if has_no_form or glyph.is_in(alphabet, tables) { alphabet } else { none }
+  if has_no_form { alphabet } else { none }
 }
 
 fn add_reading(edit plain: Text, glyph: Glyph, alphabet: AlphabetId, tables: Tables) {

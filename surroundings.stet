@@ -53,8 +53,7 @@ pub fn surroundings_in(line: Line, letterings: [Lettering]) -> List<Surroundings
   claim every at, word in line.words { tells_of(result[at], line, word) }
 
   first_bracket = line.glyphs.find_where(is_bracket) else line.glyphs.size
-  last_bracket = line.glyphs.find_last_where(is_bracket) else 0
-
+  last_bracket = first_bracket + (line.glyphs[first_bracket..].find_last_where(is_bracket) else 0)
   first_integral = find_integral(line, letterings) else line.glyphs.size
 
   var all = List<Surroundings>()
