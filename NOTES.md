@@ -2,19 +2,17 @@
 
 ## Open questions about the spec
 
-- **Is Latin one of the real scripts that a flipped digit may belong to?** `Ɩ` and `Ɛ` are Latin letters.
-  We assume so, but that A to Z are no sign of it, or any upright English word would leave a 1 or a 3
-  unread. So `well sʇɐɔ Ɛ` is read, and the `Ɛ` of `ɖe Ɛ ollǝɥ` stays.
-- **Is a number that's decoration by itself, as `ϛㄣ` is, a flipped phrase for the numbers beside it?** We
-  assume not, so `ϛㄣ ㄥ` gives `45 ㄥ`.
-- **Where "as today" would read half of a number, which wins?** We assume that "whole or not at all"
-  does. So `ϛㄣ:ㄥ` by itself gives `7:45`, and all of it stays on a line that has Chinese.
-- **Can `2024` between flipped words be upright, since the table would have written `ㄣᄅ0ᄅ`?** We assume
-  that a generator left its digits plain, so `ǝɥʇ 2024 ǝɥʇ` gives `the 4202 the`.
+- **Is a word such as `ᗡ∀ᗡ` all from one real script?** We assume not, since its `∀` is a letter there and
+  is from no script. So DAD and ADD come back from a flipped sentence, and KB (`ꓭꓘ`) doesn't.
+- **Should a minus turn over with its number if it also protects a term?** We assume not, for rules 1
+  and 4. So `ǝɥʇ ϛㄣ- 𝑥𝑦` gives `45 the- 𝑥𝑦`.
+- **Should flipping bring a number up to an upright exponent?** It does, since an exponent after a word
+  stays where it is. So `0Ɩ ɐǝɹɐ²` gives `area 10²`.
 
 ## Rules that must always hold
 
-1. My formulas survive: a lone styled letter beside a mathematical operator is kept.
+1. My formulas survive: a lone styled letter beside a mathematical operator is kept. In a flipped
+   word's exponent, it moves with that word and is still raised.
 2. My numbers keep their value: a raised digit after a number is never merged into it.
 3. Words and numbers in a real script stay untouched, even if a table borrows their characters. The
    limit is a word that can't be told from upside-down text, such as the French `ou` (see below). The
@@ -30,7 +28,8 @@
 
 Rule 4 rests on the design. Only a word that's judged to be decoration starts any cleaning, every such
 word is cleaned, and cleaning never takes away what kept another word from being judged so. A new
-reason to keep a word has to be one that cleaning its neighbors can't remove.
+reason to keep a word has to be one that cleaning its neighbors can't remove, and whatever a phrase
+carries along mustn't be protecting a word outside it.
 
 ## Other rules that a user would notice
 
@@ -43,7 +42,9 @@ reason to keep a word has to be one that cleaning its neighbors can't remove.
   together with such a coefficient, even among other decoration.
 - Anywhere after an integral sign on its line, a word of two styled letters that begins with a small d
   is kept. Otherwise an operator protects only its nearest terms.
-- Raised or lowered letters that touch a word, or a sign such as `∑` or `∫` before them, are kept.
+- Raised or lowered letters that touch a word, or a sign such as `∑` or `∫` before them, are never made
+  plain. Raised and lowered Cyrillic letters count as other raised and lowered ones do, and not as
+  words of a real script.
 - Decoration that's drawn wholly from one real script is kept, even among other decoration.
 - A word of ordinary letters is upside down if it's between flipped words, or if its whole clause can
   be read upside down, unless it's one of some twenty common English words (phrases.stet), written
@@ -68,7 +69,8 @@ reason to keep a word has to be one that cleaning its neighbors can't remove.
 - Accents stay on their letters, and nothing is normalized. A cleaned letter loses its emoji selector.
   Flags are kept, even if a table has their halves. A keycap is an emoji, and not a digit.
 - Fancy punctuation, such as `！` or `¡`, is only cleaned inside a phrase or at its ends. It stays at the
-  end of a flipped phrase that reads as a script with no spaces and touches another word.
+  end of a flipped phrase that reads as a script with no spaces and touches another word, and of one
+  that touches an exponent with a word on its other side.
 - Small capitals come out in the case that their table gives.
 - Letters that are two or more spaces apart are separate words. In a phrase that's all spaced out, such
   a gap becomes one space. A zero-width space counts as a space. A space that carries an accent or an
@@ -77,6 +79,13 @@ reason to keep a word has to be one that cleaning its neighbors can't remove.
   as Latin, is closed up with them, unless a longer word is one space beyond it.
 - A lone letter at the end of a phrase is kept if it could join a row of lone letters next to it. So
   is a lone flipped digit, if a table lists the plain digit that it stands for.
+- Latin is a real script for the flipped digits `Ɩ` and `Ɛ`, but A to Z are no sign of it. So
+  `well sʇɐɔ Ɛ` is read, and the `Ɛ` of `ɖe Ɛ ollǝɥ` stays.
+- A number that's decoration by itself isn't a flipped phrase for the numbers beside it, so `ϛㄣ ㄥ`
+  gives `45 ㄥ`.
+- A number is read whole or not at all. So `ϛㄣ:ㄥ` by itself gives `7:45`, and all of it stays on a line
+  that has Chinese.
+- Ordinary digits between flipped words are flipped too, so `ǝɥʇ 2024 ǝɥʇ` gives `the 4202 the`.
 - A flipped digit that's one of a row of spaced-out letters is closed up with them, whatever else is on
   the line.
 - A flipped number may have a symbol for its unit, as `⅁ϛ` for 5G does. Letters on a group, as in
@@ -90,6 +99,6 @@ reason to keep a word has to be one that cleaning its neighbors can't remove.
   upright, and keeps a number that it's on. A phrase is cut short if two exponents would run together.
 - A flipped table with no point or comma of its own ties digits with plain ones.
 - Rule 4 outranks reading a number whole. If a group is only kept for a hyphen or an operator that
-  cleaning may change, as in `ʇɐ-ɥϛ:ϛㄣ`, a group that's decoration by itself is read without it.
+  cleaning may change, as in `ʇɐ-ɥϛ:ϛㄣ`, a group that's decoration by itself may be read without it.
 - A table maps one character to one. It's refused if it has marks or control characters, turns a letter
   into punctuation or a space into anything else, or gives as plain what some table calls fancy.

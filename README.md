@@ -48,38 +48,60 @@ have written a word, the first one reads it, unless it's too short to judge and 
 | Beside an operator: four or more, or three beside `-`, `/` and the like | `𝐥𝐨𝐯𝐞 +`, `𝐚𝐧𝐝/𝐨𝐫` | `𝑃𝑉 = 𝑛𝑅𝑇`, `𝑑𝑦/𝑑𝑥`, `𝑓(𝑥)`, `= 0.5𝑏ℎ`, `𝐼²𝑅𝑡` |
 | Raised or lowered letters that stand apart | `ᵗᵒᵖ ¹⁰` | `10²³`, `10 ²³`, `H₂O`, `1ˢᵗ` |
 | Borrowed letters: two different ones, in a word that its table can spell | `ᴛʜᴇ`, `ollǝɥ` | `noʎ`, `ɔdɔ`, `/ɹʌn/`, `привет` |
-| Three or more letters, with one space after each | `𝐡 𝐞 𝐲`, `o l l ǝ ɥ` | `𝑥 𝑦`, `① ② ③`, `𝑎 𝑏 𝑐 = 1` |
+| Three or more letters, with one space after each | `𝐡 𝐞 𝐲`, `𝐜 𝐚 𝐟 é`, `o l l ǝ ɥ` | `𝑥 𝑦`, `① ② ③`, `𝑎 𝑏 𝑐 = 1` |
 
 A word that's too short to judge is cleaned if it's in a phrase with decoration in the same alphabet,
-as in `𝐈 𝐚𝐦 𝐚 𝐜𝐚𝐭` and `noʎ ǝʌol I`, unless it's a lone letter beside an operator. There's no
-dictionary, so these are the limits:
+as in `𝐈 𝐚𝐦 𝐚 𝐜𝐚𝐭` and `noʎ ǝʌol I`, unless it's a lone letter beside an operator. Upside-down text has
+more rules, which come below. There's no dictionary, so these are the limits:
 
 - Plain letters that are spaced out, as in `h e l l o`, are kept, since they could be a list.
 - A hyphen counts as an operator, as `/ * | ‖ ~ · –` and plain arrows do, unless it ties a letter to a
   word of three letters or more (`𝐗-𝐫𝐚𝐲`) or is a list's bullet. So `𝑥-𝑎𝑥𝑖𝑠` loses its `𝑥` to a span. And
   `𝐂++ 𝐫𝐨𝐜𝐤𝐬` keeps its `𝐂`, which is beside an operator.
-- An operator only protects the terms next to it, so `∫ 𝑥 𝑑𝑥` gives `∫ 𝑥 dx`.
-- A word that's kept cuts an upside-down sentence in two, and each half is turned over where it stands.
-  So `ʇɐǝɹƃ sᴉ ᗡ uᴉɯɐʇᴉʌ` gives `is great ᗡ vitamin`, since `ᗡ` is a letter of a real script.
+- An operator only protects the terms next to it, so `𝑙𝑒𝑡 𝑥, 𝑦 ∈ ℝ` gives `let x, 𝑦 ∈ ℝ`. The exception is
+  a differential: after an integral sign on its line, any two styled letters that begin with a small d
+  are kept, even the word `𝐝𝐨`.
+- A lone accented Latin letter is closed up with three or more spaced-out fancy letters, one at each end
+  and any number among them. At an end it's left as a word if a longer word is one space beyond it. So
+  `𝐜 𝐢 𝐚 𝐨 è` gives `ciaoè`, `𝐜 𝐚 𝐟 é noir` gives `caf é noir`, and `𝐦 á 𝐬` is kept. Letters such as `ø`
+  and `ß` don't count as accented.
 - Raised or lowered letters that touch a word are kept, since `1ˢᵗ` can't be told from a power, or from
-  a sound such as `pʰ`.
+  a sound such as `pʰ`. Raised Cyrillic letters count as any others do, and not as a real script.
 - Decoration that's drawn wholly from one real script, such as `тнє` for "the", is kept, even among
   other decoration.
-- A word of ordinary letters is turned over if it's between flipped words, or if its whole clause can
-  be read upside down, as in `uo ǝɯoɔ`. Some twenty common English words never are, as in `so ʎuunɟ`.
-  Other languages have no such list, so the French `ou` is turned over there: `ou ollǝɥ` gives
-  `hello no`.
 - An operator isn't one in an upside-down word that has a borrowed letter, such as `ʇɹ∀`. So the `𝐱` of
   `𝐭𝐚𝐤𝐞 𝐱 ⊥ʌ` is cleaned, though `⊥ʌ` stays.
+
+### Words in upside-down text
+
+A word that a flipped table can spell, but that shows no decoration itself, is turned over if it's
+between flipped words, or if its whole clause can be read upside down and no operator such as `=` is
+beside it. That goes for ordinary letters (`uo ǝɯoɔ`), for a letter of a real script (`ᗡ uᴉɯɐʇᴉʌ`), for
+one with symbols (`ꓘ∩`), and for a borrowed letter beside a dash or a slash (`ɹɐǝʎ/ʞ0ᄅ`). These are the
+limits:
+
+- Some twenty common English words are never turned over, as in `so ʎuunɟ`, apart from `ON` and `NO`
+  between flipped words. Other languages have no such list, so `ou ollǝɥ` gives `hello no`.
+- Two or more letters that are all from one script other than Latin are kept, even if they stand for
+  KB (`ꓭꓘ`). So is a single one, if its line has a letter of that script that no table lists. On any other
+  line, a real `Λ` in a flipped clause is read as a V.
+- A name after an `@` or a `#` that starts a word is upright, if it has no fancy letter. So `@bob ollǝɥ`
+  gives `@bob hello`, and `#ollǝɥ` gives `#hello`. A flipped "pod#" is taken for a name too.
+- An upright word or a formula that's kept is never moved. It cuts an upside-down sentence in two, and
+  each half is turned over where it stands: `ǝɹǝɥʇ 𝐴 ∩ 𝐵 ollǝɥ` gives `there 𝐴 ∩ 𝐵 hello`. An accented
+  word such as `à` does so too. An emoji doesn't, and a keycap such as 6️⃣ is an emoji.
 
 ### Numbers in upside-down text
 
 A number in a flipped table's digits is read with a phrase in that table, inside it or at either end, so
 `00:ㄥ ʇɐ ǝɯ ʇǝǝɯ` gives `meet me at 7:00`. Groups of digits that a colon, or the table's point or comma,
-ties together are one number, which is read whole or not at all. These are the limits:
+ties together are one number, which is read whole or not at all. A currency sign, `%` or minus that
+touches it turns over with it. So does an exponent or an index that touches the start of a flipped
+number or word, and it stays raised or lowered: `²ɯ 0ᄅ sɐɥ ʇᴉ` gives `it has 20 m²`. These are the
+limits:
 
 - A number of ordinary digits alone could be upright, so it stays at the end of a phrase: `ollǝɥ 1986`
-  gives `hello 1986`. Between flipped words it's turned over.
+  gives `hello 1986`. Between flipped words it's turned over, so `ǝɥʇ 2024 ǝɥʇ` gives `the 4202 the`.
 - With no flipped words beside it, a number is judged as any word is. `ᄅᄅ` stays, and `ϛㄣ`, which mixes
   scripts, gives `45`.
 - Some flipped digits are letters of real scripts. If the line also has a letter of that script that no
@@ -89,14 +111,20 @@ ties together are one number, which is read whole or not at all. These are the l
   next to a flipped phrase is read as a digit.
 - That exception doesn't cover a script's own digits, such as the Thai `๒`, even if a table borrows them.
 - Nothing else ties groups. The sample table's point and comma are `˙` and `'`, so the `00` of `00.ㄥ` or
-  `00/ㄥ` is a number of ordinary digits. A plain `$`, `%` or `-` at the end of a phrase stays where it
-  is, though its number moves.
-- A formula's letter, operator or exponent keeps the number that it's on, as in `1 + ɥϛ˙ᄅ` and `²0Ɩ`.
-  NOTES.md has the one rare case in which part of such a number is read.
+  `00/ㄥ` is a number of ordinary digits.
+- At the end of a phrase, a sign stays where it is if it also touches another word, or if it's a minus
+  that protects a term that's kept, as in `ϛㄣ- 𝑥`. So does one that doesn't touch its number, as in a
+  flipped "$.50", and so do `+` and dashes. Any hyphen that touches a flipped number is taken for its
+  minus.
+- An exponent stays if it also touches another word (`O₂H`, `x²0Ɩ`), follows a word's closing bracket or a
+  sign such as `∑`, or comes after its word (`ɐǝɹɐ²`, `ㄥ²`). It then keeps a number that it's on, and cuts
+  its sentence. Flipping can bring a number up to one that stays: `0Ɩ ɐǝɹɐ²` gives `area 10²`.
+- A number that has a letter beside an operator, as `1 + ɥϛ˙ᄅ` has, is read only where a word of ordinary
+  letters would be. If that operator is a hyphen, as in `ʇɐ-ɥϛ:ϛㄣ`, the number may be read in part.
 
 ### Speed
 
-Time grows in step with the text. We measured about 45 MB a second on heavily decorated posts. A line
+Time grows in step with the text. We measured about 40 MB a second on heavily decorated posts. A line
 that has a fancy letter needs about 80 bytes of memory for each character while it's being cleaned, and
 up to 120 if it's all flipped numbers.
 
@@ -110,18 +138,24 @@ terms. Nothing relies on a check at run time.
 - The spans are in order, don't overlap and lie inside both texts. Everything outside them is the
   source, byte for byte.
 - Each span's text is its source as one of your tables reads it, backwards if that table is flipped, and
-  the span has that table's style. Accents stay. All that's dropped is emoji selectors, and spaces with
-  nothing visible on them. `was_flipped` and `was_spaced` tell the truth.
+  the span has that table's style. Accents stay, and a flipped span moves what's raised or lowered
+  without changing it. All that's dropped is emoji selectors, and spaces with nothing visible on them.
+  `was_flipped` and `was_spaced` tell the truth.
 - No span touches any of these:
   - A word whose one letter is styled, such as `𝑥` or `2𝑥`, with only spaces and punctuation between it
     and an operator on its line. That leaves out a list's bullet, and a hyphen that touches two words.
   - A raised word that touches a digit before it, or that starts with a digit and has only spaces and
     punctuation between it and an unraised one before it. No table can exempt the `²` of `10²`.
   - A word of two or more characters, all from one script other than Latin, some or all of which your
-    tables borrow. That leaves out words with raised or lowered letters. The one exception is that a
-    flipped span may take in a word that's all letters which a flipped table reads as digits, if your
-    tables list every letter of that script that's on the line.
+    tables borrow. That leaves out words with raised or lowered letters.
   - A word of two or more characters that has nothing fancy, and has a letter that no table lists.
+- There are two exceptions to that, and both are only for a flipped span that holds some decoration of
+  its own. That's a whole word, or a row of lone letters, that has a styled or borrowed character and
+  isn't all from one real script. So the sample tables leave `ㄥㄣㄥㄣㄥㄣ` by itself as it is.
+  - It may take in a word that's all letters which a flipped table reads as digits, if your tables list
+    every letter of that script that's on the line.
+  - It may carry an exponent or an index that touches the start of a word, and has a space, punctuation,
+    an operator or the start of the line before it.
 
 A word there is a run of letters and digits on one level, so `10²` is two, and so are `2.5𝑥` and `你好ok`.
 The proofs stop at these, which are only tested:
@@ -133,15 +167,18 @@ The proofs stop at these, which are only tested:
 - **That any decoration is cleaned,** how far a phrase reaches, which table reads it and which spaces
   are closed up. A cleaner that changed nothing would meet the proofs. Examples test these, and so do
   generated phrases in each sample alphabet, which have to come back as they were.
-- **That a flipped number comes back** with its value and in its place, that it's read whole or not at
-  all, that it isn't moved away from its exponent, and that digits which could be letters are kept when
-  no flipped phrase is beside them. Every number up to 999 is tried at each place in a phrase, and so
-  are generated ones of several groups.
+- **That a flipped number comes back** in its place, with its value, sign and exponent, that it's read
+  whole or not at all, and that it takes more than a doubtful word (`noʎ ㄥㄥ`) or another number to have
+  digits read. Every number up to 999 is tried at each place in a phrase, and so are generated ones of
+  several groups, and ones with signs and exponents.
+- **That a short word comes back** with its flipped sentence. Every word of up to three letters is tried,
+  in small letters and in capitals.
 - **That cleaning again changes nothing.** It's tried on every short text of a few pieces, on random
   texts and with random tables.
 - **The rest of what's kept:** a letter beside a hyphen that touches two words (`𝑥-𝑦`), or beside an
   operator that a table uses as a letter (`∀ 𝑥`); a letter that's parted from its operator by another
-  word (`= 2.5𝑥`, `= 𝑟²ℎ`, `∫₀¹ 𝑥`); short terms (`𝑃𝑉`); real words of one letter, or with plain digits or
+  word (`= 2.5𝑥`, `= 𝑟²ℎ`, `∫₀¹ 𝑥`); short terms (`𝑃𝑉`); differentials; the operator that protects a term;
+  names after `@` and `#`; keycaps; real words of one letter, or with plain digits or
   Latin letters in them; a script's own numbers, where no table borrows their digits (`٢٠`); real Latin
   words that a table can spell (`ɔdɔ`); and phonetic spellings.
 - Which tables are refused, what the sample tables say, and that time grows in step with the text.
