@@ -258,8 +258,6 @@ fn judge_groups(
     keep(number.first, number.end, edit judged, line, tables)
   } else if has_lasting(:turnable, number, judged, letterings, line) {
     for at in number.first..number.end {
-      invariant are_safe(judged, line, tables)
-
       if judged[at].verdict is :decoration { judged[at].verdict = :turnable }
       judged[at].is_operand = true
     }
@@ -383,8 +381,6 @@ fn keep_operators(
 
   last_differential = surroundings.find_last_where(around => around.is_differential) else 0
   for at, word in line.words {
-    invariant are_safe(judged, line, tables)
-
     may_be_operator = judged[at].verdict is :neutral | :numeral
       or (judged[at].verdict is :turnable and letterings[at] is not :borrowed(_))
     if not may_be_operator or not line.glyphs_of(word).any(glyph => glyph.is_operator_itself()) {

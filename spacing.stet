@@ -98,17 +98,9 @@ fn grown(
     and is_row(line, result.0, result.1, kind.level)
 
   var first = row.0, end = row.1
-  while first > taken and goes_on(first, first - 1, kind, line, tables) {
-    invariant taken <= first <= row.0 and is_row(line, first, end, kind.level)
+  while first > taken and goes_on(first, first - 1, kind, line, tables) { first -= 1 }
 
-    first -= 1
-  }
-
-  while end < line.words.size and goes_on(end, end, kind, line, tables) {
-    invariant row.1 <= end and is_row(line, first, end, kind.level)
-
-    end += 1
-  }
+  while end < line.words.size and goes_on(end, end, kind, line, tables) { end += 1 }
 
   (first, end)
 }

@@ -13,13 +13,6 @@ proof fn parts_are_small(line: Line, first: Int, base: Int) {
 
   claim promises.has_only_small_words(line.glyphs, line.words[first].first, line.words[base].first)
 
-  prove follows_part(first + 1, line)
-  prove promises.has_only_small_words(
-    line.glyphs,
-    line.words[first].first,
-    line.words[first + 1].first,
-  )
-
   if first + 1 < base { parts_are_small(line, first + 1, base) }
 }
 

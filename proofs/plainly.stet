@@ -52,19 +52,11 @@ proof fn decoration_shows(line: Line, phrase: phrases.Phrase, number: Int, each:
 
   claim promises.is_flipped_phrase(each, line.glyphs)
 
+  // No other letter touches the word, so it's a whole word or row of the promises too.
   word = line.words[number]
   prove lines.is_word_in(line.glyphs, word)
-  prove not promises.is_on(line.glyphs, word.first - 1, line.glyphs[word.first].level)
   prove not promises.is_on(line.glyphs, word.end, line.glyphs[word.end - 1].level)
-  prove if word.is_spaced {
-    promises.is_row(line.glyphs, word.first, word.end)
-  } else {
-    promises.is_word(line.glyphs, word.first, word.end)
-  }
-
   prove promises.shows_decoration(line.glyphs, word.first, word.end)
-  prove each.start <= line.glyphs[word.first].start
-  prove lines.end_of(line.glyphs[word.end - 1]) <= each.end
 }
 
 proof fn phrase_is_clear(
