@@ -2,12 +2,13 @@
 
 ## Open questions about the spec
 
-- **Is a word such as `ᗡ∀ᗡ` all from one real script?** We assume not, since its `∀` is a letter there and
-  is from no script. So DAD and ADD come back from a flipped sentence, and KB (`ꓭꓘ`) doesn't.
-- **Should a minus turn over with its number if it also protects a term?** We assume not, for rules 1
-  and 4. So `ǝɥʇ ϛㄣ- 𝑥𝑦` gives `45 the- 𝑥𝑦`.
-- **Should flipping bring a number up to an upright exponent?** It does, since an exponent after a word
-  stays where it is. So `0Ɩ ɐǝɹɐ²` gives `area 10²`.
+- **What if taking marks off keeps bringing more marked characters together?** A line can be built so
+  that each phrase only becomes decoration once the one before it is cleaned. Following that to its end
+  would break rule 7, and stopping would break rule 4. So we assume that a line which is still changing
+  after eight passes may lose all its overlay marks, apart from those of partly marked words and of
+  signs such as ≠. They get spans as usual.
+- **Does U+0338 stay on a sign that a table reads as a letter?** We assume so, unless the letter that it
+  becomes is side by side with another marked character, where rule 4 outranks it.
 
 ## Rules that must always hold
 
@@ -21,15 +22,22 @@
    table lists. They never cover a script's own digits.
 4. Cleaning the result again changes nothing.
 5. Every style span points to the text that it came from.
-6. Nothing changes without my being told: outside the spans, the result is my text, byte for byte.
+6. Nothing changes without my being told: outside the spans of both lists, the result is my text, byte
+   for byte.
 7. No text can crash the cleaner, or take time out of step with its length.
 8. A number between the words of an upside-down sentence comes back in its place, with its value,
    sign and exponent, unless a real script (rule 3) or a formula (rules 1 and 2) keeps it.
+9. Struck-out text is never passed off as standing, nor the reverse. Every character that loses an
+   overlay, and is in the result, lies in a span of that overlay. Such a span holds nothing else but
+   spaces.
+10. The cleaned text is just what I'd get if the marks that came off had never been typed, so my
+    formulas, exponents and real scripts are as safe as without overlays.
 
 Rule 4 rests on the design. Only a word that's judged to be decoration starts any cleaning, every such
 word is cleaned, and cleaning never takes away what kept another word from being judged so. A new
 reason to keep a word has to be one that cleaning its neighbors can't remove, and whatever a phrase
-carries along mustn't be protecting a word outside it.
+carries along mustn't be protecting a word outside it. Overlays keep it another way: the
+result is judged too, and marks come off until it shows no more decoration.
 
 ## Other rules that a user would notice
 
@@ -51,7 +59,8 @@ carries along mustn't be protecting a word outside it.
   as `on`, `On` or `ON` is. Of those, `ON` and `NO` do turn over between flipped words.
 - Any other word that a flipped table can spell, such as `ᗡ`, `ꓘ∩` or the `ɐ` of `- ɐ`, is read in just
   the same places, unless rule 3 keeps it or it's a styled term or the operator that protects one. A
-  symbol such as `∀` is from no script, so `ᗡ∀ᗡ` isn't a real word. Latin writing doesn't keep an `ɐ`.
+  symbol such as `∀` is from no script, so `ᗡ∀ᗡ` isn't from one real script. DAD and ADD come back, and
+  KB (`ꓭꓘ`) doesn't. Latin writing doesn't keep an `ɐ`.
 - A name is upright, and is never turned over, nor is a number that it's tied to. It's a word with no
   fancy letter, after an `@` or a `#` that doesn't carry on from another word.
 - An upright word or a formula that's kept is never moved, so it cuts a flipped sentence in two.
@@ -92,13 +101,35 @@ carries along mustn't be protecting a word outside it.
   7:30pm, are read or kept with the whole number.
 - A currency sign, `%` or minus that touches a flipped number turns over with it, and so do several
   together, as in -$45. They stay if they touch another word too, and a minus stays if it protects a
-  term that's kept. A hyphen is a minus there, and so are wide and small forms, but a dash isn't.
+  term that's kept, so `ǝɥʇ ϛㄣ- 𝑥𝑦` gives `45 the- 𝑥𝑦`. A hyphen is a minus there, and so are wide and
+  small forms, but a dash isn't.
 - An exponent or an index that touches the start of a flipped word or number turns over with it, and
   stays raised or lowered. It stays where it is if it touches another word too, or a closing bracket
   on one, or a sign such as `∑`, or if it protects a term that's kept. One that comes after a word is
-  upright, and keeps a number that it's on. A phrase is cut short if two exponents would run together.
+  upright, and keeps a number that it's on. Flipping may bring a number up to it, so `0Ɩ ɐǝɹɐ²` gives
+  `area 10²`. A phrase is cut short if two exponents would run together.
 - A flipped table with no point or comma of its own ties digits with plain ones.
 - Rule 4 outranks reading a number whole. If a group is only kept for a hyphen or an operator that
   cleaning may change, as in `ʇɐ-ɥϛ:ϛㄣ`, a group that's decoration by itself may be read without it.
 - A table maps one character to one. It's refused if it has marks or control characters, turns a letter
   into punctuation or a space into anything else, or gives as plain what some table calls fancy.
+
+### Overlays
+
+- An overlay is refused if it has no marks, has a character outside U+0300 to U+036F and U+20D0 to
+  U+20E2, or shares a mark with an earlier one. It may repeat a mark of its own.
+- Each overlay is judged separately, so an operator or a space with another overlay's mark is unmarked.
+- Two marked characters side by side are decoration, and so are two that cleaning brings together, even
+  if one of them has lost its mark already. A mark with nothing under it is a marked character.
+- The overlay comes off their whole phrase, as the source has it: every marked character that follows
+  on, across unmarked spaces, but not across a tab or a line break. Other accents stay.
+- A word keeps its marks, and counts as unmarked, if only some of its letters and digits are marked. So
+  does a word of one or two letters and no digits beside an unmarked operator, unless a marked space
+  touches it. "Word" and "beside an operator" mean what they do for styled letters. Such a word still
+  loses its marks if flipping takes it away from its operator and leaves it showing decoration.
+- U+0338 stays on a sign that Unicode combines it with, and doesn't make it marked. A second one does.
+- An overlay span covers one phrase, or each piece of one that flipping parts. Spans are listed by their
+  start in the cleaned text, and then in the order of the overlays.
+- A marked character that isn't in the result, such as a stray mark or a space that's closed up, is in
+  the source of its phrase's span. If nothing is left of a phrase, its span is empty in the cleaned text.
+- An alphabet's span points into the source as it was typed, with the marks on its last character.
