@@ -13,6 +13,7 @@ import ./characters
 import ./edges
 import ./judge
 import ./lines { Line }
+import ./marks
 import ./phrases
 import ./promises
 import ./reading
@@ -25,6 +26,9 @@ pub type TableError = tables.TableError
 pub type TableProblem = tables.TableProblem
 pub type Cleaned = spans.Cleaned
 pub type Span = spans.Span
+pub type Overlay = marks.Overlay
+pub type OverlayError = marks.OverlayError
+pub type OverlayProblem = marks.OverlayProblem
 
 // Make one, and use it for every text.
 pub type Cleaner { tables: Tables }

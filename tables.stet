@@ -34,7 +34,7 @@ TableError is Shown {
   }
 }
 
-fn named(c: Char) -> Text {
+pub fn named(c: Char) -> Text {
   code = "U+{Int(c).hex(4).upper_ascii()}"
   if unicode.is_printable(c) { "{c} ({code})" } else { code }
 }

@@ -1,0 +1,60 @@
+// Checks the user's overlays, and looks marks up in them.
+
+import ./tables { named }
+
+// A decoration that puts a combining mark on every character. Any of its `marks` will do.
+pub data Overlay {
+  style: Text,  // What the spans call it.
+  marks: Text,
+}
+
+pub data OverlayError { style: Text, problem: OverlayProblem }
+
+// `shared_mark` also has the style of the earlier overlay.
+pub type OverlayProblem = no_marks | not_a_mark(Char) | shared_mark(Char, Text)
+
+OverlayError is Shown {
+  fn text(self) -> Text {
+    reason = match @problem {
+      :no_marks => "it has no marks"
+      :not_a_mark(c) => "{named(c)} is outside U+0300 to U+036F and U+20D0 to U+20E2"
+      :shared_mark(c, earlier) => "{named(c)} is already a mark of \"{earlier}\""
+    }
+
+    "the overlay \"{@style}\" can't be used: {reason}"
+  }
+}
+
+// A position in the user's list of overlays.
+pub type OverlayId = Size
+
+pub type Overlays { pub readonly styles: List<Text>, owners: Map<Char, OverlayId> }
+  claim every _, id in @owners { id < @styles.size }
+
+pub fn Overlays.new(overlays: [Overlay]) -> Overlays fails OverlayError {
+  var styles = List<Text>(), owners = Map<Char, OverlayId>()
+  for id, overlay in overlays {
+    style = overlay.style
+    if overlay.marks.is_empty() { fail OverlayError { style, problem: :no_marks } }
+
+    for c in overlay.marks.char_list() {
+      if not can_be_mark(c) { fail OverlayError { style, problem: :not_a_mark(c) } }
+
+      owner = owners.get_or_insert(c, id)
+      if owner != id {
+        fail OverlayError { style, problem: :shared_mark(c, styles[owner]) }
+      }
+    }
+
+    styles.push(style)
+  }
+
+  Overlays { styles, owners }
+}
+
+pub fn Overlays.owner_of(self, c: Char) -> OverlayId? {
+  if can_be_mark(c) { @owners.get(c) } else { none }
+}
+
+// These are the marks that no one script owns. They stop short of the keycap's.
+fn can_be_mark(c: Char) -> Bool { c is '\u{300}'..='\u{36f}' | '\u{20d0}'..='\u{20e2}' }
