@@ -80,7 +80,7 @@ fn replacement_for(run: Run, dropped: Set<Int>, line: Line, tables: Tables) -> R
   claim result.end == lines.end_of(line.glyphs[run.end - 1])
 
   was_flipped = tables.is_flipped(run.alphabet)
-  var plain = "", was_spaced = false
+  var plain = "", spaces = List<Size>()
   spec table = tables.alphabets[run.alphabet]
   for step in 0..run.end - run.first {
     invariant utf8_chars(plain.bytes)
@@ -90,7 +90,7 @@ fn replacement_for(run: Run, dropped: Set<Int>, line: Line, tables: Tables) -> R
         promises.spelled(line.glyphs, run.first, run.first + step, table, dropped)
       }
 
-    invariant was_spaced
+    invariant (spaces.size > 0)
       == if was_flipped {
         any at in run.end - step..run.end { dropped.has(at) }
       } else {
@@ -99,7 +99,7 @@ fn replacement_for(run: Run, dropped: Set<Int>, line: Line, tables: Tables) -> R
 
     at = if was_flipped { run.end - 1 - step } else { run.first + step }
     if dropped.has(at) {
-      was_spaced = true
+      spaces.push(line.glyphs[at].start)
     } else {
       add_reading(edit plain, line.glyphs[at], run.alphabet, tables)
     }
@@ -111,7 +111,9 @@ fn replacement_for(run: Run, dropped: Set<Int>, line: Line, tables: Tables) -> R
     end: line.glyphs[run.end - 1].end(),
     plain,
     was_flipped,
-    was_spaced,
+    was_spaced: spaces.size > 0,
+    alphabet: run.alphabet,
+    dropped: spaces,
   }
 
   prove promises.is_reading_of(replacement, line.glyphs, run.first, run.end, table, dropped)
@@ -220,7 +222,7 @@ fn written_in(glyph: Glyph, phrase: Phrase, tables: Tables) -> AlphabetId? {
   if has_no_form { alphabet } else { none }
 }
 
-fn add_reading(edit plain: Text, glyph: Glyph, alphabet: AlphabetId, tables: Tables) {
+pub fn add_reading(edit plain: Text, glyph: Glyph, alphabet: AlphabetId, tables: Tables) {
   proved require lines.is_well_formed(glyph) and alphabet < tables.alphabets.size
 
   claim never panics

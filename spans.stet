@@ -1,5 +1,7 @@
 // Puts replacements into a text, and records where each came from and where it went.
 
+import ./tables { AlphabetId }
+
 // A stretch of the cleaned text that was decorated in the source. Positions are byte offsets, and
 // each end is just past the last byte.
 pub data Span {
@@ -22,6 +24,9 @@ pub data Replacement {
   plain: Text,
   was_flipped: Bool = false,
   was_spaced: Bool = false,
+  alphabet: AlphabetId = 0,
+  // Where each space that was closed up starts, in the order it was read.
+  dropped: List<Size> = [],
 } where start < end
 
 // The replacements have to be in order, and each has to cover whole characters of the source.

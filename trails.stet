@@ -1,0 +1,134 @@
+// Follows each character of a text through cleaning, to where it ends up.
+
+import ./lines { Line }
+import ./reading
+import ./spans { Cleaned, Replacement, Span }
+import ./tables { Tables }
+
+// The bytes from `start` up to but not including `end`.
+pub data Place { start: Size, end: Size } where start <= end
+
+// Where a stretch of the source is in the cleaned text.
+data Move { from: Place, to: Place }
+
+// The moves cover the source in order. There's one for each glyph in a span, and one for all that's
+// between two spans.
+pub type Trail { moves: List<Move> }
+
+// `cleaned` is what `replacements` make of `source`.
+pub fn Trail.new(
+  source: Str,
+  replacements: [Replacement],
+  cleaned: Cleaned,
+  tables: Tables,
+) -> Trail {
+  var moves = List<Move>(), source_end: Size = 0, end: Size = 0
+  for at, span in cleaned.spans {
+    moves.push(Move {
+      from: Place { start: source_end, end: span.source_start },
+      to: Place { start: end, end: span.start },
+    })
+
+    moves.append(moves_in(source, replacements[at], span.start, tables))
+    source_end = span.source_end
+    end = span.end
+  }
+
+  moves.push(Move {
+    from: Place { start: source_end, end: source.size },
+    to: Place { start: end, end: cleaned.text.size },
+  })
+
+  Trail { moves }
+}
+
+// Reads a replacement again, to see how long each glyph comes out. Noting that the first time would
+// slow down the cleaners that never ask. Its text is at `start` in the cleaned one.
+fn moves_in(source: Str, replacement: Replacement, start: Size, tables: Tables) -> List<Move> {
+  line = Line(source[replacement.start..replacement.end], replacement.start, tables)
+  var moves = List<Move>(), plain = "", spaces: Size = 0
+  for step in 0..line.glyphs.size {
+    glyph = line.glyphs[if replacement.was_flipped { line.glyphs.size - 1 - step } else { step }]
+    before = plain.size
+    if replacement.dropped.get(spaces) == glyph.start {
+      spaces += 1
+    } else {
+      reading.add_reading(edit plain, glyph, replacement.alphabet, tables)
+    }
+
+    moves.push(Move {
+      from: Place { start: glyph.start, end: glyph.end() },
+      to: Place { start: start + before, end: start + plain.size },
+    })
+  }
+
+  if replacement.was_flipped { moves.reverse() }
+  moves
+}
+
+// Returns where each part of a stretch of the source went. A space that was dropped has an empty
+// place, and any part of a glyph that changed its size has all of that glyph's.
+pub fn Trail.places_of(self, stretch: Place) -> List<Place> {
+  var places = List<Place>()
+  for move in @moves[@moves.partition_point(each => each.from.end <= stretch.start)..] {
+    if move.from.start >= stretch.end { break }
+
+    start = max(stretch.start, move.from.start)
+    end = min(stretch.end, move.from.end)
+    if start >= end { continue }
+
+    shift = move.to.start - move.from.start
+    is_same_size = move.to.end - move.from.end == shift
+    places.push(
+      if is_same_size { Place { start: start + shift, end: end + shift } } else { move.to }
+    )
+  }
+
+  places
+}
+
+// A mark that was at `from` in the source, and would be at `at` in the text without it.
+data Cut { from: Place, at: Size }
+
+// A text with some of its marks left out.
+pub type Bare { pub readonly text: Text, cuts: List<Cut> }
+
+// The marks have to be in order.
+pub fn Bare.new(source: Str, marks: [Place]) -> Bare {
+  var text = "", cuts = List<Cut>(), copied: Size = 0
+  for mark in marks {
+    text.add(source[copied..mark.start])
+    cuts.push(Cut { from: mark, at: text.size })
+    copied = mark.end
+  }
+
+  text.add(source[copied..])
+  Bare { text, cuts }
+}
+
+// Returns what's left of some whole characters of the source.
+pub fn Bare.place_of(self, stretch: Place) -> Place {
+  Place { start: @offset_of(stretch.start), end: @offset_of(stretch.end) }
+}
+
+fn Bare.offset_of(self, source_offset: Size) -> Size {
+  cut = @cuts.get(@cuts.partition_point(each => each.from.end <= source_offset) - 1)
+    else return source_offset
+
+  cut.at + (source_offset - cut.from.end)
+}
+
+// Makes a span whose source is this text point into the source as it was typed.
+pub fn Bare.as_typed(self, take span: Span) -> Span {
+  Span {
+    ..span,
+    source_start: @source_offset_of(span.source_start),
+    source_end: @source_offset_of(span.source_end),
+  }
+}
+
+// Marks go with the character before them, so this is past any that were left out there.
+fn Bare.source_offset_of(self, offset: Size) -> Size {
+  cut = @cuts.get(@cuts.partition_point(each => each.at <= offset) - 1) else return offset
+  cut.from.end + (offset - cut.at)
+}
