@@ -1,6 +1,9 @@
-// Checks the user's overlays, and looks marks up in them.
+// Checks the user's overlays, and finds their marks in a line.
 
+import unicode
+import ./lines { Line }
 import ./tables { named }
+import ./trails { Place }
 
 // A decoration that puts a combining mark on every character. Any of its `marks` will do.
 pub data Overlay {
@@ -54,6 +57,22 @@ pub fn Overlays.new(overlays: [Overlay]) -> Overlays fails OverlayError {
 
 pub fn Overlays.owner_of(self, c: Char) -> OverlayId? {
   if can_be_mark(c) { @owners.get(c) } else { none }
+}
+
+// One of an overlay's marks, and the position of the glyph that it's in.
+pub data Mark { place: Place, overlay: OverlayId, glyph: Size, is_off: Bool = false }
+
+pub fn Overlays.marks_in(self, line: Line) -> List<Mark> {
+  var marks = List<Mark>()
+  for at, glyph in line.glyphs {
+    for (offset, c) in unicode.char_indices(glyph.text) {
+      overlay = @owner_of(c) else continue
+      start = glyph.start + offset
+      marks.push(Mark { place: Place { start, end: start + c.utf8_size() }, overlay, glyph: at })
+    }
+  }
+
+  marks
 }
 
 // These are the marks that no one script owns. They stop short of the keycap's.

@@ -13,13 +13,16 @@ import ./characters
 import ./edges
 import ./judge
 import ./lines { Line }
-import ./marks
+import ./marks { Overlays }
+import ./overlay_spans
 import ./phrases
 import ./promises
 import ./reading
 import ./spacing
 import ./spans { Replacement }
+import ./stripping
 import ./tables { Tables }
+import ./trails { Bare, Trail }
 
 pub type Alphabet = tables.Alphabet
 pub type TableError = tables.TableError
@@ -29,9 +32,11 @@ pub type Span = spans.Span
 pub type Overlay = marks.Overlay
 pub type OverlayError = marks.OverlayError
 pub type OverlayProblem = marks.OverlayProblem
+pub type OverlayCleaned = overlay_spans.OverlayCleaned
+pub type OverlaySpan = overlay_spans.OverlaySpan
 
 // Make one, and use it for every text.
-pub type Cleaner { tables: Tables }
+pub type Cleaner { internal tables: Tables }
 
 // If several alphabets could have written a word, it's read by the first of them.
 pub fn Cleaner.new(alphabets: [Alphabet]) -> Cleaner fails TableError {
@@ -57,6 +62,45 @@ pub fn Cleaner.clean(self, source: Str) -> Cleaned {
     }
   }
 
+  spans.apply(source, @replacements_in(source))
+}
+
+// Returns a cleaner that has this one's alphabets, and takes the overlays off too.
+pub fn Cleaner.with_overlays(self, overlays: [Overlay]) -> OverlayCleaner fails OverlayError {
+  OverlayCleaner { cleaner: self, overlays: Overlays(overlays) }
+}
+
+// It and its result have types of their own, so that code which knows nothing of overlay spans
+// can't be handed struck-out text and take it for standing.
+pub type OverlayCleaner { cleaner: Cleaner, overlays: Overlays }
+
+// Returns `source` with its overlays taken off, and what's left cleaned as a `Cleaner` would.
+pub fn OverlayCleaner.clean(self, source: Str) -> OverlayCleaned {
+  stripped = stripping.strip(source, @overlays, @cleaner)
+  bare = Bare(source, stripped.marks)
+  replacements = @cleaner.replacements_in(bare.text)
+  cleaned = spans.apply(bare.text, replacements)
+
+  var found = List<OverlaySpan>()
+  if not stripped.phrases.is_empty() {
+    trail = Trail(bare.text, replacements, cleaned, @cleaner.tables)
+    found = overlay_spans.spans_for_all(stripped.phrases, bare, trail, @overlays)
+  }
+
+  OverlayCleaned {
+    text: cleaned.text,
+    spans: cleaned.spans.map(span => bare.as_typed(span)),
+    overlay_spans: found,
+  }
+}
+
+internal fn Cleaner.replacements_in(self, source: Str) -> List<Replacement> {
+  claim never panics
+  claim terminates
+  claim spans.are_in_order(result)
+  claim every each in result { source.slice(each.start, each.end) is not none }
+  claim every each in result { promises.is_sound(source, each, @tables) }
+
   var replacements = List<Replacement>(), start: Size = 0, has_fancy = false
   for (at, c) in unicode.char_indices(source) {
     invariant every each in replacements { promises.is_sound(source, each, @tables) }
@@ -74,7 +118,7 @@ pub fn Cleaner.clean(self, source: Str) -> Cleaned {
   }
 
   if has_fancy { replacements.append(@clean_line(source, start, source.size)) }
-  spans.apply(source, replacements)
+  replacements
 }
 
 fn Cleaner.clean_line(self, source: Str, start: Size, end: Size) -> List<Replacement> {

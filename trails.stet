@@ -1,12 +1,25 @@
 // Follows each character of a text through cleaning, to where it ends up.
 
-import ./lines { Line }
+import ./lines { Glyph, Line }
 import ./reading
 import ./spans { Cleaned, Replacement, Span }
 import ./tables { Tables }
 
 // The bytes from `start` up to but not including `end`.
 pub data Place { start: Size, end: Size } where start <= end
+
+pub fn place_of(glyph: Glyph) -> Place { Place { start: glyph.start, end: glyph.end() } }
+
+pub fn Place.is_empty(self) -> Bool { @start == @end }
+
+pub fn Place.moved_by(self, offset: Size) -> Place {
+  Place { start: @start + offset, end: @end + offset }
+}
+
+// Returns the smallest place that holds both.
+pub fn Place.reaching(self, other: Place) -> Place {
+  Place { start: min(@start, other.start), end: max(@end, other.end) }
+}
 
 // Where a stretch of the source is in the cleaned text.
 data Move { from: Place, to: Place }
@@ -57,7 +70,7 @@ fn moves_in(source: Str, replacement: Replacement, start: Size, tables: Tables) 
     }
 
     moves.push(Move {
-      from: Place { start: glyph.start, end: glyph.end() },
+      from: place_of(glyph),
       to: Place { start: start + before, end: start + plain.size },
     })
   }
@@ -85,6 +98,12 @@ pub fn Trail.places_of(self, stretch: Place) -> List<Place> {
   }
 
   places
+}
+
+// Returns the offset in the cleaned text that's just past what comes before one in the source.
+pub fn Trail.end_of_byte_before(self, offset: Size) -> Size {
+  if offset == 0 { return 0 }
+  @places_of(Place { start: offset - 1, end: offset }).last()?.end else 0
 }
 
 // A mark that was at `from` in the source, and would be at `at` in the text without it.

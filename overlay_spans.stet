@@ -1,0 +1,90 @@
+// Records where the phrases that lost an overlay are in the cleaned text.
+
+import ./marks { OverlayId, Overlays }
+import ./spans { Span }
+import ./trails { Bare, Place, Trail }
+
+// A stretch of the cleaned text that had an overlay in the source. Positions are byte offsets, and
+// each end is just past the last byte.
+pub data OverlaySpan { style: Text, start: Size, end: Size, source_start: Size, source_end: Size }
+
+// `spans` has the alphabets' spans. Overlay spans may overlap those, and each other.
+pub data OverlayCleaned { text: Text, spans: List<Span>, overlay_spans: List<OverlaySpan> }
+
+// A glyph of the source. In a phrase, only a space can be unmarked.
+pub data Character { place: Place, is_marked: Bool }
+
+pub data StrippedPhrase { overlay: OverlayId, characters: List<Character> }
+
+// Some of a phrase, with its place in both texts.
+data Piece { overlay: OverlayId, source: Place, text: Place, is_marked: Bool }
+
+// `trail` leads from the `bare` text to the cleaned one.
+pub fn spans_for_all(
+  phrases: [StrippedPhrase],
+  bare: Bare,
+  trail: Trail,
+  overlays: Overlays,
+) -> List<OverlaySpan> {
+  var pieces = List<Piece>()
+  for phrase in phrases { pieces.append(joined(pieces_of(phrase, bare, trail))) }
+
+  pieces.sort_by(piece => (piece.text.start, piece.overlay))
+  pieces.map(piece => OverlaySpan {
+    style: overlays.styles[piece.overlay],
+    start: piece.text.start,
+    end: piece.text.end,
+    source_start: piece.source.start,
+    source_end: piece.source.end,
+  })
+}
+
+// Returns a piece for each character that's in the cleaned text. A marked one that isn't, such as
+// a stray mark, goes in the source of the next marked piece, or failing that of the last.
+fn pieces_of(phrase: StrippedPhrase, bare: Bare, trail: Trail) -> List<Piece> {
+  var pieces = List<Piece>(), left_over: Place? = none
+  for character in phrase.characters {
+    var source = character.place
+    if character.is_marked {
+      source = source.reaching(left_over else source)
+      left_over = source
+    }
+
+    for text in trail.places_of(bare.place_of(character.place)) {
+      if text.is_empty() { continue }
+      pieces.push(Piece { overlay: phrase.overlay, source, text, is_marked: character.is_marked })
+      if character.is_marked { left_over = none }
+    }
+  }
+
+  source = left_over else return pieces
+  if pieces.find_last_where(piece => piece.is_marked) is some(last) {
+    pieces[last].source = pieces[last].source.reaching(source)
+    return pieces
+  }
+
+  // Nothing is left of the phrase, but its marks mustn't go without a word.
+  at = trail.end_of_byte_before(bare.place_of(source).start)
+  [Piece { overlay: phrase.overlay, source, text: Place { start: at, end: at }, is_marked: true }]
+}
+
+// Joins the pieces that touch in the cleaned text, and leaves out unmarked spaces at their ends.
+fn joined(take pieces: List<Piece>) -> List<Piece> {
+  pieces.sort_by(piece => piece.text.start)
+
+  var wholes = List<Piece>(), is_open = false
+  for at, piece in pieces {
+    if at > 0 and pieces[at - 1].text.end != piece.text.start { is_open = false }
+    if not piece.is_marked { continue }
+
+    if is_open and edit wholes.last() is some(whole) {
+      whole.source = whole.source.reaching(piece.source)
+      whole.text = whole.text.reaching(piece.text)
+    } else {
+      wholes.push(piece)
+      is_open = true
+    }
+  }
+
+  wholes
+}
