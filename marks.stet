@@ -60,19 +60,42 @@ pub fn Overlays.owner_of(self, c: Char) -> OverlayId? {
 }
 
 // One of an overlay's marks, and the position of the glyph that it's in.
-pub data Mark { place: Place, overlay: OverlayId, glyph: Size, is_off: Bool = false }
+pub data Mark {
+  place: Place,
+  overlay: OverlayId,
+  glyph: Size,
+  negates: Bool,  // It's part of a sign such as ≠, and so doesn't count.
+  is_off: Bool = false,
+}
+
+pub fn Mark.counts_for(self, overlay: OverlayId) -> Bool { @overlay == overlay and not @negates }
 
 pub fn Overlays.marks_in(self, line: Line) -> List<Mark> {
   var marks = List<Mark>()
   for at, glyph in line.glyphs {
+    var is_negated = false
     for (offset, c) in unicode.char_indices(glyph.text) {
       overlay = @owner_of(c) else continue
       start = glyph.start + offset
-      marks.push(Mark { place: Place { start, end: start + c.utf8_size() }, overlay, glyph: at })
+      negates = c == negation and not is_negated and can_be_negated(glyph.base)
+      if negates { is_negated = true }
+      marks.push(Mark {
+        place: Place { start, end: start + c.utf8_size() },
+        overlay,
+        glyph: at,
+        negates,
+      })
     }
   }
 
   marks
+}
+
+const negation = '\u{338}'
+
+// Unicode has a negated ⫝ too, but its normal forms leave that in two parts.
+pub fn can_be_negated(c: Char) -> Bool {
+  c == '⫝' or unicode.compose_chars(c, negation) is not none
 }
 
 // These are the marks that no one script owns. They stop short of the keycap's.

@@ -56,7 +56,7 @@ fn Stripped.add_line(edit self, text: Str, offset: Size, overlays: Overlays, cle
 fn judge_marks(line: Line, overlays: Overlays) -> List<Mark> {
   var marks = overlays.marks_in(line)
   for overlay in overlays_of(marks) {
-    counted = glyphs_with(marks, line, mark => mark.overlay == overlay)
+    counted = marked.counted(line, carrying(overlay, marks, line))
     take_off(overlay, marked.in_phrases_of(marked.in_pairs(counted), line, counted), edit marks)
   }
 
@@ -65,7 +65,7 @@ fn judge_marks(line: Line, overlays: Overlays) -> List<Mark> {
 
 fn take_off(overlay: OverlayId, chosen: [Bool], edit marks: [Mark]) {
   for edit mark in marks {
-    if mark.overlay == overlay and chosen[mark.glyph] { mark.is_off = true }
+    if mark.counts_for(overlay) and chosen[mark.glyph] { mark.is_off = true }
   }
 }
 
@@ -74,6 +74,10 @@ fn overlays_of(marks: [Mark]) -> List<OverlayId> {
   for mark in marks { overlays.push_unique(mark.overlay) }
 
   overlays
+}
+
+fn carrying(overlay: OverlayId, marks: [Mark], line: Line) -> List<Bool> {
+  glyphs_with(marks, line, mark => mark.counts_for(overlay))
 }
 
 // Returns whether each of a line's glyphs has a mark of some kind.

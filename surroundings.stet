@@ -63,8 +63,9 @@ pub fn surroundings_in(line: Line, letterings: [Lettering]) -> List<Surroundings
 
     previous = all.last()
     proof exponent_follows_word(line, at)
-    is_operand = faces_operator(line, at, letterings) or continues_formula(line, at, previous)
-    host = host_of(line, at, previous)
+    previous_host = previous?.host else :nothing
+    is_operand = faces_operator(line, at, letterings) or continues_formula(line, at, previous_host)
+    host = host_of(line, at, previous_host)
     all.push(Surroundings {
       beside: if is_operand { :operator } else { beside_word(line, at) },
       host,
@@ -118,7 +119,8 @@ fn is_attached(line: Line, at: Size, previous: Surroundings?) -> Bool {
   not line.is_apart(at) and (line.words[at - 1].level != level or previous?.is_attached == true)
 }
 
-fn host_of(line: Line, at: Size, previous: Surroundings?) -> Host {
+// `previous` is the host of the word before.
+pub fn host_of(line: Line, at: Size, previous: Host) -> Host {
   if not line.words[at].level.is_small() { return :nothing }
 
   // A limit may start with a sign, as in ∫₋₁¹.
@@ -127,12 +129,12 @@ fn host_of(line: Line, at: Size, previous: Surroundings?) -> Host {
   }
 
   if line.is_apart(at) { return :nothing }
-  if line.words[at - 1].level.is_small() { previous?.host else :nothing } else { :word }
+  if line.words[at - 1].level.is_small() { previous } else { :word }
 }
 
 // Whether a word carries on from an exponent, as the 𝑅𝑡 of 𝐼²𝑅𝑡 does, or from an operator's limits.
-fn continues_formula(line: Line, at: Size, previous: Surroundings?) -> Bool {
-  match previous?.host else :nothing {
+pub fn continues_formula(line: Line, at: Size, previous: Host) -> Bool {
+  match previous {
     :nothing => false
     :word => line.is_closed(at)
     :big_operator => true
@@ -208,13 +210,15 @@ fn beside_gap(line: Line, gap_number: Size, neighbor: Int) -> Beside {
 
   if not gap.any(glyph => glyph.role is :separator) { return :nothing }
 
-  word = line.words.get(neighbor) else return :separator
+  if ties_to_long_word(gap, neighbor, line) { :hyphen } else { :separator }
+}
+
+// Whether a gap is just a hyphen, and the word numbered `neighbor` is too long for it to be a
+// minus.
+pub fn ties_to_long_word(gap: [Glyph], neighbor: Int, line: Line) -> Bool {
+  word = line.words.get(neighbor) else return false
   is_long = line.glyphs_of(word).count(glyph => glyph.role is :letter) >= hyphenated_word
-  if is_long and gap is [only] and characters.is_hyphen(only.reading()) {
-    :hyphen
-  } else {
-    :separator
-  }
+  is_long and gap is [only] and characters.is_hyphen(only.reading())
 }
 
 // If a word's letters are on a number that starts in an earlier word, as in 1,000.5𝑥, this returns
@@ -246,7 +250,7 @@ fn is_upright_digit(glyph: Glyph) -> Bool {
 }
 
 // A - or a * that begins a line, and has a space after it, marks an item in a list.
-fn without_bullet(gap: [Glyph]) -> [Glyph] {
+pub fn without_bullet(gap: [Glyph]) -> [Glyph] {
   claim never panics
   claim result.size <= gap.size and result == gap[gap.size - result.size..]
   claim every at in 0..gap.size - result.size {
