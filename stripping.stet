@@ -4,10 +4,11 @@ import unicode
 import ./characters
 import ./lines { Line }
 import ./marked
-import ./marks { Mark, OverlayId, Overlays }
+import ./marks { Mark, OverlayId, Overlays, can_be_negated }
 import ./overlay_spans { Character, StrippedPhrase }
 import ./plainly { Cleaner }
-import ./trails { Place }
+import ./spans
+import ./trails { Bare, Place, Trail }
 
 // The marks that come off, in order, and the phrases that lose them.
 pub data Stripped { marks: List<Place> = [], phrases: List<StrippedPhrase> = [] }
@@ -34,7 +35,7 @@ pub fn strip(source: Str, overlays: Overlays, cleaner: Cleaner) -> Stripped {
 // `offset` says where the line starts in the whole source.
 fn Stripped.add_line(edit self, text: Str, offset: Size, overlays: Overlays, cleaner: Cleaner) {
   line = Line(text, 0, cleaner.tables)
-  marks = judge_marks(line, overlays)
+  marks = judge_marks(text, line, overlays, cleaner)
   for mark in marks {
     if mark.is_off { @marks.push(mark.place.moved_by(offset)) }
   }
@@ -53,14 +54,78 @@ fn Stripped.add_line(edit self, text: Str, offset: Size, overlays: Overlays, cle
 }
 
 // Returns all of a line's marks, and says of each whether it comes off.
-fn judge_marks(line: Line, overlays: Overlays) -> List<Mark> {
+fn judge_marks(text: Str, line: Line, overlays: Overlays, cleaner: Cleaner) -> List<Mark> {
   var marks = overlays.marks_in(line)
   for overlay in overlays_of(marks) {
     counted = marked.counted(line, carrying(overlay, marks, line))
     take_off(overlay, marked.in_phrases_of(marked.in_pairs(counted), line, counted), edit marks)
   }
 
+  // Cleaning may bring marked characters together, and taking their marks off may change how the
+  // line is cleaned. So we go on until the result shows no decoration.
+  var left = marks.count(mark => not mark.is_off)
+  while left > 0 {
+    take_off_what_meets(text, line, edit marks, overlays, cleaner)
+    before = replace(edit left, marks.count(mark => not mark.is_off))
+    if left >= before { break }
+  }
+
   marks
+}
+
+// Cleans a line without the marks that are off, and judges the result. If that has a pair of marked
+// characters, the overlay comes off their phrases in the source.
+fn take_off_what_meets(
+  text: Str,
+  line: Line,
+  edit marks: [Mark],
+  overlays: Overlays,
+  cleaner: Cleaner,
+) {
+  bare = Bare(text, marks.filter(mark => mark.is_off).map(mark => mark.place))
+  replacements = cleaner.replacements_in(bare.text)
+  cleaned = spans.apply(bare.text, replacements)
+  if cleaned.text == text { return }
+
+  trail = Trail(bare.text, replacements, cleaned, cleaner.tables)
+  result = Line(cleaned.text, 0, cleaner.tables)
+  result_marks = overlays.marks_in(result)
+
+  // A character that has lost its mark is still a marked one to its new neighbors.
+  homes = marks.map(mark => {
+    place = if mark.is_off { trails.place_of(line.glyphs[mark.glyph]) } else { mark.place }
+    glyph_at(trail.places_of(bare.place_of(place)), result)
+  })
+
+  for overlay in overlays_of(marks) {
+    var carriers = carrying(overlay, result_marks, result)
+    for at, mark in marks {
+      if mark.overlay == overlay and mark.is_off and homes[at] is some(home) {
+        carriers[home] = true
+      }
+    }
+
+    paired = marked.in_pairs(marked.counted(result, carriers))
+    var seeds = List.filled(line.glyphs.size, false)
+    for at, edit mark in marks {
+      home = homes[at] else continue
+      if mark.overlay != overlay or not paired[home] { continue }
+
+      // A table may have made a letter of its sign, and a second cleaning would see just that.
+      if mark.negates { mark.negates = can_be_negated(result.glyphs[home].base) }
+      if not mark.negates and not mark.is_off { seeds[mark.glyph] = true }
+    }
+
+    if not seeds.has(true) { continue }
+    counted = marked.counted(line, carrying(overlay, marks, line))
+    take_off(overlay, marked.in_phrases_of(seeds, line, counted), edit marks)
+  }
+}
+
+// Returns the position of the glyph that has the first of some places, unless they're all empty.
+fn glyph_at(places: [Place], line: Line) -> Size? {
+  place = try places.first_where(each => not each.is_empty())
+  Size.of(line.glyphs.partition_point(glyph => glyph.start <= place.start) - 1)
 }
 
 fn take_off(overlay: OverlayId, chosen: [Bool], edit marks: [Mark]) {
