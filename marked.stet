@@ -13,7 +13,7 @@ pub fn counted(line: Line, carrying: [Bool]) -> List<Bool> {
 }
 
 // Some languages put the same marks on a few of their letters.
-fn without_partial_words(line: Line, carrying: [Bool]) -> List<Bool> {
+pub fn without_partial_words(line: Line, carrying: [Bool]) -> List<Bool> {
   var marked = copy carrying
   for word in line.words {
     if not carrying[word.first..word.end].has(false) { continue }

@@ -13,6 +13,10 @@ import ./trails { Bare, Place, Trail }
 // The marks that come off, in order, and the phrases that lose them.
 pub data Stripped { marks: List<Place> = [], phrases: List<StrippedPhrase> = [] }
 
+// A line can be built so that each pass only finds one more phrase, which would take its length
+// squared. Other lines need two or three.
+const exact_passes = 8
+
 pub fn strip(source: Str, overlays: Overlays, cleaner: Cleaner) -> Stripped {
   var stripped = Stripped {}, start: Size = 0, has_marks = false
   for (at, c) in unicode.char_indices(source) {
@@ -64,10 +68,13 @@ fn judge_marks(text: Str, line: Line, overlays: Overlays, cleaner: Cleaner) -> L
   // Cleaning may bring marked characters together, and taking their marks off may change how the
   // line is cleaned. So we go on until the result shows no decoration.
   var left = marks.count(mark => not mark.is_off)
-  while left > 0 {
+  for pass in 0..marks.size {
+    if left == 0 { break }
+    if pass == exact_passes { take_off_all(line, edit marks) }
+
     take_off_what_meets(text, line, edit marks, overlays, cleaner)
     before = replace(edit left, marks.count(mark => not mark.is_off))
-    if left >= before { break }
+    if left == before { break }
   }
 
   marks
@@ -126,6 +133,18 @@ fn take_off_what_meets(
 fn glyph_at(places: [Place], line: Line) -> Size? {
   place = try places.first_where(each => not each.is_empty())
   Size.of(line.glyphs.partition_point(glyph => glyph.start <= place.start) - 1)
+}
+
+// Leaves just the marks that no phrase can reach, which are in partly marked words or negate a
+// sign.
+fn take_off_all(line: Line, edit marks: [Mark]) {
+  for overlay in overlays_of(marks) {
+    take_off(
+      overlay,
+      marked.without_partial_words(line, carrying(overlay, marks, line)),
+      edit marks,
+    )
+  }
 }
 
 fn take_off(overlay: OverlayId, chosen: [Bool], edit marks: [Mark]) {

@@ -48,3 +48,24 @@ test "a negated sign only loses its slash if it's read as a letter, beside anoth
   expect cleaned("∃\u{338}ɥ̸ʇ̸", turner) == "thE"
   expect is_kept("∃\u{338}∃\u{338} x", turner)
 }
+
+// Each link only becomes decoration once the one before it has lost its marks. A row is partly
+// marked until its first letter leaves it, and a term is flipped once the last is seen to be
+// English.
+const chains: List<(Str, Str, Str, Str)> = [
+  ("𝐚̲ 𝐛̲ 𝐜̲  y̲ 𝐝̶ 𝐞̶ 𝐟̶  z̶ ", "abc  y def  z ", "", ""),
+  (", - s̲o̲, 0", ", - so, 0", ", ǝɥʇ", ", the"),
+]
+
+test "a short chain of them is followed to its end, and no other mark comes off" {
+  (link, plain, tail, plain_tail) = each(chains)
+  others = "\tplan B̲, x̲ax̲, A̲x̲ =\u{338} b̲"
+  expect cleaned(link.repeat(3) + tail + others) == plain.repeat(3) + plain_tail + others
+}
+
+test "a long chain takes its line's lone marks and terms with it, to finish in time" {
+  (link, plain, tail, plain_tail) = each(chains)
+  n = each(20, 5000)
+  expect cleaned(link.repeat(n) + tail + "\tplan B̲, x̲ax̲, A̲x̲ =\u{338} b̲\nplan B̲")
+    == plain.repeat(n) + plain_tail + "\tplan B, x̲ax̲, Ax =\u{338} b\nplan B̲"
+}
