@@ -131,5 +131,6 @@ result is judged too, and marks come off until it shows no more decoration.
 - An overlay span covers one phrase, or each piece of one that flipping parts. Spans are listed by their
   start in the cleaned text, and then in the order of the overlays.
 - A marked character that isn't in the result, such as a stray mark or a space that's closed up, is in
-  the source of its phrase's span. If nothing is left of a phrase, its span is empty in the cleaned text.
+  the source of the span that has the next character of its phrase, or else the last, even if that's an
+  unmarked space. If nothing is left of a phrase, its span is empty in the cleaned text.
 - An alphabet's span points into the source as it was typed, with the marks on its last character.

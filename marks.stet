@@ -1,6 +1,7 @@
 // Checks the user's overlays, and finds their marks in a line.
 
 import unicode
+import ./characters
 import ./lines { Line }
 import ./tables { named }
 import ./trails { Place }
@@ -73,12 +74,14 @@ pub fn Mark.counts_for(self, overlay: OverlayId) -> Bool { @overlay == overlay a
 pub fn Overlays.marks_in(self, line: Line) -> List<Mark> {
   var marks = List<Mark>()
   for at, glyph in line.glyphs {
-    var is_negated = false
+    // The character that the marks are on, until one of them negates it.
+    var under: Char? = none
     for (offset, c) in unicode.char_indices(glyph.text) {
+      if not characters.is_attachment(c) { under = c }
       overlay = @owner_of(c) else continue
       start = glyph.start + offset
-      negates = c == negation and not is_negated and can_be_negated(glyph.base)
-      if negates { is_negated = true }
+      negates = c == negation and under is some(sign) and can_be_negated(sign)
+      if negates { under = none }
       marks.push(Mark {
         place: Place { start, end: start + c.utf8_size() },
         overlay,
@@ -94,9 +97,7 @@ pub fn Overlays.marks_in(self, line: Line) -> List<Mark> {
 const negation = '\u{338}'
 
 // Unicode has a negated ⫝ too, but its normal forms leave that in two parts.
-pub fn can_be_negated(c: Char) -> Bool {
-  c == '⫝' or unicode.compose_chars(c, negation) is not none
-}
+fn can_be_negated(c: Char) -> Bool { c == '⫝' or unicode.compose_chars(c, negation) is not none }
 
 // These are the marks that no one script owns. They stop short of the keycap's.
 fn can_be_mark(c: Char) -> Bool { c is '\u{300}'..='\u{36f}' | '\u{20d0}'..='\u{20e2}' }

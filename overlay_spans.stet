@@ -40,26 +40,25 @@ pub fn spans_for_all(
 }
 
 // Returns a piece for each character that's in the cleaned text. A marked one that isn't, such as
-// a stray mark, goes in the source of the next marked piece, or failing that of the last.
+// a stray mark, joins the next piece or failing that the last, which then counts as marked.
 fn pieces_of(phrase: StrippedPhrase, bare: Bare, trail: Trail) -> List<Piece> {
   var pieces = List<Piece>(), left_over: Place? = none
   for character in phrase.characters {
-    var source = character.place
-    if character.is_marked {
-      source = source.reaching(left_over else source)
-      left_over = source
-    }
+    source = character.place.reaching(left_over else character.place)
+    is_marked = character.is_marked or left_over is not none
+    if is_marked { left_over = source }
 
     for text in trail.places_of(bare.place_of(character.place)) {
       if text.is_empty() { continue }
-      pieces.push(Piece { overlay: phrase.overlay, source, text, is_marked: character.is_marked })
-      if character.is_marked { left_over = none }
+      pieces.push(Piece { overlay: phrase.overlay, source, text, is_marked })
+      left_over = none
     }
   }
 
   source = left_over else return pieces
-  if pieces.find_last_where(piece => piece.is_marked) is some(last) {
-    pieces[last].source = pieces[last].source.reaching(source)
+  if edit pieces.last() is some(last) {
+    last.source = last.source.reaching(source)
+    last.is_marked = true
     return pieces
   }
 

@@ -4,7 +4,7 @@ import unicode
 import ./characters
 import ./lines { Line }
 import ./marked
-import ./marks { Mark, OverlayId, Overlays, can_be_negated }
+import ./marks { Mark, OverlayId, Overlays }
 import ./overlay_spans { Character, StrippedPhrase }
 import ./plainly { Cleaner }
 import ./spans
@@ -97,6 +97,7 @@ fn take_off_what_meets(
   trail = Trail(bare.text, replacements, cleaned, cleaner.tables)
   result = Line(cleaned.text, 0, cleaner.tables)
   result_marks = overlays.marks_in(result)
+  negated = glyphs_with(result_marks, result, mark => mark.negates)
 
   // A character that has lost its mark is still a marked one to its new neighbors.
   homes = marks.map(mark => {
@@ -119,7 +120,7 @@ fn take_off_what_meets(
       if mark.overlay != overlay or not paired[home] { continue }
 
       // A table may have made a letter of its sign, and a second cleaning would see just that.
-      if mark.negates { mark.negates = can_be_negated(result.glyphs[home].base) }
+      if not negated[home] { mark.negates = false }
       if not mark.negates and not mark.is_off { seeds[mark.glyph] = true }
     }
 

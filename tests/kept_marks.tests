@@ -86,6 +86,10 @@ test "a slash stays on a sign that it negates, and that sign is unmarked" {
   expect cleaned(overlaid("one + two", '\u{338}')) == "one + two"
 }
 
+test "it does so after a character that shares the sign's glyph" {
+  expect cleaned("n̸o̸t̸\u{600}\u{338}<\u{338}") == "not\u{600}<\u{338}"
+}
+
 test "that goes for every sign that Unicode negates" {
   var count = 0
   for code in u32(0x80)..0x3000 {

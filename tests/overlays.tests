@@ -123,6 +123,11 @@ test "a marked character that isn't in the result is in the source of its phrase
     == [OverlaySpan { style: "underline", start: 4, end: 4, source_start: 15, source_end: 21 }]
 }
 
+test "a space between a stray mark and the rest of its phrase is in the span, in both texts" {
+  expect overlay_spans_of("\u{336} o̶o̶p̶s̶") == ["strikethrough: \u{336} o̶o̶p̶s̶ >  oops"]
+  expect overlay_spans_of("ϛ̲ㄣ̲\u{200b}\u{332}") == ["underline: ϛ̲ㄣ̲\u{200b}\u{332} > 45\u{200b}"]
+}
+
 test "of two spaces that become one, it's the one that's left that counts" {
   expect overlay_spans_of("𝐚̲ 𝐛̲ 𝐜̲ \u{332} 𝐝 𝐞 𝐟") == ["underline: 𝐚̲ 𝐛̲ 𝐜̲ \u{332} > abc "]
   expect overlay_spans_of("𝐚 𝐛 𝐜  \u{332}𝐝̲ 𝐞̲ 𝐟̲") == ["underline:  \u{332}𝐝̲ 𝐞̲ 𝐟̲ > def"]

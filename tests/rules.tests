@@ -19,7 +19,7 @@ const table_sets: List<List<Alphabet>> = [
   odd_alphabets,
 ]
 
-const cleaners = table_sets.map(set => Cleaner(set) catch e { panic("{e}") })
+pub const cleaners = table_sets.map(set => Cleaner(set) catch e { panic("{e}") })
 
 const pieces: List<Text> = split_pieces(
   "𝐚;𝐛;𝐬;𝐚𝐛;𝐚𝐛𝐬;𝐛𝐨𝐥𝐝;𝐚 𝐛 𝐬;𝟏;𝟏𝟎;𝑥;𝑥𝑦;ⓐ;ⓐⓑ;①;Ａ;ＡＢ;𝛂;㋐;㋐㋐;🇺;🇸;"
@@ -34,7 +34,7 @@ const pieces: List<Text> = split_pieces(
 fn split_pieces(list: Str) -> List<Text> { list.split(';').map(piece => "{piece}") }
 
 // Each text draws on just a few pieces, so that they often meet.
-fn random_text(edit rng: random.Rng) -> Text {
+pub fn random_text(edit rng: random.Rng) -> Text {
   palette = List.filled_by(2 + rng.below(7), _ => pieces[rng.below(pieces.size)])
   spaces_in_ten = rng.below(11)
   var text = ""
@@ -50,7 +50,7 @@ fn random_text(edit rng: random.Rng) -> Text {
 
 const rounds = 20_000
 
-fn check(holds: Bool, source: Str) {
+pub fn check(holds: Bool, source: Str) {
   counterexample: Str? = if holds { none } else { source }
   expect counterexample is none
 }
@@ -68,7 +68,7 @@ test "cleaning the result again changes nothing" {
 }
 
 // Pairs up characters at random, and keeps each pair that the package accepts.
-fn random_cleaner(edit rng: random.Rng, sample: Str) -> (Cleaner, List<Alphabet>) {
+pub fn random_cleaner(edit rng: random.Rng, sample: Str) -> (Cleaner, List<Alphabet>) {
   fancy = sample.char_list()
   plain = "aabsox110 .,:!+-/[(βア".char_list()
   var set = List.filled_by(3, n => Alphabet {
@@ -190,7 +190,7 @@ test "a text is judged alike, whether it has a keycap or another emoji" {
 }
 
 // Unicode joins the ᄅᄅ of a flipped 22, which is two digits.
-fn graphemes_of(source: Str) -> List<Text> {
+pub fn graphemes_of(source: Str) -> List<Text> {
   var all = List<Text>()
   for grapheme in unicode.graphemes(source) {
     var rest = grapheme
