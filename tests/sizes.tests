@@ -1,6 +1,7 @@
 // Each of these would run into the time limit if cleaning took time that grew with a line's square.
 
 import ./helpers { cleaned, cleaner, is_kept }
+import ./overlay_helpers { struck }
 
 const n = 100_000
 
@@ -58,4 +59,18 @@ test "a long row of accents, among letters or digits" {
   expect cleaned("𝐚 é ".repeat(n)) == "aé".repeat(n) + " "
   expect is_kept("𝐚 " + "𝟏 é ".repeat(n))
   expect cleaned("é ".repeat(n) + "𝐚 𝐜𝐚𝐭") == "é ".repeat(n) + "a cat"
+}
+
+test "a long struck-out line, and many phrases in one flipped span" {
+  expect overlay_helpers.cleaned(struck("𝐰𝐞 𝑥² + 𝑦, ").repeat(n / 5))
+    == helpers.cleaned("𝐰𝐞 𝑥² + 𝑦, ".repeat(n / 5))
+  result = overlay_helpers.cleaner.clean("ƃ̶ᴉ̶q̶ ǝɥʇ ".repeat(n / 5) + "x̲ax̲")
+  expect result.spans.size == 1 and result.overlay_spans.size == n / 5
+}
+
+test "many marks on one letter, a long marked row, and terms with long gaps" {
+  expect overlay_helpers.cleaned("𝐮̶𝐩" + "\u{336}\u{332}".repeat(n)) == "up" + "\u{332}".repeat(n)
+  expect overlay_helpers.cleaned("𝐚̲ ".repeat(n)) == "a".repeat(n) + " "
+  expect overlay_helpers.is_kept("A̲x̲ = ".repeat(n / 5) + ".".repeat(n) + "a̲ ".repeat(n))
+  expect overlay_helpers.cleaned("n̶o̶\n".repeat(n)) == "no\n".repeat(n)
 }
