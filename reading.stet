@@ -80,7 +80,7 @@ fn replacement_for(run: Run, dropped: Set<Int>, line: Line, tables: Tables) -> R
   claim result.end == lines.end_of(line.glyphs[run.end - 1])
 
   was_flipped = tables.is_flipped(run.alphabet)
-  var plain = "", spaces = List<Size>()
+  var plain = "", was_spaced = false
   spec table = tables.alphabets[run.alphabet]
   for step in 0..run.end - run.first {
     invariant utf8_chars(plain.bytes)
@@ -90,7 +90,7 @@ fn replacement_for(run: Run, dropped: Set<Int>, line: Line, tables: Tables) -> R
         promises.spelled(line.glyphs, run.first, run.first + step, table, dropped)
       }
 
-    invariant (spaces.size > 0)
+    invariant was_spaced
       == if was_flipped {
         any at in run.end - step..run.end { dropped.has(at) }
       } else {
@@ -99,7 +99,7 @@ fn replacement_for(run: Run, dropped: Set<Int>, line: Line, tables: Tables) -> R
 
     at = if was_flipped { run.end - 1 - step } else { run.first + step }
     if dropped.has(at) {
-      spaces.push(line.glyphs[at].start)
+      was_spaced = true
     } else {
       add_reading(edit plain, line.glyphs[at], run.alphabet, tables)
     }
@@ -111,9 +111,8 @@ fn replacement_for(run: Run, dropped: Set<Int>, line: Line, tables: Tables) -> R
     end: line.glyphs[run.end - 1].end(),
     plain,
     was_flipped,
-    was_spaced: spaces.size > 0,
+    was_spaced,
     alphabet: run.alphabet,
-    dropped: spaces,
   }
 
   prove promises.is_reading_of(replacement, line.glyphs, run.first, run.end, table, dropped)

@@ -25,8 +25,6 @@ pub data Replacement {
   was_flipped: Bool = false,
   was_spaced: Bool = false,
   alphabet: AlphabetId = 0,
-  // Where each space that was closed up starts, in the order it was read.
-  dropped: List<Size> = [],
 } where start < end
 
 // The replacements have to be in order, and each has to cover whole characters of the source.

@@ -55,27 +55,29 @@ pub fn Trail.new(
   Trail { moves }
 }
 
-// Reads a replacement again, to see how long each glyph comes out. Noting that the first time would
-// slow down the cleaners that never ask. Its text is at `start` in the cleaned one.
-fn moves_in(source: Str, replacement: Replacement, start: Size, tables: Tables) -> List<Move> {
+// Reads a replacement again, to see where each glyph comes out. Noting that the first time would
+// slow down the cleaners that never ask. Its text is at `offset` in the cleaned one.
+fn moves_in(source: Str, replacement: Replacement, offset: Size, tables: Tables) -> List<Move> {
   line = Line(source[replacement.start..replacement.end], replacement.start, tables)
-  var moves = List<Move>(), plain = "", spaces: Size = 0
-  for step in 0..line.glyphs.size {
-    glyph = line.glyphs[if replacement.was_flipped { line.glyphs.size - 1 - step } else { step }]
-    before = plain.size
-    if replacement.dropped.get(spaces) == glyph.start {
-      spaces += 1
+  var moves = List<Move>(), plain = "", start: Size = 0, end: Size = replacement.plain.size
+  for glyph in line.glyphs {
+    plain.clear()
+    reading.add_reading(edit plain, glyph, replacement.alphabet, tables)
+
+    // If its reading isn't next in the text, it's a space that was closed up.
+    rest = replacement.plain.bytes[start..end]
+    var to = Place { start, end }
+    if replacement.was_flipped {
+      if rest.ends_with(plain) { end -= plain.size }
+      to.start = end
     } else {
-      reading.add_reading(edit plain, glyph, replacement.alphabet, tables)
+      if rest.starts_with(plain) { start += plain.size }
+      to.end = start
     }
 
-    moves.push(Move {
-      from: place_of(glyph),
-      to: Place { start: start + before, end: start + plain.size },
-    })
+    moves.push(Move { from: place_of(glyph), to: to.moved_by(offset) })
   }
 
-  if replacement.was_flipped { moves.reverse() }
   moves
 }
 

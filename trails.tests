@@ -28,7 +28,6 @@ test "flipped letters change places, and a dropped space has an empty one" {
     plain: "a bc",
     was_flipped: true,
     alphabet: 1,
-    dropped: [5, 2],
   }
 
   expect places("ɔ q  ɐ", turned, 0, 8) == [(3, 4), (3, 3), (2, 3), (1, 2), (1, 1), (0, 1)]
