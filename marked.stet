@@ -9,11 +9,23 @@ pub data Phrase { first: Size, end: Size }
 
 // Returns which glyphs count as marked, given those that are `carrying` one of the overlay's marks.
 pub fn counted(line: Line, carrying: [Bool]) -> List<Bool> {
+  proved require carrying.size == line.glyphs.size
+
+  claim never panics
+  claim terminates
+  claim result.size == line.glyphs.size
+
   without_terms(line, without_partial_words(line, carrying))
 }
 
 // Some languages put the same marks on a few of their letters.
 pub fn without_partial_words(line: Line, carrying: [Bool]) -> List<Bool> {
+  proved require carrying.size == line.glyphs.size
+
+  claim never panics
+  claim terminates
+  claim result.size == line.glyphs.size
+
   var marked = copy carrying
   for word in line.words {
     if not carrying[word.first..word.end].has(false) { continue }
@@ -25,6 +37,12 @@ pub fn without_partial_words(line: Line, carrying: [Bool]) -> List<Bool> {
 
 // Formulas put them on vectors.
 fn without_terms(line: Line, marked: [Bool]) -> List<Bool> {
+  proved require marked.size == line.glyphs.size
+
+  claim never panics
+  claim terminates
+  claim result.size == line.glyphs.size
+
   var left = copy marked, host = Host.nothing
   for number, word in line.words {
     if may_be_term(number, line, marked) and is_beside_operator(number, host, line, marked) {
@@ -50,6 +68,11 @@ fn may_be_term(number: Size, line: Line, marked: [Bool]) -> Bool {
 // This is what surroundings.stet means by it, except that nothing counts if it's marked itself.
 // `host` is that of the word before.
 fn is_beside_operator(number: Size, host: Host, line: Line, marked: [Bool]) -> Bool {
+  proved require marked.size == line.glyphs.size and number < line.words.size
+
+  claim never panics
+  claim terminates
+
   word = line.words[number]
   if has_operator(number, number - 1, word, line, marked)
       or has_operator(number + 1, number + 1, word, line, marked) {
@@ -70,6 +93,11 @@ fn is_beside_operator(number: Size, host: Host, line: Line, marked: [Bool]) -> B
 // Whether a gap next to `word` has an unmarked operator. `neighbor` is the number that a word on
 // its far side has, or would have.
 fn has_operator(gap_number: Size, neighbor: Int, word: Word, line: Line, marked: [Bool]) -> Bool {
+  proved require marked.size == line.glyphs.size and gap_number <= line.words.size
+
+  claim never panics
+  claim terminates
+
   whole = line.gap(gap_number)
   gap = if gap_number == 0 { surroundings.without_bullet(whole) } else { whole }
   if word.end == word.first + 1 and surroundings.ties_to_long_word(gap, neighbor, line) {
@@ -104,6 +132,12 @@ pub fn in_pairs(marked: [Bool]) -> List<Bool> {
 
 // A phrase starts and ends with a marked glyph, and has only spaces between its marked ones.
 pub fn phrases_in(line: Line, marked: [Bool]) -> List<Phrase> {
+  proved require marked.size == line.glyphs.size
+
+  claim never panics
+  claim terminates
+  claim every phrase in result { phrase.first < phrase.end <= line.glyphs.size }
+
   var phrases = List<Phrase>(), is_open = false
   for at, glyph in line.glyphs {
     if not marked[at] {
@@ -121,6 +155,12 @@ pub fn phrases_in(line: Line, marked: [Bool]) -> List<Phrase> {
 
 // Returns which glyphs are in a phrase that has one of the `seeds`. A seed counts as marked.
 pub fn in_phrases_of(seeds: [Bool], line: Line, marked: [Bool]) -> List<Bool> {
+  proved require seeds.size == marked.size == line.glyphs.size
+
+  claim never panics
+  claim terminates
+  claim result.size == line.glyphs.size
+
   var chosen = List.filled_by(marked.size, at => marked[at] or seeds[at])
   for phrase in phrases_in(line, chosen) {
     if seeds[phrase.first..phrase.end].has(true) { continue }

@@ -1,7 +1,7 @@
 // Records where the phrases that lost an overlay are in the cleaned text.
 
 import ./marks { OverlayId, Overlays }
-import ./spans { Span }
+import ./spans { Cleaned, Span }
 import ./trails { Bare, Place, Trail }
 
 // A stretch of the cleaned text that had an overlay in the source. Positions are byte offsets, and
@@ -26,6 +26,11 @@ pub fn spans_for_all(
   trail: Trail,
   overlays: Overlays,
 ) -> List<OverlaySpan> {
+  proved require every phrase in phrases { phrase.overlay < overlays.styles.size }
+
+  claim never panics
+  claim terminates
+
   var pieces = List<Piece>()
   for phrase in phrases { pieces.append(joined(pieces_of(phrase, bare, trail))) }
 
@@ -42,13 +47,17 @@ pub fn spans_for_all(
 // Returns a piece for each character that's in the cleaned text. A marked one that isn't, such as
 // a stray mark, joins the next piece or failing that the last, which then counts as marked.
 fn pieces_of(phrase: StrippedPhrase, bare: Bare, trail: Trail) -> List<Piece> {
+  claim never panics
+  claim terminates
+  claim every piece in result { piece.overlay == phrase.overlay }
+
   var pieces = List<Piece>(), left_over: Place? = none
   for character in phrase.characters {
     source = character.place.reaching(left_over else character.place)
     is_marked = character.is_marked or left_over is not none
     if is_marked { left_over = source }
 
-    for text in trail.places_of(bare.place_of(character.place)) {
+    for text in bare.places_of(character.place, trail) {
       if text.is_empty() { continue }
       pieces.push(Piece { overlay: phrase.overlay, source, text, is_marked })
       left_over = none
@@ -63,12 +72,18 @@ fn pieces_of(phrase: StrippedPhrase, bare: Bare, trail: Trail) -> List<Piece> {
   }
 
   // Nothing is left of the phrase, but its marks mustn't go without a word.
-  at = trail.end_of_byte_before(bare.place_of(source).start)
+  at = trail.end_of_byte_before(bare.offset_of(source.start))
   [Piece { overlay: phrase.overlay, source, text: Place { start: at, end: at }, is_marked: true }]
 }
 
 // Joins the pieces that touch in the cleaned text, and leaves out unmarked spaces at their ends.
 fn joined(take pieces: List<Piece>) -> List<Piece> {
+  claim never panics
+  claim terminates
+  claim every whole in result {
+    any piece in old pieces { piece.overlay == whole.overlay }
+  }
+
   pieces.sort_by(piece => piece.text.start)
 
   var wholes = List<Piece>(), is_open = false
@@ -86,4 +101,14 @@ fn joined(take pieces: List<Piece>) -> List<Piece> {
   }
 
   wholes
+}
+
+// It has the same text as `plain`, and the same alphabets' spans but for their place in the source.
+pub spec fn has_same_text(cleaned: OverlayCleaned, plain: Cleaned) -> Bool {
+  cleaned.text == plain.text
+    and cleaned.spans.size == plain.spans.size
+    and every at, span in cleaned.spans {
+      span
+        == Span { ..plain.spans[at], source_start: span.source_start, source_end: span.source_end }
+    }
 }

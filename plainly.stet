@@ -22,7 +22,7 @@ import ./spacing
 import ./spans { Replacement }
 import ./stripping
 import ./tables { Tables }
-import ./trails { Bare, Trail }
+import ./trails { Bare, Place, Trail }
 
 pub type Alphabet = tables.Alphabet
 pub type TableError = tables.TableError
@@ -67,6 +67,13 @@ pub fn Cleaner.clean(self, source: Str) -> Cleaned {
 
 // Returns a cleaner that has this one's alphabets, and takes the overlays off too.
 pub fn Cleaner.with_overlays(self, overlays: [Overlay]) -> OverlayCleaner fails OverlayError {
+  claim never panics
+  claim terminates
+  claim fails == not marks.are_acceptable(overlays)
+  claim if succeeds {
+    identical(result.cleaner, self) and result.overlays.are_from(overlays)
+  }
+
   OverlayCleaner { cleaner: self, overlays: Overlays(overlays) }
 }
 
@@ -76,6 +83,18 @@ pub type OverlayCleaner { cleaner: Cleaner, overlays: Overlays }
 
 // Returns `source` with its overlays taken off, and what's left cleaned as a `Cleaner` would.
 pub fn OverlayCleaner.clean(self, source: Str) -> OverlayCleaned {
+  claim never panics
+  claim terminates
+
+  // It's just what the alphabets make of the source, had some overlay marks never been typed.
+  claim any off: List<Place> {
+    any bare: Text {
+      @overlays.are_marks(source.bytes, off)
+        and trails.is_without(bare.bytes, source.bytes, off)
+        and overlay_spans.has_same_text(result, @cleaner.clean(bare))
+    }
+  }
+
   stripped = stripping.strip(source, @overlays, @cleaner)
   bare = Bare(source, stripped.marks)
   replacements = @cleaner.replacements_in(bare.text)
@@ -100,6 +119,7 @@ internal fn Cleaner.replacements_in(self, source: Str) -> List<Replacement> {
   claim spans.are_in_order(result)
   claim every each in result { source.slice(each.start, each.end) is not none }
   claim every each in result { promises.is_sound(source, each, @tables) }
+  claim every each in result { each.alphabet < @tables.alphabets.size }
 
   var replacements = List<Replacement>(), start: Size = 0, has_fancy = false
   for (at, c) in unicode.char_indices(source) {
@@ -132,6 +152,7 @@ fn Cleaner.clean_line(self, source: Str, start: Size, end: Size) -> List<Replace
   }
 
   claim every each in result { promises.is_sound(source, each, @tables) }
+  claim every each in result { each.alphabet < @tables.alphabets.size }
 
   var line = Line(source[start..end], start, @tables)
   line.set_words(spacing.with_rows_joined(line, @tables))

@@ -29,6 +29,7 @@ pub fn replacements_for_all(
   }
 
   claim every each in result { promises.is_reading(each, line.glyphs, tables) }
+  claim every each in result { each.alphabet < tables.alphabets.size }
 
   var all = List<Replacement>()
   for at, phrase in phrases {
@@ -62,6 +63,7 @@ fn replacements_for(
   claim spans.are_in_order(result)
   claim every each in result { is_from(each, phrase, line, tables) }
   claim every each in result { promises.is_reading(each, line.glyphs, tables) }
+  claim every each in result { each.alphabet < tables.alphabets.size }
 
   dropped = spaces_to_drop(phrase, line, tables)
   runs_in(phrase, operands, dropped, line, tables)
@@ -75,7 +77,7 @@ fn replacement_for(run: Run, dropped: Set<Int>, line: Line, tables: Tables) -> R
   claim never panics
   claim terminates
   claim promises.is_reading(result, line.glyphs, tables)
-  claim result.was_flipped == tables.is_flipped(run.alphabet)
+  claim result.alphabet == run.alphabet and result.was_flipped == tables.is_flipped(run.alphabet)
   claim result.start == line.glyphs[run.first].start
   claim result.end == lines.end_of(line.glyphs[run.end - 1])
 

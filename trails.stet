@@ -35,6 +35,15 @@ pub fn Trail.new(
   cleaned: Cleaned,
   tables: Tables,
 ) -> Trail {
+  proved require spans.lines_up(source.bytes, cleaned.text.bytes, cleaned.spans)
+  proved require cleaned.spans.size == replacements.size
+  proved require every each in replacements {
+    source.slice(each.start, each.end) is not none and each.alphabet < tables.alphabets.size
+  }
+
+  claim never panics
+  claim terminates
+
   var moves = List<Move>(), source_end: Size = 0, end: Size = 0
   for at, span in cleaned.spans {
     moves.push(Move {
@@ -58,6 +67,12 @@ pub fn Trail.new(
 // Reads a replacement again, to see where each glyph comes out. Noting that the first time would
 // slow down the cleaners that never ask. Its text is at `offset` in the cleaned one.
 fn moves_in(source: Str, replacement: Replacement, offset: Size, tables: Tables) -> List<Move> {
+  proved require source.slice(replacement.start, replacement.end) is not none
+  proved require replacement.alphabet < tables.alphabets.size and offset <= 1 << 48
+
+  claim never panics
+  claim terminates
+
   line = Line(source[replacement.start..replacement.end], replacement.start, tables)
   var moves = List<Move>(), plain = "", start: Size = 0, end: Size = replacement.plain.size
   for glyph in line.glyphs {
@@ -83,13 +98,16 @@ fn moves_in(source: Str, replacement: Replacement, offset: Size, tables: Tables)
 
 // Returns where each part of a stretch of the source went. A space that was dropped has an empty
 // place, and any part of a glyph that changed its size has all of that glyph's.
-pub fn Trail.places_of(self, stretch: Place) -> List<Place> {
-  var places = List<Place>()
-  for move in @moves[@moves.partition_point(each => each.from.end <= stretch.start)..] {
-    if move.from.start >= stretch.end { break }
+fn Trail.places_of(self, source_start: Size, source_end: Size) -> List<Place> {
+  claim never panics
+  claim terminates
 
-    start = max(stretch.start, move.from.start)
-    end = min(stretch.end, move.from.end)
+  var places = List<Place>()
+  for move in @moves[@moves.partition_point(each => each.from.end <= source_start)..] {
+    if move.from.start >= source_end { break }
+
+    start = max(source_start, move.from.start)
+    end = min(source_end, move.from.end)
     if start >= end { continue }
 
     shift = move.to.start - move.from.start
@@ -105,7 +123,7 @@ pub fn Trail.places_of(self, stretch: Place) -> List<Place> {
 // Returns the offset in the cleaned text that's just past what comes before one in the source.
 pub fn Trail.end_of_byte_before(self, offset: Size) -> Size {
   if offset == 0 { return 0 }
-  @places_of(Place { start: offset - 1, end: offset }).last()?.end else 0
+  @places_of(offset - 1, offset).last()?.end else 0
 }
 
 // A mark that was at `from` in the source, and would be at `at` in the text without it.
@@ -113,9 +131,16 @@ data Cut { from: Place, at: Size }
 
 // A text with some of its marks left out.
 pub type Bare { pub readonly text: Text, cuts: List<Cut> }
+  claim every cut in @cuts { cut.at <= cut.from.start and cut.from.end <= 1 << 48 }
 
-// The marks have to be in order.
 pub fn Bare.new(source: Str, marks: [Place]) -> Bare {
+  proved require every mark in marks { source.slice(mark.start, mark.end) is not none }
+  proved require every at in 1..marks.size { marks[at - 1].end <= marks[at].start }
+
+  claim never panics
+  claim terminates
+  claim is_without(result.text.bytes, source.bytes, marks)
+
   var text = "", cuts = List<Cut>(), copied: Size = 0
   for mark in marks {
     text.add(source[copied..mark.start])
@@ -127,12 +152,12 @@ pub fn Bare.new(source: Str, marks: [Place]) -> Bare {
   Bare { text, cuts }
 }
 
-// Returns what's left of some whole characters of the source.
-pub fn Bare.place_of(self, stretch: Place) -> Place {
-  Place { start: @offset_of(stretch.start), end: @offset_of(stretch.end) }
+// Returns where some whole characters of the source went, by a `trail` that starts from this text.
+pub fn Bare.places_of(self, stretch: Place, trail: Trail) -> List<Place> {
+  trail.places_of(@offset_of(stretch.start), @offset_of(stretch.end))
 }
 
-fn Bare.offset_of(self, source_offset: Size) -> Size {
+pub fn Bare.offset_of(self, source_offset: Size) -> Size {
   cut = @cuts.get(@cuts.partition_point(each => each.from.end <= source_offset) - 1)
     else return source_offset
 
@@ -141,6 +166,11 @@ fn Bare.offset_of(self, source_offset: Size) -> Size {
 
 // Makes a span whose source is this text point into the source as it was typed.
 pub fn Bare.as_typed(self, take span: Span) -> Span {
+  proved require span.source_start <= span.source_end <= 1 << 48
+
+  claim never panics
+  claim terminates
+
   Span {
     ..span,
     source_start: @source_offset_of(span.source_start),
@@ -152,4 +182,21 @@ pub fn Bare.as_typed(self, take span: Span) -> Span {
 fn Bare.source_offset_of(self, offset: Size) -> Size {
   cut = @cuts.get(@cuts.partition_point(each => each.at <= offset) - 1) else return offset
   cut.from.end + (offset - cut.at)
+}
+
+// `bare` is `source` with the bytes at some places left out.
+pub spec fn is_without(bare: [u8], source: [u8], places: [Place]) -> Bool {
+  end = places.last()?.end else 0
+  end <= source.size and bare == left_before(source, places, places.size) + source[end..]
+}
+
+// What's left of the source, up to the end of the first `count` places.
+spec fn left_before(source: [u8], places: [Place], count: Int) -> [u8] {
+  decreases count
+
+  if not 0 < count <= places.size { return [] }
+  start = if count == 1 { 0 } else { places[count - 2].end }
+  end = places[count - 1].start
+  left_before(source, places, count - 1)
+    + if start <= end <= source.size { source[start..end] } else { [] }
 }

@@ -8,7 +8,7 @@ const some_tables = Tables([
 fn places(source: Str, replacement: Replacement, start: Size, end: Size) -> List<(Size, Size)> {
   cleaned = spans.apply(source, [replacement])
   trail = Trail(source, [replacement], cleaned, some_tables)
-  trail.places_of(Place { start, end }).map(place => (place.start, place.end))
+  trail.places_of(start, end).map(place => (place.start, place.end))
 }
 
 test "text outside a span moves up, and a letter inside it goes to its reading" {
