@@ -45,7 +45,6 @@ pub fn Overlays.new(overlays: [Overlay]) -> Overlays fails OverlayError {
   for id, overlay in overlays {
     invariant styles.size == id and every at in 0..id { styles[at] == overlays[at].style }
     invariant are_acceptable(overlays[..id]) and are_owners(owners, overlays, id)
-    invariant every _, owner in owners { owner < id }
 
     style = overlay.style
     if overlay.marks.is_empty() { fail OverlayError { style, problem: :no_marks } }

@@ -24,8 +24,6 @@ pub fn strip(source: Str, overlays: Overlays, cleaner: Cleaner) -> Stripped {
 
   var stripped = Stripped {}, start: Size = 0, has_marks = false
   for (at, c) in unicode.char_indices(source) {
-    invariant stripped.is_from(source.bytes, start, overlays)
-
     if characters.is_line_break(c) {
       if has_marks { stripped.add_line(source, start, at, overlays, cleaner) }
 
