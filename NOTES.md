@@ -19,7 +19,7 @@
    limit is a word that can't be told from upside-down text, such as the French `ou` (see below). The
    exceptions are a single letter that a flipped table has, and letters that are such a table's digits.
    Both need a phrase in that table beside them, and a line with no letter of their script that no
-   table lists. They never cover a script's own digits.
+   table lists. They never cover a script's own digits. A real word may lose an overlay, and nothing else.
 4. Cleaning the result again changes nothing.
 5. Every style span points to the text that it came from.
 6. Nothing changes without my being told: outside the spans of both lists, the result is my text, byte

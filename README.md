@@ -2,7 +2,8 @@
 
 A Stet package that turns decorative Unicode lettering (𝐛𝐨𝐥𝐝, ⓒⓘⓡⓒⓛⓔⓓ, sᴍᴀʟʟ ᴄᴀᴘs, uʍop ǝpᴉsdn) into
 ordinary text that search and screen readers can use, and records the emphasis as spans. It spares
-formulas, exponents and words in real scripts.
+formulas, exponents and words in real scripts. It can also read s̶t̶r̶u̶c̶k̶-out and u̲n̲d̲e̲r̲l̲i̲n̲e̲d̲ text (see
+[Overlays](#overlays)).
 
 Add it with `stet add DIR local/plainly`, where DIR is this folder. Then:
 
@@ -122,15 +123,88 @@ limits:
 - A number that has a letter beside an operator, as `1 + ɥϛ˙ᄅ` has, is read only where a word of ordinary
   letters would be. If that operator is a hyphen, as in `ʇɐ-ɥϛ:ϛㄣ`, the number may be read in part.
 
-### Speed
+## Overlays
+
+An `Overlay` is a style and the combining marks that a generator puts on every character for it. The
+module `overlays` has `strikethrough`, `slashed` and `underline`, and none is used unless you pass it.
+
+```stet
+import local/plainly { Cleaner, Overlay }
+import local/plainly/alphabets
+import local/plainly/overlays
+
+fn main() {
+  ringed = Overlay { style: "ringed", marks: "\u{20dd}" }
+  cleaner = Cleaner(alphabets.all).with_overlays(overlays.all + [ringed])
+
+  cleaned = cleaner.clean("𝐒̲𝐚̲𝐥̲𝐞̲: f̶i̶f̶t̶y̶ thirty")
+  Console.print(cleaned.text)  // Sale: fifty thirty
+
+  for span in cleaned.overlay_spans {
+    plain = cleaned.text[span.start..span.end]
+    Console.print("{span.style}: {plain}")  // underline: Sale, and then strikethrough: fifty
+  }
+}
+```
+
+`with_overlays` returns an `OverlayCleaner`. It fails with an `OverlayError` that names the overlay and
+the problem, if one has no marks, has a character outside U+0300 to U+036F and U+20D0 to U+20E2, or
+shares a mark with an earlier one.
+
+Its `clean` returns an `OverlayCleaned`, which has `text`, `spans` and `overlay_spans`. **Only those last
+spans show that words were struck out,** so don't present the text without them. The text is what the
+alphabets make of the source without the marks that came off, and `spans` point into the source as it
+was typed.
+
+An `OverlaySpan` has a `style`, `start`, `end`, `source_start` and `source_end`. It covers one phrase, or
+each piece of one that flipping parts, and may overlap other spans of either list. They're listed by
+`start`, and then in the order of your overlays. One is empty in the text if nothing is left of its
+phrase, as when that's just spaces which were closed up.
+
+Each overlay is judged separately. Two marked characters side by side are decoration, and so are two
+that cleaning brings together. The overlay comes off their whole phrase in the source, which goes on
+across unmarked spaces, but not across a tab, a line break or anything else that's unmarked.
+
+| | Comes off | Stays |
+|-|-|-|
+| Two side by side | `n̶o̶`, `$̶5̶`, `r̲e̲a̲d̲ a̲ b̲o̲o̲k̲`, `𝐡̲ 𝐞̲ 𝐲̲` | `plan B̲`, `h̲ e̲ y̲` |
+| A whole word | `п̶р̶и̶в̶е̶т̶` | `x̲ax̲`, `5̶0̶30` |
+| Beside an unmarked operator: three letters, a digit or a marked space | `y̶e̶s̶ - no`, `5̶0̶ → 30`, `i̶s̶ ̶i̶t̶ - no` | `A̲x̲ = b̲` |
+| U+0338, unless it negates a sign | `t̸h̸i̸s̸` | the slash of `≠` or `∉` |
+
+These are the limits:
+
+- A lone marked character keeps its mark, even if it was struck out, as in `5̶ 3`.
+- A real word or a term loses its marks if they're on all of its letters, as in `x̲x̲`, `A̲x̲` by itself or
+  `A̲B̲C̲ = 1`. So does a formula whose operators are marked too.
+- A word is a run of letters and digits on one level. So `a̶r̶e̶a̶²` is read, and so is the start of `k̲x̲'aan`,
+  since an ASCII apostrophe ends a word. Part of a word, as in `u̶n̶happy`, keeps its marks, and so does
+  part of a run of Chinese or Thai.
+- An operator is what it is for styled letters, so dashes, slashes, exponents and a function's brackets
+  count, and punctuation may come between. So `n̶o̶ - yes` stays, and `c̶a̶n̶'̶t̶ - no` keeps the mark on its `t`.
+  A short word does lose its marks if flipping takes it away from its operator.
+- A slashed `=` or `<` can't be told from `≠` or `≮`, so it keeps its slash and cuts its phrase in two. A
+  sign that your table reads as a letter, such as `∃`, loses it if that letter ends up beside a marked one.
+- A marked letter counts as an accented one while its mark is on. So `𝐜̲ 𝐚̲ 𝐟̲ e̲` is found to be decoration,
+  but gives `caf e`, as `𝐜 𝐚 𝐟 e` does.
+- Only combining marks count. Nothing is normalized, so `ḇ` and `ø` aren't marked.
+- A line can be built so that each phrase only becomes decoration once the one before it is cleaned. If
+  it's still changing after eight passes, its lone characters and short terms lose their marks too, with
+  spans as usual. That keeps the time in step with the text.
+
+## Speed
 
 Time grows in step with the text. We measured about 40 MB a second on heavily decorated posts. A line
 that has a fancy letter needs about 80 bytes of memory for each character while it's being cleaned, and
 up to 120 if it's all flipped numbers.
 
+Struck-out text goes at about 15 MB a second, or 5 if it's in fancy letters too and some marks stay, or 1
+if it's built to need every pass. It takes up to about 200 bytes of memory for each character. A cleaner
+with no overlays pays for none of this.
+
 ## What's proved, and what's tested
 
-These are proved of `Cleaner(…)` and `clean`, for every text and all tables. promises.stet has the exact
+These are proved of `Cleaner(…)` and its `clean`, for every text and all tables. promises.stet has the exact
 terms. Nothing relies on a check at run time.
 
 - Neither can panic or run forever, as long as there's enough memory.
@@ -182,3 +256,22 @@ The proofs stop at these, which are only tested:
   Latin letters in them; a script's own numbers, where no table borrows their digits (`٢٠`); real Latin
   words that a table can spell (`ɔdɔ`); and phonetic spellings.
 - Which tables are refused, what the sample tables say, and that time grows in step with the text.
+
+These are proved of `with_overlays` and its cleaner's `clean`, for every text, table and overlay:
+
+- Neither can panic or run forever, as long as there's enough memory.
+- Overlays are refused for just the three reasons above, and a cleaner has just the styles and marks that
+  you gave.
+- The text is exactly what the cleaner with no overlays makes of your source, with some of your overlays'
+  marks left out and nothing else changed. So are the alphabets' spans, apart from their offsets in the
+  source. So all that's proved above holds of the source without those marks.
+
+The rest is only tested:
+
+- **Which marks come off.** A cleaner that took off none, or all, would meet the proofs. Examples test it,
+  and every short line of a few characters is compared with a plain model of the rules.
+- **The overlay spans,** and the source offsets of the alphabets' spans. Randomly marked texts check that
+  each character that loses a mark is in a span of that overlay, that such a span holds nothing else but
+  spaces, that the spans are in order and that nothing outside them changes.
+- **That cleaning again changes nothing,** on those texts and with random tables, and that time grows in
+  step with the text.

@@ -108,3 +108,15 @@ test "a negated sign that's also overlaid loses just the overlay" {
   source = overlaid(plain, each('\u{336}', '\u{337}', '\u{338}'))
   expect cleaned(source) == plain and overlay_spans_of(source).size == 1
 }
+
+test "the limits that README.md gives" {
+  expect is_kept(each("5\u{336} 3", "u̶n̶happy", "n̶o̶ - yes", "ḇḇ øø"))
+  (source, plain) = each(
+    ("x̲x̲", "xx"),
+    ("A̲B̲C̲ = 1", "ABC = 1"),
+    ("k̲x̲'aan", "kx'aan"),
+    ("{struck("can't")} - no", "can't̶ - no"),
+    (overlaid("one = two", '\u{338}'), "one =\u{338} two"),
+  )
+  expect cleaned(source) == plain
+}
