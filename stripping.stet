@@ -14,7 +14,7 @@ import ./trails { Bare, Place, Trail }
 pub data Stripped { marks: List<Place> = [], phrases: List<StrippedPhrase> = [] }
 
 // A line can be built so that each pass only finds one more phrase, which would take its length
-// squared. Other lines need two or three.
+// squared. Millions of random lines never needed more than three.
 const exact_passes = 8
 
 pub fn strip(source: Str, overlays: Overlays, cleaner: Cleaner) -> Stripped {

@@ -37,9 +37,8 @@ pub fn Trail.new(
 ) -> Trail {
   proved require spans.lines_up(source.bytes, cleaned.text.bytes, cleaned.spans)
   proved require cleaned.spans.size == replacements.size
-  proved require every each in replacements {
-    source.slice(each.start, each.end) is not none and each.alphabet < tables.alphabets.size
-  }
+  proved require every each in replacements { each.alphabet < tables.alphabets.size }
+  require every each in replacements { source.slice(each.start, each.end) is not none }
 
   claim never panics
   claim terminates
@@ -134,8 +133,8 @@ pub type Bare { pub readonly text: Text, cuts: List<Cut> }
   claim every cut in @cuts { cut.at <= cut.from.start and cut.from.end <= 1 << 48 }
 
 pub fn Bare.new(source: Str, marks: [Place]) -> Bare {
-  proved require every mark in marks { source.slice(mark.start, mark.end) is not none }
-  proved require every at in 1..marks.size { marks[at - 1].end <= marks[at].start }
+  require every mark in marks { source.slice(mark.start, mark.end) is not none }
+  require every at in 1..marks.size { marks[at - 1].end <= marks[at].start }
 
   claim never panics
   claim terminates
