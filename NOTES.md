@@ -2,13 +2,12 @@
 
 ## Open questions about the spec
 
-- **What if taking marks off keeps bringing more marked characters together?** A line can be built so
-  that each phrase only becomes decoration once the one before it is cleaned. Following that to its end
-  would break rule 7, and stopping would break rule 4. So we assume that a line which is still changing
-  after eight passes may lose all its overlay marks, apart from those of partly marked words and of
-  signs such as ≠. They get spans as usual.
-- **Does U+0338 stay on a sign that a table reads as a letter?** We assume so, unless the letter that it
-  becomes is side by side with another marked character, where rule 4 outranks it.
+- **May an operator be a divider?** The ticket allows any symbol, and names dashes and stars, but rule 1
+  outranks it: `𝐒-𝐀-𝐋-𝐄` and `𝐒*𝐀*𝐋*𝐄` can't be told from `𝑎-𝑏-𝑐`. So no operator is a divider next to a
+  styled letter. We assume that those which are common in prose, such as `-` and `*`, may part borrowed
+  letters, as in `ʟ-ᴏ-ᴠ-ᴇ`, and that the rest, such as `+` and `=`, never part a row.
+- **Does a row that's too short claim its letters?** We assume not, so `𝐈★𝐋•𝐎•𝐕•𝐄` gives `I★LOVE`, and
+  `𝐆•𝐎 𝐓 𝐄 𝐀 𝐌` still gives `G•OTEAM`.
 
 ## Rules that must always hold
 
@@ -32,6 +31,8 @@
    spaces.
 10. The cleaned text is just what I'd get if the marks that came off had never been typed, so my
     formulas, exponents and real scripts are as safe as without overlays.
+11. A divider is only dropped from between two letters or digits of a word that's closed up, and it
+    lies in the source of that word's span. Dividers that part no row change nothing.
 
 Rule 4 rests on the design. Only a word that's judged to be decoration starts any cleaning, every such
 word is cleaned, and cleaning never takes away what kept another word from being judged so. A new
@@ -114,6 +115,25 @@ result is judged too, and marks come off until it shows no more decoration.
 - A table maps one character to one. It's refused if it has marks or control characters, turns a letter
   into punctuation or a space into anything else, or gives as plain what some table calls fancy.
 
+### Rows with dividers
+
+- A divider is one punctuation mark, symbol or emoji, with no accent on it. It isn't a full stop, comma,
+  colon, semicolon, question or exclamation mark, apostrophe, quote or bracket, in any form or script,
+  nor anything that a table reads as one of those or as a letter or digit. Two dividers are the same if
+  they're typed alike, so `❤` isn't `❤️`.
+- Letters with the same divider between each and the next, and nothing else there, are a row. It's judged
+  and read as one with single spaces is, and what's said above of spaced-out letters goes for it too.
+  So a letter that a sentence's mark ties to another word, as in `𝐄'𝐬`, isn't in it.
+- A row ends at a space, a different divider or a longer word, and what ends it stays, even a gap of
+  several spaces. So do dividers before and after it, and those of a row that's too short.
+- A letter that two rows could claim goes to one with dividers before one with spaces, and otherwise to
+  the first.
+- An accented letter at a row's end is left out if a longer word is one of that row's dividers beyond it.
+- A row is kept beside an operator. If that's a hyphen that ties it to a word of three letters or more,
+  it's cleaned just where a lone letter would be: in a phrase with other decoration.
+- A phrase only keeps a lone letter that's a divider away from other lone letters if its line would
+  otherwise come out with a row for a second cleaning to close up.
+
 ### Overlays
 
 - An overlay is refused if it has no marks, has a character outside U+0300 to U+036F and U+20D0 to
@@ -128,9 +148,12 @@ result is judged too, and marks come off until it shows no more decoration.
   touches it. "Word" and "beside an operator" mean what they do for styled letters. Such a word still
   loses its marks if flipping takes it away from its operator and leaves it showing decoration.
 - U+0338 stays on a sign that Unicode combines it with, and doesn't make it marked. A second one does.
+  It comes off a sign that a table reads as a letter, if that ends up beside another marked character.
+- A line that's still changing after eight passes may lose all its overlay marks, apart from those of
+  partly marked words and of signs such as ≠. They get spans as usual.
 - An overlay span covers one phrase, or each piece of one that flipping parts. Spans are listed by their
   start in the cleaned text, and then in the order of the overlays.
-- A marked character that isn't in the result, such as a stray mark or a space that's closed up, is in
+- A marked character that isn't in the result, such as a stray mark or what's dropped from a row, is in
   the source of the span that has the next character of its phrase, or else the last, even if that's an
   unmarked space. If nothing is left of a phrase, its span is empty in the cleaned text.
 - An alphabet's span points into the source as it was typed, with the marks on its last character.
