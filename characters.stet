@@ -124,6 +124,41 @@ pub fn is_sign(c: Char) -> Bool {
   is_minus(c) or c is '%' | '\u{fe6a}' | '\u{ff05}' or unicode.category(c) is :currency_symbol
 }
 
+// Whether it's a punctuation mark or a symbol, and not one of those that punctuate a sentence.
+pub fn is_divider(c: Char) -> Bool {
+  unicode.is_punctuation_or_symbol(c) and not punctuates_sentence(c)
+}
+
+// A full stop, comma, colon, semicolon, question or exclamation mark, apostrophe, quote or bracket.
+fn punctuates_sentence(c: Char) -> Bool {
+  match unicode.category(c) {
+    :open_punctuation | :close_punctuation | :initial_punctuation | :final_punctuation => true
+    else => sentence_marks.has(Int(c))
+  }
+}
+
+const sentence_marks: Set<Int> = {
+  var marks = Set.of(other_sentence_marks.chars.map(c => Int(c)))
+  for property in ["Terminal_Punctuation", "Quotation_Mark"] {
+    ranges = unicode.property_ranges(property) else panic("Unicode has this property")
+    for range in ranges.chunks(2) {
+      for code in range[0]..=range[1] { marks.add(code) }
+    }
+  }
+
+  marks
+}
+
+// The forms that have neither of those properties. In order, they're turned, raised or stacked,
+// several full stops, accents that are typed for apostrophes, vertical, ornaments, and from other
+// scripts.
+const other_sentence_marks = "¡¿⸘⁏⸲⸴⸵⹉˸꞉⁝"
+  + "‥…\u{1801}"
+  + "`´\u{ff40}"
+  + "︐︑︓︔︙︰⎴⎵⎶"
+  + "❓❔❕❗❢❣❛❜\u{275d}\u{275e}❟❠\u{1f676}\u{1f677}\u{1f678}\u{1f679}\u{1f67a}\u{1f67b}\u{1fbc4}"
+  + "\u{55a}\u{55c}\u{55d}\u{55e}\u{5f3}\u{5f4}\u{109f}\u{2cfe}\u{aa77}\u{16e9a}\u{1e95e}\u{1e95f}"
+
 // A sum, a product, an integral or the like, which may have limits, as in ∫₀¹.
 pub fn is_big_operator(c: Char) -> Bool { is_integral(c) or c is '∏'..='∑' | '⋀'..='⋃' | '⨀'..='⨊' }
 

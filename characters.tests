@@ -87,3 +87,28 @@ test origin_of {
   '€' => :symbol
   '⁺' => :symbol
 }
+
+test "dots, stars, hearts, dashes and other symbols are dividers" {
+  expect "•・·★☆✦*♥❤—-_‾~|/\\&@#$%°©😀+=".char_list().filter(c => not is_divider(c)) == []
+}
+
+test "no form of a sentence's marks is a divider" {
+  marks = ".,:;?!'\"()[]\{}"
+    + "…‘’“”„«»‹›¡¿‽‼⁉。、「」【】⟨⟩❨❩❗❓\u{275d}`´"
+    + "\u{60c}\u{61f}\u{964}\u{589}\u{37e}"
+  expect marks.char_list().filter(is_divider) == []
+}
+
+test "nor is any character that Unicode calls a form of one" {
+  set_time_limit(120s)
+  wrong = all_characters().filter(c => {
+    is_divider(c)
+      and unicode.nfkc("{c}").chars.all(part => ".,:;?!'\"()[]\{}。、".char_list().has(part))
+  })
+
+  expect wrong == []
+}
+
+test "nor are letters, spaces and what can't be seen" {
+  expect "a1ⅷ \t\u{ad}\u{200b}\u{2060}\u{301}\u{e000}".char_list().filter(is_divider) == []
+}

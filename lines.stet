@@ -101,6 +101,25 @@ pub fn Glyph.is_blank(self) -> Bool {
   @role is :space and @text[@base.utf8_size()..].chars.all(unicode.is_default_ignorable)
 }
 
+// Whether it's one punctuation mark, symbol or emoji, with no accent on it, and doesn't punctuate a
+// sentence. Nor may any table read it as something that isn't a divider, as one reads ˙ as a full
+// stop.
+pub fn Glyph.is_divider(self, tables: Tables) -> Bool {
+  if @role is not :punctuation | :separator | :operator { return false }
+
+  rest = @text[@base.utf8_size()..]
+  if @is_compound and is_keycap(@text) {
+    return rest.chars.all(c => c == '\u{20e3}' or unicode.is_default_ignorable(c))
+  }
+
+  characters.is_divider(@base)
+    and rest.chars.all(c => characters.is_divider(c) or unicode.is_default_ignorable(c))
+    and (@is_compound or tables.alphabets.all(table => {
+      reading = table.readings.get(@base) else return true
+      characters.is_divider(reading)
+    }))
+}
+
 // Whether it's a Latin letter with an accent, as one character or as several, and isn't fancy.
 pub fn Glyph.is_accented(self) -> Bool {
   if @is_fancy() or @role is not :letter or @level is not :baseline { return false }

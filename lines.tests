@@ -40,3 +40,26 @@ test "glyphs are Unicode's graphemes, apart from Korean consonants in a row" (pi
       == unicode.graphemes(text).list()
   }
 }
+
+fn is_one_divider(text: Str, tables: Tables = some_tables) -> Bool {
+  Line(text, 0, tables).glyphs is [only] and only.is_divider(tables)
+}
+
+test "an emoji of several characters is one divider" {
+  expect is_one_divider(each("❤\u{fe0f}", "👍🏽", "❤\u{fe0f}\u{200d}🔥", "🇺🇸", "1\u{fe0f}\u{20e3}"))
+}
+
+test "a symbol isn't a divider if an accent or a letter shares its glyph" {
+  expect not is_one_divider(
+    each("★\u{301}", "•\u{336}", "1\u{20e3}\u{332}", "★\u{e33}", "\u{600}★")
+  )
+}
+
+test "nor if any table reads it as a letter or as a sentence's mark" {
+  tables = Tables([
+    Alphabet { style: "first", fancy: "˙‾", plain: "*_" },
+    Alphabet { style: "second", fancy: "˙€$", plain: ".ES" },
+  ])
+  expect is_one_divider("‾", tables) and is_one_divider(each("˙", "€", "$"))
+  expect not is_one_divider(each("˙", "€", "$"), tables)
+}
