@@ -356,11 +356,11 @@ fn fill_with_letters(edit letters: List<Glyph>, word: [Glyph]) {
   from word
 
   claim never panics
-  claim letters == word.filter(glyph => glyph.role is not :space)
+  claim letters == word.filter(glyph => glyph.role.is_in_words())
 
   letters.clear()
   for glyph in word {
-    if glyph.role is not :space { letters.push(glyph) }
+    if glyph.role.is_in_words() { letters.push(glyph) }
   }
 }
 

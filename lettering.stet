@@ -33,7 +33,7 @@ const long_word = 4
 // Returns the first alphabet that could have written a word, if the word has any fancy letters.
 // Failing that, it's the first that has all of those.
 pub fn alphabet_of(word: [Glyph], is_spaced: Bool, tables: Tables) -> AlphabetId? {
-  proved require every glyph in word { glyph.role is not :space }
+  proved require every glyph in word { glyph.role.is_in_words() }
 
   claim never panics
   claim tables.has_id(result)
@@ -59,7 +59,7 @@ pub fn alphabet_of(word: [Glyph], is_spaced: Bool, tables: Tables) -> AlphabetId
 pub fn is_written_in(word: [Glyph], is_spaced: Bool, alphabet: AlphabetId, tables: Tables) -> Bool {
   if is_spaced {
     return word.all(
-      glyph => glyph.role is :space or glyph.is_in(alphabet, tables) or glyph.is_accented()
+      glyph => not glyph.role.is_in_words() or glyph.is_in(alphabet, tables) or glyph.is_accented()
     )
   }
 
@@ -85,7 +85,7 @@ fn can_spell(word: [Glyph], alphabet: AlphabetId, tables: Tables) -> Bool {
 // Whether an alphabet has all of a word's letters, apart from accented ones.
 pub fn is_spelled_by(word: [Glyph], alphabet: AlphabetId, tables: Tables) -> Bool {
   word.all(glyph => {
-    glyph.role is :space
+    not glyph.role.is_in_words()
       or glyph.base.is_digit()
       or glyph.is_in(alphabet, tables)
       or glyph.is_accented()
@@ -198,12 +198,12 @@ pub fn is_real_word(word: [Glyph]) -> Bool {
   claim never panics
   claim if promises.is_foreign(word)
       and word.size > 1
-      and every glyph in word { glyph.role is not :space } {
+      and every glyph in word { glyph.role.is_in_words() } {
     result
   }
 
   scripts = word.filter_map(glyph => {
-    is_plain = glyph.role is :space or glyph.base.is_digit() or glyph.is_accented()
+    is_plain = not glyph.role.is_in_words() or glyph.base.is_digit() or glyph.is_accented()
     if is_plain { none } else { script_of(glyph.base) }
   })
 

@@ -15,8 +15,8 @@ pub data Glyph {
   fancy: Fancy?,
 }
 
-// The glyphs from `first` up to but not including `end`. Those of a spaced word include its spaces,
-// and any accented letters, which are on the baseline even if the rest of it isn't.
+// The glyphs from `first` up to but not including `end`. Those of a spaced word include its spaces
+// or dividers, and any accented letters, which are on the baseline even if the rest of it isn't.
 pub data Word { first: Size, end: Size, level: Level, is_spaced: Bool = false } where first < end
 
 pub type Line { pub readonly glyphs: List<Glyph>, pub readonly words: List<Word> }
@@ -60,6 +60,11 @@ pub fn Line.set_words(edit self, take words: List<Word>) {
 }
 
 pub fn Line.glyphs_of(self, word: Word) -> [Glyph] { @glyphs[word.first..word.end] }
+
+// Whether a word is spaced out with dividers, and not with spaces.
+pub fn Line.is_divided(self, word: Word) -> Bool {
+  word.is_spaced and @glyphs.get(word.first + 1)?.role != :space
+}
 
 // The glyphs before word number `at`. The gap after the last word is number `words.size`.
 pub fn Line.gap(self, at: Size) -> [Glyph] {

@@ -115,7 +115,7 @@ pub fn is_any_digits(word: [Glyph], tables: Tables) -> Bool {
 pub fn is_digits(word: [Glyph], alphabet: AlphabetId, tables: Tables) -> Bool {
   word.all(glyph => {
     is_digit(glyph, alphabet, tables)
-      or (glyph.origin() == :symbol and glyph.is_in(alphabet, tables))
+      or (glyph.origin() == :symbol and glyph.role.is_in_words() and glyph.is_in(alphabet, tables))
   })
     and (word.any(glyph => glyph.is_fancy() and is_digit(glyph, alphabet, tables))
       or not word.any(glyph => glyph.is_fancy()))

@@ -316,7 +316,7 @@ fn Reader.takes_number(self, word: Judged) -> Bool {
 // Many alphabets have no digits, so numbers stay plain in the middle of their text.
 fn fits(word: [Glyph], is_spaced: Bool, alphabet: AlphabetId, tables: Tables) -> Bool {
   word.all(glyph => {
-    glyph.role is :space
+    not glyph.role.is_in_words()
       or glyph.base.is_digit()
       or glyph.is_in(alphabet, tables)
       or (is_spaced and glyph.is_accented())

@@ -138,7 +138,7 @@ pub spec fn is_row(glyphs: [Glyph], first: Int, end: Int) -> Bool {
 }
 
 pub spec fn letters_of_row(row: [Glyph]) -> [Glyph] {
-  row.filter(glyph => glyph.role is not :space).filter(glyph => not glyph.is_accented())
+  row.filter(glyph => glyph.role.is_in_words()).filter(glyph => not glyph.is_accented())
 }
 
 // `is_flipped` says whether the span that the glyph has to stay out of is a flipped phrase.

@@ -65,7 +65,7 @@ fn replacements_for(
   claim every each in result { promises.is_reading(each, line.glyphs, tables) }
   claim every each in result { each.alphabet < tables.alphabets.size }
 
-  dropped = spaces_to_drop(phrase, line, tables)
+  dropped = gaps_to_drop(phrase, line, tables)
   runs_in(phrase, operands, dropped, line, tables)
     .map(run => replacement_for(run, dropped, line, tables))
 }
@@ -121,8 +121,8 @@ fn replacement_for(run: Run, dropped: Set<Int>, line: Line, tables: Tables) -> R
   replacement
 }
 
-// Returns the positions of the spaces that only spread a phrase out.
-fn spaces_to_drop(phrase: Phrase, line: Line, tables: Tables) -> Set<Int> {
+// Returns the positions of the spaces and dividers that only spread a phrase out.
+fn gaps_to_drop(phrase: Phrase, line: Line, tables: Tables) -> Set<Int> {
   proved require is_phrase_of(phrase, line, tables)
 
   claim never panics
@@ -135,15 +135,19 @@ fn spaces_to_drop(phrase: Phrase, line: Line, tables: Tables) -> Set<Int> {
 
   for word in words {
     for at in word.first..word.end {
-      if line.glyphs[at].is_blank() { dropped.add(at) }
+      if not line.glyphs[at].role.is_in_words() { dropped.add(at) }
     }
   }
 
   // If the whole phrase is spaced out, as 𝐈  𝐚 𝐦  𝐡 𝐞 𝐫 𝐞 is, then so are its short words, and it
-  // takes a wider gap to part two words.
+  // takes a wider gap to part two words. Dividers say nothing about that, since any space ends
+  // their row.
   if not words.all(word => word.is_spaced or word.end == word.first + 1) { return dropped }
+  if not words.any(word => word.is_spaced and not line.is_divided(word)) { return dropped }
 
   for gap_number in phrase.first + 1..phrase.end {
+    if [gap_number - 1, gap_number].any(at => line.is_divided(line.words[at])) { continue }
+
     first = line.words[gap_number - 1].end
     gap = line.gap(gap_number)
     is_inside_word = gap.size == 1

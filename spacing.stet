@@ -1,4 +1,4 @@
-// Finds words that are s p a c e d out, so that each is judged as one word.
+// Finds words that are s p a c e d out or d•i•v•i•d•e•d, so that each is judged as one word.
 
 part proofs/spacing
 
@@ -6,8 +6,8 @@ import ./characters { Level }
 import ./lines { Glyph, Line, Word }
 import ./tables { AlphabetId, Tables }
 
-// What a row may be made of.
-data Letters { alphabet: AlphabetId, level: Level, has_accents: Bool }
+// What a row may be made of. If it has no `divider`, it has single spaces.
+data Letters { alphabet: AlphabetId, level: Level, divider: Str?, has_accents: Bool }
 
 // Returns the line's words, with each row of lone letters that spells a word joined into one.
 pub fn with_rows_joined(line: Line, tables: Tables) -> List<Word> {
@@ -22,7 +22,7 @@ pub fn with_rows_joined(line: Line, tables: Tables) -> List<Word> {
   for at in 0..line.words.size {
     invariant stand_for(line, words, taken)
 
-    if at < searched or not is_lone(line, at) { continue }
+    if at < searched or not is_fancy_single(line, at) { continue }
     (first, end) = row_at(at, taken, edit searched, line, tables) else continue
 
     row = Word {
@@ -45,10 +45,11 @@ pub fn with_rows_joined(line: Line, tables: Tables) -> List<Word> {
   words
 }
 
-// Returns the range of the longest row that goes through a lone letter and spells a word, in any
-// alphabet that has the letter. `searched` moves past the rows that were tried.
+// Returns the range of a row that goes through a letter and spells a word. If the letter is between
+// two different dividers, the earlier row has it. `searched` moves past the rows that were tried.
 fn row_at(at: Size, taken: Size, edit searched: Size, line: Line, tables: Tables) -> (Size, Size)? {
-  proved require taken <= searched <= at < line.words.size
+  proved require taken <= searched
+    and taken <= at < line.words.size
     and is_row(line, at, at + 1, line.words[at].level)
 
   claim never panics
@@ -58,6 +59,35 @@ fn row_at(at: Size, taken: Size, edit searched: Size, line: Line, tables: Tables
     taken <= first and is_row(line, first, end, line.words[at].level)
   }
 
+  for gap_number in at..at + 2 {
+    divider = divider_in(gap_number, line, tables) else continue
+    if longest_row(at, divider, taken, edit searched, line, tables) is some(row) { return row }
+  }
+
+  longest_row(at, none, taken, edit searched, line, tables)
+}
+
+// Tries each alphabet that has the letter.
+fn longest_row(
+  at: Size,
+  divider: Str?,
+  taken: Size,
+  edit searched: Size,
+  line: Line,
+  tables: Tables,
+) -> (Size, Size)? {
+  proved require taken <= searched
+    and taken <= at < line.words.size
+    and is_row(line, at, at + 1, line.words[at].level)
+
+  claim never panics
+  claim terminates
+  claim taken <= searched <= line.words.size
+  claim if result is some((first, end)) {
+    taken <= first and is_row(line, first, end, line.words[at].level)
+  }
+
+  if not is_free(at, divider, line, tables) { return none }
   glyph = line.glyphs[line.words[at].first]
   fancy = try glyph.fancy
 
@@ -65,7 +95,7 @@ fn row_at(at: Size, taken: Size, edit searched: Size, line: Line, tables: Tables
   for alphabet in fancy.alphabet..tables.alphabets.size {
     if not glyph.is_in(alphabet, tables) { continue }
 
-    kind = Letters { alphabet, level: line.words[at].level, has_accents: false }
+    kind = Letters { alphabet, level: line.words[at].level, divider, has_accents: false }
     plain = grown((at, at + 1), taken, kind, line, tables)
     searched = max(searched, plain.1)
     (first, end) = with_accents(plain, taken, kind, line, tables) else plain
@@ -133,8 +163,8 @@ fn with_accents(
 
   while end > row.1 and not is_listed(end - 1, kind, line, tables) { end -= 1 }
 
-  if first > low and not is_longer_word(first - 1, first - 2, line) { first -= 1 }
-  if end < high and not is_longer_word(end + 1, end + 1, line) { end += 1 }
+  if first > low and not is_longer_word(first - 1, first - 2, kind, line, tables) { first -= 1 }
+  if end < high and not is_longer_word(end + 1, end + 1, kind, line, tables) { end += 1 }
   (first, end)
 }
 
@@ -142,9 +172,12 @@ fn is_fancy_latin(glyph: Glyph) -> Bool {
   is_fancy_letter(glyph) and characters.script_of(glyph.reading()) is :latin
 }
 
-// Whether a gap is one space, and the word numbered `next` beyond it is more than a lone letter.
-fn is_longer_word(gap_number: Size, next: Int, line: Line) -> Bool {
-  0 <= next < line.words.size and is_one_space(line.gap(gap_number)) and not is_lone(line, next)
+// Whether a gap is like a row's own, and the word numbered `next` beyond it is more than a lone
+// letter.
+fn is_longer_word(gap_number: Size, next: Int, kind: Letters, line: Line, tables: Tables) -> Bool {
+  0 <= next < line.words.size
+    and is_link_of(kind, gap_number, line, tables)
+    and not is_free(next, kind.divider, line, tables)
 }
 
 // Whether a lone letter could join a row just before a gap. If cleaning left one there, it
@@ -190,7 +223,12 @@ fn is_row_or_letter(neighbor: Int, step: Int, line: Line, tables: Tables) -> Boo
     at += step
   }
 
-  line.words.get(at)?.is_spaced == true
+  line.words.get(at) is some(row) and row.is_spaced and not line.is_divided(row)
+}
+
+fn is_fancy_single(line: Line, at: Size) -> Bool {
+  word = line.words[at]
+  word.end == word.first + 1 and line.glyphs[word.first].is_fancy()
 }
 
 // Whether a word is one glyph that stands free, as the s of it's doesn't.
@@ -205,6 +243,29 @@ fn is_parted(line: Line, gap_number: Size) -> Bool {
       != (line.words[gap_number].level is :unspaced)
 }
 
+// Whether a word is lone enough for a row. If that has a `divider`, then any divider parts words as
+// a space does.
+fn is_free(at: Size, divider: Str?, line: Line, tables: Tables) -> Bool {
+  if divider is none { return is_lone(line, at) }
+
+  word = line.words[at]
+  word.end == word.first + 1
+    and [(at, word.first - 1), (at + 1, word.end)].all(((gap_number, touching)) => {
+      is_parted(line, gap_number)
+        or line.glyphs[touching].is_divider(tables)
+        or line.gap(gap_number)
+          .any(glyph => glyph.is_divider(tables) and not may_turn(glyph, tables))
+    })
+}
+
+// Whether a flipped phrase might carry a glyph into the gap at its end, or out of it. What a second
+// cleaning finds mustn't depend on that.
+fn may_turn(glyph: Glyph, tables: Tables) -> Bool {
+  characters.is_sign(glyph.base) or glyph.level.is_small() or tables.flipped.any(alphabet => {
+    glyph.is_in(alphabet, tables) or tables.alphabets[alphabet].covers.has(glyph.base)
+  })
+}
+
 // Whether a row goes on over a gap, to the word numbered `next`.
 fn goes_on(gap_number: Size, next: Size, kind: Letters, line: Line, tables: Tables) -> Bool {
   proved require 0 < gap_number < line.words.size and next < line.words.size
@@ -215,8 +276,8 @@ fn goes_on(gap_number: Size, next: Size, kind: Letters, line: Line, tables: Tabl
     is_link(line, gap_number) and is_letter(line, next, kind.level)
   }
 
-  is_one_space(line.gap(gap_number))
-    and is_lone(line, next)
+  is_link_of(kind, gap_number, line, tables)
+    and is_free(next, kind.divider, line, tables)
     and (is_listed(next, kind, line, tables)
       or (kind.has_accents and line.glyphs[line.words[next].first].is_accented()))
     and not (tables.is_flipped(kind.alphabet) and line.is_name(next))
@@ -225,6 +286,20 @@ fn goes_on(gap_number: Size, next: Size, kind: Letters, line: Line, tables: Tabl
 fn is_listed(at: Size, kind: Letters, line: Line, tables: Tables) -> Bool {
   glyph = line.glyphs[line.words[at].first]
   glyph.level == kind.level and glyph.is_in(kind.alphabet, tables)
+}
+
+// Whether a gap is what a row has between its letters.
+fn is_link_of(kind: Letters, gap_number: Size, line: Line, tables: Tables) -> Bool {
+  divider = kind.divider else return is_one_space(line.gap(gap_number))
+  divider_in(gap_number, line, tables) == divider
+}
+
+// Returns all that's between two words, if that's a divider which may be dropped. An operator may
+// not, or 𝑎-𝑏-𝑐 would be a word.
+fn divider_in(gap_number: Size, line: Line, tables: Tables) -> Str? {
+  if gap_number == 0 or gap_number == line.words.size { return none }
+  [only] = line.gap(gap_number) else return none
+  if only.role is :punctuation and only.is_divider(tables) { only.text } else { none }
 }
 
 fn is_one_space(gap: [Glyph]) -> Bool { gap is [only] and only.is_blank() }

@@ -179,8 +179,10 @@ fn beside_word(line: Line, at: Size) -> Beside {
     result is :separator | :operator
   }
 
-  // An exponent or an index is as mathematical as an operator.
-  if not line.is_apart(at + 1) and not line.words[at].level.is_small() {
+  // An exponent or an index is as mathematical as an operator. A divider parts it from a row that
+  // has dividers, as a space would.
+  word = line.words[at]
+  if not line.is_apart(at + 1) and not word.level.is_small() and not line.is_divided(word) {
     if line.words[at + 1].level.is_small() { return :operator }
   }
 

@@ -78,7 +78,7 @@ fn moves_in(source: Str, replacement: Replacement, offset: Size, tables: Tables)
     plain.clear()
     reading.add_reading(edit plain, glyph, replacement.alphabet, tables)
 
-    // If its reading isn't next in the text, it's a space that was closed up.
+    // If its reading isn't next in the text, it was dropped from a row.
     rest = replacement.plain.bytes[start..end]
     var to = Place { start, end }
     if replacement.was_flipped {
@@ -95,7 +95,7 @@ fn moves_in(source: Str, replacement: Replacement, offset: Size, tables: Tables)
   moves
 }
 
-// Returns where each part of a stretch of the source went. A space that was dropped has an empty
+// Returns where each part of a stretch of the source went. What was dropped has an empty
 // place, and any part of a glyph that changed its size has all of that glyph's.
 fn Trail.places_of(self, source_start: Size, source_end: Size) -> List<Place> {
   claim never panics
