@@ -16,7 +16,7 @@ import ./tables { AlphabetId, Tables }
 pub data Phrase { first: Size, end: Size, alphabet: AlphabetId? }
 
 // The alphabet that a phrase is read in, and whether the phrase is more than numbers.
-data Reader { alphabet: AlphabetId, has_words: Bool }
+data Reader { alphabet: AlphabetId, has_words: Bool, is_wary: Bool }
 
 // Which end of a phrase, as the source has it.
 type Side = before | after
@@ -27,7 +27,8 @@ const upright_words: List<Text> = [
   "soon", "noon", "sold", "bold", "loud", "plus", "upon", "sound", "pound",
 ]
 
-pub fn find_phrases(line: Line, judged: [Judged], tables: Tables) -> List<Phrase> {
+// If it `is_wary`, no phrase leaves a lone letter where it might lengthen a row with dividers.
+pub fn find_phrases(line: Line, judged: [Judged], is_wary: Bool, tables: Tables) -> List<Phrase> {
   proved require judged.size == line.words.size
   proved require every each in judged { judge.has_ids(each, line, tables) }
 
@@ -58,10 +59,11 @@ pub fn find_phrases(line: Line, judged: [Judged], tables: Tables) -> List<Phrase
 
     if at < taken or word.verdict is not :decoration { continue }
 
-    phrase = if phrase_beside(at, taken, edit searched, line, judged, tables) is some(beside) {
+    phrase = if phrase_beside(at, taken, edit searched, is_wary, line, judged, tables)
+        is some(beside) {
       beside
     } else if word.alphabet is some(alphabet) {
-      reader = Reader { alphabet, has_words: word.number is none }
+      reader = Reader { alphabet, has_words: word.number is none, is_wary }
       phrase_around(at, taken, reader, line, judged, tables)
     } else {
       Phrase { first: at, end: at + 1, alphabet: none }
@@ -81,6 +83,7 @@ fn phrase_beside(
   at: Size,
   taken: Size,
   edit searched: Size,
+  is_wary: Bool,
   line: Line,
   judged: [Judged],
   tables: Tables,
@@ -99,7 +102,8 @@ fn phrase_beside(
   if at < searched { return none }
 
   for alphabet in number.readers {
-    phrase = phrase_around(at, taken, Reader { alphabet, has_words: true }, line, judged, tables)
+    reader = Reader { alphabet, has_words: true, is_wary }
+    phrase = phrase_around(at, taken, reader, line, judged, tables)
     words = line.words[phrase.first..phrase.end]
     if not words.all(
       word => word.level.is_small() or numbers.is_digits(line.glyphs_of(word), alphabet, tables)
@@ -132,6 +136,7 @@ fn phrase_around(
   claim is_grown_from(result, at, taken, line, judged, tables)
 
   alphabet = reader.alphabet
+  is_wary = reader.is_wary
   var first = at, end = at + 1
   while first > taken
       and can_cross(first, alphabet, line, judged, tables)
@@ -167,7 +172,7 @@ fn phrase_around(
 
     size = end - first
     lands_before_row =
-      is_flipped and lands_by_row(Phrase { first, end, alphabet }, :after, line, tables)
+      is_flipped and lands_by_row(Phrase { first, end, alphabet }, :after, is_wary, line, tables)
     loop {
       invariant is_grown_from(Phrase { first, end, alphabet }, at, taken, line, judged, tables)
       invariant end - first <= size
@@ -175,7 +180,7 @@ fn phrase_around(
       meets_row = if is_flipped {
         lands_before_row
       } else {
-        spacing.has_row_before(first, line.gap(first), line, tables)
+        spacing.has_row_before(first, line.gap(first), is_wary, line, tables)
       }
 
       if can_be_an_end(first, :before, reader, is_whole, meets_row, line, judged, tables) { break }
@@ -183,8 +188,8 @@ fn phrase_around(
     }
 
     start = exponents.start_of_exponent(first, taken, judged)
-    lands_after_row =
-      is_flipped and lands_by_row(Phrase { first: start, end, alphabet }, :before, line, tables)
+    lands_after_row = is_flipped
+      and lands_by_row(Phrase { first: start, end, alphabet }, :before, is_wary, line, tables)
     loop {
       invariant is_grown_from(Phrase { first, end, alphabet }, at, taken, line, judged, tables)
       invariant end - first <= size
@@ -192,7 +197,7 @@ fn phrase_around(
       meets_row = if is_flipped {
         lands_after_row
       } else {
-        spacing.has_row_after(end, line.gap(end), line, tables)
+        spacing.has_row_after(end, line.gap(end), is_wary, line, tables)
       }
 
       if can_be_an_end(end - 1, :after, reader, is_whole, meets_row, line, judged, tables) { break }
@@ -217,7 +222,7 @@ fn phrase_around(
 
 // Whether the word that flipping brings to one side of a phrase could join a row there. The
 // punctuation that may turn over with the phrase is no longer between them.
-fn lands_by_row(phrase: Phrase, side: Side, line: Line, tables: Tables) -> Bool {
+fn lands_by_row(phrase: Phrase, side: Side, is_wary: Bool, line: Line, tables: Tables) -> Bool {
   proved require phrase.first < phrase.end <= line.words.size and tables.has_id(phrase.alphabet)
 
   claim never panics
@@ -233,9 +238,9 @@ fn lands_by_row(phrase: Phrase, side: Side, line: Line, tables: Tables) -> Bool 
   }
 
   if side is :before {
-    spacing.has_row_before(gap_number, line.glyphs[low..high], line, tables)
+    spacing.has_row_before(gap_number, line.glyphs[low..high], is_wary, line, tables)
   } else {
-    spacing.has_row_after(gap_number, line.glyphs[low..high], line, tables)
+    spacing.has_row_after(gap_number, line.glyphs[low..high], is_wary, line, tables)
   }
 }
 

@@ -11,7 +11,7 @@ part proofs/plainly
 import unicode
 import ./characters
 import ./edges
-import ./judge
+import ./judge { Judged }
 import ./lines { Line }
 import ./marks { Overlays }
 import ./overlay_spans
@@ -157,7 +157,7 @@ fn Cleaner.clean_line(self, source: Str, start: Size, end: Size) -> List<Replace
   var line = Line(source[start..end], start, @tables)
   line.set_words(spacing.with_rows_joined(line, @tables))
   judged = judge.judge_words(line, @tables)
-  found = phrases.find_phrases(line, judged, @tables)
+  found = phrases.find_phrases(line, judged, @would_leave_a_row(line, judged), @tables)
   replacements = reading.replacements_for_all(found, judged, line, @tables)
   prove every each in replacements { promises.spares(line.glyphs, each, @tables) } by {
     prove every phrase in found {
@@ -174,4 +174,26 @@ fn Cleaner.clean_line(self, source: Str, start: Size, end: Size) -> List<Replace
   }
 
   replacements
+}
+
+// Whether cleaning would leave a row with dividers for a second cleaning to close up, as it would
+// in 𝐛𝐢𝐠 𝐬•ᴀ•ʙ•s. We try it and see, since a guess would keep letters that there's no need to.
+fn Cleaner.would_leave_a_row(self, line: Line, judged: [Judged]) -> Bool {
+  proved require judged.size == line.words.size and lines.are_read_by(line.glyphs, @tables)
+  proved require every each in judged { judge.has_ids(each, line, @tables) }
+
+  claim never panics
+  claim terminates
+
+  for at, word in judged {
+    if word.verdict is :decoration or not spacing.is_in_divided_row(at, line, @tables) { continue }
+
+    found = phrases.find_phrases(line, judged, false, @tables)
+    text = reading.text_with(reading.replacements_for_all(found, judged, line, @tables), line)
+    var again = Line(text, 0, @tables)
+    again.set_words(spacing.with_rows_joined(again, @tables))
+    return judge.judge_words(again, @tables).any(each => each.verdict is :decoration)
+  }
+
+  false
 }

@@ -50,6 +50,25 @@ pub fn replacements_for_all(
   all
 }
 
+// Returns a line's text, with its replacements in place of the glyphs that they cover.
+pub fn text_with(replacements: [Replacement], line: Line) -> Text {
+  claim never panics
+  claim terminates
+
+  var text = "", done: Size = 0, replaced: Size = 0
+  for glyph in line.glyphs {
+    if replacements.get(done) is some(next) and next.start == glyph.start {
+      text.add(next.plain)
+      replaced = next.end
+      done += 1
+    }
+
+    if glyph.start >= replaced { text.add(glyph.text) }
+  }
+
+  text
+}
+
 fn replacements_for(
   phrase: Phrase,
   operands: Operands,

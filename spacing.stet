@@ -182,25 +182,57 @@ fn is_longer_word(gap_number: Size, next: Int, kind: Letters, line: Line, tables
 
 // Whether a lone letter could join a row just before a gap. If cleaning left one there, it
 // might lengthen the row enough for a second cleaning to close it up. `gap` is what cleaning leaves
-// of the gap.
-pub fn has_row_before(gap_number: Size, gap: [Glyph], line: Line, tables: Tables) -> Bool {
+// of the gap. Rows with dividers only count if the caller `is_wary` of them.
+pub fn has_row_before(
+  gap_number: Size,
+  gap: [Glyph],
+  is_wary: Bool,
+  line: Line,
+  tables: Tables,
+) -> Bool {
   proved require gap_number <= line.words.size
     and every glyph in gap { lines.is_well_formed(glyph) }
 
   claim never panics
   claim terminates
 
-  is_one_space(gap) and is_row_or_letter(gap_number - 1, -1, line, tables)
+  (is_one_space(gap) and is_row_or_letter(gap_number - 1, -1, line, tables))
+    or (is_wary and is_one_divider(gap, tables) and is_divided_or_single(gap_number - 1, line))
 }
 
-pub fn has_row_after(gap_number: Size, gap: [Glyph], line: Line, tables: Tables) -> Bool {
+pub fn has_row_after(
+  gap_number: Size,
+  gap: [Glyph],
+  is_wary: Bool,
+  line: Line,
+  tables: Tables,
+) -> Bool {
   proved require gap_number <= line.words.size
     and every glyph in gap { lines.is_well_formed(glyph) }
 
   claim never panics
   claim terminates
 
-  is_one_space(gap) and is_row_or_letter(gap_number, 1, line, tables)
+  (is_one_space(gap) and is_row_or_letter(gap_number, 1, line, tables))
+    or (is_wary and is_one_divider(gap, tables) and is_divided_or_single(gap_number, line))
+}
+
+fn is_divided_or_single(at: Int, line: Line) -> Bool {
+  line.words.get(at) is some(word) and (word.end == word.first + 1 or line.is_divided(word))
+}
+
+// Whether a word is a row with dividers, or a fancy letter that a divider links to another lone
+// one.
+pub fn is_in_divided_row(at: Size, line: Line, tables: Tables) -> Bool {
+  proved require at < line.words.size
+
+  claim never panics
+  claim terminates
+
+  if not is_fancy_single(line, at) { return line.is_divided(line.words[at]) }
+  [(at, at - 1), (at + 1, at + 1)].any(((gap_number, neighbor)) => {
+    is_divided_or_single(neighbor, line) and divider_in(gap_number, line, tables) is not none
+  })
 }
 
 // A row may reach over accented letters, so we look past those, in the direction of `step`.
@@ -294,12 +326,16 @@ fn is_link_of(kind: Letters, gap_number: Size, line: Line, tables: Tables) -> Bo
   divider_in(gap_number, line, tables) == divider
 }
 
-// Returns all that's between two words, if that's a divider which may be dropped. An operator may
-// not, or 𝑎-𝑏-𝑐 would be a word.
+// Returns all that's between two words, if that's a divider which may be dropped.
 fn divider_in(gap_number: Size, line: Line, tables: Tables) -> Str? {
   if gap_number == 0 or gap_number == line.words.size { return none }
-  [only] = line.gap(gap_number) else return none
-  if only.role is :punctuation and only.is_divider(tables) { only.text } else { none }
+  gap = line.gap(gap_number)
+  if is_one_divider(gap, tables) { gap[0].text } else { none }
+}
+
+// An operator doesn't count, or 𝑎-𝑏-𝑐 would be a word.
+fn is_one_divider(gap: [Glyph], tables: Tables) -> Bool {
+  gap is [only] and only.role is :punctuation and only.is_divider(tables)
 }
 
 fn is_one_space(gap: [Glyph]) -> Bool { gap is [only] and only.is_blank() }

@@ -112,3 +112,19 @@ test "closing up spares raised digits, real scripts and names" {
   expect is_kept("с•о•р", Cleaner([Alphabet { style: "lookalike", fancy: "сор", plain: "cop" }]))
   expect cleaned("@o•l•l•ǝ•ɥ") == "@o•hell"
 }
+
+test "cleaning doesn't leave a letter where it would lengthen a row" {
+  expect cleaned("𝐛𝐢𝐠 𝐬•ᴀ•ʙ•s") == "big 𝐬•ᴀ•ʙ•s"
+  expect cleaned("𝐛𝐢𝐠 𝐬•ᴀ•ʙ•𝐬 𝐛𝐢𝐠") == "big 𝐬•ᴀ•ʙ•𝐬 big"
+  expect cleaned("Λ•Ό•Λ•ǝɥʇ ʃ") == "Λ•Ό•Λ•the ʃ"
+}
+
+test "it does if the row would still be too short" {
+  expect cleaned("𝐛𝐢𝐠 𝐬•ᴀ•ʙ") == "big s•ᴀ•ʙ"
+  expect cleaned("𝐩𝐥𝐚𝐧 𝐀•𝑥•𝑦") == "plan A•𝑥•𝑦"
+}
+
+test "flipping doesn't free a row's last letter, by bringing a divider near it" {
+  expect cleaned("ᴀ•ʙ•ᴄ,ǝɥʇ ϛㄣ$") == "ᴀ•ʙ•ᴄ,$45 the"
+  expect cleaned("ᴀ_ʙ_ᴄ,ǝɥʇ‾") == "ᴀ_ʙ_ᴄ,_the"
+}

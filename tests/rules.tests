@@ -31,7 +31,7 @@ const pieces: List<Text> = split_pieces(
     + "\u{600};\u{308};\u{1f3fb}; \u{301};′;·;\u{2062};\u{ff0d};\u{2028}"
 )
 
-fn split_pieces(list: Str) -> List<Text> { list.split(';').map(piece => "{piece}") }
+pub fn split_pieces(list: Str) -> List<Text> { list.split(';').map(piece => "{piece}") }
 
 // Each text draws on just a few pieces, so that they often meet.
 pub fn random_text(edit rng: random.Rng) -> Text {
@@ -46,6 +46,33 @@ pub fn random_text(edit rng: random.Rng) -> Text {
   }
 
   text
+}
+
+const row_letters: List<Text> =
+  split_pieces("𝐚;𝐬;𝐞\u{301};𝟎;𝑥;ⓐ;ᵃ;ᵇ;²;ᴀ;ʙ;ᴀ;ʙ;s;s;ɐ;ǝ;ɥ;ʇ;ɹ;o;u;0;ㄥ;Λ;Ό;∀;é;є;ℓ;ǝɥʇ;𝐛𝐨𝐥𝐝")
+
+const dividers: List<Text> = split_pieces("•;•;•;★;_;‾;$;#;😀;❤\u{fe0f};-;/;*;+;,; ; ")
+
+// Lone letters with dividers between them, and now and then any other piece.
+pub fn random_rows(edit rng: random.Rng) -> Text {
+  letters = List.filled_by(2 + rng.below(4), _ => row_letters[rng.below(row_letters.size)])
+  var text = "", divider = dividers[rng.below(dividers.size)]
+  for _ in 0..rng.below(14) {
+    text.add(match rng.below(12) {
+      0 => pieces[rng.below(pieces.size)]
+      1 => ["ǝɥʇ ", " ǝɥʇ", "𝐛𝐨𝐥𝐝 ", " 𝐛𝐨𝐥𝐝"][rng.below(4)]
+      else => letters[rng.below(letters.size)]
+    })
+
+    if rng.below(8) == 0 { divider = dividers[rng.below(dividers.size)] }
+    text.add(match rng.below(12) {
+      0 => pieces[rng.below(pieces.size)]
+      1 => " "
+      else => divider
+    })
+  }
+
+  text.trim_suffix(divider)
 }
 
 const rounds = 20_000
@@ -130,7 +157,7 @@ test "nor in every such text, if a flipped table shares an operator or reads as 
   expect_settled(split_pieces("𝑥𝑦,; ∀; u; ᄅ;ϛㄣ;ㄥ๒;¡; "), cleaner)
 }
 
-fn expect_settled(few: [Text], cleaner: Cleaner) {
+pub fn expect_settled(few: [Text], cleaner: Cleaner) {
   var texts: List<Text> = [""]
   for _ in 0..5 {
     texts = texts.flat_map(text => few.map(piece => text + piece))
