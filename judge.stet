@@ -420,8 +420,12 @@ fn verdict_on(word: Lettering, around: Surroundings) -> Verdict {
 
   if around.is_attached or around.follows_number or around.is_differential { return :kept }
 
-  // The letters of 𝑎 𝑏 𝑐 = 1 are lone ones, and not a word.
-  if around.is_spaced and around.beside is not :nothing { return :kept }
+  // The letters of 𝑎 𝑏 𝑐 = 1 are lone ones, and not a word. Nor can a hyphen let a row be
+  // decoration by itself, since flipping may change how long the word beyond it is.
+  if around.is_spaced and around.beside is not :nothing {
+    is_hyphenated = around.is_divided and around.beside is :hyphen
+    return if is_hyphenated and word is :styled(_) | :borrowed(_) { :doubtful } else { :kept }
+  }
 
   if is_lone(word) and around.beside is not :nothing {
     return if around.beside is :hyphen { :doubtful } else { :kept }

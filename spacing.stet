@@ -326,16 +326,21 @@ fn is_link_of(kind: Letters, gap_number: Size, line: Line, tables: Tables) -> Bo
   divider_in(gap_number, line, tables) == divider
 }
 
-// Returns all that's between two words, if that's a divider which may be dropped.
+// Returns all that's between two words, if that's a divider which may be dropped. A separator may
+// not be if it's next to a styled letter, or 𝑎-𝑏-𝑐 would be a word.
 fn divider_in(gap_number: Size, line: Line, tables: Tables) -> Str? {
   if gap_number == 0 or gap_number == line.words.size { return none }
-  gap = line.gap(gap_number)
-  if is_one_divider(gap, tables) { gap[0].text } else { none }
+  if not is_one_divider(line.gap(gap_number), tables) { return none }
+
+  at = line.words[gap_number - 1].end
+  is_in_formula = line.glyphs[at].role is :separator
+    and (line.glyphs[at - 1].origin() == :styled or line.glyphs[at + 1].origin() == :styled)
+  if is_in_formula { none } else { line.glyphs[at].text }
 }
 
-// An operator doesn't count, or 𝑎-𝑏-𝑐 would be a word.
+// An operator such as + is nearly always mathematics, whatever letters it's between.
 fn is_one_divider(gap: [Glyph], tables: Tables) -> Bool {
-  gap is [only] and only.role is :punctuation and only.is_divider(tables)
+  gap is [only] and not only.is_operator_itself() and only.is_divider(tables)
 }
 
 fn is_one_space(gap: [Glyph]) -> Bool { gap is [only] and only.is_blank() }

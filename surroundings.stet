@@ -33,8 +33,9 @@ pub data Surroundings {
   // It's a small d and one more styled letter, somewhere after an integral sign.
   is_differential: Bool,
 
-  // It has a space between each letter and the next.
+  // It has a space or a divider between each letter and the next.
   is_spaced: Bool,
+  is_divided: Bool,
 }
 
 // A hyphen between shorter words may be a minus sign.
@@ -52,8 +53,7 @@ pub fn surroundings_in(line: Line, letterings: [Lettering]) -> List<Surroundings
 
   claim every at, word in line.words { tells_of(result[at], line, word) }
 
-  first_bracket = line.glyphs.find_where(is_bracket) else line.glyphs.size
-  last_bracket = first_bracket + (line.glyphs[first_bracket..].find_last_where(is_bracket) else 0)
+  brackets = gaps_with_brackets(line)
   first_integral = find_integral(line, letterings) else line.glyphs.size
 
   var all = List<Surroundings>()
@@ -73,13 +73,28 @@ pub fn surroundings_in(line: Line, letterings: [Lettering]) -> List<Surroundings
         or is_attached(line, at, previous)
         or continues_unspaced_text(line, at),
       follows_number: follows_number(line, at, previous),
-      is_bracketed: first_bracket < word.first and word.end <= last_bracket,
+      is_bracketed: brackets is some((first, last)) and first <= at < last,
       is_differential: first_integral < word.first and is_differential(line.glyphs_of(word)),
       is_spaced: word.is_spaced,
+      is_divided: line.is_divided(word),
     })
   }
 
   all
+}
+
+// Returns the numbers of the first and last gaps that have a phonetic bracket. A slash that's in a
+// row doesn't count, since cleaning may drop it.
+fn gaps_with_brackets(line: Line) -> (Size, Size)? {
+  claim never panics
+  claim terminates
+
+  var found: (Size, Size)? = none
+  for at in 0..line.words.size + 1 {
+    if line.gap(at).any(is_bracket) { found = (found?.0 else at, at) }
+  }
+
+  found
 }
 
 fn is_bracket(glyph: Glyph) -> Bool { characters.is_phonetic_bracket(glyph.base) }
@@ -216,11 +231,11 @@ fn beside_gap(line: Line, gap_number: Size, neighbor: Int) -> Beside {
 }
 
 // Whether a gap is just a hyphen, and the word numbered `neighbor` is too long for it to be a
-// minus.
+// minus. A row with dividers never is, as in 𝑎•𝑏•𝑐-𝑑•𝑒•𝑓.
 pub fn ties_to_long_word(gap: [Glyph], neighbor: Int, line: Line) -> Bool {
   word = line.words.get(neighbor) else return false
   is_long = line.glyphs_of(word).count(glyph => glyph.role is :letter) >= hyphenated_word
-  is_long and gap is [only] and characters.is_hyphen(only.reading())
+  is_long and not line.is_divided(word) and gap is [only] and characters.is_hyphen(only.reading())
 }
 
 // If a word's letters are on a number that starts in an earlier word, as in 1,000.5𝑥, this returns

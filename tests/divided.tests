@@ -128,3 +128,22 @@ test "flipping doesn't free a row's last letter, by bringing a divider near it" 
   expect cleaned("ᴀ•ʙ•ᴄ,ǝɥʇ ϛㄣ$") == "ᴀ•ʙ•ᴄ,$45 the"
   expect cleaned("ᴀ_ʙ_ᴄ,ǝɥʇ‾") == "ᴀ_ʙ_ᴄ,_the"
 }
+
+test "borrowed letters may be parted by the operators that are common in prose, and by no others" {
+  separator = each("-", "–", "*", "/", "|", "~", "·", "→")
+  expect cleaned("ʟ{separator}ᴏ{separator}ᴠ{separator}ᴇ") == "love"
+  expect cleaned(["o", "l", "l", "ǝ", "ɥ"].join(separator)) == "hello"
+  expect is_kept(each("ᴀ+ʙ+ᴄ", "ᴀ=ʙ=ᴄ", "ᴀ−ʙ−ᴄ", "ᴀ-ʙ-ᴄ = 1", "ᴀ-ʙ-ᴄ-𝑥", "/ɹ/ʌ/ʍ/"))
+}
+
+test "a row that a hyphen ties to a long word goes with its phrase" {
+  expect cleaned("𝐒•𝐀•𝐋•𝐄-𝐭𝐨𝐝𝐚𝐲") == "SALE-today"
+  expect cleaned("ʟ-ᴏ-ᴠ-ᴇ-ʏᴏᴜ") == "love-you"
+  expect is_kept(each("𝐒•𝐀•𝐋•𝐄-today", "𝑎•𝑏•𝑐-𝑑•𝑒•𝑓"))
+  expect cleaned("𝐛𝐢𝐠 𝐱-𝐒•𝐀•𝐋•𝐄") == "big 𝐱-𝐒•𝐀•𝐋•𝐄"
+  expect cleaned("ᴀ•ʙ•ᴄ-ʇɐ ǝɥʇ") == "ᴀ•ʙ•ᴄ-the at"
+}
+
+test "the slashes of a row don't make a phonetic spelling of another word" {
+  expect cleaned("a/b ɹʌn, ʟ/ᴏ/ᴠ/ᴇ") == "a/b uvr, love"
+}
