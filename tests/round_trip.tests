@@ -42,6 +42,16 @@ test "so does a word that's spaced out" (picks: List<u8>) {
   }
 }
 
+test "so does a word with dividers" (picks: List<u8>) {
+  for alphabet in alphabets.all {
+    plain = word_from(picks, alphabet)
+    for divider in ["•", "_", "—", "❤\u{fe0f}"] {
+      letters = decorated(plain, alphabet).char_list().map(c => "{c}")
+      expect_round_trip(plain, letters.join(divider), alphabet, was_spaced: true)
+    }
+  }
+}
+
 test "so does one with accented letters, wherever they are" {
   alphabet = alphabets.all[each(0..alphabets.all.size)]
   for accent in ["é", "Ñ", "ệ", "e\u{301}"] {

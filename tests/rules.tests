@@ -12,7 +12,7 @@ const odd_alphabets: List<Alphabet> = [
   Alphabet { style: "assorted", fancy: "𝐚𝐛²₁ᵃ㋐𝛂𝟏s1＋\u{ff0f}⁺🇺🇸", plain: "ab21aアβ1s1+/+US" },
 ]
 
-const table_sets: List<List<Alphabet>> = [
+pub const table_sets: List<List<Alphabet>> = [
   alphabets.all,
   alphabets.all + odd_alphabets,
   odd_alphabets + alphabets.all,
@@ -48,7 +48,7 @@ pub fn random_text(edit rng: random.Rng) -> Text {
   text
 }
 
-const row_letters: List<Text> =
+pub const row_letters: List<Text> =
   split_pieces("𝐚;𝐬;𝐞\u{301};𝟎;𝑥;ⓐ;ᵃ;ᵇ;²;ᴀ;ʙ;ᴀ;ʙ;s;s;ɐ;ǝ;ɥ;ʇ;ɹ;o;u;0;ㄥ;Λ;Ό;∀;é;є;ℓ;ǝɥʇ;𝐛𝐨𝐥𝐝")
 
 const dividers: List<Text> = split_pieces("•;•;•;★;_;‾;$;#;😀;❤\u{fe0f};-;/;*;+;,; ; ")
@@ -233,7 +233,7 @@ pub fn graphemes_of(source: Str) -> List<Text> {
 }
 
 // Reads a span's source straight from a table, a grapheme at a time.
-fn read_by(alphabet: Alphabet, source: Str) -> Text {
+pub fn read_by(alphabet: Alphabet, source: Str) -> Text {
   fancy = alphabet.fancy.char_list()
   plain = alphabet.plain.char_list()
   letters = graphemes_of(source).map(grapheme => {

@@ -61,6 +61,21 @@ test "a long row of accents, among letters or digits" {
   expect cleaned("é ".repeat(n) + "𝐚 𝐜𝐚𝐭") == "é ".repeat(n) + "a cat"
 }
 
+test "long rows with dividers, and many that are too short" {
+  expect cleaned("𝐚•é•".repeat(n)) == "aé".repeat(n) + "•"
+  expect cleaned("ʟ-ᴏ-ᴠ-ᴇ★".repeat(n / 2)) == "love★".repeat(n / 2)
+  expect is_kept("𝐚•" + each("𝟏•", "𝟏•é•", "𝐚★𝐚•", "s•ᴀ•s•ɐ•").repeat(n))
+}
+
+test "a long row that a phrase has to leave, and long gaps and dividers" {
+  expect cleaned("ᴀ•ʙ•s•𝐬 𝐛𝐢𝐠 ".repeat(n / 5)) == "ᴀ•ʙ•s•𝐬 big ".repeat(n / 5)
+  zeros = "0•".repeat(n)
+  expect cleaned("ᴀ•ʙ•s•𝐬 𝐛𝐢𝐠, x•{zeros}𝐛𝐢𝐠") == "ᴀ•ʙ•s•𝐬 big, x•{zeros}big"
+  expect cleaned("𝐚•𝐛•𝐜,{"$".repeat(n)}★x") == "abc,{"$".repeat(n)}★x"
+  divider = "★" + "\u{200d}".repeat(n)
+  expect cleaned("𝐚{divider}𝐛{divider}𝐜") == "abc"
+}
+
 test "a long struck-out line, and many phrases in one flipped span" {
   expect overlay_helpers.cleaned(struck("𝐰𝐞 𝑥² + 𝑦, ").repeat(n / 5))
     == helpers.cleaned("𝐰𝐞 𝑥² + 𝑦, ".repeat(n / 5))
