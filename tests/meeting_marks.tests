@@ -1,7 +1,7 @@
 // Marked characters that only cleaning brings together.
 
 import ../overlays
-import ../plainly { Alphabet, Cleaner }
+import ../plainly { Alphabet, Cleaner, OverlaySpan }
 import ./overlay_helpers { cleaned, cleaner, is_kept, overlay_spans_of }
 
 test "spaced-out letters lose their overlay as they're closed up" {
@@ -15,6 +15,22 @@ test "spaced-out letters lose their overlay as they're closed up" {
 
 test "so does the rest of their phrase" {
   expect overlay_spans_of("I̲  𝐜̲ 𝐚̲ 𝐧̲  5\u{332}, a̲") == ["underline: I̲  𝐜̲ 𝐚̲ 𝐧̲  5\u{332} > I  can  5"]
+}
+
+test "a row with dividers loses its overlay too" {
+  result = cleaner.clean("𝐨̶•̶𝐥̶•̶𝐝̶ new")
+  expect cleaned("𝐨̶•̶𝐥̶•̶𝐝̶ new") == "old new"
+  expect result.spans.map(
+    span => (span.style, span.start, span.end, span.source_start, span.source_end)
+  ) == [("bold", 0, 3, 0, 28)]
+  expect result.overlay_spans
+    == [OverlaySpan { style: "strikethrough", start: 0, end: 3, source_start: 0, source_end: 28 }]
+}
+
+test "an unmarked divider parts two phrases, and one that keeps its mark isn't dropped" {
+  expect cleaned("𝐡̲•𝐞̲•𝐲̲") == "hey"
+  expect overlay_spans_of("𝐡̲•𝐞̲•𝐲̲") == ["underline: 𝐡̲ > h", "underline: 𝐞̲ > e", "underline: 𝐲̲ > y"]
+  expect is_kept("𝐡•̶𝐞•̶𝐲")
 }
 
 test "letters that aren't closed up keep their marks, and so does a word that's partly marked" {

@@ -3,10 +3,11 @@
 import random
 import unicode
 import ../characters
+import ../lines { Line }
 import ../overlays
 import ../plainly { Cleaner, OverlayCleaned, OverlayCleaner, OverlaySpan, Span }
 import ./overlay_helpers { cleaner, is_kept }
-import ./rules { check, cleaners, graphemes_of, random_cleaner, random_text }
+import ./rules { check, cleaners, graphemes_of, random_cleaner, random_rows, random_text }
 
 const rounds = 20_000
 
@@ -58,22 +59,28 @@ fn offsets_left(source: Str, spans: [OverlaySpan]) -> List<Int> {
 }
 
 // Pairs the offset of each character of a cleaned text with that of its source, by the spans alone.
-// That doesn't show which spaces were closed up, so it leaves out those of a spaced span.
-fn origins(source: Str, text: Str, spans: [Span]) -> List<(Int, Int)> {
+// That doesn't show which spaces were closed up, so it leaves out those of a spaced span. A divider
+// was dropped from one if a letter has its place.
+fn origins(source: Str, text: Str, spans: [Span], plain: Cleaner) -> List<(Int, Int)> {
   var from = List<Int>(), to = List<Int>(), source_end = 0, end = 0
   for span in spans {
+    to.append(offsets_in(text, end, span.start, false))
+    to.append(offsets_in(text, span.start, span.end, span.was_spaced))
+
     from.append(offsets_in(source, source_end, span.source_start, false))
-    var glyphs = List<List<Int>>(), at: Int = span.source_start
+    var glyphs = List<(Bool, List<Int>)>(), at: Int = span.source_start
     for grapheme in graphemes_of(source[span.source_start..span.source_end]) {
-      glyphs.push(offsets_in(source, at, at + grapheme.size, span.was_spaced))
+      may_go =
+        span.was_spaced and Line(grapheme, 0, plain.tables).glyphs[0].is_divider(plain.tables)
+      glyphs.push((may_go, offsets_in(source, at, at + grapheme.size, span.was_spaced)))
       at += grapheme.size
     }
 
     if span.was_flipped { glyphs.reverse() }
-    for offsets in glyphs { from.extend(offsets) }
+    for (may_go, offsets) in glyphs {
+      if not may_go or not starts_with_letter(text[to[from.size]..]) { from.extend(offsets) }
+    }
 
-    to.append(offsets_in(text, end, span.start, false))
-    to.append(offsets_in(text, span.start, span.end, span.was_spaced))
     source_end = span.source_end
     end = span.end
   }
@@ -82,6 +89,10 @@ fn origins(source: Str, text: Str, spans: [Span]) -> List<(Int, Int)> {
   to.append(offsets_in(text, end, text.size, false))
   expect from.size == to.size
   List.filled_by(to.size, at => (to[at], from[at]))
+}
+
+fn starts_with_letter(text: Str) -> Bool {
+  text.chars.first() is some(c) and characters.role_of(c).is_in_words()
 }
 
 fn offsets_in(text: Str, start: Int, end: Int, is_spaced: Bool) -> List<Int> {
@@ -131,7 +142,7 @@ fn expect_rules_hold(source: Str, plain: Cleaner, overlaid: OverlayCleaner) {
   check(result.spans == as_typed, source)
 
   // A character is in a span just if its source is in that span's source.
-  pairs = origins(bare, result.text, expected.spans)
+  pairs = origins(bare, result.text, expected.spans, plain)
   for span in result.overlay_spans {
     check(is_a_phrase(span, source) and result.text.slice(span.start, span.end) is not none, source)
     for (at, from) in pairs {
@@ -165,6 +176,16 @@ test "overlays are recorded truly, leave the rest as it would be, and are gone a
   }
 
   expect mixed > rounds / 50
+}
+
+test "the same holds of rows with dividers" {
+  set_time_limit(120s)
+  plain = cleaners[each(0..4)]
+  overlaid = plain.with_overlays(overlays.all)
+  var rng = random.new(15)
+  for _ in 0..rounds {
+    expect_rules_hold(with_marks(random_rows(edit rng), edit rng), plain, overlaid)
+  }
 }
 
 test "the same holds from any seed, and one cleaning is enough whatever the tables say" (
