@@ -82,10 +82,13 @@ pub fn start_of_exponent(at: Size, taken: Size, judged: [Judged]) -> Size {
   first
 }
 
-// Whether the exponent that starts at a word helps to protect the term before it, as in 𝑥𝑦,²0Ɩ.
+// Whether the exponent that starts at a word helps to protect the term before it, as in 𝑥𝑦,²0Ɩ. It
+// may itself start with the operator, if a table reads that as a letter or a digit.
 pub fn protects_operand(first: Size, line: Line, judged: [Judged]) -> Bool {
   judge.is_operand(first - 1, judged)
-    and (not line.is_apart(first) or line.gap(first).any(glyph => glyph.level.is_small()))
+    and (not line.is_apart(first)
+      or line.gap(first).any(glyph => glyph.level.is_small())
+      or line.glyphs[line.words[first].first].is_operator_itself())
 }
 
 pub spec fn is_leading(at: Int, line: Line) -> Bool {

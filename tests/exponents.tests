@@ -57,3 +57,8 @@ test "an exponent stays raised, even if the flipped table lists it" {
   odd = Alphabet { style: "odd", fancy: "ǝɥʇㄥ²⁻", plain: "eht72-", is_flipped: true }
   expect cleaned("ǝɥʇ ²⁻ㄥ ǝɥʇ", Cleaner([odd])) == "the 7⁻² the"
 }
+
+test "one that a table makes of an operator stays by the term that it protects" {
+  odd = Alphabet { style: "odd", fancy: "𝐚ǝɥʇㄥ⁺", plain: "aeht71", is_flipped: true }
+  expect cleaned("𝐚ㄥ ⁺ǝɥʇ", Cleaner([odd])) == "𝐚ㄥ ⁺the"
+}
