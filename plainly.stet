@@ -15,7 +15,7 @@ import ./judge { Judged }
 import ./lines { Line }
 import ./marks { Overlays }
 import ./overlay_spans
-import ./phrases
+import ./phrases { Phrase }
 import ./promises
 import ./reading
 import ./spacing
@@ -157,7 +157,11 @@ fn Cleaner.clean_line(self, source: Str, start: Size, end: Size) -> List<Replace
   var line = Line(source[start..end], start, @tables)
   line.set_words(spacing.with_rows_joined(line, @tables))
   judged = judge.judge_words(line, @tables)
-  found = phrases.find_phrases(line, judged, @would_leave_a_row(line, judged), @tables)
+  var found = phrases.find_phrases(line, judged, false, @tables)
+  if @would_leave_a_row(found, judged, line) {
+    found = phrases.find_phrases(line, judged, true, @tables)
+  }
+
   replacements = reading.replacements_for_all(found, judged, line, @tables)
   prove every each in replacements { promises.spares(line.glyphs, each, @tables) } by {
     prove every phrase in found {
@@ -178,22 +182,19 @@ fn Cleaner.clean_line(self, source: Str, start: Size, end: Size) -> List<Replace
 
 // Whether cleaning would leave a row with dividers for a second cleaning to close up, as it would
 // in 𝐛𝐢𝐠 𝐬•ᴀ•ʙ•s. We try it and see, since a guess would keep letters that there's no need to.
-fn Cleaner.would_leave_a_row(self, line: Line, judged: [Judged]) -> Bool {
-  proved require judged.size == line.words.size and lines.are_read_by(line.glyphs, @tables)
-  proved require every each in judged { judge.has_ids(each, line, @tables) }
+fn Cleaner.would_leave_a_row(self, found: [Phrase], judged: [Judged], line: Line) -> Bool {
+  proved require every phrase in found { reading.is_phrase_of(phrase, line, @tables) }
+  proved require every at in 1..found.size { found[at - 1].end <= found[at].first }
 
   claim never panics
   claim terminates
 
-  for at, word in judged {
-    if word.verdict is :decoration or not spacing.is_in_divided_row(at, line, @tables) { continue }
-
-    found = phrases.find_phrases(line, judged, false, @tables)
-    text = reading.text_with(reading.replacements_for_all(found, judged, line, @tables), line)
-    var again = Line(text, 0, @tables)
-    again.set_words(spacing.with_rows_joined(again, @tables))
-    return judge.judge_words(again, @tables).any(each => each.verdict is :decoration)
+  if not found.any(each => spacing.may_border_divided_row(each.first, each.end, line, @tables)) {
+    return false
   }
 
-  false
+  text = reading.text_with(reading.replacements_for_all(found, judged, line, @tables), line)
+  var again = Line(text, 0, @tables)
+  again.set_words(spacing.with_rows_joined(again, @tables))
+  judge.judge_words(again, @tables).any(word => word.verdict is :decoration)
 }

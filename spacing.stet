@@ -59,12 +59,17 @@ fn row_at(at: Size, taken: Size, edit searched: Size, line: Line, tables: Tables
     taken <= first and is_row(line, first, end, line.words[at].level)
   }
 
+  if is_lone(line, at) {
+    return longest_row(at, none, taken, edit searched, line, tables)
+  }
+
   for gap_number in at..at + 2 {
     divider = divider_in(gap_number, line, tables) else continue
+    if not is_lone_among_dividers(at, line, tables) { break }
     if longest_row(at, divider, taken, edit searched, line, tables) is some(row) { return row }
   }
 
-  longest_row(at, none, taken, edit searched, line, tables)
+  none
 }
 
 // Tries each alphabet that has the letter.
@@ -87,7 +92,6 @@ fn longest_row(
     taken <= first and is_row(line, first, end, line.words[at].level)
   }
 
-  if not is_free(at, divider, line, tables) { return none }
   glyph = line.glyphs[line.words[at].first]
   fancy = try glyph.fancy
 
@@ -177,7 +181,7 @@ fn is_fancy_latin(glyph: Glyph) -> Bool {
 fn is_longer_word(gap_number: Size, next: Int, kind: Letters, line: Line, tables: Tables) -> Bool {
   0 <= next < line.words.size
     and is_link_of(kind, gap_number, line, tables)
-    and not is_free(next, kind.divider, line, tables)
+    and not is_lone_for(kind, next, line, tables)
 }
 
 // Whether a lone letter could join a row just before a gap. If cleaning left one there, it
@@ -221,17 +225,18 @@ fn is_divided_or_single(at: Int, line: Line) -> Bool {
   line.words.get(at) is some(word) and (word.end == word.first + 1 or line.is_divided(word))
 }
 
-// Whether a word is a row with dividers, or a fancy letter that a divider links to another lone
-// one.
-pub fn is_in_divided_row(at: Size, line: Line, tables: Tables) -> Bool {
-  proved require at < line.words.size
+// Whether a divider may be all that parts the words from `first` up to `end` from a lone letter or
+// a row, once they're cleaned.
+pub fn may_border_divided_row(first: Size, end: Size, line: Line, tables: Tables) -> Bool {
+  proved require first < end <= line.words.size
 
   claim never panics
   claim terminates
 
-  if not is_fancy_single(line, at) { return line.is_divided(line.words[at]) }
-  [(at, at - 1), (at + 1, at + 1)].any(((gap_number, neighbor)) => {
-    is_divided_or_single(neighbor, line) and divider_in(gap_number, line, tables) is not none
+  [(first, first - 1), (end, end)].any(((gap_number, neighbor)) => {
+    is_divided_or_single(neighbor, line)
+      and not line.is_apart(gap_number)
+      and line.gap(gap_number).any(glyph => glyph.is_divider(tables))
   })
 }
 
@@ -275,11 +280,12 @@ fn is_parted(line: Line, gap_number: Size) -> Bool {
       != (line.words[gap_number].level is :unspaced)
 }
 
-// Whether a word is lone enough for a row. If that has a `divider`, then any divider parts words as
-// a space does.
-fn is_free(at: Size, divider: Str?, line: Line, tables: Tables) -> Bool {
-  if divider is none { return is_lone(line, at) }
+fn is_lone_for(kind: Letters, at: Size, line: Line, tables: Tables) -> Bool {
+  if kind.divider is none { is_lone(line, at) } else { is_lone_among_dividers(at, line, tables) }
+}
 
+// For a row with dividers, any divider parts words as a space does.
+fn is_lone_among_dividers(at: Size, line: Line, tables: Tables) -> Bool {
   word = line.words[at]
   word.end == word.first + 1
     and [(at, word.first - 1), (at + 1, word.end)].all(((gap_number, touching)) => {
@@ -309,7 +315,7 @@ fn goes_on(gap_number: Size, next: Size, kind: Letters, line: Line, tables: Tabl
   }
 
   is_link_of(kind, gap_number, line, tables)
-    and is_free(next, kind.divider, line, tables)
+    and is_lone_for(kind, next, line, tables)
     and (is_listed(next, kind, line, tables)
       or (kind.has_accents and line.glyphs[line.words[next].first].is_accented()))
     and not (tables.is_flipped(kind.alphabet) and line.is_name(next))
@@ -326,16 +332,23 @@ fn is_link_of(kind: Letters, gap_number: Size, line: Line, tables: Tables) -> Bo
   divider_in(gap_number, line, tables) == divider
 }
 
-// Returns all that's between two words, if that's a divider which may be dropped. A separator may
-// not be if it's next to a styled letter, or 𝑎-𝑏-𝑐 would be a word.
+// Returns all that's between two words, if that's a divider which a row may have. It has to come
+// again a letter away. A separator can't be next to a styled letter, or 𝑎-𝑏-𝑐 would be a word.
 fn divider_in(gap_number: Size, line: Line, tables: Tables) -> Str? {
   if gap_number == 0 or gap_number == line.words.size { return none }
-  if not is_one_divider(line.gap(gap_number), tables) { return none }
+
+  gap = line.gap(gap_number)
+  [only] = gap else return none
+  if only.role is :space { return none }
 
   at = line.words[gap_number - 1].end
-  is_in_formula = line.glyphs[at].role is :separator
+  if line.glyphs.get(at - 2)?.base != only.base and line.glyphs.get(at + 2)?.base != only.base {
+    return none
+  }
+
+  is_in_formula = only.role is :separator
     and (line.glyphs[at - 1].origin() == :styled or line.glyphs[at + 1].origin() == :styled)
-  if is_in_formula { none } else { line.glyphs[at].text }
+  if is_in_formula or not is_one_divider(gap, tables) { none } else { only.text }
 }
 
 // An operator such as + is nearly always mathematics, whatever letters it's between.

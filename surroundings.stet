@@ -89,6 +89,8 @@ fn gaps_with_brackets(line: Line) -> (Size, Size)? {
   claim never panics
   claim terminates
 
+  if not line.glyphs.any(is_bracket) { return none }
+
   var found: (Size, Size)? = none
   for at in 0..line.words.size + 1 {
     if line.gap(at).any(is_bracket) { found = (found?.0 else at, at) }
