@@ -2,6 +2,7 @@
 
 import unicode
 import ./characters { Level, Origin, Role }
+import ./promises
 import ./tables { AlphabetId, Fancy, Tables }
 
 // One character as a person sees it, such as a letter with its accents, or a flag.
@@ -110,6 +111,10 @@ pub fn Glyph.is_blank(self) -> Bool {
 // sentence. Nor may any table read it as something that isn't a divider, as one reads ˙ as a full
 // stop.
 pub fn Glyph.is_divider(self, tables: Tables) -> Bool {
+  claim if result {
+    promises.is_divider(self) and @role is :punctuation | :separator | :operator
+  }
+
   if @role is not :punctuation | :separator | :operator { return false }
 
   rest = @text[@base.utf8_size()..]
@@ -191,7 +196,7 @@ fn Glyph.new(text: Str, start: Size, tables: Tables) -> Glyph {
 }
 
 // It's written as a character with marks, but is an emoji like any other.
-fn is_keycap(text: Str) -> Bool {
+pub fn is_keycap(text: Str) -> Bool {
   core_of(text) is some('0'..='9' | '#' | '*') and text.chars.any(c => c == '\u{20e3}')
 }
 
@@ -303,7 +308,8 @@ pub spec fn are_words_up_to(glyphs: [Glyph], words: [Word], end: Int) -> Bool {
     }
 }
 
-// A word is letters and digits on one level. A spaced one has a space between each two of them.
+// A word is letters and digits on one level. A spaced one has a space or a divider between each two
+// of them.
 pub spec fn is_word_in(glyphs: [Glyph], word: Word) -> Bool {
   word.end <= glyphs.size
     and glyphs[word.first].role.is_in_words()
@@ -314,11 +320,17 @@ pub spec fn is_word_in(glyphs: [Glyph], word: Word) -> Bool {
           fits_row(glyphs[at], word.level)
         } else {
           glyphs[at].level == word.level
-        }) and (not word.is_spaced or at + 1 == word.end or glyphs[at + 1].role is :space)
+        }) and (not word.is_spaced or at + 1 == word.end or not glyphs[at + 1].role.is_in_words())
       } else {
-        word.is_spaced and glyphs[at].role is :space
+        word.is_spaced and is_link(glyphs, at)
       }
     }
+}
+
+// What's at `at` may be dropped from a row.
+pub spec fn is_link(glyphs: [Glyph], at: Int) -> Bool {
+  glyph = glyphs.get(at) else return false
+  if glyph.role is :space { promises.is_bare_space(glyph) } else { promises.divides(glyphs, at) }
 }
 
 // A row may have an accented letter that isn't raised or lowered with the rest.

@@ -48,7 +48,9 @@ pub spec fn is_reading_of(
     and each.was_flipped == table.is_flipped
     and each.was_spaced == (any at in first..end { dropped.has(at) })
     and (every at in first..end {
-      if dropped.has(at) { is_bare_space(glyphs[at]) }
+      if dropped.has(at) {
+        is_bare_space(glyphs[at]) or (first < at < end - 1 and divides(glyphs, at))
+      }
     })
     and utf8_chars(each.plain.bytes) == spelled(glyphs, first, end, table, dropped)
 }
@@ -57,6 +59,26 @@ pub spec fn is_bare_space(glyph: Glyph) -> Bool {
   opaque
   rest = glyph.text.slice(glyph.base.utf8_size(), glyph.text.size) else return false
   glyph.role is :space and every c in rest.chars { unicode.is_default_ignorable(c) }
+}
+
+// It's a divider that's all there is between two lone letters or digits, and it comes again on the
+// far side of one of them. It's no operator such as +, nor one such as - next to a styled letter.
+pub spec fn divides(glyphs: [Glyph], at: Int) -> Bool {
+  0 < at < glyphs.size - 1
+    and is_divider(glyphs[at])
+    and is_word(glyphs, at - 1, at)
+    and is_word(glyphs, at + 1, at + 2)
+    and (glyphs.get(at - 2)?.base == glyphs[at].base or glyphs.get(at + 2)?.base == glyphs[at].base)
+    and (glyphs[at].role is :punctuation
+      or (glyphs[at].role is :separator
+        and glyphs[at - 1].fancy?.origin != :styled
+        and glyphs[at + 1].fancy?.origin != :styled))
+}
+
+// It's a symbol or a keycap, and none of the marks that punctuate a sentence.
+pub spec fn is_divider(glyph: Glyph) -> Bool {
+  opaque
+  characters.is_divider(glyph.base) or lines.is_keycap(glyph.text)
 }
 
 // The code points that the glyphs from `first` up to `end` read as, apart from those that are
@@ -130,11 +152,11 @@ pub spec fn could_be_decoration(word: [Glyph]) -> Bool {
   (any glyph in word { glyph.fancy?.origin is some(:styled | :borrowed) }) and not is_foreign(word)
 }
 
-// It's all spaces and words of one letter or digit.
+// It's all spaces, dividers and words of one letter or digit.
 pub spec fn is_row(glyphs: [Glyph], first: Int, end: Int) -> Bool {
-  0 <= first
-    and end <= glyphs.size
-    and every at in first..end { glyphs[at].role is :space or is_word(glyphs, at, at + 1) }
+  0 <= first and end <= glyphs.size and every at in first..end {
+    glyphs[at].role is :space or divides(glyphs, at) or is_word(glyphs, at, at + 1)
+  }
 }
 
 pub spec fn letters_of_row(row: [Glyph]) -> [Glyph] {

@@ -91,7 +91,8 @@ fn replacements_for(
 
 fn replacement_for(run: Run, dropped: Set<Int>, line: Line, tables: Tables) -> Replacement {
   proved require run.first < run.end <= line.glyphs.size and run.alphabet < tables.alphabets.size
-  proved require are_blank(dropped, line.glyphs)
+  proved require are_links(dropped, line.glyphs)
+  proved require is_whole(run, dropped, line.glyphs)
 
   claim never panics
   claim terminates
@@ -146,7 +147,10 @@ fn gaps_to_drop(phrase: Phrase, line: Line, tables: Tables) -> Set<Int> {
 
   claim never panics
   claim terminates
-  claim are_blank(result, line.glyphs)
+  claim are_links(result, line.glyphs)
+  claim every at in result {
+    line.words[phrase.first].first < at < line.words[phrase.end - 1].end - 1
+  }
 
   var dropped = Set<Int>()
   words = line.words[phrase.first..phrase.end]
@@ -191,9 +195,14 @@ fn runs_in(
   tables: Tables,
 ) -> List<Run> {
   proved require is_phrase_of(phrase, line, tables)
+  proved require are_links(dropped, line.glyphs)
+  proved require every at in dropped {
+    line.words[phrase.first].first < at < line.words[phrase.end - 1].end - 1
+  }
 
   claim never panics
   claim terminates
+  claim every run in result { is_whole(run, dropped, line.glyphs) }
   claim are_runs(result, border(line, phrase.first), border(line, phrase.end), tables)
   claim if tables.is_flipped_id(phrase.alphabet) {
     every run in result {
@@ -211,8 +220,12 @@ fn runs_in(
   var runs = List<Run>(), is_open = false
   for at in first..end {
     invariant are_runs(runs, first, at, tables)
+    invariant every run in runs { is_whole(run, dropped, line.glyphs) }
 
+    // A table may have a form for a row's divider, but only its letters say where the run ends.
     glyph = line.glyphs[at]
+    if glyph.role is :punctuation | :separator and dropped.has(at) { continue }
+
     is_closed_up = glyph.is_accented() and (dropped.has(at - 1) or dropped.has(at + 1))
     written = if is_closed_up { phrase.alphabet } else { written_in(glyph, phrase, tables) }
     alphabet = written else {
@@ -320,8 +333,18 @@ spec fn are_runs(runs: [Run], low: Int, high: Int, tables: Tables) -> Bool {
     }
 }
 
-spec fn are_blank(positions: Set<Int>, glyphs: [Glyph]) -> Bool {
+spec fn are_links(positions: Set<Int>, glyphs: [Glyph]) -> Bool {
   every at in 0..glyphs.size {
-    if positions.has(at) { promises.is_bare_space(glyphs[at]) }
+    if positions.has(at) { lines.is_link(glyphs, at) }
   }
+}
+
+// It doesn't start or end with a divider that's dropped.
+spec fn is_whole(run: Run, dropped: Set<Int>, glyphs: [Glyph]) -> Bool {
+  not is_dropped_divider(run.first, dropped, glyphs)
+    and not is_dropped_divider(run.end - 1, dropped, glyphs)
+}
+
+spec fn is_dropped_divider(at: Int, dropped: Set<Int>, glyphs: [Glyph]) -> Bool {
+  dropped.has(at) and glyphs.get(at)?.role != :space
 }

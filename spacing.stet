@@ -48,9 +48,8 @@ pub fn with_rows_joined(line: Line, tables: Tables) -> List<Word> {
 // Returns the range of a row that goes through a letter and spells a word. If the letter is between
 // two different dividers, the earlier row has it. `searched` moves past the rows that were tried.
 fn row_at(at: Size, taken: Size, edit searched: Size, line: Line, tables: Tables) -> (Size, Size)? {
-  proved require taken <= searched
-    and taken <= at < line.words.size
-    and is_row(line, at, at + 1, line.words[at].level)
+  proved require taken <= searched <= line.words.size and taken <= at
+  proved require at < line.words.size and is_row(line, at, at + 1, line.words[at].level)
 
   claim never panics
   claim terminates
@@ -81,9 +80,8 @@ fn longest_row(
   line: Line,
   tables: Tables,
 ) -> (Size, Size)? {
-  proved require taken <= searched
-    and taken <= at < line.words.size
-    and is_row(line, at, at + 1, line.words[at].level)
+  proved require taken <= searched <= line.words.size and taken <= at
+  proved require at < line.words.size and is_row(line, at, at + 1, line.words[at].level)
 
   claim never panics
   claim terminates
@@ -308,6 +306,8 @@ fn may_turn(glyph: Glyph, tables: Tables) -> Bool {
 fn goes_on(gap_number: Size, next: Size, kind: Letters, line: Line, tables: Tables) -> Bool {
   proved require 0 < gap_number < line.words.size and next < line.words.size
   proved require kind.alphabet < tables.alphabets.size
+  proved require (next == gap_number or next == gap_number - 1)
+    and is_letter(line, 2 * gap_number - 1 - next, kind.level)
 
   claim never panics
   claim if result {

@@ -145,9 +145,11 @@ proof fn word_may_change(
 
   claim not promises.word_must_stay(line.glyphs, first, end, is_flipped, tables)
 
-  // A row has only spaces inside it, so an operator beside one of its letters is beside the row.
+  // A row has no operator next to a styled letter, so one that's beside that letter is beside the
+  // row.
   word = line.words[number]
-  prove if promises.is_beside_operator(line.glyphs, first, end) {
+  prove if promises.is_lone_letter(line.glyphs[first..end])
+      and promises.is_beside_operator(line.glyphs, first, end) {
     promises.is_beside_operator(line.glyphs, word.first, word.end)
   }
 

@@ -12,11 +12,11 @@ spec fn stand_for(line: Line, words: [Word], count: Int) -> Bool {
     and lines.are_words_up_to(line.glyphs, words, line.words[count - 1].end)
 }
 
-// Whether a gap is one space, between two words.
+// Whether a gap is one space or one divider, between two words.
 spec fn is_link(line: Line, gap_number: Int) -> Bool {
   0 < gap_number < line.words.size
     and line.words[gap_number].first == line.words[gap_number - 1].end + 1
-    and line.glyphs.get(line.words[gap_number - 1].end)?.role == :space
+    and lines.is_link(line.glyphs, line.words[gap_number - 1].end)
 }
 
 // Whether a word is one glyph, which a row on some level can have.
