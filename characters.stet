@@ -131,6 +131,10 @@ pub fn is_divider(c: Char) -> Bool {
 
 // A full stop, comma, colon, semicolon, question or exclamation mark, apostrophe, quote or bracket.
 fn punctuates_sentence(c: Char) -> Bool {
+  if c is '.' | ',' | ':' | ';' | '?' | '!' | '\'' | '"' { return true }
+  if c is '(' | ')' | '[' | ']' | '{' | '}' { return true }
+
+  // The rest are their other forms.
   match unicode.category(c) {
     :open_punctuation | :close_punctuation | :initial_punctuation | :final_punctuation => true
     else => sentence_marks.has(Int(c))

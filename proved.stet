@@ -45,6 +45,19 @@ pub proof fn operands_stay(line: Line, at: Int, is_flipped: Bool, tables: Tables
     and promises.word_must_stay(line.glyphs, at, at + 1, is_flipped, tables)
 }
 
+// No table can have the full stops of 𝐔.𝐒.𝐀. dropped, nor any other of a sentence's plain marks.
+pub proof fn sentence_marks_stay(glyphs: [Glyph], at: Int) {
+  require 0 <= at < glyphs.size and lines.is_well_formed(glyphs[at]) and is_alone(glyphs[at])
+  require glyphs[at].base is '.' | ',' | ':' | ';' | '?' | '!' | '\'' | '"' | '(' | ')' | '[' | ']'
+    | '{' | '}'
+
+  claim not promises.divides(glyphs, at)
+
+  prove not characters.is_divider(glyphs[at].base)
+  prove not lines.is_keycap(glyphs[at].text)
+  prove not promises.is_divider(glyphs[at])
+}
+
 // It's one character, with no marks.
 pub spec fn is_alone(glyph: Glyph) -> Bool { glyph.text.size == glyph.base.utf8_size() }
 
