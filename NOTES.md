@@ -32,7 +32,8 @@
 10. The cleaned text is just what I'd get if the marks that came off had never been typed, so my
     formulas, exponents and real scripts are as safe as without overlays.
 11. A divider is only dropped from between two letters or digits of a word that's closed up, and it
-    lies in the source of that word's span. Dividers that part no row change nothing.
+    lies in the source of that word's span. Dividers that part no row are treated as any other
+    punctuation is, unless rule 4 needs more (see below).
 
 Rule 4 rests on the design. Only a word that's judged to be decoration starts any cleaning, every such
 word is cleaned, and cleaning never takes away what kept another word from being judged so. A new
@@ -123,14 +124,16 @@ result is judged too, and marks come off until it shows no more decoration.
   they're typed alike, so `❤` isn't `❤️`.
 - Letters with the same divider between each and the next, and nothing else there, are a row. It's judged
   and read as one with single spaces is, and what's said above of spaced-out letters goes for it too.
-  So a letter that a sentence's mark ties to another word, as in `𝐄'𝐬`, isn't in it.
+  So a letter that a sentence's mark ties to another word, as in `𝐄'𝐬`, isn't in it. A divider after
+  that mark parts them as a space would, unless flipping could move it, as it can `$` and `_`.
 - A row ends at a space, a different divider or a longer word, and what ends it stays, even a gap of
   several spaces. So do dividers before and after it, and those of a row that's too short.
 - A letter that two rows could claim goes to one with dividers before one with spaces, and otherwise to
   the first.
 - An accented letter at a row's end is left out if a longer word is one of that row's dividers beyond it.
 - A row is kept beside an operator. If that's a hyphen that ties it to a word of three letters or more,
-  it's cleaned just where a lone letter would be: in a phrase with other decoration.
+  it's cleaned just where a lone letter would be: in a phrase with other decoration. Another row with
+  dividers doesn't count as such a word. A row's own slashes don't make other words phonetic.
 - A phrase only keeps a lone letter that's a divider away from other lone letters if its line would
   otherwise come out with a row for a second cleaning to close up.
 

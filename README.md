@@ -50,6 +50,7 @@ have written a word, the first one reads it, unless it's too short to judge and 
 | Raised or lowered letters that stand apart | `ᵗᵒᵖ ¹⁰` | `10²³`, `10 ²³`, `H₂O`, `1ˢᵗ` |
 | Borrowed letters: two different ones, in a word that its table can spell | `ᴛʜᴇ`, `ollǝɥ` | `noʎ`, `ɔdɔ`, `/ɹʌn/`, `привет` |
 | Three or more letters, with one space after each | `𝐡 𝐞 𝐲`, `𝐜 𝐚 𝐟 é`, `o l l ǝ ɥ` | `𝑥 𝑦`, `① ② ③`, `𝑎 𝑏 𝑐 = 1` |
+| Three or more, with the same [divider](#letters-parted-by-dividers) between them | `𝐒•𝐀•𝐋•𝐄`, `ⓗ★ⓔ★ⓨ` | `𝐀•𝐁`, `𝐀,𝐁,𝐂`, `𝑎+𝑏+𝑐` |
 
 A word that's too short to judge is cleaned if it's in a phrase with decoration in the same alphabet,
 as in `𝐈 𝐚𝐦 𝐚 𝐜𝐚𝐭` and `noʎ ǝʌol I`, unless it's a lone letter beside an operator. Upside-down text has
@@ -72,6 +73,42 @@ more rules, which come below. There's no dictionary, so these are the limits:
   other decoration.
 - An operator isn't one in an upside-down word that has a borrowed letter, such as `ʇɹ∀`. So the `𝐱` of
   `𝐭𝐚𝐤𝐞 𝐱 ⊥ʌ` is cleaned, though `⊥ʌ` stays.
+
+### Letters parted by dividers
+
+A divider is one punctuation mark, symbol or emoji. Full stops, commas, colons, semicolons, question and
+exclamation marks, apostrophes, quotes and brackets aren't dividers, in any of their forms. Letters with
+the same divider between each and the next are a row, which is judged and read as one with single spaces
+is. Its dividers are dropped, and its span has `was_spaced`. There's nothing to set.
+
+| | Source | Result |
+|-|-|-|
+| Any divider | `𝐒•𝐀•𝐋•𝐄`, `ʟ♥ᴏ♥ᴠ♥ᴇ`, `𝐡—𝐞—𝐲` | `SALE`, `love`, `hey` |
+| Digits, accents and flipped words | `𝐓_𝐎_𝐏_𝟏_𝟎`, `𝐜•𝐚•𝐟•é`, `o•l•l•ǝ•ɥ` | `TOP10`, `café`, `hello` |
+| What's around a row, or ends it, stays | `★ⓗ★ⓔ★ⓨ★`, `𝐁•𝐈•𝐆★𝐒•𝐀•𝐋•𝐄`, `𝐇•𝐄•𝐘•𝐭𝐡𝐞𝐫𝐞` | `★hey★`, `BIG★SALE`, `HEY•there` |
+| A letter goes to dividers before spaces, and then to the first row | `𝐀•𝐁•𝐂 𝐃 𝐄 𝐅`, `𝐀•𝐁•𝐂★𝐃★𝐄` | `ABC DEF`, `ABC★D★E` |
+| A row that's too short keeps its dividers | `𝐆•𝐎 𝐓•𝐄•𝐀•𝐌` | `G•O TEAM` |
+
+These are the limits:
+
+- **Operators don't part styled letters,** since a formula looks just the same. That includes
+  `- – * / | ~ ·` and plain arrows, so `𝐒-𝐀-𝐋-𝐄` and `𝐒*𝐀*𝐋*𝐄` are kept, as `𝑎-𝑏-𝑐` is. Those do part borrowed
+  letters, so `ʟ-ᴏ-ᴠ-ᴇ` gives `love`. Other operators, such as `+`, `=` and `⋆`, never part a row.
+- A formula that's written with other signs is closed up, so `𝑥_𝑖_𝑗` gives `xij`. It's kept if it's beside
+  an operator, as in `𝑎•𝑏•𝑐 = 1`. A row that a hyphen ties to a longer word needs other decoration in its
+  phrase: `𝐒•𝐀•𝐋•𝐄-𝐭𝐨𝐝𝐚𝐲` gives `SALE-today`, and `𝐒•𝐀•𝐋•𝐄-today` is kept.
+- Plain letters (`F•R•I•E•N•D•S`) and digits (`①•②•③`) are kept. So are letters with anything else between
+  them, as in `𝐇•𝐄★𝐘`, `𝐇••𝐄••𝐘` and `𝐀 • 𝐁 • 𝐂`. Dividers have to be typed alike, so `❤` isn't `❤️`.
+- Words with one divider both in and between them run together, so `𝐁•𝐈•𝐆•𝐒•𝐀•𝐋•𝐄` gives `BIGSALE`.
+- A letter that a sentence's mark ties to the next word isn't in the row, so `𝐌•𝐀•𝐑•𝐘'𝐬` gives `MAR•Y's`. Nor
+  is an accented one at its end, if the same divider and a longer word come next: `𝐜•𝐚•𝐟•é•noir` gives
+  `caf•é•noir`.
+- A raised or lowered row is kept if no space parts it from a full-size word, as in `ⁿ•ᵉ•ʷ★now`.
+- Nothing is a divider if it has an accent or an overlay's mark that stays, or if one of your tables reads
+  it as a letter, a digit or a sentence's mark, as the sample does `˙`.
+- A lone letter stays fancy if making it plain would complete a row in another alphabet, so `𝐛𝐢𝐠 𝐬•ᴀ•ʙ•s`
+  gives `big 𝐬•ᴀ•ʙ•s`. On such a line, so does any other that ends a phrase, one divider from a lone letter
+  or a row.
 
 ### Words in upside-down text
 
@@ -187,6 +224,8 @@ These are the limits:
   sign that your table reads as a letter, such as `∃`, loses it if that letter ends up beside a marked one.
 - A marked letter counts as an accented one while its mark is on. So `𝐜̲ 𝐚̲ 𝐟̲ e̲` is found to be decoration,
   but gives `caf e`, as `𝐜 𝐚 𝐟 e` does.
+- An unmarked divider parts two phrases, even if it's dropped. So `𝐡̲•𝐞̲•𝐲̲` gives `hey` with an overlay span
+  for each letter, and `𝐨̶•̶𝐥̶•̶𝐝̶` gives `old` with just one.
 - Only combining marks count. Nothing is normalized, so `ḇ` and `ø` aren't marked.
 - A line can be built so that each phrase only becomes decoration once the one before it is cleaned. If
   it's still changing after eight passes, its lone characters and short terms lose their marks too, with
@@ -196,7 +235,9 @@ These are the limits:
 
 Time grows in step with the text. We measured about 40 MB a second on heavily decorated posts. A line
 that has a fancy letter needs about 80 bytes of memory for each character while it's being cleaned, and
-up to 120 if it's all flipped numbers.
+up to 120 if it's all flipped numbers. Rows with dividers cost a little more than those with spaces. If
+just a divider parts a phrase from a lone letter or a row, its line's result is judged too, which takes
+about three times as long and twice the memory.
 
 Struck-out text goes at about 15 MB a second, or 5 if it's in fancy letters too and some marks stay, or 1
 if it's built to need every pass. It takes up to about 200 bytes of memory for each character. A cleaner
@@ -213,8 +254,11 @@ terms. Nothing relies on a check at run time.
   source, byte for byte.
 - Each span's text is its source as one of your tables reads it, backwards if that table is flipped, and
   the span has that table's style. Accents stay, and a flipped span moves what's raised or lowered
-  without changing it. All that's dropped is emoji selectors, and spaces with nothing visible on them.
-  `was_flipped` and `was_spaced` tell the truth.
+  without changing it. All that's dropped is emoji selectors, spaces with nothing visible on them, and
+  dividers. `was_flipped` and `was_spaced` tell the truth.
+- A divider is only dropped if it's all that's between two lone letters or digits, which are both in its
+  span's source, and the same sign comes again on the far side of one of them. It's never a plain
+  `. , : ; ? ! ' " ( ) [ ] { }`, nor an operator such as `+`, nor one such as `-` next to a styled letter.
 - No span touches any of these:
   - A word whose one letter is styled, such as `𝑥` or `2𝑥`, with only spaces and punctuation between it
     and an operator on its line. That leaves out a list's bullet, and a hyphen that touches two words.
@@ -234,13 +278,14 @@ terms. Nothing relies on a check at run time.
 A word there is a run of letters and digits on one level, so `10²` is two, and so are `2.5𝑥` and `你好ok`.
 The proofs stop at these, which are only tested:
 
-- **What each character is:** a letter, a digit, an operator, raised, styled, or of which script, and
-  what a table makes of that. Letters, digits, spaces, scripts, raised letters and mathematical symbols
+- **What each character is:** a letter, a digit, an operator, a divider, raised, styled, or of which script,
+  and what a table makes of that. Letters, digits, spaces, scripts, raised letters and mathematical symbols
   are checked against Unicode for every character, and the rest by examples. Examples also test how a
   line is cut into the characters that a person sees.
 - **That any decoration is cleaned,** how far a phrase reaches, which table reads it and which spaces
-  are closed up. A cleaner that changed nothing would meet the proofs. Examples test these, and so do
-  generated phrases in each sample alphabet, which have to come back as they were.
+  and dividers are closed up. A cleaner that changed nothing would meet the proofs. Examples test these,
+  and so do generated phrases in each sample alphabet, which have to come back as they were. Random rows
+  check that dividers are read as spaces are, and that they change nothing where they part no row.
 - **That a flipped number comes back** in its place, with its value, sign and exponent, that it's read
   whole or not at all, and that it takes more than a doubtful word (`noʎ ㄥㄥ`) or another number to have
   digits read. Every number up to 999 is tried at each place in a phrase, and so are generated ones of

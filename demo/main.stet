@@ -15,6 +15,7 @@ const posts: List<Text> = [
   "𝐁𝐢𝐠 𝐧𝐞𝐰𝐬: ᴡᴇ ᴀʀᴇ ʜɪʀɪɴɢ",
   "🅂 🄰 🄻 🄴 today, ¡ʇno ssᴉɯ ʇ,uop",
   "𝑅𝑒𝑚𝑒𝑚𝑏𝑒𝑟 that 𝐸 = 𝑚𝑐², and 10³ isn't 103. Привет!",
+  "★ⓝ★ⓔ★ⓦ★ ʟ♥ᴏ♥ᴠ♥ᴇ songs",
   "𝐒̲𝐚̲𝐥̲𝐞̲: f̶i̶f̶t̶y̶ thirty",
 ]
 

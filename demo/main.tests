@@ -13,6 +13,9 @@ test "the demo cleans its posts, and spares the formula" {
     "  upside down: don't miss out! (was ¡ʇno ssᴉɯ ʇ,uop)",
     "Remember that 𝐸 = 𝑚𝑐², and 10³ isn't 103. Привет!",
     "  italic: Remember (was 𝑅𝑒𝑚𝑒𝑚𝑏𝑒𝑟)",
+    "★new★ love songs",
+    "  circled: new (was ⓝ★ⓔ★ⓦ)",
+    "  small capitals: love (was ʟ♥ᴏ♥ᴠ♥ᴇ)",
     "Sale: fifty thirty",
     "  bold: Sale (was 𝐒̲𝐚̲𝐥̲𝐞̲)",
     "  underline: Sale",
