@@ -52,10 +52,6 @@ pub proof fn sentence_marks_stay(glyphs: [Glyph], at: Int) {
     | '{' | '}'
 
   claim not promises.divides(glyphs, at)
-
-  prove not characters.is_divider(glyphs[at].base)
-  prove not lines.is_keycap(glyphs[at].text)
-  prove not promises.is_divider(glyphs[at])
 }
 
 // It's one character, with no marks.

@@ -35,7 +35,6 @@ pub fn with_rows_joined(line: Line, tables: Tables) -> List<Word> {
     proof add_words(line, words, taken, first)
     words.extend(line.words[taken..first])
     proof row_is_word(line, first, end, row)
-    proof add_word(line, words, first, end, row)
     words.push(row)
     taken = end
     searched = end

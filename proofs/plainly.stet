@@ -54,7 +54,6 @@ proof fn decoration_shows(line: Line, phrase: phrases.Phrase, number: Int, each:
 
   // No other letter touches the word, so it's a whole word or row of the promises too.
   word = line.words[number]
-  prove lines.is_word_in(line.glyphs, word)
   prove not promises.is_on(line.glyphs, word.end, line.glyphs[word.end - 1].level)
   prove promises.shows_decoration(line.glyphs, word.first, word.end)
 }
@@ -120,8 +119,6 @@ proof fn same_word(line: Line, number: Int, at: Int, first: Int, end: Int) {
   claim matches(line.words[number], first, end)
 
   word = line.words[number]
-  prove lines.is_word_in(line.glyphs, word)
-  prove promises.is_on(line.glyphs, at, line.glyphs[first].level)
   prove not promises.is_on(line.glyphs, word.first - 1, line.glyphs[word.first].level)
   prove not promises.is_on(line.glyphs, word.end, line.glyphs[word.end - 1].level)
 }

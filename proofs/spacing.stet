@@ -46,15 +46,6 @@ proof fn row_is_word(line: Line, first: Int, end: Int, row: Word) {
   }
 }
 
-// `word` takes the place of the line's own from `first` up to `end`.
-proof fn add_word(line: Line, words: [Word], first: Int, end: Int, word: Word) {
-  require 0 <= first < end <= line.words.size and stand_for(line, words, first)
-  require word.first == line.words[first].first and word.end == line.words[end - 1].end
-  require lines.is_word_in(line.glyphs, word)
-
-  claim stand_for(line, words + [word], end)
-}
-
 proof fn add_words(line: Line, words: [Word], first: Int, end: Int) {
   require 0 <= first <= end <= line.words.size and stand_for(line, words, first)
   decreases end - first
