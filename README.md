@@ -265,17 +265,29 @@ terms. Nothing relies on a check at run time.
   - A raised word that touches a digit before it, or that starts with a digit and has only spaces and
     punctuation between it and an unraised one before it. No table can exempt the `²` of `10²`.
   - A word of two or more characters, all from one script other than Latin, some or all of which your
-    tables borrow. That leaves out words with raised or lowered letters.
+    tables borrow. That leaves out words with raised or lowered letters, and partly borrowed ones in
+    scripts with no spaces (see below).
   - A word of two or more characters that has nothing fancy, and has a letter that no table lists.
-- There are two exceptions to that, and both are only for a flipped span that holds some decoration of
-  its own. That's a whole word, or a row of lone letters, that has a styled or borrowed character and
-  isn't all from one real script. So the sample tables leave `ㄥㄣㄥㄣㄥㄣ` by itself as it is.
+- A flipped span has two exceptions to that list:
   - It may take in a word that's all letters which a flipped table reads as digits, if your tables list
     every letter of that script that's on the line.
   - It may carry an exponent or an index that touches the start of a word, and has a space, punctuation,
     an operator or the start of the line before it.
+- A span only gets those exceptions if it also holds a word or a row that could be decoration: one that
+  has a styled or borrowed character, and isn't all from one real script. So the sample tables leave
+  `ㄥㄣㄥㄣㄥㄣ` by itself as it is.
 
-A word there is a run of letters and digits on one level, so `10²` is two, and so are `2.5𝑥` and `你好ok`.
+In those rules, a word is a run of letters and digits that are all raised, all lowered or all full-size.
+So `10²` is two words, and so is `2.5𝑥`. A word also ends where a script with no spaces, such as Chinese,
+Japanese or Thai, meets one that has them, as in `你好ok`. Korean goes with Chinese here, and a borrowed
+character goes with the letter that it stands for. So if a table reads `山` as W, `富士山` is two words, and
+it's only tested that the `山` stays.
+
+**It isn't proved that a number keeps its value,** beyond the rule for raised words above. Nothing stops
+a cleaned digit from joining the number next to it, or a flipped span from reversing an upright number.
+REVIEWS.md has cases of both, and of short terms, names, phonetic spellings and real words of one letter
+that aren't kept.
+
 The proofs stop at these, which are only tested:
 
 - **What each character is:** a letter, a digit, an operator, a divider, raised, styled, or of which script,
@@ -296,10 +308,11 @@ The proofs stop at these, which are only tested:
   texts and with random tables.
 - **The rest of what's kept:** a letter beside a hyphen that touches two words (`𝑥-𝑦`), or beside an
   operator that a table uses as a letter (`∀ 𝑥`); a letter that's parted from its operator by another
-  word (`= 2.5𝑥`, `= 𝑟²ℎ`, `∫₀¹ 𝑥`); short terms (`𝑃𝑉`); differentials; the operator that protects a term;
-  names after `@` and `#`; keycaps; real words of one letter, or with plain digits or
-  Latin letters in them; a script's own numbers, where no table borrows their digits (`٢٠`); real Latin
-  words that a table can spell (`ɔdɔ`); and phonetic spellings.
+  word (`= 2.5𝑥`, `= 𝑟²ℎ`, `∫₀¹ 𝑥`); exponents on letters or brackets (`x²`); indexes (`H₂O`, `101₂`);
+  short terms (`𝑃𝑉`); differentials; the operator that protects a term; names after `@` and `#`; keycaps;
+  real words of one letter, or with plain digits or Latin letters in them; a script's own numbers, where
+  no table borrows their digits (`٢٠`); real Latin words that a table can spell (`ɔdɔ`); and phonetic
+  spellings.
 - Which tables are refused, what the sample tables say, and that time grows in step with the text.
 
 These are proved of `with_overlays` and its cleaner's `clean`, for every text, table and overlay:
