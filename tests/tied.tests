@@ -1,6 +1,10 @@
 // Numbers and short words that a mark ties together, beside spaced-out words.
 
-import ./helpers { cleaned }
+import random
+import ../alphabets
+import ../plainly { Alphabet, Cleaner }
+import ./helpers { cleaned, decorated }
+import ./rules { check }
 
 test "a number that a mark ties together keeps the space on each side of it" {
   expect cleaned("𝐒 𝐈 𝐙 𝐄 𝐒  𝟕 𝟕.𝟓 𝟖") == "SIZES 7 7.5 8"
@@ -24,4 +28,76 @@ test "a spaced-out word with a mark in it is closed up, and so are digits with n
   expect cleaned("𝐈'𝐋 𝐋  𝐁 𝐄  𝐁 𝐀 𝐂 𝐊") == "I'LL BE BACK"
   expect cleaned("𝐑 𝐎 𝐂 𝐊&𝐑 𝐎 𝐋 𝐋") == "ROCK&ROLL"
   expect cleaned("𝐘 𝐄 𝐀 𝐑  𝟐 𝟎 𝟐 𝟕") == "YEAR 2027"
+}
+
+const rounds = 5_000
+
+fn one_of(choices: Str, edit rng: random.Rng) -> Text {
+  chars = choices.char_list()
+  "{chars[rng.below(chars.size)]}"
+}
+
+fn tied_number(marks: Str, edit rng: random.Rng) -> Text {
+  groups = List.filled_by(2 + rng.below(2), _ => "{rng.below(10)}")
+  groups.join(one_of(marks, edit rng))
+}
+
+fn spaced_out(word: Str) -> Text { word.char_list().map(c => "{c}").join(" ") }
+
+// Each piece is given as it's typed, and as it reads. A writer leaves a wider gap between pieces.
+fn random_piece(edit rng: random.Rng) -> (Text, Text) {
+  word = ["the", "sos", "ten", "those"][rng.below(4)]
+  number = tied_number(".,:/-&_•", edit rng)
+  letters = "{one_of("aest", edit rng)}{one_of("'&.•", edit rng)}{one_of("aest", edit rng)}"
+  match rng.below(5) {
+    0 => ("{spaced_out(word)} {number} {spaced_out(word)}", "{word} {number} {word}")
+    1 => ("7 {number} {number} 2", "7 {number} {number} 2")
+    2 => ("{letters} {spaced_out(word)}", "{letters} {word}")
+    3 => ("{letters} t", "{letters}t")
+    else => ("{spaced_out(word)} {letters} {spaced_out(word)}", word + letters + word)
+  }
+}
+
+test "a spaced-out sentence comes back with its own words and numbers, in every alphabet" {
+  alphabet = alphabets.all[each(0..alphabets.all.size)]
+  var rng = random.new(21)
+  for _ in 0..rounds / 5 {
+    pieces = List.filled_by(1 + rng.below(3), _ => random_piece(edit rng))
+    source = decorated("t h e  {pieces.map(piece => piece.0).join("  ")}  t h e", alphabet)
+    check(cleaned(source) == "the {pieces.map(piece => piece.1).join(" ")} the", source)
+  }
+}
+
+// The first of these reads some of the flipped digits as letters.
+const with_eastern = Cleaner(
+  [Alphabet { style: "eastern", fancy: "ㄥㄣϛ", plain: "LHS" }] + alphabets.all
+) catch e {
+  panic("{e}")
+}
+
+fn count_spaced_apart(text: Str) -> Int {
+  text.replace("\u{200b}", " ").replace("\u{3000}", " ").words().count()
+}
+
+test "no tied number runs into another, whatever ties it and whatever spaces part them" {
+  alphabet = alphabets.all[each(0..alphabets.all.size)]
+  var rng = random.new(22)
+  for _ in 0..rounds / 5 {
+    var typed = "t h e", count = 1
+    for at in 0..1 + rng.below(5) {
+      typed.add(
+        List.filled_by(1 + rng.below(2), _ => one_of(" \u{200b}\u{3000}", edit rng)).join("")
+      )
+      is_lone = at % 2 == 1 and rng.below(2) == 0
+      typed.add(
+        if is_lone { "{rng.below(10)}" } else { tied_number(".,:/-+×\u{2044}%★😀", edit rng) }
+      )
+      count += 1
+    }
+
+    source = decorated(typed, alphabet)
+    for by in [helpers.cleaner, with_eastern] {
+      check(count_spaced_apart(cleaned(source, by)) == count, source)
+    }
+  }
 }
