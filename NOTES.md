@@ -13,7 +13,8 @@
 
 1. My formulas survive: a lone styled letter beside a mathematical operator is kept. In a flipped
    word's exponent, it moves with that word and is still raised.
-2. My numbers keep their value: a raised digit after a number is never merged into it.
+2. My numbers keep their value: a raised digit after a number is never merged into it. No space is
+   dropped from beside a number such as 7.5, 1/2 or 6-4 so that it touches another number.
 3. Words and numbers in a real script stay untouched, even if a table borrows their characters. The
    limit is a word that can't be told from upside-down text, such as the French `ou` (see below). The
    exceptions are a single letter that a flipped table has, and letters that are such a table's digits.
@@ -86,6 +87,10 @@ result is judged too, and marks come off until it shows no more decoration.
 - Letters that are two or more spaces apart are separate words. In a phrase that's all spaced out, such
   a gap becomes one space. A zero-width space counts as a space. A space that carries an accent or an
   emoji is never dropped.
+- The rules for tied digits and letters (README.md) go by reading order in flipped text, and by what the
+  phrase's table reads. The space that they keep may be a zero-width one, if the gap has no other. A
+  letter that's tied to a digit is neither. The row after tied letters may be any three lone letters or
+  digits of the phrase's alphabet, fancy or not. The lone letter before them may be plain.
 - A lone accented Latin letter, among or one space from three or more spaced-out fancy letters that read
   as Latin, is closed up with them, unless a longer word is one space beyond it.
 - A lone letter at the end of a phrase is kept if it could join a row of lone letters next to it. So

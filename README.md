@@ -57,6 +57,12 @@ as in `𝐈 𝐚𝐦 𝐚 𝐜𝐚𝐭` and `noʎ ǝʌol I`, unless it's a lone 
 more rules, which come below. There's no dictionary, so these are the limits:
 
 - Plain letters that are spaced out, as in `h e l l o`, are kept, since they could be a list.
+- In a phrase that's all spaced out, digits that one punctuation mark or symbol ties together keep the
+  space on each side, so `𝐒 𝐈 𝐙 𝐄 𝐒  𝟕 𝟕.𝟓 𝟖` gives `SIZES 7 7.5 8`. Letters that are tied so keep the space
+  before a row of three or more, unless a lone letter comes one space before them. So `𝐈'𝐦 𝐁 𝐀 𝐂 𝐊` gives
+  `I'm BACK`, and `𝐑 𝐎 𝐂 𝐊&𝐑 𝐎 𝐋 𝐋` gives `ROCK&ROLL`. The price is that a spaced-out 19.99 or O'BRIEN isn't
+  fully closed up: `𝐎 𝐍 𝐋 𝐘  𝟏 𝟗.𝟗 𝟗` gives `ONLY 1 9.9 9`, and `𝐎'𝐁 𝐑 𝐈 𝐄 𝐍` gives `O'B RIEN`. And
+  `𝐇 𝐄 𝐘 𝐈'𝐦` can't be told from `𝐌 𝐀 𝐑 𝐘'𝐒`, so it gives `HEYI'm`.
 - A hyphen counts as an operator, as `/ * | ‖ ~ · –` and plain arrows do, unless it ties a letter to a
   word of three letters or more (`𝐗-𝐫𝐚𝐲`) or is a list's bullet. So `𝑥-𝑎𝑥𝑖𝑠` loses its `𝑥` to a span. And
   `𝐂++ 𝐫𝐨𝐜𝐤𝐬` keeps its `𝐂`, which is beside an operator.

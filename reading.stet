@@ -8,6 +8,7 @@ import ./phrases { Phrase }
 import ./promises
 import ./spans { Replacement }
 import ./tables { AlphabetId, Tables }
+import ./ties
 
 // Neighboring glyphs in one alphabet, which get one span.
 data Run { first: Size, end: Size, alphabet: AlphabetId }
@@ -168,6 +169,7 @@ fn gaps_to_drop(phrase: Phrase, line: Line, tables: Tables) -> Set<Int> {
   if not words.all(word => word.is_spaced or word.end == word.first + 1) { return dropped }
   if not words.any(word => word.is_spaced and not line.is_divided(word)) { return dropped }
 
+  alphabet = phrase.alphabet else return dropped
   for gap_number in phrase.first + 1..phrase.end {
     if [gap_number - 1, gap_number].any(at => line.is_divided(line.words[at])) { continue }
 
@@ -176,7 +178,15 @@ fn gaps_to_drop(phrase: Phrase, line: Line, tables: Tables) -> Set<Int> {
     is_inside_word = gap.size == 1
       and [first - 1, first + 1].all(at => written_in(line.glyphs[at], phrase, tables) is not none)
     if gap.all(glyph => glyph.is_blank()) {
-      kept = if is_inside_word { none } else { gap.find_where(glyph => glyph.base != '\u{200b}') }
+      visible = gap.find_where(glyph => glyph.base != '\u{200b}')
+      kept: Size? = if ties.ends_tied_word(gap_number, alphabet, line, tables) {
+        visible else 0
+      } else if is_inside_word {
+        none
+      } else {
+        visible
+      }
+
       for at in 0..gap.size {
         if kept != at { dropped.add(first + at) }
       }

@@ -266,7 +266,7 @@ fn is_fancy_single(line: Line, at: Size) -> Bool {
 }
 
 // Whether a word is one glyph that stands free, as the s of it's doesn't.
-fn is_lone(line: Line, at: Size) -> Bool {
+pub fn is_lone(line: Line, at: Size) -> Bool {
   word = line.words[at]
   word.end == word.first + 1 and is_parted(line, at) and is_parted(line, at + 1)
 }
@@ -355,7 +355,7 @@ fn is_one_divider(gap: [Glyph], tables: Tables) -> Bool {
   gap is [only] and not only.is_operator_itself() and only.is_divider(tables)
 }
 
-fn is_one_space(gap: [Glyph]) -> Bool { gap is [only] and only.is_blank() }
+pub fn is_one_space(gap: [Glyph]) -> Bool { gap is [only] and only.is_blank() }
 
 // Two letters in a row are too common, as in 𝑥 𝑦, and a row of digits is a list of numbers. An
 // alphabet's ordinary letters count for less, as the three of o l l ǝ ɥ do.

@@ -1,0 +1,100 @@
+// Tells where a mark that ties letters or digits together shows that a word ends, in a phrase
+// that's all spaced out. A `step` is 1 to go right, or -1 to go left.
+
+import ./characters { Role }
+import ./lines { Line }
+import ./spacing
+import ./tables { AlphabetId, Tables }
+
+const shortest_row = 3
+
+// Whether a gap is beside a number such as 7.5, or between a word such as I'm and a row.
+pub fn ends_tied_word(gap_number: Size, alphabet: AlphabetId, line: Line, tables: Tables) -> Bool {
+  proved require 0 < gap_number < line.words.size and alphabet < tables.alphabets.size
+
+  claim never panics
+  claim terminates
+
+  step = if tables.is_flipped(alphabet) { -1 } else { 1 }
+  (before, after) = if step > 0 {
+    (gap_number - 1, gap_number)
+  } else {
+    (gap_number, gap_number - 1)
+  }
+
+  if is_tied(before, -step, :digit, alphabet, line, tables)
+      or is_tied(after, step, :digit, alphabet, line, tables) {
+    return true
+  }
+
+  var first = before
+  while is_tied(first, -step, :letter, alphabet, line, tables) {
+    decreases if step > 0 { first } else { line.words.size - first }
+
+    first -= step
+  }
+
+  // After a lone letter, they're the middle of a longer word, as in R O C K&R O L L.
+  first != before
+    and starts_row(after, step, alphabet, line, tables)
+    and not is_beside_lone_letter(first, -step, alphabet, line, tables)
+}
+
+// Whether a word is one letter or digit, which one mark ties to another of that `role`.
+fn is_tied(
+  at: Size,
+  step: Int,
+  role: Role,
+  alphabet: AlphabetId,
+  line: Line,
+  tables: Tables,
+) -> Bool {
+  word = line.words[at]
+  word.end == word.first + 1
+    and line.words.get(at + step) is not none
+    and line.gap(max(at, at + step)) is [mark]
+    and mark.role is not :space | :tab
+    and [word.first, word.first + 2 * step].all(
+      side => role_at(side, alphabet, line, tables) == role
+    )
+}
+
+// Tables may disagree on whether a character is a letter or a digit, so the phrase's own decides.
+fn role_at(at: Size, alphabet: AlphabetId, line: Line, tables: Tables) -> Role {
+  glyph = line.glyphs[at]
+  reading = tables.reading(alphabet, glyph.base) else return glyph.role
+  characters.role_of(reading)
+}
+
+// Ordinary letters count here as fancy ones do, since the phrase is known to be spaced out.
+fn starts_row(first: Size, step: Int, alphabet: AlphabetId, line: Line, tables: Tables) -> Bool {
+  for count in 0..shortest_row {
+    at = first + count * step
+    word = line.words.get(at) else return false
+    if count > 0 and not spacing.is_one_space(line.gap(max(at, at - step))) { return false }
+    if word.is_spaced { return not line.is_divided(word) }
+
+    glyph = line.glyphs[word.first]
+    if not spacing.is_lone(line, at) or not (glyph.is_in(alphabet, tables) or glyph.is_accented()) {
+      return false
+    }
+  }
+
+  true
+}
+
+// Whether a word is one letter, and one space from another that stands free or is in a row.
+fn is_beside_lone_letter(
+  at: Size,
+  step: Int,
+  alphabet: AlphabetId,
+  line: Line,
+  tables: Tables,
+) -> Bool {
+  word = line.words[at]
+  neighbor = line.words.get(at + step) else return false
+  word.end == word.first + 1
+    and spacing.is_one_space(line.gap(max(at, at + step)))
+    and (spacing.is_lone(line, at + step) or (neighbor.is_spaced and not line.is_divided(neighbor)))
+    and role_at(word.first + 2 * step, alphabet, line, tables) is :letter
+}
