@@ -1,7 +1,11 @@
 // Circled digits that number a list's items, beside other digits.
 
-import ../plainly { Span }
+import random
+import unicode
+import ../alphabets
+import ../plainly { Alphabet, Cleaner, Span }
 import ./helpers { cleaned, cleaner, is_kept }
+import ./rules { check, random_text, split_pieces }
 
 test "a circled digit isn't merged into the number after it" {
   expect cleaned("①５００円") == "①500円"
@@ -23,3 +27,67 @@ test "a circled digit isn't merged into the number after it" {
 }
 
 test "it stays even among circled words" { expect cleaned("ⓣⓞⓟ ①0") == "top ①0" }
+
+const rounds = 20_000
+
+// Generators often leave the zero of a circled alphabet plain.
+const with_zero = Alphabet { style: "circled", fancy: "ⓐⓑ①②❶0𝟓", plain: "ab12105" }
+const flipped = Alphabet { ..with_zero, style: "flipped", is_flipped: true }
+
+const cleaners = [alphabets.all, [with_zero] + alphabets.all, [flipped] + alphabets.all].map(
+  set => Cleaner(set) catch e { panic("{e}") }
+)
+
+const numbers: List<Text> = split_pieces("0;50;𝟓;𝟓𝟎;５００;½;๒;ϛㄣ;0:ㄥ;𝟓𝐚;3days;3ᴅᴀʏs")
+
+test "circled digits stay if they touch another digit, whatever is around them" {
+  set_time_limit(120s)
+  var rng = random.new(31)
+  for round in 0..rounds {
+    circled = ["①", "②", "❶", "①②"][rng.below(4)]
+    number = numbers[rng.below(numbers.size)]
+    is_first = rng.below(2) == 0 or unicode.is_letter(number.char_list().reversed()[0])
+    around = [random_text(edit rng), "ⓐⓑ", "ⓐⓑ ", " ⓐⓑ", " ǝɥʇ"]
+    before = around[rng.below(5)] + if is_first { "" } else { number }
+    source = "{before}{circled}{if is_first { number } else { "" }}{around[rng.below(5)]}"
+
+    by = cleaners[round % cleaners.size]
+    result = by.clean(source)
+    end = before.size + circled.size
+    check(
+      result.spans.all(span => span.source_end <= before.size or end <= span.source_start),
+      source,
+    )
+    check(is_kept(result.text, by), source)
+  }
+}
+
+test "closing up never brings a circled digit up to one that isn't circled" {
+  set_time_limit(120s)
+  var rng = random.new(32)
+  for round in 0..rounds {
+    gap = [" ", "\u{200b}", "\u{200b}\u{200b}", "•"][rng.below(4)]
+    pieces = List.filled_by(rng.below(5), _ => ["ⓐ", "①", "②", "0", "𝟓", "7"][rng.below(6)])
+    row = ["ⓐ", "ⓑ", "ⓐ"].join(gap)
+    source = ([row] + pieces + [row]).join(gap)
+
+    // Each digit here shows by its value whether it was circled.
+    text = cleaned(source, cleaners[round % cleaners.size]).replace("①", "1").replace("②", "2")
+    for circled in "12".chars {
+      for other in "057𝟓".chars {
+        check(
+          not text.contains("{circled}{other}") and not text.contains("{other}{circled}"),
+          source,
+        )
+      }
+    }
+  }
+}
+
+test "what follows them is cleaned as it would be by itself" {
+  lead = each("", "ⓣⓞⓟ ", "𝐓𝐨𝐩 ", "商品")
+  rest = each(
+    numbers[..7] + split_pieces("𝟓𝐚;𝟑days;3ᴅᴀʏs;𝟓 𝐜𝐚𝐭𝐬;𝟓.𝟓𝟎;𝟓𝐱 = 𝟏;𝟓 𝟎 𝟎  𝐘 𝐄 𝐍;５００②３００")
+  )
+  expect cleaned("{lead}①{rest}") == "{cleaned(lead)}①{cleaned(rest)}"
+}
