@@ -14,7 +14,8 @@
 1. My formulas survive: a lone styled letter beside a mathematical operator is kept. In a flipped
    word's exponent, it moves with that word and is still raised.
 2. My numbers keep their value: a raised digit after a number is never merged into it. No space is
-   dropped from beside a number such as 7.5, 1/2 or 6-4 so that it touches another number.
+   dropped from beside a number such as 7.5, 1/2 or 6-4 so that it touches another number. A circled
+   digit is never joined to one that isn't circled.
 3. Words and numbers in a real script stay untouched, even if a table borrows their characters. The
    limit is a word that can't be told from upside-down text, such as the French `ou` (see below). The
    exceptions are a single letter that a flipped table has, and letters that are such a table's digits.
@@ -76,8 +77,13 @@ result is judged too, and marks come off until it shows no more decoration.
 - Everyday Latin letters (`é`, `ı`, `ɔ`, `ǝ`) and symbols (`∀`, `€`) never show decoration by themselves.
 - A word whose fancy letters are all phonetic ones is too doubtful to clean by itself, if its line has
   a slash or a square bracket on each side of it.
-- A raised or lowered number is only cleaned with a raised or lowered word. A circled digit straight
-  after an ordinary one is kept.
+- A raised or lowered number is only cleaned with a raised or lowered word.
+- Circled digits stay beside any other digit, even `½`, `²` or a script's own. After one, they keep their
+  whole word, unless another comes next. A row ends between the two kinds, and a gap there is never
+  closed up. Black circles such as `❶` count as circled.
+- A word that starts with such circled digits is still beside an operator that comes before them. It's kept
+  if a table that has its fancy letters is flipped, or reads the digit after them as a letter. Cleaning
+  it could leave `①hello`, and rule 4 outranks that.
 - Accents stay on their letters, and nothing is normalized. A cleaned letter loses its emoji selector.
   Flags are kept, even if a table has their halves. A keycap is an emoji, and not a digit.
 - Fancy punctuation, such as `！` or `¡`, is only cleaned inside a phrase or at its ends. It stays at the

@@ -75,6 +75,10 @@ more rules, which come below. There's no dictionary, so these are the limits:
   and `ß` don't count as accented.
 - Raised or lowered letters that touch a word are kept, since `1ˢᵗ` can't be told from a power, or from
   a sound such as `pʰ`. Raised Cyrillic letters count as any others do, and not as a real script.
+- Circled digits that touch a digit that isn't circled are kept, since they number a list or mark a
+  footnote. If they come first, the rest of the word is judged without them, and starts a new phrase. So
+  `①５００円` gives `①500円`, and `ⓣⓞⓟ ①0` gives `top ①0`. But an upside-down word or number that touches them
+  is kept, as in `①ϛㄣ`, and the digit after them is in no row, so `①𝟓•𝐃•𝐀•𝐘` gives `①5•DAY`.
 - Decoration that's drawn wholly from one real script, such as `тнє` for "the", is kept, even among
   other decoration.
 - An operator isn't one in an upside-down word that has a borrowed letter, such as `ʇɹ∀`. So the `𝐱` of

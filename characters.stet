@@ -86,6 +86,12 @@ const living_letters = "ɓƁɔƆɖƉɗƊɛƐəƏǝƎƒƑɣƔɨƗɩƖƙƘɲƝʉɄ
 
 fn is_enclosed(c: Char) -> Bool { c is '①'..='⓿' | '❶'..='➓' | '\u{1f100}'..='\u{1f1ff}' }
 
+// These are black on white or white on black, and leave out those in brackets, such as ⑴.
+pub fn is_circled_number(c: Char) -> Bool {
+  c is '①'..='⑳' | '⓪'..='⓿' | '❶'..='➓' | '\u{1f10b}' | '\u{1f10c}'
+    or c is '\u{3248}'..='\u{324f}' | '㉑'..='㉟' | '㊀'..='㊉' | '㊱'..='㊿'
+}
+
 pub fn is_accented_latin(c: Char) -> Bool {
   not is_ascii(c) and script_of(c) is :latin and unicode.nfd("{c}").char_count() > 1
 }

@@ -2,6 +2,7 @@
 
 import unicode { Script }
 import ./characters
+import ./circled
 import ./exponents
 import ./lettering { Lettering, Styled, alphabet_of, lettering_of }
 import ./lines { Glyph, Line, Word }
@@ -54,14 +55,17 @@ pub fn judge_words(line: Line, tables: Tables) -> List<Judged> {
     fill_with_letters(edit letters, line.glyphs_of(word))
     if word.is_spaced { letters.retain(glyph => not glyph.is_accented()) }
     prove letters == letters_of(word, line)
+    letters.retain(glyph => not glyph.is_list_number)
     alphabet = alphabet_of(letters, word.is_spaced, tables)
     alphabets.push(alphabet)
     letterings.push(lettering_of(letters, alphabet, tables))
+    proof lettering.list_numbers_hide_nothing(letterings[at], letters_of(word, line))
   }
 
   surroundings = surroundings_in(line, letterings)
   var judged = List.filled_by(line.words.size, at => {
-    verdict = verdict_on(letterings[at], surroundings[at])
+    is_held = circled.holds_word(line.words[at], line, tables)
+    verdict = if is_held { Verdict.kept } else { verdict_on(letterings[at], surroundings[at]) }
     Judged {
       verdict,
       alphabet: alphabets[at],
@@ -226,6 +230,7 @@ fn may_be_notation(word: Word, line: Line) -> Bool {
   glyphs = line.glyphs_of(word)
   word.level.is_small()
     or lettering.has_marker_after_number(glyphs)
+    or circled.meets_other_digit(word, line)
     or glyphs.any(glyph => glyph.role is :letter and glyph.origin() == :styled)
 }
 

@@ -67,7 +67,7 @@ pub fn is_written_in(word: [Glyph], is_spaced: Bool, alphabet: AlphabetId, table
     and (is_styled(word, alphabet, tables) or can_spell(word, alphabet, tables))
 }
 
-fn has_fancy_letters(word: [Glyph], alphabet: AlphabetId, tables: Tables) -> Bool {
+pub fn has_fancy_letters(word: [Glyph], alphabet: AlphabetId, tables: Tables) -> Bool {
   word.all(glyph => not glyph.is_fancy() or glyph.is_in(alphabet, tables))
 }
 

@@ -14,7 +14,11 @@ pub data Glyph {
   role: Role,
   level: Level,
   fancy: Fancy?,
-}
+
+  // It's one of some circled digits that come straight before a digit that isn't circled, as in
+  // ①500. It stays, and its word is judged as if it weren't there.
+  is_list_number: Bool = false,
+} where not is_list_number or (role is :digit and characters.is_circled_number(base))
 
 // The glyphs from `first` up to but not including `end`. Those of a spaced word include its spaces
 // or dividers, and any accented letters, which are on the baseline even if the rest of it isn't.
@@ -46,6 +50,17 @@ pub fn Line.new(text: Str, offset: Size, tables: Tables) -> Line {
     glyphs.push(Glyph(cluster, start, tables))
     start += cluster.size
     rest = rest[cluster.size..]
+  }
+
+  for at in reverse 1..glyphs.size {
+    if glyphs[at - 1].is_circled_digit() {
+      next = glyphs[at]
+      glyphs[at - 1].is_list_number = if next.is_circled_digit() {
+        next.is_list_number
+      } else {
+        next.role is :digit
+      }
+    }
   }
 
   words = find_words(glyphs)
@@ -101,6 +116,10 @@ pub fn Glyph.is_fancy(self) -> Bool { @fancy is not none }
 pub fn Glyph.origin(self) -> Origin? { @fancy?.origin }
 
 pub fn Glyph.reading(self) -> Char { @fancy?.reading else @base }
+
+pub fn Glyph.is_circled_digit(self) -> Bool {
+  @role is :digit and characters.is_circled_number(@base)
+}
 
 // Whether it's a space with nothing to see on it, such as an accent, so that it can be dropped.
 pub fn Glyph.is_blank(self) -> Bool {

@@ -343,7 +343,8 @@ fn is_on_or_no(word: [Glyph]) -> Bool {
 }
 
 // Whether one phrase can hold the words on both sides of a gap. An upside-down phrase has to go on
-// past an operator, or its two sides would come out in the wrong order.
+// past an operator, or its two sides would come out in the wrong order. A list number that stays
+// fancy starts a new phrase.
 fn can_cross(
   gap_number: Size,
   alphabet: AlphabetId,
@@ -352,7 +353,9 @@ fn can_cross(
   tables: Tables,
 ) -> Bool {
   gap = line.gap(gap_number)
+  next = line.glyphs[line.words[gap_number].first]
   level_at(gap_number - 1, line, judged) == level_at(gap_number, line, judged)
+    and not (next.is_list_number and next.is_fancy())
     and not gap.any(glyph => glyph.role is :tab)
     and (tables.is_flipped(alphabet) or not gap.any(glyph => glyph.role is :operator))
 }

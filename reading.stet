@@ -1,6 +1,7 @@
 // Reads a decorated phrase as plain text.
 
 import ./characters
+import ./circled
 import ./edges { Operands, border }
 import ./judge { Judged, is_operand }
 import ./lines { Glyph, Line }
@@ -166,7 +167,7 @@ fn gaps_to_drop(phrase: Phrase, line: Line, tables: Tables) -> Set<Int> {
   // If the whole phrase is spaced out, as 𝐈  𝐚 𝐦  𝐡 𝐞 𝐫 𝐞 is, then so are its short words, and it
   // takes a wider gap to part two words. Dividers say nothing about that, since any space ends
   // their row.
-  if not words.all(word => word.is_spaced or word.end == word.first + 1) { return dropped }
+  if not words.all(word => word.is_spaced or is_single(line.glyphs_of(word))) { return dropped }
   if not words.any(word => word.is_spaced and not line.is_divided(word)) { return dropped }
 
   alphabet = phrase.alphabet else return dropped
@@ -179,13 +180,9 @@ fn gaps_to_drop(phrase: Phrase, line: Line, tables: Tables) -> Set<Int> {
       and [first - 1, first + 1].all(at => written_in(line.glyphs[at], phrase, tables) is not none)
     if gap.all(glyph => glyph.is_blank()) {
       visible = gap.find_where(glyph => glyph.base != '\u{200b}')
-      kept: Size? = if ties.ends_tied_word(gap_number, alphabet, line, tables) {
-        visible else 0
-      } else if is_inside_word {
-        none
-      } else {
-        visible
-      }
+      must_part = ties.ends_tied_word(gap_number, alphabet, line, tables)
+        or circled.parts_digits(gap_number, line)
+      kept: Size? = if must_part { visible else 0 } else if is_inside_word { none } else { visible }
 
       for at in 0..gap.size {
         if kept != at { dropped.add(first + at) }
@@ -195,6 +192,8 @@ fn gaps_to_drop(phrase: Phrase, line: Line, tables: Tables) -> Set<Int> {
 
   dropped
 }
+
+fn is_single(word: [Glyph]) -> Bool { word.count(glyph => not glyph.is_list_number) == 1 }
 
 // A run goes on over spaces and punctuation, and stops at a letter that was left plain on purpose.
 fn runs_in(
@@ -239,7 +238,7 @@ fn runs_in(
     is_closed_up = glyph.is_accented() and (dropped.has(at - 1) or dropped.has(at + 1))
     written = if is_closed_up { phrase.alphabet } else { written_in(glyph, phrase, tables) }
     alphabet = written else {
-      if glyph.role is :letter { is_open = false }
+      if glyph.role is :letter or glyph.is_list_number { is_open = false }
       continue
     }
 
@@ -261,6 +260,8 @@ fn runs_in(
 }
 
 fn written_in(glyph: Glyph, phrase: Phrase, tables: Tables) -> AlphabetId? {
+  if glyph.is_list_number { return none }
+
   alphabet = phrase.alphabet else return glyph.fancy?.alphabet
   if glyph.is_in(alphabet, tables) { return alphabet }
 

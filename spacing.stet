@@ -3,6 +3,7 @@
 part proofs/spacing
 
 import ./characters { Level }
+import ./circled
 import ./lines { Glyph, Line, Word }
 import ./tables { AlphabetId, Tables }
 
@@ -318,6 +319,7 @@ fn goes_on(gap_number: Size, next: Size, kind: Letters, line: Line, tables: Tabl
     and (is_listed(next, kind, line, tables)
       or (kind.has_accents and line.glyphs[line.words[next].first].is_accented()))
     and not (tables.is_flipped(kind.alphabet) and line.is_name(next))
+    and not circled.parts_digits(gap_number, line)
 }
 
 fn is_listed(at: Size, kind: Letters, line: Line, tables: Tables) -> Bool {

@@ -91,3 +91,9 @@ test "what follows them is cleaned as it would be by itself" {
   )
   expect cleaned("{lead}①{rest}") == "{cleaned(lead)}①{cleaned(rest)}"
 }
+
+test "a word stays whole if cleaning could put a letter straight after its circled digits" {
+  expect cleaned("①00:ㄥ ʇɐ ǝɯ ʇǝǝɯ") == "①00:ㄥ meet me at"
+  leet = Cleaner([alphabets.circled, Alphabet { style: "leet", fancy: "𝐚𝐬𝐲3", plain: "asye" }])
+  expect is_kept("①3𝐚𝐬𝐲", leet)
+}
