@@ -95,8 +95,9 @@ result is judged too, and marks come off until it shows no more decoration.
   emoji is never dropped.
 - The rules for tied digits and letters (README.md) go by reading order in flipped text, and by what the
   phrase's table reads. The space that they keep may be a zero-width one, if the gap has no other. A
-  letter that's tied to a digit is neither. The row after tied letters may be any three lone letters or
-  digits of the phrase's alphabet, fancy or not. The lone letter before them may be plain.
+  letter that's tied to a digit or to a longer word is neither, so `Note:𝐒 𝐀 𝐋 𝐄` gives `Note:SALE`. The row
+  after tied letters may be any three lone letters or digits of the phrase's alphabet, fancy or not. The
+  lone letter before them may be plain.
 - A lone accented Latin letter, among or one space from three or more spaced-out fancy letters that read
   as Latin, is closed up with them, unless a longer word is one space beyond it.
 - A lone letter at the end of a phrase is kept if it could join a row of lone letters next to it. So

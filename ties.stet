@@ -28,7 +28,7 @@ pub fn ends_tied_word(gap_number: Size, alphabet: AlphabetId, line: Line, tables
   }
 
   var first = before
-  while is_tied(first, -step, :letter, alphabet, line, tables) {
+  while is_tied(first, -step, :letter, alphabet, line, tables) and is_single(first - step, line) {
     decreases if step > 0 { first } else { line.words.size - first }
 
     first -= step
@@ -50,7 +50,7 @@ fn is_tied(
   tables: Tables,
 ) -> Bool {
   word = line.words[at]
-  word.end == word.first + 1
+  is_single(at, line)
     and line.words.get(at + step) is not none
     and line.gap(max(at, at + step)) is [mark]
     and mark.role is not :space | :tab
@@ -58,6 +58,8 @@ fn is_tied(
       side => role_at(side, alphabet, line, tables) == role
     )
 }
+
+fn is_single(at: Size, line: Line) -> Bool { line.glyphs_of(line.words[at]).size == 1 }
 
 // Tables may disagree on whether a character is a letter or a digit, so the phrase's own decides.
 fn role_at(at: Size, alphabet: AlphabetId, line: Line, tables: Tables) -> Role {
@@ -83,7 +85,7 @@ fn starts_row(first: Size, step: Int, alphabet: AlphabetId, line: Line, tables: 
   true
 }
 
-// Whether a word is one letter, and one space from another that stands free or is in a row.
+// Whether a letter is one space from another, which stands free or is in a row.
 fn is_beside_lone_letter(
   at: Size,
   step: Int,
@@ -91,10 +93,9 @@ fn is_beside_lone_letter(
   line: Line,
   tables: Tables,
 ) -> Bool {
-  word = line.words[at]
   neighbor = line.words.get(at + step) else return false
-  word.end == word.first + 1
-    and spacing.is_one_space(line.gap(max(at, at + step)))
+  facing = if step > 0 { neighbor.first } else { neighbor.end - 1 }
+  spacing.is_one_space(line.gap(max(at, at + step)))
     and (spacing.is_lone(line, at + step) or (neighbor.is_spaced and not line.is_divided(neighbor)))
-    and role_at(word.first + 2 * step, alphabet, line, tables) is :letter
+    and role_at(facing, alphabet, line, tables) is :letter
 }

@@ -30,6 +30,11 @@ test "a spaced-out word with a mark in it is closed up, and so are digits with n
   expect cleaned("𝐘 𝐄 𝐀 𝐑  𝟐 𝟎 𝟐 𝟕") == "YEAR 2027"
 }
 
+test "a row's first letter isn't tied to a longer word that only a mark parts it from" {
+  expect cleaned("Note:𝐒 𝐀 𝐋 𝐄") == "Note:SALE"
+  expect cleaned("𝐁•𝐈•𝐆★𝐒 𝐀 𝐋 𝐄") == "BIG★SALE"
+}
+
 const rounds = 5_000
 
 fn one_of(choices: Str, edit rng: random.Rng) -> Text {
