@@ -1,4 +1,5 @@
 import unicode
+import ../alphabets
 import ../plainly { Alphabet, Cleaner }
 import ./helpers { cleaned, is_kept, spans_of }
 
@@ -105,4 +106,23 @@ test "decoration that touches a script with no spaces is cleaned, unless it's bo
   expect cleaned("你好ollǝɥ你好") == "你好hello你好"
   expect cleaned("你㋐㋑", Cleaner([Alphabet { style: "odd", fancy: "㋐㋑", plain: "ab" }]))
     == "你ab"
+}
+
+const mixed_scripts = Alphabet {
+  style: "lookalike",
+  fancy: "αв¢∂єƒgнιנкℓмησρqяѕтυνωχуz",
+  plain: "abcdefghijklmnopqrstuvwxyz",
+}
+
+const with_mixed_scripts = Cleaner(alphabets.all + [mixed_scripts]) catch e { panic("{e}") }
+
+test "a row stays whole if one of its letters is from a script that its line is written in" {
+  source = each("от α к ω", "от α•к•ω", "если ρ в σ раз больше", "привет н є ℓ ℓ σ")
+  expect is_kept(source, with_mixed_scripts)
+}
+
+test "on any other line it's read, and so is a word that isn't spaced out" {
+  expect cleaned("say н є ℓ ℓ σ", with_mixed_scripts) == "say hello"
+  expect cleaned("привет\nн є ℓ ℓ σ", with_mixed_scripts) == "привет\nhello"
+  expect cleaned("привет нєℓℓσ", with_mixed_scripts) == "привет hello"
 }
