@@ -185,11 +185,12 @@ pub spec fn word_must_stay(
   // A flipped span may carry an exponent along, but `reading_of` doesn't let it change one.
   if is_flipped and leads_up_to_word(glyphs, first) { return false }
 
-  // A word of one letter may be part of a row that's spaced out.
+  // A word of one letter may be part of a row that's spaced out, unless it's plainly a real one.
   word = glyphs[first..end]
   (is_lone_letter(word) and is_beside_operator(glyphs, first, end))
     or is_exponent(glyphs, first)
     or (word.size > 1 and is_plain(word, tables))
+    or (not is_flipped and is_real(word, glyphs, tables))
     or (word.size > 1
       and is_foreign(word)
       and not (is_flipped and may_be_digits(word, glyphs, tables)))
@@ -311,6 +312,11 @@ pub spec fn is_foreign(word: [Glyph]) -> Bool {
       and script_of(glyph.base) is not :latin | :common
       and script_of(glyph.base) == script_of(word[0].base)
   }
+}
+
+// It's foreign, and its line has a letter of the same script that no table lists.
+pub spec fn is_real(word: [Glyph], glyphs: [Glyph], tables: Tables) -> Bool {
+  is_foreign(word) and has_writing_in(script_of(word[0].base), glyphs, tables)
 }
 
 // The one exception for a foreign word, in a flipped phrase. It's all letters that a flipped table
