@@ -20,7 +20,10 @@
    limit is a word that can't be told from upside-down text, such as the French `ou` (see below). The
    exceptions are a single letter that a flipped table has, and letters that are such a table's digits.
    Both need a phrase in that table beside them, and a line with no letter of their script that no
-   table lists. They never cover a script's own digits. A real word may lose an overlay, and nothing else.
+   table lists. They never cover a script's own digits. A table that isn't flipped leaves even a word of
+   one letter untouched, if its line has a letter of that script that no table lists. On any other line
+   it may be closed up into a row, as an accented Latin letter may on any line. A real word may lose an
+   overlay, and nothing else.
 4. Cleaning the result again changes nothing.
 5. Every style span points to the text that it came from.
 6. Nothing changes without my being told: outside the spans of both lists, the result is my text, byte
@@ -57,6 +60,8 @@ result is judged too, and marks come off until it shows no more decoration.
 - Raised or lowered letters that touch a word, or a sign such as `∑` or `∫` before them, are never made
   plain. Raised and lowered Cyrillic letters count as other raised and lowered ones do, and not as
   words of a real script.
+- A row that stays for a real letter cuts its phrase. That letter may be one that a table lists as its own
+  reading, or a script's own digit, but not a styled form such as `ᵠ` or `㋐`.
 - Decoration that's drawn wholly from one real script is kept, even among other decoration.
 - A word of ordinary letters is upside down if it's between flipped words, or if its whole clause can
   be read upside down, unless it's one of some twenty common English words (phrases.stet), written

@@ -81,6 +81,10 @@ more rules, which come below. There's no dictionary, so these are the limits:
   is kept, as in `①ϛㄣ`, and the digit after them is in no row, so `①𝟓•𝐃•𝐀•𝐘` gives `①5•DAY`.
 - Decoration that's drawn wholly from one real script, such as `тнє` for "the", is kept, even among
   other decoration.
+- A row stays whole if one of its letters is from a script other than Latin, and its line has a letter of
+  that script that no table lists, unless the row's table is flipped. So with a table of lookalikes,
+  `от α к ω` is kept, and so is `привет н є ℓ ℓ σ`. On any other line a real word of one letter is closed up
+  with the row around it, so `α к ω` by itself gives `akw`.
 - An operator isn't one in an upside-down word that has a borrowed letter, such as `ʇɹ∀`. So the `𝐱` of
   `𝐭𝐚𝐤𝐞 𝐱 ⊥ʌ` is cleaned, though `⊥ʌ` stays.
 
@@ -277,6 +281,8 @@ terms. Nothing relies on a check at run time.
   - A word of two or more characters, all from one script other than Latin, some or all of which your
     tables borrow. That leaves out words with raised or lowered letters, and partly borrowed ones in
     scripts with no spaces (see below).
+  - Such a word of just one character, even in a row, if its line has a letter of that script that no
+    table lists. This is only proved of spans that aren't flipped.
   - A word of two or more characters that has nothing fancy, and has a letter that no table lists.
 - A flipped span has two exceptions to that list:
   - It may take in a word that's all letters which a flipped table reads as digits, if your tables list
@@ -320,7 +326,8 @@ The proofs stop at these, which are only tested:
   operator that a table uses as a letter (`∀ 𝑥`); a letter that's parted from its operator by another
   word (`= 2.5𝑥`, `= 𝑟²ℎ`, `∫₀¹ 𝑥`); exponents on letters or brackets (`x²`); indexes (`H₂O`, `101₂`);
   short terms (`𝑃𝑉`); differentials; the operator that protects a term; names after `@` and `#`; keycaps;
-  real words of one letter, or with plain digits or Latin letters in them; a script's own numbers, where
+  other real words of one letter, and the rest of their row; real words with plain digits or Latin letters
+  in them; a script's own numbers, where
   no table borrows their digits (`٢٠`); real Latin words that a table can spell (`ɔdɔ`); and phonetic
   spellings.
 - Which tables are refused, what the sample tables say, and that time grows in step with the text.

@@ -32,6 +32,9 @@ pub data Judged {
 
   // An operator beside it protects it, and so mustn't be cleaned away or moved without it.
   is_operand: Bool = false,
+
+  // It's a row or a lone letter, and has a letter of a script that its line has real writing in.
+  is_real: Bool = false,
 }
 
 pub fn judge_words(line: Line, tables: Tables) -> List<Judged> {
@@ -46,6 +49,9 @@ pub fn judge_words(line: Line, tables: Tables) -> List<Judged> {
   }
 
   claim every at, word in line.words { is_safe(result[at], line, word, tables) }
+  claim every at, word in line.words {
+    if is_real_row(word, line, tables) { result[at].is_real }
+  }
 
   var alphabets = List<AlphabetId?>(), letterings = List<Lettering>(), letters = List<Glyph>()
   for at, word in line.words {
@@ -84,7 +90,8 @@ pub fn judge_words(line: Line, tables: Tables) -> List<Judged> {
 
   found = numbers.find_numbers(line, leading, tables)
   spelled = kept_but_spelled(judged, letterings, surroundings, line, tables)
-  scripts = if found.is_empty() and spelled.is_empty() {
+  has_foreign = line.words.any(word => has_foreign_letter(word, _ => true, line, tables))
+  scripts = if found.is_empty() and spelled.is_empty() and not has_foreign {
     Set<Script>()
   } else {
     numbers.scripts_in(line, tables)
@@ -109,6 +116,8 @@ pub fn judge_words(line: Line, tables: Tables) -> List<Judged> {
 
     if can_be_read(number, judged, scripts, line) { admit(number, edit judged, line, tables) }
   }
+
+  if has_foreign { mark_real_letters(edit judged, scripts, line, tables) }
 
   judged
 }
@@ -357,6 +366,44 @@ fn admit(number: Number, edit judged: [Judged], line: Line, tables: Tables) {
   }
 }
 
+// Whether it's a row or a lone letter, and has a foreign letter of a script that `is_wanted`.
+fn has_foreign_letter(
+  word: Word,
+  is_wanted: pure fn(Script) -> Bool,
+  line: Line,
+  tables: Tables,
+) -> Bool {
+  (word.is_spaced or word.end == word.first + 1) and line.glyphs_of(word).any(glyph => {
+    lettering.is_foreign_letter(glyph, tables) and is_wanted(characters.script_of(glyph.base))
+  })
+}
+
+// Any letter of a row may be a word, as the к of от α к ω is. Only a flipped table may read it
+// then.
+fn mark_real_letters(edit judged: [Judged], scripts: Set<Script>, line: Line, tables: Tables) {
+  proved require are_safe(judged, line, tables) and numbers.are_scripts_of(scripts, line, tables)
+
+  claim never panics
+  claim terminates
+  claim are_safe(judged, line, tables)
+  claim every at, word in line.words {
+    if is_real_row(word, line, tables) { judged[at].is_real }
+  }
+
+  for at, word in line.words {
+    invariant are_safe(judged, line, tables)
+    invariant every i in 0..at {
+      if is_real_row(line.words[i], line, tables) { judged[i].is_real }
+    }
+
+    if not has_foreign_letter(word, script => scripts.has(script), line, tables) { continue }
+
+    is_flipped = judged[at].alphabet is some(alphabet) and tables.is_flipped(alphabet)
+    if judged[at].verdict is :decoration and not is_flipped { judged[at].verdict = :kept }
+    judged[at].is_real = true
+  }
+}
+
 fn fill_with_letters(edit letters: List<Glyph>, word: [Glyph]) {
   from word
 
@@ -488,6 +535,9 @@ spec fn are_safe(judged: [Judged], line: Line, tables: Tables) -> Bool {
 
 pub spec fn has_ids(judged: Judged, line: Line, tables: Tables) -> Bool {
   tables.has_id(judged.alphabet)
+    and (if judged.is_real and judged.verdict is :decoration {
+      tables.is_flipped_id(judged.alphabet)
+    })
     and if judged.number is some(number) {
       number.first < number.end <= line.words.size
         and every alphabet in number.readers { tables.is_flipped_id(alphabet) }
@@ -523,6 +573,13 @@ pub spec fn is_safe(judged: Judged, line: Line, word: Word, tables: Tables) -> B
   if promises.is_plain(glyphs, tables) { judged.verdict is :neutral and judged.number is none }
 }
 
+// It's a row, and one of its letters is promised to stay as a real word.
+pub spec fn is_real_row(word: Word, line: Line, tables: Tables) -> Bool {
+  word.is_spaced and word.end <= line.glyphs.size and any at in word.first..word.end {
+    promises.is_real(line.glyphs[at..at + 1], line.glyphs, tables)
+  }
+}
+
 pub spec fn could_be_decoration(line: Line, word: Word) -> Bool {
   opaque
   promises.could_be_decoration(letters_of(word, line))
@@ -530,5 +587,5 @@ pub spec fn could_be_decoration(line: Line, word: Word) -> Bool {
 
 // No phrase can take the word in but a flipped one.
 pub spec fn is_only_flipped(judged: Judged) -> Bool {
-  judged.verdict is :numeral | :tied | :turnable | :exponent
+  judged.is_real or judged.verdict is :numeral | :tied | :turnable | :exponent
 }

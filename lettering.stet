@@ -211,6 +211,16 @@ pub fn is_real_word(word: [Glyph]) -> Bool {
     and scripts.all(script => script is not :latin | :common and script == scripts[0])
 }
 
+// Whether a table lists it, and it's from a script other than Latin. A styled form, such as the
+// raised ᵠ, is from none.
+pub fn is_foreign_letter(glyph: Glyph, tables: Tables) -> Bool {
+  has_table = glyph.is_fancy() or (not characters.is_ascii(glyph.base) and tables.lists(glyph.base))
+  has_table
+    and glyph.origin() != :styled
+    and script_of(glyph.base) is not :latin | :common
+    and shows_its_script(glyph.base)
+}
+
 // Most scripts share their digits, but some have their own, as Thai has ๒ and ๓.
 fn shows_its_script(c: Char) -> Bool {
   unicode.is_letter(c) or (unicode.is_digit(c) and script_of(c) is not :common)

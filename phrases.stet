@@ -129,6 +129,7 @@ fn phrase_around(
   proved require taken <= at < judged.size and judged[at].verdict is :decoration
   proved require judged.size == line.words.size and reader.alphabet < tables.alphabets.size
   proved require every each in judged { judge.has_ids(each, line, tables) }
+  proved require if judged[at].is_real { tables.is_flipped(reader.alphabet) }
 
   claim never panics
   claim terminates
@@ -297,6 +298,7 @@ fn can_join(at: Size, reader: Reader, line: Line, judged: [Judged], tables: Tabl
   is_spaced = line.words[at].is_spaced
   match judged[at].verdict {
     :kept => false
+    _ if judged[at].is_real and not tables.is_flipped(alphabet) => false
     :exponent => tables.is_flipped(alphabet)
     _ if reader.takes_number(judged[at]) => true
     :numeral => false

@@ -14,7 +14,10 @@ spec fn is_safe_phrase(
     and phrases.spares_plain_words(phrase, line, judged, tables)
     and phrases.flips_numerals(phrase, judged, tables)
     and phrases.has_decoration(phrase, judged)
-    and every at, word in line.words { judge.is_safe(judged[at], line, word, tables) }
+    and every at, word in line.words {
+      judge.is_safe(judged[at], line, word, tables)
+        and if judge.is_real_row(word, line, tables) { judged[at].is_real }
+    }
 }
 
 proof fn phrase_spares(
@@ -136,6 +139,7 @@ proof fn word_may_change(
   require 0 <= number < line.words.size == judged.size
   require promises.is_word(line.glyphs, first, end) and matches(line.words[number], first, end)
   require judge.is_safe(judged[number], line, line.words[number], tables)
+  require if judge.is_real_row(line.words[number], line, tables) { judged[number].is_real }
   require if judge.is_only_flipped(judged[number]) { is_flipped }
   require judged[number].verdict is not :kept
     and not phrases.is_plain_word(number, line, judged, tables)

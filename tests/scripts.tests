@@ -126,3 +126,18 @@ test "on any other line it's read, and so is a word that isn't spaced out" {
   expect cleaned("привет\nн є ℓ ℓ σ", with_mixed_scripts) == "привет\nhello"
   expect cleaned("привет нєℓℓσ", with_mixed_scripts) == "привет hello"
 }
+
+test "a row that stays doesn't keep the decoration beside it" {
+  expect cleaned("от нєℓℓσ α к ω нєℓℓσ", with_mixed_scripts) == "от hello α к ω hello"
+}
+
+test "a raised letter isn't from a real script, and a flipped row is read on any line" {
+  expect cleaned("το ᵠ ᵘ ⁱ ᶻ") == "το quiz"
+  expect cleaned("το Ǝ Λ ᴚ ɐ") == "το aRVE"
+}
+
+test "a real letter isn't closed up even if a table lists it as one of its ordinary ones" {
+  table = Cleaner([Alphabet { style: "bold", fancy: "𝐚𝐛𝐜кв", plain: "abcкв" }])
+  expect cleaned("от 𝐚 𝐛 𝐜  к в  𝐚 𝐛 𝐜", table) == "от abc  к в  abc"
+  expect is_kept("от 𝐚 𝐛 к 𝐜", table)
+}
