@@ -25,3 +25,11 @@ test "a word with a fancy letter isn't a name" {
 test "a sign doesn't bring a flipped word up to a name" {
   expect cleaned("ǝɥʇ ϛㄣ$@bob") == "45 the$@bob"
 }
+
+test "underscores straight after the @ or # are part of the name" {
+  expect cleaned("@_bob ollǝɥ") == "@_bob hello"
+  expect cleaned("plɹoʍ ollǝɥ @_bob") == "hello world @_bob"
+  expect cleaned("ǝɹǝɥʇ @_bob ollǝɥ") == "there @_bob hello"
+  expect cleaned("#__bob ollǝɥ") == "#__bob hello"
+  expect cleaned("#_ollǝɥ") == "#_hello"
+}
