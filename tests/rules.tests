@@ -368,6 +368,28 @@ test "a name after @ or # is never turned over, whatever is around it" {
   }
 }
 
+test "a text is judged alike, however many underscores its name starts with" {
+  set_time_limit(120s)
+  var rng = random.new(9)
+  for round in 0..2 * rounds {
+    before = random_text(edit rng) + ["", "ǝɥʇ ", "ǝɥʇ ϛㄣ", "ǝɥʇ"][rng.below(4)]
+    mark = [" @", " #", "(@", ",#", "$@", "-#", "你@"][rng.below(7)]
+    name = ["bob", "o", "NO", "8", "96", "x86", "b_o_b", "dod_"][rng.below(8)]
+    after = [" ", ", ", " ǝɥʇ", ":ϛㄣ ", " l ǝ ɥ "][rng.below(5)] + random_text(edit rng)
+    underscores = "_".repeat(1 + rng.below(3))
+    source = before + mark + underscores + name + after
+
+    cleaner = cleaners[round % cleaners.size]
+    text = cleaner.clean(source).text
+    expected = cleaner.clean(before + mark + name + after).text
+    sign = mark.last_bytes(1)
+    check(
+      text.contains(sign + underscores) and text.replace(sign + underscores, sign) == expected,
+      source,
+    )
+  }
+}
+
 test "a word in a real script is kept, whatever is around it" {
   set_time_limit(120s)
   expect_kept_anywhere([
