@@ -71,7 +71,8 @@ result is judged too, and marks come off until it shows no more decoration.
   symbol such as `∀` is from no script, so `ᗡ∀ᗡ` isn't from one real script. DAD and ADD come back, and
   KB (`ꓭꓘ`) doesn't. Latin writing doesn't keep an `ɐ`.
 - A name is upright, and is never turned over, nor is a number that it's tied to. It's a word with no
-  fancy letter, after an `@` or a `#` that doesn't carry on from another word.
+  fancy letter, after an `@` or a `#` that doesn't carry on from another word, and any underscores.
+  Underscores alone, as in `@_`, are no name.
 - An upright word or a formula that's kept is never moved, so it cuts a flipped sentence in two.
 - The other operators are Unicode's mathematical symbols, `^`, primes, floors, ceilings and MathML's
   invisible ones. A wide or small form of an operator is one too.

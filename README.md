@@ -137,8 +137,9 @@ limits:
 - Two or more letters that are all from one script other than Latin are kept, even if they stand for
   KB (`ꓭꓘ`). So is a single one, if its line has a letter of that script that no table lists. On any other
   line, a real `Λ` in a flipped clause is read as a V.
-- A name after an `@` or a `#` that starts a word is upright, if it has no fancy letter. So `@bob ollǝɥ`
-  gives `@bob hello`, and `#ollǝɥ` gives `#hello`. A flipped "pod#" is taken for a name too.
+- A name after an `@` or a `#` that starts a word is upright, if it has no fancy letter. It may start with
+  underscores. So `@_bob ollǝɥ` gives `@_bob hello`, and `#ollǝɥ` gives `#hello`. A flipped "pod#" is taken
+  for a name too.
 - An upright word or a formula that's kept is never moved. It cuts an upside-down sentence in two, and
   each half is turned over where it stands: `ǝɹǝɥʇ 𝐴 ∩ 𝐵 ollǝɥ` gives `there 𝐴 ∩ 𝐵 hello`. An accented
   word such as `à` does so too. An emoji doesn't, and a keycap such as 6️⃣ is an emoji.

@@ -111,7 +111,7 @@ fn signs_after(phrase: Phrase, has_operand: Bool, line: Line) -> Size {
   gap = line.gap(phrase.end)
   if line.glyphs[line.words[phrase.end - 1].end - 1].role is not :digit { return 0 }
   if phrase.end < line.words.size {
-    between = if line.is_name(phrase.end) { gap[..gap.size - 1] } else { gap }
+    between = gap[..line.start_of_name(phrase.end) else gap.size]
     if between.all(is_sign) { return 0 }
   }
 

@@ -101,12 +101,18 @@ pub fn Line.is_closed(self, at: Size) -> Bool {
 }
 
 // Whether word number `at` is a mention or a tag: it has nothing fancy, and comes after an @ or a #
-// that doesn't carry on from another word, as the @ of an address does.
-pub fn Line.is_name(self, at: Size) -> Bool {
+// that doesn't carry on from another word, as the @ of an address does. It may start with
+// underscores.
+pub fn Line.is_name(self, at: Size) -> Bool { @start_of_name(at) is not none }
+
+// If a word is a name, this returns where its @ or # is in the gap before it.
+pub fn Line.start_of_name(self, at: Size) -> Size? {
   gap = @gap(at)
-  gap.last()?.text is some("@" | "#")
-    and (gap.size > 1 or at == 0 or @words[at - 1].level is :unspaced)
+  sign = try gap.find_last_where(glyph => glyph.text != "_")
+  is_name = gap[sign].text is "@" | "#"
+    and (sign > 0 or at == 0 or @words[at - 1].level is :unspaced)
     and not @glyphs_of(@words[at]).any(glyph => glyph.is_fancy())
+  if is_name { sign } else { none }
 }
 
 pub fn Glyph.end(self) -> Size { @start + @text.size }
