@@ -1,7 +1,9 @@
 // A generator makes a keycap's digit fancy. It's then a digit until it's cleaned, and an emoji
 // after.
 
-import ./helpers { cleaned }
+import random
+import ./helpers { cleaned, is_kept }
+import ./rules { check, cleaners, expect_settled, random_cleaner, random_rows, random_text }
 
 const keycap = "\u{fe0f}\u{20e3}"
 
@@ -13,4 +15,27 @@ test "such a keycap is read with its phrase" {
   expect cleaned("𝐒𝐭𝐞𝐩 𝟏{keycap}") == "Step 1\u{20e3}"
   expect cleaned("𝟏{keycap}𝐌𝐢𝐱, 𝟐{keycap}.𝐁𝐚𝐤𝐞") == "1\u{20e3}Mix, 2\u{20e3}.Bake"
   expect cleaned("ǝɥʇ Ɩ{keycap} ǝɥʇ") == "the 1\u{20e3} the"
+}
+
+test "cleaning again changes nothing, whatever has a keycap's mark and whatever the tables say" {
+  set_time_limit(120s)
+  var rng = random.new(51)
+  for round in 0..20_000 {
+    var source = ""
+    for c in (if round % 2 == 0 { random_text(edit rng) } else { random_rows(edit rng) }).chars {
+      source.push_char(c)
+      if rng.below(8) == 0 { source.add([keycap, "𝟏{keycap}", "Ɩ\u{20e3}"][rng.below(3)]) }
+    }
+
+    for cleaner in cleaners { check(is_kept(cleaner.clean(source).text, cleaner), source) }
+
+    (cleaner, set) = random_cleaner(edit rng, source)
+    check(is_kept(cleaner.clean(source).text, cleaner), "{source} by {set}")
+  }
+}
+
+test "nor in any text of up to five pieces" {
+  set_time_limit(120s)
+  few = each("𝟏{keycap};𝐛𝐢𝐠; ;ᵃᵇ;,;(;𝑥𝑦;²ǝɥʇ", "𝟏{keycap};Ɩ{keycap}; 𝐛𝐢𝐠;ǝɥʇ ;ᴀ ʙ ᴄ;s; ;.")
+  expect_settled(rules.split_pieces(few), cleaners[0])
 }
