@@ -43,8 +43,9 @@
 Rule 4 rests on the design. Only a word that's judged to be decoration starts any cleaning, every such
 word is cleaned, and cleaning never takes away what kept another word from being judged so. A new
 reason to keep a word has to be one that cleaning its neighbors can't remove, and whatever a phrase
-carries along mustn't be protecting a word outside it. Overlays keep it another way: the
-result is judged too, and marks come off until it shows no more decoration.
+carries along mustn't be protecting a word outside it. Making a keycap of a fancy digit can
+take such a reason away, so that line's result is judged too, and the line is kept if it shows any
+decoration. Overlays keep the rule another way: marks come off until the result shows no more.
 
 ## Other rules that a user would notice
 
@@ -91,7 +92,8 @@ result is judged too, and marks come off until it shows no more decoration.
   if a table that has its fancy letters is flipped, or reads the digit after them as a letter. Cleaning
   it could leave `①hello`, and rule 4 outranks that.
 - Accents stay on their letters, and nothing is normalized. A cleaned letter loses its emoji selector.
-  Flags are kept, even if a table has their halves. A keycap is an emoji, and not a digit.
+  Flags are kept, even if a table has their halves. A keycap on a plain digit is an emoji, and not a
+  digit.
 - Fancy punctuation, such as `！` or `¡`, is only cleaned inside a phrase or at its ends. It stays at the
   end of a flipped phrase that reads as a script with no spaces and touches another word, and of one
   that touches an exponent with a word on its other side.

@@ -79,6 +79,9 @@ more rules, which come below. There's no dictionary, so these are the limits:
   footnote. If they come first, the rest of the word is judged without them, and starts a new phrase. So
   `①５００円` gives `①500円`, and `ⓣⓞⓟ ①0` gives `top ①0`. But an upside-down word or number that touches them
   is kept, as in `①ϛㄣ`, and the digit after them is in no row, so `①𝟓•𝐃•𝐀•𝐘` gives `①5•DAY`.
+- A fancy digit with a keycap's mark (U+20E3) becomes an emoji when it's cleaned. So its word is kept if no
+  space parts that digit from a raised or lowered letter. If making the emoji would give a second cleaning
+  anything else to change, the whole line is kept.
 - Decoration that's drawn wholly from one real script, such as `тнє` for "the", is kept, even among
   other decoration.
 - A row stays whole if one of its letters is from a script other than Latin, and its line has a letter of
@@ -252,7 +255,8 @@ Time grows in step with the text. We measured about 40 MB a second on heavily de
 that has a fancy letter needs about 80 bytes of memory for each character while it's being cleaned, and
 up to 120 if it's all flipped numbers. Rows with dividers cost a little more than those with spaces. If
 just a divider parts a phrase from a lone letter or a row, its line's result is judged too, which takes
-about three times as long and twice the memory.
+about three times as long and twice the memory. The same goes for a line that has a keycap's mark on a
+fancy digit.
 
 Struck-out text goes at about 15 MB a second, or 5 if it's in fancy letters too and some marks stay, or 1
 if it's built to need every pass. It takes up to about 200 bytes of memory for each character. A cleaner

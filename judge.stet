@@ -4,6 +4,7 @@ import unicode { Script }
 import ./characters
 import ./circled
 import ./exponents
+import ./keycaps
 import ./lettering { Lettering, Styled, alphabet_of, lettering_of }
 import ./lines { Glyph, Line, Word }
 import ./numbers { Number }
@@ -70,7 +71,8 @@ pub fn judge_words(line: Line, tables: Tables) -> List<Judged> {
 
   surroundings = surroundings_in(line, letterings)
   var judged = List.filled_by(line.words.size, at => {
-    is_held = circled.holds_word(line.words[at], line, tables)
+    is_held =
+      circled.holds_word(line.words[at], line, tables) or keycaps.holds_word(line.words[at], line)
     verdict = if is_held { Verdict.kept } else { verdict_on(letterings[at], surroundings[at]) }
     Judged {
       verdict,
@@ -240,6 +242,7 @@ fn may_be_notation(word: Word, line: Line) -> Bool {
   word.level.is_small()
     or lettering.has_marker_after_number(glyphs)
     or circled.meets_other_digit(word, line)
+    or keycaps.holds_word(word, line)
     or glyphs.any(glyph => glyph.role is :letter and glyph.origin() == :styled)
 }
 

@@ -12,6 +12,7 @@ import unicode
 import ./characters
 import ./edges
 import ./judge { Judged }
+import ./keycaps
 import ./lines { Line }
 import ./marks { Overlays }
 import ./overlay_spans
@@ -163,6 +164,13 @@ fn Cleaner.clean_line(self, source: Str, start: Size, end: Size) -> List<Replace
   }
 
   replacements = reading.replacements_for_all(found, judged, line, @tables)
+
+  // A new keycap may still free some word. If we cleaned just a part of the line then, a second
+  // cleaning might do the rest.
+  if line.glyphs.any(keycaps.may_become_keycap) and @leaves_decoration(replacements, line) {
+    return []
+  }
+
   prove every each in replacements { promises.spares(line.glyphs, each, @tables) } by {
     prove every phrase in found {
       if reading.is_from(each, phrase, line, @tables) {
@@ -193,7 +201,15 @@ fn Cleaner.would_leave_a_row(self, found: [Phrase], judged: [Judged], line: Line
     return false
   }
 
-  text = reading.text_with(reading.replacements_for_all(found, judged, line, @tables), line)
+  @leaves_decoration(reading.replacements_for_all(found, judged, line, @tables), line)
+}
+
+// Whether a second cleaning would find anything to change.
+fn Cleaner.leaves_decoration(self, replacements: [Replacement], line: Line) -> Bool {
+  claim never panics
+  claim terminates
+
+  text = reading.text_with(replacements, line)
   var again = Line(text, 0, @tables)
   again.set_words(spacing.with_rows_joined(again, @tables))
   judge.judge_words(again, @tables).any(word => word.verdict is :decoration)

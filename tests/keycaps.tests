@@ -11,9 +11,19 @@ test "one cleaning is enough if a raised word touches a keycap on a styled digit
   expect cleaned("𝐒𝐭𝐞𝐩 𝟏{keycap}ᵐⁱˣ").starts_with("Step ")
 }
 
-test "such a keycap is read with its phrase" {
+test "just the keycap's word and the raised one stay, on either side and past punctuation" {
+  kept = each("𝟏{keycap}ᵐⁱˣ", "𝟏{keycap}:ᵐⁱˣ", "ₘᵢₓ𝟏{keycap}", "𝐌𝐢𝐱𝟏{keycap}ᵐⁱˣ", "ᵐⁱˣƖ{keycap}")
+  expect cleaned("𝐒𝐭𝐞𝐩 {kept} ǝɥʇ") == "Step {kept} the"
+}
+
+test "a line stays as it is if a new keycap would free some other word" {
+  expect is_kept(each("ᴀ ʙ ᴄ.𝟏{keycap} 𝐛𝐢𝐠", "𝑥𝑦(𝟏{keycap} 𝐛𝐢𝐠"))
+}
+
+test "any other such keycap is read with its phrase" {
   expect cleaned("𝐒𝐭𝐞𝐩 𝟏{keycap}") == "Step 1\u{20e3}"
   expect cleaned("𝟏{keycap}𝐌𝐢𝐱, 𝟐{keycap}.𝐁𝐚𝐤𝐞") == "1\u{20e3}Mix, 2\u{20e3}.Bake"
+  expect cleaned("𝐒𝐭𝐞𝐩 𝟏{keycap}²") == "Step 1\u{20e3}²"
   expect cleaned("ǝɥʇ Ɩ{keycap} ǝɥʇ") == "the 1\u{20e3} the"
 }
 
