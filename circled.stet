@@ -20,6 +20,8 @@ pub fn parts_digits(gap_number: Size, line: Line) -> Bool {
 
 // Whether a circled digit touches one that isn't, in a word or at either end of it.
 pub fn meets_other_digit(word: Word, line: Line) -> Bool {
+  if not line.has_circled_digit { return false }
+
   for at in max(word.first, 1)..min(word.end + 1, line.glyphs.size) {
     if must_stay_apart(line.glyphs[at - 1], line.glyphs[at]) { return true }
   }

@@ -62,7 +62,7 @@ pub fn judge_words(line: Line, tables: Tables) -> List<Judged> {
     fill_with_letters(edit letters, line.glyphs_of(word))
     if word.is_spaced { letters.retain(glyph => not glyph.is_accented()) }
     prove letters == letters_of(word, line)
-    letters.retain(glyph => not glyph.is_list_number)
+    if line.has_circled_digit { letters.retain(glyph => not glyph.is_list_number) }
     alphabet = alphabet_of(letters, word.is_spaced, tables)
     alphabets.push(alphabet)
     letterings.push(lettering_of(letters, alphabet, tables))
@@ -92,7 +92,10 @@ pub fn judge_words(line: Line, tables: Tables) -> List<Judged> {
 
   found = numbers.find_numbers(line, leading, tables)
   spelled = kept_but_spelled(judged, letterings, surroundings, line, tables)
-  has_foreign = line.words.any(word => has_foreign_letter(word, _ => true, line, tables))
+
+  // It takes a row to close anything up, so a real letter is safe on a line with none.
+  has_foreign = line.words.any(word => word.is_spaced)
+    and line.words.any(word => has_foreign_letter(word, _ => true, line, tables))
   scripts = if found.is_empty() and spelled.is_empty() and not has_foreign {
     Set<Script>()
   } else {

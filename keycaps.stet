@@ -3,11 +3,16 @@
 
 import ./lines { Glyph, Line, Word }
 
+const mark = "\u{20e3}"
+
+// Searching the line's `text` first is much faster than asking each glyph.
+pub fn may_make_keycap(text: Str, line: Line) -> Bool {
+  text.contains(mark) and line.glyphs.any(may_become_keycap)
+}
+
 // Whether it has a keycap's mark, but isn't a keycap yet.
-pub fn may_become_keycap(glyph: Glyph) -> Bool {
-  not glyph.is_compound
-    and glyph.text.size > glyph.base.utf8_size()
-    and glyph.text.contains("\u{20e3}")
+fn may_become_keycap(glyph: Glyph) -> Bool {
+  not glyph.is_compound and glyph.text.size > glyph.base.utf8_size() and glyph.text.contains(mark)
 }
 
 // Whether a word has to stay, because it has such a digit at one end, and no space parts that from

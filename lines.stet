@@ -24,7 +24,11 @@ pub data Glyph {
 // or dividers, and any accented letters, which are on the baseline even if the rest of it isn't.
 pub data Word { first: Size, end: Size, level: Level, is_spaced: Bool = false } where first < end
 
-pub type Line { pub readonly glyphs: List<Glyph>, pub readonly words: List<Word> }
+pub type Line {
+  pub readonly glyphs: List<Glyph>,
+  pub readonly words: List<Word>,
+  pub readonly has_circled_digit: Bool,  // Few lines do, so the rest needn't look for one again.
+}
   claim are_in_order(@glyphs)
   claim are_words_of(@glyphs, @words)
 
@@ -39,7 +43,7 @@ pub fn Line.new(text: Str, offset: Size, tables: Tables) -> Line {
   claim are_read_by(result.glyphs, tables)
   claim every word in result.words { not word.is_spaced }
 
-  var glyphs = List<Glyph>(), start = offset, rest = text
+  var glyphs = List<Glyph>(), start = offset, rest = text, has_circled_digit = false
   while not rest.is_empty() {
     decreases rest.size
     invariant offset <= start <= offset + text.size and rest.bytes == text.bytes[start - offset..]
@@ -47,11 +51,20 @@ pub fn Line.new(text: Str, offset: Size, tables: Tables) -> Line {
     invariant glyphs.is_empty() or glyphs[0].start == offset
 
     cluster = first_cluster(rest)
-    glyphs.push(Glyph(cluster, start, tables))
+    glyph = Glyph(cluster, start, tables)
+    if glyph.is_circled_digit() { has_circled_digit = true }
+    glyphs.push(glyph)
     start += cluster.size
     rest = rest[cluster.size..]
   }
 
+  if has_circled_digit { mark_list_numbers(edit glyphs) }
+
+  words = find_words(glyphs)
+  Line { glyphs, words, has_circled_digit }
+}
+
+fn mark_list_numbers(edit glyphs: [Glyph]) {
   for at in reverse 1..glyphs.size {
     if glyphs[at - 1].is_circled_digit() {
       next = glyphs[at]
@@ -62,9 +75,6 @@ pub fn Line.new(text: Str, offset: Size, tables: Tables) -> Line {
       }
     }
   }
-
-  words = find_words(glyphs)
-  Line { glyphs, words }
 }
 
 pub fn Line.set_words(edit self, take words: List<Word>) {

@@ -167,7 +167,7 @@ fn Cleaner.clean_line(self, source: Str, start: Size, end: Size) -> List<Replace
 
   // A new keycap may still free some word. If we cleaned just a part of the line then, a second
   // cleaning might do the rest.
-  if line.glyphs.any(keycaps.may_become_keycap) and @leaves_decoration(replacements, line) {
+  if keycaps.may_make_keycap(source[start..end], line) and @leaves_decoration(replacements, line) {
     return []
   }
 

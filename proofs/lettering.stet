@@ -11,9 +11,9 @@ proof fn lone_letter_is_counted(word: [Glyph]) {
 
 // A word has what protects it, even if it's judged without its list numbers.
 pub proof fn list_numbers_hide_nothing(lettering: Lettering, word: [Glyph]) {
-  require tells_of(lettering, word.filter(glyph => not glyph.is_list_number))
-
-  claim tells_of(lettering, word)
+  claim if tells_of(lettering, word.filter(glyph => not glyph.is_list_number)) {
+    tells_of(lettering, word)
+  }
 
   rest = word.filter(glyph => not glyph.is_list_number)
   prove every c: Char {

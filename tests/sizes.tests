@@ -89,3 +89,17 @@ test "many marks on one letter, a long marked row, and terms with long gaps" {
   expect overlay_helpers.is_kept("A̲x̲ = ".repeat(n / 5) + ".".repeat(n) + "a̲ ".repeat(n))
   expect overlay_helpers.cleaned("n̶o̶\n".repeat(n)) == "no\n".repeat(n)
 }
+
+test "many tied numbers, a long chain of tied letters, and many list numbers" {
+  expect cleaned("𝐚 𝐛 𝐜" + " 𝟕.𝟓".repeat(n)) == "abc" + " 7.5".repeat(n)
+  expect cleaned("𝐈'".repeat(n) + "𝐦 𝐚 𝐛 𝐜") == "I'".repeat(n) + "m abc"
+  expect cleaned("①".repeat(n) + "５０") == "①".repeat(n) + "50"
+  expect cleaned("①𝟓".repeat(n)) == "①5".repeat(n)
+}
+
+test "a name with many underscores, many rows with a real letter, and many keycaps" {
+  tail = " 0".repeat(n) + " @" + "_".repeat(n) + "b"
+  expect cleaned("ollǝɥ{tail}") == "hello{tail}"
+  expect is_kept("от " + "ғ ʀ ᴇ ᴇ, ".repeat(n / 5))
+  expect cleaned("𝐮𝐩 𝟏\u{20e3} ".repeat(n / 5)) == "up 1\u{20e3} ".repeat(n / 5)
+}
