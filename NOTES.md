@@ -2,12 +2,11 @@
 
 ## Open questions about the spec
 
-- **May an operator be a divider?** The ticket allows any symbol, and names dashes and stars, but rule 1
-  outranks it: `𝐒-𝐀-𝐋-𝐄` and `𝐒*𝐀*𝐋*𝐄` can't be told from `𝑎-𝑏-𝑐`. So no operator is a divider next to a
-  styled letter. We assume that those which are common in prose, such as `-` and `*`, may part borrowed
-  letters, as in `ʟ-ᴏ-ᴠ-ᴇ`, and that the rest, such as `+` and `=`, never part a row.
-- **Does a row that's too short claim its letters?** We assume not, so `𝐈★𝐋•𝐎•𝐕•𝐄` gives `I★LOVE`, and
-  `𝐆•𝐎 𝐓 𝐄 𝐀 𝐌` still gives `G•OTEAM`.
+- **Should other list numbers stay, as circled ones do?** The ticket only names circled digits, so we assume
+  not. If a user's table reads `⑴` or `⒈`, `⑴５００` gives `1500`. No sample table does.
+- **Is a letter tied to a longer word before it?** We assume that the rule for `𝐈'𝐦` is about single
+  letters, so `Note:𝐒 𝐀 𝐋 𝐄` gives `Note:SALE`. The price is that `it'𝐬 𝐁 𝐀 𝐂 𝐊`, with a plain `it`, gives
+  `it'sBACK`.
 
 ## Rules that must always hold
 
@@ -103,9 +102,9 @@ decoration. Overlays keep the rule another way: marks come off until the result 
   emoji is never dropped.
 - The rules for tied digits and letters (README.md) go by reading order in flipped text, and by what the
   phrase's table reads. The space that they keep may be a zero-width one, if the gap has no other. A
-  letter that's tied to a digit or to a longer word is neither, so `Note:𝐒 𝐀 𝐋 𝐄` gives `Note:SALE`. The row
-  after tied letters may be any three lone letters or digits of the phrase's alphabet, fancy or not. The
-  lone letter before them may be plain.
+  letter that's tied to a digit or to a longer word is neither. The row after tied letters may be any
+  three lone letters or digits of the phrase's alphabet, fancy or not. The lone letter before them may be
+  plain.
 - A lone accented Latin letter, among or one space from three or more spaced-out fancy letters that read
   as Latin, is closed up with them, unless a longer word is one space beyond it.
 - A lone letter at the end of a phrase is kept if it could join a row of lone letters next to it. So
@@ -142,6 +141,10 @@ decoration. Overlays keep the rule another way: marks come off until the result 
   colon, semicolon, question or exclamation mark, apostrophe, quote or bracket, in any form or script,
   nor anything that a table reads as one of those or as a letter or digit. Two dividers are the same if
   they're typed alike, so `❤` isn't `❤️`.
+- No operator is a divider next to a styled letter, since `𝐒-𝐀-𝐋-𝐄` can't be told from `𝑎-𝑏-𝑐`. Those that
+  are common in prose, such as `-` and `*`, may part borrowed letters, as in `ʟ-ᴏ-ᴠ-ᴇ`. The rest, such as
+  `+` and `=`, never part a row.
+- A row that's too short claims no letter, so `𝐈★𝐋•𝐎•𝐕•𝐄` gives `I★LOVE`.
 - Letters with the same divider between each and the next, and nothing else there, are a row. It's judged
   and read as one with single spaces is, and what's said above of spaced-out letters goes for it too.
   So a letter that a sentence's mark ties to another word, as in `𝐄'𝐬`, isn't in it. A divider after
