@@ -14,7 +14,8 @@
    word's exponent, it moves with that word and is still raised.
 2. My numbers keep their value: a raised digit after a number is never merged into it. No space is
    dropped from beside a number such as 7.5, 1/2 or 6-4 so that it touches another number. A circled
-   digit is never joined to one that isn't circled.
+   digit is never joined to one that isn't circled. Other numbers may still change, as `①②` and an upright
+   one between flipped words do. README.md gives those limits.
 3. Words and numbers in a real script stay untouched, even if a table borrows their characters. The
    limit is a word that can't be told from upside-down text, such as the French `ou` (see below). The
    exceptions are a single letter that a flipped table has, and letters that are such a table's digits.
@@ -29,7 +30,8 @@
    for byte.
 7. No text can crash the cleaner, or take time out of step with its length.
 8. A number between the words of an upside-down sentence comes back in its place, with its value,
-   sign and exponent, unless a real script (rule 3) or a formula (rules 1 and 2) keeps it.
+   sign and exponent, unless a real script (rule 3) or a formula (rules 1 and 2) keeps it. One at an end of
+   the sentence may not.
 9. Struck-out text is never passed off as standing, nor the reverse. Every character that loses an
    overlay, and is in the result, lies in a span of that overlay. Such a span holds nothing else but
    spaces.
@@ -52,6 +54,7 @@ decoration. Overlays keep the rule another way: marks come off until the result 
 - A hyphen is an operator, as `/ * | ‖ ~ · –` and plain arrows are, except where it ties a letter to a
   word of three letters or more, or is a list's bullet. Ornaments such as `➜` and `➕` aren't.
 - An operator isn't one in an upside-down word that has a borrowed letter, such as `ʇɹ∀`.
+- An operator protects a short term in styled letters, but only a lone letter or a row in borrowed ones.
 - A word is beside an operator if its coefficient is, as in `= 0.5𝑏ℎ`, if it touches an exponent or an
   index, as in `𝐼²𝑅𝑡`, or if it follows the limits of a sum or an integral. A short term is kept
   together with such a coefficient, even among other decoration.
@@ -82,7 +85,7 @@ decoration. Overlays keep the rule another way: marks come off until the result 
 - A word that mixes alphabets needs three styled letters, and is kept if any of its letters is borrowed.
 - Everyday Latin letters (`é`, `ı`, `ɔ`, `ǝ`) and symbols (`∀`, `€`) never show decoration by themselves.
 - A word whose fancy letters are all phonetic ones is too doubtful to clean by itself, if its line has
-  a slash or a square bracket on each side of it.
+  a slash or a square bracket on each side of it. Those are `ɐ` to `ʯ`, which leaves out tone letters.
 - A raised or lowered number is only cleaned with a raised or lowered word.
 - Circled digits stay beside any other digit, even `½`, `²` or a script's own. After one, they keep their
   whole word, unless another comes next. A row ends between the two kinds, and a gap there is never
@@ -114,7 +117,7 @@ decoration. Overlays keep the rule another way: marks come off until the result 
 - A number that's decoration by itself isn't a flipped phrase for the numbers beside it, so `ϛㄣ ㄥ`
   gives `45 ㄥ`.
 - A number is read whole or not at all. So `ϛㄣ:ㄥ` by itself gives `7:45`, and all of it stays on a line
-  that has Chinese.
+  that has Chinese. The parts of a date or a score are separate numbers.
 - Ordinary digits between flipped words are flipped too, so `ǝɥʇ 2024 ǝɥʇ` gives `the 4202 the`.
 - A flipped digit that's one of a row of spaced-out letters is closed up with them, whatever else is on
   the line.
@@ -133,14 +136,17 @@ decoration. Overlays keep the rule another way: marks come off until the result 
 - Rule 4 outranks reading a number whole. If a group is only kept for a hyphen or an operator that
   cleaning may change, as in `ʇɐ-ɥϛ:ϛㄣ`, a group that's decoration by itself may be read without it.
 - A table maps one character to one. It's refused if it has marks or control characters, turns a letter
-  into punctuation or a space into anything else, or gives as plain what some table calls fancy.
+  into punctuation or a space into anything else, or gives as plain what some table calls fancy. Nor may
+  it give a character two readings, read one as a space or as raised or lowered, read ASCII as anything
+  but ASCII, or read `/`, `[` or `]` as anything but one of those. Tables have to agree on whether a
+  character is part of a word, and on whether it reads as a script with no spaces.
 
 ### Rows with dividers
 
 - A divider is one punctuation mark, symbol or emoji, with no accent on it. It isn't a full stop, comma,
   colon, semicolon, question or exclamation mark, apostrophe, quote or bracket, in any form or script,
-  nor anything that a table reads as one of those or as a letter or digit. Two dividers are the same if
-  they're typed alike, so `❤` isn't `❤️`.
+  nor anything that a table reads as one of those or as a letter or digit. `・` isn't taken for a comma.
+  Two dividers are the same if they're typed alike, so `❤` isn't `❤️`.
 - No operator is a divider next to a styled letter, since `𝐒-𝐀-𝐋-𝐄` can't be told from `𝑎-𝑏-𝑐`. Those that
   are common in prose, such as `-` and `*`, may part borrowed letters, as in `ʟ-ᴏ-ᴠ-ᴇ`. The rest, such as
   `+` and `=`, never part a row.

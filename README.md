@@ -46,7 +46,7 @@ have written a word, the first one reads it, unless it's too short to judge and 
 | | Cleaned | Kept |
 |-|-|-|
 | Styled letters: two or more, or one that's in a longer word | `𝐇𝐢`, `ℍello` | `𝑥`, `ℝ`, `𝑛th` |
-| Beside an operator: four or more, or three beside `-`, `/` and the like | `𝐥𝐨𝐯𝐞 +`, `𝐚𝐧𝐝/𝐨𝐫` | `𝑃𝑉 = 𝑛𝑅𝑇`, `𝑑𝑦/𝑑𝑥`, `𝑓(𝑥)`, `= 0.5𝑏ℎ`, `𝐼²𝑅𝑡` |
+| Styled letters beside an operator: four or more, or three beside `-`, `/` and the like | `𝐥𝐨𝐯𝐞 +`, `𝐚𝐧𝐝/𝐨𝐫` | `𝑃𝑉 = 𝑛𝑅𝑇`, `𝑑𝑦/𝑑𝑥`, `𝑓(𝑥)`, `= 0.5𝑏ℎ`, `𝐼²𝑅𝑡` |
 | Raised or lowered letters that stand apart | `ᵗᵒᵖ ¹⁰` | `10²³`, `10 ²³`, `H₂O`, `1ˢᵗ` |
 | Borrowed letters: two different ones, in a word that its table can spell | `ᴛʜᴇ`, `ollǝɥ` | `noʎ`, `ɔdɔ`, `/ɹʌn/`, `привет` |
 | Three or more letters, with one space after each | `𝐡 𝐞 𝐲`, `𝐜 𝐚 𝐟 é`, `o l l ǝ ɥ` | `𝑥 𝑦`, `① ② ③`, `𝑎 𝑏 𝑐 = 1` |
@@ -69,6 +69,21 @@ more rules, which come below. There's no dictionary, so these are the limits:
 - An operator only protects the terms next to it, so `𝑙𝑒𝑡 𝑥, 𝑦 ∈ ℝ` gives `let x, 𝑦 ∈ ℝ`. The exception is
   a differential: after an integral sign on its line, any two styled letters that begin with a small d
   are kept, even the word `𝐝𝐨`.
+- Digits count toward a term's length, and a number with a space after it parts a term from its operator.
+  So the `𝟏𝟐𝐱𝐲` of `𝟏𝟐𝐱𝐲 + 𝟑𝐱` is cleaned, and so are the `𝑏ℎ` of `𝐴 = ½ 𝑏ℎ` and the four letters of `𝑑𝑥𝑑𝑦`.
+- An operator only protects one borrowed letter, and not a short term, so `ᴀʙ = 1` gives `ab = 1`.
+- A phonetic spelling is only kept if its fancy letters are all from `ɐ` to `ʯ` in Unicode. The tone letter
+  `˥` isn't, so `[pɔɹ˥]` gives `[Lrcd]`.
+- A list of single letters can't be told from a word, so `𝐕𝐢𝐭𝐚𝐦𝐢𝐧𝐬 𝐀 𝐁 𝐂` gives `Vitamins ABC`. Nor can a list
+  of circled numbers be told from one number, or a circled sign or label from a first letter. So `問①②`
+  gives `問12`, and `ⒸNintendo` gives `CNintendo`.
+- A zero-width or hair space counts as a space. So if words have those between their letters, one
+  ordinary space between the words is closed up too.
+- A word in borrowed letters is kept if it has a small letter that its table lacks, unless that's an
+  accented one typed as one character. So `ꜱᴛʀᴀßᴇ` and `ᴄœᴜʀ` are kept, and so is `ᴄᴀꜰé` if its accent is
+  separate.
+- Markup is taken for text, so take it out first. `<b>plɹoʍ</b> ollǝɥ` gives `<b>hello <q/>world`, and the
+  quoted `> 𝐈 𝐚𝐦 𝐡𝐞𝐫𝐞` keeps its `𝐈`.
 - A lone accented Latin letter is closed up with three or more spaced-out fancy letters, one at each end
   and any number among them. At an end it's left as a word if a longer word is one space beyond it. So
   `𝐜 𝐢 𝐚 𝐨 è` gives `ciaoè`, `𝐜 𝐚 𝐟 é noir` gives `caf é noir`, and `𝐦 á 𝐬` is kept. Letters such as `ø`
@@ -110,10 +125,14 @@ These are the limits:
 
 - **Operators don't part styled letters,** since a formula looks just the same. That includes
   `- – * / | ~ ·` and plain arrows, so `𝐒-𝐀-𝐋-𝐄` and `𝐒*𝐀*𝐋*𝐄` are kept, as `𝑎-𝑏-𝑐` is. Those do part borrowed
-  letters, so `ʟ-ᴏ-ᴠ-ᴇ` gives `love`. Other operators, such as `+`, `=` and `⋆`, never part a row.
+  letters, so `ʟ-ᴏ-ᴠ-ᴇ` gives `love`. Other operators, such as `+`, `=` and `⋆`, never part a row, and nor
+  do the emoji that Unicode calls mathematical, such as `◽`.
 - A formula that's written with other signs is closed up, so `𝑥_𝑖_𝑗` gives `xij`. It's kept if it's beside
-  an operator, as in `𝑎•𝑏•𝑐 = 1`. A row that a hyphen ties to a longer word needs other decoration in its
-  phrase: `𝐒•𝐀•𝐋•𝐄-𝐭𝐨𝐝𝐚𝐲` gives `SALE-today`, and `𝐒•𝐀•𝐋•𝐄-today` is kept.
+  an operator, as in `𝑎•𝑏•𝑐 = 1`, but not if a number comes between, so `𝑦 = 2•𝑎•𝑏•𝑐` gives `𝑦 = 2•abc`. A list
+  is closed up too, even with the `・` that does a comma's job in Japanese, so `Ａ・Ｃ・Ｅ` gives `ACE`.
+- A dash, a bar or a star beside a row is an operator, so `𝐒•𝐀•𝐋•𝐄 - today`, `*𝐒•𝐀•𝐋•𝐄*` and `~ʟ~ᴏ~ᴠ~ᴇ~`
+  are kept. A row that a hyphen ties to a longer word needs other decoration in its phrase:
+  `𝐒•𝐀•𝐋•𝐄-𝐭𝐨𝐝𝐚𝐲` gives `SALE-today`, and `𝐒•𝐀•𝐋•𝐄-today` is kept.
 - Plain letters (`F•R•I•E•N•D•S`) and digits (`①•②•③`) are kept. So are letters with anything else between
   them, as in `𝐇•𝐄★𝐘`, `𝐇••𝐄••𝐘` and `𝐀 • 𝐁 • 𝐂`. Dividers have to be typed alike, so `❤` isn't `❤️`.
 - Words with one divider both in and between them run together, so `𝐁•𝐈•𝐆•𝐒•𝐀•𝐋•𝐄` gives `BIGSALE`.
@@ -136,13 +155,16 @@ one with symbols (`ꓘ∩`), and for a borrowed letter beside a dash or a slash 
 limits:
 
 - Some twenty common English words are never turned over, as in `so ʎuunɟ`, apart from `ON` and `NO`
-  between flipped words. Other languages have no such list, so `ou ollǝɥ` gives `hello no`.
+  between flipped words. Any other upright word may be, so `WOW plɹoʍ ollǝɥ` gives `hello world MOM`. Other
+  languages have no such list, so `ou ollǝɥ` gives `hello no`.
 - Two or more letters that are all from one script other than Latin are kept, even if they stand for
   KB (`ꓭꓘ`). So is a single one, if its line has a letter of that script that no table lists. On any other
   line, a real `Λ` in a flipped clause is read as a V.
 - A name after an `@` or a `#` that starts a word is upright, if it has no fancy letter. It may start with
   underscores. So `@_bob ollǝɥ` gives `@_bob hello`, and `#ollǝɥ` gives `#hello`. A flipped "pod#" is taken
-  for a name too.
+  for a name too. Nothing else is a name, so `＠bob`, with a wide `＠`, and `u/bob` may be turned over.
+- Brackets and quotes at the ends of a phrase may come out unmatched. `((plɹoʍ) ollǝɥ)` gives
+  `hello (world)))`, and `plɹoʍ "ollǝɥ"` gives `hello" world"`.
 - An upright word or a formula that's kept is never moved. It cuts an upside-down sentence in two, and
   each half is turned over where it stands: `ǝɹǝɥʇ 𝐴 ∩ 𝐵 ollǝɥ` gives `there 𝐴 ∩ 𝐵 hello`. An accented
   word such as `à` does so too. An emoji doesn't, and a keycap such as 6️⃣ is an emoji.
@@ -157,7 +179,8 @@ number or word, and it stays raised or lowered: `²ɯ 0ᄅ sɐɥ ʇᴉ` gives `i
 limits:
 
 - A number of ordinary digits alone could be upright, so it stays at the end of a phrase: `ollǝɥ 1986`
-  gives `hello 1986`. Between flipped words it's turned over, so `ǝɥʇ 2024 ǝɥʇ` gives `the 4202 the`.
+  gives `hello 1986`, and a flipped "meet me at 6" gives `9 meet me at`. Between flipped words it's turned
+  over, even if it was upright, so `ǝɥʇ 2024 ǝɥʇ` gives `the 4202 the`, and `10:30` there gives `03:01`.
 - With no flipped words beside it, a number is judged as any word is. `ᄅᄅ` stays, and `ϛㄣ`, which mixes
   scripts, gives `45`.
 - Some flipped digits are letters of real scripts. If the line also has a letter of that script that no
@@ -167,11 +190,13 @@ limits:
   next to a flipped phrase is read as a digit.
 - That exception doesn't cover a script's own digits, such as the Thai `๒`, even if a table borrows them.
 - Nothing else ties groups. The sample table's point and comma are `˙` and `'`, so the `00` of `00.ㄥ` or
-  `00/ㄥ` is a number of ordinary digits.
+  `00/ㄥ` is a number of ordinary digits. That can tear a date or a score apart: `0-Ɛ sɐʍ ǝɹoɔs ǝɥʇ` gives
+  `0-the score was 3`.
 - At the end of a phrase, a sign stays where it is if it also touches another word, or if it's a minus
   that protects a term that's kept, as in `ϛㄣ- 𝑥`. So does one that doesn't touch its number, as in a
-  flipped "$.50", and so do `+` and dashes. Any hyphen that touches a flipped number is taken for its
-  minus.
+  flipped "$.50", and so do `+`, `<`, `>`, `≥` and dashes. Any hyphen that touches a flipped number
+  is taken for its minus.
+- Flipping can bring a number up to an upright one's point, so `1.sʇɐɔ ϛ` gives `1.5 cats`.
 - An exponent stays if it also touches another word (`O₂H`, `x²0Ɩ`), follows a word's closing bracket or a
   sign such as `∑`, or comes after its word (`ɐǝɹɐ²`, `ㄥ²`). It then keeps a number that it's on, and cuts
   its sentence. Flipping can bring a number up to one that stays: `0Ɩ ɐǝɹɐ²` gives `area 10²`.
@@ -304,10 +329,9 @@ Japanese or Thai, meets one that has them, as in `你好ok`. Korean goes with Ch
 character goes with the letter that it stands for. So if a table reads `山` as W, `富士山` is two words, and
 it's only tested that the `山` stays.
 
-**It isn't proved that a number keeps its value,** beyond the rule for raised words above. Nothing stops
-a cleaned digit from joining the number next to it, or a flipped span from reversing an upright number.
-REVIEWS.md has cases of both, and of short terms, names, phonetic spellings and real words of one letter
-that aren't kept.
+**It isn't proved that a number keeps its value,** beyond the rule for raised words above. The limits
+above have cases in which a cleaned digit joins the number next to it, or a flipped span reverses an
+upright number, and of short terms, names and phonetic spellings that aren't kept.
 
 The proofs stop at these, which are only tested:
 
@@ -319,6 +343,8 @@ The proofs stop at these, which are only tested:
   and dividers are closed up. A cleaner that changed nothing would meet the proofs. Examples test these,
   and so do generated phrases in each sample alphabet, which have to come back as they were. Random rows
   check that dividers are read as spaces are, and that they change nothing where they part no row.
+- **That a tied number such as 7.5 keeps its spaces, and that a circled digit stays apart from one that
+  isn't.** Random phrases and texts try both, with every kind of space and digit.
 - **That a flipped number comes back** in its place, with its value, sign and exponent, that it's read
   whole or not at all, and that it takes more than a doubtful word (`noʎ ㄥㄥ`) or another number to have
   digits read. Every number up to 999 is tried at each place in a phrase, and so are generated ones of
@@ -332,9 +358,8 @@ The proofs stop at these, which are only tested:
   word (`= 2.5𝑥`, `= 𝑟²ℎ`, `∫₀¹ 𝑥`); exponents on letters or brackets (`x²`); indexes (`H₂O`, `101₂`);
   short terms (`𝑃𝑉`); differentials; the operator that protects a term; names after `@` and `#`; keycaps;
   other real words of one letter, and the rest of their row; real words with plain digits or Latin letters
-  in them; a script's own numbers, where
-  no table borrows their digits (`٢٠`); real Latin words that a table can spell (`ɔdɔ`); and phonetic
-  spellings.
+  in them; a script's own numbers, where no table borrows their digits (`٢٠`); real Latin words that a
+  table can spell (`ɔdɔ`); and phonetic spellings.
 - Which tables are refused, what the sample tables say, and that time grows in step with the text.
 
 These are proved of `with_overlays` and its cleaner's `clean`, for every text, table and overlay:

@@ -128,3 +128,9 @@ These follow from README.md or NOTES.md, or neither rules them out, but they cou
   accent is the separate U+0301, though it's read if the `é` is one character.
 - **NOTES.md doesn't list every reason to refuse a table.** A mirrored one can't swap `/` and `\`, and one
   that reads `¡` as `i` can't be used with the samples. Both errors do name the table and the character.
+
+## Since those reviews
+
+Bugs 1, 2 and 5 of the first review are fixed, and so are bugs 1 and 3 of the second, as far as the text
+can settle them. The owner chose to leave the other findings as they are, and README.md or NOTES.md gives
+each as a limit.
