@@ -239,7 +239,8 @@ fn judge_spelled(
   prove is_safe(judged[at], line, word, tables)
 }
 
-// No table can make flipped text of what may be an exponent, a footnote or a formula's letter.
+// No table can make flipped text of what may be an exponent, a footnote or a formula's letter, nor
+// of a word that's held for a circled digit or a keycap.
 fn may_be_notation(word: Word, line: Line) -> Bool {
   glyphs = line.glyphs_of(word)
   word.level.is_small()

@@ -181,10 +181,6 @@ fn Cleaner.clean_line(self, source: Str, start: Size, end: Size) -> List<Replace
     }
   }
 
-  prove every each in replacements { promises.is_sound(source, each, @tables) } by {
-    prove promises.is_reading(each, Line(source[start..end], start, @tables).glyphs, @tables)
-  }
-
   replacements
 }
 

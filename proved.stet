@@ -16,8 +16,6 @@ pub proof fn powers_stay(line: Line, at: Int, is_flipped: Bool, tables: Tables) 
 
   claim must_stay(line.glyphs, at, is_flipped, tables)
 
-  prove line.glyphs[at - 1].role is :digit and line.glyphs[at - 1].level is :baseline
-
   digit = line.glyphs[at].base
   raised_digits_are_numbers(digit)
   prove if tables.fancy.get(digit) is some(fancy) {

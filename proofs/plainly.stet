@@ -55,8 +55,9 @@ proof fn decoration_shows(line: Line, phrase: phrases.Phrase, number: Int, each:
 
   claim promises.is_flipped_phrase(each, line.glyphs)
 
-  // No other letter touches the word, so it's a whole word or row of the promises too.
   word = line.words[number]
+
+  // No other letter touches the word, so it's a whole word or row of the promises too.
   prove not promises.is_on(line.glyphs, word.end, line.glyphs[word.end - 1].level)
   prove promises.shows_decoration(line.glyphs, word.first, word.end)
 }
