@@ -1,13 +1,5 @@
 # Notes
 
-## Open questions about the spec
-
-- **Should other list numbers stay, as circled ones do?** The ticket only names circled digits, so we assume
-  not. If a user's table reads `⑴` or `⒈`, `⑴５００` gives `1500`. No sample table does.
-- **Is a letter tied to a longer word before it?** We assume that the rule for `𝐈'𝐦` is about single
-  letters, so `Note:𝐒 𝐀 𝐋 𝐄` gives `Note:SALE`. The price is that `it'𝐬 𝐁 𝐀 𝐂 𝐊`, with a plain `it`, gives
-  `it'sBACK`.
-
 ## Rules that must always hold
 
 1. My formulas survive: a lone styled letter beside a mathematical operator is kept. In a flipped
@@ -89,7 +81,8 @@ decoration. Overlays keep the rule another way: marks come off until the result 
 - A raised or lowered number is only cleaned with a raised or lowered word.
 - Circled digits stay beside any other digit, even `½`, `²` or a script's own. After one, they keep their
   whole word, unless another comes next. A row ends between the two kinds, and a gap there is never
-  closed up. Black circles such as `❶` count as circled.
+  closed up. Black circles such as `❶` count as circled. Other list numbers, such as `⑴` and `⒈`, don't stay
+  apart, so if a table reads `⑴`, `⑴５００` gives `1500`.
 - A word that starts with such circled digits is still beside an operator that comes before them. It's kept
   if a table that has its fancy letters is flipped, or reads the digit after them as a letter. Cleaning
   it could leave `①hello`, and rule 4 outranks that.
@@ -105,7 +98,8 @@ decoration. Overlays keep the rule another way: marks come off until the result 
   emoji is never dropped.
 - The rules for tied digits and letters (README.md) go by reading order in flipped text, and by what the
   phrase's table reads. The space that they keep may be a zero-width one, if the gap has no other. A
-  letter that's tied to a digit or to a longer word is neither. The row after tied letters may be any
+  letter that's tied to a digit or to a longer word is neither, so `Note:𝐒 𝐀 𝐋 𝐄` gives `Note:SALE`, and
+  `it'𝐬 𝐁 𝐀 𝐂 𝐊` gives `it'sBACK`. The row after tied letters may be any
   three lone letters or digits of the phrase's alphabet, fancy or not. The lone letter before them may be
   plain.
 - A lone accented Latin letter, among or one space from three or more spaced-out fancy letters that read
