@@ -28,6 +28,17 @@ test "a circled digit isn't merged into the number after it" {
 
 test "it stays even among circled words" { expect cleaned("ⓣⓞⓟ ①0") == "top ①0" }
 
+test "the digit after it is in no row, and isn't turned over" {
+  expect cleaned("①𝟓•𝐃•𝐀•𝐘") == "①5•DAY"
+  expect is_kept("①ϛㄣ")
+}
+
+test "two circled digits are one number, and other list numbers don't stay apart" {
+  expect cleaned("問①②") == "問12"
+  bracketed = Alphabet { style: "bracketed", fancy: "⑴", plain: "1" }
+  expect cleaned("⑴５００", Cleaner(alphabets.all + [bracketed])) == "1500"
+}
+
 const rounds = 20_000
 
 // Generators often leave the zero of a circled alphabet plain.

@@ -147,3 +147,13 @@ test "a row that a hyphen ties to a long word goes with its phrase" {
 test "the slashes of a row don't make a phonetic spelling of another word" {
   expect cleaned("a/b ɹʌn, ʟ/ᴏ/ᴠ/ᴇ") == "a/b uvr, love"
 }
+
+test "a row may stop short of its word's end, or run on past it" {
+  expect cleaned("𝐌•𝐀•𝐑•𝐘'𝐬") == "MAR•Y's"
+  expect cleaned("𝐜•𝐚•𝐟•é•noir") == "caf•é•noir"
+  expect cleaned("𝐁•𝐈•𝐆•𝐒•𝐀•𝐋•𝐄") == "BIGSALE"
+}
+
+test "a product is closed up if a number parts it from its operator" {
+  expect cleaned("𝑦 = 2•𝑎•𝑏•𝑐") == "𝑦 = 2•abc"
+}

@@ -1,14 +1,20 @@
 // Exponents and indexes in upside-down text, where they come before their words.
 
 import ../plainly { Alphabet, Cleaner }
-import ./helpers { cleaned, expect_back, turns_into }
+import ./helpers { cleaned, expect_back, spans_of, turns_into }
 
 test "an exponent turns over with its number or its word, and stays raised" {
   expect turns_into("ǝɹǝɥ sǝɹʇǝɯ ²0Ɩ sᴉ ɐǝɹɐ ǝɥʇ", "the area is 10² metres here")
   expect turns_into("ǝɔɐds ɟo ²ɯ 0ᄅ sɐɥ ɯooɹ ǝɥʇ", "the room has 20 m² of space")
+  expect cleaned("²ɯ 0ᄅ sɐɥ ʇᴉ") == "it has 20 m²"
 }
 
 test "one that follows a flipped word stays where it is" { expect cleaned("ɐǝɹɐ²") == "area²" }
+
+test "flipping may bring a number up to it, but it's outside the span" {
+  expect cleaned("0Ɩ ɐǝɹɐ²") == "area 10²"
+  expect spans_of("0Ɩ ɐǝɹɐ²") == ["upside down: 0Ɩ ɐǝɹɐ > area 10"]
+}
 
 const exponents: List<Text> = [
   "²", "²³", "⁻²", "ⁿ", "ⁿ⁺¹", "ⁿ⁺ᵃᵇᶜᵈ", "⁽ⁿ⁾", "².⁵", "₂", "₁²", "ᵗʰ", "⁺",

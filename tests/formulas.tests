@@ -63,6 +63,12 @@ test "a phrase doesn't reach across an operator" {
   expect cleaned("𝑚𝑎 = 𝑓𝑜𝑟𝑐𝑒") == "𝑚𝑎 = force"
 }
 
+test "an operator protects the terms next to it, and no others" {
+  expect cleaned("𝑙𝑒𝑡 𝑥, 𝑦 ∈ ℝ") == "let x, 𝑦 ∈ ℝ"
+  expect cleaned("𝐂++ 𝐫𝐨𝐜𝐤𝐬") == "𝐂++ rocks"
+  expect cleaned("𝐴 = ½ 𝑏ℎ") == "𝐴 = ½ bh"
+}
+
 test "words beside operators are still decoration" {
   expect cleaned("𝐩𝐞𝐚𝐜𝐞 + 𝐥𝐨𝐯𝐞") == "peace + love"
   expect cleaned("𝐍𝐄𝐖 | 𝐇𝐎𝐓, 𝐚𝐧𝐝/𝐨𝐫") == "NEW | HOT, and/or"

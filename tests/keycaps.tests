@@ -2,7 +2,7 @@
 // after.
 
 import random
-import ./helpers { cleaned, is_kept }
+import ./helpers { cleaned, is_kept, spans_of }
 import ./rules { check, cleaners, expect_settled, random_cleaner, random_rows, random_text }
 
 const keycap = "\u{fe0f}\u{20e3}"
@@ -18,6 +18,12 @@ test "just the keycap's word and the raised one stay, on either side and past pu
 
 test "a line stays as it is if a new keycap would free some other word" {
   expect is_kept(each("ᴀ ʙ ᴄ.𝟏{keycap} 𝐛𝐢𝐠", "𝑥𝑦(𝟏{keycap} 𝐛𝐢𝐠"))
+}
+
+test "the other lines of its text are still cleaned" {
+  line = "ᴀ ʙ ᴄ.𝟏{keycap} 𝐛𝐢𝐠"
+  expect cleaned("{line}\n𝐛𝐢𝐠") == "{line}\nbig"
+  expect spans_of("{line}\n𝐛𝐢𝐠") == ["bold: 𝐛𝐢𝐠 > big"]
 }
 
 test "any other such keycap is read with its phrase" {

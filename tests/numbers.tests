@@ -22,6 +22,14 @@ test "a number of ordinary digits stays at the end of a phrase" {
   expect cleaned("well ∀8 ollǝɥ") == "well ∀8 hello"
 }
 
+test "between flipped words it's turned over, even if it was upright" {
+  expect cleaned("ǝɥʇ 2024 ǝɥʇ") == "the 4202 the"
+}
+
+test "the parts of a score are separate numbers" {
+  expect cleaned("0-Ɛ sɐʍ ǝɹoɔs ǝɥʇ") == "0-the score was 3"
+}
+
 test "digits are letters if the line has more of their script" {
   expect cleaned("注音 ㄣ ㄥ plɹoʍ ollǝɥ") == "注音 ㄣ ㄥ hello world"
   expect cleaned("το γράμμα ϛ plɹoʍ ollǝɥ") == "το γράμμα ϛ hello world"

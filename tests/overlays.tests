@@ -78,6 +78,16 @@ test "an alphabet's span points into the source, marks included" {
     == ["𝐛̶𝐨̶𝐥̶𝐝̶", "𝑡𝑒𝑥𝑡"]
 }
 
+test "a list number that stays is in the overlay's span, and not in the alphabet's" {
+  result = cleaner.clean(struck("①５００円"))
+  expect result.text == "①500円"
+  expect result.spans.map(
+    span => (span.style, span.start, span.end, span.source_start, span.source_end)
+  ) == [("fullwidth", 3, 6, 5, 20)]
+  expect result.overlay_spans
+    == [OverlaySpan { style: "strikethrough", start: 0, end: 9, source_start: 0, source_end: 25 }]
+}
+
 test "each overlay is judged separately, and spans go by their start and then by overlay" {
   expect cleaned("g̶̲o̶̲n̶̲e̶̲") == "gone"
   for source in [underlined(struck("gone")), struck(underlined("gone"))] {

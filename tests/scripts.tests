@@ -127,6 +127,12 @@ test "on any other line it's read, and so is a word that isn't spaced out" {
   expect cleaned("привет нєℓℓσ", with_mixed_scripts) == "привет hello"
 }
 
+test "the real writing may come after the row" {
+  table = Cleaner(alphabets.all + [Alphabet { style: "lookalike", fancy: "αкω", plain: "akw" }])
+  expect cleaned("α к ω", table) == "akw"
+  expect is_kept("α к ω далее", table)
+}
+
 test "a row that stays doesn't keep the decoration beside it" {
   expect cleaned("от нєℓℓσ α к ω нєℓℓσ", with_mixed_scripts) == "от hello α к ω hello"
 }

@@ -35,6 +35,17 @@ test "a row's first letter isn't tied to a longer word that only a mark parts it
   expect cleaned("𝐁•𝐈•𝐆★𝐒 𝐀 𝐋 𝐄") == "BIG★SALE"
 }
 
+test "a spaced-out word with an apostrophe can't always be told from two words" {
+  expect cleaned("𝐌 𝐀 𝐑 𝐘'𝐒") == "MARY'S"
+  expect cleaned("𝐇 𝐄 𝐘 𝐈'𝐦") == "HEYI'm"
+  expect cleaned("𝐎'𝐁 𝐑 𝐈 𝐄 𝐍") == "O'B RIEN"
+}
+
+test "the end of a longer word only keeps the space before a row if that word is in the phrase" {
+  expect cleaned("𝐢𝐭'𝐬 𝐁 𝐀 𝐂 𝐊") == "it's BACK"
+  expect cleaned("it'𝐬 𝐁 𝐀 𝐂 𝐊") == "it'sBACK"
+}
+
 const rounds = 5_000
 
 fn one_of(choices: Str, edit rng: random.Rng) -> Text {
