@@ -9,6 +9,7 @@ import ./lettering { Lettering, Styled, alphabet_of, lettering_of }
 import ./lines { Glyph, Line, Word }
 import ./numbers { Number }
 import ./promises
+import ./real_scripts
 import ./surroundings { Beside, Surroundings, is_power, start_of_coefficient, surroundings_in }
 import ./tables { AlphabetId, Tables }
 
@@ -95,11 +96,11 @@ pub fn judge_words(line: Line, tables: Tables) -> List<Judged> {
 
   // It takes a row to close anything up, so a real letter is safe on a line with none.
   has_foreign = line.words.any(word => word.is_spaced)
-    and line.words.any(word => has_foreign_letter(word, _ => true, line, tables))
+    and line.words.any(word => real_scripts.has_foreign_letter(word, _ => true, line, tables))
   scripts = if found.is_empty() and spelled.is_empty() and not has_foreign {
     Set<Script>()
   } else {
-    numbers.scripts_in(line, tables)
+    real_scripts.scripts_in(line, tables)
   }
 
   for at in spelled {
@@ -228,8 +229,8 @@ fn judge_spelled(
   word = line.words[at]
   glyphs = line.glyphs_of(word)
   is_real = letters is :genuine
-    and (lettering.is_real_word(glyphs)
-      or glyphs.any(glyph => glyph.is_fancy() and numbers.is_real_writing(glyph, scripts)))
+    and (real_scripts.is_real_word(glyphs)
+      or glyphs.any(glyph => glyph.is_fancy() and real_scripts.is_real_writing(glyph, scripts)))
   if is_real or may_be_notation(word, line) { return }
 
   judged[at].verdict = :turnable
@@ -260,7 +261,7 @@ fn judge_groups(
 ) {
   proved require are_safe(judged, line, tables) and letterings.size == line.words.size
   proved require numbers.is_number_of(number, line, tables)
-  proved require numbers.are_scripts_of(scripts, line, tables)
+  proved require real_scripts.are_scripts_of(scripts, line, tables)
 
   claim never panics
   claim terminates
@@ -288,7 +289,7 @@ fn judge_groups(
 // Whether a word is only kept for looking like a real script, which it isn't in.
 fn is_numeral(word: Word, scripts: Set<Script>, line: Line, tables: Tables) -> Bool {
   proved require lines.is_word_in(line.glyphs, word)
-    and numbers.are_scripts_of(scripts, line, tables)
+    and real_scripts.are_scripts_of(scripts, line, tables)
 
   claim never panics
   claim terminates
@@ -299,7 +300,7 @@ fn is_numeral(word: Word, scripts: Set<Script>, line: Line, tables: Tables) -> B
 
   glyphs = line.glyphs_of(word)
   if not numbers.is_any_digits(glyphs, tables) { return false }
-  if glyphs.any(glyph => numbers.is_real_writing(glyph, scripts)) { return false }
+  if glyphs.any(glyph => real_scripts.is_real_writing(glyph, scripts)) { return false }
   not word.is_spaced and not may_be_notation(word, line)
 }
 
@@ -373,22 +374,11 @@ fn admit(number: Number, edit judged: [Judged], line: Line, tables: Tables) {
   }
 }
 
-// Whether it's a row or a lone letter, and has a foreign letter of a script that `is_wanted`.
-fn has_foreign_letter(
-  word: Word,
-  is_wanted: pure fn(Script) -> Bool,
-  line: Line,
-  tables: Tables,
-) -> Bool {
-  (word.is_spaced or word.end == word.first + 1) and line.glyphs_of(word).any(glyph => {
-    lettering.is_foreign_letter(glyph, tables) and is_wanted(characters.script_of(glyph.base))
-  })
-}
-
 // Any letter of a row may be a word, as the к of от α к ω is. Only a flipped table may read it
 // then.
 fn mark_real_letters(edit judged: [Judged], scripts: Set<Script>, line: Line, tables: Tables) {
-  proved require are_safe(judged, line, tables) and numbers.are_scripts_of(scripts, line, tables)
+  proved require are_safe(judged, line, tables)
+    and real_scripts.are_scripts_of(scripts, line, tables)
 
   claim never panics
   claim terminates
@@ -403,7 +393,9 @@ fn mark_real_letters(edit judged: [Judged], scripts: Set<Script>, line: Line, ta
       if is_real_row(line.words[i], line, tables) { judged[i].is_real }
     }
 
-    if not has_foreign_letter(word, script => scripts.has(script), line, tables) { continue }
+    if not real_scripts.has_foreign_letter(word, script => scripts.has(script), line, tables) {
+      continue
+    }
 
     is_flipped = judged[at].alphabet is some(alphabet) and tables.is_flipped(alphabet)
     if judged[at].verdict is :decoration and not is_flipped { judged[at].verdict = :kept }

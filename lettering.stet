@@ -3,9 +3,10 @@
 part proofs/lettering
 
 import unicode
-import ./characters { script_of }
+import ./characters
 import ./lines { Glyph }
 import ./promises
+import ./real_scripts { is_in_a_real_script, reads_in_one_script }
 import ./tables { AlphabetId, Tables }
 
 // An `ordinary` word has no letters but everyday ones and symbols. A `genuine` one has unusual
@@ -161,69 +162,6 @@ pub fn has_marker_after_number(word: [Glyph]) -> Bool {
   }
 
   false
-}
-
-// This is false for Δ𝑥, and for a Russian word that has a styled Latin letter in it.
-fn reads_in_one_script(word: [Glyph]) -> Bool {
-  scripts = word.filter_map(glyph => {
-    script = script_of(glyph.reading())
-    if glyph.role is :letter and script is not :common { script } else { none }
-  })
-
-  scripts.all(script => script == scripts[0])
-}
-
-// Whether the letters that the alphabet could claim are all from one script, other than Latin.
-// Decoration gives itself away by mixing scripts, as нєℓℓσ does.
-fn is_in_a_real_script(word: [Glyph], alphabet: AlphabetId, tables: Tables) -> Bool {
-  proved require alphabet < tables.alphabets.size
-
-  claim never panics
-  claim if promises.is_foreign(word) and any glyph in word { is_listed(glyph, alphabet, tables) } {
-    result
-  }
-
-  scripts = word.filter_map(glyph => {
-    is_claimed = shows_its_script(glyph.base) and glyph.is_in(alphabet, tables)
-    if is_claimed { script_of(glyph.base) } else { none }
-  })
-
-  scripts.all(script => script is not :latin | :common and script == scripts[0])
-    and not scripts.is_empty()
-}
-
-// Whether a word has two or more letters, and all are from one script other than Latin. A symbol
-// that stands for a letter, as the ∀ of ᗡ∀ᗡ does, is from no script. Accented letters don't count.
-pub fn is_real_word(word: [Glyph]) -> Bool {
-  claim never panics
-  claim if promises.is_foreign(word)
-      and word.size > 1
-      and every glyph in word { glyph.role.is_in_words() } {
-    result
-  }
-
-  scripts = word.filter_map(glyph => {
-    is_plain = not glyph.role.is_in_words() or glyph.base.is_digit() or glyph.is_accented()
-    if is_plain { none } else { script_of(glyph.base) }
-  })
-
-  scripts.size > 1
-    and scripts.all(script => script is not :latin | :common and script == scripts[0])
-}
-
-// Whether a table lists it, and it's from a script other than Latin. A styled form, such as the
-// raised ᵠ, is from none.
-pub fn is_foreign_letter(glyph: Glyph, tables: Tables) -> Bool {
-  has_table = glyph.is_fancy() or (not characters.is_ascii(glyph.base) and tables.lists(glyph.base))
-  has_table
-    and glyph.origin() != :styled
-    and script_of(glyph.base) is not :latin | :common
-    and shows_its_script(glyph.base)
-}
-
-// Most scripts share their digits, but some have their own, as Thai has ๒ and ๓.
-fn shows_its_script(c: Char) -> Bool {
-  unicode.is_letter(c) or (unicode.is_digit(c) and script_of(c) is not :common)
 }
 
 // Alphabets often lack digits, capitals and accented letters, as in Cᴀғé. Any other letter that

@@ -1,7 +1,5 @@
-// Finds the numbers that a flipped table could have written, and tells their digits from the
-// letters of real scripts that they're made of.
+// Finds the numbers that a flipped table could have written.
 
-import unicode { Script }
 import ./characters { script_of }
 import ./lines { Glyph, Line }
 import ./promises
@@ -126,45 +124,6 @@ fn is_digit(glyph: Glyph, alphabet: AlphabetId, tables: Tables) -> Bool {
   not glyph.is_compound and (tables.reading(alphabet, glyph.base) else glyph.base).is_digit()
 }
 
-// Returns the scripts that the line has real writing in, as a letter that no table lists shows.
-// A to Z don't count, since they're in most posts, and English has no letter that's a flipped
-// digit.
-pub fn scripts_in(line: Line, tables: Tables) -> Set<Script> {
-  claim never panics
-  claim terminates
-  claim are_scripts_of(result, line, tables)
-
-  var scripts = Set<Script>()
-  for glyph in line.glyphs { add_scripts(edit scripts, glyph.text, tables) }
-
-  scripts
-}
-
-fn add_scripts(edit scripts: Set<Script>, text: Str, tables: Tables) {
-  claim never panics
-  claim terminates
-  claim every script in old scripts { scripts.has(script) }
-  claim every c in text.chars { is_noted(c, scripts, tables) }
-
-  for c in text.chars {
-    invariant every each in text.chars {
-      is_noted(each, scripts, tables) or any later in _rest.chars { later == each }
-    }
-
-    if characters.is_ascii(c) or not unicode.is_letter(c) { continue }
-    if script_of(c) is not :common and not tables.lists(c) { scripts.add(script_of(c)) }
-  }
-}
-
-// Whether it's a script's own digit, such as ๒, or a letter of one of the line's `scripts`.
-pub fn is_real_writing(glyph: Glyph, scripts: Set<Script>) -> Bool {
-  script = script_of(glyph.base)
-  if unicode.is_letter(glyph.base) { return scripts.has(script) }
-  is_number =
-    unicode.is_digit(glyph.base) or unicode.category(glyph.base) is :letter_number | :other_number
-  is_number and script is not :common
-}
-
 // A number that can be read has no word that's promised to stay plain.
 pub spec fn is_number_of(number: Number, line: Line, tables: Tables) -> Bool {
   number.first < number.end <= line.words.size
@@ -172,20 +131,4 @@ pub spec fn is_number_of(number: Number, line: Line, tables: Tables) -> Bool {
     and every at in number.first..number.end {
       number.readers.is_empty() or not promises.is_plain(line.glyphs_of(line.words[at]), tables)
     }
-}
-
-spec fn is_noted(c: Char, scripts: Set<Script>, tables: Tables) -> Bool {
-  script_of(c) is :latin | :common
-    or not unicode.is_letter(c)
-    or scripts.has(script_of(c))
-    or any table in tables.alphabets { table.readings.has(c) }
-}
-
-// It has every script but Latin that the line has real writing in.
-pub spec fn are_scripts_of(scripts: Set<Script>, line: Line, tables: Tables) -> Bool {
-  every script: Script {
-    if script is not :latin | :common and promises.has_writing_in(script, line.glyphs, tables) {
-      scripts.has(script)
-    }
-  }
 }
