@@ -3,9 +3,9 @@
 part proofs/exponents
 
 import ./characters
-import ./judge { Judged }
 import ./lines { Line }
 import ./promises
+import ./verdicts { Judged }
 
 // Returns the numbers of the raised and lowered words that lead up to a full-size one, and don't
 // belong to what's before them.
@@ -85,7 +85,7 @@ pub fn start_of_exponent(at: Size, taken: Size, judged: [Judged]) -> Size {
 // Whether the exponent that starts at a word helps to protect the term before it, as in 𝑥𝑦,²0Ɩ. It
 // may itself start with the operator, if a table reads that as a letter or a digit.
 pub fn protects_operand(first: Size, line: Line, judged: [Judged]) -> Bool {
-  judge.is_operand(first - 1, judged)
+  verdicts.is_operand(first - 1, judged)
     and (not line.is_apart(first)
       or line.gap(first).any(glyph => glyph.level.is_small())
       or line.glyphs[line.words[first].first].is_operator_itself())

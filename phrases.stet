@@ -3,13 +3,13 @@
 import ./characters
 import ./edges
 import ./exponents
-import ./judge { Judged }
 import ./lettering
 import ./lines { Glyph, Line }
 import ./numbers
 import ./promises
 import ./spacing
 import ./tables { AlphabetId, Tables }
+import ./verdicts { Judged }
 
 // The words from `first` up to but not including `end`. A word that mixes alphabets is a phrase by
 // itself, with no alphabet.
@@ -30,7 +30,7 @@ const upright_words: List<Text> = [
 // If it `is_wary`, no phrase leaves a lone letter where it might lengthen a row with dividers.
 pub fn find_phrases(line: Line, judged: [Judged], is_wary: Bool, tables: Tables) -> List<Phrase> {
   proved require judged.size == line.words.size
-  proved require every each in judged { judge.has_ids(each, line, tables) }
+  proved require every each in judged { verdicts.has_ids(each, line, tables) }
 
   claim never panics
   claim terminates
@@ -90,7 +90,7 @@ fn phrase_beside(
 ) -> Phrase? {
   proved require taken <= at < judged.size and judged[at].verdict is :decoration
   proved require judged.size == line.words.size
-  proved require every each in judged { judge.has_ids(each, line, tables) }
+  proved require every each in judged { verdicts.has_ids(each, line, tables) }
 
   claim never panics
   claim terminates
@@ -128,7 +128,7 @@ fn phrase_around(
 ) -> Phrase {
   proved require taken <= at < judged.size and judged[at].verdict is :decoration
   proved require judged.size == line.words.size and reader.alphabet < tables.alphabets.size
-  proved require every each in judged { judge.has_ids(each, line, tables) }
+  proved require every each in judged { verdicts.has_ids(each, line, tables) }
   proved require if judged[at].is_real { tables.is_flipped(reader.alphabet) }
 
   claim never panics
@@ -260,7 +260,7 @@ fn firm_edge(
 ) -> Size {
   proved require seed < judged.size == line.words.size and edge <= judged.size
   proved require reader.alphabet < tables.alphabets.size and (side is :before) == (edge <= seed)
-  proved require every each in judged { judge.has_ids(each, line, tables) }
+  proved require every each in judged { verdicts.has_ids(each, line, tables) }
 
   claim never panics
   claim terminates
@@ -284,14 +284,14 @@ fn firm_edge(
 
 fn can_join(at: Size, reader: Reader, line: Line, judged: [Judged], tables: Tables) -> Bool {
   proved require at < judged.size == line.words.size and reader.alphabet < tables.alphabets.size
-  proved require judge.has_ids(judged[at], line, tables)
+  proved require verdicts.has_ids(judged[at], line, tables)
 
   claim never panics
   claim if result {
     judged[at].verdict is not :kept and not is_plain_word(at, line, judged, tables)
   }
 
-  claim if result and judge.is_only_flipped(judged[at]) { tables.is_flipped(reader.alphabet) }
+  claim if result and verdicts.is_only_flipped(judged[at]) { tables.is_flipped(reader.alphabet) }
 
   alphabet = reader.alphabet
   word = line.glyphs_of(line.words[at])
@@ -383,7 +383,7 @@ fn can_be_an_end(
   tables: Tables,
 ) -> Bool {
   proved require at < judged.size == line.words.size and reader.alphabet < tables.alphabets.size
-  proved require judge.has_ids(judged[at], line, tables)
+  proved require verdicts.has_ids(judged[at], line, tables)
 
   claim never panics
   claim terminates
@@ -423,7 +423,7 @@ fn can_be_an_end(
   if judged[at].verdict is :doubtful { return true }
 
   // An operator can't be read without its operand.
-  if judge.is_operand(if side is :before { start - 1 } else { end }, judged)
+  if verdicts.is_operand(if side is :before { start - 1 } else { end }, judged)
       and word.any(glyph => glyph.is_operator_itself()) {
     return false
   }
@@ -482,7 +482,7 @@ pub spec fn has_decoration(phrase: Phrase, judged: [Judged]) -> Bool {
 
 pub spec fn flips_numerals(phrase: Phrase, judged: [Judged], tables: Tables) -> Bool {
   phrase.end <= judged.size and every at in phrase.first..phrase.end {
-    if judge.is_only_flipped(judged[at]) { tables.is_flipped_id(phrase.alphabet) }
+    if verdicts.is_only_flipped(judged[at]) { tables.is_flipped_id(phrase.alphabet) }
   }
 }
 

@@ -11,7 +11,7 @@ part proofs/plainly
 import unicode
 import ./characters
 import ./edges
-import ./judge { Judged }
+import ./judge
 import ./keycaps
 import ./lines { Line }
 import ./marks { Overlays }
@@ -24,6 +24,7 @@ import ./spans { Replacement }
 import ./stripping
 import ./tables { Tables }
 import ./trails { Bare, Place, Trail }
+import ./verdicts { Judged }
 
 pub type Alphabet = tables.Alphabet
 pub type TableError = tables.TableError

@@ -3,13 +3,13 @@
 import ./characters
 import ./circled
 import ./edges { Operands, border }
-import ./judge { Judged, is_operand }
 import ./lines { Glyph, Line }
 import ./phrases { Phrase }
 import ./promises
 import ./spans { Replacement }
 import ./tables { AlphabetId, Tables }
 import ./ties
+import ./verdicts { Judged, is_operand }
 
 // Neighboring glyphs in one alphabet, which get one span.
 data Run { first: Size, end: Size, alphabet: AlphabetId }

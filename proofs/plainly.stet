@@ -4,7 +4,7 @@ part of plainly
 
 spec fn is_safe_phrase(
   line: Line,
-  judged: [judge.Judged],
+  judged: [verdicts.Judged],
   phrase: phrases.Phrase,
   tables: Tables,
 ) -> Bool {
@@ -15,14 +15,14 @@ spec fn is_safe_phrase(
     and phrases.flips_numerals(phrase, judged, tables)
     and phrases.has_decoration(phrase, judged)
     and every at, word in line.words {
-      judge.is_safe(judged[at], line, word, tables)
-        and if judge.is_real_row(word, line, tables) { judged[at].is_real }
+      verdicts.is_safe(judged[at], line, word, tables)
+        and if verdicts.is_real_row(word, line, tables) { judged[at].is_real }
     }
 }
 
 proof fn phrase_spares(
   line: Line,
-  judged: [judge.Judged],
+  judged: [verdicts.Judged],
   phrase: phrases.Phrase,
   each: Replacement,
   tables: Tables,
@@ -51,7 +51,7 @@ proof fn phrase_spares(
 proof fn decoration_shows(line: Line, phrase: phrases.Phrase, number: Int, each: Replacement) {
   require each.was_flipped and reading.covers_words(each, phrase, line)
   require phrase.first <= number < phrase.end
-    and judge.could_be_decoration(line, line.words[number])
+    and verdicts.could_be_decoration(line, line.words[number])
 
   claim promises.is_flipped_phrase(each, line.glyphs)
 
@@ -64,7 +64,7 @@ proof fn decoration_shows(line: Line, phrase: phrases.Phrase, number: Int, each:
 
 proof fn phrase_is_clear(
   line: Line,
-  judged: [judge.Judged],
+  judged: [verdicts.Judged],
   phrase: phrases.Phrase,
   at: Int,
   is_flipped: Bool,
@@ -130,7 +130,7 @@ proof fn same_word(line: Line, number: Int, at: Int, first: Int, end: Int) {
 // The prover can do without this, but it shows why a promise about one letter holds for its row.
 proof fn word_may_change(
   line: Line,
-  judged: [judge.Judged],
+  judged: [verdicts.Judged],
   number: Int,
   first: Int,
   end: Int,
@@ -139,9 +139,9 @@ proof fn word_may_change(
 ) {
   require 0 <= number < line.words.size == judged.size
   require promises.is_word(line.glyphs, first, end) and matches(line.words[number], first, end)
-  require judge.is_safe(judged[number], line, line.words[number], tables)
-  require if judge.is_real_row(line.words[number], line, tables) { judged[number].is_real }
-  require if judge.is_only_flipped(judged[number]) { is_flipped }
+  require verdicts.is_safe(judged[number], line, line.words[number], tables)
+  require if verdicts.is_real_row(line.words[number], line, tables) { judged[number].is_real }
+  require if verdicts.is_only_flipped(judged[number]) { is_flipped }
   require judged[number].verdict is not :kept
     and not phrases.is_plain_word(number, line, judged, tables)
 
