@@ -29,14 +29,12 @@ pub fn meets_other_digit(word: Word, line: Line) -> Bool {
   false
 }
 
-// Whether all of a word has to stay for that reason, and not just its list numbers.
+// Whether all of such a word has to stay, and not just its list numbers.
 pub fn holds_word(word: Word, line: Line, tables: Tables) -> Bool {
   proved require word.end <= line.glyphs.size
 
   claim never panics
   claim terminates
-
-  if not meets_other_digit(word, line) { return false }
 
   // A circled digit after a number marks a footnote.
   for at in max(word.first, 1)..word.end {

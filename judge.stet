@@ -2,18 +2,15 @@
 
 import unicode { Script }
 import ./characters
-import ./circled
+import ./evidence { Evidence, tells_of }
 import ./exponents
-import ./keycaps
-import ./lettering { Lettering, Styled, alphabet_of, lettering_of }
-import ./lines { Glyph, Line, Word }
+import ./lettering { Lettering, Styled }
+import ./lines { Line }
 import ./numbers { Number }
 import ./real_scripts
-import ./surroundings { Beside, Surroundings, is_power, start_of_coefficient, surroundings_in }
+import ./surroundings { Beside, Surroundings, is_power, start_of_coefficient }
 import ./tables { AlphabetId, Tables }
-import ./verdicts {
-  Judged, Verdict, are_safe, has_ids, is_operand, is_real_row, is_safe, letters_of,
-}
+import ./verdicts { Judged, Verdict, are_safe, has_ids, is_operand, is_real_row, is_safe }
 
 pub fn judge_words(line: Line, tables: Tables) -> List<Judged> {
   proved require lines.are_read_by(line.glyphs, tables)
@@ -31,34 +28,17 @@ pub fn judge_words(line: Line, tables: Tables) -> List<Judged> {
     if is_real_row(word, line, tables) { result[at].is_real }
   }
 
-  var alphabets = List<AlphabetId?>(), letterings = List<Lettering>(), letters = List<Glyph>()
-  for at, word in line.words {
-    invariant alphabets.size == at and letterings.size == at
-    invariant every i in 0..at { tells_of(letterings[i], line, line.words[i]) }
-
-    fill_with_letters(edit letters, line.glyphs_of(word))
-    if word.is_spaced { letters.retain(glyph => not glyph.is_accented()) }
-    prove letters == letters_of(word, line)
-    if line.has_circled_digit { letters.retain(glyph => not glyph.is_list_number) }
-    alphabet = alphabet_of(letters, word.is_spaced, tables)
-    alphabets.push(alphabet)
-    letterings.push(lettering_of(letters, alphabet, tables))
-    proof lettering.list_numbers_hide_nothing(letterings[at], letters_of(word, line))
-  }
-
-  surroundings = surroundings_in(line, letterings)
+  evidence = Evidence(line, tables)
   var judged = List.filled_by(line.words.size, at => {
-    is_held =
-      circled.holds_word(line.words[at], line, tables) or keycaps.holds_word(line.words[at], line)
-    verdict = if is_held { Verdict.kept } else { verdict_on(letterings[at], surroundings[at]) }
+    verdict = verdict_on(evidence.letterings[at], evidence.surroundings[at])
     Judged {
       verdict,
-      alphabet: alphabets[at],
-      is_operand: is_protected(letterings[at], surroundings[at].beside, verdict),
+      alphabet: evidence.alphabets[at],
+      is_operand: is_protected(evidence.letterings[at], evidence.surroundings[at].beside, verdict),
     }
   })
 
-  keep_terms(edit judged, letterings, surroundings, line, tables)
+  keep_terms(edit judged, evidence, line, tables)
 
   leading = exponents.leading_exponents(line, judged)
   for at in leading {
@@ -68,7 +48,7 @@ pub fn judge_words(line: Line, tables: Tables) -> List<Judged> {
   }
 
   found = numbers.find_numbers(line, leading, tables)
-  spelled = kept_but_spelled(judged, letterings, surroundings, line, tables)
+  spelled = kept_but_spelled(judged, evidence, line, tables)
 
   // It takes a row to close anything up, so a real letter is safe on a line with none.
   has_foreign = line.words.any(word => word.is_spaced)
@@ -82,16 +62,16 @@ pub fn judge_words(line: Line, tables: Tables) -> List<Judged> {
   for at in spelled {
     invariant are_safe(judged, line, tables)
 
-    judge_spelled(at, edit judged, letterings[at], scripts, line, tables)
+    judge_spelled(at, edit judged, evidence, scripts, line, tables)
   }
 
   for number in found {
     invariant are_safe(judged, line, tables)
 
-    judge_groups(number, edit judged, scripts, letterings, line, tables)
+    judge_groups(number, edit judged, scripts, evidence, line, tables)
   }
 
-  keep_operators(edit judged, letterings, surroundings, line, tables)
+  keep_operators(edit judged, evidence, line, tables)
 
   for number in found {
     invariant are_safe(judged, line, tables)
@@ -114,29 +94,23 @@ fn is_protected(word: Lettering, beside: Beside, verdict: Verdict) -> Bool {
 
 // The point of = 0.5𝑏ℎ cuts it into two words, and only the first is next to the operator. If the
 // last is too short to be decoration there, we keep them all, so that no cleaning can part them.
-fn keep_terms(
-  edit judged: [Judged],
-  letterings: [Lettering],
-  surroundings: [Surroundings],
-  line: Line,
-  tables: Tables,
-) {
+fn keep_terms(edit judged: [Judged], evidence: Evidence, line: Line, tables: Tables) {
   proved require are_safe(judged, line, tables)
-  proved require letterings.size == surroundings.size == line.words.size
+  proved require evidence.is_for(line)
 
   claim never panics
   claim terminates
   claim are_safe(judged, line, tables)
 
   for last in 0..line.words.size {
-    if letterings[last] is not :styled(_) { continue }
+    if evidence.letterings[last] is not :styled(_) { continue }
     first = start_of_coefficient(line, last) else continue
-    beside = surroundings[first].beside
+    beside = evidence.surroundings[first].beside
     if beside is :nothing { continue }
 
-    around = Surroundings { ..surroundings[last], beside }
+    around = Surroundings { ..evidence.surroundings[last], beside }
     if judged[last].verdict is not :decoration
-        or verdict_on(letterings[last], around) is not :decoration {
+        or verdict_on(evidence.letterings[last], around) is not :decoration {
       verdicts.keep(first, last + 1, edit judged, line, tables)
       judged[first].is_operand = true
     }
@@ -146,23 +120,26 @@ fn keep_terms(
 // Returns the numbers of the kept words that a flipped table can spell, apart from its digits.
 fn kept_but_spelled(
   judged: [Judged],
-  letterings: [Lettering],
-  surroundings: [Surroundings],
+  evidence: Evidence,
   line: Line,
   tables: Tables,
 ) -> List<Size> {
-  proved require judged.size == letterings.size == surroundings.size == line.words.size
+  proved require judged.size == line.words.size and evidence.is_for(line)
 
   claim never panics
   claim terminates
-  claim every at in result { at < line.words.size and letterings[at] is not :ordinary }
+  claim every at in result {
+    at < line.words.size and evidence.letterings[at] is not :ordinary
+  }
 
   var spelled = List<Size>()
   for at, word in line.words {
-    if judged[at].verdict is not :kept or letterings[at] is :ordinary | :styled(_) { continue }
+    if judged[at].verdict is not :kept or evidence.letterings[at] is :ordinary | :styled(_) {
+      continue
+    }
 
     glyphs = line.glyphs_of(word)
-    if not surroundings[at].is_attached
+    if not evidence.surroundings[at].is_attached
         and tables.flipped.any(alphabet => lettering.is_spelled_by(glyphs, alphabet, tables))
         and not numbers.is_any_digits(glyphs, tables) {
       spelled.push(at)
@@ -177,13 +154,14 @@ fn kept_but_spelled(
 fn judge_spelled(
   at: Size,
   edit judged: [Judged],
-  letters: Lettering,
+  evidence: Evidence,
   scripts: Set<Script>,
   line: Line,
   tables: Tables,
 ) {
-  proved require are_safe(judged, line, tables) and at < judged.size and letters is not :ordinary
-  proved require tells_of(letters, line, line.words[at])
+  proved require are_safe(judged, line, tables) and evidence.is_for(line) and at < judged.size
+  proved require evidence.letterings[at] is not :ordinary
+  proved require tells_of(evidence.letterings[at], line, line.words[at])
 
   claim never panics
   claim terminates
@@ -191,10 +169,10 @@ fn judge_spelled(
 
   word = line.words[at]
   glyphs = line.glyphs_of(word)
-  is_real = letters is :genuine
+  is_real = evidence.letterings[at] is :genuine
     and (real_scripts.is_real_word(glyphs)
       or glyphs.any(glyph => glyph.is_fancy() and real_scripts.is_real_writing(glyph, scripts)))
-  if is_real or may_be_notation(word, line) { return }
+  if is_real or not evidence.may_be_flipped(at, line) { return }
 
   judged[at].verdict = :turnable
 
@@ -203,26 +181,15 @@ fn judge_spelled(
   prove is_safe(judged[at], line, word, tables)
 }
 
-// No table can make flipped text of what may be an exponent, a footnote or a formula's letter, nor
-// of a word that's held for a circled digit or a keycap.
-fn may_be_notation(word: Word, line: Line) -> Bool {
-  glyphs = line.glyphs_of(word)
-  word.level.is_small()
-    or lettering.has_marker_after_number(glyphs)
-    or circled.meets_other_digit(word, line)
-    or keycaps.holds_word(word, line)
-    or glyphs.any(glyph => glyph.role is :letter and glyph.origin() == :styled)
-}
-
 fn judge_groups(
   number: Number,
   edit judged: [Judged],
   scripts: Set<Script>,
-  letterings: [Lettering],
+  evidence: Evidence,
   line: Line,
   tables: Tables,
 ) {
-  proved require are_safe(judged, line, tables) and letterings.size == line.words.size
+  proved require are_safe(judged, line, tables) and evidence.is_for(line)
   proved require numbers.is_number_of(number, line, tables)
   proved require real_scripts.are_scripts_of(scripts, line, tables)
 
@@ -231,7 +198,7 @@ fn judge_groups(
   claim are_safe(judged, line, tables)
 
   for at in number.first..number.end {
-    if judged[at].verdict is :kept and is_numeral(line.words[at], scripts, line, tables) {
+    if judged[at].verdict is :kept and is_numeral(at, scripts, evidence, line, tables) {
       judged[at].verdict = :numeral
     }
   }
@@ -239,9 +206,9 @@ fn judge_groups(
   if decorated_in(number, judged, tables) is none { return }
 
   // If one group is flipped decoration, the others may hold it back.
-  if number.readers.is_empty() or has_lasting(:kept, number, judged, letterings, line) {
+  if number.readers.is_empty() or has_lasting(:kept, number, judged, evidence, line) {
     verdicts.keep(number.first, number.end, edit judged, line, tables)
-  } else if has_lasting(:turnable, number, judged, letterings, line) {
+  } else if has_lasting(:turnable, number, judged, evidence, line) {
     for at in number.first..number.end {
       if judged[at].verdict is :decoration { judged[at].verdict = :turnable }
       judged[at].is_operand = true
@@ -250,21 +217,28 @@ fn judge_groups(
 }
 
 // Whether a word is only kept for looking like a real script, which it isn't in.
-fn is_numeral(word: Word, scripts: Set<Script>, line: Line, tables: Tables) -> Bool {
-  proved require lines.is_word_in(line.glyphs, word)
-    and real_scripts.are_scripts_of(scripts, line, tables)
+fn is_numeral(
+  at: Size,
+  scripts: Set<Script>,
+  evidence: Evidence,
+  line: Line,
+  tables: Tables,
+) -> Bool {
+  proved require at < line.words.size and evidence.is_for(line)
+  proved require real_scripts.are_scripts_of(scripts, line, tables)
 
   claim never panics
   claim terminates
   claim if result {
-    not word.level.is_small()
-      and is_safe(Judged { verdict: :numeral, alphabet: none }, line, word, tables)
+    not line.words[at].level.is_small()
+      and is_safe(Judged { verdict: :numeral, alphabet: none }, line, line.words[at], tables)
   }
 
+  word = line.words[at]
   glyphs = line.glyphs_of(word)
   if not numbers.is_any_digits(glyphs, tables) { return false }
   if glyphs.any(glyph => real_scripts.is_real_writing(glyph, scripts)) { return false }
-  not word.is_spaced and not may_be_notation(word, line)
+  not word.is_spaced and evidence.may_be_flipped(at, line)
 }
 
 // Whether one of a number's groups has a verdict, and would have it in a second cleaning too. A
@@ -273,7 +247,7 @@ fn has_lasting(
   verdict: Verdict,
   number: Number,
   judged: [Judged],
-  letterings: [Lettering],
+  evidence: Evidence,
   line: Line,
 ) -> Bool {
   for at in number.first..number.end {
@@ -282,7 +256,7 @@ fn has_lasting(
       line.glyphs.get(side) is some(glyph) and characters.is_hyphen(glyph.reading())
     })
 
-    if judged[at].verdict == verdict and (letterings[at] is :genuine or not has_hyphen) {
+    if judged[at].verdict == verdict and (evidence.letterings[at] is :genuine or not has_hyphen) {
       return true
     }
   }
@@ -366,44 +340,26 @@ fn mark_real_letters(edit judged: [Judged], scripts: Set<Script>, line: Line, ta
   }
 }
 
-fn fill_with_letters(edit letters: List<Glyph>, word: [Glyph]) {
-  from word
-
-  claim never panics
-  claim letters == word.filter(glyph => glyph.role.is_in_words())
-
-  letters.clear()
-  for glyph in word {
-    if glyph.role.is_in_words() { letters.push(glyph) }
-  }
-}
-
 // A word may be an operator, as ∀ is. It's then only read together with the terms that it protects.
-fn keep_operators(
-  edit judged: [Judged],
-  letterings: [Lettering],
-  surroundings: [Surroundings],
-  line: Line,
-  tables: Tables,
-) {
+fn keep_operators(edit judged: [Judged], evidence: Evidence, line: Line, tables: Tables) {
   proved require are_safe(judged, line, tables)
-  proved require letterings.size == surroundings.size == line.words.size
+  proved require evidence.is_for(line)
 
   claim never panics
   claim terminates
   claim are_safe(judged, line, tables)
 
-  last_differential = surroundings.find_last_where(around => around.is_differential) else 0
+  last_differential = evidence.surroundings.find_last_where(around => around.is_differential) else 0
   for at, word in line.words {
     may_be_operator = judged[at].verdict is :neutral | :numeral
-      or (judged[at].verdict is :turnable and letterings[at] is not :borrowed(_))
+      or (judged[at].verdict is :turnable and evidence.letterings[at] is not :borrowed(_))
     if not may_be_operator or not line.glyphs_of(word).any(glyph => glyph.is_operator_itself()) {
       continue
     }
 
     is_integral = at < last_differential
       and line.glyphs_of(word).any(glyph => characters.is_integral(glyph.base))
-    if is_integral or has_operand(at, judged, letterings) {
+    if is_integral or has_operand(at, judged, evidence) {
       judged[at].verdict = :kept
     } else if [at - 1, at + 1].any(side => is_operand(side, judged)) {
       judged[at].verdict = :turnable
@@ -413,10 +369,10 @@ fn keep_operators(
 
 // Whether a word next to this one is a term that mustn't be in a flipped phrase with it. The ∀ of ∀
 // 𝑥 mustn't become an A then, or a second cleaning would find the 𝑥 unprotected.
-fn has_operand(at: Size, judged: [Judged], letterings: [Lettering]) -> Bool {
+fn has_operand(at: Size, judged: [Judged], evidence: Evidence) -> Bool {
   [at - 1, at + 1].any(position => {
     neighbor = judged.get(position) else return false
-    match letterings[position] {
+    match evidence.letterings[position] {
       :genuine => false
       :ordinary => neighbor.verdict is :kept  // It may be a term's coefficient.
       :styled(_) => neighbor.is_operand and neighbor.verdict is not :exponent
@@ -432,6 +388,7 @@ fn verdict_on(word: Lettering, around: Surroundings) -> Verdict {
     result is :kept
   }
 
+  if around.hold is :whole { return :kept }
   if around.is_attached or around.follows_number or around.is_differential { return :kept }
 
   // The letters of 𝑎 𝑏 𝑐 = 1 are lone ones, and not a word. Nor can a hyphen let a row be
@@ -475,8 +432,4 @@ table shortest_decoration(beside: Beside) -> Int {
   :nothing              => 2  // 𝐇𝐢
   :hyphen or :separator => 3  // Not 𝑑𝑦/𝑑𝑥
   :operator             => 4  // Not 𝑃𝑉 = 𝑛𝑅𝑇
-}
-
-spec fn tells_of(letters: Lettering, line: Line, word: Word) -> Bool {
-  lettering.tells_of(letters, letters_of(word, line))
 }

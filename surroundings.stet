@@ -4,9 +4,12 @@ part proofs/surroundings
 
 import unicode
 import ./characters
+import ./circled
+import ./keycaps
 import ./lettering { Lettering }
 import ./lines { Glyph, Line, Word }
 import ./promises
+import ./tables { Tables }
 
 // The most mathematical thing in the gaps next to a word, from least to most. A `hyphen` ties the
 // word to a long one, as in 𝐗-𝐫𝐚𝐲.
@@ -16,9 +19,14 @@ pub type Beside = nothing | hyphen | separator | operator
 // exponent have the same host as the first.
 pub type Host = nothing | word | big_operator
 
+// How much of a word has to stay for a circled digit or a keycap. If it's only the `list_numbers`,
+// the rest is judged as usual, but is never reconsidered as flipped text.
+pub type Hold = free | list_numbers | whole
+
 pub data Surroundings {
   beside: Beside,
   host: Host,
+  hold: Hold,
 
   // It's raised or lowered, and no space parts it from a word on another level: 10², H₂O, ²³⁵U.
   // Or it carries on from text in a script with no spaces, as a table's 山 does in 富士山.
@@ -41,7 +49,7 @@ pub data Surroundings {
 // A hyphen between shorter words may be a minus sign.
 const hyphenated_word = 3
 
-pub fn surroundings_in(line: Line, letterings: [Lettering]) -> List<Surroundings> {
+pub fn surroundings_in(line: Line, letterings: [Lettering], tables: Tables) -> List<Surroundings> {
   proved require letterings.size == line.words.size
 
   claim never panics
@@ -69,6 +77,7 @@ pub fn surroundings_in(line: Line, letterings: [Lettering]) -> List<Surroundings
     all.push(Surroundings {
       beside: if is_operand { :operator } else { beside_word(line, at) },
       host,
+      hold: hold_on(word, line, tables),
       is_attached: host is :big_operator
         or is_attached(line, at, previous)
         or continues_unspaced_text(line, at),
@@ -81,6 +90,12 @@ pub fn surroundings_in(line: Line, letterings: [Lettering]) -> List<Surroundings
   }
 
   all
+}
+
+fn hold_on(word: Word, line: Line, tables: Tables) -> Hold {
+  if keycaps.holds_word(word, line) { return :whole }
+  if not circled.meets_other_digit(word, line) { return :free }
+  if circled.holds_word(word, line, tables) { :whole } else { :list_numbers }
 }
 
 // Returns the numbers of the first and last gaps that have a phonetic bracket. A slash that's in a
