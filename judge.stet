@@ -11,7 +11,9 @@ import ./numbers
 import ./real_scripts
 import ./surroundings { Beside, Surroundings, is_power, start_of_coefficient }
 import ./tables { Tables }
-import ./verdicts { Judged, Verdict, are_safe, has_ids, is_operand, is_real_row, is_safe }
+import ./verdicts {
+  Judged, Verdict, are_safe, has_ids, is_only_flipped, is_operand, is_real_row, is_safe,
+}
 
 pub fn judge_words(line: Line, tables: Tables) -> List<Judged> {
   proved require lines.are_read_by(line.glyphs, tables)
@@ -26,7 +28,7 @@ pub fn judge_words(line: Line, tables: Tables) -> List<Judged> {
 
   claim every at, word in line.words { is_safe(result[at], line, word, tables) }
   claim every at, word in line.words {
-    if is_real_row(word, line, tables) { result[at].is_real }
+    if is_real_row(word, line, tables) { is_only_flipped(result[at], tables) }
   }
 
   evidence = Evidence(line, tables)
@@ -82,7 +84,7 @@ pub fn judge_words(line: Line, tables: Tables) -> List<Judged> {
     }
   }
 
-  if has_foreign { mark_real_letters(edit judged, scripts, line, tables) }
+  if has_foreign { spare_real_letters(edit judged, scripts, line, tables) }
 
   judged
 }
@@ -186,7 +188,7 @@ fn judge_spelled(
 
 // Any letter of a row may be a word, as the к of от α к ω is. Only a flipped table may read it
 // then.
-fn mark_real_letters(edit judged: [Judged], scripts: Set<Script>, line: Line, tables: Tables) {
+fn spare_real_letters(edit judged: [Judged], scripts: Set<Script>, line: Line, tables: Tables) {
   proved require are_safe(judged, line, tables)
     and real_scripts.are_scripts_of(scripts, line, tables)
 
@@ -194,13 +196,13 @@ fn mark_real_letters(edit judged: [Judged], scripts: Set<Script>, line: Line, ta
   claim terminates
   claim are_safe(judged, line, tables)
   claim every at, word in line.words {
-    if is_real_row(word, line, tables) { judged[at].is_real }
+    if is_real_row(word, line, tables) { is_only_flipped(judged[at], tables) }
   }
 
   for at, word in line.words {
     invariant are_safe(judged, line, tables)
     invariant every i in 0..at {
-      if is_real_row(line.words[i], line, tables) { judged[i].is_real }
+      if is_real_row(line.words[i], line, tables) { is_only_flipped(judged[i], tables) }
     }
 
     if not real_scripts.has_foreign_letter(word, script => scripts.has(script), line, tables) {
@@ -208,8 +210,12 @@ fn mark_real_letters(edit judged: [Judged], scripts: Set<Script>, line: Line, ta
     }
 
     is_flipped = judged[at].alphabet is some(alphabet) and tables.is_flipped(alphabet)
-    if judged[at].verdict is :decoration and not is_flipped { judged[at].verdict = :kept }
-    judged[at].is_real = true
+    match judged[at].verdict {
+      :decoration => if not is_flipped { judged[at].verdict = :kept }
+      :doubtful(_) => judged[at].verdict = :doubtful(:flipped_only)
+      :neutral(_) => judged[at].verdict = :neutral(:flipped_only)
+      :numeral | :tied | :turnable | :exponent | :kept => {}
+    }
   }
 }
 
@@ -224,7 +230,7 @@ fn keep_operators(edit judged: [Judged], evidence: Evidence, line: Line, tables:
 
   last_differential = evidence.surroundings.find_last_where(around => around.is_differential) else 0
   for at, word in line.words {
-    may_be_operator = judged[at].verdict is :neutral | :numeral
+    may_be_operator = judged[at].verdict is :neutral(_) | :numeral
       or (judged[at].verdict is :turnable and evidence.letterings[at] is not :borrowed(_))
     if not may_be_operator or not line.glyphs_of(word).any(glyph => glyph.is_operator_itself()) {
       continue
@@ -264,24 +270,26 @@ fn verdict_on(word: Lettering, around: Surroundings) -> Verdict {
   if around.hold is :whole { return :kept }
   if around.is_attached or around.follows_number or around.is_differential { return :kept }
 
+  doubtful = Verdict.doubtful(:any_phrase)
+
   // The letters of 𝑎 𝑏 𝑐 = 1 are lone ones, and not a word. Nor can a hyphen let a row be
   // decoration by itself, since flipping may change how long the word beyond it is.
   if around.is_spaced and around.beside is not :nothing {
     is_hyphenated = around.is_divided and around.beside is :hyphen
-    return if is_hyphenated and word is :styled(_) | :borrowed(_) { :doubtful } else { :kept }
+    return if is_hyphenated and word is :styled(_) | :borrowed(_) { doubtful } else { :kept }
   }
 
   if is_lone(word) and around.beside is not :nothing {
-    return if around.beside is :hyphen { :doubtful } else { :kept }
+    return if around.beside is :hyphen { doubtful } else { :kept }
   }
 
   match word {
-    :ordinary => :neutral
+    :ordinary => :neutral(:any_phrase)
     :genuine => :kept
-    :styled(styled) if styled.is_small_number => :doubtful  // It may well be a footnote.
-    :styled(styled) => if is_long_enough(styled, around.beside) { :decoration } else { :doubtful }
-    :borrowed(borrowed) if borrowed.is_phonetic and around.is_bracketed => :doubtful
-    :borrowed(borrowed) => if borrowed.is_telling { :decoration } else { :doubtful }
+    :styled(styled) if styled.is_small_number => doubtful  // It may well be a footnote.
+    :styled(styled) => if is_long_enough(styled, around.beside) { :decoration } else { doubtful }
+    :borrowed(borrowed) if borrowed.is_phonetic and around.is_bracketed => doubtful
+    :borrowed(borrowed) => if borrowed.is_telling { :decoration } else { doubtful }
   }
 }
 

@@ -129,7 +129,9 @@ fn phrase_around(
   proved require taken <= at < judged.size and judged[at].verdict is :decoration
   proved require judged.size == line.words.size and reader.alphabet < tables.alphabets.size
   proved require every each in judged { verdicts.has_ids(each, line, tables) }
-  proved require if judged[at].is_real { tables.is_flipped(reader.alphabet) }
+  proved require if verdicts.is_only_flipped(judged[at], tables) {
+    tables.is_flipped(reader.alphabet)
+  }
 
   claim never panics
   claim terminates
@@ -291,14 +293,16 @@ fn can_join(at: Size, reader: Reader, line: Line, judged: [Judged], tables: Tabl
     judged[at].verdict is not :kept and not is_plain_word(at, line, judged, tables)
   }
 
-  claim if result and verdicts.is_only_flipped(judged[at]) { tables.is_flipped(reader.alphabet) }
+  claim if result and verdicts.is_only_flipped(judged[at], tables) {
+    tables.is_flipped(reader.alphabet)
+  }
 
   alphabet = reader.alphabet
   word = line.glyphs_of(line.words[at])
   is_spaced = line.words[at].is_spaced
   match judged[at].verdict {
     :kept => false
-    _ if judged[at].is_real and not tables.is_flipped(alphabet) => false
+    :doubtful(:flipped_only) | :neutral(:flipped_only) if not tables.is_flipped(alphabet) => false
     :exponent => tables.is_flipped(alphabet)
     _ if reader.takes_number(judged[at]) => true
     :numeral => false
@@ -307,12 +311,13 @@ fn can_join(at: Size, reader: Reader, line: Line, judged: [Judged], tables: Tabl
       and lettering.is_spelled_by(word, alphabet, tables)
     :decoration => judged[at].alphabet == alphabet
     :tied => judged[at].alphabet == alphabet and tables.is_flipped(alphabet)
-    :doubtful =>
+    :doubtful(_) =>
       judged[at].alphabet == alphabet or lettering.is_written_in(word, is_spaced, alphabet, tables)
-    :neutral if tables.is_flipped(alphabet) => fits(word, is_spaced, alphabet, tables)
+    :neutral(_) if tables.is_flipped(alphabet) => fits(word, is_spaced, alphabet, tables)
       and (is_on_or_no(word) or not is_english(word))
       and not line.is_name(at)
-    :neutral => fits(word, is_spaced, alphabet, tables) and not word.any(glyph => glyph.is_fancy())
+    :neutral(_) =>
+      fits(word, is_spaced, alphabet, tables) and not word.any(glyph => glyph.is_fancy())
   }
 }
 
@@ -420,7 +425,7 @@ fn can_be_an_end(
 
   // A number is read whole or not at all.
   if may_join_row or (is_tied and not is_number) { return false }
-  if judged[at].verdict is :doubtful { return true }
+  if judged[at].verdict is :doubtful(_) { return true }
 
   // An operator can't be read without its operand.
   if verdicts.is_operand(if side is :before { start - 1 } else { end }, judged)
@@ -482,7 +487,7 @@ pub spec fn has_decoration(phrase: Phrase, judged: [Judged]) -> Bool {
 
 pub spec fn flips_numerals(phrase: Phrase, judged: [Judged], tables: Tables) -> Bool {
   phrase.end <= judged.size and every at in phrase.first..phrase.end {
-    if verdicts.is_only_flipped(judged[at]) { tables.is_flipped_id(phrase.alphabet) }
+    if verdicts.is_only_flipped(judged[at], tables) { tables.is_flipped_id(phrase.alphabet) }
   }
 }
 
@@ -504,7 +509,7 @@ pub spec fn is_plain_word(at: Int, line: Line, judged: [Judged], tables: Tables)
   opaque
   word = line.words.get(at) else return false
   judged.get(at) is some(each)
-    and each.verdict is :neutral
+    and each.verdict is :neutral(_)
     and each.number is none
     and not word.is_spaced
     and promises.is_plain(line.glyphs[word.first..word.end], tables)

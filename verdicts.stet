@@ -18,7 +18,19 @@ import ./tables { AlphabetId, Tables }
 // - `exponent` is raised or lowered, and leads up to a word. It's never made plain, but it moves
 //   with that word in a flipped phrase.
 // - `kept` is never cleaned.
-pub type Verdict = decoration | doubtful | neutral | numeral | tied | turnable | exponent | kept
+pub type Verdict =
+  | decoration
+  | doubtful(Company)
+  | neutral(Company)
+  | numeral
+  | tied
+  | turnable
+  | exponent
+  | kept
+
+// Which phrases a word may be in. It's `flipped_only` if it may be a real word of one letter, or is
+// a row that has one.
+pub type Company = any_phrase | flipped_only
 
 pub data Judged {
   verdict: Verdict,
@@ -27,9 +39,6 @@ pub data Judged {
 
   // An operator beside it protects it, and so mustn't be cleaned away or moved without it.
   is_operand: Bool = false,
-
-  // It's a row or a lone letter, and has a letter of a script that its line has real writing in.
-  is_real: Bool = false,
 }
 
 // `at` may be past either end of the line.
@@ -55,9 +64,6 @@ pub spec fn are_safe(judged: [Judged], line: Line, tables: Tables) -> Bool {
 
 pub spec fn has_ids(judged: Judged, line: Line, tables: Tables) -> Bool {
   tables.has_id(judged.alphabet)
-    and (if judged.is_real and judged.verdict is :decoration {
-      tables.is_flipped_id(judged.alphabet)
-    })
     and if judged.number is some(number) {
       number.first < number.end <= line.words.size
         and every alphabet in number.readers { tables.is_flipped_id(alphabet) }
@@ -86,11 +92,11 @@ pub spec fn is_safe(judged: Judged, line: Line, word: Word, tables: Tables) -> B
   if is_operand or promises.is_exponent(line.glyphs, word.first) { return false }
   if word.is_spaced { return true }
   if promises.is_foreign(glyphs) {
-    return is_only_flipped(judged)
+    return is_only_flipped(judged, tables)
       and (glyphs.size == 1 or promises.may_be_digits(glyphs, line.glyphs, tables))
   }
 
-  if promises.is_plain(glyphs, tables) { judged.verdict is :neutral and judged.number is none }
+  if promises.is_plain(glyphs, tables) { judged.verdict is :neutral(_) and judged.number is none }
 }
 
 // It's a row, and one of its letters is promised to stay as a real word.
@@ -112,6 +118,10 @@ pub spec fn letters_of(word: Word, line: Line) -> [Glyph] {
 }
 
 // No phrase can take the word in but a flipped one.
-pub spec fn is_only_flipped(judged: Judged) -> Bool {
-  judged.is_real or judged.verdict is :numeral | :tied | :turnable | :exponent
+pub spec fn is_only_flipped(judged: Judged, tables: Tables) -> Bool {
+  match judged.verdict {
+    :decoration => tables.is_flipped_id(judged.alphabet)
+    :doubtful(company) | :neutral(company) => company is :flipped_only
+    :numeral | :tied | :turnable | :exponent | :kept => true
+  }
 }

@@ -16,7 +16,9 @@ spec fn is_safe_phrase(
     and phrases.has_decoration(phrase, judged)
     and every at, word in line.words {
       verdicts.is_safe(judged[at], line, word, tables)
-        and if verdicts.is_real_row(word, line, tables) { judged[at].is_real }
+        and if verdicts.is_real_row(word, line, tables) {
+          verdicts.is_only_flipped(judged[at], tables)
+        }
     }
 }
 
@@ -140,8 +142,11 @@ proof fn word_may_change(
   require 0 <= number < line.words.size == judged.size
   require promises.is_word(line.glyphs, first, end) and matches(line.words[number], first, end)
   require verdicts.is_safe(judged[number], line, line.words[number], tables)
-  require if verdicts.is_real_row(line.words[number], line, tables) { judged[number].is_real }
-  require if verdicts.is_only_flipped(judged[number]) { is_flipped }
+  require if verdicts.is_real_row(line.words[number], line, tables) {
+    verdicts.is_only_flipped(judged[number], tables)
+  }
+
+  require if verdicts.is_only_flipped(judged[number], tables) { is_flipped }
   require judged[number].verdict is not :kept
     and not phrases.is_plain_word(number, line, judged, tables)
 
