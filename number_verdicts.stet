@@ -9,10 +9,10 @@ import ./real_scripts
 import ./tables { AlphabetId, Tables }
 import ./verdicts { Judged, Verdict, are_safe, is_safe }
 
-// Makes numerals of a number's kept digits. Then, if one group is flipped decoration and another
-// has to stay, it holds the first back too, since a number is read whole or not at all.
+// Makes numerals of the digits that were kept, and has each number's groups agree on whether it
+// stays.
 pub fn judge_groups(
-  number: Number,
+  found: [Number],
   edit judged: [Judged],
   scripts: Set<Script>,
   evidence: Evidence,
@@ -20,27 +20,26 @@ pub fn judge_groups(
   tables: Tables,
 ) {
   proved require are_safe(judged, line, tables) and evidence.is_for(line)
-  proved require numbers.is_number_of(number, line, tables)
-  proved require real_scripts.are_scripts_of(scripts, line, tables)
+  proved require every number in found { numbers.is_number_of(number, line, tables) }
+  proved require found.is_empty() or real_scripts.are_scripts_of(scripts, line, tables)
 
   claim never panics
   claim terminates
   claim are_safe(judged, line, tables)
 
-  for at in number.first..number.end {
-    if judged[at].verdict is :kept and is_numeral(at, scripts, evidence, line, tables) {
-      judged[at].verdict = :numeral
-    }
-  }
+  for number in found {
+    invariant are_safe(judged, line, tables)
 
-  if decorated_in(number, judged, tables) is none { return }
-
-  if number.readers.is_empty() or has_lasting(:kept, number, judged, evidence, line) {
-    verdicts.keep(number.first, number.end, edit judged, line, tables)
-  } else if has_lasting(:turnable, number, judged, evidence, line) {
     for at in number.first..number.end {
-      if judged[at].verdict is :decoration { judged[at].verdict = :turnable }
-      judged[at].is_operand = true
+      invariant are_safe(judged, line, tables)
+
+      if judged[at].verdict is :kept and is_numeral(at, scripts, evidence, line, tables) {
+        judged[at].verdict = :numeral
+      }
+    }
+
+    if decorated_in(number, judged, tables) is not none {
+      hold_back(number, edit judged, evidence, line, tables)
     }
   }
 }
@@ -68,6 +67,31 @@ fn is_numeral(
   if not numbers.is_any_digits(glyphs, tables) { return false }
   if glyphs.any(glyph => real_scripts.is_real_writing(glyph, scripts)) { return false }
   not word.is_spaced and evidence.may_be_flipped(at, line)
+}
+
+// A group that's flipped decoration is only read where the rest of its number can be.
+fn hold_back(
+  number: Number,
+  edit judged: [Judged],
+  evidence: Evidence,
+  line: Line,
+  tables: Tables,
+) {
+  proved require are_safe(judged, line, tables) and evidence.is_for(line)
+  proved require numbers.is_number_of(number, line, tables)
+
+  claim never panics
+  claim terminates
+  claim are_safe(judged, line, tables)
+
+  if number.readers.is_empty() or has_lasting(:kept, number, judged, evidence, line) {
+    verdicts.keep(number.first, number.end, edit judged, line, tables)
+  } else if has_lasting(:turnable, number, judged, evidence, line) {
+    for at in number.first..number.end {
+      if judged[at].verdict is :decoration { judged[at].verdict = :turnable }
+      judged[at].is_operand = true
+    }
+  }
 }
 
 // Whether one of a number's groups has a verdict, and would have it in a second cleaning too. A
@@ -103,7 +127,29 @@ fn decorated_in(number: Number, judged: [Judged], tables: Tables) -> AlphabetId?
   none
 }
 
-pub fn can_be_read(number: Number, judged: [Judged], scripts: Set<Script>, line: Line) -> Bool {
+// Lets flipped phrases take in the numbers that nothing keeps.
+pub fn admit_readable(
+  found: [Number],
+  edit judged: [Judged],
+  scripts: Set<Script>,
+  line: Line,
+  tables: Tables,
+) {
+  proved require are_safe(judged, line, tables)
+  proved require every number in found { numbers.is_number_of(number, line, tables) }
+
+  claim never panics
+  claim terminates
+  claim are_safe(judged, line, tables)
+
+  for number in found {
+    invariant are_safe(judged, line, tables)
+
+    if can_be_read(number, judged, scripts, line) { admit(number, edit judged, line, tables) }
+  }
+}
+
+fn can_be_read(number: Number, judged: [Judged], scripts: Set<Script>, line: Line) -> Bool {
   // Everyday letters alone, such as Ɛ, may be a word of the line's own language.
   is_everyday = line.words[number.first..number.end].all(word => {
     line.glyphs_of(word).all(glyph => glyph.origin() is none | some(:everyday))
@@ -115,7 +161,7 @@ pub fn can_be_read(number: Number, judged: [Judged], scripts: Set<Script>, line:
 
 // Tells each group that it's in the number. If one of them is only turnable, so are all that aren't
 // decoration. Otherwise, if one of them is decoration, the rest are tied to it.
-pub fn admit(number: Number, edit judged: [Judged], line: Line, tables: Tables) {
+fn admit(number: Number, edit judged: [Judged], line: Line, tables: Tables) {
   proved require are_safe(judged, line, tables) and numbers.is_number_of(number, line, tables)
   proved require every at in number.first..number.end {
     judged[at].verdict is not :exponent | :kept
