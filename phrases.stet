@@ -7,7 +7,8 @@ import ./lettering
 import ./lines { Glyph, Line }
 import ./numbers
 import ./promises
-import ./spacing
+import ./sides { Side }
+import ./spacing { Rows }
 import ./tables { AlphabetId, Tables }
 import ./verdicts { Judged }
 
@@ -16,10 +17,7 @@ import ./verdicts { Judged }
 pub data Phrase { first: Size, end: Size, alphabet: AlphabetId? }
 
 // The alphabet that a phrase is read in, and whether the phrase is more than numbers.
-data Reader { alphabet: AlphabetId, has_words: Bool, is_wary: Bool }
-
-// Which end of a phrase, as the source has it.
-type Side = before | after
+data Reader { alphabet: AlphabetId, has_words: Bool, avoided: Rows }
 
 // Each of these could be upside down, but is far likelier to be English.
 const upright_words: List<Text> = [
@@ -27,8 +25,8 @@ const upright_words: List<Text> = [
   "soon", "noon", "sold", "bold", "loud", "plus", "upon", "sound", "pound",
 ]
 
-// If it `is_wary`, no phrase leaves a lone letter where it might lengthen a row with dividers.
-pub fn find_phrases(line: Line, judged: [Judged], is_wary: Bool, tables: Tables) -> List<Phrase> {
+// No phrase leaves a lone letter where it might lengthen one of the `avoided` rows.
+pub fn find_phrases(line: Line, judged: [Judged], avoided: Rows, tables: Tables) -> List<Phrase> {
   proved require judged.size == line.words.size
   proved require every each in judged { verdicts.has_ids(each, line, tables) }
 
@@ -59,11 +57,11 @@ pub fn find_phrases(line: Line, judged: [Judged], is_wary: Bool, tables: Tables)
 
     if at < taken or word.verdict is not :decoration { continue }
 
-    phrase = if phrase_beside(at, taken, edit searched, is_wary, line, judged, tables)
+    phrase = if phrase_beside(at, taken, edit searched, avoided, line, judged, tables)
         is some(beside) {
       beside
     } else if word.alphabet is some(alphabet) {
-      reader = Reader { alphabet, has_words: word.number is none, is_wary }
+      reader = Reader { alphabet, has_words: word.number is none, avoided }
       phrase_around(at, taken, reader, line, judged, tables)
     } else {
       Phrase { first: at, end: at + 1, alphabet: none }
@@ -83,7 +81,7 @@ fn phrase_beside(
   at: Size,
   taken: Size,
   edit searched: Size,
-  is_wary: Bool,
+  avoided: Rows,
   line: Line,
   judged: [Judged],
   tables: Tables,
@@ -102,7 +100,7 @@ fn phrase_beside(
   if at < searched { return none }
 
   for alphabet in number.readers {
-    reader = Reader { alphabet, has_words: true, is_wary }
+    reader = Reader { alphabet, has_words: true, avoided }
     phrase = phrase_around(at, taken, reader, line, judged, tables)
     words = line.words[phrase.first..phrase.end]
     if not words.all(
@@ -139,7 +137,7 @@ fn phrase_around(
   claim is_grown_from(result, at, taken, line, judged, tables)
 
   alphabet = reader.alphabet
-  is_wary = reader.is_wary
+  avoided = reader.avoided
   var first = at, end = at + 1
   while first > taken
       and can_cross(first, alphabet, line, judged, tables)
@@ -175,7 +173,7 @@ fn phrase_around(
 
     size = end - first
     lands_before_row =
-      is_flipped and lands_by_row(Phrase { first, end, alphabet }, :after, is_wary, line, tables)
+      is_flipped and lands_by_row(Phrase { first, end, alphabet }, :after, avoided, line, tables)
     loop {
       invariant is_grown_from(Phrase { first, end, alphabet }, at, taken, line, judged, tables)
       invariant end - first <= size
@@ -183,7 +181,7 @@ fn phrase_around(
       meets_row = if is_flipped {
         lands_before_row
       } else {
-        spacing.has_row_before(first, line.gap(first), is_wary, line, tables)
+        spacing.has_row_past(first, :before, line.gap(first), avoided, line, tables)
       }
 
       if can_be_an_end(first, :before, reader, is_whole, meets_row, line, judged, tables) { break }
@@ -192,7 +190,7 @@ fn phrase_around(
 
     start = exponents.start_of_exponent(first, taken, judged)
     lands_after_row = is_flipped
-      and lands_by_row(Phrase { first: start, end, alphabet }, :before, is_wary, line, tables)
+      and lands_by_row(Phrase { first: start, end, alphabet }, :before, avoided, line, tables)
     loop {
       invariant is_grown_from(Phrase { first, end, alphabet }, at, taken, line, judged, tables)
       invariant end - first <= size
@@ -200,7 +198,7 @@ fn phrase_around(
       meets_row = if is_flipped {
         lands_after_row
       } else {
-        spacing.has_row_after(end, line.gap(end), is_wary, line, tables)
+        spacing.has_row_past(end, :after, line.gap(end), avoided, line, tables)
       }
 
       if can_be_an_end(end - 1, :after, reader, is_whole, meets_row, line, judged, tables) { break }
@@ -225,7 +223,7 @@ fn phrase_around(
 
 // Whether the word that flipping brings to one side of a phrase could join a row there. The
 // punctuation that may turn over with the phrase is no longer between them.
-fn lands_by_row(phrase: Phrase, side: Side, is_wary: Bool, line: Line, tables: Tables) -> Bool {
+fn lands_by_row(phrase: Phrase, side: Side, avoided: Rows, line: Line, tables: Tables) -> Bool {
   proved require phrase.first < phrase.end <= line.words.size and tables.has_id(phrase.alphabet)
 
   claim never panics
@@ -240,11 +238,7 @@ fn lands_by_row(phrase: Phrase, side: Side, is_wary: Bool, line: Line, tables: T
     if side is :before { high = first } else { low = end }
   }
 
-  if side is :before {
-    spacing.has_row_before(gap_number, line.glyphs[low..high], is_wary, line, tables)
-  } else {
-    spacing.has_row_after(gap_number, line.glyphs[low..high], is_wary, line, tables)
-  }
+  spacing.has_row_past(gap_number, side, line.glyphs[low..high], avoided, line, tables)
 }
 
 // A flipped phrase grows over turnable words, exponents, ON and NO, in case it goes on past them.

@@ -159,9 +159,9 @@ fn Cleaner.clean_line(self, source: Str, start: Size, end: Size) -> List<Replace
   var line = Line(source[start..end], start, @tables)
   line.set_words(spacing.with_rows_joined(line, @tables))
   judged = judge.judge_words(line, @tables)
-  var found = phrases.find_phrases(line, judged, false, @tables)
+  var found = phrases.find_phrases(line, judged, :spaced, @tables)
   if @would_leave_a_row(found, judged, line) {
-    found = phrases.find_phrases(line, judged, true, @tables)
+    found = phrases.find_phrases(line, judged, :spaced_or_divided, @tables)
   }
 
   replacements = reading.replacements_for_all(found, judged, line, @tables)

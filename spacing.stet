@@ -5,7 +5,11 @@ part proofs/spacing
 import ./characters { Level }
 import ./circled
 import ./lines { Glyph, Line, Word }
+import ./sides { Side }
 import ./tables { AlphabetId, Tables }
+
+// The kinds of row that a phrase keeps clear of.
+pub type Rows = spaced | spaced_or_divided
 
 // What a row may be made of. If it has no `divider`, it has single spaces.
 data Letters { alphabet: AlphabetId, level: Level, divider: Str?, has_accents: Bool }
@@ -182,13 +186,14 @@ fn is_longer_word(gap_number: Size, next: Int, kind: Letters, line: Line, tables
     and not is_lone_for(kind, next, line, tables)
 }
 
-// Whether a lone letter could join a row just before a gap. If cleaning left one there, it
+// Whether a lone letter could join a row on the far `side` of a gap. If cleaning left one there, it
 // might lengthen the row enough for a second cleaning to close it up. `gap` is what cleaning leaves
-// of the gap. Rows with dividers only count if the caller `is_wary` of them.
-pub fn has_row_before(
+// of the gap.
+pub fn has_row_past(
   gap_number: Size,
+  side: Side,
   gap: [Glyph],
-  is_wary: Bool,
+  wanted: Rows,
   line: Line,
   tables: Tables,
 ) -> Bool {
@@ -198,25 +203,11 @@ pub fn has_row_before(
   claim never panics
   claim terminates
 
-  (is_one_space(gap) and is_row_or_letter(gap_number - 1, -1, line, tables))
-    or (is_wary and is_one_divider(gap, tables) and is_divided_or_single(gap_number - 1, line))
-}
-
-pub fn has_row_after(
-  gap_number: Size,
-  gap: [Glyph],
-  is_wary: Bool,
-  line: Line,
-  tables: Tables,
-) -> Bool {
-  proved require gap_number <= line.words.size
-    and every glyph in gap { lines.is_well_formed(glyph) }
-
-  claim never panics
-  claim terminates
-
-  (is_one_space(gap) and is_row_or_letter(gap_number, 1, line, tables))
-    or (is_wary and is_one_divider(gap, tables) and is_divided_or_single(gap_number, line))
+  neighbor = side.word_of(gap_number)
+  (is_one_space(gap) and is_row_or_letter(neighbor, side, line, tables))
+    or (wanted is :spaced_or_divided
+      and is_one_divider(gap, tables)
+      and is_divided_or_single(neighbor, line))
 }
 
 fn is_divided_or_single(at: Int, line: Line) -> Bool {
@@ -238,10 +229,8 @@ pub fn may_border_divided_row(first: Size, end: Size, line: Line, tables: Tables
   })
 }
 
-// A row may reach over accented letters, so we look past those, in the direction of `step`.
-fn is_row_or_letter(neighbor: Int, step: Int, line: Line, tables: Tables) -> Bool {
-  proved require step is -1 | 1
-
+// A row may reach over accented letters, so we look on past those.
+fn is_row_or_letter(neighbor: Int, side: Side, line: Line, tables: Tables) -> Bool {
   claim never panics
   claim terminates
 
@@ -252,10 +241,10 @@ fn is_row_or_letter(neighbor: Int, step: Int, line: Line, tables: Tables) -> Boo
   while 0 <= at < line.words.size
       and is_lone(line, at)
       and line.glyphs[line.words[at].first].is_accented()
-      and is_one_space(line.gap(max(at, at + step))) {
-    decreases if step > 0 { line.words.size - at } else { at + 1 }
+      and is_one_space(line.gap(side.gap_of(at))) {
+    decreases if side is :after { line.words.size - at } else { at + 1 }
 
-    at += step
+    at += side.step
   }
 
   line.words.get(at) is some(row) and row.is_spaced and not line.is_divided(row)

@@ -1,8 +1,9 @@
 // Tells where a mark that ties letters or digits together shows that a word ends, in a phrase
-// that's all spaced out. A `step` is 1 to go right, or -1 to go left.
+// that's all spaced out.
 
 import ./characters { Role }
 import ./lines { Line }
+import ./sides { Side }
 import ./spacing
 import ./tables { AlphabetId, Tables }
 
@@ -15,35 +16,35 @@ pub fn ends_tied_word(gap_number: Size, alphabet: AlphabetId, line: Line, tables
   claim never panics
   claim terminates
 
-  step = if tables.is_flipped(alphabet) { -1 } else { 1 }
-  (before, after) = if step > 0 {
-    (gap_number - 1, gap_number)
-  } else {
-    (gap_number, gap_number - 1)
-  }
-
-  if is_tied(before, -step, :digit, alphabet, line, tables)
-      or is_tied(after, step, :digit, alphabet, line, tables) {
+  // The rules go by reading order.
+  forward = if tables.is_flipped(alphabet) { Side.before } else { Side.after }
+  back = forward.opposite()
+  last = back.word_of(gap_number)
+  next = forward.word_of(gap_number)
+  if is_tied(last, back, :digit, alphabet, line, tables)
+      or is_tied(next, forward, :digit, alphabet, line, tables) {
     return true
   }
 
-  var first = before
-  while is_tied(first, -step, :letter, alphabet, line, tables) and is_single(first - step, line) {
-    decreases if step > 0 { first } else { line.words.size - first }
+  var first = last
+  while is_tied(first, back, :letter, alphabet, line, tables)
+      and is_single(first + back.step, line) {
+    decreases if back is :before { first } else { line.words.size - first }
 
-    first -= step
+    first += back.step
   }
 
   // After a lone letter, they're the middle of a longer word, as in R O C K&R O L L.
-  first != before
-    and starts_row(after, step, alphabet, line, tables)
-    and not is_beside_lone_letter(first, -step, alphabet, line, tables)
+  first != last
+    and starts_row(next, forward, alphabet, line, tables)
+    and not is_beside_lone_letter(first, back, alphabet, line, tables)
 }
 
-// Whether a word is one letter or digit, which one mark ties to another of that `role`.
+// Whether a word is one letter or digit, which one mark ties to another of that `role` on one
+// `side`.
 fn is_tied(
   at: Size,
-  step: Int,
+  side: Side,
   role: Role,
   alphabet: AlphabetId,
   line: Line,
@@ -51,11 +52,11 @@ fn is_tied(
 ) -> Bool {
   word = line.words[at]
   is_single(at, line)
-    and line.words.get(at + step) is not none
-    and line.gap(max(at, at + step)) is [mark]
+    and line.words.get(at + side.step) is not none
+    and line.gap(side.gap_of(at)) is [mark]
     and mark.role is not :space | :tab
-    and [word.first, word.first + 2 * step].all(
-      side => role_at(side, alphabet, line, tables) == role
+    and [word.first, word.first + 2 * side.step].all(
+      position => role_at(position, alphabet, line, tables) == role
     )
 }
 
@@ -69,11 +70,11 @@ fn role_at(at: Size, alphabet: AlphabetId, line: Line, tables: Tables) -> Role {
 }
 
 // Ordinary letters count here as fancy ones do, since the phrase is known to be spaced out.
-fn starts_row(first: Size, step: Int, alphabet: AlphabetId, line: Line, tables: Tables) -> Bool {
+fn starts_row(first: Size, side: Side, alphabet: AlphabetId, line: Line, tables: Tables) -> Bool {
   for count in 0..shortest_row {
-    at = first + count * step
+    at = first + count * side.step
     word = line.words.get(at) else return false
-    if count > 0 and not spacing.is_one_space(line.gap(max(at, at - step))) { return false }
+    if count > 0 and not spacing.is_one_space(line.gap(side.opposite().gap_of(at))) { return false }
     if word.is_spaced { return not line.is_divided(word) }
 
     glyph = line.glyphs[word.first]
@@ -88,14 +89,15 @@ fn starts_row(first: Size, step: Int, alphabet: AlphabetId, line: Line, tables: 
 // Whether a letter is one space from another, which stands free or is in a row.
 fn is_beside_lone_letter(
   at: Size,
-  step: Int,
+  side: Side,
   alphabet: AlphabetId,
   line: Line,
   tables: Tables,
 ) -> Bool {
-  neighbor = line.words.get(at + step) else return false
-  facing = if step > 0 { neighbor.first } else { neighbor.end - 1 }
-  spacing.is_one_space(line.gap(max(at, at + step)))
-    and (spacing.is_lone(line, at + step) or (neighbor.is_spaced and not line.is_divided(neighbor)))
+  neighbor = line.words.get(at + side.step) else return false
+  facing = if side is :after { neighbor.first } else { neighbor.end - 1 }
+  spacing.is_one_space(line.gap(side.gap_of(at)))
+    and (spacing.is_lone(line, at + side.step)
+      or (neighbor.is_spaced and not line.is_divided(neighbor)))
     and role_at(facing, alphabet, line, tables) is :letter
 }
