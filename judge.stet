@@ -8,8 +8,9 @@ import ./lettering { Lettering, Styled }
 import ./lines { Line }
 import ./number_verdicts
 import ./numbers
+import ./operators { Beside }
 import ./real_scripts
-import ./surroundings { Beside, Surroundings, is_power, start_of_coefficient }
+import ./surroundings { Surroundings, is_power, start_of_coefficient }
 import ./tables { Tables }
 import ./verdicts {
   Judged, Verdict, are_safe, has_ids, is_only_flipped, is_operand, is_real_row, is_safe,

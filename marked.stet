@@ -1,8 +1,8 @@
 // Finds where one overlay is decoration. Each list of Bools here has one for each of a line's
 // glyphs.
 
-import ./lines { Line, Word }
-import ./surroundings { Host }
+import ./lines { Line }
+import ./operators { Host }
 
 // The glyphs from `first` up to but not including `end`.
 pub data Phrase { first: Size, end: Size }
@@ -45,11 +45,11 @@ fn without_terms(line: Line, marked: [Bool]) -> List<Bool> {
 
   var left = copy marked, host = Host.nothing
   for number, word in line.words {
-    if may_be_term(number, line, marked) and is_beside_operator(number, host, line, marked) {
+    if may_be_term(number, line, marked) and is_operand(number, host, line, marked) {
       for at in word.first..word.end { left[at] = false }
     }
 
-    host = surroundings.host_of(line, number, host)
+    host = operators.host_of(line, number, host)
   }
 
   left
@@ -65,61 +65,20 @@ fn may_be_term(number: Size, line: Line, marked: [Bool]) -> Bool {
     })
 }
 
-// This is what surroundings.stet means by it, except that nothing counts if it's marked itself.
-// `host` is that of the word before.
-fn is_beside_operator(number: Size, host: Host, line: Line, marked: [Bool]) -> Bool {
+// `previous` is the host of the word before. A hyphen to a long word only lets one letter go, as in
+// X-ray, since two styled ones are too few to be decoration there.
+fn is_operand(number: Size, previous: Host, line: Line, marked: [Bool]) -> Bool {
   proved require marked.size == line.glyphs.size and number < line.words.size
 
   claim never panics
   claim terminates
 
   word = line.words[number]
-  if has_operator(number, number - 1, word, line, marked)
-      or has_operator(number + 1, number + 1, word, line, marked) {
-    return true
+  match operators.beside(line, number, previous, :overlay(marked)) {
+    :nothing => false
+    :hyphen => word.end > word.first + 1
+    :separator | :operator => true
   }
-
-  if line.words.get(number - 1) is some(before) and not marked[before.end - 1] {
-    if is_operator_in(before, before.end - 1, line) { return true }
-    if surroundings.continues_formula(line, number, host) { return true }
-  }
-
-  after = line.words.get(number + 1) else return false
-  has_exponent =
-    after.level.is_small() and not word.level.is_small() and not line.is_apart(number + 1)
-  not marked[after.first] and (has_exponent or is_operator_in(after, after.first, line))
-}
-
-// Whether a gap next to `word` has an unmarked operator. `neighbor` is the number that a word on
-// its far side has, or would have.
-fn has_operator(gap_number: Size, neighbor: Int, word: Word, line: Line, marked: [Bool]) -> Bool {
-  proved require marked.size == line.glyphs.size and gap_number <= line.words.size
-
-  claim never panics
-  claim terminates
-
-  whole = line.gap(gap_number)
-  gap = if gap_number == 0 { surroundings.without_bullet(whole) } else { whole }
-  if word.end == word.first + 1 and surroundings.ties_to_long_word(gap, neighbor, line) {
-    return false
-  }
-
-  end = line.words.get(gap_number)?.first else line.glyphs.size
-  may_apply_function = not line.is_apart(gap_number)
-  for at in end - gap.size..end {
-    glyph = line.glyphs[at]
-    is_operator =
-      glyph.role is :operator | :separator or (may_apply_function and glyph.base is '(' | ')')
-    if is_operator and not marked[at] { return true }
-  }
-
-  false
-}
-
-// A table may use an operator as a letter, but it's still one unless its word has borrowed letters.
-fn is_operator_in(word: Word, at: Size, line: Line) -> Bool {
-  line.glyphs[at].is_operator_itself()
-    and not line.glyphs_of(word).any(glyph => glyph.origin() == :borrowed)
 }
 
 // Returns which glyphs are marked, and side by side with another that is.

@@ -8,16 +8,9 @@ import ./circled
 import ./keycaps
 import ./lettering { Lettering }
 import ./lines { Glyph, Line, Word }
+import ./operators { Beside, Host }
 import ./promises
 import ./tables { Tables }
-
-// The most mathematical thing in the gaps next to a word, from least to most. A `hyphen` ties the
-// word to a long one, as in 𝐗-𝐫𝐚𝐲.
-pub type Beside = nothing | hyphen | separator | operator
-
-// What a raised or lowered word comes straight after, as in 𝑥² or ∫₀¹. The later parts of an
-// exponent have the same host as the first.
-pub type Host = nothing | word | big_operator
 
 // How much of a word has to stay for a circled digit or a keycap. If it's only the `list_numbers`,
 // the rest is judged as usual, but is never reconsidered as flipped text.
@@ -46,9 +39,6 @@ pub data Surroundings {
   is_divided: Bool,
 }
 
-// A hyphen between shorter words may be a minus sign.
-const hyphenated_word = 3
-
 pub fn surroundings_in(line: Line, letterings: [Lettering], tables: Tables) -> List<Surroundings> {
   proved require letterings.size == line.words.size
 
@@ -72,10 +62,9 @@ pub fn surroundings_in(line: Line, letterings: [Lettering], tables: Tables) -> L
     previous = all.last()
     proof exponent_follows_word(line, at)
     previous_host = previous?.host else :nothing
-    is_operand = faces_operator(line, at, letterings) or continues_formula(line, at, previous_host)
-    host = host_of(line, at, previous_host)
+    host = operators.host_of(line, at, previous_host)
     all.push(Surroundings {
-      beside: if is_operand { :operator } else { beside_word(line, at) },
+      beside: operators.beside(line, at, previous_host, :alphabets(letterings)),
       host,
       hold: hold_on(word, line, tables),
       is_attached: host is :big_operator
@@ -151,28 +140,6 @@ fn is_attached(line: Line, at: Size, previous: Surroundings?) -> Bool {
   not line.is_apart(at) and (line.words[at - 1].level != level or previous?.is_attached == true)
 }
 
-// `previous` is the host of the word before.
-pub fn host_of(line: Line, at: Size, previous: Host) -> Host {
-  if not line.words[at].level.is_small() { return :nothing }
-
-  // A limit may start with a sign, as in ∫₋₁¹.
-  if line.gap(at).last_where(glyph => not glyph.level.is_small()) is some(glyph) {
-    if glyph.role is :operator and characters.is_big_operator(glyph.base) { return :big_operator }
-  }
-
-  if line.is_apart(at) { return :nothing }
-  if line.words[at - 1].level.is_small() { previous } else { :word }
-}
-
-// Whether a word carries on from an exponent, as the 𝑅𝑡 of 𝐼²𝑅𝑡 does, or from an operator's limits.
-pub fn continues_formula(line: Line, at: Size, previous: Host) -> Bool {
-  match previous {
-    :nothing => false
-    :word => line.is_closed(at)
-    :big_operator => true
-  }
-}
-
 fn continues_unspaced_text(line: Line, at: Size) -> Bool {
   word = line.words[at]
   [(word.first, word.first - 1), (word.end - 1, word.end)].any(((inside, outside)) => {
@@ -190,69 +157,6 @@ fn follows_number(line: Line, at: Size, previous: Surroundings?) -> Bool {
   before = line.words[at - 1]
   line.glyphs[before.end - 1].role is :digit
     and (before.level != word.level or around_before.is_attached or around_before.follows_number)
-}
-
-// A table may use an operator as a letter, as it uses ∀ for a flipped A. That makes it part of a
-// word, but it's still an operator to its neighbors, unless the word has borrowed letters too.
-fn faces_operator(line: Line, at: Size, letterings: [Lettering]) -> Bool {
-  if at > 0 and letterings[at - 1] is not :borrowed(_) {
-    if line.glyphs[line.words[at - 1].end - 1].is_operator_itself() { return true }
-  }
-
-  next = line.words.get(at + 1) else return false
-  letterings[at + 1] is not :borrowed(_) and line.glyphs[next.first].is_operator_itself()
-}
-
-fn beside_word(line: Line, at: Size) -> Beside {
-  proved require at < line.words.size
-
-  claim never panics
-  claim if promises.is_beside_operator(line.glyphs, line.words[at].first, line.words[at].end) {
-    result is :separator | :operator
-  }
-
-  // An exponent or an index is as mathematical as an operator. A divider parts it from a row that
-  // has dividers, as a space would.
-  word = line.words[at]
-  if not line.is_apart(at + 1) and not word.level.is_small() and not line.is_divided(word) {
-    if line.words[at + 1].level.is_small() { return :operator }
-  }
-
-  before = beside_gap(line, at, neighbor: at - 1)
-  after = beside_gap(line, at + 1, neighbor: at + 1)
-  if Int(before) > Int(after) { before } else { after }
-}
-
-// `neighbor` is the number that a word on the far side of the gap has, or would have.
-fn beside_gap(line: Line, gap_number: Size, neighbor: Int) -> Beside {
-  proved require if neighbor == gap_number {
-    0 < gap_number <= line.words.size
-  } else {
-    neighbor == gap_number - 1 and gap_number < line.words.size
-  }
-
-  claim never panics
-  claim if has_operator(line, gap_number) { result is :separator | :operator }
-
-  gap = if gap_number == 0 { without_bullet(line.gap(0)) } else { line.gap(gap_number) }
-  if gap.any(glyph => glyph.role is :operator) { return :operator }
-
-  // A bracket with no space on either side applies a function, as in 𝑓(𝑥)𝑑𝑥.
-  if not line.is_apart(gap_number) and gap.any(glyph => glyph.base is '(' | ')') {
-    return :operator
-  }
-
-  if not gap.any(glyph => glyph.role is :separator) { return :nothing }
-
-  if ties_to_long_word(gap, neighbor, line) { :hyphen } else { :separator }
-}
-
-// Whether a gap is just a hyphen, and the word numbered `neighbor` is too long for it to be a
-// minus. A row with dividers never is, as in 𝑎•𝑏•𝑐-𝑑•𝑒•𝑓.
-pub fn ties_to_long_word(gap: [Glyph], neighbor: Int, line: Line) -> Bool {
-  word = line.words.get(neighbor) else return false
-  is_long = line.glyphs_of(word).count(glyph => glyph.role is :letter) >= hyphenated_word
-  is_long and not line.is_divided(word) and gap is [only] and characters.is_hyphen(only.reading())
 }
 
 // If a word's letters are on a number that starts in an earlier word, as in 1,000.5𝑥, this returns
@@ -281,20 +185,6 @@ pub fn start_of_coefficient(line: Line, at: Size) -> Size? {
 fn is_upright_digit(glyph: Glyph) -> Bool {
   fancy = glyph.fancy else return glyph.base.is_digit()
   fancy.origin is :styled and unicode.is_digit(glyph.base) and not fancy.is_in_flipped_table
-}
-
-// A - or a * that begins a line, and has a space after it, marks an item in a list.
-pub fn without_bullet(gap: [Glyph]) -> [Glyph] {
-  claim never panics
-  claim result.size <= gap.size and result == gap[gap.size - result.size..]
-  claim every at in 0..gap.size - result.size {
-    gap[at].role is :space | :tab or promises.is_bullet(gap, at)
-  }
-
-  at = gap.find_where(glyph => glyph.role is not :space | :tab) else return gap
-  is_marker =
-    (characters.is_hyphen(gap[at].base) or gap[at].base == '*') and gap.get(at + 1)?.role == :space
-  if is_marker { gap[at + 1..] } else { gap }
 }
 
 // Whether a word is raised and starts with a digit, and the word before it ends in a digit that

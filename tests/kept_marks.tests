@@ -79,6 +79,11 @@ test "a hyphen that ties a letter to a long word isn't an operator, nor is a fli
   expect cleaned("ʇɹ∀ A̲x̲") == "Art Ax"
 }
 
+test "a table's operator is only a letter to an overlay, even in a word that isn't decoration" {
+  expect cleaned("ꓘ∩ A̲x̲") == "ꓘ∩ Ax"
+  expect helpers.is_kept("ꓘ∩ 𝐀𝐱")
+}
+
 test "a slash stays on a sign that it negates, and that sign is unmarked" {
   source = "t̸h̸i̸s̸ =\u{338} t̸h̸a̸t̸"
   expect cleaned(source) == "this =\u{338} that"
