@@ -1,6 +1,6 @@
 // Records where the phrases that lost an overlay are in the cleaned text.
 
-import ./marks { OverlayId, Overlays }
+import ./overlay_tables { OverlayId, Overlays }
 import ./spans { Cleaned, Span }
 import ./trails { Bare, Place, Trail }
 

@@ -14,8 +14,8 @@ import ./edges
 import ./judge
 import ./keycaps
 import ./lines { Line }
-import ./marks { Overlays }
 import ./overlay_spans
+import ./overlay_tables { Overlays }
 import ./phrases { Phrase }
 import ./promises
 import ./reading
@@ -31,9 +31,9 @@ pub type TableError = tables.TableError
 pub type TableProblem = tables.TableProblem
 pub type Cleaned = spans.Cleaned
 pub type Span = spans.Span
-pub type Overlay = marks.Overlay
-pub type OverlayError = marks.OverlayError
-pub type OverlayProblem = marks.OverlayProblem
+pub type Overlay = overlay_tables.Overlay
+pub type OverlayError = overlay_tables.OverlayError
+pub type OverlayProblem = overlay_tables.OverlayProblem
 pub type OverlayCleaned = overlay_spans.OverlayCleaned
 pub type OverlaySpan = overlay_spans.OverlaySpan
 
@@ -71,7 +71,7 @@ pub fn Cleaner.clean(self, source: Str) -> Cleaned {
 pub fn Cleaner.with_overlays(self, overlays: [Overlay]) -> OverlayCleaner fails OverlayError {
   claim never panics
   claim terminates
-  claim fails == not marks.are_acceptable(overlays)
+  claim fails == not overlay_tables.are_acceptable(overlays)
   claim if succeeds {
     identical(result.cleaner, self) and result.overlays.are_from(overlays)
   }

@@ -3,9 +3,9 @@
 import unicode
 import ./characters
 import ./lines { Line }
-import ./marked
-import ./marks { Mark, OverlayId, Overlays }
+import ./overlay_judge
 import ./overlay_spans { Character, StrippedPhrase }
+import ./overlay_tables { Mark, OverlayId, Overlays }
 import ./plainly { Cleaner }
 import ./spans
 import ./trails { Bare, Place, Trail }
@@ -86,7 +86,7 @@ fn phrases_stripped(line: Line, marks: [Mark], offset: Size) -> List<StrippedPhr
   var phrases = List<StrippedPhrase>()
   for overlay in overlays_of(marks) {
     lost = glyphs_with(marks, line, mark => mark.overlay == overlay and mark.is_off)
-    for phrase in marked.phrases_in(line, lost) {
+    for phrase in overlay_judge.phrases_in(line, lost) {
       var characters = List<Character>()
       for at in phrase.first..phrase.end {
         place = trails.place_of(line.glyphs[at]).moved_by(offset)
@@ -110,8 +110,9 @@ fn judge_marks(text: Str, line: Line, overlays: Overlays, cleaner: Cleaner) -> L
 
   var marks = overlays.marks_in(text, line)
   for overlay in overlays_of(marks) {
-    counted = marked.counted(line, carrying(overlay, marks, line))
-    take_off(overlay, marked.in_phrases_of(marked.in_pairs(counted), line, counted), edit marks)
+    counted = overlay_judge.counted(line, carrying(overlay, marks, line))
+    paired = overlay_judge.in_pairs(counted)
+    take_off(overlay, overlay_judge.in_phrases_of(paired, line, counted), edit marks)
   }
 
   // Cleaning may bring marked characters together, and taking their marks off may change how the
@@ -168,7 +169,7 @@ fn take_off_what_meets(
       }
     }
 
-    paired = marked.in_pairs(marked.counted(result, carriers))
+    paired = overlay_judge.in_pairs(overlay_judge.counted(result, carriers))
     var seeds = List.filled(line.glyphs.size, false)
     for at, edit mark in marks {
       home = homes[at] else continue
@@ -180,8 +181,8 @@ fn take_off_what_meets(
     }
 
     if not seeds.has(true) { continue }
-    counted = marked.counted(line, carrying(overlay, marks, line))
-    take_off(overlay, marked.in_phrases_of(seeds, line, counted), edit marks)
+    counted = overlay_judge.counted(line, carrying(overlay, marks, line))
+    take_off(overlay, overlay_judge.in_phrases_of(seeds, line, counted), edit marks)
   }
 }
 
@@ -203,7 +204,7 @@ fn take_off_all(line: Line, edit marks: [Mark]) {
   for overlay in overlays_of(marks) {
     take_off(
       overlay,
-      marked.without_partial_words(line, carrying(overlay, marks, line)),
+      overlay_judge.without_partial_words(line, carrying(overlay, marks, line)),
       edit marks,
     )
   }

@@ -4,8 +4,9 @@
 import ./lines { Line }
 import ./operators { Host }
 
-// The glyphs from `first` up to but not including `end`.
-pub data Phrase { first: Size, end: Size }
+// The glyphs from `first` up to but not including `end`. An overlay's phrase is one of these, since
+// it needn't start or end with a word.
+pub data GlyphRange { first: Size, end: Size }
 
 // Returns which glyphs count as marked, given those that are `carrying` one of the overlay's marks.
 pub fn counted(line: Line, carrying: [Bool]) -> List<Bool> {
@@ -90,21 +91,21 @@ pub fn in_pairs(marked: [Bool]) -> List<Bool> {
 }
 
 // A phrase starts and ends with a marked glyph, and has only spaces between its marked ones.
-pub fn phrases_in(line: Line, marked: [Bool]) -> List<Phrase> {
+pub fn phrases_in(line: Line, marked: [Bool]) -> List<GlyphRange> {
   proved require marked.size == line.glyphs.size
 
   claim never panics
   claim terminates
   claim every phrase in result { phrase.first < phrase.end <= line.glyphs.size }
 
-  var phrases = List<Phrase>(), is_open = false
+  var phrases = List<GlyphRange>(), is_open = false
   for at, glyph in line.glyphs {
     if not marked[at] {
       if glyph.role is not :space { is_open = false }
     } else if is_open and edit phrases.last() is some(phrase) {
       phrase.end = at + 1
     } else {
-      phrases.push(Phrase { first: at, end: at + 1 })
+      phrases.push(GlyphRange { first: at, end: at + 1 })
       is_open = true
     }
   }
