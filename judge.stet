@@ -90,7 +90,7 @@ fn judged_alone(at: Size, evidence: Evidence) -> Judged {
 
 fn verdict_on(word: Lettering, around: Surroundings) -> Verdict {
   claim if word is :genuine { result is :kept }
-  claim if word is :styled(Styled { is_lone: true, .. })
+  claim if word is :styled(Styled { has_one_letter: true, .. })
       and around.beside is :separator | :operator {
     result is :kept
   }
@@ -107,7 +107,7 @@ fn verdict_on(word: Lettering, around: Surroundings) -> Verdict {
     return if is_hyphenated and word is :styled(_) | :borrowed(_) { doubtful } else { :kept }
   }
 
-  if is_lone(word) and around.beside is not :nothing {
+  if word.has_one_letter() and around.beside is not :nothing {
     return if around.beside is :hyphen { doubtful } else { :kept }
   }
 
@@ -118,14 +118,6 @@ fn verdict_on(word: Lettering, around: Surroundings) -> Verdict {
     :styled(styled) => if is_long_enough(styled, around.beside) { :decoration } else { doubtful }
     :borrowed(borrowed) if borrowed.is_phonetic and around.is_bracketed => doubtful
     :borrowed(borrowed) => if borrowed.is_telling { :decoration } else { doubtful }
-  }
-}
-
-fn is_lone(word: Lettering) -> Bool {
-  match word {
-    :ordinary | :genuine => false
-    :styled(styled) => styled.is_lone
-    :borrowed(borrowed) => borrowed.is_lone
   }
 }
 
@@ -253,7 +245,7 @@ fn judge_spelled(
   judged[at].verdict = :turnable
 
   // One letter is never decoration, even with no operator beside it.
-  if glyphs.size == 1 { judged[at].is_operand = false }
+  if word.is_single() { judged[at].is_operand = false }
   prove is_safe(judged[at], line, word, tables)
 }
 
@@ -325,7 +317,7 @@ fn spare_real_letters(edit judged: [Judged], scripts: Set<Script>, line: Line, t
       :decoration => if not is_flipped { judged[at].verdict = :kept }
       :doubtful(_) => judged[at].verdict = :doubtful(:flipped_only)
       :neutral(_) => judged[at].verdict = :neutral(:flipped_only)
-      :numeral | :tied | :turnable | :exponent | :kept => {}
+      :numeral | :grouped | :turnable | :exponent | :kept => {}
     }
   }
 }

@@ -15,7 +15,7 @@ pub type Lettering = ordinary | genuine | styled(Styled) | borrowed(Borrowed)
 
 pub data Styled {
   count: Size,            // Of styled letters and digits.
-  is_lone: Bool,          // Just one of them is a letter.
+  has_one_letter: Bool,   // Just one of them is a letter.
   is_mixed: Bool,         // No one alphabet has them all.
   is_in_long_word: Bool,  // As the 𝓗 of 𝓗ello is.
   is_small_number: Bool,  // It starts with a raised or lowered digit.
@@ -23,9 +23,17 @@ pub data Styled {
 
 // A word that's spelled with real letters or symbols, chosen for their looks.
 pub data Borrowed {
-  is_lone: Bool,      // It has one letter.
+  has_one_letter: Bool,
   is_telling: Bool,   // It has two different fancy letters, and not both are everyday ones.
   is_phonetic: Bool,  // Its fancy letters are all from the phonetic alphabet.
+}
+
+pub fn Lettering.has_one_letter(self) -> Bool {
+  match self {
+    :ordinary | :genuine => false
+    :styled(styled) => styled.has_one_letter
+    :borrowed(borrowed) => borrowed.has_one_letter
+  }
 }
 
 // Shorter words with one styled letter, such as 𝑛th, are likelier to be mathematics.
@@ -83,13 +91,19 @@ fn can_spell(word: [Glyph], alphabet: AlphabetId, tables: Tables) -> Bool {
   word.all(glyph => glyph.is_in(alphabet, tables) or may_be_left_plain(glyph))
 }
 
-// Whether an alphabet has all of a word's letters, apart from accented ones.
-pub fn is_spelled_by(word: [Glyph], alphabet: AlphabetId, tables: Tables) -> Bool {
+// Whether an alphabet has all of a word's letters, apart from accented ones if it `allows_accents`.
+// Many alphabets have no digits, so numbers stay plain in the middle of their text.
+pub fn is_spelled_by(
+  word: [Glyph],
+  alphabet: AlphabetId,
+  tables: Tables,
+  allows_accents: Bool = true,
+) -> Bool {
   word.all(glyph => {
     not glyph.role.is_in_words()
       or glyph.base.is_digit()
       or glyph.is_in(alphabet, tables)
-      or glyph.is_accented()
+      or (allows_accents and glyph.is_accented())
   })
 }
 
@@ -126,7 +140,7 @@ pub fn lettering_of(word: [Glyph], alphabet: AlphabetId?, tables: Tables) -> Let
 fn styled(word: [Glyph], alphabet: AlphabetId?) -> Styled {
   Styled {
     count: word.count(glyph => glyph.is_fancy()),
-    is_lone: word.count(glyph => glyph.is_fancy() and glyph.role is :letter) == 1,
+    has_one_letter: word.count(glyph => glyph.is_fancy() and glyph.role is :letter) == 1,
     is_mixed: alphabet is none,
 
     // A styled letter at the very end is likelier to be an argument, as in cos𝜃.
@@ -138,7 +152,7 @@ fn styled(word: [Glyph], alphabet: AlphabetId?) -> Styled {
 fn borrowed(word: [Glyph]) -> Borrowed {
   unusual = word.first_where(is_unusual) else panic("a borrowed word has an unusual letter")
   Borrowed {
-    is_lone: letter_count(word) == 1,
+    has_one_letter: letter_count(word) == 1,
     is_telling: word.any(glyph => {
       glyph.origin() is some(:styled | :borrowed | :everyday) and glyph.base != unusual.base
     }),
@@ -177,8 +191,8 @@ pub spec fn tells_of(lettering: Lettering, word: [Glyph]) -> Bool {
     and (if lettering is :styled(_) | :borrowed(_) { promises.could_be_decoration(word) })
     and if promises.is_lone_letter(word) {
       lettering is :genuine
-        | :styled(Styled { is_lone: true, .. })
-        | :borrowed(Borrowed { is_lone: true, .. })
+        | :styled(Styled { has_one_letter: true, .. })
+        | :borrowed(Borrowed { has_one_letter: true, .. })
     }
 }
 

@@ -24,6 +24,9 @@ pub data Glyph {
 // or dividers, and any accented letters, which are on the baseline even if the rest of it isn't.
 pub data Word { first: Size, end: Size, level: Level, is_spaced: Bool = false } where first < end
 
+// Whether it's just one glyph.
+pub fn Word.is_single(self) -> Bool { @end == @first + 1 }
+
 pub type Line {
   pub readonly glyphs: List<Glyph>,
   pub readonly words: List<Word>,

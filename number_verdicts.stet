@@ -160,7 +160,7 @@ fn can_be_read(number: Number, judged: [Judged], scripts: Set<Script>, line: Lin
 }
 
 // Tells each group that it's in the number. If one of them is only turnable, so are all that aren't
-// decoration. Otherwise, if one of them is decoration, the rest are tied to it.
+// decoration. Otherwise, if one of them is decoration, the rest are grouped with it.
 fn admit(number: Number, edit judged: [Judged], line: Line, tables: Tables) {
   proved require are_safe(judged, line, tables) and numbers.is_number_of(number, line, tables)
   proved require every at in number.first..number.end {
@@ -180,7 +180,7 @@ fn admit(number: Number, edit judged: [Judged], line: Line, tables: Tables) {
     if is_turnable_only {
       if judged[at].verdict is not :decoration { judged[at].verdict = :turnable }
     } else if decorated is some(alphabet) {
-      if judged[at].verdict is not :decoration { judged[at].verdict = :tied }
+      if judged[at].verdict is not :decoration { judged[at].verdict = :grouped }
       judged[at].alphabet = if number.readers.has(alphabet) { alphabet } else { first_reader }
     }
   }

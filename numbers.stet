@@ -24,7 +24,7 @@ pub fn find_numbers(line: Line, leading: Set<Int>, tables: Tables) -> List<Numbe
     invariant every number in numbers { is_number_of(number, line, tables) }
 
     end = at + 1
-    if tables.flipped.any(alphabet => is_tie(end, alphabet, line, tables)) { continue }
+    if tables.flipped.any(alphabet => joins_groups(end, alphabet, line, tables)) { continue }
 
     words = line.words[first..end]
     if words.any(word => line.glyphs_of(word).any(is_flipped_form))
@@ -65,21 +65,21 @@ fn Number.new(first: Size, end: Size, leading: Set<Int>, line: Line, tables: Tab
 }
 
 // Whether a gap is just a colon, or the table's point or comma, with a digit on each side.
-pub fn is_tie(gap_number: Size, alphabet: AlphabetId, line: Line, tables: Tables) -> Bool {
+pub fn joins_groups(gap_number: Size, alphabet: AlphabetId, line: Line, tables: Tables) -> Bool {
   if gap_number == 0 or gap_number == line.words.size { return false }
-  [tie] = line.gap(gap_number) else return false
-  if tie.role is not :punctuation { return false }
+  [mark] = line.gap(gap_number) else return false
+  if mark.role is not :punctuation { return false }
 
   // A table that has no form for a point or a comma leaves it plain.
-  is_mark = match tables.reading(alphabet, tie.base) {
-    _ if tie.base == ':' => true
+  can_join = match tables.reading(alphabet, mark.base) {
+    _ if mark.base == ':' => true
     some(reading) => reading is ':' | '.' | ','
-    none => tie.base is '.' | ',' and not tables.alphabets[alphabet].covers.has(tie.base)
+    none => mark.base is '.' | ',' and not tables.alphabets[alphabet].covers.has(mark.base)
   }
 
   before = line.glyphs[line.words[gap_number - 1].end - 1]
   after = line.glyphs[line.words[gap_number].first]
-  is_mark
+  can_join
     and before.level == after.level
     and is_digit(before, alphabet, tables)
     and is_digit(after, alphabet, tables)

@@ -74,10 +74,9 @@ fn is_operand(number: Size, previous: Host, line: Line, marked: [Bool]) -> Bool 
   claim never panics
   claim terminates
 
-  word = line.words[number]
   match operators.beside(line, number, previous, :overlay(marked)) {
     :nothing => false
-    :hyphen => word.end > word.first + 1
+    :hyphen => not line.words[number].is_single()
     :separator | :operator => true
   }
 }

@@ -164,7 +164,7 @@ fn Finder.can_be_an_end(self, at: Size, place: End, seed: Seed) -> Bool {
   claim terminates
   claim if @judged[at].verdict is :decoration { result }
 
-  if @judged[at].verdict is :decoration | :tied { return true }
+  if @judged[at].verdict is :decoration | :grouped { return true }
   if @judged[at].verdict is :exponent { return false }  // It's put back with its word.
 
   // The outermost group decides for its whole number.
@@ -185,9 +185,9 @@ fn Finder.can_be_an_end(self, at: Size, place: End, seed: Seed) -> Bool {
   }
 
   word = @line.glyphs_of(@line.words[at])
-  is_tied = @is_flipped(seed)
-    and [at, at + 1].any(gap => numbers.is_tie(gap, seed.alphabet, @line, @tables))
-  may_join_row = place.meets_row and word.size == 1 and not is_tied and start == first
+  is_group = @is_flipped(seed)
+    and [at, at + 1].any(gap => numbers.joins_groups(gap, seed.alphabet, @line, @tables))
+  may_join_row = place.meets_row and word.size == 1 and not is_group and start == first
   if is_number and @judged[at].verdict is not :turnable {
     // Once it's read, a digit can only join a row if some table has it in its plain form.
     digit = @tables.reading(seed.alphabet, word[0].base) else word[0].base
@@ -195,7 +195,7 @@ fn Finder.can_be_an_end(self, at: Size, place: End, seed: Seed) -> Bool {
   }
 
   // A number is read whole or not at all.
-  if may_join_row or (is_tied and not is_number) { return false }
+  if may_join_row or (is_group and not is_number) { return false }
   if @judged[at].verdict is :doubtful(_) { return true }
 
   // An operator can't be read without its operand.

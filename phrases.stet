@@ -5,7 +5,7 @@ part phrase_ends
 import ./characters
 import ./edges
 import ./exponents
-import ./lettering
+import ./lettering { is_spelled_by }
 import ./lines { Glyph, Line }
 import ./numbers
 import ./promises
@@ -199,33 +199,27 @@ fn Finder.can_join(self, at: Size, seed: Seed) -> Bool {
     :exponent => @is_flipped(seed)
     _ if seed.takes_number(@judged[at]) => true
     :numeral => false
-    :turnable => @is_flipped(seed)
-      and @judged[at].number is none
-      and lettering.is_spelled_by(word, alphabet, @tables)
+    :turnable =>
+      @is_flipped(seed) and @judged[at].number is none and is_spelled_by(word, alphabet, @tables)
     :decoration => @judged[at].alphabet == alphabet
-    :tied => @judged[at].alphabet == alphabet and @is_flipped(seed)
+    :grouped => @judged[at].alphabet == alphabet and @is_flipped(seed)
     :doubtful(_) => @judged[at].alphabet == alphabet
       or lettering.is_written_in(word, is_spaced, alphabet, @tables)
-    :neutral(_) if @is_flipped(seed) => fits(word, is_spaced, alphabet, @tables)
+    :neutral(_) if @is_flipped(seed) => is_spelled_by(
+      word,
+      alphabet,
+      @tables,
+      allows_accents: is_spaced,
+    )
       and (is_on_or_no(word) or not is_english(word))
       and not @line.is_name(at)
-    :neutral(_) =>
-      fits(word, is_spaced, alphabet, @tables) and not word.any(glyph => glyph.is_fancy())
+    :neutral(_) => is_spelled_by(word, alphabet, @tables, allows_accents: is_spaced)
+      and not word.any(glyph => glyph.is_fancy())
   }
 }
 
 fn Seed.takes_number(self, word: Judged) -> Bool {
   @has_words and word.number is some(number) and number.readers.has(@alphabet)
-}
-
-// Many alphabets have no digits, so numbers stay plain in the middle of their text.
-fn fits(word: [Glyph], is_spaced: Bool, alphabet: AlphabetId, tables: Tables) -> Bool {
-  word.all(glyph => {
-    not glyph.role.is_in_words()
-      or glyph.base.is_digit()
-      or glyph.is_in(alphabet, tables)
-      or (is_spaced and glyph.is_accented())
-  })
 }
 
 // A capital after a small letter isn't English, so oN is a flipped No.

@@ -167,7 +167,10 @@ fn gaps_to_drop(phrase: Phrase, line: Line, tables: Tables) -> Set<Int> {
   // If the whole phrase is spaced out, as 𝐈  𝐚 𝐦  𝐡 𝐞 𝐫 𝐞 is, then so are its short words, and it
   // takes a wider gap to part two words. Dividers say nothing about that, since any space ends
   // their row.
-  if not words.all(word => word.is_spaced or is_single(line.glyphs_of(word))) { return dropped }
+  if not words.all(word => word.is_spaced or is_single_but_for_list_numbers(line.glyphs_of(word))) {
+    return dropped
+  }
+
   if not words.any(word => word.is_spaced and not line.is_divided(word)) { return dropped }
 
   alphabet = phrase.alphabet else return dropped
@@ -193,7 +196,9 @@ fn gaps_to_drop(phrase: Phrase, line: Line, tables: Tables) -> Set<Int> {
   dropped
 }
 
-fn is_single(word: [Glyph]) -> Bool { word.count(glyph => not glyph.is_list_number) == 1 }
+fn is_single_but_for_list_numbers(word: [Glyph]) -> Bool {
+  word.count(glyph => not glyph.is_list_number) == 1
+}
 
 // A run goes on over spaces and punctuation, and stops at a letter that was left plain on purpose.
 fn runs_in(

@@ -108,7 +108,7 @@ pub fn has_foreign_letter(
   line: Line,
   tables: Tables,
 ) -> Bool {
-  (word.is_spaced or word.end == word.first + 1) and line.glyphs_of(word).any(glyph => {
+  (word.is_spaced or word.is_single()) and line.glyphs_of(word).any(glyph => {
     is_foreign_letter(glyph, tables) and is_wanted(script_of(glyph.base))
   })
 }

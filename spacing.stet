@@ -211,7 +211,7 @@ pub fn has_row_past(
 }
 
 fn is_divided_or_single(at: Int, line: Line) -> Bool {
-  line.words.get(at) is some(word) and (word.end == word.first + 1 or line.is_divided(word))
+  line.words.get(at) is some(word) and (word.is_single() or line.is_divided(word))
 }
 
 // Whether a divider may be all that parts the words from `first` up to `end` from a lone letter or
@@ -252,13 +252,13 @@ fn is_row_or_letter(neighbor: Int, side: Side, line: Line, tables: Tables) -> Bo
 
 fn is_fancy_single(line: Line, at: Size) -> Bool {
   word = line.words[at]
-  word.end == word.first + 1 and line.glyphs[word.first].is_fancy()
+  word.is_single() and line.glyphs[word.first].is_fancy()
 }
 
 // Whether a word is one glyph that stands free, as the s of it's doesn't.
 pub fn is_lone(line: Line, at: Size) -> Bool {
   word = line.words[at]
-  word.end == word.first + 1 and is_parted(line, at) and is_parted(line, at + 1)
+  word.is_single() and is_parted(line, at) and is_parted(line, at + 1)
 }
 
 fn is_parted(line: Line, gap_number: Size) -> Bool {
@@ -274,13 +274,11 @@ fn is_lone_for(kind: Letters, at: Size, line: Line, tables: Tables) -> Bool {
 // For a row with dividers, any divider parts words as a space does.
 fn is_lone_among_dividers(at: Size, line: Line, tables: Tables) -> Bool {
   word = line.words[at]
-  word.end == word.first + 1
-    and [(at, word.first - 1), (at + 1, word.end)].all(((gap_number, touching)) => {
-      is_parted(line, gap_number)
-        or line.glyphs[touching].is_divider(tables)
-        or line.gap(gap_number)
-          .any(glyph => glyph.is_divider(tables) and not may_turn(glyph, tables))
-    })
+  word.is_single() and [(at, word.first - 1), (at + 1, word.end)].all(((gap_number, touching)) => {
+    is_parted(line, gap_number)
+      or line.glyphs[touching].is_divider(tables)
+      or line.gap(gap_number).any(glyph => glyph.is_divider(tables) and not may_turn(glyph, tables))
+  })
 }
 
 // Whether a flipped phrase might carry a glyph into the gap at its end, or out of it. What a second

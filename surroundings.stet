@@ -173,8 +173,8 @@ pub fn start_of_coefficient(line: Line, at: Size) -> Size? {
 
   var first = at
   while first > 0
-      and line.gap(first) is [tie]
-      and tie.reading() is '.' | ','
+      and line.gap(first) is [mark]
+      and mark.reading() is '.' | ','
       and line.glyphs_of(line.words[first - 1]).all(is_upright_digit) {
     first -= 1
   }

@@ -28,7 +28,7 @@ pub fn ends_tied_word(gap_number: Size, alphabet: AlphabetId, line: Line, tables
 
   var first = last
   while is_tied(first, back, :letter, alphabet, line, tables)
-      and is_single(first + back.step, line) {
+      and line.words[first + back.step].is_single() {
     decreases if back is :before { first } else { line.words.size - first }
 
     first += back.step
@@ -51,7 +51,7 @@ fn is_tied(
   tables: Tables,
 ) -> Bool {
   word = line.words[at]
-  is_single(at, line)
+  word.is_single()
     and line.words.get(at + side.step) is not none
     and line.gap(side.gap_of(at)) is [mark]
     and mark.role is not :space | :tab
@@ -59,8 +59,6 @@ fn is_tied(
       position => role_at(position, alphabet, line, tables) == role
     )
 }
-
-fn is_single(at: Size, line: Line) -> Bool { line.glyphs_of(line.words[at]).size == 1 }
 
 // Tables may disagree on whether a character is a letter or a digit, so the phrase's own decides.
 fn role_at(at: Size, alphabet: AlphabetId, line: Line, tables: Tables) -> Role {

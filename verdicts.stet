@@ -12,7 +12,7 @@ import ./tables { AlphabetId, Tables }
 // - `neutral` shows no sign of decoration, but needn't interrupt any.
 // - `numeral` could be a word of a real script, as ᄅᄅ could. It's cleaned only as a number, in a
 //   flipped phrase.
-// - `tied` is in a flipped number with a group that's decoration, and is cleaned with that group.
+// - `grouped` is one group of a flipped number, and is cleaned with another that's decoration.
 // - `turnable` could be a real letter or part of a formula, as ᗡ could, but a flipped table can
 //   spell it. It's cleaned only in a flipped phrase, where a word of ordinary letters would be.
 // - `exponent` is raised or lowered, and leads up to a word. It's never made plain, but it moves
@@ -23,7 +23,7 @@ pub type Verdict =
   | doubtful(Company)
   | neutral(Company)
   | numeral
-  | tied
+  | grouped
   | turnable
   | exponent
   | kept
@@ -122,6 +122,6 @@ pub spec fn is_only_flipped(judged: Judged, tables: Tables) -> Bool {
   match judged.verdict {
     :decoration => tables.is_flipped_id(judged.alphabet)
     :doubtful(company) | :neutral(company) => company is :flipped_only
-    :numeral | :tied | :turnable | :exponent | :kept => true
+    :numeral | :grouped | :turnable | :exponent | :kept => true
   }
 }
