@@ -23,9 +23,9 @@ pub data Styled {
 
 // A word that's spelled with real letters or symbols, chosen for their looks.
 pub data Borrowed {
-  has_one_letter: Bool,
-  is_telling: Bool,   // It has two different fancy letters, and not both are everyday ones.
-  is_phonetic: Bool,  // Its fancy letters are all from the phonetic alphabet.
+  has_one_letter: Bool,  // Fancy or not.
+  is_telling: Bool,      // It has two different fancy letters, and not both are everyday ones.
+  is_phonetic: Bool,     // Its fancy letters are all from the phonetic alphabet.
 }
 
 pub fn Lettering.has_one_letter(self) -> Bool {

@@ -16,16 +16,16 @@ data End {
 
 // Returns as much of a flipped phrase as can turn over, with the exponent that leads up to it.
 fn Finder.part_to_turn(self, widest: Phrase, seed: Seed) -> Phrase {
-  proved require @is_phrase_of(widest, seed) and @is_flipped(seed)
+  proved require @is_around(widest, seed) and @is_flipped(seed)
 
   claim never panics
   claim terminates
-  claim @is_phrase_of(result, seed)
+  claim @is_around(result, seed)
 
   var phrase = @firm_part(@firm_part(widest, :before, seed), :after, seed)
   is_whole_clause = ends_clause(@line, phrase.first) and ends_clause(@line, phrase.end)
   loop {
-    invariant @is_phrase_of(phrase, seed)
+    invariant @is_around(phrase, seed)
     decreases phrase.size()
 
     phrase = @trimmed(phrase, seed, is_whole_clause)
@@ -46,15 +46,15 @@ fn Finder.part_to_turn(self, widest: Phrase, seed: Seed) -> Phrase {
 // A flipped phrase grows over turnable words, exponents, ON and NO, in case it goes on past them.
 // If it doesn't, they have no say in whether its clause is whole. This drops them from one side.
 fn Finder.firm_part(self, phrase: Phrase, side: Side, seed: Seed) -> Phrase {
-  proved require @is_phrase_of(phrase, seed)
+  proved require @is_around(phrase, seed)
 
   claim never panics
   claim terminates
-  claim @is_phrase_of(result, seed)
+  claim @is_around(result, seed)
 
   var firm = phrase, rest = phrase, is_whole_clause = ends_clause(@line, phrase.edge(side))
   loop {
-    invariant @is_phrase_of(firm, seed) and @is_phrase_of(rest, seed)
+    invariant @is_around(firm, seed) and @is_around(rest, seed)
     decreases rest.size()
 
     at = rest.outer_word(side)
@@ -72,15 +72,15 @@ fn Finder.firm_part(self, phrase: Phrase, side: Side, seed: Seed) -> Phrase {
 
 // Flipping takes the word at each end to the other one, so trimming one end can affect the other.
 fn Finder.trimmed(self, phrase: Phrase, seed: Seed, is_whole_clause: Bool) -> Phrase {
-  proved require @is_phrase_of(phrase, seed)
+  proved require @is_around(phrase, seed)
 
   claim never panics
   claim terminates
-  claim @is_phrase_of(result, seed) and result.size() <= phrase.size()
+  claim @is_around(result, seed) and result.size() <= phrase.size()
 
   var rest = phrase
   loop {
-    invariant @is_phrase_of(rest, seed) and rest.size() <= phrase.size()
+    invariant @is_around(rest, seed) and rest.size() <= phrase.size()
     decreases rest.size()
 
     size = rest.size()
@@ -97,11 +97,11 @@ fn Finder.trimmed_on(
   seed: Seed,
   is_whole_clause: Bool,
 ) -> Phrase {
-  proved require @is_phrase_of(phrase, seed)
+  proved require @is_around(phrase, seed)
 
   claim never panics
   claim terminates
-  claim @is_phrase_of(result, seed) and result.size() <= phrase.size()
+  claim @is_around(result, seed) and result.size() <= phrase.size()
 
   // Most phrases end in decoration, and needn't look for rows.
   if @judged[phrase.outer_word(side)].verdict is :decoration { return phrase }
@@ -110,7 +110,7 @@ fn Finder.trimmed_on(
   lands_by_row = @is_flipped(seed) and @lands_by_row(phrase, side.opposite(), seed)
   var rest = phrase
   loop {
-    invariant @is_phrase_of(rest, seed) and rest.size() <= phrase.size()
+    invariant @is_around(rest, seed) and rest.size() <= phrase.size()
     decreases rest.size()
 
     edge = rest.edge(side)
@@ -129,7 +129,7 @@ fn Finder.trimmed_on(
 // Whether the word that flipping brings to one side of a phrase could join a row there. The
 // exponent and the punctuation that may turn over with the phrase are no longer between them.
 fn Finder.lands_by_row(self, phrase: Phrase, side: Side, seed: Seed) -> Bool {
-  proved require @is_phrase_of(phrase, seed) and @is_flipped(seed)
+  proved require @is_around(phrase, seed) and @is_flipped(seed)
 
   claim never panics
   claim terminates
@@ -148,11 +148,11 @@ fn Finder.lands_by_row(self, phrase: Phrase, side: Side, seed: Seed) -> Bool {
 }
 
 fn Finder.with_exponent(self, phrase: Phrase, seed: Seed) -> Phrase {
-  proved require @is_phrase_of(phrase, seed) and @is_flipped(seed)
+  proved require @is_around(phrase, seed) and @is_flipped(seed)
 
   claim never panics
   claim terminates
-  claim @is_phrase_of(result, seed) and result.first <= phrase.first and result.end == phrase.end
+  claim @is_around(result, seed) and result.first <= phrase.first and result.end == phrase.end
 
   Phrase { ..phrase, first: exponents.start_of_exponent(phrase.first, seed.taken, @judged) }
 }

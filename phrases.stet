@@ -18,6 +18,18 @@ import ./verdicts { Judged }
 // itself, with no alphabet.
 pub data Phrase { first: Size, end: Size, alphabet: AlphabetId? }
 
+// Returns the alphabet that it reads one of its glyphs in, unless that glyph is left as it is.
+pub fn Phrase.alphabet_of(self, glyph: Glyph, tables: Tables) -> AlphabetId? {
+  if glyph.is_list_number { return none }
+
+  alphabet = @alphabet else return glyph.fancy?.alphabet
+  if glyph.is_in(alphabet, tables) { return alphabet }
+
+  // The é of 𝐜𝐚𝐟é is only plain because the alphabet has no form for it.
+  has_no_form = glyph.role is :letter and not tables.alphabets[alphabet].covers.has(glyph.base)
+  if has_no_form { alphabet } else { none }
+}
+
 // A line whose words have been judged, and the rows that its phrases keep clear of.
 type Finder { line: read Line, judged: [Judged], tables: read Tables, avoided: Rows }
   claim @judged.size == @line.words.size
@@ -122,7 +134,7 @@ fn Finder.phrase_around(self, seed: Seed) -> Phrase {
 
   claim never panics
   claim terminates
-  claim @is_phrase_of(result, seed)
+  claim @is_around(result, seed)
 
   alone = Phrase { first: seed.at, end: seed.at + 1, alphabet: seed.alphabet }
   widest = @grown(@grown(alone, :before, seed), :after, seed)
@@ -136,16 +148,16 @@ fn Finder.phrase_around(self, seed: Seed) -> Phrase {
 fn Finder.is_flipped(self, seed: Seed) -> Bool { @tables.is_flipped(seed.alphabet) }
 
 fn Finder.grown(self, phrase: Phrase, side: Side, seed: Seed) -> Phrase {
-  proved require @is_phrase_of(phrase, seed)
+  proved require @is_around(phrase, seed)
 
   claim never panics
   claim terminates
-  claim @is_phrase_of(result, seed)
+  claim @is_around(result, seed)
 
   limit = if side is :before { seed.taken } else { @judged.size }
   var edge = phrase.edge(side)
   while edge != limit and @can_cross(edge, seed) and @can_join(side.word_of(edge), seed) {
-    invariant @is_phrase_of(phrase.with_edge(side, edge), seed)
+    invariant @is_around(phrase.with_edge(side, edge), seed)
     decreases if side is :before { edge } else { limit - edge }
 
     edge += side.step
@@ -242,7 +254,7 @@ spec fn Finder.is_seed(self, seed: Seed) -> Bool {
     and seed.alphabet < @tables.alphabets.size
 }
 
-spec fn Finder.is_phrase_of(self, phrase: Phrase, seed: Seed) -> Bool {
+spec fn Finder.is_around(self, phrase: Phrase, seed: Seed) -> Bool {
   @is_seed(seed)
     and phrase.alphabet == seed.alphabet
     and @is_grown_from(phrase, seed.at, seed.taken)
@@ -253,6 +265,12 @@ spec fn Finder.is_grown_from(self, phrase: Phrase, at: Int, taken: Int) -> Bool 
     and spares_kept_words(phrase, @judged)
     and spares_plain_words(phrase, @line, @judged, @tables)
     and flips_numerals(phrase, @judged, @tables)
+}
+
+pub spec fn is_phrase_of(phrase: Phrase, line: Line, tables: Tables) -> Bool {
+  phrase.first < phrase.end <= line.words.size
+    and tables.has_id(phrase.alphabet)
+    and lines.are_read_by(line.glyphs, tables)
 }
 
 pub spec fn has_decoration(phrase: Phrase, judged: [Judged]) -> Bool {

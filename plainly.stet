@@ -188,7 +188,7 @@ fn Cleaner.clean_line(self, source: Str, start: Size, end: Size) -> List<Replace
 // Whether cleaning would leave a row with dividers for a second cleaning to close up, as it would
 // in 𝐛𝐢𝐠 𝐬•ᴀ•ʙ•s. We try it and see, since a guess would keep letters that there's no need to.
 fn Cleaner.would_leave_a_row(self, found: [Phrase], judged: [Judged], line: Line) -> Bool {
-  proved require every phrase in found { reading.is_phrase_of(phrase, line, @tables) }
+  proved require every phrase in found { phrases.is_phrase_of(phrase, line, @tables) }
   proved require every at in 1..found.size { found[at - 1].end <= found[at].first }
 
   claim never panics

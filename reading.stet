@@ -1,14 +1,13 @@
 // Reads a decorated phrase as plain text.
 
 import ./characters
-import ./circled
 import ./edges { Operands, border }
 import ./lines { Glyph, Line }
-import ./phrases { Phrase }
+import ./phrases { Phrase, is_phrase_of }
 import ./promises
+import ./spacing { are_links }
 import ./spans { Replacement }
 import ./tables { AlphabetId, Tables }
-import ./ties
 import ./verdicts { Judged, is_operand }
 
 // Neighboring glyphs in one alphabet, which get one span.
@@ -86,7 +85,7 @@ fn replacements_for(
   claim every each in result { promises.is_reading(each, line.glyphs, tables) }
   claim every each in result { each.alphabet < tables.alphabets.size }
 
-  dropped = gaps_to_drop(phrase, line, tables)
+  dropped = spacing.gaps_to_drop(phrase, line, tables)
   runs_in(phrase, operands, dropped, line, tables)
     .map(run => replacement_for(run, dropped, line, tables))
 }
@@ -143,63 +142,6 @@ fn replacement_for(run: Run, dropped: Set<Int>, line: Line, tables: Tables) -> R
   replacement
 }
 
-// Returns the positions of the spaces and dividers that only spread a phrase out.
-fn gaps_to_drop(phrase: Phrase, line: Line, tables: Tables) -> Set<Int> {
-  proved require is_phrase_of(phrase, line, tables)
-
-  claim never panics
-  claim terminates
-  claim are_links(result, line.glyphs)
-  claim every at in result {
-    line.words[phrase.first].first < at < line.words[phrase.end - 1].end - 1
-  }
-
-  var dropped = Set<Int>()
-  words = line.words[phrase.first..phrase.end]
-  if not words.any(word => word.is_spaced) { return dropped }
-
-  for word in words {
-    for at in word.first..word.end {
-      if not line.glyphs[at].role.is_in_words() { dropped.add(at) }
-    }
-  }
-
-  // If the whole phrase is spaced out, as 𝐈  𝐚 𝐦  𝐡 𝐞 𝐫 𝐞 is, then so are its short words, and it
-  // takes a wider gap to part two words. Dividers say nothing about that, since any space ends
-  // their row.
-  if not words.all(word => word.is_spaced or is_single_but_for_list_numbers(line.glyphs_of(word))) {
-    return dropped
-  }
-
-  if not words.any(word => word.is_spaced and not line.is_divided(word)) { return dropped }
-
-  alphabet = phrase.alphabet else return dropped
-  for gap_number in phrase.first + 1..phrase.end {
-    if [gap_number - 1, gap_number].any(at => line.is_divided(line.words[at])) { continue }
-
-    first = line.words[gap_number - 1].end
-    gap = line.gap(gap_number)
-    is_inside_word = gap.size == 1
-      and [first - 1, first + 1].all(at => written_in(line.glyphs[at], phrase, tables) is not none)
-    if gap.all(glyph => glyph.is_blank()) {
-      visible = gap.find_where(glyph => glyph.base != '\u{200b}')
-      must_part = ties.ends_tied_word(gap_number, alphabet, line, tables)
-        or circled.parts_digits(gap_number, line)
-      kept: Size? = if must_part { visible else 0 } else if is_inside_word { none } else { visible }
-
-      for at in 0..gap.size {
-        if kept != at { dropped.add(first + at) }
-      }
-    }
-  }
-
-  dropped
-}
-
-fn is_single_but_for_list_numbers(word: [Glyph]) -> Bool {
-  word.count(glyph => not glyph.is_list_number) == 1
-}
-
 // A run goes on over spaces and punctuation, and stops at a letter that was left plain on purpose.
 fn runs_in(
   phrase: Phrase,
@@ -241,7 +183,7 @@ fn runs_in(
     if glyph.role is :punctuation | :separator and dropped.has(at) { continue }
 
     is_closed_up = glyph.is_accented() and (dropped.has(at - 1) or dropped.has(at + 1))
-    written = if is_closed_up { phrase.alphabet } else { written_in(glyph, phrase, tables) }
+    written = if is_closed_up { phrase.alphabet } else { phrase.alphabet_of(glyph, tables) }
     alphabet = written else {
       if glyph.role is :letter or glyph.is_list_number { is_open = false }
       continue
@@ -262,17 +204,6 @@ fn runs_in(
     )
   )
   runs
-}
-
-fn written_in(glyph: Glyph, phrase: Phrase, tables: Tables) -> AlphabetId? {
-  if glyph.is_list_number { return none }
-
-  alphabet = phrase.alphabet else return glyph.fancy?.alphabet
-  if glyph.is_in(alphabet, tables) { return alphabet }
-
-  // The é of 𝐜𝐚𝐟é is only plain because the alphabet has no form for it.
-  has_no_form = glyph.role is :letter and not tables.alphabets[alphabet].covers.has(glyph.base)
-  if has_no_form { alphabet } else { none }
 }
 
 pub fn add_reading(edit plain: Text, glyph: Glyph, alphabet: AlphabetId, tables: Tables) {
@@ -312,12 +243,6 @@ fn add_marks(edit plain: Text, marks: Str) {
   }
 }
 
-pub spec fn is_phrase_of(phrase: Phrase, line: Line, tables: Tables) -> Bool {
-  phrase.first < phrase.end <= line.words.size
-    and tables.has_id(phrase.alphabet)
-    and lines.are_read_by(line.glyphs, tables)
-}
-
 pub spec fn is_from(each: Replacement, phrase: Phrase, line: Line, tables: Tables) -> Bool {
   covers_glyphs(each, line.glyphs, border(line, phrase.first), border(line, phrase.end))
     and if tables.is_flipped_id(phrase.alphabet) {
@@ -347,12 +272,6 @@ spec fn are_runs(runs: [Run], low: Int, high: Int, tables: Tables) -> Bool {
     and every late in 0..runs.size {
       every early in 0..late { runs[early].end <= runs[late].first }
     }
-}
-
-spec fn are_links(positions: Set<Int>, glyphs: [Glyph]) -> Bool {
-  every at in 0..glyphs.size {
-    if positions.has(at) { lines.is_link(glyphs, at) }
-  }
 }
 
 // It doesn't start or end with a divider that's dropped.

@@ -1,10 +1,12 @@
-// Finds words that are s p a c e d out or d•i•v•i•d•e•d, so that each is judged as one word.
+// Finds words that are s p a c e d out or d•i•v•i•d•e•d, so that each is judged as one word. Its
+// part closing_up.stet has the rule for closing them up.
 
-part proofs/spacing
+part closing_up, proofs/spacing
 
-import ./characters { Level }
+import ./characters { Level, Role }
 import ./circled
 import ./lines { Glyph, Line, Word }
+import ./phrases { Phrase }
 import ./sides { Side }
 import ./tables { AlphabetId, Tables }
 
@@ -256,7 +258,7 @@ fn is_fancy_single(line: Line, at: Size) -> Bool {
 }
 
 // Whether a word is one glyph that stands free, as the s of it's doesn't.
-pub fn is_lone(line: Line, at: Size) -> Bool {
+fn is_lone(line: Line, at: Size) -> Bool {
   word = line.words[at]
   word.is_single() and is_parted(line, at) and is_parted(line, at + 1)
 }
@@ -344,7 +346,7 @@ fn is_one_divider(gap: [Glyph], tables: Tables) -> Bool {
   gap is [only] and not only.is_operator_itself() and only.is_divider(tables)
 }
 
-pub fn is_one_space(gap: [Glyph]) -> Bool { gap is [only] and only.is_blank() }
+fn is_one_space(gap: [Glyph]) -> Bool { gap is [only] and only.is_blank() }
 
 // Two letters in a row are too common, as in 𝑥 𝑦, and a row of digits is a list of numbers. An
 // alphabet's ordinary letters count for less, as the three of o l l ǝ ɥ do.
