@@ -41,8 +41,9 @@ fn Purpose.takes_for_letters(self, at: Size, line: Line) -> Bool {
 // A hyphen between shorter words may be a minus sign.
 const hyphenated_word = 3
 
-// `previous` is the host of the word before.
-pub fn beside(line: Line, at: Size, previous: Host, purpose: Purpose) -> Beside {
+// `previous` is the host of the word before. This is asked of every word, so it and its helpers are
+// inline, which leaves each caller with just the code for its own purpose.
+pub inline fn beside(line: Line, at: Size, previous: Host, purpose: Purpose) -> Beside {
   proved require at < line.words.size and purpose.is_for(line)
 
   claim never panics
@@ -52,14 +53,17 @@ pub fn beside(line: Line, at: Size, previous: Host, purpose: Purpose) -> Beside 
     result is :separator | :operator
   }
 
-  if faces_operator(line, at, purpose)
+  before = beside_gap(line, at, :before, purpose)
+  if before is :operator { return :operator }
+
+  after = beside_gap(line, at, :after, purpose)
+  if after is :operator
+      or faces_operator(line, at, purpose)
       or continues_formula(line, at, previous, purpose)
       or has_exponent(line, at, purpose) {
     return :operator
   }
 
-  before = beside_gap(line, at, :before, purpose)
-  after = beside_gap(line, at, :after, purpose)
   if Int(before) > Int(after) { before } else { after }
 }
 
@@ -78,13 +82,13 @@ pub fn host_of(line: Line, at: Size, previous: Host) -> Host {
 
 // A table may use an operator as a letter, as it uses ∀ for a flipped A. That makes it part of a
 // word, but it's still an operator to its neighbors, unless the word has borrowed letters too.
-fn faces_operator(line: Line, at: Size, purpose: Purpose) -> Bool {
+inline fn faces_operator(line: Line, at: Size, purpose: Purpose) -> Bool {
   (at > 0 and is_operator_in(line, at - 1, line.words[at - 1].end - 1, purpose))
     or (at + 1 < line.words.size
       and is_operator_in(line, at + 1, line.words[at + 1].first, purpose))
 }
 
-fn is_operator_in(line: Line, at: Size, position: Size, purpose: Purpose) -> Bool {
+inline fn is_operator_in(line: Line, at: Size, position: Size, purpose: Purpose) -> Bool {
   line.glyphs[position].is_operator_itself()
     and purpose.heeds(position)
     and not purpose.takes_for_letters(at, line)
@@ -103,7 +107,7 @@ fn continues_formula(line: Line, at: Size, previous: Host, purpose: Purpose) -> 
 
 // An exponent or an index is as mathematical as an operator. A divider parts it from a row that has
 // dividers, as a space would.
-fn has_exponent(line: Line, at: Size, purpose: Purpose) -> Bool {
+inline fn has_exponent(line: Line, at: Size, purpose: Purpose) -> Bool {
   word = line.words[at]
   next = line.words.get(at + 1) else return false
   next.level.is_small()
@@ -113,7 +117,7 @@ fn has_exponent(line: Line, at: Size, purpose: Purpose) -> Bool {
     and purpose.heeds(next.first)
 }
 
-fn beside_gap(line: Line, at: Size, side: Side, purpose: Purpose) -> Beside {
+inline fn beside_gap(line: Line, at: Size, side: Side, purpose: Purpose) -> Beside {
   proved require at < line.words.size and purpose.is_for(line)
 
   claim never panics

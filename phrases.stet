@@ -147,7 +147,8 @@ fn Finder.phrase_around(self, seed: Seed) -> Phrase {
 
 fn Finder.is_flipped(self, seed: Seed) -> Bool { @tables.is_flipped(seed.alphabet) }
 
-fn Finder.grown(self, phrase: Phrase, side: Side, seed: Seed) -> Phrase {
+// It's inline, so that each side gets a loop of its own.
+inline fn Finder.grown(self, phrase: Phrase, side: Side, seed: Seed) -> Phrase {
   proved require @is_around(phrase, seed)
 
   claim never panics

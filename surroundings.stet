@@ -81,7 +81,7 @@ pub fn surroundings_in(line: Line, letterings: [Lettering], tables: Tables) -> L
   all
 }
 
-fn hold_on(word: Word, line: Line, tables: Tables) -> Hold {
+inline fn hold_on(word: Word, line: Line, tables: Tables) -> Hold {
   if keycaps.holds_word(word, line) { return :whole }
   if not circled.meets_other_digit(word, line) { return :free }
   if circled.holds_word(word, line, tables) { :whole } else { :list_numbers }
