@@ -4,8 +4,8 @@ import random
 import unicode
 import ../alphabets
 import ../plainly { Alphabet, Cleaner, Span }
-import ./helpers { cleaned, cleaner, is_kept }
-import ./rules { check, random_text, split_pieces }
+import ./generators { random_text, split_pieces }
+import ./helpers { check, cleaned, cleaner, is_kept }
 
 test "a circled digit isn't merged into the number after it" {
   expect cleaned("①５００円") == "①500円"

@@ -3,7 +3,10 @@
 import random
 import unicode
 import ../plainly { Alphabet }
-import ./rules { check, cleaners, expect_settled, random_cleaner, random_rows, split_pieces }
+import ./generators { cleaners, random_cleaner, random_rows, row_letters, split_pieces, table_sets }
+import ./helpers { check }
+import ./settling { expect_settled }
+import ./table_model { graphemes_of, read_by }
 
 const rounds = 20_000
 
@@ -44,7 +47,7 @@ test "nor in any text of up to five pieces" {
 // none if anything else but a space is missing, or if a divider wasn't between two letters or
 // digits.
 fn count_dropped(original: Str, plain: Str, alphabet: Alphabet) -> Int? {
-  var readings = rules.graphemes_of(original).map(each => rules.read_by(alphabet, each))
+  var readings = graphemes_of(original).map(each => read_by(alphabet, each))
   if alphabet.is_flipped { readings.reverse() }
 
   var rest = plain, dropped = 0
@@ -78,7 +81,7 @@ test "a divider is only dropped from between two letters or digits, inside their
     result = cleaners[set].clean(source)
     for span in result.spans {
       original = source[span.source_start..span.source_end]
-      counts = rules.table_sets[set]
+      counts = table_sets[set]
         .filter(alphabet => alphabet.style == span.style)
         .filter_map(
           alphabet => count_dropped(original, result.text[span.start..span.end], alphabet)
@@ -94,7 +97,7 @@ test "a divider is only dropped from between two letters or digits, inside their
 }
 
 fn random_letters(edit rng: random.Rng) -> List<Text> {
-  few = List.filled_by(2 + rng.below(3), _ => rules.row_letters[rng.below(rules.row_letters.size)])
+  few = List.filled_by(2 + rng.below(3), _ => row_letters[rng.below(row_letters.size)])
   List.filled_by(rng.below(9), _ => few[rng.below(few.size)])
 }
 

@@ -3,6 +3,12 @@ import ../plainly { Alphabet, Cleaner }
 
 pub const cleaner = Cleaner(alphabets.all) catch e { panic("{e}") }
 
+// If a rule doesn't hold, the failure shows the text that broke it.
+pub fn check(holds: Bool, source: Str) {
+  counterexample: Str? = if holds { none } else { source }
+  expect counterexample is none
+}
+
 // Cleans a text, and checks on the way that a second cleaning would change nothing.
 pub fn cleaned(source: Str, by: Cleaner = cleaner) -> Text {
   text = by.clean(source).text

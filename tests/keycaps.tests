@@ -2,8 +2,9 @@
 // after.
 
 import random
-import ./helpers { cleaned, is_kept, spans_of }
-import ./rules { check, cleaners, expect_settled, random_cleaner, random_rows, random_text }
+import ./generators { cleaners, random_cleaner, random_rows, random_text, split_pieces }
+import ./helpers { check, cleaned, is_kept, spans_of }
+import ./settling { expect_settled }
 
 const keycap = "\u{fe0f}\u{20e3}"
 
@@ -53,5 +54,5 @@ test "cleaning again changes nothing, whatever has a keycap's mark and whatever 
 test "nor in any text of up to five pieces" {
   set_time_limit(120s)
   few = each("𝟏{keycap};𝐛𝐢𝐠; ;ᵃᵇ;,;(;𝑥𝑦;²ǝɥʇ", "𝟏{keycap};Ɩ{keycap}; 𝐛𝐢𝐠;ǝɥʇ ;ᴀ ʙ ᴄ;s; ;.")
-  expect_settled(rules.split_pieces(few), cleaners[0])
+  expect_settled(split_pieces(few), cleaners[0])
 }

@@ -1,8 +1,8 @@
 // Compares what comes off with a slow, plain reading of the rules, on every short line of a few
 // characters. There's one overlay, and nothing fancy.
 
+import ./helpers { check }
 import ./overlay_helpers { cleaner }
-import ./rules { check }
 
 data Cell { c: Char, is_marked: Bool }
 

@@ -6,8 +6,10 @@ import ../characters
 import ../lines { Line }
 import ../overlays
 import ../plainly { Cleaner, OverlayCleaned, OverlayCleaner, OverlaySpan, Span }
+import ./generators { cleaners, random_cleaner, random_rows, random_text }
+import ./helpers { check }
 import ./overlay_helpers { cleaner, is_kept }
-import ./rules { check, cleaners, graphemes_of, random_cleaner, random_rows, random_text }
+import ./table_model { graphemes_of }
 
 const rounds = 20_000
 

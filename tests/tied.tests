@@ -3,8 +3,7 @@
 import random
 import ../alphabets
 import ../plainly { Alphabet, Cleaner }
-import ./helpers { cleaned, decorated }
-import ./rules { check }
+import ./helpers { check, cleaned, decorated }
 
 test "a number that a mark ties together keeps the space on each side of it" {
   expect cleaned("𝐒 𝐈 𝐙 𝐄 𝐒  𝟕 𝟕.𝟓 𝟖") == "SIZES 7 7.5 8"
