@@ -4,7 +4,7 @@ import random
 import unicode
 import ../alphabets
 import ../plainly { Alphabet, Cleaner, Span }
-import ./generators { random_text, split_pieces }
+import ./generators { pick, random_text, split_pieces }
 import ./helpers { check, cleaned, cleaner, is_kept }
 
 test "a circled digit isn't merged into the number after it" {
@@ -55,12 +55,12 @@ test "circled digits stay if they touch another digit, whatever is around them" 
   set_time_limit(120s)
   var rng = random.new(31)
   for round in 0..rounds {
-    circled = ["①", "②", "❶", "①②"][rng.below(4)]
-    number = numbers[rng.below(numbers.size)]
+    circled = pick(["①", "②", "❶", "①②"], edit rng)
+    number = pick(numbers, edit rng)
     is_first = rng.below(2) == 0 or unicode.is_letter(number.char_list().reversed()[0])
     around = [random_text(edit rng), "ⓐⓑ", "ⓐⓑ ", " ⓐⓑ", " ǝɥʇ"]
-    before = around[rng.below(5)] + if is_first { "" } else { number }
-    source = "{before}{circled}{if is_first { number } else { "" }}{around[rng.below(5)]}"
+    before = pick(around, edit rng) + if is_first { "" } else { number }
+    source = "{before}{circled}{if is_first { number } else { "" }}{pick(around, edit rng)}"
 
     by = cleaners[round % cleaners.size]
     result = by.clean(source)
@@ -77,8 +77,8 @@ test "closing up never brings a circled digit up to one that isn't circled" {
   set_time_limit(120s)
   var rng = random.new(32)
   for round in 0..rounds {
-    gap = [" ", "\u{200b}", "\u{200b}\u{200b}", "•"][rng.below(4)]
-    pieces = List.filled_by(rng.below(5), _ => ["ⓐ", "①", "②", "0", "𝟓", "7"][rng.below(6)])
+    gap = pick([" ", "\u{200b}", "\u{200b}\u{200b}", "•"], edit rng)
+    pieces = List.filled_by(rng.below(5), _ => pick(["ⓐ", "①", "②", "0", "𝟓", "7"], edit rng))
     row = ["ⓐ", "ⓑ", "ⓐ"].join(gap)
     source = ([row] + pieces + [row]).join(gap)
 

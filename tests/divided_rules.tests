@@ -3,7 +3,9 @@
 import random
 import unicode
 import ../plainly { Alphabet }
-import ./generators { cleaners, random_cleaner, random_rows, row_letters, split_pieces, table_sets }
+import ./generators {
+  cleaners, pick, random_cleaner, random_rows, row_letters, split_pieces, table_sets,
+}
 import ./helpers { check }
 import ./settling { expect_settled }
 import ./table_model { graphemes_of, read_by }
@@ -74,7 +76,7 @@ fn count_dropped(original: Str, plain: Str, alphabet: Alphabet) -> Int? {
 
 test "a divider is only dropped from between two letters or digits, inside their span" {
   set_time_limit(120s)
-  set = each(0..4)
+  set = each(0..table_sets.size)
   var rng = random.new(12), closed = 0
   for _ in 0..rounds {
     source = random_rows(edit rng)
@@ -97,13 +99,13 @@ test "a divider is only dropped from between two letters or digits, inside their
 }
 
 fn random_letters(edit rng: random.Rng) -> List<Text> {
-  few = List.filled_by(2 + rng.below(3), _ => row_letters[rng.below(row_letters.size)])
-  List.filled_by(rng.below(9), _ => few[rng.below(few.size)])
+  few = List.filled_by(2 + rng.below(3), _ => pick(row_letters, edit rng))
+  List.filled_by(rng.below(9), _ => pick(few, edit rng))
 }
 
 test "letters are closed up with dividers just if they would be with spaces, and read the same" {
   set_time_limit(120s)
-  cleaner = cleaners[each(0..4)]
+  cleaner = cleaners[each(0..cleaners.size)]
   var rng = random.new(13), closed = 0
   for _ in 0..rounds {
     letters = random_letters(edit rng).filter(each => unicode.grapheme_count(each) == 1)

@@ -32,13 +32,19 @@ const pieces: List<Text> = split_pieces(
 
 pub fn split_pieces(list: Str) -> List<Text> { list.split(';').map(piece => "{piece}") }
 
+pub fn pick<T: Copy>(choices: [T], edit rng: random.Rng) -> T { choices[rng.below(choices.size)] }
+
+pub fn pick_char(choices: Str, edit rng: random.Rng) -> Text {
+  "{pick(choices.char_list(), edit rng)}"
+}
+
 // Each text draws on just a few pieces, so that they often meet.
 pub fn random_text(edit rng: random.Rng) -> Text {
-  palette = List.filled_by(2 + rng.below(7), _ => pieces[rng.below(pieces.size)])
+  palette = List.filled_by(2 + rng.below(7), _ => pick(pieces, edit rng))
   spaces_in_ten = rng.below(11)
   var text = ""
   for _ in 0..rng.below(12) {
-    text.add(palette[rng.below(palette.size)])
+    text.add(pick(palette, edit rng))
     if rng.below(10) < spaces_in_ten {
       text.add(if rng.below(8) == 0 { "  " } else { " " })
     }
@@ -54,18 +60,18 @@ const dividers: List<Text> = split_pieces("•;•;•;★;_;‾;$;#;😀;❤\u{
 
 // Lone letters with dividers between them, and now and then any other piece.
 pub fn random_rows(edit rng: random.Rng) -> Text {
-  letters = List.filled_by(2 + rng.below(4), _ => row_letters[rng.below(row_letters.size)])
-  var text = "", divider = dividers[rng.below(dividers.size)]
+  letters = List.filled_by(2 + rng.below(4), _ => pick(row_letters, edit rng))
+  var text = "", divider = pick(dividers, edit rng)
   for _ in 0..rng.below(14) {
     text.add(match rng.below(12) {
-      0 => pieces[rng.below(pieces.size)]
-      1 => ["ǝɥʇ ", " ǝɥʇ", "𝐛𝐨𝐥𝐝 ", " 𝐛𝐨𝐥𝐝"][rng.below(4)]
-      else => letters[rng.below(letters.size)]
+      0 => pick(pieces, edit rng)
+      1 => pick(["ǝɥʇ ", " ǝɥʇ", "𝐛𝐨𝐥𝐝 ", " 𝐛𝐨𝐥𝐝"], edit rng)
+      else => pick(letters, edit rng)
     })
 
-    if rng.below(8) == 0 { divider = dividers[rng.below(dividers.size)] }
+    if rng.below(8) == 0 { divider = pick(dividers, edit rng) }
     text.add(match rng.below(12) {
-      0 => pieces[rng.below(pieces.size)]
+      0 => pick(pieces, edit rng)
       1 => " "
       else => divider
     })
@@ -88,8 +94,8 @@ pub fn random_cleaner(edit rng: random.Rng, sample: Str) -> (Cleaner, List<Alpha
   for _ in 0..min(2 * fancy.size, 16) {
     var longer = set
     edit alphabet = longer[rng.below(1 + rng.below(3))]
-    alphabet.fancy.push_char(fancy[rng.below(fancy.size)])
-    alphabet.plain.push_char(plain[rng.below(plain.size)])
+    alphabet.fancy.push_char(pick(fancy, edit rng))
+    alphabet.plain.push_char(pick(plain, edit rng))
     _ = Cleaner(longer) catch _ { continue }
     set = longer
   }

@@ -2,7 +2,7 @@
 // after.
 
 import random
-import ./generators { cleaners, random_cleaner, random_rows, random_text, split_pieces }
+import ./generators { cleaners, pick, random_cleaner, random_rows, random_text, split_pieces }
 import ./helpers { check, cleaned, is_kept, spans_of }
 import ./settling { expect_settled }
 
@@ -41,7 +41,9 @@ test "cleaning again changes nothing, whatever has a keycap's mark and whatever 
     var source = ""
     for c in (if round % 2 == 0 { random_text(edit rng) } else { random_rows(edit rng) }).chars {
       source.push_char(c)
-      if rng.below(8) == 0 { source.add([keycap, "𝟏{keycap}", "Ɩ\u{20e3}"][rng.below(3)]) }
+      if rng.below(8) == 0 {
+        source.add(pick([keycap, "𝟏{keycap}", "Ɩ\u{20e3}"], edit rng))
+      }
     }
 
     for cleaner in cleaners { check(is_kept(cleaner.clean(source).text, cleaner), source) }

@@ -6,7 +6,7 @@ import ../characters
 import ../lines { Line }
 import ../overlays
 import ../plainly { Cleaner, OverlayCleaned, OverlayCleaner, OverlaySpan, Span }
-import ./generators { cleaners, random_cleaner, random_rows, random_text }
+import ./generators { cleaners, pick, random_cleaner, random_rows, random_text }
 import ./helpers { check }
 import ./overlay_helpers { cleaner, is_kept }
 import ./table_model { graphemes_of }
@@ -17,7 +17,7 @@ const rounds = 20_000
 fn with_marks(text: Str, edit rng: random.Rng) -> Text {
   marks = List.filled_by(
     1 + rng.below(3),
-    _ => "\u{336}\u{335}\u{338}\u{337}\u{332}".char_list()[rng.below(5)],
+    _ => pick("\u{336}\u{335}\u{338}\u{337}\u{332}".char_list(), edit rng),
   )
   spares_spaces = rng.below(2) == 0
   run = 1 + rng.below(12)
@@ -167,7 +167,7 @@ fn expect_rules_hold(source: Str, plain: Cleaner, overlaid: OverlayCleaner) {
 
 test "overlays are recorded truly, leave the rest as it would be, and are gone after one cleaning" {
   set_time_limit(120s)
-  plain = cleaners[each(0..4)]
+  plain = cleaners[each(0..cleaners.size)]
   overlaid = plain.with_overlays(overlays.all)
   var rng = random.new(9), mixed = 0
   for _ in 0..rounds {
@@ -182,7 +182,7 @@ test "overlays are recorded truly, leave the rest as it would be, and are gone a
 
 test "the same holds of rows with dividers" {
   set_time_limit(120s)
-  plain = cleaners[each(0..4)]
+  plain = cleaners[each(0..cleaners.size)]
   overlaid = plain.with_overlays(overlays.all)
   var rng = random.new(15)
   for _ in 0..rounds {

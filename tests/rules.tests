@@ -2,7 +2,9 @@
 
 import random
 import ../plainly { Alphabet, Cleaner, Span }
-import ./generators { cleaners, random_cleaner, random_text, split_pieces, table_sets }
+import ./generators {
+  cleaners, pick, pick_char, random_cleaner, random_text, split_pieces, table_sets,
+}
 import ./helpers { check }
 import ./settling { expect_settled }
 import ./table_model { read_by }
@@ -11,7 +13,7 @@ const rounds = 20_000
 
 test "cleaning the result again changes nothing" {
   set_time_limit(120s)
-  cleaner = cleaners[each(0..4)]
+  cleaner = cleaners[each(0..cleaners.size)]
   var rng = random.new(1)
   for _ in 0..rounds {
     source = random_text(edit rng)
@@ -99,7 +101,7 @@ test "a text is judged alike, whether it has a keycap or another emoji" {
   set_time_limit(120s)
   var rng = random.new(8)
   for round in 0..2 * rounds {
-    keycap = "{Char("0123456789#*"[rng.below(12)])}{["\u{fe0f}", ""][rng.below(2)]}\u{20e3}"
+    keycap = "{pick_char("0123456789#*", edit rng)}{pick(["\u{fe0f}", ""], edit rng)}\u{20e3}"
     source = "{random_text(edit rng)}😀{random_text(edit rng)}"
     cleaner = cleaners[round % cleaners.size]
     expected = cleaner.clean(source).text.replace("😀", keycap)
@@ -117,7 +119,7 @@ fn bare(text: Str) -> List<Char> {
 
 test "every span's text is what its source reads as, in an alphabet of its style" {
   set_time_limit(120s)
-  set = each(0..4)
+  set = each(0..table_sets.size)
   var rng = random.new(2), spans = 0
   for _ in 0..rounds {
     source = random_text(edit rng)
@@ -153,7 +155,7 @@ fn spaces_in(text: Str) -> Int {
 fn expect_kept_anywhere(cases: [(Str, Str, Str)], may_turn: Bool = false) {
   var rng = random.new(3)
   for round in 0..2 * rounds {
-    (lead, kept, tail) = cases[rng.below(cases.size)]
+    (lead, kept, tail) = pick(cases, edit rng)
     before = random_text(edit rng) + lead
     source = "{before}{kept}{tail}{random_text(edit rng)}"
     result = cleaners[round % cleaners.size].clean(source)
@@ -217,10 +219,10 @@ test "a name after @ or # is never turned over, whatever is around it" {
   names = ["bob", "o", "dnd", "NO", "8", "96", "x86"]
   var rng = random.new(7)
   for round in 0..2 * rounds {
-    before = random_text(edit rng) + ["", "ǝɥʇ ", "ǝɥʇ ϛㄣ", "ǝɥʇ"][rng.below(4)]
-    mark = [" @", " #", "(@", ",#", "$@", "你@"][rng.below(6)]
-    name = names[rng.below(names.size)]
-    after = [" ", ", ", " ǝɥʇ", ":ϛㄣ ", " l ǝ ɥ "][rng.below(5)] + random_text(edit rng)
+    before = random_text(edit rng) + pick(["", "ǝɥʇ ", "ǝɥʇ ϛㄣ", "ǝɥʇ"], edit rng)
+    mark = pick([" @", " #", "(@", ",#", "$@", "你@"], edit rng)
+    name = pick(names, edit rng)
+    after = pick([" ", ", ", " ǝɥʇ", ":ϛㄣ ", " l ǝ ɥ "], edit rng) + random_text(edit rng)
     source = before + mark + name + after
     spans = cleaners[round % cleaners.size].clean(source).spans.filter(span => span.was_flipped)
     check(not spans.any(span => overlaps(span, before.size + mark.size - 1, name.size + 1)), source)
@@ -231,10 +233,10 @@ test "a text is judged alike, however many underscores its name starts with" {
   set_time_limit(120s)
   var rng = random.new(9)
   for round in 0..2 * rounds {
-    before = random_text(edit rng) + ["", "ǝɥʇ ", "ǝɥʇ ϛㄣ", "ǝɥʇ"][rng.below(4)]
-    mark = [" @", " #", "(@", ",#", "$@", "-#", "你@"][rng.below(7)]
-    name = ["bob", "o", "NO", "8", "96", "x86", "b_o_b", "dod_"][rng.below(8)]
-    after = [" ", ", ", " ǝɥʇ", ":ϛㄣ ", " l ǝ ɥ "][rng.below(5)] + random_text(edit rng)
+    before = random_text(edit rng) + pick(["", "ǝɥʇ ", "ǝɥʇ ϛㄣ", "ǝɥʇ"], edit rng)
+    mark = pick([" @", " #", "(@", ",#", "$@", "-#", "你@"], edit rng)
+    name = pick(["bob", "o", "NO", "8", "96", "x86", "b_o_b", "dod_"], edit rng)
+    after = pick([" ", ", ", " ǝɥʇ", ":ϛㄣ ", " l ǝ ɥ "], edit rng) + random_text(edit rng)
     underscores = "_".repeat(1 + rng.below(3))
     source = before + mark + underscores + name + after
 

@@ -3,6 +3,7 @@
 import random
 import ../alphabets
 import ../plainly { Alphabet, Cleaner }
+import ./generators { pick }
 import ./helpers { cleaned, decorated }
 
 // Its ʇ, ɔ and ʞ are upside-down letters too, and its ʜ and ʏ are small capitals.
@@ -64,7 +65,7 @@ test "an earlier table that finds no decoration in a phrase doesn't change how i
   var rng = random.new(5), compared = 0
   for _ in 0..2000 {
     rival = rival_of(alphabet, edit rng)
-    phrase = List.filled_by(1 + rng.below(5), _ => words[rng.below(words.size)]).join(" ")
+    phrase = List.filled_by(1 + rng.below(5), _ => pick(words, edit rng)).join(" ")
     source = decorated(phrase, alphabet)
     if not Cleaner([rival]).clean(source).spans.is_empty() { continue }
 

@@ -3,6 +3,7 @@
 import random
 import ../alphabets
 import ../plainly { Alphabet, Cleaner }
+import ./generators { pick, pick_char }
 import ./helpers { check, cleaned, decorated }
 
 test "a number that a mark ties together keeps the space on each side of it" {
@@ -47,23 +48,19 @@ test "the end of a longer word only keeps the space before a row if that word is
 
 const rounds = 5_000
 
-fn one_of(choices: Str, edit rng: random.Rng) -> Text {
-  chars = choices.char_list()
-  "{chars[rng.below(chars.size)]}"
-}
-
 fn tied_number(marks: Str, edit rng: random.Rng) -> Text {
   groups = List.filled_by(2 + rng.below(2), _ => "{rng.below(10)}")
-  groups.join(one_of(marks, edit rng))
+  groups.join(pick_char(marks, edit rng))
 }
 
 fn spaced_out(word: Str) -> Text { word.char_list().map(c => "{c}").join(" ") }
 
 // Each piece is given as it's typed, and as it reads. A writer leaves a wider gap between pieces.
 fn random_piece(edit rng: random.Rng) -> (Text, Text) {
-  word = ["the", "sos", "ten", "those"][rng.below(4)]
+  word = pick(["the", "sos", "ten", "those"], edit rng)
   number = tied_number(".,:/-&_•", edit rng)
-  letters = "{one_of("aest", edit rng)}{one_of("'&.•", edit rng)}{one_of("aest", edit rng)}"
+  letters =
+    "{pick_char("aest", edit rng)}{pick_char("'&.•", edit rng)}{pick_char("aest", edit rng)}"
   match rng.below(5) {
     0 => ("{spaced_out(word)} {number} {spaced_out(word)}", "{word} {number} {word}")
     1 => ("7 {number} {number} 2", "7 {number} {number} 2")
@@ -101,7 +98,7 @@ test "no tied number runs into another, whatever ties it and whatever spaces par
     var typed = "t h e", count = 1
     for at in 0..1 + rng.below(5) {
       typed.add(
-        List.filled_by(1 + rng.below(2), _ => one_of(" \u{200b}\u{3000}", edit rng)).join("")
+        List.filled_by(1 + rng.below(2), _ => pick_char(" \u{200b}\u{3000}", edit rng)).join("")
       )
       is_lone = at % 2 == 1 and rng.below(2) == 0
       typed.add(
