@@ -5,7 +5,7 @@ fn problem_with(fancy: Str, plain: Str) -> TableProblem? {
 
 test "a character is read by the alphabet that's asked, and belongs to the first that has it" {
   tables = Tables([
-    Alphabet { style: "mirrored", fancy: "ɔɘ", plain: "ce" },
+    Alphabet { style: "reversed", fancy: "ɔɘ", plain: "ce" },
     Alphabet { style: "runic", fancy: "ʌɔ", plain: "ao" },
   ])
   expect tables.reading(0, 'ɔ') == 'c' and tables.reading(1, 'ɔ') == 'o'

@@ -5,7 +5,7 @@ import unicode
 import ../alphabets
 import ../plainly { Alphabet, Cleaner, Span }
 import ./generators { pick, random_text, split_pieces }
-import ./helpers { check, cleaned, cleaner, is_kept }
+import ./helpers { check, cleaned, cleaner, cleaner_of, is_kept }
 
 test "a circled digit isn't merged into the number after it" {
   expect cleaned("①５００円") == "①500円"
@@ -45,9 +45,8 @@ const rounds = 20_000
 const with_zero = Alphabet { style: "circled", fancy: "ⓐⓑ①②❶0𝟓", plain: "ab12105" }
 const flipped = Alphabet { ..with_zero, style: "flipped", is_flipped: true }
 
-const cleaners = [alphabets.all, [with_zero] + alphabets.all, [flipped] + alphabets.all].map(
-  set => Cleaner(set) catch e { panic("{e}") }
-)
+const cleaners =
+  [alphabets.all, [with_zero] + alphabets.all, [flipped] + alphabets.all].map(cleaner_of)
 
 const numbers: List<Text> = split_pieces("0;50;𝟓;𝟓𝟎;５００;½;๒;ϛㄣ;0:ㄥ;𝟓𝐚;3days;3ᴅᴀʏs")
 

@@ -3,11 +3,12 @@
 import random
 import ../alphabets
 import ../plainly { Alphabet, Cleaner }
+import ./helpers { cleaner_of }
 
 // These overlap with each other and with the common tables, and use real letters and operators.
 const odd_alphabets: List<Alphabet> = [
   Alphabet { style: "lookalike", fancy: "αє∂ℓрсоé山f€", plain: "aedlpcoeWfE" },
-  Alphabet { style: "mirrored", fancy: "ɔɘɿʇℓⓐo!(ʻ/]", plain: "certlaoi),/[", is_flipped: true },
+  Alphabet { style: "backward", fancy: "ɔɘɿʇℓⓐo!(ʻ/]", plain: "certlaoi),/[", is_flipped: true },
   Alphabet { style: "assorted", fancy: "𝐚𝐛²₁ᵃ㋐𝛂𝟏s1＋\u{ff0f}⁺🇺🇸", plain: "ab21aアβ1s1+/+US" },
 ]
 
@@ -18,7 +19,7 @@ pub const table_sets: List<List<Alphabet>> = [
   odd_alphabets,
 ]
 
-pub const cleaners = table_sets.map(set => Cleaner(set) catch e { panic("{e}") })
+pub const cleaners = table_sets.map(cleaner_of)
 
 const pieces: List<Text> = split_pieces(
   "𝐚;𝐛;𝐬;𝐚𝐛;𝐚𝐛𝐬;𝐛𝐨𝐥𝐝;𝐚 𝐛 𝐬;𝟏;𝟏𝟎;𝑥;𝑥𝑦;ⓐ;ⓐⓑ;①;Ａ;ＡＢ;𝛂;㋐;㋐㋐;🇺;🇸;"
@@ -100,5 +101,5 @@ pub fn random_cleaner(edit rng: random.Rng, sample: Str) -> (Cleaner, List<Alpha
     set = longer
   }
 
-  (Cleaner(set) catch e { panic("{e}") }, set)
+  (cleaner_of(set), set)
 }

@@ -1,7 +1,19 @@
 import ../alphabets
 import ../plainly { Alphabet, Cleaner }
 
-pub const cleaner = Cleaner(alphabets.all) catch e { panic("{e}") }
+pub const cleaner = cleaner_of(alphabets.all)
+
+// This reads some of the sample's flipped digits as letters.
+pub const digits_as_letters = Alphabet {
+  style: "digits as letters",
+  fancy: "卂乃ㄥㄣϛ",
+  plain: "ABLHS",
+}
+
+// Makes a cleaner from tables that are known to be good.
+pub fn cleaner_of(set: [Alphabet]) -> Cleaner {
+  Cleaner(set) catch e { panic("{e}") }
+}
 
 // If a rule doesn't hold, the failure shows the text that broke it.
 pub fn check(holds: Bool, source: Str) {

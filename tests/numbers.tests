@@ -2,7 +2,7 @@
 
 import ../alphabets
 import ../plainly { Alphabet, Cleaner }
-import ./helpers { cleaned, is_kept, spans_of }
+import ./helpers { cleaned, cleaner_of, is_kept, spans_of }
 
 test "a number is read with the phrase that it's in, and is part of its span" {
   expect spans_of("sǝʇnuᴉɯ 0ᄅ uᴉ noʎ ǝǝs")
@@ -98,7 +98,7 @@ test "a number may have a symbol for its unit, but not a letter of its digits' s
 
 fn with_digits(fancy: Str, plain: Str) -> Cleaner {
   table = Alphabet { style: "odd", fancy: "ǝɥʇ" + fancy, plain: "eht" + plain, is_flipped: true }
-  Cleaner([table, alphabets.italic]) catch e { panic("{e}") }
+  cleaner_of([table, alphabets.italic])
 }
 
 test "a script's own digits, exponents and footnotes are never taken for flipped digits" {

@@ -3,7 +3,7 @@
 
 import ../alphabets
 import ../plainly { Alphabet, Cleaner, Span }
-import ./helpers { cleaned, cleaner, decorated }
+import ./helpers { cleaned, cleaner, cleaner_of, decorated, digits_as_letters }
 
 // Each word starts with "the", which is telling in every alphabet.
 fn word_from(picks: [u8], alphabet: Alphabet) -> Text {
@@ -94,27 +94,20 @@ const other_digits = Alphabet {
   is_flipped: true,
 }
 
-// This reads some of the sample's flipped digits as letters.
-const eastern = Alphabet { style: "eastern", fancy: "卂乃ㄥㄣϛ", plain: "ABLHS" }
-
 // This has the sample's flipped digits, and letters of its own.
-const mirrored = Alphabet {
-  style: "mirrored",
+const same_digits = Alphabet {
+  style: "same digits",
   fancy: "ƚʜɘ" + "0ƖᄅƐㄣϛ9ㄥ86" + "˙'",
   plain: "the" + "0123456789" + ".,",
   is_flipped: true,
 }
 
-fn cleaner_of(set: [Alphabet]) -> Cleaner {
-  Cleaner(set) catch e { panic("{e}") }
-}
-
 // Each is a flipped alphabet, and a cleaner that has it.
 const flippers: List<(Alphabet, Cleaner)> = [
   (alphabets.upside_down, cleaner),
-  (alphabets.upside_down, cleaner_of([eastern, alphabets.upside_down])),
+  (alphabets.upside_down, cleaner_of([digits_as_letters, alphabets.upside_down])),
   (other_digits, cleaner_of([other_digits])),
-  (mirrored, cleaner_of([alphabets.upside_down, mirrored])),
+  (same_digits, cleaner_of([alphabets.upside_down, same_digits])),
 ]
 
 // Puts a number at each place in a flipped phrase, with and without upright words around that.

@@ -1,15 +1,13 @@
 import unicode
 import ../alphabets
 import ../plainly { Alphabet, Cleaner }
-import ./helpers { cleaned, is_kept, spans_of }
+import ./helpers { cleaned, cleaner_of, is_kept, spans_of }
 
-const lookalikes = Cleaner([
+const lookalikes = cleaner_of([
   Alphabet { style: "lookalike", fancy: "αвс∂єнιкℓмσряѕтуωео", plain: "abcdehiklmoprstyweo" },
   Alphabet { style: "eastern", fancy: "卂乃匚ᗪ山丁", plain: "ABCDWT" },
   Alphabet { style: "accented", fancy: "àçłóźđãɖɛɔd", plain: "aclozdadeod" },
-]) catch e {
-  panic("{e}")
-}
+])
 
 test "small capitals are decoration, with the letters that they leave plain" {
   expect spans_of("a sᴍᴀʟʟ ʙᴏx ᴏғ ᴀ ᴋɪɴᴅ")
@@ -114,7 +112,7 @@ const mixed_scripts = Alphabet {
   plain: "abcdefghijklmnopqrstuvwxyz",
 }
 
-const with_mixed_scripts = Cleaner(alphabets.all + [mixed_scripts]) catch e { panic("{e}") }
+const with_mixed_scripts = cleaner_of(alphabets.all + [mixed_scripts])
 
 test "a row stays whole if one of its letters is from a script that its line is written in" {
   source = each("от α к ω", "от α•к•ω", "если ρ в σ раз больше", "привет н є ℓ ℓ σ")

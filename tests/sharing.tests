@@ -4,7 +4,7 @@ import random
 import ../alphabets
 import ../plainly { Alphabet, Cleaner }
 import ./generators { pick }
-import ./helpers { cleaned, decorated }
+import ./helpers { cleaned, cleaner_of, decorated }
 
 // Its ʇ, ɔ and ʞ are upside-down letters too, and its ʜ and ʏ are small capitals.
 const mirrored = Alphabet {
@@ -14,8 +14,8 @@ const mirrored = Alphabet {
   is_flipped: true,
 }
 
-const mirrored_first = Cleaner([mirrored] + alphabets.all) catch e { panic("{e}") }
-const mirrored_last = Cleaner(alphabets.all + [mirrored]) catch e { panic("{e}") }
+const mirrored_first = cleaner_of([mirrored] + alphabets.all)
+const mirrored_last = cleaner_of(alphabets.all + [mirrored])
 
 test "a word is read by a later table, if the first lacks one of its ordinary letters" {
   expect cleaned("ǝɔᴉu sᴉ ʞɔos ǝɥʇ", mirrored_first) == "the sock is nice"

@@ -2,9 +2,8 @@
 
 import random
 import ../alphabets
-import ../plainly { Alphabet, Cleaner }
 import ./generators { pick, pick_char }
-import ./helpers { check, cleaned, decorated }
+import ./helpers { check, cleaned, cleaner_of, decorated, digits_as_letters }
 
 test "a number that a mark ties together keeps the space on each side of it" {
   expect cleaned("𝐒 𝐈 𝐙 𝐄 𝐒  𝟕 𝟕.𝟓 𝟖") == "SIZES 7 7.5 8"
@@ -80,12 +79,7 @@ test "a spaced-out sentence comes back with its own words and numbers, in every 
   }
 }
 
-// The first of these reads some of the flipped digits as letters.
-const with_eastern = Cleaner(
-  [Alphabet { style: "eastern", fancy: "ㄥㄣϛ", plain: "LHS" }] + alphabets.all
-) catch e {
-  panic("{e}")
-}
+const with_digits_as_letters = cleaner_of([digits_as_letters] + alphabets.all)
 
 fn count_spaced_apart(text: Str) -> Int {
   text.replace("\u{200b}", " ").replace("\u{3000}", " ").words().count()
@@ -108,7 +102,7 @@ test "no tied number runs into another, whatever ties it and whatever spaces par
     }
 
     source = decorated(typed, alphabet)
-    for by in [helpers.cleaner, with_eastern] {
+    for by in [helpers.cleaner, with_digits_as_letters] {
       check(count_spaced_apart(cleaned(source, by)) == count, source)
     }
   }
