@@ -6,6 +6,7 @@ import ../alphabets
 import ../plainly { Alphabet, Cleaner, Span }
 import ./generators { pick, random_text, split_pieces }
 import ./helpers { check, cleaned, cleaner, cleaner_of, is_kept }
+import ./settling { settles }
 
 test "a circled digit isn't merged into the number after it" {
   expect cleaned("①５００円") == "①500円"
@@ -68,7 +69,7 @@ test "circled digits stay if they touch another digit, whatever is around them" 
       result.spans.all(span => span.source_end <= before.size or end <= span.source_start),
       source,
     )
-    check(is_kept(result.text, by), source)
+    check(settles(source, by), source)
   }
 }
 

@@ -3,34 +3,26 @@
 import random
 import unicode
 import ../plainly { Alphabet }
-import ./generators {
-  cleaners, pick, random_cleaner, random_rows, row_letters, split_pieces, table_sets,
-}
+import ./generators { cleaners, pick, random_rows, row_letters, split_pieces, table_sets }
 import ./helpers { check }
-import ./settling { expect_settled }
+import ./settling { expect_settled_by_any_tables, expect_short_texts_settled }
 import ./table_model { graphemes_of, read_by }
 
 const rounds = 20_000
 
-fn expect_one_cleaning_is_enough(edit rng: random.Rng) {
-  source = random_rows(edit rng)
-  for cleaner in cleaners {
-    check(cleaner.clean(cleaner.clean(source).text).spans.is_empty(), source)
-  }
-
-  (cleaner, set) = random_cleaner(edit rng, source)
-  check(cleaner.clean(cleaner.clean(source).text).spans.is_empty(), "{source} by {set}")
-}
-
 test "cleaning the result again changes nothing" {
   set_time_limit(120s)
   var rng = random.new(11)
-  for _ in 0..rounds { expect_one_cleaning_is_enough(edit rng) }
+  for _ in 0..rounds {
+    expect_settled_by_any_tables(random_rows(edit rng), edit rng)
+  }
 }
 
 test "nor from any seed" (seed: u64) {
   var rng = random.new(seed)
-  for _ in 0..20 { expect_one_cleaning_is_enough(edit rng) }
+  for _ in 0..20 {
+    expect_settled_by_any_tables(random_rows(edit rng), edit rng)
+  }
 }
 
 test "nor in any text of up to five pieces" {
@@ -42,7 +34,7 @@ test "nor in any text of up to five pieces" {
     "ᴀ-ʙ-ᴄ;-;ʇɐ; ǝɥʇ;¿;𝐬; s;/",
     "ɐ/ɥ/ʇ;/;[;ɹʌn;𝟎; 𝐛𝐢𝐠; ;+",
   )
-  expect_settled(split_pieces(few), cleaners[0])
+  expect_short_texts_settled(split_pieces(few), cleaners[0])
 }
 
 // Reads a span's source straight from a table, and returns how many dividers `plain` lacks. It's

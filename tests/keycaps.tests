@@ -2,9 +2,9 @@
 // after.
 
 import random
-import ./generators { cleaners, pick, random_cleaner, random_rows, random_text, split_pieces }
-import ./helpers { check, cleaned, is_kept, spans_of }
-import ./settling { expect_settled }
+import ./generators { cleaners, pick, random_rows, random_text, split_pieces }
+import ./helpers { cleaned, is_kept, spans_of }
+import ./settling { expect_settled_by_any_tables, expect_short_texts_settled }
 
 const keycap = "\u{fe0f}\u{20e3}"
 
@@ -46,15 +46,12 @@ test "cleaning again changes nothing, whatever has a keycap's mark and whatever 
       }
     }
 
-    for cleaner in cleaners { check(is_kept(cleaner.clean(source).text, cleaner), source) }
-
-    (cleaner, set) = random_cleaner(edit rng, source)
-    check(is_kept(cleaner.clean(source).text, cleaner), "{source} by {set}")
+    expect_settled_by_any_tables(source, edit rng)
   }
 }
 
 test "nor in any text of up to five pieces" {
   set_time_limit(120s)
   few = each("𝟏{keycap};𝐛𝐢𝐠; ;ᵃᵇ;,;(;𝑥𝑦;²ǝɥʇ", "𝟏{keycap};Ɩ{keycap}; 𝐛𝐢𝐠;ǝɥʇ ;ᴀ ʙ ᴄ;s; ;.")
-  expect_settled(split_pieces(few), cleaners[0])
+  expect_short_texts_settled(split_pieces(few), cleaners[0])
 }

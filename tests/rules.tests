@@ -2,11 +2,12 @@
 
 import random
 import ../plainly { Alphabet, Cleaner, Span }
-import ./generators {
-  cleaners, pick, pick_char, random_cleaner, random_text, split_pieces, table_sets,
-}
+import ./generators { cleaners, pick, pick_char, random_text, split_pieces, table_sets }
 import ./helpers { check }
-import ./settling { expect_settled }
+import ./settling {
+  expect_settled_by_any_tables, expect_settled_by_random_tables, expect_short_texts_settled,
+  settles,
+}
 import ./table_model { read_by }
 
 const rounds = 20_000
@@ -17,9 +18,7 @@ test "cleaning the result again changes nothing" {
   var rng = random.new(1)
   for _ in 0..rounds {
     source = random_text(edit rng)
-    once = cleaner.clean(source).text
-    twice = cleaner.clean(once)
-    check(twice.text == once and twice.spans.is_empty(), source)
+    check(settles(source, cleaner), source)
   }
 }
 
@@ -27,9 +26,7 @@ test "cleaning again changes nothing, whatever the tables say" {
   set_time_limit(120s)
   var rng = random.new(4)
   for _ in 0..rounds {
-    source = random_text(edit rng)
-    (cleaner, set) = random_cleaner(edit rng, source)
-    check(cleaner.clean(cleaner.clean(source).text).spans.is_empty(), "{source} by {set}")
+    expect_settled_by_random_tables(random_text(edit rng), edit rng)
   }
 }
 
@@ -51,7 +48,7 @@ test "cleaning again changes nothing, in every text of up to five pieces" {
       "𝐚 ;ᴀ ;s ;ǝ ;𝐛𝐨𝐥𝐝 ;ǝɥʇ ;-; ",
     )
   )
-  expect_settled(few, cleaners[0])
+  expect_short_texts_settled(few, cleaners[0])
 }
 
 test "nor in every such text, if a flipped table shares an operator or reads as Japanese" {
@@ -60,27 +57,19 @@ test "nor in every such text, if a flipped table shares an operator or reads as 
     Alphabet { style: "upright", fancy: "𝑥𝑦∀", plain: "xyV" },
     Alphabet { style: "odd", fancy: "ϛㄣㄥ๒ᄅ∀u¡", plain: "abアイ2An!", is_flipped: true },
   ])
-  expect_settled(split_pieces("𝑥𝑦,; ∀; u; ᄅ;ϛㄣ;ㄥ๒;¡; "), cleaner)
+  expect_short_texts_settled(split_pieces("𝑥𝑦,; ∀; u; ᄅ;ϛㄣ;ㄥ๒;¡; "), cleaner)
 }
 
 // The tests above always try the same texts. This one lets `stet test --for` try new ones.
 test "cleaning again changes nothing, from any seed" (seed: u64) {
   var rng = random.new(seed)
   for _ in 0..20 {
-    source = random_text(edit rng)
-    (cleaner, set) = random_cleaner(edit rng, source)
-    check(cleaner.clean(cleaner.clean(source).text).spans.is_empty(), "{source} by {set}")
-    for each in cleaners {
-      check(each.clean(each.clean(source).text).spans.is_empty(), source)
-    }
+    expect_settled_by_any_tables(random_text(edit rng), edit rng)
   }
 }
 
 test "any text at all can be cleaned, and then stays as it is" (source: Text) {
-  for cleaner in cleaners {
-    once = cleaner.clean(source).text
-    expect cleaner.clean(once).text == once
-  }
+  for cleaner in cleaners { expect settles(source, cleaner) }
 }
 
 test "a text is judged alike, whichever hyphen it's written with" {
