@@ -1,4 +1,4 @@
-// Circled digits that number a list's items, beside other digits.
+// Circled digits beside other digits, where they number a list's items or mark footnotes.
 
 import random
 import unicode
@@ -29,7 +29,16 @@ test "a circled digit isn't merged into the number after it" {
 
 test "it stays even among circled words" { expect cleaned("ⓣⓞⓟ ①0") == "top ①0" }
 
-test "the digit after it is in no row, and isn't turned over" {
+test "a circled digit isn't merged into the number before it either" {
+  expect is_kept(each("5①②", "𝟓𝟎①"))
+  expect cleaned("ⓣⓞⓟ ①⓪") == "top 10"
+}
+
+test "a circled digit that a table reads as a letter isn't a footnote mark" {
+  expect cleaned("5①⓪", Cleaner([Alphabet { style: "odd", fancy: "①⓪", plain: "lo" }])) == "5lo"
+}
+
+test "the digit after a list number is in no row, and isn't turned over" {
   expect cleaned("①𝟓•𝐃•𝐀•𝐘") == "①5•DAY"
   expect is_kept("①ϛㄣ")
 }

@@ -9,6 +9,13 @@ test "an exponent turns over with its number or its word, and stays raised" {
   expect cleaned("²ɯ 0ᄅ sɐɥ ʇᴉ") == "it has 20 m²"
 }
 
+test "a number isn't turned over without its exponent" {
+  expect cleaned("ʍou ²0Ɩ sᴉ ɐǝɹɐ ǝɥʇ") == "the area is 10² now"
+  expect cleaned("²⁻ϛㄣ ǝɥʇ") == "the 45⁻²"
+  expect cleaned("x²ϛㄣ ǝɥʇ") == "x²ϛㄣ the"
+  expect cleaned("ǝɥʇ ㄥ²") == "the ㄥ²"
+}
+
 test "one that follows a flipped word stays where it is" { expect cleaned("ɐǝɹɐ²") == "area²" }
 
 test "flipping may bring a number up to it, but it's outside the span" {

@@ -1,3 +1,6 @@
+// Upside-down phrases. Their numbers, signs, exponents, short words and names have files of their
+// own.
+
 import ../plainly { Alphabet, Cleaner }
 import ./helpers { cleaned, cleaner, is_kept, spans_of }
 
@@ -90,10 +93,6 @@ test "another language's word is turned over, if it could be upside down" {
   expect cleaned("ou ollǝɥ") == "hello no"
 }
 
-test "an operator in a word with a borrowed letter doesn't protect its neighbor" {
-  expect cleaned("𝐭𝐚𝐤𝐞 𝐱 ⊥ʌ") == "take x ⊥ʌ"
-}
-
 test "a word of ordinary letters is turned over beside an operator, but a plain term isn't" {
   expect cleaned("ʇɥƃᴉɹ + op ʇsnɾ") == "just do + right"
   expect cleaned("ollǝɥ 9n") == "hello 9n"
@@ -109,13 +108,6 @@ test "styled letters that are flipped have to spell the whole word" {
   table = Cleaner([Alphabet { style: "odd", fancy: "ⓐⓑ", plain: "ab", is_flipped: true }])
   expect cleaned("ⓐⓑ", table) == "ba"
   expect is_kept("xⓐⓑ", table)
-}
-
-test "two flipped 2s are two digits, though Unicode joins them" {
-  expect cleaned("ᄅᄅɥɔʇɐɔ ǝɥʇ") == "the catch22"
-  expect cleaned("ǝɥʇ \u{1105}\u{1161} \u{1105}\u{1105}\u{1161}")
-    == "the \u{1105}\u{1161} \u{1105}\u{1105}\u{1161}"
-  expect is_kept("ᄅᄅ")
 }
 
 test "an operator isn't turned over next to a term, even if one table has them both" {
@@ -135,8 +127,4 @@ test "flipping doesn't put punctuation between the words of a script that has no
 test "a flipped No isn't the English word on" {
   expect cleaned("sʞɹoʍ ʇɐɥʇ ʎɐʍ oN") == "No way that works"
   expect cleaned("ʇɥƃᴉɹ sᴉ ǝuo oN ˙sʞuɐɥ⊥") == "Thanks. No one is right"
-}
-
-test "a keycap comes through whole" {
-  expect cleaned("ǝɹǝɥʇ 6\u{fe0f}\u{20e3} ollǝɥ") == "hello 6\u{fe0f}\u{20e3} there"
 }

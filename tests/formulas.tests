@@ -1,3 +1,5 @@
+// The letters and terms that an operator protects.
+
 import unicode
 import ../alphabets
 import ../plainly { Alphabet, Cleaner }
@@ -90,6 +92,10 @@ test "an operator that a table uses as a letter still protects a formula" {
 }
 
 test "an operator in a flipped word is only a letter" { expect cleaned("ʇɹ∀ 𝐠𝐨") == "Art go" }
+
+test "an operator in a word with a borrowed letter doesn't protect its neighbor" {
+  expect cleaned("𝐭𝐚𝐤𝐞 𝐱 ⊥ʌ") == "take x ⊥ʌ"
+}
 
 test "a term stays safe when flipping brings a long word up to its hyphen" {
   expect cleaned("𝟐𝟎𝟎𝐱-ǝɯ dlǝɥ") == "𝟐𝟎𝟎𝐱-help me"

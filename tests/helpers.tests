@@ -1,5 +1,7 @@
+// What most of the tests use to clean a text and look at the result.
+
 import ../alphabets
-import ../plainly { Alphabet, Cleaner }
+import ../plainly { Alphabet, Cleaner, Span }
 
 pub const cleaner = cleaner_of(alphabets.all)
 
@@ -64,4 +66,9 @@ pub fn expect_back(quantity: Str) {
       expect (span.source_start, span.source_end) == (lead.size, lead.size + flipped.size)
     }
   }
+}
+
+// Whether a span's source has any of the `size` bytes from `start`.
+pub fn overlaps(span: Span, start: Int, size: Int) -> Bool {
+  span.source_start < start + size and start < span.source_end
 }

@@ -16,6 +16,13 @@ test "a number is read at either end of a phrase" {
   expect cleaned("well sʇɐɔ Ɛ then") == "well 3 cats then"
 }
 
+test "two flipped 2s are two digits, though Unicode joins them" {
+  expect cleaned("ᄅᄅɥɔʇɐɔ ǝɥʇ") == "the catch22"
+  expect cleaned("ǝɥʇ \u{1105}\u{1161} \u{1105}\u{1105}\u{1161}")
+    == "the \u{1105}\u{1161} \u{1105}\u{1105}\u{1161}"
+  expect is_kept("ᄅᄅ")
+}
+
 test "a number of ordinary digits stays at the end of a phrase" {
   expect cleaned("ollǝɥ 1986") == "hello 1986"
   expect cleaned("8 plɹoʍ ollǝɥ") == "8 hello world"
@@ -185,11 +192,4 @@ test "a group of decoration isn't held back for a reason that cleaning removes" 
   expect cleaned("ϛㄣ:0∀ 𝐢𝐬 𝐛𝐨𝐥𝐝") == "45:0∀ is bold"
   expect cleaned("ǝɥʇ ʇɐ-ɥϛ:ϛㄣ well") == "45:5h-at the well"
   expect cleaned("a-ɥϛ:ϛㄣ") == "a-ɥϛ:45"
-}
-
-test "a number isn't turned over without its exponent" {
-  expect cleaned("ʍou ²0Ɩ sᴉ ɐǝɹɐ ǝɥʇ") == "the area is 10² now"
-  expect cleaned("²⁻ϛㄣ ǝɥʇ") == "the 45⁻²"
-  expect cleaned("x²ϛㄣ ǝɥʇ") == "x²ϛㄣ the"
-  expect cleaned("ǝɥʇ ㄥ²") == "the ㄥ²"
 }

@@ -1,3 +1,5 @@
+// The same as helpers.tests, for a cleaner with overlays.
+
 import unicode
 import ../overlays
 import ../plainly { OverlayCleaner }

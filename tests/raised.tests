@@ -1,3 +1,5 @@
+// Raised and lowered letters, and the exponents and indexes that look like them.
+
 import ../plainly { Alphabet, Cleaner }
 import ./helpers { cleaned, is_kept, spans_of }
 
@@ -53,11 +55,6 @@ test "the raised letters that Unicode added later are raised too" {
   expect is_kept("2\u{a7f2}\u{a7f3}", cleaner)
 }
 
-test "a circled digit isn't merged into a number either" {
-  expect is_kept(each("5①②", "𝟓𝟎①"))
-  expect cleaned("ⓣⓞⓟ ①⓪") == "top 10"
-}
-
 test "a raised digit after a kept one is kept too" {
   number = each("10 ²³ ⁴⁵", "m² ³")
   expect cleaned("{number} ᵗⁱⁿʸ") == "{number} tiny"
@@ -70,7 +67,3 @@ test "a raised word isn't an exponent after a tab, an apostrophe or the start of
 }
 
 test "a number on the line is cleaned after an exponent" { expect cleaned("x² 𝟐𝟎𝟐𝟕") == "x² 2027" }
-
-test "a circled digit that a table reads as a letter isn't a footnote mark" {
-  expect cleaned("5①⓪", Cleaner([Alphabet { style: "odd", fancy: "①⓪", plain: "lo" }])) == "5lo"
-}

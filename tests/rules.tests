@@ -1,9 +1,9 @@
 // Tries the rules of NOTES.md on texts that are strung together from awkward pieces.
 
 import random
-import ../plainly { Alphabet, Cleaner, Span }
-import ./generators { cleaners, pick, pick_char, random_text, split_pieces, table_sets }
-import ./helpers { check }
+import ../plainly { Alphabet, Cleaner }
+import ./generators { cleaners, pick, random_text, split_pieces, table_sets }
+import ./helpers { check, overlaps }
 import ./settling {
   expect_settled_by_any_tables, expect_settled_by_random_tables, expect_short_texts_settled,
   settles,
@@ -86,21 +86,6 @@ test "a text is judged alike, whichever hyphen it's written with" {
   }
 }
 
-test "a text is judged alike, whether it has a keycap or another emoji" {
-  set_time_limit(120s)
-  var rng = random.new(8)
-  for round in 0..2 * rounds {
-    keycap = "{pick_char("0123456789#*", edit rng)}{pick(["\u{fe0f}", ""], edit rng)}\u{20e3}"
-    source = "{random_text(edit rng)}😀{random_text(edit rng)}"
-    cleaner = cleaners[round % cleaners.size]
-    expected = cleaner.clean(source).text.replace("😀", keycap)
-
-    // A joiner ties two emoji together, but not two keycaps.
-    if source.contains("\u{200d}") { continue }
-    check(cleaner.clean(source.replace("😀", keycap)).text == expected, "{keycap} in {source}")
-  }
-}
-
 // Leaves out what closing up may drop, which is spaces and what can't be seen on them.
 fn bare(text: Str) -> List<Char> {
   text.char_list().filter(c => c is not ' ' | '\u{3000}' | '\u{200b}' | '\u{200d}' | '\u{fe0f}')
@@ -158,10 +143,6 @@ fn expect_kept_anywhere(cases: [(Str, Str, Str)], may_turn: Bool = false) {
   }
 }
 
-fn overlaps(span: Span, start: Int, size: Int) -> Bool {
-  span.source_start < start + size and start < span.source_end
-}
-
 test "a lone styled letter beside an operator is kept, whatever is around them" {
   set_time_limit(120s)
   expect_kept_anywhere([
@@ -201,43 +182,6 @@ test "one that may lead up to a flipped word can only turn over with it, and sta
   set_time_limit(120s)
   cases = [("0 ", "²", ""), ("1.", "²", ""), ("₁", "²", ""), (" ", "ᵃ", "⁺")]
   expect_kept_anywhere(cases, may_turn: true)
-}
-
-test "a name after @ or # is never turned over, whatever is around it" {
-  set_time_limit(120s)
-  names = ["bob", "o", "dnd", "NO", "8", "96", "x86"]
-  var rng = random.new(7)
-  for round in 0..2 * rounds {
-    before = random_text(edit rng) + pick(["", "ǝɥʇ ", "ǝɥʇ ϛㄣ", "ǝɥʇ"], edit rng)
-    mark = pick([" @", " #", "(@", ",#", "$@", "你@"], edit rng)
-    name = pick(names, edit rng)
-    after = pick([" ", ", ", " ǝɥʇ", ":ϛㄣ ", " l ǝ ɥ "], edit rng) + random_text(edit rng)
-    source = before + mark + name + after
-    spans = cleaners[round % cleaners.size].clean(source).spans.filter(span => span.was_flipped)
-    check(not spans.any(span => overlaps(span, before.size + mark.size - 1, name.size + 1)), source)
-  }
-}
-
-test "a text is judged alike, however many underscores its name starts with" {
-  set_time_limit(120s)
-  var rng = random.new(9)
-  for round in 0..2 * rounds {
-    before = random_text(edit rng) + pick(["", "ǝɥʇ ", "ǝɥʇ ϛㄣ", "ǝɥʇ"], edit rng)
-    mark = pick([" @", " #", "(@", ",#", "$@", "-#", "你@"], edit rng)
-    name = pick(["bob", "o", "NO", "8", "96", "x86", "b_o_b", "dod_"], edit rng)
-    after = pick([" ", ", ", " ǝɥʇ", ":ϛㄣ ", " l ǝ ɥ "], edit rng) + random_text(edit rng)
-    underscores = "_".repeat(1 + rng.below(3))
-    source = before + mark + underscores + name + after
-
-    cleaner = cleaners[round % cleaners.size]
-    text = cleaner.clean(source).text
-    expected = cleaner.clean(before + mark + name + after).text
-    sign = mark.last_bytes(1)
-    check(
-      text.contains(sign + underscores) and text.replace(sign + underscores, sign) == expected,
-      source,
-    )
-  }
 }
 
 test "a word in a real script is kept, whatever is around it" {

@@ -1,3 +1,5 @@
+// Borrowed letters, such as small capitals, and the real scripts that they come from.
+
 import unicode
 import ../alphabets
 import ../plainly { Alphabet, Cleaner }

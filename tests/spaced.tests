@@ -1,3 +1,5 @@
+// Rows whose letters are parted by spaces.
+
 import ../plainly { Alphabet, Cleaner }
 import ./helpers { cleaned, cleaner, is_kept, spans_of }
 

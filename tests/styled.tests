@@ -1,3 +1,5 @@
+// Styled letters, such as bold and circled ones.
+
 import unicode
 import ../plainly { Alphabet, Cleaner }
 import ./helpers { cleaned, is_kept, spans_of }
