@@ -176,11 +176,7 @@ fn mark_exponents(edit judged: [Judged], line: Line, tables: Tables) -> Set<Int>
   claim are_safe(judged, line, tables)
 
   leading = exponents.leading_exponents(line, judged)
-  for at in leading {
-    invariant are_safe(judged, line, tables)
-
-    judged[at].verdict = :exponent
-  }
+  for at in leading { judged[at].verdict = :exponent }
 
   leading
 }

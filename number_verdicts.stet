@@ -28,11 +28,7 @@ pub fn judge_groups(
   claim are_safe(judged, line, tables)
 
   for number in found {
-    invariant are_safe(judged, line, tables)
-
     for at in number.first..number.end {
-      invariant are_safe(judged, line, tables)
-
       if judged[at].verdict is :kept and is_numeral(at, scripts, evidence, line, tables) {
         judged[at].verdict = :numeral
       }
@@ -143,8 +139,6 @@ pub fn admit_readable(
   claim are_safe(judged, line, tables)
 
   for number in found {
-    invariant are_safe(judged, line, tables)
-
     if can_be_read(number, judged, scripts, line) { admit(number, edit judged, line, tables) }
   }
 }

@@ -25,7 +25,6 @@ fn Finder.part_to_turn(self, widest: Phrase, seed: Seed) -> Phrase {
   var phrase = @firm_part(@firm_part(widest, :before, seed), :after, seed)
   is_whole_clause = ends_clause(@line, phrase.first) and ends_clause(@line, phrase.end)
   loop {
-    invariant @is_around(phrase, seed)
     decreases phrase.size()
 
     phrase = @trimmed(phrase, seed, is_whole_clause)
@@ -80,7 +79,6 @@ fn Finder.trimmed(self, phrase: Phrase, seed: Seed, is_whole_clause: Bool) -> Ph
 
   var rest = phrase
   loop {
-    invariant @is_around(rest, seed) and rest.size() <= phrase.size()
     decreases rest.size()
 
     size = rest.size()
